@@ -1,0 +1,42 @@
+// A small menu for tests, on which each edition comes out differently.
+import ./menu { Block, Course, Edition, Mark, Menu, Price }
+
+pub fn only(editions: [Edition]) -> Set<Edition> { Set.of(editions) }
+
+pub fn dish(id: Int, name: Str, prices: [(Str, Str)] = [("", "5")]) -> Block {
+  Block { id, name, prices: prices.map(((size, amount)) => Price { size, amount }) }
+}
+
+pub fn small_menu() -> Menu {
+  soups: List<Block> = [
+    Block { id: 11, kind: :note, name: "With bread" },
+    Block {
+      ..dish(12, "Tomato", prices: [("Cup", "4"), ("Bowl", "7")]),
+      marks: [1],
+      editions: only([:lunch]),
+    },
+    Block { ..dish(13, "Chowder", prices: [("Bowl", "9.5")]), editions: only([:lunch, :dinner]) },
+  ]
+  mains: List<Block> = [
+    Block { ..dish(21, "Pie"), marks: [3] },
+    Block { ..dish(22, "Steak"), marks: [3, 2], editions: only([:dinner]) },
+    Block { ..dish(23, "Duo"), kind: :set_meal([[12, 13], [21]]), editions: only([:lunch]) },
+  ]
+  Menu {
+    courses: [
+      Course { id: 10, name: "Soups", blocks: soups },
+      Course { id: 20, name: "Mains", blocks: mains },
+    ],
+    marks: [
+      Mark { id: 1, code: "V", meaning: "Vegetarian" },
+      Mark { id: 2, code: "GF", meaning: "Gluten free" },
+      Mark { id: 3, code: "N", meaning: "Nuts" },
+    ],
+    next_id: 30,
+  }
+}
+
+// Each course as a line, such as "Soups: Tomato, Chowder".
+pub fn outline(courses: [Course]) -> List<Text> {
+  courses.map(course => "{course.name}: {course.blocks.map(block => block.name).join(", ")}")
+}

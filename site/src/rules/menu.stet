@@ -1,0 +1,76 @@
+// What a menu is made of. Every edition is worked out from this one value.
+import json { Json }
+import unicode
+
+pub table Edition | label: Str {
+  lunch           | "Lunch"
+  dinner          | "Dinner"
+  takeout         | "Takeout"
+}
+
+// A dietary mark, such as "GF" for "Gluten free".
+pub data Mark { key id: Int, code: Text, meaning: Text }
+
+// Both parts are kept as they were typed, so that a price can be "MP" and a slip is never lost. A
+// dish that comes in just one size leaves `size` blank.
+pub data Price { size: Text = "", amount: Text = "" }
+
+// One part of a set meal: the ids of the dishes from which a guest picks one.
+pub type Choice = List<Int>
+
+pub type Kind = dish | set_meal(List<Choice>) | note
+
+// Anything that goes in a course. `marks` has the ids of its dietary marks.
+pub data Block {
+  key id: Int,
+  kind: Kind = :dish,
+  name: Text = "",
+  description: Text = "",
+  prices: List<Price> = [],
+  marks: List<Int> = [],
+  editions: Set<Edition> = Set.of(Edition.all),
+}
+
+// A course with no name has no heading, and is where a note goes if it's to stand by itself.
+pub data Course {
+  key id: Int,
+  name: Text = "",
+  editions: Set<Edition> = Set.of(Edition.all),
+  blocks: List<Block> = [],
+}
+
+// Courses, blocks and marks all take their ids from `next_id`, and no id is ever used again.
+pub data Menu {
+  title: Text = "",
+  tagline: Text = "",
+  footer: Text = "",
+  courses: List<Course>,
+  marks: List<Mark> = [],
+  next_id: Int,
+}
+
+pub Menu is Json
+
+pub fn is_blank(text: Str) -> Bool { unicode.trim(text).is_empty() }
+
+pub fn Block.is_food(self) -> Bool { @kind is not :note }
+
+// A block that was added and never filled in.
+pub fn Block.is_blank(self) -> Bool {
+  is_blank(@name)
+    and is_blank(@description)
+    and @filled_prices().is_empty()
+    and @choices().is_empty()
+}
+
+pub fn Block.filled_prices(self) -> List<Price> {
+  if @is_food() { @prices.filter(price => not is_blank(price.amount)) } else { [] }
+}
+
+pub fn Block.choices(self) -> List<Choice> {
+  if @kind is :set_meal(choices) { choices } else { [] }
+}
+
+pub fn Course.has_heading(self) -> Bool { not is_blank(@name) }
+
+pub fn blocks_of(courses: [Course]) -> List<Block> { courses.flat_map(course => course.blocks) }
