@@ -1,0 +1,110 @@
+// Builds the price columns that a course's dishes share.
+import unicode
+import ./menu { Block, Price, is_blank }
+
+// More columns than this would squeeze the names, so a dish that would add one starts a new table.
+const most_shared_columns = 3
+
+// The heading of a price that has no size.
+pub const each = "EACH"
+
+// Headings are printed in capitals, so "cup" and " Cup" are the same size.
+pub fn heading_of(price: Price) -> Text {
+  if is_blank(price.size) { each } else { unicode.upper(unicode.words(price.size).join(" ")) }
+}
+
+// Neighbors in a course, and the headings of the columns that they share.
+pub type PriceTable {
+  pub readonly headings: List<Text> = [],
+  pub readonly blocks: List<Block> = [],
+}
+  // Every price has a column, no size has two, and no column is empty.
+  claim every block in @blocks {
+    every price in block.filled_prices() { @headings.has(heading_of(price)) }
+  }
+  claim are_distinct(@headings)
+  claim every heading in @headings { @blocks.any(block => is_sold_as(block, heading)) }
+
+spec fn are_distinct(headings: [Text]) -> Bool {
+  every later in 0..headings.size {
+    every earlier in 0..later { headings[earlier] != headings[later] }
+  }
+}
+
+spec fn is_sold_as(block: Block, heading: Text) -> Bool {
+  block.filled_prices().any(price => heading_of(price) == heading)
+}
+
+pub fn price_tables(blocks: [Block]) -> List<PriceTable> {
+  claim result.flat_map(table => table.blocks) == blocks
+
+  var tables = List<PriceTable>(), current = PriceTable {}
+  for block in blocks {
+    if not current.has_room_for(block) {
+      tables.push(current)
+      current = PriceTable {}
+    }
+
+    current.add(block)
+  }
+
+  tables.push(current)
+  tables
+}
+
+// What a block prints under each of the table's headings. If it has two prices for one size, both
+// go in that size's cell.
+pub fn PriceTable.cells(self, block: Block) -> List<List<Price>> {
+  proved require @blocks.has(block)
+  claim result.size == @headings.size
+  claim every column, cell in result {
+    every price in cell { heading_of(price) == @headings[column] }
+  }
+
+  claim every price: Price {
+    block.filled_prices().has(price) == result.any(cell => cell.has(price))
+  }
+
+  prices = block.filled_prices()
+  @headings.map(heading => prices.filter(price => heading_of(price) == heading))
+}
+
+// Whether any price has a size. If none has, the table can do without its heading.
+pub fn PriceTable.has_sizes(self) -> Bool { @headings.any(heading => heading != each) }
+
+fn PriceTable.has_room_for(self, block: Block) -> Bool {
+  prices = block.filled_prices()
+  widest_alone = max(@headings.size, merged([], prices).size)
+  merged(@headings, prices).size <= max(widest_alone, most_shared_columns)
+}
+
+fn PriceTable.add(edit self, block: Block) {
+  @headings = merged(@headings, block.filled_prices())
+  @blocks.push(block)
+}
+
+fn merged(headings: [Text], prices: [Price]) -> List<Text> {
+  claim if are_distinct(headings) { are_distinct(result) }
+  claim every heading: Text {
+    result.has(heading)
+      == (headings.has(heading) or prices.any(price => heading_of(price) == heading))
+  }
+
+  var all: List<Text> = headings
+  for at, price in prices {
+    heading = heading_of(price)
+    if not all.has(heading) {
+      all.insert(place_for(heading, all, prices[at + 1..]), heading)
+    }
+  }
+
+  all
+}
+
+// A new size goes before those that its dish lists after it, so Cup comes before Bowl even if the
+// first soup only comes in a bowl. Prices with no size go last.
+fn place_for(heading: Str, headings: [Text], later: [Price]) -> Size {
+  if heading == each { return headings.size }
+  headings.find_where(other => other == each or later.any(price => heading_of(price) == other))
+    else headings.size
+}

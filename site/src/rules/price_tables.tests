@@ -1,0 +1,52 @@
+import ./fixtures { dish }
+
+fn headings_of(blocks: [Block]) -> List<Text> {
+  price_tables(blocks).map(table => table.headings.join("|"))
+}
+
+fn rows_of(blocks: [Block]) -> List<Text> {
+  var rows = List<Text>()
+  for table in price_tables(blocks) {
+    for block in table.blocks {
+      rows.push(table.cells(block).map(cell => cell.map(price => price.amount).join("/")).join("|"))
+    }
+  }
+
+  rows
+}
+
+test "dishes share columns, however their sizes were typed" {
+  soups = [
+    dish(1, "Bread", prices: [("", "3")]),
+    dish(2, "Chowder", prices: [("Bowl", "9")]),
+    dish(3, "Tomato", prices: [("cup", "4"), (" bowl ", "7")]),
+    dish(4, "Lentil", prices: [("BOWL", "8"), ("Cup", "5")]),
+  ]
+  expect headings_of(soups) == ["CUP|BOWL|EACH"]
+  expect rows_of(soups) == ["||3", "|9|", "4|7|", "5|8|"]
+}
+
+test "a fourth size starts a new table" {
+  dishes = [
+    dish(1, "Tomato", prices: [("Cup", "4"), ("Bowl", "7")]),
+    dish(2, "Caesar", prices: [("Half", "6"), ("Whole", "11")]),
+  ]
+  expect headings_of(dishes) == ["CUP|BOWL", "HALF|WHOLE"]
+}
+
+test "a dish with four sizes of its own shares them with its neighbors" {
+  pizzas = [
+    dish(1, "Bianca", prices: [("L", "9")]),
+    dish(2, "Marinara", prices: [("S", "1"), ("M", "2"), ("L", "3"), ("XL", "4")]),
+    dish(3, "Funghi", prices: [("M", "5")]),
+  ]
+  expect rows_of(pizzas) == ["||9|", "1|2|3|4", "|5||"]
+}
+
+test "a size with no price gets no column" {
+  expect headings_of([dish(1, "Tomato", prices: [("Cup", " "), ("Bowl", "7")])]) == ["BOWL"]
+}
+
+test "two prices for one size are both kept" {
+  expect rows_of([dish(1, "Tomato", prices: [("Cup", "4"), ("cup", "5")])]) == ["4/5"]
+}
