@@ -1,0 +1,145 @@
+// Picks the column breaks. The menu is first set as one long strip, and this chooses where to cut.
+
+// A part of the strip that can't be cut. `top` is where a column that began with it would start,
+// which allows for the headings that it would have to repeat. `penalty` counts against such a cut.
+pub data Span { top: Int, bottom: Int, penalty: Int = 0 }
+
+// `target` is the height that the column would have if the strip could be cut anywhere.
+pub data Slot { room: Int, target: Int }
+
+// A way to cut the strip. Each column takes the spans up to its entry in `ends`.
+data Plan { ends: List<Int>, overflow: Int, unevenness: Int }
+
+// Whether `ends` deals out the spans `from..count`, with no empty column until they've run out.
+pub spec fn is_cut(from: Int, count: Int, ends: [Int]) -> Bool {
+  end = ends.first() else return from == count
+  0 <= from <= end <= count and (from < end or end == count) and is_cut(end, count, ends[1..])
+}
+
+// How far the columns run past their room, and then how uneven they are. Pairs compare by their
+// first part first, so no amount of evenness makes up for running off the page.
+spec fn badness(spans: [Span], slots: [Slot], from: Int, ends: [Int]) -> (Int, Int) {
+  slot = slots.first() else return (0, 0)
+  end = ends.first() else return (0, 0)
+  first = column_badness(spans, slot, from, end)
+  rest = badness(spans, slots[1..], end, ends[1..])
+  (first.0 + rest.0, first.1 + rest.1)
+}
+
+spec fn column_badness(spans: [Span], slot: Slot, from: Int, end: Int) -> (Int, Int) {
+  is_used = 0 <= from < end <= spans.size
+  height = if is_used { spans[end - 1].bottom - spans[from].top } else { 0 }
+  penalty = if is_used { spans[from].penalty } else { 0 }
+  (max(0, height - slot.room), (height - slot.target) * (height - slot.target) + penalty)
+}
+
+// Where each column ends.
+pub fn column_ends(spans: [Span], slots: [Slot]) -> List<Int> {
+  require not slots.is_empty()
+  claim result.size == slots.size and is_cut(0, spans.size, result)
+
+  // There's no better way to cut the strip.
+  claim every other: List<Int> {
+    if other.size == slots.size and is_cut(0, spans.size, other) {
+      badness(spans, slots, 0, result) <= badness(spans, slots, 0, other)
+    }
+  }
+
+  best_plans(spans, slots)[0].ends
+}
+
+// For each span, the best plan that puts it and all that follow it in these slots.
+fn best_plans(spans: [Span], slots: [Slot]) -> List<Plan> {
+  require not slots.is_empty()
+  claim result.size == spans.size + 1
+  claim every from, plan in result { is_best(plan, spans, slots, from) }
+
+  if slots.size == 1 {
+    nothing = Plan { ends: [], overflow: 0, unevenness: 0 }
+    return List.filled_by(
+      spans.size + 1,
+      from => after_column(nothing, spans, slots[0], from, spans.size),
+    )
+  }
+
+  rests = best_plans(spans, slots[1..])
+  List.filled_by(spans.size + 1, from => best_plan(spans, slots, from, rests))
+}
+
+spec fn is_best(plan: Plan, spans: [Span], slots: [Slot], from: Int) -> Bool {
+  plan.ends.size == slots.size
+    and is_cut(from, spans.size, plan.ends)
+    and (plan.overflow, plan.unevenness) == badness(spans, slots, from, plan.ends)
+    and every other: List<Int> {
+      if other.size == slots.size and is_cut(from, spans.size, other) {
+        (plan.overflow, plan.unevenness) <= badness(spans, slots, from, other)
+      }
+    }
+}
+
+// Tries every end for the first column, given the best plans for the columns after it.
+fn best_plan(spans: [Span], slots: [Slot], from: Int, rests: [Plan]) -> Plan {
+  require not slots.is_empty() and 0 <= from <= spans.size and rests.size == spans.size + 1
+  proved require every end, rest in rests { is_best(rest, spans, slots[1..], end) }
+  claim is_best(result, spans, slots, from)
+
+  earliest = min(from + 1, spans.size)
+  var best_end = earliest, least = cost(rests[earliest], spans, slots[0], from, earliest)
+  for end in earliest + 1..spans.size + 1 {
+    invariant earliest <= best_end <= spans.size
+    invariant least == cost(rests[best_end], spans, slots[0], from, best_end)
+    invariant every past in earliest..end {
+      least <= cost(rests[past], spans, slots[0], from, past)
+    }
+
+    tried = cost(rests[end], spans, slots[0], from, end)
+
+    // A tie goes to the later end, which leaves the earlier column the longer.
+    if tried <= least { (best_end, least) = (end, tried) }
+  }
+
+  plan = after_column(rests[best_end], spans, slots[0], from, best_end)
+  prove plan.ends[1..] == rests[best_end].ends
+  prove least == badness(spans, slots, from, plan.ends)
+  plan
+}
+
+// The plan that has a column of the spans `from..end`, and then goes on as `rest` does.
+fn after_column(rest: Plan, spans: [Span], slot: Slot, from: Int, end: Int) -> Plan {
+  (overflow, unevenness) = cost(rest, spans, slot, from, end)
+  Plan { ends: [end] + rest.ends, overflow, unevenness }
+}
+
+fn cost(rest: Plan, spans: [Span], slot: Slot, from: Int, end: Int) -> (Int, Int) {
+  require 0 <= from <= end <= spans.size
+  spec column = column_badness(spans, slot, from, end)
+  claim result == (rest.overflow + column.0, rest.unevenness + column.1)
+
+  if from == end {
+    return (rest.overflow + max(0, -slot.room), rest.unevenness + slot.target * slot.target)
+  }
+
+  height = spans[end - 1].bottom - spans[from].top
+  miss = height - slot.target
+  (rest.overflow + max(0, height - slot.room), rest.unevenness + miss * miss + spans[from].penalty)
+}
+
+// Deals the items out to their columns.
+pub fn cut<T: Copy + Equal>(items: [T], ends: [Int]) -> List<List<T>> {
+  proved require is_cut(0, items.size, ends)
+  claim result.size == ends.size
+
+  // Reading down each column in turn gives every item, once, whole and in order.
+  claim identical(result.flat_map(column => column), items)
+
+  var columns = List<List<T>>(), from = 0
+  for at, end in ends {
+    invariant is_cut(from, items.size, ends[at..]) and 0 <= from <= items.size
+    invariant identical(columns.flat_map(column => column), items[..from])
+
+    columns.push(items[from..end])
+    from = end
+  }
+
+  columns
+}
