@@ -39,6 +39,9 @@ pub data Course {
   blocks: List<Block> = [],
 }
 
+// A block that was removed, with an empty copy of its course and its place in that.
+pub data Shelved { block: Block, course: Course, position: Size }
+
 // Courses, blocks and marks all take their ids from `next_id`, and no id is ever used again.
 pub data Menu {
   title: Text = "",
@@ -46,6 +49,7 @@ pub data Menu {
   footer: Text = "",
   courses: List<Course>,
   marks: List<Mark> = [],
+  shelf: List<Shelved> = [],
   next_id: Int,
 }
 
@@ -71,6 +75,19 @@ pub fn Block.choices(self) -> List<Choice> {
   if @kind is :set_meal(choices) { choices } else { [] }
 }
 
+pub fn Block.includes(self, dish: Int) -> Bool { @choices().any(choice => choice.has(dish)) }
+
 pub fn Course.has_heading(self) -> Bool { not is_blank(@name) }
 
-pub fn blocks_of(courses: [Course]) -> List<Block> { courses.flat_map(course => course.blocks) }
+// Every block of these courses, as a guest would read them. It's what claims about order go by.
+pub spec fn in_order(courses: [Course]) -> [Block] { courses.flat_map(course => course.blocks) }
+
+pub fn blocks_of(courses: [Course]) -> List<Block> {
+  claim identical(result, in_order(courses))
+
+  courses.flat_map(course => course.blocks)
+}
+
+pub fn Menu.blocks(self) -> List<Block> { blocks_of(@courses) }
+
+pub fn Menu.block(self, id: Int) -> Block? { @blocks().first_where(block => block.id == id) }

@@ -1,0 +1,50 @@
+// Finds the set meals that name a dish which a guest can't have.
+import ./editions { printed_blocks }
+import ./menu { Block, Edition, Menu }
+
+// Why a set meal can't offer a dish: it's off the menu, or these editions have the meal without it.
+pub type Reason = removed | left_out(List<Edition>)
+
+pub data Flag { dish: Int, reason: Reason }
+
+pub fn flags_on(meal: Block, menu: Menu) -> List<Flag> {
+  claim every flag: Flag {
+    result.has(flag)
+      == (meal.includes(flag.dish) and why_missing(flag.dish, meal, menu) == flag.reason)
+  }
+
+  dishes = meal.choices().flat_map(choice => choice)
+  dishes.filter_map(dish => why_missing(dish, meal, menu).map(reason => Flag { dish, reason }))
+}
+
+fn why_missing(dish: Int, meal: Block, menu: Menu) -> Reason? {
+  spec is_on_menu = has_id(menu.blocks(), dish)
+  spec is_always_beside_meal = every edition: Edition {
+    has_id(printed_blocks(menu, edition), dish)
+      or not has_id(printed_blocks(menu, edition), meal.id)
+  }
+
+  claim (result is none) == (is_on_menu and is_always_beside_meal)
+
+  if not has_id(menu.blocks(), dish) { return Reason.removed }
+  lacking = Edition.all.filter(edition => {
+    printed = printed_blocks(menu, edition)
+    has_id(printed, meal.id) and not has_id(printed, dish)
+  })
+
+  if lacking.is_empty() { none } else { Reason.left_out(lacking) }
+}
+
+pub fn has_id(blocks: [Block], id: Int) -> Bool { blocks.any(block => block.id == id) }
+
+// The dishes that a set meal lists in an edition that prints these blocks, choice by choice.
+pub fn offered(meal: Block, printed: [Block]) -> List<List<Block>> {
+  // A guest is never offered a dish that isn't on the menu in their hands.
+  claim every choice in result {
+    every dish in choice { printed.has(dish) and meal.includes(dish.id) }
+  }
+
+  meal.choices()
+    .map(choice => choice.flat_map(id => printed.filter(block => block.id == id)))
+    .filter(dishes => not dishes.is_empty())
+}
