@@ -1,0 +1,48 @@
+// Text and lines at fixed places, which is all that the page needs to draw a menu.
+import ./fonts { Font }
+
+// What a piece of text is, which decides its font and its color.
+pub type Role =
+  | title
+  | tagline
+  | edition
+  | course
+  | continued
+  | size
+  | name
+  | price
+  | description
+  | included
+  | joiner
+  | mark
+  | legend
+  | footer
+
+// Text on one line. `x` is its left end, and `y` its baseline.
+pub data Run { role: Role, text: Text, font: Font, x: F64, y: F64, width: F64 }
+
+pub type Stroke = rule | leader
+
+// A level line.
+pub data Line { stroke: Stroke, from: F64, to: F64, y: F64 }
+
+pub data Drawing { runs: List<Run> = [], lines: List<Line> = [], height: Int = 0 }
+
+pub fn Run.right(self) -> F64 { @x + @width }
+
+pub fn Drawing.add_space(edit self, height: Int) { @height += height }
+
+// Puts another drawing under this one.
+pub fn Drawing.add(edit self, other: Drawing, indent: F64 = 0.0) {
+  top = F64(@height)
+  for run in other.runs { @runs.push(Run { ..run, x: run.x + indent, y: run.y + top }) }
+  for line in other.lines {
+    @lines.push(Line { ..line, from: line.from + indent, to: line.to + indent, y: line.y + top })
+  }
+
+  @height += other.height
+}
+
+pub fn Drawing.add_rule(edit self, width: F64) {
+  @lines.push(Line { stroke: :rule, from: 0.0, to: width, y: F64(@height) })
+}

@@ -1,0 +1,38 @@
+// Every letter of this font is 6 points wide, and a line is 13 high.
+const typewriter = Font { face: :mono, size: 10.0 }
+
+fn lines_of(all: [Word], width: F64) -> List<Text> {
+  paragraph(all, width).runs.map(run => run.text)
+}
+
+fn typed(text: Str) -> List<Word> { words(text, :name, typewriter) }
+
+test "a line takes as many words as fit" {
+  expect lines_of(typed(" leek  and\npotato soup"), 48.0) == ["leek and", "potato", "soup"]
+  expect lines_of(typed("leek and potato soup"), 47.0) == ["leek", "and", "potato", "soup"]
+  expect paragraph(typed("leek and potato soup"), 48.0).height == 39
+  expect paragraph(typed("  "), 48.0).height == 0
+}
+
+test "a word that's too long for any line is cut" {
+  expect lines_of(typed("a bouillabaisse pot"), 48.0) == ["a", "bouillab", "aisse", "pot"]
+}
+
+test "a tied word takes the one before it to the next line" {
+  var all = typed("leek pie (V)")
+  all[2].is_tied = true
+  expect lines_of(all, 54.0) == ["leek", "pie (V)"]
+}
+
+test "a centered line has the same room on each side" {
+  expect paragraph(typed("hot pie"), 100.0, alignment: :center).runs
+      .map(run => (run.x, run.right()))
+    == [(29.0, 71.0)]
+}
+
+test "no letter is lost, and none runs past the edge" (text: Text, extra_width: u8) {
+  width = 60.0 + F64(extra_width)
+  runs = paragraph(typed(text), width).runs
+  expect runs.map(run => run.text.replace(" ", "")).join("") == unicode.words(text).join("")
+  expect runs.all(run => run.right() <= width + 0.001)
+}
