@@ -1,6 +1,8 @@
 // What a menu is made of. Every edition is worked out from this one value.
 import json { Json }
 import unicode
+import ./amounts { PriceStyle }
+import ./design { Ink, Setup, Typeface }
 
 pub table Edition | label: Str {
   lunch           | "Lunch"
@@ -50,6 +52,10 @@ pub data Menu {
   courses: List<Course>,
   marks: List<Mark> = [],
   shelf: List<Shelved> = [],
+  typeface: Typeface = :classic,
+  ink: Ink = :claret,
+  price_style: PriceStyle = :plain,
+  setups: Map<Edition, Setup> = Map(),
   next_id: Int,
 }
 
@@ -91,3 +97,5 @@ pub fn blocks_of(courses: [Course]) -> List<Block> {
 pub fn Menu.blocks(self) -> List<Block> { blocks_of(@courses) }
 
 pub fn Menu.block(self, id: Int) -> Block? { @blocks().first_where(block => block.id == id) }
+
+pub fn Menu.setup(self, edition: Edition) -> Setup { @setups.get(edition) else Setup {} }

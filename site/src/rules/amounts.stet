@@ -1,0 +1,60 @@
+// Prints every price in one style, however it was typed.
+import unicode
+
+pub table PriceStyle | before: Str | point: Str | after: Str | always_has_cents: Bool {
+  plain              | ""          | "."        | ""         | true
+  short              | ""          | "."        | ""         | false
+  dollars            | "$"         | "."        | ""         | true
+  pounds             | "£"         | "."        | ""         | true
+  euros              | ""          | ","        | " €"       | true
+}
+
+// Anything that isn't plainly a sum of money, such as "MP" or "+2", is printed as it was typed.
+pub fn PriceStyle.format(self, typed: Str) -> Text {
+  cents = read_cents(typed) else return unicode.words(typed).join(" ")
+  fraction = if cents % 100 != 0 or @always_has_cents {
+    "{@point}{(cents % 100).zero_pad(2)}"
+  } else {
+    ""
+  }
+
+  "{@before}{cents / 100}{fraction}{@after}"
+}
+
+// Whether it has only what a number is made of, and still can't be read as one, as with "4..50".
+pub fn looks_mistyped(typed: Str) -> Bool {
+  number = without_currency(typed)
+  not number.is_empty()
+    and read_cents(typed) is none
+    and number.bytes.all(c => c is '0'..='9' | '.' | ',' | ' ')
+}
+
+// Either a point or a comma may come before the cents. "1,200" isn't read, since it could be
+// either.
+fn read_cents(typed: Str) -> Int? {
+  number = without_currency(typed).replace(",", ".")
+  (whole, after_point) = number.cut('.')
+  fraction = after_point else ""
+  if fraction.size > 2 or whole.size + fraction.size == 0 { return none }
+  "{whole}{fraction}{"0".repeat(2 - fraction.size)}".parse_digits(10)
+}
+
+fn without_currency(typed: Str) -> Str {
+  unicode.trim_where(typed, c => c is '$' | '£' | '€' | ' ')
+}
+
+test "sums of money are printed in the menu's style" {
+  expect PriceStyle.all.map(style => style.format("8")) == ["8.00", "8", "$8.00", "£8.00", "8,00 €"]
+  expect ["4.5", " $4.50", "4,5 €"].all(typed => PriceStyle.short.format(typed) == "4.50")
+  expect PriceStyle.plain.format(".05") == "0.05" and PriceStyle.plain.format("4.") == "4.00"
+}
+
+test "anything else is printed as it was typed" {
+  typed = each("MP", "+2", "-2", "1,200", "4..5", "12 / lb", ".", "99999999999999999999")
+  expect PriceStyle.dollars.format(typed) == typed
+}
+
+test "only a number that has gone wrong looks mistyped" {
+  expect looks_mistyped(each("4..5", "4.505", "$4 50"))
+  expect not looks_mistyped(each("", "4.5", "MP", "+2", "8-12"))
+}
