@@ -21,6 +21,8 @@ pub fn Font.width(self, text: Str) -> F64 {
 
 pub fn Font.line_height(self) -> Int { (@size * 1.22).ceil().to_int_clamped(1, 1000) }
 
+pub fn Font.baseline(self) -> F64 { F64(@line_height()) * 0.78 }
+
 fn letter_width(face: Face, letter: Char) -> Int {
   if letter is ' '..='~' { return listed_width(face, Int(letter) - Int(' ')) }
   if letter_widths.extras.find(letter) is some(at) {

@@ -75,6 +75,7 @@ fn split_to_fit(word: Word, width: F64) -> List<Word> {
 
 fn set_line(line: [Word]) -> Drawing {
   height = line.map(word => word.font.line_height()).max() else 0
+  baseline = line.map(word => word.font.baseline()).max() else 0.0
   var runs = List<Run>(), x = 0.0
   for at, word in line {
     if at > 0 { x += word.space_before }
@@ -89,7 +90,7 @@ fn set_line(line: [Word]) -> Drawing {
         text,
         font,
         x: x + word.padding(),
-        y: F64(height) * 0.78,
+        y: baseline,
         width: font.width(text),
       })
     }
