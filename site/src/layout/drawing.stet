@@ -46,3 +46,9 @@ pub fn Drawing.add(edit self, other: Drawing, indent: F64 = 0.0) {
 pub fn Drawing.add_rule(edit self, width: F64) {
   @lines.push(Line { stroke: :rule, from: 0.0, to: width, y: F64(@height) })
 }
+
+pub fn Drawing.above(self, other: Drawing) -> Drawing {
+  var both = copy self
+  both.add(other)
+  both
+}

@@ -1,0 +1,158 @@
+// Sets an edition as one long strip of pieces, a piece for each block. A heading is part of the
+// piece below it, so no column can end with one.
+import ../rules/balance { Span }
+import ../rules/design { Typeface }
+import ../rules/menu { Block, Course, Menu, blocks_of, in_order }
+import ../rules/price_tables { PriceTable, price_tables }
+import ./drawing { Drawing }
+import ./entries { entry }
+import ./paragraph { paragraph }
+import ./price_grid { PriceGrid }
+import ./style { alignment, caption, styled }
+
+const gap_between_blocks = 7
+const gap_between_courses = 19
+
+// Each is the square of how far a column may miss its height, in points, to avoid such a break.
+const penalty_within_course = 24 * 24
+const penalty_before_first_dish = 200 * 200
+
+// `lead` is the space and the headings above the block. At the top of a column it has
+// `lead_at_top` instead, which repeats any headings that were left in the column before.
+pub data Piece {
+  block: Int,
+  body: Drawing,
+  lead: Drawing,
+  lead_at_top: Drawing,
+  starts_course: Bool = false,
+  penalty: Int = 0,
+}
+
+pub fn strip(courses: [Course], menu: Menu, width: F64) -> List<Piece> {
+  claim result.map(piece => piece.block) == in_order(courses).map(block => block.id)
+
+  printed = blocks_of(courses)
+  var pieces = List<Piece>()
+  for at, course in courses {
+    // With no heading between them, this course's prices could be read under the last one's sizes.
+    must_label = at > 0 and not course.has_heading()
+    blocks = set_blocks(course.blocks, must_label, menu, printed, width)
+    pieces += under_heading(blocks, course, menu.typeface, width)
+  }
+
+  pieces
+}
+
+pub fn spans_of(pieces: [Piece]) -> List<Span> {
+  claim result.size == pieces.size
+
+  var spans = List<Span>(), bottom = 0
+  for piece in pieces {
+    top = bottom + piece.lead.height - piece.lead_at_top.height
+    bottom += piece.lead.height + piece.body.height
+    spans.push(Span { top, bottom, penalty: piece.penalty })
+  }
+
+  spans
+}
+
+fn set_blocks(
+  blocks: [Block],
+  must_label: Bool,
+  menu: Menu,
+  printed: [Block],
+  width: F64,
+) -> List<Piece> {
+  claim result.map(piece => piece.block) == blocks.map(block => block.id)
+
+  tables = price_tables(blocks)
+  is_labeled = must_label or tables.any(table => table.has_sizes())
+  var pieces = List<Piece>()
+  for at, table in tables {
+    invariant pieces.map(piece => piece.block)
+      == tables[..at].flat_map(done => done.blocks).map(block => block.id)
+
+    pieces += set_table(table, is_labeled, menu, printed, width)
+  }
+
+  pieces
+}
+
+// The size headings go above the table's first price, and again at the top of a column if there
+// are prices still to come.
+fn set_table(
+  table: PriceTable,
+  is_labeled: Bool,
+  menu: Menu,
+  printed: [Block],
+  width: F64,
+) -> List<Piece> {
+  claim result.map(piece => piece.block) == table.blocks.map(block => block.id)
+
+  grid = PriceGrid(table, menu, width)
+  sizes = if is_labeled { grid.headings } else { Drawing {} }
+  first_priced = grid.rows.find_where(row => not row.runs.is_empty()) else 0
+  last_priced = grid.rows.find_last_where(row => not row.runs.is_empty()) else 0
+  var pieces = List<Piece>()
+  for at, block in table.blocks {
+    gap = Drawing { height: gap_between_blocks }
+    pieces.push(Piece {
+      block: block.id,
+      body: entry(block, grid.rows[at], grid.room, width, menu, printed),
+      lead: if at == first_priced { gap.above(sizes) } else { gap },
+      lead_at_top: if first_priced <= at <= last_priced { copy sizes } else { Drawing {} },
+    })
+  }
+
+  pieces
+}
+
+fn under_heading(
+  take pieces: List<Piece>,
+  course: Course,
+  typeface: Typeface,
+  width: F64,
+) -> List<Piece> {
+  claim result.map(piece => piece.block) == (old pieces).map(piece => piece.block)
+
+  heading = course_heading(course, typeface, width)
+  continued = continued_heading(course, typeface, width)
+  first_dish = course.blocks.find_where(block => block.is_food()) else 0
+  for at, edit piece in pieces {
+    if at == 0 {
+      piece.lead_at_top = heading.above(piece.lead_at_top)
+      piece.lead = Drawing { height: gap_between_courses }.above(piece.lead_at_top)
+      piece.starts_course = true
+    } else {
+      piece.lead_at_top = continued.above(piece.lead_at_top)
+      piece.penalty = if at <= first_dish {
+        penalty_before_first_dish
+      } else {
+        penalty_within_course
+      }
+    }
+  }
+
+  pieces
+}
+
+fn course_heading(course: Course, typeface: Typeface, width: F64) -> Drawing {
+  if course.has_heading() {
+    underlined(caption(course.name, :course, typeface, width), width)
+  } else {
+    Drawing {}
+  }
+}
+
+fn continued_heading(course: Course, typeface: Typeface, width: F64) -> Drawing {
+  if not course.has_heading() { return Drawing {} }
+  words = styled(course.name, :course, typeface) + styled("continued", :continued, typeface)
+  underlined(paragraph(words, width, alignment: alignment(typeface)), width)
+}
+
+fn underlined(take heading: Drawing, width: F64) -> Drawing {
+  heading.add_space(2)
+  heading.add_rule(width)
+  heading.add_space(7)
+  heading
+}
