@@ -1,0 +1,81 @@
+// Lays an edition out on pages: it picks the size of the type, and then fills the columns.
+import ../rules/balance { Slot, Span, column_ends, cut }
+import ../rules/editions { printed_courses }
+import ../rules/menu { Course, Edition, Menu, in_order }
+import ./columns { Column, stack_columns }
+import ./sheet { Sheet }
+import ./strip { spans_of, strip }
+
+const zoom_step = 3
+
+pub data Layout { sheet: Sheet, columns: List<Column> }
+
+pub fn compose(menu: Menu, edition: Edition) -> Layout {
+  // Reading down each column in turn gives each of the edition's blocks once, in the menu's order.
+  claim result.columns.flat_map(column => column.entries.map(entry => entry.block))
+    == in_order(printed_courses(menu, edition)).map(block => block.id)
+
+  courses = printed_courses(menu, edition)
+  sheet = Sheet.new(menu, edition, best_zoom(courses, menu, edition))
+  pieces = strip(courses, menu, sheet.column_width())
+  spans = spans_of(pieces)
+  shares = cut(pieces, column_ends(spans, slots_for(spans, sheet)))
+  Layout { columns: stack_columns(shares, sheet), sheet }
+}
+
+pub fn Layout.page_count(self) -> Size { @columns.size / @sheet.column_count }
+
+pub fn Layout.columns_on(self, page: Int) -> [Column] {
+  @columns[page * @sheet.column_count..(page + 1) * @sheet.column_count]
+}
+
+pub fn Layout.page_of(self, block: Int) -> Int? {
+  (try @columns.find_where(column => column.entries.any(entry => entry.block == block)))
+    / @sheet.column_count
+}
+
+// The largest type that takes no more pages than the smallest would.
+fn best_zoom(courses: [Course], menu: Menu, edition: Edition) -> Int {
+  text_size = menu.setup(edition).text_size
+  larger = List.filled_by(
+    (text_size.most - text_size.least) / zoom_step,
+    at => text_size.least + (at + 1) * zoom_step,
+  )
+  if larger.is_empty() { return text_size.least }
+  fewest = pages_at(text_size.least, courses, menu, edition) else return text_size.least
+  steps = larger.partition_point(
+    zoom => pages_at(zoom, courses, menu, edition) is some(pages) and pages <= fewest
+  )
+  text_size.least + steps * zoom_step
+}
+
+// This is none if a block would be too tall for a column.
+fn pages_at(zoom: Int, courses: [Course], menu: Menu, edition: Edition) -> Int? {
+  sheet = Sheet.new(menu, edition, zoom)
+  spans = spans_of(strip(courses, menu, sheet.column_width()))
+  if spans.any(span => span.bottom - span.top > sheet.room(0)) {
+    none
+  } else {
+    pages_needed(spans, sheet)
+  }
+}
+
+// Counts pages by filling each column to the brim.
+fn pages_needed(spans: [Span], sheet: Sheet) -> Int {
+  var column = 0, first = 0
+  for at, span in spans {
+    if at > first and span.bottom - spans[first].top > sheet.room(column) {
+      (column, first) = (column + 1, at)
+    }
+  }
+
+  column / sheet.column_count + 1
+}
+
+// Each column is to take a share of the strip that's in proportion to its room.
+fn slots_for(spans: [Span], sheet: Sheet) -> List<Slot> {
+  rooms =
+    List.filled_by(pages_needed(spans, sheet) * sheet.column_count, column => sheet.room(column))
+  length = (spans.last()?.bottom else 0) - (spans.first()?.top else 0)
+  rooms.map(room => Slot { room, target: length * room / rooms.sum() })
+}

@@ -1,0 +1,88 @@
+// The parts of a page that are outside its columns, and the room that they leave.
+import ../rules/design { Setup }
+import ../rules/editions { legend }
+import ../rules/menu { Edition, Mark, Menu }
+import ./drawing { Drawing }
+import ./paragraph { Word, paragraph }
+import ./style { alignment, caption, mark_word, styled }
+
+const gutter = 28.0
+
+// Larger type is had by laying out a smaller sheet, and enlarging all of it to `zoom` percent.
+pub data Sheet {
+  zoom: Int,
+  width: F64,
+  height: F64,
+  margin: Int,
+  column_count: Int,
+  // The masthead is on the first page, and the foot is on every one.
+  masthead: Drawing,
+  foot: Drawing,
+}
+
+pub fn Sheet.new(menu: Menu, edition: Edition, zoom: Int) -> Sheet {
+  setup: Setup = menu.setup(edition)
+  width = F64(setup.paper.width * 100) / F64(zoom)
+  margin = (if setup.paper.width < 500 { 32 } else { 44 }) * 100 / zoom
+  inside = width - F64(2 * margin)
+  Sheet {
+    zoom,
+    width,
+    height: F64(setup.paper.height * 100) / F64(zoom),
+    margin,
+    column_count: setup.column_count(),
+    masthead: masthead(menu, edition, inside),
+    foot: foot(menu, edition, inside),
+  }
+}
+
+pub fn Sheet.column_width(self) -> F64 {
+  (@width - F64(2 * @margin) + gutter) / F64(@column_count) - gutter
+}
+
+// Columns are numbered straight through the pages.
+pub fn Sheet.column_left(self, column: Int) -> F64 {
+  F64(@margin) + F64(column % @column_count) * (@column_width() + gutter)
+}
+
+pub fn Sheet.column_top(self, column: Int) -> Int {
+  @margin + if column < @column_count { @masthead.height } else { 0 }
+}
+
+pub fn Sheet.foot_top(self) -> Int { @height.to_int_clamped(0, 10_000) - @margin - @foot.height }
+
+pub fn Sheet.room(self, column: Int) -> Int { max(1, @foot_top() - @column_top(column)) }
+
+fn masthead(menu: Menu, edition: Edition, width: F64) -> Drawing {
+  var drawing = caption(menu.title, :title, menu.typeface, width)
+  drawing.add(caption(menu.tagline, :tagline, menu.typeface, width))
+  drawing.add_space(9)
+  var hours = styled(menu.setup(edition).hours, :tagline, menu.typeface)
+  if not hours.is_empty() { hours[0].space_before = 8.0 }
+  line = styled(edition.label, :edition, menu.typeface) + hours
+  drawing.add(paragraph(line, width, alignment: alignment(menu.typeface)))
+  drawing.add_space(22)
+  drawing
+}
+
+fn foot(menu: Menu, edition: Edition, width: F64) -> Drawing {
+  entries = legend(menu, edition).flat_map(mark => legend_entry(mark, menu))
+  var text = paragraph(entries, width, alignment: alignment(menu.typeface))
+  text.add_space(3)
+  text.add(caption(menu.footer, :footer, menu.typeface, width))
+  if text.runs.is_empty() { return Drawing {} }
+
+  var drawing = Drawing { height: 14 }
+  drawing.add_rule(width)
+  drawing.add_space(8)
+  drawing.above(text)
+}
+
+// A mark and its meaning stay on one line.
+fn legend_entry(mark: Mark, menu: Menu) -> List<Word> {
+  code = Word { ..mark_word(mark.code, menu.typeface), space_before: 12.0, is_tied: false }
+  var meaning =
+    styled(mark.meaning, :legend, menu.typeface).map(word => Word { ..word, is_tied: true })
+  if not meaning.is_empty() { meaning[0].space_before = 3.5 }
+  [code] + meaning
+}
