@@ -26,7 +26,12 @@ pub type Stroke = rule | leader
 // A level line.
 pub data Line { stroke: Stroke, from: F64, to: F64, y: F64 }
 
-pub data Drawing { runs: List<Run> = [], lines: List<Line> = [], height: Int = 0 }
+pub data Drawing {
+  runs: List<Run> = [],
+  lines: List<Line> = [],
+  height: Int = 0,
+  is_shaded: Bool = false,
+}
 
 pub fn Run.right(self) -> F64 { @x + @width }
 

@@ -34,7 +34,7 @@ pub fn entry(
     drawing.add(paragraph(choice_words(dishes, at == 0, menu), text_width))
   }
 
-  if block.kind is :set_meal(_) { padded(drawing) } else { drawing }
+  if block.kind is :set_meal(_) { on_shade(drawing) } else { drawing }
 }
 
 fn note(block: Block, width: F64, menu: Menu) -> Drawing {
@@ -83,9 +83,8 @@ fn choice_words(dishes: [Block], is_first: Bool, menu: Menu) -> List<Word> {
   all
 }
 
-// Leaves room for the frame that's drawn round a set meal.
-fn padded(inside: Drawing) -> Drawing {
-  var drawing = Drawing { height: 5 }
+fn on_shade(inside: Drawing) -> Drawing {
+  var drawing = Drawing { height: 5, is_shaded: true }
   drawing.add(inside)
   drawing.add_space(5)
   drawing

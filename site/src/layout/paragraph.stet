@@ -16,6 +16,12 @@ pub fn words(text: Str, role: Role, font: Font) -> List<Word> {
   unicode.words(text).map(word => Word { role, text: word, font, space_before })
 }
 
+// Sets the words off from whatever comes before them.
+pub fn after_gap(gap: F64, take all: List<Word>) -> List<Word> {
+  if not all.is_empty() { all[0].space_before = gap }
+  all
+}
+
 pub fn paragraph(all: [Word], width: F64, alignment: Alignment = :left) -> Drawing {
   var drawing = Drawing {}
   for line in wrap(all.flat_map(word => split_to_fit(word, width)), width) {

@@ -1,9 +1,8 @@
 // The parts of a page that are outside its columns, and the room that they leave.
-import ../rules/design { Setup }
 import ../rules/editions { legend }
 import ../rules/menu { Edition, Mark, Menu }
 import ./drawing { Drawing }
-import ./paragraph { Word, paragraph }
+import ./paragraph { Word, after_gap, paragraph }
 import ./style { alignment, caption, mark_word, styled }
 
 const gutter = 28.0
@@ -21,7 +20,7 @@ pub data Sheet {
 }
 
 pub fn Sheet.new(menu: Menu, edition: Edition, zoom: Int) -> Sheet {
-  setup: Setup = menu.setup(edition)
+  setup = menu.setup(edition)
   width = F64(setup.paper.width * 100) / F64(zoom)
   margin = (if setup.paper.width < 500 { 32 } else { 44 }) * 100 / zoom
   inside = width - F64(2 * margin)
@@ -57,8 +56,7 @@ fn masthead(menu: Menu, edition: Edition, width: F64) -> Drawing {
   var drawing = caption(menu.title, :title, menu.typeface, width)
   drawing.add(caption(menu.tagline, :tagline, menu.typeface, width))
   drawing.add_space(9)
-  var hours = styled(menu.setup(edition).hours, :tagline, menu.typeface)
-  if not hours.is_empty() { hours[0].space_before = 8.0 }
+  hours = after_gap(8.0, styled(menu.setup(edition).hours, :tagline, menu.typeface))
   line = styled(edition.label, :edition, menu.typeface) + hours
   drawing.add(paragraph(line, width, alignment: alignment(menu.typeface)))
   drawing.add_space(22)
@@ -81,8 +79,6 @@ fn foot(menu: Menu, edition: Edition, width: F64) -> Drawing {
 // A mark and its meaning stay on one line.
 fn legend_entry(mark: Mark, menu: Menu) -> List<Word> {
   code = Word { ..mark_word(mark.code, menu.typeface), space_before: 12.0, is_tied: false }
-  var meaning =
-    styled(mark.meaning, :legend, menu.typeface).map(word => Word { ..word, is_tied: true })
-  if not meaning.is_empty() { meaning[0].space_before = 3.5 }
-  [code] + meaning
+  meaning = styled(mark.meaning, :legend, menu.typeface).map(word => Word { ..word, is_tied: true })
+  [code] + after_gap(3.5, meaning)
 }

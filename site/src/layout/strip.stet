@@ -6,7 +6,7 @@ import ../rules/menu { Block, Course, Menu, blocks_of, in_order }
 import ../rules/price_tables { PriceTable, price_tables }
 import ./drawing { Drawing }
 import ./entries { entry }
-import ./paragraph { paragraph }
+import ./paragraph { after_gap, paragraph }
 import ./price_grid { PriceGrid }
 import ./style { alignment, caption, styled }
 
@@ -146,7 +146,8 @@ fn course_heading(course: Course, typeface: Typeface, width: F64) -> Drawing {
 
 fn continued_heading(course: Course, typeface: Typeface, width: F64) -> Drawing {
   if not course.has_heading() { return Drawing {} }
-  words = styled(course.name, :course, typeface) + styled("continued", :continued, typeface)
+  words = styled(course.name, :course, typeface)
+    + after_gap(5.0, styled("continued", :continued, typeface))
   underlined(paragraph(words, width, alignment: alignment(typeface)), width)
 }
 

@@ -1,0 +1,9 @@
+// Reads the page back, for the page tests.
+import test_tabs { BrowserTab, css, role }
+
+// The previewed page's text of one kind, such as "name" or "price".
+pub fn printed(tab: BrowserTab, kind: Str) -> List<Text> {
+  tab.texts(css(".preview [data-role={kind}]"))
+}
+
+pub fn show(tab: BrowserTab, name: Str) { tab.click(role(:tab, name)) }

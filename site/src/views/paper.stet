@@ -1,0 +1,87 @@
+// Draws one page of a layout. Every position comes from the layout, and the browser adds none.
+import ../layout/columns { Entry }
+import ../layout/compose { Layout }
+import ../layout/drawing { Drawing, Run }
+import ../layout/paragraph { mark_padding }
+import ../rules/design { Ink }
+
+// An entry and its column's left edge.
+data Placed { key block: Int, left: F64, entry: Entry }
+
+// The page's entries are drawn in one list, so that one can glide from a column to the next.
+fn entries_on(layout: Layout, index: Int) -> List<Placed> {
+  layout.columns_on(index).flat_map(column => column.entries.map(entry => Placed {
+    block: entry.block,
+    left: column.left,
+    entry,
+  }))
+}
+
+pub view Paper(layout: Layout, index: Int, ink: Ink) {
+  sheet = layout.sheet
+
+  <svg class="paper" viewBox="0 0 {sheet.width} {sheet.height}" style.color={ink.color}>
+    <rect class="sheet" width={sheet.width} height={sheet.height}/>
+    if index == 0 {
+      <g class="masthead" transform="translate({sheet.margin} {sheet.margin})">
+        <Shapes drawing={sheet.masthead}/>
+      </g>
+    }
+    for placed in entries_on(layout, index) {
+      entry = placed.entry
+      <g class="entry" style.translate="{placed.left}px {entry.top}px">
+        <g transform="translate(0 {-entry.lead.height})"><Shapes drawing={entry.lead}/></g>
+        if entry.body.is_shaded {
+          <rect
+            class="shade"
+            x="-7"
+            rx="2"
+            width={sheet.column_width() + 14.0}
+            height={entry.body.height}
+          />
+        }
+        <g class="body"><Shapes drawing={entry.body}/></g>
+      </g>
+    }
+    <g class="foot" transform="translate({sheet.margin} {sheet.foot_top()})">
+      <Shapes drawing={sheet.foot}/>
+    </g>
+  </svg>
+}
+
+view Shapes(drawing: Drawing) {
+  for at, line in drawing.lines key at {
+    <line data-stroke={line.stroke} x1={line.from} x2={line.to} y1={line.y} y2={line.y}/>
+  }
+  for at, run in drawing.runs key at {
+    if run.role == :mark { <MarkBadge run={run}/> } else { <Words run={run} y={run.y}/> }
+  }
+}
+
+// A mark's small letters are raised, to sit level with the middle of the name beside them.
+view MarkBadge(run: Run) {
+  <rect
+    class="outline"
+    x={run.x - mark_padding}
+    y={run.y - 7.4}
+    width={run.width + 2.0 * mark_padding}
+    height="8.6"
+    rx="4.3"
+  />
+  <Words run={run} y={run.y - 1.0}/>
+}
+
+// `textLength` holds the text to its measured width, even on a device that lacks the font.
+view Words(run: Run, y: F64) {
+  <text
+    data-role={run.role}
+    data-face={run.font.face}
+    x={run.x}
+    y={y}
+    font-size={run.font.size}
+    textLength={run.width}
+    lengthAdjust={if run.font.tracking > 0.0 { "spacing" } else { "spacingAndGlyphs" }}
+  >
+    {run.text}
+  </text>
+}

@@ -1,0 +1,74 @@
+// The edition that's being looked at, a page at a time.
+import icons { Icon }
+import extra/zoomable { Zoomable }
+import widgets/tabs
+import ../desk
+import ../rules/editions { printed_blocks }
+import ../rules/menu { Edition }
+import ../store
+import ./paper { Paper }
+
+pub view Preview() {
+  <section class="preview" aria-label="Preview">
+    <header>
+      <tabs.Tabs
+        id="editions"
+        aria-label="Edition"
+        items={Edition.all}
+        selected={desk.edition}
+        on.select={desk.show_edition(value)}
+      >
+        view label(edition) { {edition.label} }
+      </tabs.Tabs>
+      <Summary/>
+      if desk.layout.page_count() > 1 { <Pager/> }
+    </header>
+    <tabs.Panel id="editions" class="table-top">
+      <Zoomable
+        key={desk.edition}
+        label="{desk.edition.label} menu"
+        fills={true}
+        most={4.0}
+        index={desk.page_index}
+        count={desk.layout.page_count()}
+        on.swipe={desk.turn_to(value)}
+      >
+        <div class="mat">
+          <Paper layout={desk.layout} index={desk.page_index} ink={store.menu.ink}/>
+        </div>
+      </Zoomable>
+    </tabs.Panel>
+  </section>
+}
+
+view Summary() {
+  live dishes = printed_blocks(store.menu, desk.edition).count(block => block.kind is :dish)
+
+  <p class="summary muted">
+    "{@dishes.with_noun("dish", "dishes")} · {store.menu.setup(desk.edition).paper.label} · type at {desk.layout.sheet.zoom}%"
+  </p>
+}
+
+view Pager() {
+  live number = desk.page_index + 1
+
+  <div class="pager">
+    <button
+      class="ghost icon small"
+      aria-label="Previous page"
+      disabled={@number == 1}
+      on.click={desk.turn_to(desk.page_index - 1)}
+    >
+      <Icon name={icons.chevron_left}/>
+    </button>
+    <span>"Page {@number} of {desk.layout.page_count()}"</span>
+    <button
+      class="ghost icon small"
+      aria-label="Next page"
+      disabled={@number == desk.layout.page_count()}
+      on.click={desk.turn_to(desk.page_index + 1)}
+    >
+      <Icon name={icons.chevron_right}/>
+    </button>
+  </div>
+}
