@@ -1,0 +1,27 @@
+// Reads a menu that was saved, in the browser or in a file.
+import json
+import ./menu { Menu }
+
+// This is far more than anyone could use up, and leaves room to go on counting.
+const most_ids = 1_000_000_000
+
+// A file may have been edited by hand, and everything else takes it that an id names one thing.
+pub fn read_menu(text: Str) -> Menu? {
+  menu = try json.try_decode<Menu>(text)
+  if has_sound_ids(menu) { menu } else { none }
+}
+
+fn has_sound_ids(menu: Menu) -> Bool {
+  var ids = menu.courses.map(course => course.id)
+  for shelved in menu.shelf {
+    if not ids.has(shelved.course.id) { ids.push(shelved.course.id) }
+  }
+
+  ids += menu.blocks().map(block => block.id)
+  ids += menu.shelf.map(shelved => shelved.block.id)
+  ids += menu.marks.map(mark => mark.id)
+  Set.of(ids).size == ids.size
+    and 0 <= menu.next_id <= most_ids
+    and ids.all(id => 0 <= id < menu.next_id)
+    and menu.shelf.all(shelved => shelved.course.blocks.is_empty())
+}

@@ -1,0 +1,45 @@
+import ./editing { add_block, add_course, change_block, duplicate_block, move_block }
+import ./fixtures { small_menu }
+import ./shelf { put_back, remove_block, remove_course }
+
+type Id = Int where 10 <= it <= 33
+type Place = Int where 0 <= it <= 3
+
+type Step =
+  | add(Id)
+  | add_course
+  | duplicate(Id)
+  | move(Id, Place, Place)
+  | remove(Id)
+  | remove_course(Id)
+  | put_back(Id)
+
+test "whatever is done to a menu, it reads back, and no dish is lost" (steps: List<Step>) {
+  var menu = small_menu()
+  for step in steps {
+    match step {
+      :add(course) => _ = add_block(edit menu, course, :dish)
+      :add_course => _ = add_course(edit menu)
+      :duplicate(id) => _ = duplicate_block(edit menu, id)
+      :move(id, course, position) => move_block(edit menu, id, course, position)
+      :remove(id) => remove_block(edit menu, id)
+      :remove_course(id) => remove_course(edit menu, id)
+      :put_back(id) => put_back(edit menu, id)
+    }
+  }
+
+  expect read_menu(json.encode(menu)) == menu
+  kept = menu.blocks() + menu.shelf.map(shelved => shelved.block)
+  expect small_menu().blocks().all(block => kept.has(block))
+}
+
+test "other JSON isn't taken for an empty menu" {
+  expect read_menu(each("", "[]", `{}`, `{"name": "package"}`)) is none
+}
+
+test "a menu whose ids clash, or soon would, is refused" {
+  var menu = small_menu()
+  clashing = each(12, 10, 30)
+  change_block(edit menu, 21, block => block.id = clashing)
+  expect read_menu(json.encode(menu)) is none
+}
