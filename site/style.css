@@ -10,3 +10,14 @@
   --menu-sans: Helvetica, Arial, "Liberation Sans", Arimo, sans-serif;
   --menu-mono: "Courier New", "Liberation Mono", Cousine, Courier, monospace;
 }
+
+/* A dietary mark, as the editor shows it. */
+.code {
+  padding: 0 0.4em;
+  border: 1px solid;
+  border-radius: 1em;
+  color: var(--primary-text);
+  font-size: 0.8em;
+  font-weight: 700;
+  line-height: 1.3;
+}

@@ -1,7 +1,45 @@
+// A menu builder: the editor on one side, and the composed edition on the other.
+import extra/panes { Pane, Panes }
+import widgets/shortcuts { Command }
+import widgets/tooltips { Tooltips }
+import ./store
+import ./views/editor { Editor }
 import ./views/preview { Preview }
+import ./views/top_bar { TopBar }
+
+type Shortcut = undo | redo
+
+const commands = [
+  Command { id: Shortcut.undo, label: "Undo", keys: "mod+z" },
+  Command { id: Shortcut.redo, label: "Redo", keys: "mod+shift+z" },
+  Command { id: Shortcut.redo, label: "Redo", keys: "mod+y" },
+]
+
+const sides = [
+  Pane { label: "Editor", size: 480, least: 360 },
+  Pane { label: "Preview", least: 360 },
+]
 
 view Page() {
-  <div class="app">
-    <main><Preview/></main>
+  var listener = shortcuts.Listener()
+
+  fn run_shortcut(event: KeyEvent) {
+    shortcut = @listener.press(event, commands) else return
+    match shortcut {
+      :undo => store.go_back()
+      :redo => store.go_forward()
+    }
+  }
+
+  <div class="app" on.keydown={run_shortcut(event)}>
+    <TopBar/>
+    <main>
+      <Panes panes={sides}>
+        view pane(index) {
+          if index == 0 { <Editor/> } else { <Preview/> }
+        }
+      </Panes>
+    </main>
+    <Tooltips/>
   </div>
 }

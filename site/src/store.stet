@@ -1,4 +1,69 @@
-// The menu that's being worked on.
+// The menu that's being worked on. Every change is saved at once, and can be undone.
+import storage
+import extra/undo
+import ./rules/editing
+import ./rules/menu { Block, Course, Menu }
+import ./rules/saving { read_menu }
 import ./sample { sample_menu }
 
-pub var menu = sample_menu()
+var history = undo.History<Menu>.new(max_steps: 200)
+
+// The field that the last change was typed in. More typing there joins the same step of Undo.
+var last_field: Text? = none
+
+// Undo would erase what another tab has done, so a change from there clears it.
+live saved = storage.slot(
+  "menu",
+  sample_menu(),
+  from_text: read_menu,
+  area: :unsent,
+  on.outside_change: forget_history(),
+)
+
+pub live menu = @saved.value
+pub live can_undo = @history.can_undo()
+pub live can_redo = @history.can_redo()
+
+pub fn change(make_change: fn(edit Menu), field: Text? = none) {
+  @saved.read_again()
+  var changed = copy @menu
+  make_change(edit changed)
+  if changed == @menu { return }
+  if field is none or field != @last_field { @history.record(@menu) }
+  @last_field = field
+  @saved.set(changed)
+}
+
+pub fn change_block(id: Int, make_change: fn(edit Block), field: Text? = none) {
+  change(
+    it => editing.change_block(edit it, id, make_change),
+    field: field.map(name => "{id} {name}"),
+  )
+}
+
+pub fn change_course(id: Int, make_change: fn(edit Course), field: Text? = none) {
+  change(
+    it => editing.change_course(edit it, id, make_change),
+    field: field.map(name => "{id} {name}"),
+  )
+}
+
+pub fn go_back() {
+  var earlier = copy @menu
+  if @history.undo(edit earlier) { restore(earlier) }
+}
+
+pub fn go_forward() {
+  var later = copy @menu
+  if @history.redo(edit later) { restore(later) }
+}
+
+fn restore(version: Menu) {
+  @last_field = none
+  @saved.set(version)
+}
+
+fn forget_history() {
+  @history.clear()
+  @last_field = none
+}

@@ -1,0 +1,19 @@
+.stack { outline: none }
+
+.course {
+  border: 1px solid var(--border);
+  border-radius: var(--radius);
+  background: var(--card);
+}
+
+.course :global(ul:has(> .sortable-row)) { gap: 0 }
+
+.course :global(.sortable-row) {
+  align-items: start;
+  gap: 0;
+  padding: 0 0.375rem 0 0.125rem;
+  border-width: 1px 0 0;
+  border-radius: 0;
+}
+
+.course :global(.sortable-handle) { align-self: start; height: 3rem }

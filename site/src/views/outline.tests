@@ -1,0 +1,52 @@
+import test_tabs { css, open_tab }
+import ../reading { printed, show }
+
+with test_tabs
+
+test "unticking a dish takes it, its prices and its mark out of that edition alone" {
+  tab = open_tab("/")
+  expect printed(tab, "price")[..5] == ["5.00", "8.00", "6.50", "10.50", "11.00"]
+  tab.click("Clam Chowder at lunch")
+  expect printed(tab, "name")[..3] == ["Roasted Tomato", "French Onion", "Red Lentil"]
+  expect printed(tab, "price")[..3] == ["5.00", "8.00", "11.00"]
+  expect printed(tab, "legend") == ["Vegetarian", "Vegan", "Gluten free", "Contains nuts"]
+  show(tab, "Dinner")
+  expect printed(tab, "name")[..3] == ["Roasted Tomato", "Clam Chowder", "French Onion"]
+}
+
+test "a course disappears with its last dish, and its note goes too" {
+  tab = open_tab("/")
+  for soup in ["Roasted Tomato", "Clam Chowder", "Red Lentil"] { tab.click("{soup} at lunch") }
+  expect printed(tab, "size")[..2] == ["BOWL", "HALF"]
+  expect printed(tab, "description")[0] == "All come with our own sourdough"
+  tab.click("French Onion at lunch")
+  expect printed(tab, "course")[0] == "SALADS"
+  expect printed(tab, "description")[0].starts_with("Goat cheese")
+}
+
+test "a course that's unticked and ticked again keeps its dishes' own ticks" {
+  tab = open_tab("/")
+  show(tab, "Dinner")
+  tab.click("Soups at dinner")
+  expect printed(tab, "course")[0] == "SALADS" and tab.is_disabled("French Onion at dinner")
+  tab.click("Soups at dinner")
+  expect printed(tab, "name")[2..4] == ["French Onion", "Beet & Walnut"]
+}
+
+test "a dish that's dragged to another course keeps its own sizes there" {
+  tab = open_tab("/")
+  tab.resize(1400, 1000)
+  tab.drag("Move Beet & Walnut", "Move Red Lentil")
+  expect printed(tab, "size")[..6] == ["CUP", "BOWL", "HALF", "WHOLE", "CUP", "BOWL"]
+  expect printed(tab, "name")[2..6]
+    == ["French Onion", "Beet & Walnut", "Red Lentil", "Little Gem Caesar"]
+}
+
+test "a move by the keys happens at the drop, and Escape calls it off" {
+  tab = open_tab("/")
+  tab.focus("Move Roasted Tomato")
+  for key in ["space", "down", "escape"] { tab.press(key) }
+  expect tab.is_disabled("Undo")
+  for key in ["space", "down", "space"] { tab.press(key) }
+  expect printed(tab, "name")[..3] == ["Clam Chowder", "Roasted Tomato", "French Onion"]
+}
