@@ -7,3 +7,8 @@ pub fn printed(tab: BrowserTab, kind: Str) -> List<Text> {
 }
 
 pub fn show(tab: BrowserTab, name: Str) { tab.click(role(:tab, name)) }
+
+// All that the previewed page prints for one block.
+pub fn entry(tab: BrowserTab, id: Int) -> List<Text> {
+  tab.texts(css(".preview [data-block='{id}'] text"))
+}

@@ -24,14 +24,17 @@ pub live menu = @saved.value
 pub live can_undo = @history.can_undo()
 pub live can_redo = @history.can_redo()
 
-pub fn change(make_change: fn(edit Menu), field: Text? = none) {
+pub fn change<R: Owned>(make_change: fn(edit Menu) -> R, field: Text? = none) -> R {
   @saved.read_again()
   var changed = copy @menu
-  make_change(edit changed)
-  if changed == @menu { return }
-  if field is none or field != @last_field { @history.record(@menu) }
-  @last_field = field
-  @saved.set(changed)
+  outcome = make_change(edit changed)
+  if changed != @menu {
+    if field is none or field != @last_field { @history.record(@menu) }
+    @last_field = field
+    @saved.set(changed)
+  }
+
+  outcome
 }
 
 pub fn change_block(id: Int, make_change: fn(edit Block), field: Text? = none) {

@@ -108,3 +108,13 @@ fn place_for(heading: Str, headings: [Text], later: [Price]) -> Size {
   headings.find_where(other => other == each or later.any(price => heading_of(price) == other))
     else headings.size
 }
+
+// The sizes that these blocks come in, each spelled as it first was, other than those `taken`.
+pub fn sizes_in(blocks: [Block], taken: [Price]) -> List<Text> {
+  var seen = Set.of(taken.map(heading_of) + [each]), sizes = List<Text>()
+  for price in blocks.flat_map(block => block.prices) {
+    if seen.add(heading_of(price)) { sizes.push(unicode.trim(price.size)) }
+  }
+
+  sizes
+}

@@ -1,6 +1,15 @@
 .block { flex: 1; min-width: 0; scroll-margin: 1rem }
 .line { display: flex; align-items: center; gap: 0.375rem; min-height: 3rem }
-.summary { display: grid; flex: 1; min-width: 0; gap: 0; justify-content: stretch; text-align: start }
+
+.summary {
+  display: grid;
+  flex: 1;
+  align-self: stretch;
+  place-content: center stretch;
+  gap: 0;
+  min-width: 0;
+  text-align: start;
+}
 
 .title {
   overflow: hidden;
@@ -19,3 +28,4 @@ small {
 }
 
 .kind { font-size: 0.6875rem; letter-spacing: 0.05em; text-transform: uppercase }
+.summary:hover .title, [aria-expanded="true"] .title { color: var(--primary-text) }

@@ -1,18 +1,27 @@
+import ../desk
 import ../rules/editions { marks_on }
 import ../rules/menu { Block, Edition }
 import ../store
 import ../wording { block_title, noun }
+import ./block_form { BlockForm }
 import ./edition_ticks { EditionTicks }
 
 pub view BlockRow(block: Block, allowed: Set<Edition>) {
   live title = block_title(block)
+  live is_open = desk.open_block == block.id
 
   <div class="block" id="block-{block.id}">
     <div class="line">
-      <div class="summary">
+      <button
+        class="plain summary"
+        id="edit-{block.id}"
+        aria-label="Edit {@title}"
+        aria-expanded={@is_open}
+        on.click={if @is_open { desk.close() } else { desk.open(block.id) }}
+      >
         <span class="title">{@title}</span>
         <Details block={block}/>
-      </div>
+      </button>
       <EditionTicks
         name={@title}
         ticked={block.editions}
@@ -20,6 +29,7 @@ pub view BlockRow(block: Block, allowed: Set<Edition>) {
         on.change={store.change_block(block.id, it => it.editions = copy value)}
       />
     </div>
+    if @is_open { <BlockForm block={block}/> }
   </div>
 }
 

@@ -16,4 +16,7 @@
   border-radius: 0;
 }
 
-.course :global(.sortable-handle) { align-self: start; height: 3rem }
+.course :global(.sortable-handle) { align-self: start; margin-top: 0.75rem }
+
+footer { display: flex; padding: 0.25rem; border-top: 1px solid var(--border) }
+footer button { color: var(--muted-foreground) }

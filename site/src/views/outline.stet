@@ -1,8 +1,11 @@
 // The courses and their blocks, in the order that every edition keeps.
+import icons { Icon }
 import extra/sortable
+import ../commands
 import ../rules/editing { move_block }
+import ../rules/menu { Course, Kind }
 import ../store
-import ../wording { block_title, course_title }
+import ../wording { block_title, course_title, noun }
 import ./block_row { BlockRow }
 import ./course_header { CourseHeader }
 
@@ -27,7 +30,21 @@ pub view Outline() {
         >
           view row(block) { <BlockRow block={block} allowed={course.editions}/> }
         </sortable.Column>
+        <footer>
+          <AddButton course={course} kind={:dish} label="Dish"/>
+          <AddButton course={course} kind={:note} label="Note"/>
+        </footer>
       </section>
     }
   </div>
+}
+
+view AddButton(course: Course, kind: Kind, label: Str) {
+  <button
+    class="ghost small"
+    aria-label="Add a {noun(kind)} to {course_title(course)}"
+    on.click={commands.add_block(course.id, kind)}
+  >
+    <Icon name={icons.plus}/>{label}
+  </button>
 }

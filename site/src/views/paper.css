@@ -37,6 +37,11 @@ line { stroke: currentColor; stroke-width: 0.5 }
 .outline { fill: none; stroke: currentColor; stroke-width: 0.5 }
 .shade { fill: currentColor; fill-opacity: 0.06 }
 
+.halo { fill: transparent; stroke-width: 0.8 }
+.body { cursor: pointer }
+.body:hover .halo { fill: rgb(60 110 200 / 0.07) }
+.chosen .halo { stroke: #3c6ec8 }
+
 @media screen and (prefers-reduced-motion: no-preference) {
   .entry { transition: translate 0.3s ease }
 }

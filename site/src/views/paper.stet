@@ -17,7 +17,7 @@ fn entries_on(layout: Layout, index: Int) -> List<Placed> {
   }))
 }
 
-pub view Paper(layout: Layout, index: Int, ink: Ink) {
+pub view Paper(layout: Layout, index: Int, ink: Ink, chosen: Int? = none, on.pick: Int) {
   sheet = layout.sheet
 
   <svg class="paper" viewBox="0 0 {sheet.width} {sheet.height}" style.color={ink.color}>
@@ -28,25 +28,32 @@ pub view Paper(layout: Layout, index: Int, ink: Ink) {
       </g>
     }
     for placed in entries_on(layout, index) {
-      entry = placed.entry
-      <g class="entry" style.translate="{placed.left}px {entry.top}px">
-        <g transform="translate(0 {-entry.lead.height})"><Shapes drawing={entry.lead}/></g>
-        if entry.body.is_shaded {
-          <rect
-            class="shade"
-            x="-7"
-            rx="2"
-            width={sheet.column_width() + 14.0}
-            height={entry.body.height}
-          />
-        }
-        <g class="body"><Shapes drawing={entry.body}/></g>
-      </g>
+      <PlacedEntry
+        placed={placed}
+        width={sheet.column_width()}
+        is_chosen={chosen == placed.block}
+        on.pick={on.pick(placed.block)}
+      />
     }
     <g class="foot" transform="translate({sheet.margin} {sheet.foot_top()})">
       <Shapes drawing={sheet.foot}/>
     </g>
   </svg>
+}
+
+view PlacedEntry(placed: Placed, width: F64, is_chosen: Bool, on.pick) {
+  entry = placed.entry
+
+  <g class="entry" style.translate="{placed.left}px {entry.top}px">
+    <g transform="translate(0 {-entry.lead.height})"><Shapes drawing={entry.lead}/></g>
+    <g class="body" class.chosen={is_chosen} data-block={entry.block} on.click={on.pick()}>
+      if entry.body.is_shaded {
+        <rect class="shade" x="-7" rx="2" width={width + 14.0} height={entry.body.height}/>
+      }
+      <rect class="halo" x="-9" y="-2" rx="4" width={width + 18.0} height={entry.body.height + 4}/>
+      <Shapes drawing={entry.body}/>
+    </g>
+  </g>
 }
 
 view Shapes(drawing: Drawing) {

@@ -34,7 +34,13 @@ pub view Preview() {
         on.swipe={desk.turn_to(value)}
       >
         <div class="mat">
-          <Paper layout={desk.layout} index={desk.page_index} ink={store.menu.ink}/>
+          <Paper
+            layout={desk.layout}
+            index={desk.page_index}
+            ink={store.menu.ink}
+            chosen={desk.open_block}
+            on.pick={desk.open(value)}
+          />
         </div>
       </Zoomable>
     </tabs.Panel>

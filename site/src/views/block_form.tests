@@ -1,0 +1,67 @@
+import test_tabs { css, open_tab, role }
+import ../reading { entry, printed }
+
+with test_tabs
+
+test "a new soup starts with the course's sizes, and prints as it's typed" {
+  tab = open_tab("/")
+  tab.click("Add a dish to Soups")
+  expect tab.is_focused("Name") and (tab.value("Size 1"), tab.value("Size 2")) == ("Cup", "Bowl")
+  tab.type("Name", "Borscht")
+  tab.type("Description", "With dill")
+  tab.type("Price 1", "4,5")
+  tab.type("Price 2", "$7")
+  tab.click("Gluten free")
+  tab.click("Vegetarian")
+  tab.click("Done")
+  expect entry(tab, 100) == ["Borscht", "V", "GF", "4.50", "7.00", "With dill"]
+  expect printed(tab, "name")[3..6] == ["Red Lentil", "Borscht", "Beet & Walnut"]
+  expect tab.is_focused("Edit Borscht")
+  expect tab.texts(css("#block-100 small span")) == ["Cup 4.50 · Bowl 7.00", "V", "GF"]
+}
+
+test "a new size gets a column, which goes again with its last price" {
+  tab = open_tab("/")
+  tab.click("Edit French Onion")
+  tab.click("Add a size")
+  tab.type("Size 2", "lar")
+  tab.click(role(:option, "Large"))
+  tab.type("Price 2", "15")
+  expect printed(tab, "size")[..4] == ["CUP", "BOWL", "LARGE", "HALF"]
+  tab.click("Remove size 1")
+  expect (tab.value("Size 1"), tab.value("Price 1")) == ("Large", "15")
+  tab.type("Price 1", "")
+  expect printed(tab, "size")[..3] == ["CUP", "BOWL", "HALF"]
+}
+
+test "a dish that's left empty is dropped, and one that's half filled is kept" {
+  tab = open_tab("/")
+  tab.click("Add a dish to Soups")
+  tab.click("Add a dish to Soups")
+  expect tab.count("Edit Unnamed dish") == 1
+  tab.press("escape")
+  expect tab.count("Edit Unnamed dish") == 0
+  tab.click("Add a dish to Soups")
+  tab.type("Description", "With dill")
+  tab.click("Edit Latte")
+  tab.reload()
+  tab.click("Edit Unnamed dish")
+  expect tab.value("Description") == "With dill"
+}
+
+test "a click on the printed page opens that dish, and a copy of it can be changed alone" {
+  tab = open_tab("/")
+  tab.click(css(".preview text", text: "French Onion"))
+  expect tab.value("Name") == "French Onion" and tab.value("Price 1") == "11"
+  tab.click("Duplicate")
+  tab.type("Name", "Leek")
+  expect printed(tab, "name")[2..5] == ["French Onion", "Leek", "Red Lentil"]
+}
+
+test "Undo puts back what's in the open form too" {
+  tab = open_tab("/")
+  tab.click("Edit French Onion")
+  tab.type("Price 1", "99")
+  tab.click("Undo")
+  expect tab.value("Price 1") == "11"
+}
