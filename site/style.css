@@ -21,3 +21,5 @@
   font-weight: 700;
   line-height: 1.3;
 }
+
+.hint { margin: 0; color: var(--muted-foreground); font-size: 0.8125rem }

@@ -1,6 +1,7 @@
 // A menu builder: the editor on one side, and the composed edition on the other.
 import extra/panes { Pane, Panes }
 import widgets/shortcuts { Command }
+import widgets/toasts { ToastList }
 import widgets/tooltips { Tooltips }
 import ./store
 import ./views/editor { Editor }
@@ -40,6 +41,7 @@ view Page() {
         }
       </Panes>
     </main>
+    <ToastList/>
     <Tooltips/>
   </div>
 }

@@ -1,8 +1,11 @@
 // Changes to the menu that also move the focus, or have something to tell the person.
+import widgets/toasts
 import ./desk
 import ./rules/editing
-import ./rules/menu { Kind }
+import ./rules/menu { Block, Course, Kind }
+import ./rules/shelf
 import ./store
+import ./wording { block_title, course_title }
 
 pub fn add_block(course: Int, kind: Kind) {
   desk.close()
@@ -11,4 +14,29 @@ pub fn add_block(course: Int, kind: Kind) {
 
 pub fn duplicate_block(id: Int) {
   desk.open(store.change(it => editing.duplicate_block(edit it, id)))
+}
+
+pub action remove_block(block: Block) {
+  overlap if running
+
+  if desk.open_block == block.id { desk.close() }
+  store.change(it => shelf.remove_block(edit it, block.id))
+  if block.is_blank() { return }
+  if await toasts.show_with_button("Removed {block_title(block)}.", "Put back") {
+    put_back(block.id)
+  }
+}
+
+pub fn put_back(id: Int) { store.change(it => shelf.put_back(edit it, id)) }
+
+pub fn add_course() {
+  id = store.change(it => editing.add_course(edit it))
+  Window.focus("course-{id}")
+}
+
+pub fn remove_course(course: Course) {
+  store.change(it => shelf.remove_course(edit it, course.id))
+  if course.blocks.any(block => not block.is_blank()) {
+    toasts.show("Removed {course_title(course)}. What it held is on the shelf.")
+  }
 }

@@ -4,6 +4,12 @@ import ./rules/menu { Edition }
 import ./rules/shelf { remove_block }
 import ./store
 
+pub table Section | label: Str {
+  dishes          | "Dishes"
+  shelf           | "Shelf"
+}
+
+pub var section = Section.dishes
 pub var edition = Edition.lunch
 
 // The id of the block whose form is open.
@@ -22,13 +28,18 @@ task follow_open_block {
   if @open_page is some(index) { @wanted_page = index }
 }
 
+pub fn show_section(chosen: Section) {
+  close()
+  @section = chosen
+}
+
 pub fn show_edition(chosen: Edition) { (@edition, @wanted_page) = (chosen, 0) }
 
 pub fn turn_to(index: Int) { @wanted_page = index }
 
 pub fn open(id: Int) {
   if @open_block != id { close() }
-  @open_block = id
+  (@section, @open_block) = (:dishes, id)
   Window.focus("block-name")
   Window.scroll_into_view("block-{id}")
 }

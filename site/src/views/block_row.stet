@@ -1,3 +1,5 @@
+import icons { Icon }
+import ../commands
 import ../desk
 import ../rules/editions { marks_on }
 import ../rules/menu { Block, Edition }
@@ -28,6 +30,14 @@ pub view BlockRow(block: Block, allowed: Set<Edition>) {
         allowed={allowed}
         on.change={store.change_block(block.id, it => it.editions = copy value)}
       />
+      <button
+        class="ghost icon small"
+        aria-label="Remove {@title}"
+        data-tip="Remove to the shelf"
+        on.click={commands.remove_block(block)}
+      >
+        <Icon name={icons.x}/>
+      </button>
     </div>
     if @is_open { <BlockForm block={block}/> }
   </div>

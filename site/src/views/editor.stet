@@ -1,7 +1,31 @@
+import widgets/tabs
+import ../desk { Section }
+import ../store
 import ./outline { Outline }
+import ./shelf_panel { ShelfPanel }
 
 pub view Editor() {
   <section class="editor" aria-label="Editor">
-    <div class="panel"><Outline/></div>
+    <tabs.Tabs
+      id="sections"
+      class="sections"
+      aria-label="Section"
+      items={Section.all}
+      selected={desk.section}
+      on.select={desk.show_section(value)}
+    >
+      view label(section) {
+        {section.label}
+        if section == :shelf and not store.menu.shelf.is_empty() {
+          <span class="badge" aria-hidden="true">"{store.menu.shelf.size}"</span>
+        }
+      }
+    </tabs.Tabs>
+    <tabs.Panel id="sections" class="panel" key={desk.section}>
+      match desk.section {
+        :dishes => <Outline/>
+        :shelf => <ShelfPanel/>
+      }
+    </tabs.Panel>
   </section>
 }

@@ -19,6 +19,14 @@ pub view Outline() {
   )
 
   <div class="stack" tabindex="-1">
+    <p class="hint">
+      "Click a dish, here or on the page, to change it. "
+      <b>"L"</b> ", "
+      <b>"D"</b>
+      " and "
+      <b>"T"</b>
+      " put it in the lunch, dinner and takeout editions."
+    </p>
     for at, course in store.menu.courses {
       <section class="course">
         <CourseHeader course={course}/>
@@ -36,6 +44,10 @@ pub view Outline() {
         </footer>
       </section>
     }
+    <button on.click={commands.add_course()}><Icon name={icons.plus}/>"Add a course"</button>
+    <p class="hint">
+      "A course with no dishes isn’t printed. For a note that stands by itself, add a course and leave its name empty."
+    </p>
   </div>
 }
 

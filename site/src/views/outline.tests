@@ -50,3 +50,17 @@ test "a move by the keys happens at the drop, and Escape calls it off" {
   for key in ["space", "down", "space"] { tab.press(key) }
   expect printed(tab, "name")[..3] == ["Clam Chowder", "Roasted Tomato", "French Onion"]
 }
+
+test "a new course is printed once it has a dish, and can be moved" {
+  tab = open_tab("/")
+  tab.click("Add a course")
+  expect tab.is_focused(css("#course-100"))
+  tab.type(css("#course-100"), "Sides")
+  expect printed(tab, "course").last() == "DRINKS"
+  tab.click("Add a dish to Sides")
+  tab.type("Name", "Fries")
+  expect printed(tab, "course").last() == "SIDES"
+  tab.click("More for Sides")
+  tab.click("Move up")
+  expect printed(tab, "course").reversed()[..3] == ["DRINKS", "SIDES", "SWEETS"]
+}
