@@ -4,6 +4,8 @@
 
 :root {
   --table: light-dark(#e7e0d5, #2a2523);
+  --flag-text: light-dark(#8a4b00, #ffc670);
+  --flag-fill: light-dark(#fff0d1, #45320f);
 
   /* These have the letter widths that the layout measures by. */
   --menu-serif: "Times New Roman", "Liberation Serif", Tinos, Times, serif;

@@ -1,6 +1,6 @@
 // Finds the set meals that name a dish which a guest can't have.
 import ./editions { printed_blocks }
-import ./menu { Block, Edition, Menu }
+import ./menu { Block, Choice, Edition, Menu }
 
 // Why a set meal can't offer a dish: it's off the menu, or these editions have the meal without it.
 pub type Reason = removed | left_out(List<Edition>)
@@ -47,4 +47,11 @@ pub fn offered(meal: Block, printed: [Block]) -> List<List<Block>> {
   meal.choices()
     .map(choice => choice.flat_map(id => printed.filter(block => block.id == id)))
     .filter(dishes => not dishes.is_empty())
+}
+
+// Replaces one part of a set meal, or adds one if `at` is past the last. An empty part is dropped.
+pub fn set_choice(edit meal: Block, at: Int, dishes: Choice) {
+  var choices = meal.choices()
+  if at < choices.size { choices[at] = dishes } else { choices.push(dishes) }
+  meal.kind = :set_meal(choices.filter(choice => not choice.is_empty()))
 }

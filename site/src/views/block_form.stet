@@ -4,6 +4,7 @@ import ../commands
 import ../desk
 import ../rules/menu { Block }
 import ../store
+import ./choice_fields { ChoiceFields }
 import ./price_fields { PriceFields }
 
 pub view BlockForm(block: Block) {
@@ -36,6 +37,7 @@ pub view BlockForm(block: Block) {
         )}
       ></textarea>
     </label>
+    if block.kind is :set_meal(_) { <ChoiceFields meal={block}/> }
     if block.is_food() { <PriceFields block={block}/> }
     <MarkPicker block={block}/>
     <footer>

@@ -40,6 +40,7 @@ pub view Outline() {
         </sortable.Column>
         <footer>
           <AddButton course={course} kind={:dish} label="Dish"/>
+          <AddButton course={course} kind={:set_meal([])} label="Set meal"/>
           <AddButton course={course} kind={:note} label="Note"/>
         </footer>
       </section>
