@@ -5,7 +5,7 @@ import ./rules/editing
 import ./rules/menu { Block, Course, Kind }
 import ./rules/shelf
 import ./store
-import ./wording { block_title, course_title }
+import ./wording { course_title, removal_notice }
 
 pub fn add_block(course: Int, kind: Kind) {
   desk.close()
@@ -22,7 +22,7 @@ pub action remove_block(block: Block) {
   if desk.open_block == block.id { desk.close() }
   store.change(it => shelf.remove_block(edit it, block.id))
   if block.is_blank() { return }
-  if await toasts.show_with_button("Removed {block_title(block)}.", "Put back") {
+  if await toasts.show_with_button(removal_notice(block, store.menu), "Put back") {
     put_back(block.id)
   }
 }

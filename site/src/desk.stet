@@ -1,6 +1,7 @@
 // What the person is looking at. None of this is saved.
 import ./layout/compose { compose }
 import ./rules/menu { Edition }
+import ./rules/proofreading { findings_in }
 import ./rules/shelf { remove_block }
 import ./store
 
@@ -18,6 +19,7 @@ pub var open_block: Int? = none
 var wanted_page = 0
 
 pub live layout = compose(store.menu, @edition)
+pub live findings = findings_in(store.findings, store.menu, @edition) + @layout.findings()
 pub live page_index: Size = @wanted_page.clamp(0, @layout.page_count() - 1)
 
 live open_page = if @open_block is some(id) { @layout.page_of(id) } else { none }

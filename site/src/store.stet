@@ -3,6 +3,7 @@ import storage
 import extra/undo
 import ./rules/editing
 import ./rules/menu { Block, Course, Menu }
+import ./rules/proofreading { proofread }
 import ./rules/saving { read_menu }
 import ./sample { sample_menu }
 
@@ -21,6 +22,7 @@ live saved = storage.slot(
 )
 
 pub live menu = @saved.value
+pub live findings = proofread(@menu)
 pub live can_undo = @history.can_undo()
 pub live can_redo = @history.can_redo()
 

@@ -1,6 +1,8 @@
 // What the editor calls things.
 import unicode
 import ./rules/menu { Block, Course, Kind, Menu, is_blank }
+import ./rules/proofreading { Problem }
+import ./rules/set_meals { Reason }
 
 pub table noun(kind: Kind) -> Str {
   :dish        => "dish"
@@ -18,9 +20,35 @@ pub fn course_title(course: Course) -> Text {
   if course.has_heading() { unicode.trim(course.name) } else { "Course with no heading" }
 }
 
-// The name of a set meal's dish, which may no longer be on the menu.
-pub fn dish_title(menu: Menu, id: Int) -> Text {
+// A set meal can still have the id of a dish that's on the shelf, or was deleted from it.
+pub fn title_of(menu: Menu, id: Int) -> Text {
   if menu.block(id) is some(block) { return block_title(block) }
   shelved = menu.shelf.first_where(it => it.block.id == id) else return "A deleted dish"
   block_title(shelved.block)
+}
+
+pub fn explain(problem: Problem, menu: Menu) -> Text {
+  match problem {
+    :missing_dish(flag) => "{title_of(menu, flag.dish)} {where_it_went(flag.reason)}."
+    :no_dishes => "It includes no dishes."
+    :no_name => "It has no name."
+    :no_price => "It has no price."
+    :mistyped(amount) => "“{amount}” doesn’t look like a price."
+    :repeated_size => "It has two prices for the same size."
+    :too_tall => "It’s too tall for a column. Try fewer columns or larger paper."
+  }
+}
+
+fn where_it_went(reason: Reason) -> Text {
+  match reason {
+    :removed => "is off the menu"
+    :left_out(editions) =>
+      "isn’t in the {editions.map(edition => edition.name).join(" or ")} edition"
+  }
+}
+
+pub fn removal_notice(block: Block, menu: Menu) -> Text {
+  meals = menu.blocks().filter(meal => meal.includes(block.id)).map(block_title)
+  removed = "Removed {block_title(block)}."
+  if meals.is_empty() { removed } else { "{removed} That flags {meals.join(" and ")}." }
 }

@@ -2,6 +2,7 @@
 import ../rules/balance { Slot, Span, column_ends, cut }
 import ../rules/editions { printed_courses }
 import ../rules/menu { Course, Edition, Menu, in_order }
+import ../rules/proofreading { Finding }
 import ./columns { Column, stack_columns }
 import ./sheet { Sheet }
 import ./strip { spans_of, strip }
@@ -32,6 +33,17 @@ pub fn Layout.columns_on(self, page: Int) -> [Column] {
 pub fn Layout.page_of(self, block: Int) -> Int? {
   (try @columns.find_where(column => column.entries.any(entry => entry.block == block)))
     / @sheet.column_count
+}
+
+// A block is never split, so one that's taller than a column runs past the end of it.
+pub fn Layout.findings(self) -> List<Finding> {
+  @columns.filter_map(column => {
+    if column.bottom <= @sheet.foot_top() { return none }
+    some(Finding {
+      block: (try column.entries.max_by(entry => entry.body.height)).block,
+      problem: :too_tall,
+    })
+  })
 }
 
 // The largest type that takes no more pages than the smallest would.

@@ -7,6 +7,7 @@ import ../store
 import ../wording { block_title, noun }
 import ./block_form { BlockForm }
 import ./edition_ticks { EditionTicks }
+import ./flags { BlockFlags }
 
 pub view BlockRow(block: Block, allowed: Set<Edition>) {
   live title = block_title(block)
@@ -40,6 +41,7 @@ pub view BlockRow(block: Block, allowed: Set<Edition>) {
       </button>
     </div>
     if @is_open { <BlockForm block={block}/> }
+    <BlockFlags block={block.id}/>
   </div>
 }
 

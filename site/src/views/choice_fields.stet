@@ -4,7 +4,7 @@ import widgets/combobox { MultiSelect, Option }
 import ../rules/menu { Block, Choice }
 import ../rules/set_meals { flags_on, set_choice }
 import ../store
-import ../wording { block_title, dish_title }
+import ../wording { block_title, title_of }
 
 pub view ChoiceFields(meal: Block) {
   <fieldset>
@@ -17,7 +17,7 @@ pub view ChoiceFields(meal: Block) {
 view ChoiceField(meal: Block, at: Int) {
   var query = ""
   live dishes: Choice = meal.choices().get(at) else []
-  live chosen = @dishes.map(id => Option { value: "{id}", label: dish_title(store.menu, id) })
+  live chosen = @dishes.map(id => Option { value: "{id}", label: title_of(store.menu, id) })
   live missing = flags_on(meal, store.menu).map(flag => "{flag.dish}")
   live options = store.menu.blocks()
     .filter(block => block.kind is :dish and text_search.contains(block.name, @query))

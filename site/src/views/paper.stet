@@ -17,7 +17,14 @@ fn entries_on(layout: Layout, index: Int) -> List<Placed> {
   }))
 }
 
-pub view Paper(layout: Layout, index: Int, ink: Ink, chosen: Int? = none, on.pick: Int) {
+pub view Paper(
+  layout: Layout,
+  index: Int,
+  ink: Ink,
+  chosen: Int? = none,
+  flagged: [Int] = [],
+  on.pick: Int,
+) {
   sheet = layout.sheet
 
   <svg class="paper" viewBox="0 0 {sheet.width} {sheet.height}" style.color={ink.color}>
@@ -32,6 +39,7 @@ pub view Paper(layout: Layout, index: Int, ink: Ink, chosen: Int? = none, on.pic
         placed={placed}
         width={sheet.column_width()}
         is_chosen={chosen == placed.block}
+        is_flagged={flagged.has(placed.block)}
         on.pick={on.pick(placed.block)}
       />
     }
@@ -41,17 +49,24 @@ pub view Paper(layout: Layout, index: Int, ink: Ink, chosen: Int? = none, on.pic
   </svg>
 }
 
-view PlacedEntry(placed: Placed, width: F64, is_chosen: Bool, on.pick) {
+view PlacedEntry(placed: Placed, width: F64, is_chosen: Bool, is_flagged: Bool, on.pick) {
   entry = placed.entry
 
   <g class="entry" style.translate="{placed.left}px {entry.top}px">
     <g transform="translate(0 {-entry.lead.height})"><Shapes drawing={entry.lead}/></g>
-    <g class="body" class.chosen={is_chosen} data-block={entry.block} on.click={on.pick()}>
+    <g
+      class="body"
+      class.chosen={is_chosen}
+      class.flagged={is_flagged}
+      data-block={entry.block}
+      on.click={on.pick()}
+    >
       if entry.body.is_shaded {
         <rect class="shade" x="-7" rx="2" width={width + 14.0} height={entry.body.height}/>
       }
       <rect class="halo" x="-9" y="-2" rx="4" width={width + 18.0} height={entry.body.height + 4}/>
       <Shapes drawing={entry.body}/>
+      if is_flagged { <path class="pennant" d="M-20 14V0l9 3.5-9 3.5"/> }
     </g>
   </g>
 }

@@ -5,7 +5,9 @@ import widgets/tabs
 import ../desk
 import ../rules/editions { printed_blocks }
 import ../rules/menu { Edition }
+import ../rules/proofreading { findings_in }
 import ../store
+import ./flags { EditionFlags }
 import ./paper { Paper }
 
 pub view Preview() {
@@ -18,8 +20,14 @@ pub view Preview() {
         selected={desk.edition}
         on.select={desk.show_edition(value)}
       >
-        view label(edition) { {edition.label} }
+        view label(edition) {
+          {edition.label}
+          if not findings_in(store.findings, store.menu, edition).is_empty() {
+            <span class="dot"></span>
+          }
+        }
       </tabs.Tabs>
+      if not desk.findings.is_empty() { <EditionFlags/> }
       <Summary/>
       if desk.layout.page_count() > 1 { <Pager/> }
     </header>
@@ -39,6 +47,7 @@ pub view Preview() {
             index={desk.page_index}
             ink={store.menu.ink}
             chosen={desk.open_block}
+            flagged={desk.findings.map(finding => finding.block)}
             on.pick={desk.open(value)}
           />
         </div>

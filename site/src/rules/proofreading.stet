@@ -1,0 +1,61 @@
+// Finds what the owner would want to know before she prints.
+import unicode
+import ./amounts { looks_mistyped }
+import ./editions { printed_blocks }
+import ./menu { Block, Edition, Menu, is_blank }
+import ./price_tables { heading_of }
+import ./set_meals { Flag, flags_on, has_id }
+
+pub type Problem =
+  | missing_dish(Flag)
+  | no_dishes
+  | no_name
+  | no_price
+  | mistyped(amount: Text)
+  | repeated_size
+  | too_tall
+
+pub data Finding { block: Int, problem: Problem }
+
+// Finds all but `:too_tall`, which depends on an edition's layout.
+pub fn proofread(menu: Menu) -> List<Finding> {
+  var findings = List<Finding>()
+  for block in menu.blocks() {
+    for problem in problems_with(block, menu) {
+      finding = Finding { block: block.id, problem }
+      if not findings.has(finding) { findings.push(finding) }
+    }
+  }
+
+  findings
+}
+
+// The findings that would show in one edition.
+pub fn findings_in(findings: [Finding], menu: Menu, edition: Edition) -> List<Finding> {
+  printed = printed_blocks(menu, edition)
+  findings.filter(finding => has_id(printed, finding.block) and finding.problem.affects(edition))
+}
+
+fn Problem.affects(self, edition: Edition) -> Bool {
+  if self is :missing_dish(flag) and flag.reason is :left_out(editions) {
+    editions.has(edition)
+  } else {
+    true
+  }
+}
+
+fn problems_with(block: Block, menu: Menu) -> List<Problem> {
+  if not block.is_food() or block.is_blank() { return [] }
+
+  var problems = flags_on(block, menu).map(flag => Problem.missing_dish(flag))
+  prices = block.filled_prices()
+  if block.kind is :set_meal([]) { problems.push(:no_dishes) }
+  if is_blank(block.name) { problems.push(:no_name) }
+  if prices.is_empty() { problems.push(:no_price) }
+  if Set.of(prices.map(heading_of)).size < prices.size { problems.push(:repeated_size) }
+  for price in prices {
+    if looks_mistyped(price.amount) { problems.push(:mistyped(unicode.trim(price.amount))) }
+  }
+
+  problems
+}

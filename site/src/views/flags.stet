@@ -1,0 +1,41 @@
+// Shows what proofreading has found.
+import icons { Icon }
+import widgets/menus
+import ../commands
+import ../desk
+import ../store
+import ../wording { explain, title_of }
+
+// One block's flags, under its row of the outline.
+pub view BlockFlags(block: Int) {
+  for at, finding in store.findings.filter(it => it.block == block) key at {
+    <p class="flag">
+      <Icon name={icons.flag}/>
+      <span>{explain(finding.problem, store.menu)}</span>
+      if finding.problem is :missing_dish(flag)
+          and store.menu.shelf.any(it => it.block.id == flag.dish) {
+        <button class="link" on.click={commands.put_back(flag.dish)}>"Put it back"</button>
+      }
+    </p>
+  }
+}
+
+// Every flag in the previewed edition, behind a button that counts them.
+pub view EditionFlags() {
+  fn go_to(block: Int) {
+    menus.close_popover()
+    desk.open(block)
+  }
+
+  <menus.Popover class="small count" popup_label="Flags">
+    view label() {
+      <Icon name={icons.flag}/>{desk.findings.size.with_noun("flag", "flags")}
+    }
+    for at, finding in desk.findings key at {
+      <button class="plain finding" on.click={go_to(finding.block)}>
+        <strong>{title_of(store.menu, finding.block)}</strong>
+        <span class="muted">{explain(finding.problem, store.menu)}</span>
+      </button>
+    }
+  </menus.Popover>
+}
