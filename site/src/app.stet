@@ -1,10 +1,12 @@
 // A menu builder: the editor on one side, and the composed edition on the other.
 import extra/panes { Pane, Panes }
+import widgets/dialog { ConfirmDialog }
 import widgets/shortcuts { Command }
 import widgets/toasts { ToastList }
 import widgets/tooltips { Tooltips }
 import ./store
 import ./views/editor { Editor }
+import ./views/mark_dialog { MarkDialog }
 import ./views/preview { Preview }
 import ./views/top_bar { TopBar }
 
@@ -41,6 +43,8 @@ view Page() {
         }
       </Panes>
     </main>
+    <MarkDialog/>
+    <ConfirmDialog/>
     <ToastList/>
     <Tooltips/>
   </div>

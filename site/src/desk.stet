@@ -7,6 +7,7 @@ import ./store
 
 pub table Section | label: Str {
   dishes          | "Dishes"
+  marks           | "Marks"
   shelf           | "Shelf"
 }
 

@@ -26,7 +26,8 @@ pub live findings = proofread(@menu)
 pub live can_undo = @history.can_undo()
 pub live can_redo = @history.can_redo()
 
-pub fn change<R: Owned>(make_change: fn(edit Menu) -> R, field: Text? = none) -> R {
+pub fn change<R: Owned, E>(make_change: fn(edit Menu) -> R fails E, field: Text? = none) -> R
+    fails E {
   @saved.read_again()
   var changed = copy @menu
   outcome = make_change(edit changed)

@@ -1,5 +1,6 @@
 // Reads a menu that was saved, in the browser or in a file.
 import json
+import ./marks { are_unambiguous }
 import ./menu { Menu }
 
 // This is far more than anyone could use up, and leaves room to go on counting.
@@ -8,7 +9,7 @@ const most_ids = 1_000_000_000
 // A file may have been edited by hand, and everything else takes it that an id names one thing.
 pub fn read_menu(text: Str) -> Menu? {
   menu = try json.try_decode<Menu>(text)
-  if has_sound_ids(menu) { menu } else { none }
+  if has_sound_ids(menu) and are_unambiguous(menu.marks) { menu } else { none }
 }
 
 fn has_sound_ids(menu: Menu) -> Bool {

@@ -5,6 +5,7 @@ import ../desk
 import ../rules/menu { Block }
 import ../store
 import ./choice_fields { ChoiceFields }
+import ./mark_dialog { add_mark }
 import ./price_fields { PriceFields }
 
 pub view BlockForm(block: Block) {
@@ -75,6 +76,9 @@ view MarkPicker(block: Block) {
           <span class="code">{mark.code}</span>{mark.meaning}
         </button>
       }
+      <button type="button" class="ghost small" on.click={add_mark(block: block.id)}>
+        <Icon name={icons.plus}/>"New mark"
+      </button>
     </div>
   </fieldset>
 }

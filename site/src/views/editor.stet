@@ -1,6 +1,7 @@
 import widgets/tabs
 import ../desk { Section }
 import ../store
+import ./marks_panel { MarksPanel }
 import ./outline { Outline }
 import ./shelf_panel { ShelfPanel }
 
@@ -24,6 +25,7 @@ pub view Editor() {
     <tabs.Panel id="sections" class="panel" key={desk.section}>
       match desk.section {
         :dishes => <Outline/>
+        :marks => <MarksPanel/>
         :shelf => <ShelfPanel/>
       }
     </tabs.Panel>

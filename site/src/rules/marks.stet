@@ -1,0 +1,40 @@
+// The owner's dietary marks. A guest with an allergy relies on each code having just one meaning.
+import unicode
+import ./editing { take_id }
+import ./menu { Mark, Menu, is_blank }
+
+pub type Refusal = no_code | no_meaning | taken(by: Mark)
+
+// Changes the mark that has this id, or else adds a new one. Returns the mark's id.
+pub fn save_mark(edit menu: Menu, id: Int?, code: Str, meaning: Str) -> Int {
+  if is_blank(code) { fail Refusal.no_code }
+  if is_blank(meaning) { fail Refusal.no_meaning }
+  if menu.marks.first_where(
+    it => it.id != id and unicode.name_key(it.code) == unicode.name_key(code)
+  ) is some(other) {
+    fail Refusal.taken(other)
+  }
+
+  found = menu.marks.find_where(it => it.id == id)
+  mark_id = if found is some(at) { menu.marks[at].id } else { take_id(edit menu) }
+  mark = Mark { id: mark_id, code: unicode.trim(code), meaning: unicode.trim(meaning) }
+  if found is some(at) { menu.marks[at] = mark } else { menu.marks.push(mark) }
+  mark_id
+}
+
+// Blocks keep the id, which prints nothing and is never used again.
+pub fn delete_mark(edit menu: Menu, id: Int) { menu.marks.retain(mark => mark.id != id) }
+
+pub fn are_unambiguous(marks: [Mark]) -> Bool {
+  marks.all(mark => not is_blank(mark.code) and not is_blank(mark.meaning))
+    and Set.of(marks.map(mark => unicode.name_key(mark.code))).size == marks.size
+}
+
+test "no marks that can be entered are ambiguous" (entries: List<(Int?, Text, Text)>) {
+  var menu = Menu { courses: [], next_id: 0 }
+  for (id, code, meaning) in entries {
+    _ = save_mark(edit menu, id, code, meaning) catch _ { continue }
+  }
+
+  expect are_unambiguous(menu.marks)
+}
