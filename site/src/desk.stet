@@ -8,6 +8,7 @@ import ./store
 pub table Section | label: Str {
   dishes          | "Dishes"
   marks           | "Marks"
+  design          | "Design"
   shelf           | "Shelf"
 }
 

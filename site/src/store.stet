@@ -1,8 +1,9 @@
 // The menu that's being worked on. Every change is saved at once, and can be undone.
 import storage
 import extra/undo
+import ./rules/design { Setup }
 import ./rules/editing
-import ./rules/menu { Block, Course, Menu }
+import ./rules/menu { Block, Course, Edition, Menu }
 import ./rules/proofreading { proofread }
 import ./rules/saving { read_menu }
 import ./sample { sample_menu }
@@ -51,6 +52,13 @@ pub fn change_course(id: Int, make_change: fn(edit Course), field: Text? = none)
   change(
     it => editing.change_course(edit it, id, make_change),
     field: field.map(name => "{id} {name}"),
+  )
+}
+
+pub fn change_setup(edition: Edition, make_change: fn(edit Setup), field: Text? = none) {
+  change(
+    it => make_change(edit it.setups.get_or_insert(edition, Setup {})),
+    field: field.map(name => "{edition.name} {name}"),
   )
 }
 

@@ -1,6 +1,7 @@
 import widgets/tabs
 import ../desk { Section }
 import ../store
+import ./design_panel { DesignPanel }
 import ./marks_panel { MarksPanel }
 import ./outline { Outline }
 import ./shelf_panel { ShelfPanel }
@@ -26,6 +27,7 @@ pub view Editor() {
       match desk.section {
         :dishes => <Outline/>
         :marks => <MarksPanel/>
+        :design => <DesignPanel/>
         :shelf => <ShelfPanel/>
       }
     </tabs.Panel>

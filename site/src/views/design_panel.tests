@@ -1,0 +1,58 @@
+import test_tabs { css, open_tab }
+import ../reading { entry, printed, show }
+
+with test_tabs
+
+test "an edition on small paper runs over pages, and loses no dish" {
+  tab = open_tab("/")
+  on_one_page = printed(tab, "name")
+  show(tab, "Design")
+  tab.type("Paper", "A5")
+  tab.click("1 column")
+  tab.type("Type size", "Medium")
+  expect tab.texts(css(".preview .summary")) == ["15 dishes · A5 · type at 100%"]
+  on_first_page = printed(tab, "name")
+  tab.click("Next page")
+  expect tab.is_visible("Page 2 of 2") and printed(tab, "title") == []
+  expect on_first_page + printed(tab, "name") == on_one_page and tab.is_disabled("Next page")
+
+  // The preview turns to the page of the dish that's being edited.
+  show(tab, "Dishes")
+  tab.click("Edit French Onion")
+  expect tab.is_visible("Page 1 of 2")
+}
+
+test "each edition has its own paper and hours" {
+  tab = open_tab("/")
+  show(tab, "Design")
+  tab.type("Paper", "A4")
+  tab.type("Hours", "at noon")
+  expect printed(tab, "tagline")[1] == "at noon"
+  show(tab, "Takeout")
+  expect tab.value("Hours") == "all day" and printed(tab, "tagline")[1] == "all day"
+  expect tab.texts(css(".preview .summary"))[0].starts_with("13 dishes · US Letter, wide")
+}
+
+test "the name, the typeface and the prices' style are the same in every edition" {
+  tab = open_tab("/")
+  show(tab, "Design")
+  tab.type("Café’s name", "Chez Ada")
+  tab.click("Typewriter")
+  tab.type("Prices", "8,00 € and 4,50 €")
+  show(tab, "Dinner")
+  expect printed(tab, "title") == ["Chez Ada"]
+  expect tab.attribute(css(".preview [data-role=title]"), "data-face") == "mono_bold"
+  expect printed(tab, "price")[..3] == ["5,00 €", "8,00 €", "6,50 €"] and entry(tab, 54).has("MP")
+}
+
+test "a dish that's too tall for any column is flagged, and not split" {
+  tab = open_tab("/")
+  tab.click("Edit Latte")
+  tab.paste("Description", "frothy ".repeat(80))
+  show(tab, "Design")
+  tab.type("Paper", "A5")
+  tab.type("Type size", "Large print")
+  tab.click(css(".preview .count"))
+  expect tab.texts(css(".finding strong")).has("Latte")
+  expect tab.texts(css(".finding span")).all(text => text.starts_with("It’s too tall"))
+}
