@@ -25,3 +25,13 @@
 }
 
 .hint { margin: 0; color: var(--muted-foreground); font-size: 0.8125rem }
+
+/* The sheets that views/printout.css asks for. The layout leaves its own margins. */
+@page { margin: 0 }
+@page letter { size: letter }
+@page letter-wide { size: letter landscape }
+@page half-letter { size: 5.5in 8.5in }
+@page legal { size: legal }
+@page a4 { size: A4 }
+@page a4-wide { size: A4 landscape }
+@page a5 { size: A5 }

@@ -8,6 +8,7 @@ import ./store
 import ./views/editor { Editor }
 import ./views/mark_dialog { MarkDialog }
 import ./views/preview { Preview }
+import ./views/printout { Printout }
 import ./views/top_bar { TopBar }
 
 type Shortcut = undo | redo
@@ -34,18 +35,21 @@ view Page() {
     }
   }
 
-  <div class="app" on.keydown={run_shortcut(event)}>
-    <TopBar/>
-    <main>
-      <Panes panes={sides}>
-        view pane(index) {
-          if index == 0 { <Editor/> } else { <Preview/> }
-        }
-      </Panes>
-    </main>
-    <MarkDialog/>
-    <ConfirmDialog/>
-    <ToastList/>
-    <Tooltips/>
+  <div on.keydown={run_shortcut(event)}>
+    <div class="workspace">
+      <TopBar/>
+      <main>
+        <Panes panes={sides}>
+          view pane(index) {
+            if index == 0 { <Editor/> } else { <Preview/> }
+          }
+        </Panes>
+      </main>
+      <MarkDialog/>
+      <ConfirmDialog/>
+      <ToastList/>
+      <Tooltips/>
+    </div>
+    <Printout/>
   </div>
 }

@@ -1,7 +1,7 @@
 // What the person is looking at. None of this is saved.
-import ./layout/compose { compose }
+import ./layout/compose { Layout, compose }
 import ./rules/menu { Edition }
-import ./rules/proofreading { findings_in }
+import ./rules/proofreading { Finding, findings_in, without_repeats }
 import ./rules/shelf { remove_block }
 import ./store
 
@@ -14,6 +14,7 @@ pub table Section | label: Str {
 
 pub var section = Section.dishes
 pub var edition = Edition.lunch
+pub var shows_all_editions = false
 
 // The id of the block whose form is open.
 pub var open_block: Int? = none
@@ -21,8 +22,16 @@ pub var open_block: Int? = none
 var wanted_page = 0
 
 pub live layout = compose(store.menu, @edition)
-pub live findings = findings_in(store.findings, store.menu, @edition) + @layout.findings()
 pub live page_index: Size = @wanted_page.clamp(0, @layout.page_count() - 1)
+
+// Each edition that's on show, which is also what would be printed, and the flags in them.
+pub live layouts: List<Layout> = if @shows_all_editions {
+  Edition.all.map(it => compose(store.menu, it))
+} else {
+  [@layout]
+}
+
+pub live findings = without_repeats(@layouts.flat_map(it => findings_on(it)))
 
 live open_page = if @open_block is some(id) { @layout.page_of(id) } else { none }
 
@@ -37,7 +46,16 @@ pub fn show_section(chosen: Section) {
   @section = chosen
 }
 
-pub fn show_edition(chosen: Edition) { (@edition, @wanted_page) = (chosen, 0) }
+// None shows all three.
+pub fn show_edition(chosen: Edition?) {
+  @shows_all_editions = chosen is none
+  @edition = chosen else @edition
+  @wanted_page = 0
+}
+
+pub fn findings_on(shown: Layout) -> List<Finding> {
+  findings_in(store.findings, store.menu, shown.edition) + shown.findings()
+}
 
 pub fn turn_to(index: Int) { @wanted_page = index }
 

@@ -9,7 +9,7 @@ import ./strip { spans_of, strip }
 
 const zoom_step = 3
 
-pub data Layout { sheet: Sheet, columns: List<Column> }
+pub data Layout { edition: Edition, sheet: Sheet, columns: List<Column> }
 
 pub fn compose(menu: Menu, edition: Edition) -> Layout {
   // Reading down each column in turn gives each of the edition's blocks once, in the menu's order.
@@ -21,7 +21,7 @@ pub fn compose(menu: Menu, edition: Edition) -> Layout {
   pieces = strip(courses, menu, sheet.column_width())
   spans = spans_of(pieces)
   shares = cut(pieces, column_ends(spans, slots_for(spans, sheet)))
-  Layout { columns: stack_columns(shares, sheet), sheet }
+  Layout { edition, columns: stack_columns(shares, sheet), sheet }
 }
 
 pub fn Layout.page_count(self) -> Size { @columns.size / @sheet.column_count }

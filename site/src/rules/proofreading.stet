@@ -19,15 +19,20 @@ pub data Finding { block: Int, problem: Problem }
 
 // Finds all but `:too_tall`, which depends on an edition's layout.
 pub fn proofread(menu: Menu) -> List<Finding> {
-  var findings = List<Finding>()
-  for block in menu.blocks() {
-    for problem in problems_with(block, menu) {
-      finding = Finding { block: block.id, problem }
-      if not findings.has(finding) { findings.push(finding) }
-    }
+  findings = menu.blocks().flat_map(block => {
+    problems_with(block, menu).map(problem => Finding { block: block.id, problem })
+  })
+
+  without_repeats(findings)
+}
+
+pub fn without_repeats(findings: [Finding]) -> List<Finding> {
+  var kept = List<Finding>()
+  for finding in findings {
+    if not kept.has(finding) { kept.push(finding) }
   }
 
-  findings
+  kept
 }
 
 // The findings that would show in one edition.

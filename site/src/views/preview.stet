@@ -8,52 +8,67 @@ import ../rules/menu { Edition }
 import ../rules/proofreading { findings_in }
 import ../store
 import ./flags { EditionFlags }
+import ./overview { Overview }
 import ./paper { Paper }
+
+// The last tab shows every edition.
+const edition_tabs: List<Edition?> = [Edition.lunch, Edition.dinner, Edition.takeout, none]
 
 pub view Preview() {
   <section class="preview" aria-label="Preview">
     <header>
-      <tabs.Tabs
-        id="editions"
-        aria-label="Edition"
-        items={Edition.all}
-        selected={desk.edition}
-        on.select={desk.show_edition(value)}
-      >
-        view label(edition) {
-          {edition.label}
-          if not findings_in(store.findings, store.menu, edition).is_empty() {
-            <span class="dot"></span>
-          }
-        }
-      </tabs.Tabs>
+      <EditionTabs/>
       if not desk.findings.is_empty() { <EditionFlags/> }
-      <Summary/>
-      if desk.layout.page_count() > 1 { <Pager/> }
+      if not desk.shows_all_editions {
+        <Summary/>
+        if desk.layout.page_count() > 1 { <Pager/> }
+      }
     </header>
     <tabs.Panel id="editions" class="table-top">
-      <Zoomable
-        key={desk.edition}
-        label="{desk.edition.label} menu"
-        fills={true}
-        most={4.0}
-        index={desk.page_index}
-        count={desk.layout.page_count()}
-        on.swipe={desk.turn_to(value)}
-      >
-        <div class="mat">
-          <Paper
-            layout={desk.layout}
-            index={desk.page_index}
-            ink={store.menu.ink}
-            chosen={desk.open_block}
-            flagged={desk.findings.map(finding => finding.block)}
-            on.pick={desk.open(value)}
-          />
-        </div>
-      </Zoomable>
+      if desk.shows_all_editions { <Overview/> } else { <OnePage key={desk.edition}/> }
     </tabs.Panel>
   </section>
+}
+
+view EditionTabs() {
+  live selected: Edition? = if desk.shows_all_editions { none } else { desk.edition }
+
+  <tabs.Tabs
+    id="editions"
+    aria-label="Edition"
+    items={edition_tabs}
+    selected={@selected}
+    on.select={desk.show_edition(value)}
+  >
+    view label(tab) {
+      {tab?.label else "All three"}
+      if tab is some(edition) and not findings_in(store.findings, store.menu, edition).is_empty() {
+        <span class="dot"></span>
+      }
+    }
+  </tabs.Tabs>
+}
+
+view OnePage() {
+  <Zoomable
+    label="{desk.edition.label} menu"
+    fills={true}
+    most={4.0}
+    index={desk.page_index}
+    count={desk.layout.page_count()}
+    on.swipe={desk.turn_to(value)}
+  >
+    <div class="mat">
+      <Paper
+        layout={desk.layout}
+        index={desk.page_index}
+        ink={store.menu.ink}
+        chosen={desk.open_block}
+        flagged={desk.findings.map(finding => finding.block)}
+        on.pick={desk.open(value)}
+      />
+    </div>
+  </Zoomable>
 }
 
 view Summary() {

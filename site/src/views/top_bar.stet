@@ -1,5 +1,6 @@
 import icons { Icon }
 import ../store
+import ./printout
 
 pub view TopBar() {
   <header>
@@ -21,6 +22,9 @@ pub view TopBar() {
       on.click={store.go_forward()}
     >
       <Icon name={icons.redo_2}/>
+    </button>
+    <button class="primary" data-tip="Print, or save as a PDF" on.click={printout.print()}>
+      <Icon name={icons.printer}/>"Print"
     </button>
   </header>
 }

@@ -1,0 +1,28 @@
+// The first page of every edition, side by side.
+import ../desk
+import ../store
+import ./paper { Paper }
+
+pub view Overview() {
+  <div class="overview">
+    for layout in desk.layouts key layout.edition {
+      paper = store.menu.setup(layout.edition).paper
+      <button
+        class="plain"
+        aria-label="Open the {layout.edition.name} edition"
+        style.--points={paper.width}
+        on.click={desk.show_edition(layout.edition)}
+      >
+        <div>
+          <Paper
+            layout={layout}
+            index={0}
+            ink={store.menu.ink}
+            flagged={desk.findings_on(layout).map(finding => finding.block)}
+          />
+        </div>
+        <span>"{layout.edition.label} · {layout.page_count().with_noun("page", "pages")}"</span>
+      </button>
+    }
+  </div>
+}

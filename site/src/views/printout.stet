@@ -1,0 +1,32 @@
+// What goes to the printer. It's always there, hidden, so the browser's own Print works too.
+import widgets/dialog
+import ../desk
+import ../store
+import ../wording { explain, title_of }
+import ./paper { Paper }
+
+pub action print() {
+  skip if running
+
+  if desk.findings.first() is some(first) {
+    question = "Print with {desk.findings.size.with_noun("flag", "flags")}?"
+    detail = "{title_of(store.menu, first.block)}: {explain(first.problem, store.menu)}"
+    if not await dialog.confirm(question, detail: detail, accept: "Print anyway") { return }
+  }
+
+  // The question has to be off the screen, or it would be printed in place of the menu.
+  await next_draw()
+  Window.print()
+}
+
+pub view Printout() {
+  <div class="printout">
+    for layout in desk.layouts key layout.edition {
+      for index in 0..layout.page_count() {
+        <div class="leaf" data-paper={store.menu.setup(layout.edition).paper}>
+          <Paper layout={layout} index={index} ink={store.menu.ink}/>
+        </div>
+      }
+    }
+  </div>
+}
