@@ -24,6 +24,7 @@ live saved = storage.slot(
 
 pub live menu = @saved.value
 pub live findings = proofread(@menu)
+pub live is_unreadable = @saved.is_unreadable
 pub live can_undo = @history.can_undo()
 pub live can_redo = @history.can_redo()
 

@@ -1,5 +1,6 @@
 import icons { Icon }
 import ../store
+import ./file_buttons { FileButtons }
 import ./printout
 
 pub view TopBar() {
@@ -23,8 +24,12 @@ pub view TopBar() {
     >
       <Icon name={icons.redo_2}/>
     </button>
+    <FileButtons/>
     <button class="primary" data-tip="Print, or save as a PDF" on.click={printout.print()}>
       <Icon name={icons.printer}/>"Print"
     </button>
   </header>
+  if store.is_unreadable {
+    <p class="alert warning" role="alert">"The menu that this browser had saved couldn’t be read, so this is the sample."</p>
+  }
 }

@@ -1,0 +1,45 @@
+import test_tabs { BrowserTab, css, open_tab }
+import ../reading { printed }
+
+with test_tabs
+
+fn choose_file(tab: BrowserTab, contents: [u8]) {
+  tab.add_file("menu.json", "application/json", contents)
+  tab.type(css("input[type=file]"), "menu.json")
+}
+
+test "a menu that's saved to a file opens in another browser" {
+  tab = open_tab("/")
+  tab.click("Remove Roasted Tomato")
+  tab.click("Save to a file")
+  other = open_tab("/", browser: "phone")
+  choose_file(other, tab.downloads()[0].body)
+  expect other.texts(css(".preview text")) == tab.texts(css(".preview text"))
+  expect other.is_visible("1 flag")
+}
+
+test "a file that isn't a menu changes nothing" {
+  tab = open_tab("/")
+  choose_file(tab, `{"name": "package"}`)
+  expect tab.is_visible("That file isn’t a menu that was saved from here.")
+    and tab.is_disabled("Undo")
+}
+
+test "starting over asks first once there's work to lose, and can be undone" {
+  tab = open_tab("/")
+  tab.click("Roasted Tomato at lunch")
+  for label in ["New", "Blank menu", "Cancel"] { tab.click(label) }
+  expect printed(tab, "name")[0] == "Clam Chowder"
+  for label in ["New", "Blank menu", "Replace"] { tab.click(label) }
+  expect tab.texts(css(".preview text")) == ["My Café", "LUNCH"]
+  expect tab.is_visible("Nothing is in the lunch edition yet. Add a dish, or tick one for it.")
+  tab.click("Undo")
+  expect printed(tab, "name")[0] == "Clam Chowder"
+}
+
+test "the page says so if what it saved can't be read" {
+  tab = open_tab("/")
+  expect tab.count(css(".alert")) == 0
+  tab.store(:unsent, "menu", "garbled")
+  expect tab.has_text(css(".alert"), "couldn’t be read")
+}
