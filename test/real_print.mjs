@@ -1,0 +1,119 @@
+#!/usr/bin/env node
+// Opens the built site in Chromium and prints it to a PDF, which a page test can't do. It checks
+// that each page takes one sheet of the right size, for the sample and for a menu of 200 dishes.
+import assert from "node:assert/strict"
+import { spawn } from "node:child_process"
+import { once } from "node:events"
+import { mkdtempSync, readFile, rmSync } from "node:fs"
+import { createServer } from "node:http"
+import { tmpdir } from "node:os"
+import { join } from "node:path"
+
+const { SITE, PORT, CHROME_PATH } = process.env
+
+const server = createServer((request, response) => {
+  const isScript = request.url.endsWith(".js")
+  response.setHeader("content-type", isScript ? "text/javascript" : "text/html")
+  readFile(join(SITE, isScript ? request.url : "index.html"), (_, bytes) => response.end(bytes))
+}).listen(PORT, "127.0.0.1")
+
+const profile = mkdtempSync(join(tmpdir(), "menu-"))
+const browser = spawn(
+  CHROME_PATH ?? "chromium",
+  ["--headless", "--no-sandbox", "--remote-debugging-pipe", `--user-data-dir=${profile}`],
+  { stdio: ["ignore", "ignore", "ignore", "pipe", "pipe"], signal: AbortSignal.timeout(120_000) },
+)
+
+// Chromium's debugging protocol is JSON messages, each ended by a zero byte.
+const waiting = []
+let unread = "", sessionId
+browser.stdio[4].setEncoding("utf8").on("data", (text) => {
+  const messages = (unread + text).split("\0")
+  unread = messages.pop()
+  for (const message of messages.map((it) => JSON.parse(it))) waiting[message.id]?.(message)
+})
+
+async function send(method, params) {
+  browser.stdio[3].write(JSON.stringify({ id: waiting.length, method, params, sessionId }) + "\0")
+  const { result, error } = await new Promise((resolve) => waiting.push(resolve))
+  assert.ifError(error)
+  return result
+}
+
+async function evaluate(expression) {
+  const { result } = await send("Runtime.evaluate", { expression, returnByValue: true })
+  return result.value
+}
+
+async function waitFor(expression) {
+  while (!(await evaluate(expression))) await new Promise((resolve) => setTimeout(resolve, 50))
+}
+
+async function openFile(menu) {
+  await evaluate(`{
+    const chosen = new DataTransfer(), field = document.querySelector("input[type=file]")
+    chosen.items.add(new File([${JSON.stringify(JSON.stringify(menu))}], "menu.json"))
+    field.files = chosen.files
+    field.dispatchEvent(new Event("change", { bubbles: true }))
+  }`)
+  await waitFor(`document.querySelector("[data-role=title]").textContent == "${menu.title}"`)
+}
+
+// The size of each printed sheet, in inches.
+async function printedSheets() {
+  const { data } = await send("Page.printToPDF", { preferCSSPageSize: true })
+  const boxes = Buffer.from(data, "base64").toString("latin1").matchAll(/MediaBox \[0 0 (.+?) (.+?)\]/g)
+  return [...boxes].map((box) => box.slice(1).map((points) => (points / 72).toFixed(1)).join("x"))
+}
+
+function largeMenu(paper) {
+  const dish = (id) => ({
+    id,
+    name: `Dish number ${id}`,
+    description: "Slowly cooked with herbs, ".repeat(id % 4),
+    prices: [{ size: "Cup", amount: "5" }, { size: "Bowl", amount: "8.5" }],
+  })
+  const course = (id) => ({
+    id,
+    name: `Course ${id}`,
+    blocks: Array.from({ length: 10 }, (_, at) => dish(100 + id * 10 + at)),
+  })
+  const courses = Array.from({ length: 20 }, (_, id) => course(id))
+  return { title: paper, courses, setups: [["lunch", { paper }]], next_id: 1000 }
+}
+
+const inches = {
+  letter: "8.5x11.0",
+  letter_wide: "11.0x8.5",
+  half_letter: "5.5x8.5",
+  legal: "8.5x14.0",
+  a4: "8.3x11.7",
+  a4_wide: "11.7x8.3",
+  a5: "5.8x8.3",
+}
+
+const showTab = (index) => evaluate(`document.querySelectorAll(".preview [role=tab]")[${index}].click()`)
+const pageCount = `document.querySelectorAll(".leaf").length`
+
+try {
+  const { targetId } = await send("Target.createTarget", { url: "about:blank" })
+  sessionId = (await send("Target.attachToTarget", { targetId, flatten: true })).sessionId
+  await send("Page.navigate", { url: `http://127.0.0.1:${PORT}/` })
+  await waitFor(`${pageCount} == 1`)
+  await showTab(3)
+  await waitFor(`${pageCount} == 3`)
+  assert.deepEqual(await printedSheets(), [inches.letter, inches.letter, inches.letter_wide])
+
+  await showTab(0)
+  for (const [paper, size] of Object.entries(inches)) {
+    await openFile(largeMenu(paper))
+    assert.equal(await evaluate(`document.querySelectorAll(".leaf [data-block]").length`), 200)
+    assert.deepEqual(await printedSheets(), Array(await evaluate(pageCount)).fill(size))
+    await evaluate(`document.querySelector("[aria-label=Undo]").click()`)
+  }
+} finally {
+  server.close()
+  browser.kill()
+  await once(browser, "close")
+  rmSync(profile, { recursive: true, force: true, maxRetries: 10 })
+}
