@@ -35,3 +35,6 @@
 @page a4 { size: A4 }
 @page a4-wide { size: A4 landscape }
 @page a5 { size: A5 }
+
+/* Toasts stay clear of the zoom buttons, and of the switch at the bottom of a phone. */
+.toasts { --toasts-inset: auto 1rem 4rem auto }

@@ -4,6 +4,7 @@ import widgets/dialog { ConfirmDialog }
 import widgets/shortcuts { Command }
 import widgets/toasts { ToastList }
 import widgets/tooltips { Tooltips }
+import ./desk
 import ./store
 import ./views/editor { Editor }
 import ./views/mark_dialog { MarkDialog }
@@ -24,6 +25,17 @@ const sides = [
   Pane { label: "Preview", least: 360 },
 ]
 
+const narrow_screen = "screen and (max-width: 820px)"
+
+var is_narrow = Window.matches_media(narrow_screen)
+
+task follow_width {
+  loop {
+    await Window.wait_for(["resize"])
+    @is_narrow = Window.matches_media(narrow_screen)
+  }
+}
+
 view Page() {
   var listener = shortcuts.Listener()
 
@@ -38,18 +50,38 @@ view Page() {
   <div on.keydown={run_shortcut(event)}>
     <div class="workspace">
       <TopBar/>
-      <main>
-        <Panes panes={sides}>
-          view pane(index) {
-            if index == 0 { <Editor/> } else { <Preview/> }
-          }
-        </Panes>
-      </main>
+      if @is_narrow { <OneSide/> } else { <BothSides/> }
       <MarkDialog/>
       <ConfirmDialog/>
       <ToastList/>
       <Tooltips/>
     </div>
     <Printout/>
+  </div>
+}
+
+view BothSides() {
+  <main>
+    <Panes panes={sides}>
+      view pane(index) {
+        if index == 0 { <Editor/> } else { <Preview/> }
+      }
+    </Panes>
+  </main>
+}
+
+// The editor stays under the preview, so that it keeps its place in the list.
+view OneSide() {
+  <main class="layers">
+    <div class.covered={desk.is_previewing}><Editor/></div>
+    if desk.is_previewing { <div><Preview/></div> }
+  </main>
+  <div class="segmented switch">
+    <button aria-pressed={not desk.is_previewing} on.click={desk.set_previewing(false)}>
+      "Edit"
+    </button>
+    <button aria-pressed={desk.is_previewing} on.click={desk.set_previewing(true)}>
+      "See the menu"
+    </button>
   </div>
 }

@@ -16,6 +16,9 @@ pub var section = Section.dishes
 pub var edition = Edition.lunch
 pub var shows_all_editions = false
 
+// A narrow screen has room for the editor or the preview, but not both.
+pub var is_previewing = false
+
 // The id of the block whose form is open.
 pub var open_block: Int? = none
 
@@ -57,11 +60,13 @@ pub fn findings_on(shown: Layout) -> List<Finding> {
   findings_in(store.findings, store.menu, shown.edition) + shown.findings()
 }
 
+pub fn set_previewing(is_on: Bool) { @is_previewing = is_on }
+
 pub fn turn_to(index: Int) { @wanted_page = index }
 
 pub fn open(id: Int) {
   if @open_block != id { close() }
-  (@section, @open_block) = (:dishes, id)
+  (@section, @open_block, @is_previewing) = (:dishes, id, false)
   Window.focus("block-name")
   Window.scroll_into_view("block-{id}")
 }

@@ -16,7 +16,7 @@
   border-radius: 0;
 }
 
-.course :global(.sortable-handle) { align-self: start; margin-top: 0.75rem }
+.course :global(.sortable-handle) { align-self: start; margin-top: 0.5rem }
 
 footer { display: flex; padding: 0.25rem; border-top: 1px solid var(--border) }
 footer button { color: var(--muted-foreground) }

@@ -15,3 +15,13 @@ h1 {
   font: bold 1.375rem var(--menu-serif);
   white-space: nowrap;
 }
+
+@media (max-width: 820px) {
+  header { gap: 0.125rem; padding-inline: 0.75rem }
+  h1 { min-width: 0 }
+  h1 span { overflow: hidden; text-overflow: ellipsis }
+}
+
+@media (max-width: 540px) {
+  h1 span { width: 0 }
+}

@@ -5,7 +5,7 @@ import ./printout
 
 pub view TopBar() {
   <header>
-    <h1><Icon name={icons.utensils_crossed}/>"Menu Composer"</h1>
+    <h1><Icon name={icons.utensils_crossed}/><span>"Menu Composer"</span></h1>
     <button
       class="ghost icon"
       aria-label="Undo"
