@@ -30,7 +30,7 @@ pub fn sample_menu() -> Menu {
     tagline: "Seasonal cooking on Mill Street",
     footer: "14 Mill Street · 555 0142 · Please tell us about any allergy before you order",
     courses: [
-      how_to_order(), soups(), salads(), sandwiches(), mains(), set_meals(), sweets(), drinks(),
+      soups(), salads(), sandwiches(), mains(), set_meals(), sweets(), drinks(), how_to_order(),
     ],
     next_id: 100,
   }
@@ -58,14 +58,6 @@ fn dish(
   Block { id, name, description, prices, marks: marks.map(mark => mark.id), editions }
 }
 
-fn how_to_order() -> Course {
-  description = "Ring 555 0142, and it will be ready in fifteen minutes."
-  Course {
-    id: 10,
-    blocks: [Block { id: 11, kind: :note, name: "Order ahead", description, editions: to_go }],
-  }
-}
-
 fn cup_and_bowl(cup: Str, bowl: Str) -> List<Price> { by_size([("Cup", cup), ("Bowl", bowl)]) }
 
 fn soups() -> Course {
@@ -83,7 +75,7 @@ fn soups() -> Course {
       23,
       "Clam Chowder",
       "Smoked bacon, new potatoes, thyme",
-      cup_and_bowl("6.5", "10.5"),
+      cup_and_bowl("6.50", "10.50"),
       [shellfish],
       dining_in,
     ),
@@ -99,7 +91,7 @@ fn soups() -> Course {
       25,
       "Red Lentil",
       "Lemon, cumin and crisp shallots",
-      cup_and_bowl("5", "8.5"),
+      cup_and_bowl("5", "8.50"),
       [vegan],
       daytime,
     ),
@@ -108,7 +100,7 @@ fn soups() -> Course {
 }
 
 fn salads() -> Course {
-  prices = by_size([("Half", "8"), ("Whole", "13.5")])
+  prices = by_size([("Half", "8"), ("Whole", "13.50")])
   blocks: List<Block> = [
     dish(
       31,
@@ -136,8 +128,8 @@ fn sandwiches() -> Course {
     dish(
       42,
       "Tarragon Chicken",
-      "Celery, grapes and butter lettuce on a soft roll",
-      at("12.5"),
+      "Celery, grapes and lettuce on a soft roll",
+      at("12.50"),
       [],
       all_day,
     ),
@@ -200,7 +192,7 @@ fn sweets() -> Course {
       71,
       "Pear & Almond Tart",
       "Warm, with crème fraîche",
-      at("7.5"),
+      at("7.50"),
       [vegetarian, nuts],
       all_day,
     ),
@@ -228,7 +220,7 @@ fn drinks() -> Course {
       daytime,
     ),
     dish(83, "Cortado", "", by_size([("Small", "4")]), [], all_day),
-    dish(84, "Rhubarb Lemonade", "", by_size([("Large", "4.5")]), [], all_day),
+    dish(84, "Rhubarb Lemonade", "", by_size([("Large", "4.50")]), [], all_day),
     dish(
       85,
       "House Red",
@@ -247,4 +239,12 @@ fn drinks() -> Course {
     ),
   ]
   Course { id: 80, name: "Drinks", blocks }
+}
+
+fn how_to_order() -> Course {
+  description = "Ring 555 0142, and it will be ready in fifteen minutes."
+  Course {
+    id: 10,
+    blocks: [Block { id: 11, kind: :note, name: "Order ahead", description, editions: to_go }],
+  }
 }

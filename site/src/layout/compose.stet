@@ -9,6 +9,9 @@ import ./strip { spans_of, strip }
 
 const zoom_step = 3
 
+// Type isn't enlarged if that would leave columns narrower than this, where names break badly.
+const comfortable_width = 160.0
+
 pub data Layout { edition: Edition, sheet: Sheet, columns: List<Column> }
 
 pub fn compose(menu: Menu, edition: Edition) -> Layout {
@@ -61,9 +64,10 @@ fn best_zoom(courses: [Course], menu: Menu, edition: Edition) -> Int {
   text_size.least + steps * zoom_step
 }
 
-// This is none if a block would be too tall for a column.
+// This is none if the type is too large for the columns.
 fn pages_at(zoom: Int, courses: [Course], menu: Menu, edition: Edition) -> Int? {
   sheet = Sheet.new(menu, edition, zoom)
+  if zoom > 100 and sheet.column_width() < comfortable_width { return none }
   spans = spans_of(strip(courses, menu, sheet.column_width()))
   if spans.any(span => span.bottom - span.top > sheet.room(0)) {
     none

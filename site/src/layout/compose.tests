@@ -123,6 +123,7 @@ test "a second page is begun only when the first is full" {
 test "the type shrinks to save a page, and grows to fill one" {
   expect (buns(57, Setup {}).page_count(), buns(57, Setup {}).sheet.zoom) == (1, 97)
   expect buns(5, Setup {}).sheet.zoom == 130
+  expect buns(5, Setup { columns: 3 }).sheet.zoom == 100
 }
 
 test "an empty edition is one page with nothing in its columns" {

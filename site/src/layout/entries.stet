@@ -3,7 +3,7 @@ import ../rules/editions { marks_on }
 import ../rules/menu { Block, Menu }
 import ../rules/set_meals { offered }
 import ./drawing { Drawing, Line, Role }
-import ./paragraph { Word, paragraph }
+import ./paragraph { Word, paragraph, tied }
 import ./style { alignment, caption, mark_word, styled }
 
 // With less room than this beside the prices, they get a line of their own under the name.
@@ -49,7 +49,7 @@ fn note(block: Block, width: F64, menu: Menu) -> Drawing {
 
 fn marked_name(block: Block, role: Role, menu: Menu) -> List<Word> {
   marks = marks_on(block, menu.marks).map(mark => mark_word(mark.code, menu.typeface))
-  styled(block.name, role, menu.typeface) + marks
+  styled(block.name, role, menu.typeface) + tied(marks)
 }
 
 fn name_and_prices(name: [Word], prices: Drawing, room: F64, width: F64) -> Drawing {
@@ -74,10 +74,10 @@ fn name_and_prices(name: [Word], prices: Drawing, room: F64, width: F64) -> Draw
 
 // One part of a set meal, such as "with Tea or Coffee".
 fn choice_words(dishes: [Block], is_first: Bool, menu: Menu) -> List<Word> {
-  var all = styled(if is_first { "" } else { "with" }, :joiner, menu.typeface)
+  var all = List<Word>()
   for at, dish in dishes {
-    if at > 0 { all += styled("or", :joiner, menu.typeface) }
-    all += marked_name(dish, :included, menu)
+    joiner = if at > 0 { "or" } else if is_first { "" } else { "with" }
+    all += tied(styled(joiner, :joiner, menu.typeface) + marked_name(dish, :included, menu))
   }
 
   all

@@ -26,6 +26,11 @@ test "a dish has its name, marks and prices on one line, with its description be
   expect lines_of(set_alone(soup, 110.0)) == ["Leek V GF", "4.00 6.50", "Hot"]
 }
 
+test "marks that don't fit beside a name go under it together" {
+  salad = Block { ..dish(1, "Beet & Walnut"), marks: [1, 2, 3] }
+  expect lines_of(set_alone(salad, 130.0)) == ["Beet & Walnut 5.00", "V GF N"]
+}
+
 test "a set meal lists its dishes with their marks" {
   duo = small_menu().courses[1].blocks[2]
   expect lines_of(set_alone(duo, 250.0)) == ["Duo 5.00", "Tomato V or Chowder", "with Pie N"]

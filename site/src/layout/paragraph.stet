@@ -22,6 +22,12 @@ pub fn after_gap(gap: F64, take all: List<Word>) -> List<Word> {
   all
 }
 
+// Keeps the words on one line, if there's room for that.
+pub fn tied(take all: List<Word>) -> List<Word> {
+  for at, edit word in all { word.is_tied = at > 0 }
+  all
+}
+
 pub fn paragraph(all: [Word], width: F64, alignment: Alignment = :left) -> Drawing {
   var drawing = Drawing {}
   for line in wrap(all.flat_map(word => split_to_fit(word, width)), width) {
@@ -45,13 +51,13 @@ fn line_width(line: [Word]) -> F64 {
 fn wrap(all: [Word], width: F64) -> List<List<Word>> {
   var lines = List<List<Word>>(), start = 0, used = 0.0
   for at, word in all {
-    tied = if word.is_tied {
+    followers = if word.is_tied {
       0
     } else {
       all[at + 1..].find_where(next => not next.is_tied) else (all.size - at - 1)
     }
 
-    if at > start and used + word.space_before + line_width(all[at..at + 1 + tied]) > width {
+    if at > start and used + word.space_before + line_width(all[at..at + 1 + followers]) > width {
       lines.push(all[start..at])
       (start, used) = (at, 0.0)
     }

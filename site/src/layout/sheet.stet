@@ -2,7 +2,7 @@
 import ../rules/editions { legend }
 import ../rules/menu { Edition, Mark, Menu }
 import ./drawing { Drawing }
-import ./paragraph { Word, after_gap, paragraph }
+import ./paragraph { Word, after_gap, paragraph, tied }
 import ./style { alignment, caption, mark_word, styled }
 
 const gutter = 28.0
@@ -76,9 +76,7 @@ fn foot(menu: Menu, edition: Edition, width: F64) -> Drawing {
   drawing.above(text)
 }
 
-// A mark and its meaning stay on one line.
 fn legend_entry(mark: Mark, menu: Menu) -> List<Word> {
-  code = Word { ..mark_word(mark.code, menu.typeface), space_before: 12.0, is_tied: false }
-  meaning = styled(mark.meaning, :legend, menu.typeface).map(word => Word { ..word, is_tied: true })
-  [code] + after_gap(3.5, meaning)
+  code = after_gap(12.0, [mark_word(mark.code, menu.typeface)])
+  tied(code + after_gap(3.5, styled(mark.meaning, :legend, menu.typeface)))
 }

@@ -14,7 +14,7 @@ const gap_between_blocks = 7
 const gap_between_courses = 19
 
 // Each is the square of how far a column may miss its height, in points, to avoid such a break.
-const penalty_within_course = 24 * 24
+const penalty_within_course = 18 * 18
 const penalty_before_first_dish = 200 * 200
 
 // `lead` is the space and the headings above the block. At the top of a column it has
@@ -115,7 +115,8 @@ fn under_heading(
 ) -> List<Piece> {
   claim result.map(piece => piece.block) == (old pieces).map(piece => piece.block)
 
-  heading = course_heading(course, typeface, width)
+  // A course with no name still gets the rule, which sets it apart from the one before.
+  heading = underlined(caption(course.name, :course, typeface, width), width)
   continued = continued_heading(course, typeface, width)
   first_dish = course.blocks.find_where(block => block.is_food()) else 0
   for at, edit piece in pieces {
@@ -134,14 +135,6 @@ fn under_heading(
   }
 
   pieces
-}
-
-fn course_heading(course: Course, typeface: Typeface, width: F64) -> Drawing {
-  if course.has_heading() {
-    underlined(caption(course.name, :course, typeface, width), width)
-  } else {
-    Drawing {}
-  }
 }
 
 fn continued_heading(course: Course, typeface: Typeface, width: F64) -> Drawing {

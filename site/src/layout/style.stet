@@ -62,5 +62,5 @@ pub fn caption(text: Str, role: Role, typeface: Typeface, width: F64) -> Drawing
 }
 
 pub fn mark_word(code: Str, typeface: Typeface) -> Word {
-  Word { role: :mark, text: code, font: font(typeface, :mark), space_before: 2.8, is_tied: true }
+  Word { role: :mark, text: code, font: font(typeface, :mark), space_before: 2.8 }
 }

@@ -60,7 +60,8 @@ test "a new course is printed once it has a dish, and can be moved" {
   tab.click("Add a dish to Sides")
   tab.type("Name", "Fries")
   expect printed(tab, "course").last() == "SIDES"
-  tab.click("More for Sides")
-  tab.click("Move up")
+
+  // The first move only passes the takeout note.
+  for label in ["More for Sides", "Move up", "More for Sides", "Move up"] { tab.click(label) }
   expect printed(tab, "course").reversed()[..3] == ["DRINKS", "SIDES", "SWEETS"]
 }

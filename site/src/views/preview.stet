@@ -68,7 +68,9 @@ view OnePage() {
         on.pick={desk.open(value)}
       />
       if desk.layout.columns[0].entries.is_empty() {
-        <p class="nothing">"Nothing is in the {desk.edition.name} edition yet. Add a dish, or tick one for it."</p>
+        <p class="nothing">
+          "Nothing is in the {desk.edition.name} edition yet. Add a dish, or tick one for it."
+        </p>
       }
     </div>
   </Zoomable>

@@ -30,6 +30,8 @@ pub view TopBar() {
     </button>
   </header>
   if store.is_unreadable {
-    <p class="alert warning" role="alert">"The menu that this browser had saved couldn’t be read, so this is the sample."</p>
+    <p class="alert warning" role="alert">
+      "The menu that this browser had saved couldn’t be read, so this is the sample."
+    </p>
   }
 }
