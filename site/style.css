@@ -38,3 +38,7 @@
 
 /* Toasts stay clear of the zoom buttons, and of the switch at the bottom of a phone. */
 .toasts { --toasts-inset: auto 1rem 4rem auto }
+
+@media print {
+  :root, body { color-scheme: light; background: white }
+}

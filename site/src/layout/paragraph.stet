@@ -42,6 +42,9 @@ fn Word.padding(self) -> F64 {
   if @role == :mark { mark_padding } else { 0.0 }
 }
 
+// With its outline, a mark is as tall as ordinary text.
+fn Word.size(self) -> F64 { @font.size + @padding() }
+
 fn Word.width(self) -> F64 { @font.width(@text) + 2.0 * @padding() }
 
 fn line_width(line: [Word]) -> F64 {
@@ -86,8 +89,7 @@ fn split_to_fit(word: Word, width: F64) -> List<Word> {
 }
 
 fn set_line(line: [Word]) -> Drawing {
-  height = line.map(word => word.font.line_height()).max() else 0
-  baseline = line.map(word => word.font.baseline()).max() else 0.0
+  tallest = Font { ..line[0].font, size: line.map(word => word.size()).max() else 0.0 }
   var runs = List<Run>(), x = 0.0
   for at, word in line {
     if at > 0 { x += word.space_before }
@@ -102,7 +104,7 @@ fn set_line(line: [Word]) -> Drawing {
         text,
         font,
         x: x + word.padding(),
-        y: baseline,
+        y: tallest.baseline(),
         width: font.width(text),
       })
     }
@@ -110,5 +112,5 @@ fn set_line(line: [Word]) -> Drawing {
     x += word.width()
   }
 
-  Drawing { runs, height }
+  Drawing { runs, height: tallest.line_height() }
 }

@@ -13,3 +13,4 @@
 .flag span { flex: 1; overflow-wrap: anywhere }
 .finding { display: grid; gap: 0; justify-content: start; width: 100%; padding: 0.25rem; text-align: start }
 .finding:hover strong { color: var(--primary-text) }
+.count { margin-block: 0.1875rem }

@@ -47,14 +47,14 @@ pub view MarkDialog() {
       <form on.submit={save()}>
         <label>
           "Letters"
-          <input maxlength="4" autocomplete="off" placeholder="DF" value={edit draft.code}/>
+          <input maxlength="4" autocomplete="off" placeholder="Such as DF" value={edit draft.code}/>
         </label>
         <label>
           "Meaning"
           <input
             maxlength="48"
             autocomplete="off"
-            placeholder="Dairy free"
+            placeholder="Such as Dairy free"
             value={edit draft.meaning}
           />
         </label>

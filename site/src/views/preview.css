@@ -16,7 +16,7 @@ header {
   background: var(--background);
 }
 
-.summary { margin: 0.75rem 0 0.75rem auto; font-size: 0.8125rem }
+.summary { margin: 0.5rem 0 0.5rem auto; font-size: 0.8125rem }
 .pager { display: flex; align-items: center; gap: 0.25rem; font-size: 0.8125rem }
 .table-top { flex: 1; min-height: 0; margin: 0; padding: 0; container-type: size }
 .mat { position: relative; width: 100cqw; height: 100cqh; padding: min(1.5rem, 3cqw) }
