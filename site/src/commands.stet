@@ -17,7 +17,7 @@ pub fn duplicate_block(id: Int) {
 }
 
 pub action remove_block(block: Block) {
-  overlap if running
+  restart if running
 
   if desk.open_block == block.id { desk.close() }
   store.change(it => shelf.remove_block(edit it, block.id))
@@ -28,6 +28,11 @@ pub action remove_block(block: Block) {
 }
 
 pub fn put_back(id: Int) { store.change(it => shelf.put_back(edit it, id)) }
+
+pub fn delete_for_good(id: Int) { store.change(it => shelf.delete_for_good(edit it, id)) }
+
+// When a row goes, the next one slides under the pointer, where a double click would take it too.
+pub fn is_first_click(event: PointerEvent) -> Bool { event.click_count <= 1 }
 
 pub fn add_course() {
   id = store.change(it => editing.add_course(edit it))

@@ -64,11 +64,13 @@ pub fn change_setup(edition: Edition, make_change: fn(edit Setup), field: Text? 
 }
 
 pub fn go_back() {
+  @saved.read_again()
   var earlier = copy @menu
   if @history.undo(edit earlier) { restore(earlier) }
 }
 
 pub fn go_forward() {
+  @saved.read_again()
   var later = copy @menu
   if @history.redo(edit later) { restore(later) }
 }

@@ -31,3 +31,11 @@ test "two tabs keep each other's changes, and neither can undo the other's" {
   expect printed(first, "name")[0] == "French Onion" and first.is_disabled("Undo")
   expect printed(second, "name")[0] == "French Onion"
 }
+
+test "Undo doesn't erase a change from another tab that this one hasn't heard of yet" {
+  tab = open_tab("/")
+  tab.click("Roasted Tomato at lunch")
+  tab.store(:unsent, "menu", `{"title": "Elsewhere", "courses": [], "next_id": 0}`, is_heard: false)
+  tab.click("Undo")
+  expect printed(tab, "title") == ["Elsewhere"]
+}

@@ -1,7 +1,6 @@
 // What has been removed from the menu, newest first.
 import icons { Icon }
 import ../commands
-import ../rules/shelf { delete_for_good }
 import ../store
 import ../wording { block_title, course_title }
 
@@ -14,13 +13,14 @@ pub view ShelfPanel() {
   }
   <ul class="list shelf" tabindex="-1">
     for shelved in store.menu.shelf key shelved.block.id {
+      id = shelved.block.id
       title = block_title(shelved.block)
       <li>
         <div><strong>{title}</strong><small>"From {course_title(shelved.course)}"</small></div>
         <button
           class="small"
           aria-label="Put back {title}"
-          on.click={commands.put_back(shelved.block.id)}
+          on.click={if commands.is_first_click(event) { commands.put_back(id) }}
         >
           "Put back"
         </button>
@@ -28,7 +28,7 @@ pub view ShelfPanel() {
           class="ghost icon small"
           aria-label="Delete {title}"
           data-tip="Delete"
-          on.click={store.change(it => delete_for_good(edit it, shelved.block.id))}
+          on.click={if commands.is_first_click(event) { commands.delete_for_good(id) }}
         >
           <Icon name={icons.trash_2}/>
         </button>

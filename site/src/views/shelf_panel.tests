@@ -33,3 +33,16 @@ test "a removed course's dishes are shelved, and can be deleted" {
   tab.click("Delete Beet & Walnut")
   expect tab.texts(css(".shelf strong")) == ["Little Gem Caesar"]
 }
+
+test "a double click doesn't also remove the dish that slides under the pointer" {
+  tab = open_tab("/")
+  tab.point_at("Remove Clam Chowder", 10.0, 10.0)
+  tab.double_click("Remove Clam Chowder")
+  expect printed(tab, "name")[..2] == ["Roasted Tomato", "French Onion"]
+}
+
+test "only the latest removal has a notice, and its button puts back that dish" {
+  tab = open_tab("/")
+  for label in ["Remove Clam Chowder", "Remove French Onion", "Put back"] { tab.click(label) }
+  expect printed(tab, "name")[..3] == ["Roasted Tomato", "French Onion", "Red Lentil"]
+}
