@@ -71,6 +71,12 @@ pub fn open(id: Int) {
   Window.scroll_into_view("block-{id}")
 }
 
+pub fn open_title() {
+  show_section(:design)
+  @is_previewing = false
+  Window.focus("title")
+}
+
 // A block that's left with nothing in it is dropped.
 pub fn close() {
   id = @open_block.take() else return

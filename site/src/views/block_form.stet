@@ -15,6 +15,11 @@ pub view BlockForm(block: Block) {
   }
 
   <form on.submit={finish()} on.keydown.escape={finish()}>
+    if not block.is_blank()
+        and not desk.shows_all_editions
+        and desk.layout.page_of(block.id) is none {
+      <p class="hint">"The {desk.edition.name} edition, which is on show, doesn’t have this."</p>
+    }
     <label>
       if block.is_food() { "Name" } else { "Title" }
       <input

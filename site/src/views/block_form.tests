@@ -65,3 +65,11 @@ test "Undo puts back what's in the open form too" {
   tab.click("Undo")
   expect tab.value("Price 1") == "11"
 }
+
+test "the form says so when its dish isn't in the edition on show" {
+  tab = open_tab("/")
+  tab.click("Edit Roast Chicken")
+  expect tab.texts(css("form .hint")) == ["The lunch edition, which is on show, doesn’t have this."]
+  tab.click(role(:tab, "Dinner"))
+  expect tab.texts(css("form .hint")) == []
+}

@@ -6,9 +6,20 @@ import ../store
 
 pub view DesignPanel() {
   <div class="design">
-    <h2>"{desk.edition.label} edition"</h2>
+    <h2>"Each edition"</h2>
+    <div class="segmented">
+      for edition in Edition.all {
+        <button
+          aria-label="Set up {edition.name}"
+          aria-pressed={edition == desk.edition}
+          on.click={desk.show_edition(edition)}
+        >
+          {edition.label}
+        </button>
+      }
+    </div>
     <EditionFields edition={desk.edition}/>
-    <h2>"Every edition"</h2>
+    <h2>"All editions"</h2>
     <WordFields/>
     <StyleFields/>
   </div>

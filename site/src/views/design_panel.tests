@@ -28,14 +28,15 @@ test "each edition has its own paper and hours" {
   tab.type("Paper", "A4")
   tab.type("Hours", "at noon")
   expect printed(tab, "tagline")[1] == "at noon"
-  show(tab, "Takeout")
+  tab.click("Set up takeout")
   expect tab.value("Hours") == "all day" and printed(tab, "tagline")[1] == "all day"
   expect tab.texts(css(".preview .summary"))[0].starts_with("13 dishes · US Letter, wide")
 }
 
 test "the name, the typeface and the prices' style are the same in every edition" {
   tab = open_tab("/")
-  show(tab, "Design")
+  tab.click(css(".preview [data-role=title]"))
+  expect tab.is_focused("Café’s name")
   tab.type("Café’s name", "Chez Ada")
   tab.click("Typewriter")
   tab.type("Prices", "8,00 € and 4,50 €")

@@ -38,7 +38,7 @@ line { stroke: currentColor; stroke-width: 0.5 }
 .shade { fill: currentColor; fill-opacity: 0.06 }
 
 .halo { fill: transparent; stroke-width: 0.8 }
-.body { cursor: pointer }
+.body, .masthead { cursor: pointer }
 .body:hover .halo { fill: rgb(60 110 200 / 0.07) }
 .flagged .halo { fill: rgb(255 170 0 / 0.14); stroke: #e08a00 }
 .pennant { fill: #e08a00; stroke: #e08a00; stroke-linejoin: round }

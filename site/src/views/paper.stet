@@ -17,6 +17,7 @@ fn entries_on(layout: Layout, index: Int) -> List<Placed> {
   }))
 }
 
+// A click on the page is only a shortcut to the editor, where the keyboard reaches everything.
 pub view Paper(
   layout: Layout,
   index: Int,
@@ -24,13 +25,14 @@ pub view Paper(
   chosen: Int? = none,
   flagged: [Int] = [],
   on.pick: Int,
+  on.pick_title,
 ) {
   sheet = layout.sheet
 
   <svg class="paper" viewBox="0 0 {sheet.width} {sheet.height}" style.color={ink.color}>
     <rect class="sheet" width={sheet.width} height={sheet.height}/>
     if index == 0 {
-      <g class="masthead" transform="translate({sheet.margin} {sheet.margin})">
+      <g class="masthead" role="presentation" on.click={on.pick_title()} transform="translate({sheet.margin} {sheet.margin})">
         <Shapes drawing={sheet.masthead}/>
       </g>
     }
@@ -56,6 +58,7 @@ view PlacedEntry(placed: Placed, width: F64, is_chosen: Bool, is_flagged: Bool, 
     <g transform="translate(0 {-entry.lead.height})"><Shapes drawing={entry.lead}/></g>
     <g
       class="body"
+      role="presentation"
       class.chosen={is_chosen}
       class.flagged={is_flagged}
       data-block={entry.block}

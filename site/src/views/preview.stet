@@ -66,6 +66,7 @@ view OnePage() {
         chosen={desk.open_block}
         flagged={desk.findings.map(finding => finding.block)}
         on.pick={desk.open(value)}
+        on.pick_title={desk.open_title()}
       />
       if desk.layout.columns[0].entries.is_empty() {
         <p class="nothing">
