@@ -32,7 +32,12 @@ pub view Paper(
   <svg class="paper" viewBox="0 0 {sheet.width} {sheet.height}" style.color={ink.color}>
     <rect class="sheet" width={sheet.width} height={sheet.height}/>
     if index == 0 {
-      <g class="masthead" role="presentation" on.click={on.pick_title()} transform="translate({sheet.margin} {sheet.margin})">
+      <g
+        class="masthead"
+        role="presentation"
+        on.click={on.pick_title()}
+        transform="translate({sheet.margin} {sheet.margin})"
+      >
         <Shapes drawing={sheet.masthead}/>
       </g>
     }

@@ -1,0 +1,50 @@
+// These measure what a real browser has drawn.
+import test_tabs { BoundingBox, BrowserTab, css, open_tab }
+import ../reading { printed, show }
+
+with test_tabs
+
+fn boxes(tab: BrowserTab, selector: Str) -> List<BoundingBox> {
+  tab.bounding_boxes(css(".preview {selector}"))
+}
+
+fn right(box: BoundingBox) -> F64 { box.x + box.width }
+
+// The nearest size heading that's straight above each of a block's prices.
+fn sizes_above(tab: BrowserTab, block: Int) -> List<Text> {
+  (headings, names) = (boxes(tab, "[data-role=size]"), printed(tab, "size"))
+  boxes(tab, "[data-block='{block}'] [data-role=price]").map(price => {
+    at = headings.find_last_where(it => it.y < price.y and (right(it) - right(price)).abs() < 2.0)
+      else return "nothing"
+    names[at]
+  })
+}
+
+fn still_tab() -> BrowserTab {
+  tab = open_tab("/")
+  tab.set_reduced_motion(true)
+  tab.resize(1400, 1000)
+  tab
+}
+
+test "each price is drawn under its own size, even in a course that goes on in a new column" {
+  tab = still_tab()
+  expect sizes_above(tab, 22) == ["CUP", "BOWL"] and sizes_above(tab, 24) == ["BOWL"]
+  expect sizes_above(tab, 83) == ["SMALL"] and sizes_above(tab, 84) == ["LARGE"]
+  for course in ["Salads", "Sandwiches", "Set Meals", "Sweets", "Drinks"] {
+    tab.click("{course} at lunch")
+  }
+
+  expect printed(tab, "course") == ["SOUPS", "SOUPS"] and printed(tab, "continued") == ["continued"]
+  expect sizes_above(tab, 24) == ["BOWL"] and sizes_above(tab, 25) == ["CUP", "BOWL"]
+}
+
+test "the two columns end on one line, above the legend, and no dishes overlap" {
+  tab = still_tab()
+  entries = boxes(tab, ".halo")
+  second = entries.find_where(box => box.x > right(entries[0])) else panic("there's one column")
+  bottoms = entries.map(box => box.y + box.height)
+  expect (bottoms[second - 1] - bottoms[entries.size - 1]).abs() < 1.0
+  expect bottoms[second - 1] < boxes(tab, ".foot")[0].y
+  for at in 1..entries.size { expect at == second or bottoms[at - 1] <= entries[at].y }
+}
