@@ -31,9 +31,6 @@ pub fn put_back(id: Int) { store.change(it => shelf.put_back(edit it, id)) }
 
 pub fn delete_for_good(id: Int) { store.change(it => shelf.delete_for_good(edit it, id)) }
 
-// When a row goes, the next one slides under the pointer, where a double click would take it too.
-pub fn is_first_click(event: PointerEvent) -> Bool { event.click_count <= 1 }
-
 pub fn add_course() {
   id = store.change(it => editing.add_course(edit it))
   Window.focus("course-{id}")

@@ -35,7 +35,7 @@ pub view BlockRow(block: Block, allowed: Set<Edition>) {
         class="ghost icon small"
         aria-label="Remove {@title}"
         data-tip="Remove to the shelf"
-        on.click={if commands.is_first_click(event) { commands.remove_block(block) }}
+        on.click={commands.remove_block(block)}
       >
         <Icon name={icons.x}/>
       </button>

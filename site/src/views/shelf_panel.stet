@@ -17,18 +17,14 @@ pub view ShelfPanel() {
       title = block_title(shelved.block)
       <li>
         <div><strong>{title}</strong><small>"From {course_title(shelved.course)}"</small></div>
-        <button
-          class="small"
-          aria-label="Put back {title}"
-          on.click={if commands.is_first_click(event) { commands.put_back(id) }}
-        >
+        <button class="small" aria-label="Put back {title}" on.click={commands.put_back(id)}>
           "Put back"
         </button>
         <button
           class="ghost icon small"
           aria-label="Delete {title}"
           data-tip="Delete"
-          on.click={if commands.is_first_click(event) { commands.delete_for_good(id) }}
+          on.click={commands.delete_for_good(id)}
         >
           <Icon name={icons.trash_2}/>
         </button>
