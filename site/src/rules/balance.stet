@@ -99,8 +99,9 @@ fn best_plan(spans: [Span], slots: [Slot], from: Int, rests: [Plan]) -> Plan {
   }
 
   plan = after_column(rests[best_end], spans, slots[0], from, best_end)
-  prove plan.ends[1..] == rests[best_end].ends
-  prove least == badness(spans, slots, from, plan.ends)
+
+  // Any other cut is a first column that was tried, and then a rest that's no better than `rests`.
+  prove plan.ends[1..] == rests[best_end].ends and least == badness(spans, slots, from, plan.ends)
   plan
 }
 
@@ -133,8 +134,7 @@ pub fn cut<T: Copy + Equal>(items: [T], ends: [Int]) -> List<List<T>> {
   claim identical(result.flat_map(column => column), items)
 
   var columns = List<List<T>>(), from = 0
-  for at, end in ends {
-    invariant is_cut(from, items.size, ends[at..]) and 0 <= from <= items.size
+  for end in ends {
     invariant identical(columns.flat_map(column => column), items[..from])
 
     columns.push(items[from..end])

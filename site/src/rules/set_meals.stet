@@ -44,6 +44,11 @@ pub fn offered(meal: Block, printed: [Block]) -> List<List<Block>> {
     every dish in choice { printed.has(dish) and meal.includes(dish.id) }
   }
 
+  // Every dish of the meal's that is on that menu is listed.
+  claim every dish in printed {
+    if meal.includes(dish.id) { result.any(choice => choice.has(dish)) }
+  }
+
   meal.choices()
     .map(choice => choice.flat_map(id => printed.filter(block => block.id == id)))
     .filter(dishes => not dishes.is_empty())
