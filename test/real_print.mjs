@@ -8,19 +8,26 @@ import { mkdtempSync, readFile, rmSync } from "node:fs"
 import { createServer } from "node:http"
 import { tmpdir } from "node:os"
 import { join } from "node:path"
+import { setTimeout as sleep } from "node:timers/promises"
 
-const { SITE, PORT, CHROME_PATH } = process.env
+const { SITE, CHROME_PATH } = process.env
 
 const server = createServer((request, response) => {
   const isScript = request.url.endsWith(".js")
   response.setHeader("content-type", isScript ? "text/javascript" : "text/html")
   readFile(join(SITE, isScript ? request.url : "index.html"), (_, bytes) => response.end(bytes))
-}).listen(PORT, "127.0.0.1")
+}).listen(0, "127.0.0.1")
 
 const profile = mkdtempSync(join(tmpdir(), "menu-"))
 const browser = spawn(
   CHROME_PATH ?? "chromium",
-  ["--headless", "--no-sandbox", "--remote-debugging-pipe", `--user-data-dir=${profile}`],
+  [
+    "--headless",
+    "--no-sandbox",
+    "--remote-debugging-pipe",
+    "--window-size=1400,900",
+    `--user-data-dir=${profile}`,
+  ],
   { stdio: ["ignore", "ignore", "ignore", "pipe", "pipe"], signal: AbortSignal.timeout(120_000) },
 )
 
@@ -46,7 +53,16 @@ async function evaluate(expression) {
 }
 
 async function waitFor(expression) {
-  while (!(await evaluate(expression))) await new Promise((resolve) => setTimeout(resolve, 50))
+  const deadline = Date.now() + 30_000
+  while (!(await evaluate(expression))) {
+    assert(Date.now() < deadline, `This never came true: ${expression}`)
+    await sleep(50)
+  }
+}
+
+async function click(selector) {
+  await waitFor(`document.querySelector("${selector}:enabled") != null`)
+  await evaluate(`document.querySelector("${selector}").click()`)
 }
 
 async function openFile(menu) {
@@ -98,18 +114,27 @@ const pageCount = `document.querySelectorAll(".leaf").length`
 try {
   const { targetId } = await send("Target.createTarget", { url: "about:blank" })
   sessionId = (await send("Target.attachToTarget", { targetId, flatten: true })).sessionId
-  await send("Page.navigate", { url: `http://127.0.0.1:${PORT}/` })
+  await send("Page.navigate", { url: `http://127.0.0.1:${server.address().port}/` })
   await waitFor(`${pageCount} == 1`)
   await showTab(3)
   await waitFor(`${pageCount} == 3`)
   assert.deepEqual(await printedSheets(), [inches.letter, inches.letter, inches.letter_wide])
+
+  // With a flag, Print asks first. Its question has to have gone when the browser is told to print.
+  await evaluate(`window.print = () => window.dialogsAtPrint = document.querySelectorAll("dialog").length`)
+  await click("[aria-label='Remove Grilled Cheese']")
+  await click("header .primary")
+  await click("dialog .primary")
+  await waitFor(`"dialogsAtPrint" in window`)
+  assert.equal(await evaluate("dialogsAtPrint"), 0)
+  await click("[aria-label=Undo]")
 
   await showTab(0)
   for (const [paper, size] of Object.entries(inches)) {
     await openFile(largeMenu(paper))
     assert.equal(await evaluate(`document.querySelectorAll(".leaf [data-block]").length`), 200)
     assert.deepEqual(await printedSheets(), Array(await evaluate(pageCount)).fill(size))
-    await evaluate(`document.querySelector("[aria-label=Undo]").click()`)
+    await click("[aria-label=Undo]")
   }
 } finally {
   server.close()

@@ -120,6 +120,12 @@ test "a second page is begun only when the first is full" {
   expect buns(57, Setup { text_size: :medium }).page_of(57) == 1
 }
 
+test "pages are equally full, so the one with no masthead takes more" {
+  columns = buns(80, Setup { text_size: :medium }).columns
+  expect columns.map(column => column.entries.size) == [19, 19, 21, 21]
+  expect columns.map(column => column.left) == [44.0, 320.0, 44.0, 320.0]
+}
+
 test "the type shrinks to save a page, and grows to fill one" {
   expect (buns(57, Setup {}).page_count(), buns(57, Setup {}).sheet.zoom) == (1, 97)
   expect buns(5, Setup {}).sheet.zoom == 130

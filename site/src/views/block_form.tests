@@ -13,6 +13,8 @@ test "a new soup starts with the course's sizes, and prints as it's typed" {
   tab.type("Price 2", "$7")
   tab.click("Gluten free")
   tab.click("Vegetarian")
+  for _ in 0..2 { tab.click("Vegan") }
+  expect tab.texts(css("form [aria-pressed=true] .code")) == ["V", "GF"]
   tab.click("Done")
   expect entry(tab, 100) == ["Borscht", "V", "GF", "4.50", "7.00", "With dill"]
   expect printed(tab, "name")[3..6] == ["Red Lentil", "Borscht", "Beet & Walnut"]

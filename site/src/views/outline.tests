@@ -7,6 +7,7 @@ test "unticking a dish takes it, its prices and its mark out of that edition alo
   tab = open_tab("/")
   expect printed(tab, "price")[..5] == ["5.00", "8.00", "6.50", "10.50", "11.00"]
   tab.click("Clam Chowder at lunch")
+  expect tab.texts(css("#block-23 [aria-pressed=true]")) == ["D"]
   expect printed(tab, "name")[..3] == ["Roasted Tomato", "French Onion", "Red Lentil"]
   expect printed(tab, "price")[..3] == ["5.00", "8.00", "11.00"]
   expect printed(tab, "legend") == ["Vegetarian", "Vegan", "Gluten free", "Contains nuts"]

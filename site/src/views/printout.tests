@@ -18,12 +18,27 @@ test "all three editions can be seen and printed together, each on its own paper
   tab = open_tab("/")
   show(tab, "All three")
   expect printed(tab, "edition") == ["LUNCH", "DINNER", "TAKEOUT"]
+  expect tab.texts(css(".overview span"))
+    == ["Lunch · 1 page", "Dinner · 1 page", "Takeout · 1 page"]
   tab.set_printing(true)
   expect tab.texts(css("[data-paper=letter] [data-role=edition]")) == ["LUNCH", "DINNER"]
   expect tab.texts(css("[data-paper=letter_wide] [data-role=edition]")) == ["TAKEOUT"]
   tab.set_printing(false)
   tab.click("Open the dinner edition")
   expect printed(tab, "edition") == ["DINNER"]
+}
+
+test "every page is printed, each with the legend" {
+  tab = open_tab("/")
+  names = printed(tab, "name")
+  show(tab, "Design")
+  tab.type("Type size", "Large print")
+  tab.set_printing(true)
+  expect tab.count(css(".leaf")) == 2
+
+  // At this size, some names take two lines.
+  expect tab.texts(css(".leaf [data-role=name]")).join(" ") == names.join(" ")
+  expect tab.count(css(".leaf [data-role=legend]", text: "Vegan")) == 2
 }
 
 test "Print asks first only if what it would print has a flag" {
