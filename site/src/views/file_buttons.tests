@@ -1,12 +1,7 @@
-import test_tabs { BrowserTab, css, open_tab }
-import ../reading { printed }
+import test_tabs { css, open_tab }
+import ../reading { choose_file, printed }
 
 with test_tabs
-
-fn choose_file(tab: BrowserTab, contents: [u8]) {
-  tab.add_file("menu.json", "application/json", contents)
-  tab.type(css("input[type=file]"), "menu.json")
-}
 
 test "a menu that's saved to a file opens in another browser" {
   tab = open_tab("/")

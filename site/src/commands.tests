@@ -1,0 +1,130 @@
+// Each way of putting something back returns it to its place.
+import test_tabs { BrowserTab, css, open_tab, wait }
+import ./reading { choose_file, printed, show }
+
+with test_tabs
+
+// The sample, saved before menus had `places`, after Roasted Tomato and then Clam Chowder went.
+const older_file: [u8] = embed "golden/without_places.json"
+
+const note = "All come with our own sourdough"
+const all_soups: List<Text> = [note, "Roasted Tomato", "Clam Chowder", "French Onion", "Red Lentil"]
+
+// The waits keep two presses in one spot from being taken for a double click.
+fn click_each(tab: BrowserTab, labels: [Str]) {
+  for label in labels {
+    tab.click(label)
+    wait(1s)
+  }
+}
+
+fn put_back_each(tab: BrowserTab, titles: [Str]) {
+  show(tab, "Shelf")
+  for title in titles { click_each(tab, ["Put back {title}"]) }
+  show(tab, "Dishes")
+}
+
+fn listed(tab: BrowserTab, course: Int) -> List<Text> {
+  tab.texts(css(".course:has(#course-{course}) .title"))
+}
+
+fn soups(tab: BrowserTab) -> List<Text> { listed(tab, 20) }
+
+test "a flag's button and the shelf's put dishes back in their places" {
+  tab = open_tab("/")
+  page = tab.texts(css(".preview text"))
+  click_each(tab, ["Remove Roasted Tomato", "Remove Clam Chowder"])
+  tab.click(css("#block-61 .flag button"))
+  put_back_each(tab, ["Clam Chowder"])
+  expect soups(tab) == all_soups and tab.count(css(".flag, .flagged")) == 0
+  expect tab.texts(css(".preview text")) == page
+}
+
+test "the notice's button puts a dish back in its place" {
+  tab = open_tab("/")
+  click_each(tab, ["Remove Roasted Tomato", "Remove Clam Chowder"])
+  tab.click(css("#block-61 .flag button"))
+  tab.click("Put back")
+  expect soups(tab) == all_soups
+}
+
+test "a dish finds its place while one above it stays on the shelf" {
+  tab = open_tab("/")
+  click_each(tab, ["Remove French Onion", "Remove Roasted Tomato"])
+  show(tab, "Shelf")
+  expect tab.texts(css(".shelf strong")) == ["Roasted Tomato", "French Onion"]
+  put_back_each(tab, ["French Onion"])
+  expect soups(tab) == [note, "Clam Chowder", "French Onion", "Red Lentil"]
+  for meal in [61, 62] {
+    expect tab.texts(css("#block-{meal} .flag span")) == ["Roasted Tomato is off the menu."]
+  }
+}
+
+test "a course that's put back last block first is as it began" {
+  tab = open_tab("/")
+  page = tab.texts(css(".preview text"))
+  click_each(tab, ["More for Soups", "Remove course"])
+  put_back_each(tab, ["Red Lentil", "French Onion", "Clam Chowder", "Roasted Tomato", note])
+  expect soups(tab) == all_soups and tab.texts(css(".preview text")) == page
+}
+
+test "two courses come back in their places, each with its first dish to be put back" {
+  tab = open_tab("/")
+  click_each(tab, ["More for Salads", "Remove course", "More for Sandwiches", "Remove course"])
+  put_back_each(tab, ["Smoked Trout", "Little Gem Caesar"])
+  expect [1, 2, 3, 4].map(nth => tab.value(css(".course:nth-of-type({nth}) header input")))
+    == ["Soups", "Salads", "Sandwiches", "Mains"]
+  expect listed(tab, 30) == ["Little Gem Caesar"] and listed(tab, 40) == ["Smoked Trout"]
+}
+
+test "a dish that's added meanwhile comes after those on the shelf" {
+  tab = open_tab("/")
+  click_each(tab, ["Remove French Onion", "Remove Red Lentil", "Add a dish to Soups"])
+  tab.type("Name", "Leek & Potato")
+  put_back_each(tab, ["French Onion", "Red Lentil"])
+  expect soups(tab) == all_soups + ["Leek & Potato"]
+}
+
+type Interruption = reload | file | undo_and_redo
+
+test "places outlast a neighbor's deletion, and then a reload, a file, or Undo and Redo" {
+  tab = open_tab("/")
+  click_each(tab, ["Remove Roasted Tomato", "Remove Clam Chowder", "Remove French Onion"])
+  show(tab, "Shelf")
+  tab.click("Delete Clam Chowder")
+  match each(Interruption.reload, :file, :undo_and_redo) {
+    :reload => tab.reload()
+    :file => {
+      click_each(tab, ["Save to a file", "New", "Blank menu", "Replace"])
+      choose_file(tab, tab.downloads()[0].body)
+    }
+    :undo_and_redo => click_each(tab, ["Undo", "Undo", "Undo", "Redo", "Redo", "Redo"])
+  }
+
+  put_back_each(tab, ["Roasted Tomato", "French Onion"])
+  expect soups(tab) == [note, "Roasted Tomato", "French Onion", "Red Lentil"]
+}
+
+test "a dish comes back between its neighbors after another is dragged past them" {
+  tab = open_tab("/")
+  tab.resize(1400, 1000)
+  tab.click("Remove Clam Chowder")
+  tab.drag("Move Red Lentil", "Move Roasted Tomato")
+  put_back_each(tab, ["Clam Chowder"])
+  expect soups(tab) == [note, "Red Lentil", "Roasted Tomato", "Clam Chowder", "French Onion"]
+}
+
+test "an older menu opens with its shelf, from a file or from the browser" {
+  tab = open_tab("/")
+  if each(true, false) {
+    choose_file(tab, older_file)
+  } else {
+    tab.store(:unsent, "menu", older_file.utf8_lossy())
+    tab.reload()
+  }
+
+  show(tab, "Shelf")
+  expect tab.texts(css(".shelf strong")) == ["Clam Chowder", "Roasted Tomato"]
+  put_back_each(tab, each(["Clam Chowder", "Roasted Tomato"], ["Roasted Tomato", "Clam Chowder"]))
+  expect soups(tab) == all_soups
+}
