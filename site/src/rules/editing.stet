@@ -1,6 +1,7 @@
 // Adds, changes and moves the parts of a menu. One that has gone meanwhile, as it may have in
 // another tab, is left alone.
 import ./menu { Block, Course, Kind, Menu, Price }
+import ./places { place_above }
 
 pub fn take_id(edit menu: Menu) -> Int {
   menu.next_id += 1
@@ -49,6 +50,7 @@ pub fn duplicate_block(edit menu: Menu, original: Int) -> Int {
   for edit course in menu.courses {
     at = course.blocks.find_where(block => block.id == original) else continue
     course.blocks.insert(at + 1, Block { ..course.blocks[at], id })
+    place_above(edit menu.places, id, course.blocks.get(at + 2)?.id)
   }
 
   id
@@ -57,14 +59,19 @@ pub fn duplicate_block(edit menu: Menu, original: Int) -> Int {
 // `position` is how many of that course's other blocks are to come before it.
 pub fn move_block(edit menu: Menu, id: Int, course_index: Size, position: Size) {
   if course_index >= menu.courses.size { return }
+  if menu.courses[course_index].blocks.get(position)?.id == id { return }
   block = menu.block(id) else return
   for edit course in menu.courses { course.blocks.retain(it => it.id != id) }
   edit blocks = menu.courses[course_index].blocks
   blocks.insert(min(position, blocks.size), block)
+  place_above(edit menu.places, id, blocks.get(position + 1)?.id)
 }
 
 // `step` is -1 for up and 1 for down.
 pub fn move_course(edit menu: Menu, id: Int, step: Int) {
   at = menu.courses.find_where(course => course.id == id) else return
-  if 0 <= at + step < menu.courses.size { menu.courses.swap(at, at + step) }
+  if 0 <= at + step < menu.courses.size {
+    menu.courses.swap(at, at + step)
+    place_above(edit menu.places, id, menu.courses.get(at + step + 1)?.id)
+  }
 }

@@ -41,7 +41,8 @@ pub data Course {
   blocks: List<Block> = [],
 }
 
-// A block that was removed, with an empty copy of its course and its place in that.
+// A block that was removed, with an empty copy of its course. `position` is how many blocks were
+// above it then, and is only used if a saved menu's `places` have to be worked out afresh.
 pub data Shelved { block: Block, course: Course, position: Size }
 
 // Courses, blocks and marks all take their ids from `next_id`, and no id is ever used again.
@@ -52,6 +53,9 @@ pub data Menu {
   courses: List<Course>,
   marks: List<Mark> = [],
   shelf: List<Shelved> = [],
+  // The ids of courses and blocks, shelved or not. Of two courses, or two blocks of one course, the
+  // earlier here goes first, and one that isn't listed goes last. It's empty when the shelf is.
+  places: List<Int> = [],
   typeface: Typeface = :classic,
   ink: Ink = :claret,
   price_style: PriceStyle = :plain,

@@ -2,14 +2,17 @@
 import json
 import ./marks { are_unambiguous }
 import ./menu { Menu }
+import ./places { settle_places }
 
 // This is far more than anyone could use up, and leaves room to go on counting.
 const most_ids = 1_000_000_000
 
 // A file may have been edited by hand, and everything else takes it that an id names one thing.
 pub fn read_menu(text: Str) -> Menu? {
-  menu = try json.try_decode<Menu>(text)
-  if has_sound_ids(menu) and are_unambiguous(menu.marks) { menu } else { none }
+  var menu = try json.try_decode<Menu>(text)
+  if not has_sound_ids(menu) or not are_unambiguous(menu.marks) { return none }
+  settle_places(edit menu)
+  menu
 }
 
 fn has_sound_ids(menu: Menu) -> Bool {

@@ -1,5 +1,6 @@
 // Takes blocks off the menu, and keeps them on a shelf in case they come back another week.
 import ./menu { Block, Course, Menu, Shelved, in_order }
+import ./places { drop_unneeded_places, position_among, record_places }
 import ./set_meals { Flag, flags_on }
 
 pub fn remove_block(edit menu: Menu, id: Int) {
@@ -14,9 +15,11 @@ pub fn remove_block(edit menu: Menu, id: Int) {
     }
   }
 
+  record_places(edit menu)
   shelved = menu.courses.flat_map(course => shelve(course, block => block.id == id))
   menu.shelf = shelved + menu.shelf
   menu.courses = without_block(menu.courses, id)
+  drop_unneeded_places(edit menu)
 }
 
 fn without_block(courses: [Course], id: Int) -> List<Course> {
@@ -33,8 +36,11 @@ fn without_block(courses: [Course], id: Int) -> List<Course> {
 }
 
 pub fn remove_course(edit menu: Menu, id: Int) {
-  course = menu.courses.remove(menu.courses.find_where(it => it.id == id) else return)
+  at = menu.courses.find_where(it => it.id == id) else return
+  record_places(edit menu)
+  course = menu.courses.remove(at)
   menu.shelf = shelve(course, _ => true) + menu.shelf
+  drop_unneeded_places(edit menu)
 }
 
 fn shelve(course: Course, is_leaving: fn(Block) -> Bool) -> List<Shelved> {
@@ -48,16 +54,24 @@ fn shelve(course: Course, is_leaving: fn(Block) -> Bool) -> List<Shelved> {
   shelved
 }
 
-// Returns a block to where it was. If its course has gone too, that comes back at the menu's end.
+// Returns a block to its place, and its course too if that has gone.
 pub fn put_back(edit menu: Menu, id: Int) {
   shelved = menu.shelf.remove(menu.shelf.find_where(it => it.block.id == id) else return)
-  if not menu.courses.any(course => course.id == shelved.course.id) {
-    menu.courses.push(shelved.course)
-  }
-
-  if edit menu.courses.first_where(it => it.id == shelved.course.id) is some(course) {
-    course.blocks.insert(min(shelved.position, course.blocks.size), shelved.block)
-  }
+  at = restore_course(edit menu.courses, shelved.course, menu.places)
+  edit blocks = menu.courses[at].blocks
+  blocks.insert(position_among(blocks.map(it => it.id), id, menu.places), shelved.block)
+  drop_unneeded_places(edit menu)
 }
 
-pub fn delete_for_good(edit menu: Menu, id: Int) { menu.shelf.retain(it => it.block.id != id) }
+// Returns where the course is, whether or not it was there already.
+fn restore_course(edit courses: List<Course>, course: Course, places: [Int]) -> Size {
+  if courses.find_where(it => it.id == course.id) is some(found) { return found }
+  at = position_among(courses.map(it => it.id), course.id, places)
+  courses.insert(at, course)
+  at
+}
+
+pub fn delete_for_good(edit menu: Menu, id: Int) {
+  menu.shelf.retain(it => it.block.id != id)
+  drop_unneeded_places(edit menu)
+}

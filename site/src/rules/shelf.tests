@@ -46,7 +46,7 @@ test "removing a course shelves its dishes, and putting one back brings the cour
   remove_course(edit menu, 10)
   expect duo_flags(menu) == [(12, :removed), (13, :removed)]
   put_back(edit menu, 13)
-  expect outline(menu.courses) == ["Mains: Pie, Steak, Duo", "Soups: Chowder"]
+  expect outline(menu.courses) == ["Soups: Chowder", "Mains: Pie, Steak, Duo"]
 }
 
 test "a block that was never filled in isn't shelved" {
@@ -88,6 +88,63 @@ test "whatever is removed, putting it all back in any order gives the same menu"
   for removal in removals { remove_any(edit menu, removal) }
   while any_shelved(menu) is some(id) { put_back(edit menu, id) }
   expect menu == three_courses()
+}
+
+fn reopened(menu: Menu) -> Menu { read_menu(json.encode(menu)) else panic("it didn't open") }
+
+test "a menu that was saved without places gets them from the order of its removals" (
+  removals: List<Removal>,
+) {
+  var saved = three_courses()
+  for removal in removals { remove_any(edit saved, removal) }
+  var menu = reopened(Menu { ..saved, places: [] })
+  expect menu.courses == saved.courses and menu.shelf == saved.shelf
+  while any_shelved(menu) is some(id) { put_back(edit menu, id) }
+  expect menu.courses.sorted_by(it => it.id) == three_courses().courses
+  expect menu.courses[..saved.courses.size].map(it => it.id) == saved.courses.map(it => it.id)
+}
+
+test "without places, removed courses come back at the end, in the shelf's order" {
+  var saved = three_courses()
+  for id in [10, 20] { remove_course(edit saved, id) }
+  var menu = reopened(Menu { ..saved, places: [] })
+  for id in each([12, 21], [21, 12]) { put_back(edit menu, id) }
+  expect outline(menu.courses) == ["Sweets: Tart", "Mains: Pie", "Soups: Tomato"]
+}
+
+test "a file that was reordered by hand keeps that order" {
+  var saved = three_courses()
+  remove_block(edit saved, 26)
+  if each(true, false) { saved.courses.reverse() } else { saved.courses[0].blocks.reverse() }
+  var menu = reopened(saved)
+  remove_course(edit menu, 10)
+  for id in [11, 12, 13] { put_back(edit menu, id) }
+  expect menu.courses == saved.courses
+}
+
+test "places are still read back after a shelved dish's course has moved to the end" {
+  var menu = small_menu()
+  remove_block(edit menu, 12)
+  move_course(edit menu, 10, 1)
+  expect reopened(menu) == menu
+}
+
+test "what's copied or moved to a shelved dish's spot comes after it" {
+  var menu = small_menu()
+  remove_block(edit menu, 22)
+  _ = duplicate_block(edit menu, 21)
+  move_block(edit menu, 12, 1, 1)
+  put_back(edit menu, 22)
+  expect outline(menu.courses)[1] == "Mains: Pie, Steak, Tomato, Pie, Duo"
+}
+
+test "a shelved dish stays where it was when its neighbors move away" {
+  var menu = small_menu()
+  remove_block(edit menu, 22)
+  move_block(edit menu, 21, 1, 1)
+  move_block(edit menu, 23, 0, 0)
+  put_back(edit menu, 22)
+  expect outline(menu.courses)[1] == "Mains: Steak, Pie"
 }
 
 // A plain model, in which what's removed stays where it is and is only hidden.
