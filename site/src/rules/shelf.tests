@@ -49,6 +49,15 @@ test "removing a course shelves its dishes, and putting one back brings the cour
   expect outline(menu.courses) == ["Soups: Chowder", "Mains: Pie, Steak, Duo"]
 }
 
+test "a course comes back as it was removed, even with a dish that left before it changed" {
+  var menu = small_menu()
+  remove_block(edit menu, 12)
+  (menu.courses[0].name, menu.courses[0].editions) = ("Broths", only([:lunch]))
+  remove_course(edit menu, 10)
+  put_back(edit menu, 12)
+  expect (menu.courses[0].name, menu.courses[0].editions) == ("Broths", only([:lunch]))
+}
+
 test "a block that was never filled in isn't shelved" {
   var menu = small_menu()
   menu.courses[0].blocks.push(Block { id: 14 })
