@@ -1,8 +1,11 @@
 import json
 import sim
-import ./editing { add_block, add_course, change_block, duplicate_block, move_block, move_course }
+import ./editing {
+  add_block, add_course, change_block, change_course, duplicate_block, move_block, move_course,
+}
 import ./editions { printed_blocks }
 import ./fixtures { dish, only, outline, small_menu }
+import ./menu { Edition }
 import ./saving { read_menu }
 import ./set_meals { Reason, offered }
 
@@ -193,6 +196,7 @@ type Step =
   | delete
   | add_block
   | add_course
+  | change_course(name: Text, editions: List<Edition>)
   | duplicate
   | move_block
   | move_course
@@ -224,6 +228,12 @@ fn take_step(edit menu: Menu, edit model: Model, step: Step) {
       model.courses[model.course_with(course)].blocks.push(Block { id, kind: :note, name })
     }
     :add_course => model.courses.push(Course { id: add_course(edit menu) })
+    :change_course(name, editions) => {
+      id = any_course(menu) else return
+      change_course(edit menu, id, it => it = Course { ..it, name, editions: only(editions) })
+      at = model.course_with(id)
+      model.courses[at] = Course { ..model.courses[at], name, editions: only(editions) }
+    }
     :duplicate => {
       original = any_block(menu) else return
       id = duplicate_block(edit menu, original)
