@@ -34,7 +34,7 @@ The proofs are about calls that return, and don't show that the page never panic
 
 ## Places on the shelf
 
-- A block on the shelf keeps its place in its course, as if it were only hidden. So does a removed course, which comes back with the first of its blocks to be put back.
+- A block on the shelf keeps its place in its course, as if it were only hidden. So does a removed course, which comes back with the first of its blocks to be put back, named and ticked as it was when it was removed.
 - What you add, move or duplicate comes after anything that was shelved from the spot where it lands. What's shelved never follows a neighbor that moves.
 - A menu that was saved before places were kept gets them as it's opened. Going down the shelf from the newest, each block takes the position that it had when it was removed, or the end of its course if that's now too short, and each removed course goes to the end of the menu. The same goes for a file that was reordered by hand.
 

@@ -3,6 +3,7 @@ import json
 import ./marks { are_unambiguous }
 import ./menu { Menu }
 import ./places { settle_places }
+import ./shelf { settle_removed_courses }
 
 // This is far more than anyone could use up, and leaves room to go on counting.
 const most_ids = 1_000_000_000
@@ -12,6 +13,7 @@ pub fn read_menu(text: Str) -> Menu? {
   var menu = try json.try_decode<Menu>(text)
   if not has_sound_ids(menu) or not are_unambiguous(menu.marks) { return none }
   settle_places(edit menu)
+  settle_removed_courses(edit menu)
   menu
 }
 

@@ -40,7 +40,25 @@ pub fn remove_course(edit menu: Menu, id: Int) {
   record_places(edit menu)
   course = menu.courses.remove(at)
   menu.shelf = shelve(course, _ => true) + menu.shelf
+  update_copies(edit menu.shelf, course)
   drop_unneeded_places(edit menu)
+}
+
+// Any of a removed course's blocks may bring it back, so they all need the same copy of it.
+fn update_copies(edit shelf: List<Shelved>, course: Course) {
+  for edit shelved in shelf {
+    if shelved.course.id == course.id { shelved.course = Course { ..course, blocks: [] } }
+  }
+}
+
+// If an older version saved the menu, those copies may differ, and the newest is the one to keep.
+pub fn settle_removed_courses(edit menu: Menu) {
+  var settled = Set.of(menu.courses.map(course => course.id))
+  for course in menu.shelf.map(shelved => shelved.course) {
+    if settled.has(course.id) { continue }
+    update_copies(edit menu.shelf, course)
+    settled.add(course.id)
+  }
 }
 
 fn shelve(course: Course, is_leaving: fn(Block) -> Bool) -> List<Shelved> {

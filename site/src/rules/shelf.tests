@@ -124,6 +124,16 @@ test "without places, removed courses come back at the end, in the shelf's order
   expect outline(menu.courses) == ["Sweets: Tart", "Mains: Pie", "Soups: Tomato"]
 }
 
+test "if a saved menu's copies of a removed course differ, the newest comes back" {
+  var saved = small_menu()
+  remove_block(edit saved, 12)
+  remove_course(edit saved, 10)
+  saved.shelf[2].course.name = "Old Soups"
+  var menu = reopened(Menu { ..saved, places: [] })
+  put_back(edit menu, 12)
+  expect outline(menu.courses).last() == "Soups: Tomato"
+}
+
 test "a file that was reordered by hand keeps that order" {
   var saved = three_courses()
   remove_block(edit saved, 26)
