@@ -26,6 +26,7 @@ It opens on a sample café. Change that, or choose **New**, and then **Blank men
 | A legend lists exactly the marks used. | A mark is in an edition's legend if and only if it's on one of that edition's blocks. | Drawing the marks and the legend, and that no two marks share their letters. |
 | Empty courses disappear. | No course in an edition is empty, and one with a heading has a dish or a set meal. | Drawing the headings. |
 | Removing a dish flags its set meals. | After a dish is removed, every set meal that includes it has a flag for it. A set meal offers just those of its dishes that are in the edition. | Showing the flags, and removing a whole course. |
+| What's put back returns to its place. | Putting back a shelved block puts it on the menu, leaves the other blocks there unchanged and in order, and never loses or doubles a block. | Which course and place it returns to, the order, names and ticks of the courses, and that removing things and putting them all back in any order gives the same menu. Random edits are compared with a model that only hides what's removed. |
 | Columns are even. | For the heights and targets that it's given, no other choice of breaks overflows less, or overflows as little and is more even. | Measuring text, choosing the number of pages and the targets, and stretching the gaps. |
 
 "More even" means a smaller sum of the squares by which the columns miss their targets. A break inside a course counts as a further miss of 18 points, and one between a course's opening note and its first dish as 200.

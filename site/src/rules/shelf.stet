@@ -72,21 +72,60 @@ fn shelve(course: Course, is_leaving: fn(Block) -> Bool) -> List<Shelved> {
   shelved
 }
 
+spec fn kept_blocks(menu: Menu) -> [Block] {
+  in_order(menu.courses) + menu.shelf.map(it => it.block)
+}
+
 // Returns a block to its place, and its course too if that has gone.
 pub fn put_back(edit menu: Menu, id: Int) {
+  // The other blocks stay as they were, in order.
+  claim identical(
+    in_order(menu.courses).filter(block => block.id != id),
+    in_order(old menu.courses).filter(block => block.id != id),
+  )
+
+  // No block is lost or doubled, and the one that was asked for is on the menu.
+  claim is_permutation(kept_blocks(menu), kept_blocks(old menu))
+  claim if (old menu.shelf).any(it => it.block.id == id) {
+    in_order(menu.courses).any(block => block.id == id)
+  }
+
   shelved = menu.shelf.remove(menu.shelf.find_where(it => it.block.id == id) else return)
   at = restore_course(edit menu.courses, shelved.course, menu.places)
-  edit blocks = menu.courses[at].blocks
-  blocks.insert(position_among(blocks.map(it => it.id), id, menu.places), shelved.block)
+  restore_block(edit menu.courses, at, shelved.block, menu.places)
   drop_unneeded_places(edit menu)
 }
 
 // Returns where the course is, whether or not it was there already.
 fn restore_course(edit courses: List<Course>, course: Course, places: [Int]) -> Size {
+  claim identical(in_order(courses), in_order(old courses))
+
   if courses.find_where(it => it.id == course.id) is some(found) { return found }
   at = position_among(courses.map(it => it.id), course.id, places)
-  courses.insert(at, course)
+  courses.insert(at, Course { ..course, blocks: [] })
   at
+}
+
+fn restore_block(edit courses: List<Course>, at: Size, block: Block, places: [Int]) {
+  claim identical(
+    in_order(courses).filter(it => it.id != block.id),
+    in_order(old courses).filter(it => it.id != block.id),
+  )
+  claim is_permutation(in_order(courses), in_order(old courses) + [block])
+
+  proof split_around(courses, at)
+  edit blocks = courses[at].blocks
+  blocks.insert(position_among(blocks.map(it => it.id), block.id, places), block)
+  proof split_around(courses, at)
+}
+
+proof fn split_around(courses: [Course], at: Size) {
+  claim if at < courses.size {
+    identical(
+      in_order(courses),
+      in_order(courses[..at]) + courses[at].blocks + in_order(courses[at + 1..]),
+    )
+  }
 }
 
 pub fn delete_for_good(edit menu: Menu, id: Int) {
