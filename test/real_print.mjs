@@ -1,6 +1,7 @@
 #!/usr/bin/env node
 // Opens the built site in Chromium and prints it to a PDF, which a page test can't do. It checks
 // that each page takes one sheet of the right size, for the sample and for a menu of 200 dishes.
+// It also puts dishes back from a shelf of 2,000.
 import assert from "node:assert/strict"
 import { spawn } from "node:child_process"
 import { once } from "node:events"
@@ -98,6 +99,14 @@ function largeMenu(paper) {
   return { title: paper, courses, setups: [["lunch", { paper }]], next_id: 1000 }
 }
 
+// As an older version would have saved it, after the first course's top dish went 2,000 times.
+function withLargeShelf(menu) {
+  const course = { ...menu.courses[0], blocks: [] }
+  const shelved = (id) => ({ block: { id, name: `Special ${id}` }, course, position: 0 })
+  const shelf = Array.from({ length: 2000 }, (_, age) => shelved(2999 - age))
+  return { ...menu, shelf, next_id: 3000 }
+}
+
 const inches = {
   letter: "8.5x11.0",
   letter_wide: "11.0x8.5",
@@ -136,6 +145,15 @@ try {
     assert.deepEqual(await printedSheets(), Array(await evaluate(pageCount)).fill(size))
     await click("[aria-label=Undo]")
   }
+
+  await openFile(withLargeShelf(largeMenu("letter")))
+  await click(".sections [role=tab]:last-of-type")
+  for (const id of [2000, 1000, 2999]) {
+    await click(`[aria-label='Put back Special ${id}']`)
+    await waitFor(`document.querySelector(".leaf [data-block='${id}']") != null`)
+  }
+  const ids = await evaluate(`[...document.querySelectorAll(".leaf [data-block]")].map((it) => it.dataset.block)`)
+  assert.deepEqual(ids.slice(0, 4), ["1000", "2000", "2999", "100"])
 } finally {
   server.close()
   browser.kill()
