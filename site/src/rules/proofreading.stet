@@ -2,7 +2,7 @@
 import unicode
 import ./amounts { looks_mistyped }
 import ./editions { printed_blocks }
-import ./menu { Block, Edition, Menu, is_blank }
+import ./menu { Block, Edition, Menu, in_order, is_blank }
 import ./price_tables { heading_of }
 import ./set_meals { Flag, flags_on, has_id }
 
@@ -19,6 +19,15 @@ pub data Finding { block: Int, problem: Problem }
 
 // Finds all but `:too_tall`, which depends on an edition's layout.
 pub fn proofread(menu: Menu) -> List<Finding> {
+  // Each flag on a set meal is among them.
+  claim every meal in in_order(menu.courses) {
+    if flags_on(meal, menu) returns flags {
+      every flag in flags {
+        result.has(Finding { block: meal.id, problem: :missing_dish(flag) })
+      }
+    }
+  }
+
   findings = menu.blocks().flat_map(block => {
     problems_with(block, menu).map(problem => Finding { block: block.id, problem })
   })
@@ -27,6 +36,9 @@ pub fn proofread(menu: Menu) -> List<Finding> {
 }
 
 pub fn without_repeats(findings: [Finding]) -> List<Finding> {
+  claim every finding: Finding { result.has(finding) == findings.has(finding) }
+  claim every finding: Finding { result.count_of(finding) <= 1 }
+
   var kept = List<Finding>()
   for finding in findings {
     if not kept.has(finding) { kept.push(finding) }
@@ -37,6 +49,17 @@ pub fn without_repeats(findings: [Finding]) -> List<Finding> {
 
 // The findings that would show in one edition.
 pub fn findings_in(findings: [Finding], menu: Menu, edition: Edition) -> List<Finding> {
+  // A set meal's flag shows wherever that meal is printed without the dish.
+  claim every finding in findings {
+    if finding.problem is :missing_dish(flag) {
+      result.has(finding)
+        == (has_id(printed_blocks(menu, edition), finding.block) and match flag.reason {
+          :removed => true
+          :left_out(editions) => editions.has(edition)
+        })
+    }
+  }
+
   printed = printed_blocks(menu, edition)
   findings.filter(finding => has_id(printed, finding.block) and finding.problem.affects(edition))
 }
@@ -50,6 +73,10 @@ fn Problem.affects(self, edition: Edition) -> Bool {
 }
 
 fn problems_with(block: Block, menu: Menu) -> List<Problem> {
+  claim if flags_on(block, menu) returns flags {
+    every flag: Flag { result.has(:missing_dish(flag)) == flags.has(flag) }
+  }
+
   if not block.is_food() or block.is_blank() { return [] }
 
   var problems = flags_on(block, menu).map(flag => Problem.missing_dish(flag))

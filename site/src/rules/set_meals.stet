@@ -25,6 +25,20 @@ fn why_missing(dish: Int, meal: Block, menu: Menu) -> Reason? {
   }
 
   claim (result is none) == (is_on_menu and is_always_beside_meal)
+  claim (result == Reason.removed) == not is_on_menu
+
+  // It names just the editions that have the meal without the dish, each once and in order.
+  claim if result is some(:left_out(named)) {
+    every edition: Edition {
+      named.has(edition)
+        == (has_id(printed_blocks(menu, edition), meal.id)
+          and not has_id(printed_blocks(menu, edition), dish))
+    }
+  }
+
+  claim if result is some(:left_out(named)) {
+    every at in 1..named.size { Int(named[at - 1]) < Int(named[at]) }
+  }
 
   if not has_id(menu.blocks(), dish) { return Reason.removed }
   lacking = Edition.all.filter(edition => {
@@ -36,6 +50,10 @@ fn why_missing(dish: Int, meal: Block, menu: Menu) -> Reason? {
 }
 
 pub fn has_id(blocks: [Block], id: Int) -> Bool { blocks.any(block => block.id == id) }
+
+spec fn dishes_for(choice: [Int], printed: [Block]) -> [Block] {
+  choice.flat_map(id => printed.filter(block => block.id == id))
+}
 
 // The dishes that a set meal lists in an edition that prints these blocks, choice by choice.
 pub fn offered(meal: Block, printed: [Block]) -> List<List<Block>> {
@@ -49,9 +67,14 @@ pub fn offered(meal: Block, printed: [Block]) -> List<List<Block>> {
     if meal.includes(dish.id) { result.any(choice => choice.has(dish)) }
   }
 
+  // The choices keep their order, and so do the dishes in each. Only a choice with none left goes.
+  spec left = meal.choices().filter(choice => choice.any(id => has_id(printed, id)))
+  claim result.size == left.size
+  claim every at, choice in left { identical(result[at], dishes_for(choice, printed)) }
+
   meal.choices()
+    .filter(choice => choice.any(id => has_id(printed, id)))
     .map(choice => choice.flat_map(id => printed.filter(block => block.id == id)))
-    .filter(dishes => not dishes.is_empty())
 }
 
 // Replaces one part of a set meal, or adds one if `at` is past the last. An empty part is dropped.
