@@ -92,6 +92,10 @@ pub fn Course.has_heading(self) -> Bool { not is_blank(@name) }
 // Every block of these courses, as a guest would read them. It's what claims about order go by.
 pub spec fn in_order(courses: [Course]) -> [Block] { courses.flat_map(course => course.blocks) }
 
+pub spec fn has_distinct_ids(blocks: [Block]) -> Bool {
+  every id: Int { blocks.count(block => block.id == id) <= 1 }
+}
+
 pub fn blocks_of(courses: [Course]) -> List<Block> {
   claim identical(result, in_order(courses))
 

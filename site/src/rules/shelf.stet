@@ -1,7 +1,23 @@
 // Takes blocks off the menu, and keeps them on a shelf in case they come back another week.
-import ./menu { Block, Course, Menu, Shelved, in_order }
+import ./menu { Block, Course, Menu, Shelved, has_distinct_ids, in_order }
 import ./places { drop_unneeded_places, position_among, record_places }
 import ./set_meals { Flag, flags_on }
+
+spec fn blocks_on(shelf: [Shelved]) -> [Block] { shelf.map(it => it.block) }
+
+spec fn courses_on(shelf: [Shelved]) -> [Int] { shelf.map(it => it.course.id) }
+
+spec fn is_from(shelved: Shelved, course: Course) -> Bool {
+  shelved.course.id == course.id and course.blocks.has(shelved.block)
+}
+
+spec fn flags_its_set_meals(dish: Int, menu: Menu) -> Bool {
+  every meal in in_order(menu.courses) {
+    if meal.choices().any(choice => choice.has(dish)) and flags_on(meal, menu) returns flags {
+      flags.any(flag => flag.dish == dish and flag.reason is :removed)
+    }
+  }
+}
 
 pub fn remove_block(edit menu: Menu, id: Int) {
   // The other blocks stay as they were, in order.
@@ -9,17 +25,40 @@ pub fn remove_block(edit menu: Menu, id: Int) {
     in_order(menu.courses),
     in_order(old menu.courses).filter(block => block.id != id),
   )
-  claim every meal in in_order(menu.courses) {
-    if meal.includes(id) and flags_on(meal, menu) returns flags {
-      flags.has(Flag { dish: id, reason: :removed })
-    }
+  claim flags_its_set_meals(id, menu)
+
+  // Unless it's blank, it goes on top of the shelf, which knows its course and loses nothing.
+  spec leaving = in_order(old menu.courses).filter(block => block.id == id and not block.is_blank())
+  claim identical(blocks_on(menu.shelf), leaving + blocks_on(old menu.shelf))
+  claim identical(menu.shelf[leaving.size..], old menu.shelf)
+  claim every added in menu.shelf[..leaving.size] {
+    (old menu.courses).any(course => is_from(added, course))
   }
 
   record_places(edit menu)
-  shelved = menu.courses.flat_map(course => shelve(course, block => block.id == id))
-  menu.shelf = shelved + menu.shelf
+  menu.shelf = shelve_block(menu.courses, id) + menu.shelf
   menu.courses = without_block(menu.courses, id)
   drop_unneeded_places(edit menu)
+}
+
+fn shelve_block(courses: [Course], id: Int) -> List<Shelved> {
+  claim identical(
+    blocks_on(result),
+    in_order(courses).filter(block => block.id == id and not block.is_blank()),
+  )
+  claim every added in result { courses.any(course => is_from(added, course)) }
+
+  var shelved = List<Shelved>()
+  for at, course in courses {
+    invariant identical(
+      blocks_on(shelved),
+      in_order(courses[..at]).filter(block => block.id == id and not block.is_blank()),
+    )
+
+    shelved += shelve(course, block => block.id == id)
+  }
+
+  shelved
 }
 
 fn without_block(courses: [Course], id: Int) -> List<Course> {
@@ -36,16 +75,76 @@ fn without_block(courses: [Course], id: Int) -> List<Course> {
 }
 
 pub fn remove_course(edit menu: Menu, id: Int) {
+  spec found = (old menu.courses).find_where(it => it.id == id)
+  claim if found is none { identical(menu, old menu) }
+
+  // The other courses stay as they were, in order.
+  claim if found is some(gone) { identical(menu.courses, (old menu.courses).without(gone)) }
+
+  // Each of its dishes flags the set meals that include it.
+  claim if found is some(gone) and has_distinct_ids(in_order(old menu.courses)) {
+    every dish in (old menu.courses)[gone].blocks { flags_its_set_meals(dish.id, menu) }
+  }
+
+  // Its blocks go on top of the shelf, but for the blank ones, and the shelf loses nothing.
+  claim if found is some(gone) {
+    leaving = (old menu.courses)[gone].blocks.filter(block => not block.is_blank())
+    identical(blocks_on(menu.shelf), leaving + blocks_on(old menu.shelf))
+      and courses_on(menu.shelf) == leaving.map(_ => id) + courses_on(old menu.shelf)
+  }
+
+  // Whichever block brings the course back, it will have the name and ticks that it has now.
+  claim if found is some(gone) {
+    every shelved in menu.shelf {
+      if shelved.course.id == id {
+        identical(shelved.course, Course { ..(old menu.courses)[gone], blocks: [] })
+      }
+    }
+  }
+
   at = menu.courses.find_where(it => it.id == id) else return
   record_places(edit menu)
   course = menu.courses.remove(at)
   menu.shelf = shelve(course, _ => true) + menu.shelf
   update_copies(edit menu.shelf, course)
   drop_unneeded_places(edit menu)
+  prove if has_distinct_ids(in_order(old menu.courses)) {
+    every dish in course.blocks { flags_its_set_meals(dish.id, menu) }
+  } by {
+    prove every dish in course.blocks { flags_its_set_meals(dish.id, menu) } by {
+      leaves_with_its_course(old menu.courses, at, dish)
+      missing_dish_is_flagged(dish.id, menu)
+    }
+  }
+}
+
+proof fn leaves_with_its_course(courses: [Course], at: Size, dish: Block) {
+  require at < courses.size and courses[at].blocks.has(dish) and has_distinct_ids(in_order(courses))
+  claim not in_order(courses.without(at)).any(block => block.id == dish.id)
+
+  split_around(courses, at)
+  prove in_order(courses).count(block => block.id == dish.id) <= 1
+  prove courses[at].blocks.count(block => block.id == dish.id) >= 1
+  prove identical(
+    in_order(courses.without(at)),
+    in_order(courses[..at]) + in_order(courses[at + 1..]),
+  )
+  prove in_order(courses.without(at)).count(block => block.id == dish.id) == 0
+}
+
+proof fn missing_dish_is_flagged(dish: Int, menu: Menu) {
+  require not in_order(menu.courses).any(block => block.id == dish)
+  claim flags_its_set_meals(dish, menu)
 }
 
 // Any of a removed course's blocks may bring it back, so they all need the same copy of it.
 fn update_copies(edit shelf: List<Shelved>, course: Course) {
+  claim identical(blocks_on(shelf), blocks_on(old shelf))
+  claim courses_on(shelf) == courses_on(old shelf)
+  claim every shelved in shelf {
+    if shelved.course.id == course.id { identical(shelved.course, Course { ..course, blocks: [] }) }
+  }
+
   for edit shelved in shelf {
     if shelved.course.id == course.id { shelved.course = Course { ..course, blocks: [] } }
   }
@@ -62,6 +161,12 @@ pub fn settle_removed_courses(edit menu: Menu) {
 }
 
 fn shelve(course: Course, is_leaving: fn(Block) -> Bool) -> List<Shelved> {
+  claim identical(
+    blocks_on(result),
+    course.blocks.filter(block => is_leaving(block) and not block.is_blank()),
+  )
+  claim every added in result { is_from(added, course) }
+
   var shelved = List<Shelved>()
   for position, block in course.blocks {
     if is_leaving(block) and not block.is_blank() {
@@ -72,9 +177,7 @@ fn shelve(course: Course, is_leaving: fn(Block) -> Bool) -> List<Shelved> {
   shelved
 }
 
-spec fn kept_blocks(menu: Menu) -> [Block] {
-  in_order(menu.courses) + menu.shelf.map(it => it.block)
-}
+spec fn kept_blocks(menu: Menu) -> [Block] { in_order(menu.courses) + blocks_on(menu.shelf) }
 
 // Returns a block to its place, and its course too if that has gone.
 pub fn put_back(edit menu: Menu, id: Int) {
