@@ -1,7 +1,17 @@
 // Adds, changes and moves the parts of a menu. One that has gone meanwhile, as it may have in
 // another tab, is left alone.
-import ./menu { Block, Course, Kind, Menu, Price }
+import ./menu {
+  Block, Course, Kind, Menu, Price, has_distinct_ids, in_order, other_than, split_around,
+}
 import ./places { place_above }
+
+// Every course is as it was, and so is every block in it and their order, apart from this block.
+spec fn differ_only_by(id: Int, now: [Course], before: [Course]) -> Bool {
+  now.size == before.size and every at in 0..now.size {
+    identical(Course { ..now[at], blocks: [] }, Course { ..before[at], blocks: [] })
+      and identical(other_than(now[at].blocks, id), other_than(before[at].blocks, id))
+  }
+}
 
 pub fn take_id(edit menu: Menu) -> Int {
   menu.next_id += 1
@@ -20,6 +30,9 @@ pub fn change_course(edit menu: Menu, id: Int, change: fn(edit Course)) {
 
 // Adds an empty block to the end of a course, and returns its id.
 pub fn add_block(edit menu: Menu, course_id: Int, kind: Kind) -> Int {
+  claim result == old menu.next_id and menu.next_id == result + 1
+  claim differ_only_by(result, menu.courses, old menu.courses)
+
   id = take_id(edit menu)
   change_course(edit menu, course_id, course => {
     course.blocks.push(Block { id, kind, prices: first_prices(course, kind) })
@@ -46,6 +59,13 @@ pub fn change_block(edit menu: Menu, id: Int, change: fn(edit Block)) {
 
 // Puts a copy just after the block, and returns the copy's id.
 pub fn duplicate_block(edit menu: Menu, original: Int) -> Int {
+  claim result == old menu.next_id and menu.next_id == result + 1
+  claim differ_only_by(result, menu.courses, old menu.courses)
+  claim identical(menu.shelf, old menu.shelf)
+  claim every index, course in old menu.courses {
+    identical(menu.courses[index].blocks, with_copy(course.blocks, original, result))
+  }
+
   id = take_id(edit menu)
   for edit course in menu.courses {
     at = course.blocks.find_where(block => block.id == original) else continue
@@ -56,22 +76,111 @@ pub fn duplicate_block(edit menu: Menu, original: Int) -> Int {
   id
 }
 
+spec fn with_copy(blocks: [Block], original: Int, id: Int) -> [Block] {
+  at = blocks.find_where(block => block.id == original) else return blocks
+  blocks[..at + 1] + [Block { ..blocks[at], id }] + blocks[at + 1..]
+}
+
 // `position` is how many of that course's other blocks are to come before it.
 pub fn move_block(edit menu: Menu, id: Int, course_index: Size, position: Size) {
+  claim differ_only_by(id, menu.courses, old menu.courses)
+  claim identical(menu.shelf, old menu.shelf)
+
+  // The block lands unchanged where it was dropped, and is nowhere else.
+  claim if has_distinct_ids(in_order(old menu.courses)) and course_index < menu.courses.size {
+    every moved in in_order(old menu.courses) {
+      if moved.id == id { is_only_at(moved, menu.courses, course_index, position) }
+    }
+  }
+
   if course_index >= menu.courses.size { return }
-  if menu.courses[course_index].blocks.get(position)?.id == id { return }
+  spec is_sound = has_distinct_ids(in_order(menu.courses))
+  if menu.courses[course_index].blocks.get(position)?.id == id {
+    proof if is_sound {
+      id_names_one_block(in_order(menu.courses), menu.courses[course_index].blocks[position])
+      id_is_in_one_course(menu.courses, course_index, id)
+    }
+
+    return
+  }
+
   block = menu.block(id) else return
+  proof if is_sound { id_names_one_block(in_order(menu.courses), block) }
   for edit course in menu.courses { course.blocks.retain(it => it.id != id) }
+  prove every course in menu.courses { course.blocks.count(it => it.id == id) == 0 }
   edit blocks = menu.courses[course_index].blocks
   blocks.insert(min(position, blocks.size), block)
   place_above(edit menu.places, id, blocks.get(position + 1)?.id)
 }
 
+spec fn is_only_at(block: Block, courses: [Course], course_index: Size, position: Size) -> Bool {
+  course = courses.get(course_index) else return false
+  spot = min(position, course.blocks.size - 1)
+  spot >= 0
+    and identical(course.blocks[spot], block)
+    and is_only_in(block.id, courses, course_index)
+}
+
+spec fn is_only_in(id: Int, courses: [Course], course_index: Size) -> Bool {
+  every index, course in courses {
+    course.blocks.count(it => it.id == id) == if index == course_index { 1 } else { 0 }
+  }
+}
+
+proof fn id_names_one_block(blocks: [Block], block: Block) {
+  require has_distinct_ids(blocks) and blocks.any(it => identical(it, block))
+  claim every other in blocks {
+    if other.id == block.id { identical(other, block) }
+  }
+
+  prove blocks.count(it => it.id == block.id) <= 1
+
+  spec same = blocks.filter(it => it.id == block.id)
+  prove same.size == 1 and identical(same[0], block)
+}
+
+proof fn id_is_in_one_course(courses: [Course], at: Size, id: Int) {
+  require has_distinct_ids(in_order(courses))
+  require at < courses.size and courses[at].blocks.any(it => it.id == id)
+  claim is_only_in(id, courses, at)
+
+  split_around(courses, at)
+  prove in_order(courses).count(it => it.id == id) <= 1
+  prove courses[at].blocks.count(it => it.id == id) == 1
+  prove not in_order(courses[..at]).any(it => it.id == id)
+  prove not in_order(courses[at + 1..]).any(it => it.id == id)
+  prove every course in courses[..at] { not course.blocks.any(it => it.id == id) }
+  prove every course in courses[at + 1..] { not course.blocks.any(it => it.id == id) }
+}
+
 // `step` is -1 for up and 1 for down.
 pub fn move_course(edit menu: Menu, id: Int, step: Int) {
+  // It takes its blocks along, and passes just one neighbor.
+  claim is_permutation(menu.courses, old menu.courses) and identical(menu.shelf, old menu.shelf)
+  claim if step.abs() == 1 {
+    identical(menu.courses.filter(it => it.id != id), (old menu.courses).filter(it => it.id != id))
+  }
+
+  claim if (old menu.courses).find_where(it => it.id == id) is some(from)
+      and 0 <= from + step < menu.courses.size {
+    identical(menu.courses[from + step], (old menu.courses)[from])
+  } else {
+    identical(menu, old menu)
+  }
+
   at = menu.courses.find_where(course => course.id == id) else return
   if 0 <= at + step < menu.courses.size {
+    spec before = menu.courses
     menu.courses.swap(at, at + step)
+    spec low = min(at, at + step)
+    prove if step.abs() == 1 {
+      identical(before, before[..low] + [before[low]] + [before[low + 1]] + before[low + 2..])
+        and identical(
+          menu.courses,
+          before[..low] + [before[low + 1]] + [before[low]] + before[low + 2..],
+        )
+    }
+
     place_above(edit menu.places, id, menu.courses.get(at + step + 1)?.id)
   }
 }

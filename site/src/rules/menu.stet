@@ -92,6 +92,19 @@ pub fn Course.has_heading(self) -> Bool { not is_blank(@name) }
 // Every block of these courses, as a guest would read them. It's what claims about order go by.
 pub spec fn in_order(courses: [Course]) -> [Block] { courses.flat_map(course => course.blocks) }
 
+pub proof fn split_around(courses: [Course], at: Size) {
+  claim if at < courses.size {
+    identical(
+      in_order(courses),
+      in_order(courses[..at]) + courses[at].blocks + in_order(courses[at + 1..]),
+    )
+  }
+}
+
+pub spec fn other_than(blocks: [Block], id: Int) -> [Block] {
+  blocks.filter(block => block.id != id)
+}
+
 pub spec fn has_distinct_ids(blocks: [Block]) -> Bool {
   every id: Int { blocks.count(block => block.id == id) <= 1 }
 }

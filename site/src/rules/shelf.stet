@@ -1,5 +1,5 @@
 // Takes blocks off the menu, and keeps them on a shelf in case they come back another week.
-import ./menu { Block, Course, Menu, Shelved, has_distinct_ids, in_order }
+import ./menu { Block, Course, Menu, Shelved, has_distinct_ids, in_order, split_around }
 import ./places { drop_unneeded_places, position_among, record_places }
 import ./set_meals { Flag, flags_on }
 
@@ -220,15 +220,6 @@ fn restore_block(edit courses: List<Course>, at: Size, block: Block, places: [In
   edit blocks = courses[at].blocks
   blocks.insert(position_among(blocks.map(it => it.id), block.id, places), block)
   proof split_around(courses, at)
-}
-
-proof fn split_around(courses: [Course], at: Size) {
-  claim if at < courses.size {
-    identical(
-      in_order(courses),
-      in_order(courses[..at]) + courses[at].blocks + in_order(courses[at + 1..]),
-    )
-  }
 }
 
 pub fn delete_for_good(edit menu: Menu, id: Int) {
