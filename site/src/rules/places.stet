@@ -11,10 +11,45 @@ fn shelved_ids(menu: Menu) -> List<Int> {
 
 fn rank(places: [Int], id: Int) -> Size { places.find(id) else places.size }
 
+pub spec fn goes_before(places: [Int], earlier: Int, later: Int) -> Bool {
+  at = places.find(earlier) else return false
+  at < (places.find(later) else places.size)
+}
+
+// None of these ids is below one that it should be above.
+pub spec fn follows(places: [Int], ids: [Int]) -> Bool {
+  every later in 0..ids.size {
+    every earlier in 0..later { not goes_before(places, ids[later], ids[earlier]) }
+  }
+}
+
+// If `id` is put in at `at`, the neighbors above it are just those that go before it.
+pub spec fn is_place_of(id: Int, at: Int, neighbors: [Int], places: [Int]) -> Bool {
+  if follows(places, neighbors) {
+    every index, neighbor in neighbors { goes_before(places, neighbor, id) == (index < at) }
+  }
+}
+
 // Where `id` goes among these blocks of its course, or among these courses.
 pub fn position_among(neighbors: [Int], id: Int, places: [Int]) -> Size {
+  claim result <= neighbors.size and is_place_of(id, result, neighbors, places)
+
   own = rank(places, id)
+  proof if follows(places, neighbors) {
+    count_of_leaders(neighbors, neighbor => rank(places, neighbor) < own)
+  }
+
   neighbors.count(neighbor => rank(places, neighbor) < own)
+}
+
+proof fn count_of_leaders(ids: [Int], leads: fn(Int) -> Bool) {
+  require every later in 0..ids.size {
+    every earlier in 0..later { leads(ids[earlier]) or not leads(ids[later]) }
+  }
+
+  claim every at, id in ids { leads(id) == (at < ids.count(leads)) }
+
+  if ids.size > 0 { count_of_leaders(ids[..ids.size - 1], leads) }
 }
 
 // Lists all that's on the menu, as it has to be before anything leaves.

@@ -1,6 +1,6 @@
 // Takes blocks off the menu, and keeps them on a shelf in case they come back another week.
 import ./menu { Block, Course, Menu, Shelved, has_distinct_ids, in_order, split_around }
-import ./places { drop_unneeded_places, position_among, record_places }
+import ./places { drop_unneeded_places, is_place_of, position_among, record_places }
 import ./set_meals { Flag, flags_on }
 
 spec fn blocks_on(shelf: [Shelved]) -> [Block] { shelf.map(it => it.block) }
@@ -179,6 +179,28 @@ fn shelve(course: Course, is_leaving: fn(Block) -> Bool) -> List<Shelved> {
 
 spec fn kept_blocks(menu: Menu) -> [Block] { in_order(menu.courses) + blocks_on(menu.shelf) }
 
+// The block is in the course that it came from, at its place there, and no other course has
+// changed.
+spec fn is_back(shelved: Shelved, now: [Course], before: [Course], places: [Int]) -> Bool {
+  at = now.find_where(it => it.id == shelved.course.id) else return false
+  if before.any(it => it.id == shelved.course.id) {
+    at < before.size
+      and identical(now, before.with_item_at(at, now[at]))
+      and has_gained(shelved.block, now[at], before[at], places)
+  } else {
+    identical(now.without(at), before)
+      and identical(now[at], Course { ..shelved.course, blocks: [shelved.block] })
+      and is_place_of(shelved.course.id, at, before.map(it => it.id), places)
+  }
+}
+
+spec fn has_gained(block: Block, now: Course, before: Course, places: [Int]) -> Bool {
+  identical(now, Course { ..before, blocks: now.blocks }) and any at in 0..=before.blocks.size {
+    identical(now.blocks, before.blocks[..at] + [block] + before.blocks[at..])
+      and is_place_of(block.id, at, before.blocks.map(it => it.id), places)
+  }
+}
+
 // Returns a block to its place, and its course too if that has gone.
 pub fn put_back(edit menu: Menu, id: Int) {
   // The other blocks stay as they were, in order.
@@ -193,6 +215,14 @@ pub fn put_back(edit menu: Menu, id: Int) {
     in_order(menu.courses).any(block => block.id == id)
   }
 
+  // It returns to its own course and place, and the rest of the shelf stays as it was.
+  claim if (old menu.shelf).find_where(it => it.block.id == id) is some(found) {
+    is_back((old menu.shelf)[found], menu.courses, old menu.courses, old menu.places)
+      and identical(menu.shelf, (old menu.shelf).without(found))
+  } else {
+    identical(menu, old menu)
+  }
+
   shelved = menu.shelf.remove(menu.shelf.find_where(it => it.block.id == id) else return)
   at = restore_course(edit menu.courses, shelved.course, menu.places)
   restore_block(edit menu.courses, at, shelved.block, menu.places)
@@ -202,6 +232,14 @@ pub fn put_back(edit menu: Menu, id: Int) {
 // Returns where the course is, whether or not it was there already.
 fn restore_course(edit courses: List<Course>, course: Course, places: [Int]) -> Size {
   claim identical(in_order(courses), in_order(old courses))
+  claim courses.find_where(it => it.id == course.id) == result
+  claim if (old courses).any(it => it.id == course.id) {
+    identical(courses, old courses)
+  } else {
+    identical(courses.without(result), old courses)
+      and identical(courses[result], Course { ..course, blocks: [] })
+      and is_place_of(course.id, result, (old courses).map(it => it.id), places)
+  }
 
   if courses.find_where(it => it.id == course.id) is some(found) { return found }
   at = position_among(courses.map(it => it.id), course.id, places)
@@ -215,6 +253,9 @@ fn restore_block(edit courses: List<Course>, at: Size, block: Block, places: [In
     in_order(old courses).filter(it => it.id != block.id),
   )
   claim is_permutation(in_order(courses), in_order(old courses) + [block])
+  claim at < courses.size and courses.size == (old courses).size
+  claim identical(courses, (old courses).with_item_at(at, courses[at]))
+  claim has_gained(block, courses[at], (old courses)[at], places)
 
   proof split_around(courses, at)
   edit blocks = courses[at].blocks
