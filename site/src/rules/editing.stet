@@ -3,7 +3,7 @@
 import ./menu {
   Block, Course, Kind, Menu, Price, has_distinct_ids, in_order, other_than, split_around,
 }
-import ./places { place_above }
+import ./places { moves_only, place_above }
 
 // Every course is as it was, and so is every block in it and their order, apart from this block.
 spec fn differ_only_by(id: Int, now: [Course], before: [Course]) -> Bool {
@@ -61,7 +61,7 @@ pub fn change_block(edit menu: Menu, id: Int, change: fn(edit Block)) {
 pub fn duplicate_block(edit menu: Menu, original: Int) -> Int {
   claim result == old menu.next_id and menu.next_id == result + 1
   claim differ_only_by(result, menu.courses, old menu.courses)
-  claim identical(menu.shelf, old menu.shelf)
+  claim identical(menu.shelf, old menu.shelf) and moves_only(result, menu.places, old menu.places)
   claim every index, course in old menu.courses {
     identical(menu.courses[index].blocks, with_copy(course.blocks, original, result))
   }
@@ -84,7 +84,7 @@ spec fn with_copy(blocks: [Block], original: Int, id: Int) -> [Block] {
 // `position` is how many of that course's other blocks are to come before it.
 pub fn move_block(edit menu: Menu, id: Int, course_index: Size, position: Size) {
   claim differ_only_by(id, menu.courses, old menu.courses)
-  claim identical(menu.shelf, old menu.shelf)
+  claim identical(menu.shelf, old menu.shelf) and moves_only(id, menu.places, old menu.places)
 
   // The block lands unchanged where it was dropped, and is nowhere else.
   claim if has_distinct_ids(in_order(old menu.courses)) and course_index < menu.courses.size {
@@ -155,8 +155,10 @@ proof fn id_is_in_one_course(courses: [Course], at: Size, id: Int) {
 
 // `step` is -1 for up and 1 for down.
 pub fn move_course(edit menu: Menu, id: Int, step: Int) {
+  claim identical(menu.shelf, old menu.shelf) and moves_only(id, menu.places, old menu.places)
+
   // It takes its blocks along, and passes just one neighbor.
-  claim is_permutation(menu.courses, old menu.courses) and identical(menu.shelf, old menu.shelf)
+  claim is_permutation(menu.courses, old menu.courses)
   claim if step.abs() == 1 {
     identical(menu.courses.filter(it => it.id != id), (old menu.courses).filter(it => it.id != id))
   }

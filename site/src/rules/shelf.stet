@@ -1,6 +1,9 @@
 // Takes blocks off the menu, and keeps them on a shelf in case they come back another week.
 import ./menu { Block, Course, Menu, Shelved, has_distinct_ids, in_order, split_around }
-import ./places { drop_unneeded_places, is_place_of, position_among, record_places }
+import ./places {
+  drop_unneeded_places, is_in_place, is_place_of, keeps_places, position_among, record_places,
+  remembers_order,
+}
 import ./set_meals { Flag, flags_on }
 
 spec fn blocks_on(shelf: [Shelved]) -> [Block] { shelf.map(it => it.block) }
@@ -34,6 +37,13 @@ pub fn remove_block(edit menu: Menu, id: Int) {
   claim every added in menu.shelf[..leaving.size] {
     (old menu.courses).any(course => is_from(added, course))
   }
+
+  // Its place is recorded, and so is everything else's.
+  claim if is_in_place(old menu.courses, old menu.places) {
+    remembers_order(menu, old menu.courses)
+  }
+
+  claim keeps_places(menu, old menu.places)
 
   record_places(edit menu)
   menu.shelf = shelve_block(menu.courses, id) + menu.shelf
@@ -101,6 +111,13 @@ pub fn remove_course(edit menu: Menu, id: Int) {
       }
     }
   }
+
+  // Its place is recorded, and so is everything else's.
+  claim if found is not none and is_in_place(old menu.courses, old menu.places) {
+    remembers_order(menu, old menu.courses)
+  }
+
+  claim keeps_places(menu, old menu.places)
 
   at = menu.courses.find_where(it => it.id == id) else return
   record_places(edit menu)
@@ -223,6 +240,8 @@ pub fn put_back(edit menu: Menu, id: Int) {
     identical(menu, old menu)
   }
 
+  claim keeps_places(menu, old menu.places)
+
   shelved = menu.shelf.remove(menu.shelf.find_where(it => it.block.id == id) else return)
   at = restore_course(edit menu.courses, shelved.course, menu.places)
   restore_block(edit menu.courses, at, shelved.block, menu.places)
@@ -264,6 +283,9 @@ fn restore_block(edit courses: List<Course>, at: Size, block: Block, places: [In
 }
 
 pub fn delete_for_good(edit menu: Menu, id: Int) {
+  claim identical(menu.shelf, (old menu.shelf).filter(it => it.block.id != id))
+  claim identical(menu.courses, old menu.courses) and keeps_places(menu, old menu.places)
+
   menu.shelf.retain(it => it.block.id != id)
   drop_unneeded_places(edit menu)
 }

@@ -1,0 +1,98 @@
+part of places
+
+proof fn count_of_leaders(ids: [Int], leads: fn(Int) -> Bool) {
+  require every later in 0..ids.size {
+    every earlier in 0..later { leads(ids[earlier]) or not leads(ids[later]) }
+  }
+
+  claim every at, id in ids { leads(id) == (at < ids.count(leads)) }
+
+  if ids.size > 0 { count_of_leaders(ids[..ids.size - 1], leads) }
+}
+
+proof fn filter_keeps_order(ids: [Int], stays: fn(Int) -> Bool) {
+  claim every upper: Int {
+    every lower: Int {
+      if goes_before(ids, upper, lower) and stays(upper) {
+        goes_before(ids.filter(stays), upper, lower)
+      }
+    }
+  } by {
+    filter_keeps_pair(ids, stays, upper, lower)
+  }
+}
+
+proof fn filter_keeps_pair(ids: [Int], stays: fn(Int) -> Bool, upper: Int, lower: Int) {
+  require goes_before(ids, upper, lower) and stays(upper)
+  claim goes_before(ids.filter(stays), upper, lower)
+
+  at = ids.find(upper) else return
+  prove ids == ids[..at + 1] + ids[at + 1..]
+  filter_join(ids[..at + 1], ids[at + 1..], stays)
+  front_goes_first(ids[..at + 1].filter(stays), ids[at + 1..].filter(stays), upper, lower)
+}
+
+proof fn front_goes_first(front: [Int], back: [Int], upper: Int, lower: Int) {
+  require goes_before(front, upper, lower) or (front.has(upper) and not front.has(lower))
+  claim goes_before(front + back, upper, lower)
+}
+
+proof fn back_keeps_order(front: [Int], back: [Int], upper: Int, lower: Int) {
+  require goes_before(back, upper, lower) and not front.has(lower)
+  claim goes_before(front + back, upper, lower)
+}
+
+proof fn listing_records_order(courses: [Course], before: [Int], now: [Int]) {
+  require now == before + all_ids(courses).filter(id => not before.has(id))
+  claim every upper: Int {
+    every lower: Int {
+      if goes_before(before, upper, lower)
+          or (is_in_place(courses, before) and is_above(courses, upper, lower)) {
+        goes_before(now, upper, lower)
+      }
+    }
+  } by {
+    listing_records_pair(courses, before, upper, lower)
+  }
+}
+
+proof fn listing_records_pair(courses: [Course], places: [Int], upper: Int, lower: Int) {
+  require goes_before(places, upper, lower)
+    or (is_in_place(courses, places) and is_above(courses, upper, lower))
+
+  spec added = all_ids(courses).filter(id => not places.has(id))
+  claim goes_before(places + added, upper, lower)
+
+  if goes_before(places, upper, lower) {
+    front_goes_first(places, added, upper, lower)
+  } else {
+    above_is_listed_first(courses, places, upper, lower)
+    prove not places.has(upper) and not places.has(lower)
+    filter_keeps_pair(all_ids(courses), id => not places.has(id), upper, lower)
+    back_keeps_order(places, added, upper, lower)
+  }
+}
+
+proof fn above_is_listed_first(courses: [Course], places: [Int], upper: Int, lower: Int) {
+  require is_in_place(courses, places) and is_above(courses, upper, lower)
+  claim goes_before(all_ids(courses), upper, lower)
+  claim not goes_before(places, lower, upper)
+
+  course_ids = courses.map(it => it.id)
+  if courses.find_where(
+    course => goes_before(course.blocks.map(it => it.id), upper, lower)
+      and course.blocks.any(it => it.id == lower)
+  ) is some(at) {
+    front = course_ids + in_order(courses[..at]).map(it => it.id)
+    own = courses[at].blocks.map(it => it.id)
+    back = in_order(courses[at + 1..]).map(it => it.id)
+    split_around(courses, at)
+    prove all_ids(courses) == front + (own + back)
+    prove all_ids(courses).count_of(lower) <= 1 and own.count_of(lower) >= 1
+    prove follows(places, own)
+    front_goes_first(own, back, upper, lower)
+    back_keeps_order(front, own + back, upper, lower)
+  } else {
+    front_goes_first(course_ids, in_order(courses).map(it => it.id), upper, lower)
+  }
+}
