@@ -1,17 +1,9 @@
 // Adds, changes and moves the parts of a menu. One that has gone meanwhile, as it may have in
 // another tab, is left alone.
 import ./menu {
-  Block, Course, Kind, Menu, Price, has_distinct_ids, in_order, other_than, split_around,
+  Block, Course, Kind, Menu, Price, differ_only_by, has_distinct_ids, in_order, split_around,
 }
 import ./places { moves_only, place_above }
-
-// Every course is as it was, and so is every block in it and their order, apart from this block.
-spec fn differ_only_by(id: Int, now: [Course], before: [Course]) -> Bool {
-  now.size == before.size and every at in 0..now.size {
-    identical(Course { ..now[at], blocks: [] }, Course { ..before[at], blocks: [] })
-      and identical(other_than(now[at].blocks, id), other_than(before[at].blocks, id))
-  }
-}
 
 pub fn take_id(edit menu: Menu) -> Int {
   menu.next_id += 1

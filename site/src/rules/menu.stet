@@ -101,8 +101,14 @@ pub proof fn split_around(courses: [Course], at: Size) {
   }
 }
 
-pub spec fn other_than(blocks: [Block], id: Int) -> [Block] {
-  blocks.filter(block => block.id != id)
+spec fn other_than(blocks: [Block], id: Int) -> [Block] { blocks.filter(block => block.id != id) }
+
+// Every course is as it was, and so is every block in it and their order, apart from this block.
+pub spec fn differ_only_by(id: Int, now: [Course], before: [Course]) -> Bool {
+  now.size == before.size and every at in 0..now.size {
+    identical(Course { ..now[at], blocks: [] }, Course { ..before[at], blocks: [] })
+      and identical(other_than(now[at].blocks, id), other_than(before[at].blocks, id))
+  }
 }
 
 pub spec fn has_distinct_ids(blocks: [Block]) -> Bool {

@@ -3,7 +3,7 @@ import ./menu { Course, Menu, blocks_of, in_order, split_around }
 
 part proofs/places
 
-spec fn all_ids(courses: [Course]) -> [Int] {
+pub spec fn all_ids(courses: [Course]) -> [Int] {
   courses.map(course => course.id) + in_order(courses).map(block => block.id)
 }
 
@@ -51,6 +51,46 @@ pub spec fn keeps_places(menu: Menu, before: [Int]) -> Bool {
 
 pub spec fn moves_only(id: Int, now: [Int], before: [Int]) -> Bool {
   now.filter(it => it != id) == before.filter(it => it != id)
+}
+
+// What `remembers_order` means for a course that's still on the menu.
+pub proof fn course_keeps_order(menu: Menu, before: Menu, at: Size) {
+  require is_in_place(before.courses, before.places) and remembers_order(menu, before.courses)
+  require at < before.courses.size and at < menu.courses.size and not menu.shelf.is_empty()
+
+  spec ids = before.courses[at].blocks.map(it => it.id)
+
+  require every id in ids {
+    menu.courses[at].blocks.any(it => it.id == id) or menu.shelf[0].block.id == id
+  }
+
+  claim every lower in 0..ids.size {
+    every upper in 0..lower { goes_before(menu.places, ids[upper], ids[lower]) }
+  }
+
+  claim every earlier in 0..at { before.courses[earlier].id != before.courses[at].id }
+
+  course_ids = before.courses.map(it => it.id)
+  split_around(before.courses, at)
+  prove all_ids(before.courses)
+    == course_ids
+      + in_order(before.courses[..at]).map(it => it.id)
+      + ids
+      + in_order(before.courses[at + 1..]).map(it => it.id)
+  prove every id: Int { ids.count_of(id) <= 1 and course_ids.count_of(id) <= 1 } by {
+    prove all_ids(before.courses).count_of(id) <= 1
+  }
+
+  prove every index in 0..ids.size { ids.find(ids[index]) == index } by {
+    found_where_it_is(ids, index)
+  }
+
+  found_where_it_is(course_ids, at)
+  split_around(menu.courses, at)
+  prove every id in ids { is_kept(menu, id) }
+  prove every lower in 0..ids.size {
+    every upper in 0..lower { is_above(before.courses, ids[upper], ids[lower]) }
+  }
 }
 
 fn ids_in(courses: [Course]) -> List<Int> {

@@ -1,10 +1,14 @@
 // Takes blocks off the menu, and keeps them on a shelf in case they come back another week.
-import ./menu { Block, Course, Menu, Shelved, has_distinct_ids, in_order, split_around }
+import ./menu {
+  Block, Course, Menu, Shelved, differ_only_by, has_distinct_ids, in_order, split_around,
+}
 import ./places {
-  drop_unneeded_places, is_in_place, is_place_of, keeps_places, position_among, record_places,
-  remembers_order,
+  all_ids, drop_unneeded_places, follows, goes_before, is_in_place, is_place_of, keeps_places,
+  position_among, record_places, remembers_order, course_keeps_order,
 }
 import ./set_meals { Flag, flags_on }
+
+part proofs/shelf
 
 spec fn blocks_on(shelf: [Shelved]) -> [Block] { shelf.map(it => it.block) }
 
@@ -28,6 +32,7 @@ pub fn remove_block(edit menu: Menu, id: Int) {
     in_order(menu.courses),
     in_order(old menu.courses).filter(block => block.id != id),
   )
+  claim differ_only_by(id, menu.courses, old menu.courses)
   claim flags_its_set_meals(id, menu)
 
   // Unless it's blank, it goes on top of the shelf, which knows its course and loses nothing.
@@ -73,6 +78,7 @@ fn shelve_block(courses: [Course], id: Int) -> List<Shelved> {
 
 fn without_block(courses: [Course], id: Int) -> List<Course> {
   claim identical(in_order(result), in_order(courses).filter(block => block.id != id))
+  claim differ_only_by(id, result, courses)
 
   var kept = List<Course>()
   for at, course in courses {
@@ -133,25 +139,6 @@ pub fn remove_course(edit menu: Menu, id: Int) {
       missing_dish_is_flagged(dish.id, menu)
     }
   }
-}
-
-proof fn leaves_with_its_course(courses: [Course], at: Size, dish: Block) {
-  require at < courses.size and courses[at].blocks.has(dish) and has_distinct_ids(in_order(courses))
-  claim not in_order(courses.without(at)).any(block => block.id == dish.id)
-
-  split_around(courses, at)
-  prove in_order(courses).count(block => block.id == dish.id) <= 1
-  prove courses[at].blocks.count(block => block.id == dish.id) >= 1
-  prove identical(
-    in_order(courses.without(at)),
-    in_order(courses[..at]) + in_order(courses[at + 1..]),
-  )
-  prove in_order(courses.without(at)).count(block => block.id == dish.id) == 0
-}
-
-proof fn missing_dish_is_flagged(dish: Int, menu: Menu) {
-  require not in_order(menu.courses).any(block => block.id == dish)
-  claim flags_its_set_meals(dish, menu)
 }
 
 // Any of a removed course's blocks may bring it back, so they all need the same copy of it.

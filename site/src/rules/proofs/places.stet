@@ -96,3 +96,11 @@ proof fn above_is_listed_first(courses: [Course], places: [Int], upper: Int, low
     front_goes_first(course_ids, in_order(courses).map(it => it.id), upper, lower)
   }
 }
+
+proof fn found_where_it_is(ids: [Int], at: Int) {
+  require 0 <= at < ids.size and ids.count_of(ids[at]) <= 1
+  claim ids.find(ids[at]) == at
+
+  prove ids == ids[..at] + [ids[at]] + ids[at + 1..]
+  prove ids[..at].count_of(ids[at]) == 0
+}
