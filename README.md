@@ -27,9 +27,9 @@ It opens on a sample café. Change that, or choose **New**, and then **Blank men
 | Empty courses disappear. | No course in an edition is empty, and one with a heading has a dish or a set meal. | Drawing the headings. |
 | Removing a dish flags its set meals. | After a dish is removed, every set meal that includes it has a flag for it. A set meal offers just those of its dishes that are in the edition. | Showing the flags, and removing a whole course. |
 | What's put back returns to its place. | Putting back a shelved block puts it on the menu, leaves the other blocks there unchanged and in order, and never loses or doubles a block. | Which course and place it returns to, the order, names and ticks of the courses, and that removing things and putting them all back in any order gives the same menu. Random edits are compared with a model that only hides what's removed. |
-| Columns are even. | For the heights and targets that it's given, no other choice of breaks overflows less, or overflows as little and is more even. | Measuring text, choosing the number of pages and the targets, and stretching the gaps. |
+| Columns are even. | For the heights and targets that it's given, no other choice of breaks is better. | Measuring text, choosing the number of pages and the targets, and stretching the gaps. |
 
-"More even" means a smaller sum of the squares by which the columns miss their targets. A break inside a course counts as a further miss of 18 points, and one between a course's opening note and its first dish as 200.
+Breaks are better if the columns that hold several blocks overflow less, then if all the columns do, and then if they're more even. "More even" means a smaller sum of the squares by which the columns miss their targets. A break inside a course counts as a further miss of 18 points, and one between a course's opening note and its first dish as 200.
 
 The proofs are about calls that return, and don't show that the page never panics. The editor, Undo, saving and printing are only tested.
 
@@ -46,7 +46,7 @@ The proofs are about calls that return, and don't show that the page never panic
 - Neighbors in a course share up to three price columns, or four if one dish has that many. A dish that needs more starts new headings. Among sized prices, one with no size goes under "Each".
 - A price that's a number is printed in the menu's style, whichever of $, £ or € was typed. Anything else, such as "MP", is printed as typed. A missing or garbled price is flagged, and so are two for one size.
 - "Fit the page" picks the largest type, from 85% to 130%, that needs no more pages than the smallest. It doesn't go past 100% in narrow columns.
-- A long edition runs over several pages, each with the edition's whole legend. A block that's taller than a column runs past its end, and is flagged.
+- A long edition runs over several pages, each with the edition's whole legend. A block that's taller than its column has it to itself, runs past its end, and is flagged.
 - A block that's left empty is dropped. Another tab's change clears Undo.
 - Text is measured by the widths of Times, Helvetica and Courier. Widths in other scripts are estimates, and lines are always laid out from the left.
 

@@ -1,103 +1,159 @@
 // These read the finished pages as a guest would, by where things are, and compare what they find
-// with the menu.
-import ../rules/design { Setup, Typeface }
-import ../rules/fixtures { dish, small_menu }
-import ../rules/menu { Block, Price }
-import ./drawing { Role, Run }
+// with the menu. What they expect is worked out here, without the rules' own functions.
+import unicode
+import ../rules/amounts { PriceStyle }
+import ../rules/design { Paper, Setup, Typeface }
+import ../rules/fixtures { dish }
+import ../rules/menu { Block }
+import ./drawing { Drawing, Role, Run }
+import ./random_menus { Amount, Serving, random_menu }
 
-type Serving = each | cup | bowl | half | whole
-type WordCount = Int where 0 <= it <= 12
-type MarkId = Int where 1 <= it <= 3
+// A line may end anywhere, even inside a long word, so text is compared without its spaces.
+fn squeezed(text: Str) -> Text { unicode.words(text).join("") }
 
-data Recipe {
-  servings: Set<Serving>,
-  words: WordCount,
-  marks: List<MarkId>,
-  is_at_lunch: Bool,
-  is_note: Bool,
-}
-
-// Each price names its own size, so that a test can tell what it should be under.
-fn block_from(recipe: Recipe, id: Int) -> Block {
-  Block {
-    id,
-    kind: if recipe.is_note { :note } else { :dish },
-    name: "Dish{id}",
-    description: "tasty ".repeat(recipe.words),
-    prices: Serving.all
-      .filter(it => recipe.servings.has(it))
-      .map(it => Price { size: if it == :each { "" } else { it.name }, amount: it.name }),
-    marks: recipe.marks.map(mark => Int(mark)),
-    editions: if recipe.is_at_lunch { Set.of(Edition.all) } else { Set.of([Edition.dinner]) },
-  }
-}
-
-fn menu_from(courses: [(Bool, List<Recipe>)], setup: Setup, typeface: Typeface) -> Menu {
-  var menu = Menu { ..small_menu(), title: "Café", courses: [], typeface }
-  for edition in Edition.all { menu.setups[edition] = Setup { ..setup, hours: "" } }
-  for at, (is_nameless, recipes) in courses {
-    blocks = List.filled_by(recipes.size, n => block_from(recipes[n], 1000 * (at + 1) + n))
-    menu.courses.push(Course { id: at, name: if is_nameless { "" } else { "Course" }, blocks })
-  }
-
-  menu
-}
-
-fn runs_of(column: Column) -> List<Run> {
-  column.entries.flat_map(entry => entry.lead.runs + entry.body.runs)
-}
+fn text_of(runs: [Run], role: Role) -> Text { squeezed(texts(runs, role).join("")) }
 
 fn texts(runs: [Run], role: Role) -> List<Text> {
   runs.filter(run => run.role == role).map(run => run.text)
 }
 
-// Looks straight up from each price, as far as the nearest course heading.
-fn expect_prices_under_their_sizes(column: Column) {
-  runs = runs_of(column)
-  for at, price in runs {
-    if price.role != :price { continue }
-    above = runs[..at].last_where(
-      run => run.role == :course
-        or (run.role == :size and run.x < price.right() and price.x < run.right())
-    )
-    if above is some(heading) and heading.role == :size {
-      expect heading.text == price.text.upper_ascii()
-      expect (heading.right() - price.right()).abs() < 0.001
-    } else {
-      expect price.text == "each"
+// The text that should be under each heading.
+fn expected_prices(block: Block, style: PriceStyle) -> List<(Text, Text)> {
+  var cells = Map<Text, List<Text>>()
+  for price in block.prices {
+    serving = Serving.all.first_where(it => it.typed == price.size) else panic("no such size")
+    amount = Amount.all.first_where(it => it.typed == price.amount) else panic("no such amount")
+    if block.kind is :note or amount is :blank { continue }
+    cells.get_or_insert(serving.heading, []).push(amount.printed.split('|').list()[Int(style)])
+  }
+
+  cells.map((heading, amounts) => (heading, amounts.join(" / "))).sorted()
+}
+
+fn expected_courses(menu: Menu, edition: Edition) -> List<Course> {
+  var courses = menu.courses.filter(course => course.editions.has(edition))
+  for edit course in courses {
+    course.blocks.retain(block => block.editions.has(edition) and is_filled_in(block))
+  }
+
+  courses.filter(course => course.blocks.any(it => it.kind is not :note or course.name == ""))
+}
+
+fn is_filled_in(block: Block) -> Bool {
+  squeezed(block.name + block.description) != ""
+    or expected_prices(block, :plain).size > 0
+    or block.kind is :set_meal([_, ..])
+}
+
+fn codes_on(block: Block, menu: Menu) -> List<Text> {
+  menu.marks.filter(mark => block.marks.has(mark.id)).map(mark => mark.code)
+}
+
+// All but the prices, as it's read. Each mark has to come right after the name of its own dish.
+fn expect_whole(block: Block, runs: [Run], menu: Menu, printed: [Block]) {
+  var codes = codes_on(block, menu)
+  var text = block.name + codes.join("") + block.description, joiner = ""
+  if block.kind is :set_meal(choices) {
+    for choice in choices {
+      for id in choice {
+        included = printed.first_where(it => it.id == id) else continue
+        text += joiner + included.name + codes_on(included, menu).join("")
+        codes += codes_on(included, menu)
+        joiner = "or"
+      }
+
+      if joiner != "" { joiner = "with" }
     }
+  }
+
+  expect squeezed(runs.filter(run => run.role != :price).map(run => run.text).join(""))
+    == squeezed(text)
+  expect text_of(runs, :name) == squeezed(block.name)
+  expect text_of(runs, :description) == squeezed(block.description)
+  expect texts(runs, :mark) == codes
+}
+
+// Looks straight up from a price, as far as the nearest course heading.
+fn size_above(price: Run, above: [Run]) -> Text {
+  heading = above.last_where(
+    run => run.role == :course
+      or (run.role == :size and run.x < price.right() and price.x < run.right())
+  ) else return "EACH"
+  if heading.role == :course { return "EACH" }
+  expect (heading.right() - price.right()).abs() < 0.001
+  heading.text
+}
+
+fn expect_legible(drawing: Drawing, width: F64) {
+  for at, run in drawing.runs {
+    expect run.x > -0.001 and run.right() < width + 0.001 and 0.0 < run.y < F64(drawing.height)
+    expect drawing.runs[..at].all(
+      other => (other.y - run.y).abs() > 6.0 or other.right() <= run.x or run.right() <= other.x
+    )
   }
 }
 
-fn expect_whole(block: Block, runs: [Run]) {
-  expect texts(runs, :name).join("") == block.name
-  expect texts(runs, :description).join(" ") == block.description.trim()
-  expect texts(runs, :price).sorted()
-    == if block.kind == :note { [] } else { block.prices.map(price => price.amount).sorted() }
-  expect texts(runs, :mark).size == Set.of(block.marks).size
+fn expect_column(column: Column, width: F64, menu: Menu, courses: [Course]) {
+  printed = courses.flat_map(course => course.blocks)
+  var above = List<Run>()
+  for at, entry in column.entries {
+    block = printed.first_where(it => it.id == entry.block) else panic("no such block")
+    course = courses.first_where(it => it.blocks.has(block)) else panic("no such course")
+    is_first = course.blocks[0] == block
+    heading = if is_first or at == 0 { squeezed(unicode.upper(course.name)) } else { "" }
+    expect text_of(entry.lead.runs, :course) == heading
+    expect (text_of(entry.lead.runs, :continued) == "continued") == (heading != "" and not is_first)
+
+    above += entry.lead.runs
+    prices = entry.body.runs.filter(run => run.role == :price)
+    expect prices.map(price => (size_above(price, above), price.text)).sorted()
+      == expected_prices(block, menu.price_style)
+    expect_whole(block, entry.body.runs, menu, printed)
+    expect_legible(entry.lead.above(entry.body), width)
+  }
+}
+
+fn expect_rules_kept(menu: Menu, edition: Edition) {
+  layout = compose(menu, edition)
+  (sheet, entries) = (layout.sheet, layout.columns.flat_map(column => column.entries))
+  courses = expected_courses(menu, edition)
+  expect entries.map(entry => entry.block)
+    == courses.flat_map(course => course.blocks.map(it => it.id))
+  for column in layout.columns {
+    expect_column(column, sheet.column_width(), menu, courses)
+    expect column.bottom <= sheet.foot_top() or column.entries.size == 1
+  }
+
+  expect layout.findings().map(finding => finding.block)
+    == entries.filter(it => it.top + it.body.height > sheet.foot_top()).map(it => it.block)
+
+  codes = texts(entries.flat_map(entry => entry.body.runs), :mark)
+  used = menu.marks.filter(mark => codes.has(mark.code))
+  expect texts(sheet.foot.runs, :mark) == used.map(mark => mark.code)
+  expect squeezed(sheet.foot.runs.map(run => run.text).join(""))
+    == squeezed(used.map(mark => mark.code + mark.meaning).join("") + menu.footer)
+  expect_legible(sheet.foot, sheet.width - F64(2 * sheet.margin))
+}
+
+fn set_up(take menu: Menu, setup: Setup) -> Menu {
+  for edition in Edition.all { menu.setups[edition] = Setup { ..setup, hours: "" } }
+  menu
 }
 
 test "any menu keeps the rules on paper" (
-  courses: List<(Bool, List<Recipe>)>,
+  seed: u32,
   setup: Setup,
   typeface: Typeface,
+  price_style: PriceStyle,
   edition: Edition,
 ) {
-  menu = menu_from(courses, setup, typeface)
-  layout = compose(menu, edition)
-  for column in layout.columns {
-    expect_prices_under_their_sizes(column)
-    expect column.bottom <= layout.sheet.foot_top() or column.entries.size == 1
-    expect runs_of(column)
-      .all(run => run.x > -0.001 and run.right() < layout.sheet.column_width() + 0.001)
-    for entry in column.entries {
-      expect_whole(menu.block(entry.block) else panic("no such block"), entry.body.runs)
-    }
-  }
+  expect_rules_kept(set_up(Menu { ..random_menu(seed), typeface, price_style }, setup), edition)
+}
 
-  used = texts(layout.columns.flat_map(runs_of), :mark)
-  expect texts(layout.sheet.foot.runs, :mark)
-    == menu.marks.map(mark => mark.code).filter(code => used.has(code))
+test "a block that's too tall pushes no other past the end of a column" {
+  (seed, paper) = each((3, Paper.letter_wide), (17, Paper.a5))
+  menu = Menu { ..random_menu(u32(seed)), typeface: :typewriter, price_style: :pounds }
+  expect_rules_kept(set_up(menu, Setup { paper, columns: 4, text_size: :large }), :dinner)
 }
 
 fn buns(count: Size, setup: Setup) -> Layout {

@@ -8,7 +8,7 @@ pub data Span { top: Int, bottom: Int, penalty: Int = 0 }
 pub data Slot { room: Int, target: Int }
 
 // A way to cut the strip. Each column takes the spans up to its entry in `ends`.
-data Plan { ends: List<Int>, overflow: Int, unevenness: Int }
+data Plan { ends: List<Int>, crowding: Int, overflow: Int, unevenness: Int }
 
 // Whether `ends` deals out the spans `from..count`, with no empty column until they've run out.
 pub spec fn is_cut(from: Int, count: Int, ends: [Int]) -> Bool {
@@ -16,21 +16,24 @@ pub spec fn is_cut(from: Int, count: Int, ends: [Int]) -> Bool {
   0 <= from <= end <= count and (from < end or end == count) and is_cut(end, count, ends[1..])
 }
 
-// How far the columns run past their room, and then how uneven they are. Pairs compare by their
-// first part first, so no amount of evenness makes up for running off the page.
-spec fn badness(spans: [Span], slots: [Slot], from: Int, ends: [Int]) -> (Int, Int) {
-  slot = slots.first() else return (0, 0)
-  end = ends.first() else return (0, 0)
+// How far the columns with several spans run past their room, then how far all of them do, and then
+// how uneven they are. These compare in that order, so nothing is pushed off the page for the sake
+// of a span that's too tall, and no amount of evenness makes up for running off the page.
+spec fn badness(spans: [Span], slots: [Slot], from: Int, ends: [Int]) -> (Int, Int, Int) {
+  slot = slots.first() else return (0, 0, 0)
+  end = ends.first() else return (0, 0, 0)
   first = column_badness(spans, slot, from, end)
   rest = badness(spans, slots[1..], end, ends[1..])
-  (first.0 + rest.0, first.1 + rest.1)
+  (first.0 + rest.0, first.1 + rest.1, first.2 + rest.2)
 }
 
-spec fn column_badness(spans: [Span], slot: Slot, from: Int, end: Int) -> (Int, Int) {
+spec fn column_badness(spans: [Span], slot: Slot, from: Int, end: Int) -> (Int, Int, Int) {
   is_used = 0 <= from < end <= spans.size
   height = if is_used { spans[end - 1].bottom - spans[from].top } else { 0 }
   penalty = if is_used { spans[from].penalty } else { 0 }
-  (max(0, height - slot.room), (height - slot.target) * (height - slot.target) + penalty)
+  overflow = max(0, height - slot.room)
+  crowding = if end - from > 1 { overflow } else { 0 }
+  (crowding, overflow, (height - slot.target) * (height - slot.target) + penalty)
 }
 
 // Where each column ends.
@@ -55,7 +58,7 @@ fn best_plans(spans: [Span], slots: [Slot]) -> List<Plan> {
   claim every from, plan in result { is_best(plan, spans, slots, from) }
 
   if slots.size == 1 {
-    nothing = Plan { ends: [], overflow: 0, unevenness: 0 }
+    nothing = Plan { ends: [], crowding: 0, overflow: 0, unevenness: 0 }
     return List.filled_by(
       spans.size + 1,
       from => after_column(nothing, spans, slots[0], from, spans.size),
@@ -69,10 +72,10 @@ fn best_plans(spans: [Span], slots: [Slot]) -> List<Plan> {
 spec fn is_best(plan: Plan, spans: [Span], slots: [Slot], from: Int) -> Bool {
   plan.ends.size == slots.size
     and is_cut(from, spans.size, plan.ends)
-    and (plan.overflow, plan.unevenness) == badness(spans, slots, from, plan.ends)
+    and (plan.crowding, plan.overflow, plan.unevenness) == badness(spans, slots, from, plan.ends)
     and every other: List<Int> {
       if other.size == slots.size and is_cut(from, spans.size, other) {
-        (plan.overflow, plan.unevenness) <= badness(spans, slots, from, other)
+        (plan.crowding, plan.overflow, plan.unevenness) <= badness(spans, slots, from, other)
       }
     }
 }
@@ -107,22 +110,31 @@ fn best_plan(spans: [Span], slots: [Slot], from: Int, rests: [Plan]) -> Plan {
 
 // The plan that has a column of the spans `from..end`, and then goes on as `rest` does.
 fn after_column(rest: Plan, spans: [Span], slot: Slot, from: Int, end: Int) -> Plan {
-  (overflow, unevenness) = cost(rest, spans, slot, from, end)
-  Plan { ends: [end] + rest.ends, overflow, unevenness }
+  (crowding, overflow, unevenness) = cost(rest, spans, slot, from, end)
+  Plan { ends: [end] + rest.ends, crowding, overflow, unevenness }
 }
 
-fn cost(rest: Plan, spans: [Span], slot: Slot, from: Int, end: Int) -> (Int, Int) {
+fn cost(rest: Plan, spans: [Span], slot: Slot, from: Int, end: Int) -> (Int, Int, Int) {
   require 0 <= from <= end <= spans.size
   spec column = column_badness(spans, slot, from, end)
-  claim result == (rest.overflow + column.0, rest.unevenness + column.1)
+  claim result == (rest.crowding + column.0, rest.overflow + column.1, rest.unevenness + column.2)
 
   if from == end {
-    return (rest.overflow + max(0, -slot.room), rest.unevenness + slot.target * slot.target)
+    return (
+      rest.crowding,
+      rest.overflow + max(0, -slot.room),
+      rest.unevenness + slot.target * slot.target,
+    )
   }
 
   height = spans[end - 1].bottom - spans[from].top
   miss = height - slot.target
-  (rest.overflow + max(0, height - slot.room), rest.unevenness + miss * miss + spans[from].penalty)
+  over = max(0, height - slot.room)
+  (
+    rest.crowding + if end > from + 1 { over } else { 0 },
+    rest.overflow + over,
+    rest.unevenness + miss * miss + spans[from].penalty,
+  )
 }
 
 // Deals the items out to their columns.

@@ -38,3 +38,8 @@ test "a penalty moves a cut, if another is nearly as even" {
   spans[2].penalty = 51
   expect column_ends(spans, equal_slots(2, 50)) == [1, 3]
 }
+
+test "no span is pushed off the page to find a roomier column for one that's too tall" {
+  slots = [30, 30, 50, 50].map(room => Slot { room, target: 35 })
+  expect column_ends(strip([10, 10, 50, 30, 25]), slots) == [2, 3, 4, 5]
+}
