@@ -12,6 +12,8 @@ const zoom_step = 3
 // Type isn't enlarged if that would leave columns narrower than this, where names break badly.
 const comfortable_width = 160.0
 
+const endless_width = 100_000.0
+
 pub data Layout { edition: Edition, sheet: Sheet, columns: List<Column> }
 
 pub fn compose(menu: Menu, edition: Edition) -> Layout {
@@ -57,17 +59,23 @@ fn best_zoom(courses: [Course], menu: Menu, edition: Edition) -> Int {
     at => text_size.least + (at + 1) * zoom_step,
   )
   if larger.is_empty() { return text_size.least }
-  fewest = pages_at(text_size.least, courses, menu, edition) else return text_size.least
-  steps = larger.partition_point(
-    zoom => pages_at(zoom, courses, menu, edition) is some(pages) and pages <= fewest
-  )
-  text_size.least + steps * zoom_step
+  smallest = Sheet.new(menu, edition, text_size.least)
+  fewest = pages_on(smallest, courses, menu) else return text_size.least
+
+  // A size may fit when a smaller one doesn't, as descriptions widen to run under the prices, so
+  // they're all tried. Most are soon ruled out, since they wouldn't fit even if no line broke.
+  unbroken = spans_of(strip(courses, menu, endless_width))
+  larger.last_where(zoom => {
+    sheet = Sheet.new(menu, edition, zoom)
+    pages_needed(unbroken, sheet) <= fewest
+      and pages_on(sheet, courses, menu) is some(pages)
+      and pages <= fewest
+  }) else text_size.least
 }
 
 // This is none if the type is too large for the columns.
-fn pages_at(zoom: Int, courses: [Course], menu: Menu, edition: Edition) -> Int? {
-  sheet = Sheet.new(menu, edition, zoom)
-  if zoom > 100 and sheet.column_width() < comfortable_width { return none }
+fn pages_on(sheet: Sheet, courses: [Course], menu: Menu) -> Int? {
+  if sheet.zoom > 100 and sheet.column_width() < comfortable_width { return none }
   spans = spans_of(strip(courses, menu, sheet.column_width()))
   if spans.any(span => span.bottom - span.top > sheet.room(0)) {
     none

@@ -156,6 +156,29 @@ test "a block that's too tall pushes no other past the end of a column" {
   expect_rules_kept(set_up(menu, Setup { paper, columns: 4, text_size: :large }), :dinner)
 }
 
+fn expect_largest_type(menu: Menu) {
+  zooms = List.filled_by(16, at => 85 + 3 * at)
+  pages =
+    zooms.map(zoom => pages_on(Sheet(menu, :lunch, zoom), expected_courses(menu, :lunch), menu))
+  best = pages.find_last_where(
+    it => it is some(count) and pages[0] is some(fewest) and count <= fewest
+  ) else 0
+  layout = compose(menu, :lunch)
+  expect layout.sheet.zoom == zooms[best]
+  expect pages[best] is none or (layout.page_count() == pages[best] and layout.findings() == [])
+}
+
+test "the type is the largest that needs no more pages than the smallest" (
+  seed: u32,
+  setup: Setup,
+) {
+  expect_largest_type(set_up(random_menu(seed), Setup { ..setup, text_size: :fit }))
+}
+
+test "a size that fits is found, even if the one below it doesn't fit" {
+  expect_largest_type(set_up(random_menu(468), Setup { paper: :a5, columns: 1 }))
+}
+
 fn buns(count: Size, setup: Setup) -> Layout {
   course = Course { id: 0, name: "Buns", blocks: List.filled_by(count, at => dish(at + 1, "Bun")) }
   var menu = Menu { title: "Café", courses: [course], next_id: count + 1 }
