@@ -1,11 +1,11 @@
 // Lays an edition out on pages: it picks the size of the type, and then fills the columns.
-import ../rules/balance { Slot, Span, column_ends, cut }
+import ../rules/balance { Slot, Span, column_ends, cut, is_best_cut, start_of }
 import ../rules/editions { printed_courses }
 import ../rules/menu { Course, Edition, Menu, in_order }
 import ../rules/proofreading { Finding }
-import ./columns { Column, stack_columns }
+import ./columns { Column, is_stacked, stack_columns }
 import ./sheet { Sheet }
-import ./strip { spans_of, strip }
+import ./strip { Piece, spans_of, strip }
 
 const zoom_step = 3
 
@@ -16,10 +16,33 @@ const endless_width = 100_000.0
 
 pub data Layout { edition: Edition, sheet: Sheet, columns: List<Column> }
 
+// The columns are these pieces, cut at `ends`.
+spec fn is_cut_at(ends: [Int], pieces: [Piece], layout: Layout) -> Bool {
+  layout.columns.size == ends.size and every at, column in layout.columns {
+    from = start_of(at, ends)
+    0 <= from <= ends[at] <= pieces.size
+      and is_stacked(
+        column,
+        pieces[from..ends[at]],
+        layout.sheet.column_top(at),
+        layout.sheet.room(at),
+      )
+  }
+}
+
 pub fn compose(menu: Menu, edition: Edition) -> Layout {
   // Reading down each column in turn gives each of the edition's blocks once, in the menu's order.
   claim result.columns.flat_map(column => column.entries.map(entry => entry.block))
     == in_order(printed_courses(menu, edition)).map(block => block.id)
+
+  // The columns are the edition's strip, cut at the best breaks.
+  claim if strip(printed_courses(menu, edition), menu, result.sheet.column_width()) returns whole
+      and spans_of(whole) returns measured
+      and slots_for(measured, result.sheet) returns slots {
+    any ends: List<Int> {
+      is_best_cut(measured, slots, ends) and is_cut_at(ends, whole, result)
+    }
+  }
 
   courses = printed_courses(menu, edition)
   sheet = Sheet.new(menu, edition, best_zoom(courses, menu, edition))
@@ -98,6 +121,8 @@ fn pages_needed(spans: [Span], sheet: Sheet) -> Int {
 
 // Each column is to take a share of the strip that's in proportion to its room.
 fn slots_for(spans: [Span], sheet: Sheet) -> List<Slot> {
+  claim every column, slot in result { slot.room == sheet.room(column) }
+
   rooms =
     List.filled_by(pages_needed(spans, sheet) * sheet.column_count, column => sheet.room(column))
   length = (spans.last()?.bottom else 0) - (spans.first()?.top else 0)

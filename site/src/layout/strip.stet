@@ -43,11 +43,38 @@ pub fn strip(courses: [Course], menu: Menu, width: F64) -> List<Piece> {
   pieces
 }
 
+pub spec fn length_of(pieces: [Piece]) -> Int {
+  pieces.sum(piece => piece.lead.height + piece.body.height)
+}
+
+// The height of a column that has just these pieces, before its gaps are stretched.
+pub spec fn height_of(pieces: [Piece]) -> Int {
+  first = pieces.first() else return 0
+  first.lead_at_top.height + first.body.height + length_of(pieces[1..])
+}
+
 pub fn spans_of(pieces: [Piece]) -> List<Span> {
   claim result.size == pieces.size
+  claim every at, span in result { span.penalty == pieces[at].penalty }
+
+  // They measure every column that could be cut from the strip.
+  claim every end in 1..=pieces.size {
+    every from in 0..end {
+      result[end - 1].bottom - result[from].top == height_of(pieces[from..end])
+    }
+  } by {
+    prove length_of(pieces[..end])
+      == length_of(pieces[..from + 1]) + length_of(pieces[from + 1..end])
+  }
 
   var spans = List<Span>(), bottom = 0
-  for piece in pieces {
+  for at, piece in pieces {
+    invariant spans.size == at and bottom == length_of(pieces[..at])
+    invariant every done, span in spans {
+      span.bottom == length_of(pieces[..done + 1])
+        and span.top == span.bottom - pieces[done].body.height - pieces[done].lead_at_top.height
+    }
+
     top = bottom + piece.lead.height - piece.lead_at_top.height
     bottom += piece.lead.height + piece.body.height
     spans.push(Span { top, bottom, penalty: piece.penalty })

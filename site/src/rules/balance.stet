@@ -36,17 +36,24 @@ spec fn column_badness(spans: [Span], slot: Slot, from: Int, end: Int) -> (Int, 
   (crowding, overflow, (height - slot.target) * (height - slot.target) + penalty)
 }
 
+pub spec fn is_best_cut(spans: [Span], slots: [Slot], ends: [Int]) -> Bool {
+  ends.size == slots.size and is_cut(0, spans.size, ends) and every other: List<Int> {
+    if other.size == slots.size and is_cut(0, spans.size, other) {
+      badness(spans, slots, 0, ends) <= badness(spans, slots, 0, other)
+    }
+  }
+}
+
+// Where a column begins.
+pub spec fn start_of(column: Int, ends: [Int]) -> Int { ends.get(column - 1) else 0 }
+
 // Where each column ends.
 pub fn column_ends(spans: [Span], slots: [Slot]) -> List<Int> {
   require not slots.is_empty()
   claim result.size == slots.size and is_cut(0, spans.size, result)
 
   // There's no better way to cut the strip.
-  claim every other: List<Int> {
-    if other.size == slots.size and is_cut(0, spans.size, other) {
-      badness(spans, slots, 0, result) <= badness(spans, slots, 0, other)
-    }
-  }
+  claim is_best_cut(spans, slots, result)
 
   best_plans(spans, slots)[0].ends
 }
@@ -144,9 +151,21 @@ pub fn cut<T: Copy + Equal>(items: [T], ends: [Int]) -> List<List<T>> {
 
   // Reading down each column in turn gives every item, once, whole and in order.
   claim identical(result.flat_map(column => column), items)
+  claim every at, end in ends {
+    0 <= start_of(at, ends) <= end <= items.size
+      and identical(result[at], items[start_of(at, ends)..end])
+  }
 
   var columns = List<List<T>>(), from = 0
-  for end in ends {
+  for at, end in ends {
+    invariant from == start_of(at, ends)
+      and columns.size == at
+      and is_cut(from, items.size, ends[at..])
+    invariant every done in 0..at {
+      0 <= start_of(done, ends) <= ends[done] <= items.size
+        and identical(columns[done], items[start_of(done, ends)..ends[done]])
+    }
+
     invariant identical(columns.flat_map(column => column), items[..from])
 
     columns.push(items[from..end])
