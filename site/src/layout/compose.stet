@@ -86,14 +86,33 @@ fn best_zoom(courses: [Course], menu: Menu, edition: Edition) -> Int {
   fewest = pages_on(smallest, courses, menu) else return text_size.least
 
   // A size may fit when a smaller one doesn't, as descriptions widen to run under the prices, so
-  // they're all tried. Most are soon ruled out, since they wouldn't fit even if no line broke.
-  unbroken = spans_of(strip(courses, menu, endless_width))
+  // they're all tried. Most are ruled out without being set.
+  unbroken = strip(courses, menu, endless_width)
   larger.last_where(zoom => {
     sheet = Sheet.new(menu, edition, zoom)
-    pages_needed(unbroken, sheet) <= fewest
+    pages_needed(least_spans(unbroken, sheet.column_width()), sheet) <= fewest
       and pages_on(sheet, courses, menu) is some(pages)
       and pages <= fewest
   }) else text_size.least
+}
+
+// The least room that these pieces could take, once their descriptions were broken to this width.
+fn least_spans(unbroken: [Piece], width: F64) -> List<Span> {
+  var spans = spans_of(unbroken), growth = 0
+  for at, edit span in spans {
+    span.top += growth
+    for run in unbroken[at].body.runs {
+      if run.role != :description { continue }
+
+      // Each break saves a space, which is never as wide as the font's size.
+      breaks = (run.width / (width + run.font.size)).floor().to_int() else panic("it has no width")
+      growth += breaks * run.font.line_height()
+    }
+
+    span.bottom += growth
+  }
+
+  spans
 }
 
 // This is none if the type is too large for the columns.
