@@ -5,7 +5,8 @@
 import assert from "node:assert/strict"
 import { spawn } from "node:child_process"
 import { once } from "node:events"
-import { mkdtempSync, readFile, rmSync } from "node:fs"
+import { mkdtempSync, readFile } from "node:fs"
+import { rm } from "node:fs/promises"
 import { createServer } from "node:http"
 import { tmpdir } from "node:os"
 import { join } from "node:path"
@@ -158,5 +159,7 @@ try {
   server.close()
   browser.kill()
   await once(browser, "close")
-  rmSync(profile, { recursive: true, force: true, maxRetries: 10 })
+
+  // Chromium's helpers may still be writing. Unlike rmSync, rm lists a folder again at each try.
+  await rm(profile, { recursive: true, force: true, maxRetries: 10 })
 }
