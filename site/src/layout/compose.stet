@@ -1,10 +1,10 @@
 // Lays an edition out on pages: it picks the size of the type, and then fills the columns.
-import ../rules/balance { Slot, Span, column_ends, cut, is_best_cut, start_of }
+import ../rules/balance { Slot, Span, can_fit, column_ends, cut, fits, is_best_cut, start_of }
 import ../rules/editions { printed_courses }
 import ../rules/menu { Course, Edition, Menu, in_order }
 import ../rules/proofreading { Finding }
 import ./columns { Column, is_stacked, stack_columns }
-import ./sheet { Sheet }
+import ./sheet { Sheet, room_of }
 import ./strip { Piece, spans_of, strip }
 
 const zoom_step = 3
@@ -42,6 +42,11 @@ pub fn compose(menu: Menu, edition: Edition) -> Layout {
     any ends: List<Int> {
       is_best_cut(measured, slots, ends) and is_cut_at(ends, whole, result)
     }
+  }
+
+  // Only a block that has a column to itself can run past the end of it.
+  claim every at, column in result.columns {
+    column.entries.size <= 1 or column.bottom <= result.sheet.column_top(at) + result.sheet.room(at)
   }
 
   courses = printed_courses(menu, edition)
@@ -126,10 +131,56 @@ fn pages_on(sheet: Sheet, courses: [Course], menu: Menu) -> Int? {
   }
 }
 
+// The last column that's used if each is filled to the brim, once `column` has the spans
+// `first..at`.
+spec fn last_column(spans: [Span], sheet: Sheet, column: Int, first: Int, at: Int) -> Int {
+  decreases spans.size - at
+  claim result >= column
+
+  if not (0 <= column <= first <= at < spans.size) { return column }
+  if fits(spans, first, at + 1, room_of(sheet, column)) {
+    last_column(spans, sheet, column, first, at + 1)
+  } else {
+    last_column(spans, sheet, column + 1, at, at + 1)
+  }
+}
+
+proof fn filling_fits(
+  spans: [Span],
+  sheet: Sheet,
+  slots: [Slot],
+  column: Int,
+  first: Int,
+  at: Int,
+) {
+  require every index, slot in slots { slot.room == room_of(sheet, index) }
+  require 0 <= column <= first <= at <= spans.size
+    and fits(spans, first, at, room_of(sheet, column))
+  require last_column(spans, sheet, column, first, at) < slots.size
+  decreases spans.size - at
+  claim can_fit(spans, slots[column..], first)
+
+  if at == spans.size {
+    prove can_fit(spans, slots[column..][1..], at)
+  } else if fits(spans, first, at + 1, room_of(sheet, column)) {
+    filling_fits(spans, sheet, slots, column, first, at + 1)
+  } else {
+    filling_fits(spans, sheet, slots, column + 1, at, at + 1)
+    prove can_fit(spans, slots[column..][1..], at)
+  }
+}
+
 // Counts pages by filling each column to the brim.
 fn pages_needed(spans: [Span], sheet: Sheet) -> Int {
+  claim if sheet.column_count > 0 {
+    result == last_column(spans, sheet, 0, 0, 0) / sheet.column_count + 1
+  }
+
   var column = 0, first = 0
   for at, span in spans {
+    invariant 0 <= column <= first <= at
+    invariant last_column(spans, sheet, column, first, at) == last_column(spans, sheet, 0, 0, 0)
+
     if at > first and span.bottom - spans[first].top > sheet.room(column) {
       (column, first) = (column + 1, at)
     }
@@ -141,9 +192,12 @@ fn pages_needed(spans: [Span], sheet: Sheet) -> Int {
 // Each column is to take a share of the strip that's in proportion to its room.
 fn slots_for(spans: [Span], sheet: Sheet) -> List<Slot> {
   claim every column, slot in result { slot.room == sheet.room(column) }
+  claim if sheet.column_count > 0 { can_fit(spans, result, 0) }
 
   rooms =
     List.filled_by(pages_needed(spans, sheet) * sheet.column_count, column => sheet.room(column))
   length = (spans.last()?.bottom else 0) - (spans.first()?.top else 0)
-  rooms.map(room => Slot { room, target: length * room / rooms.sum() })
+  slots = rooms.map(room => Slot { room, target: length * room / rooms.sum() })
+  proof if sheet.column_count > 0 { filling_fits(spans, sheet, slots, 0, 0, 0) }
+  slots
 }

@@ -50,7 +50,17 @@ pub fn Sheet.column_top(self, column: Int) -> Int {
 
 pub fn Sheet.foot_top(self) -> Int { @height.to_int_clamped(0, 10_000) - @margin - @foot.height }
 
-pub fn Sheet.room(self, column: Int) -> Int { max(1, @foot_top() - @column_top(column)) }
+// What the margins, the foot and the first page's masthead leave for a column.
+pub spec fn room_of(sheet: Sheet, column: Int) -> Int {
+  above = if column < sheet.column_count { sheet.masthead.height } else { 0 }
+  max(1, sheet.height.to_int_clamped(0, 10_000) - 2 * sheet.margin - above - sheet.foot.height)
+}
+
+pub fn Sheet.room(self, column: Int) -> Int {
+  claim result == room_of(self, column)
+
+  max(1, @foot_top() - @column_top(column))
+}
 
 fn masthead(menu: Menu, edition: Edition, width: F64) -> Drawing {
   var drawing = caption(menu.title, :title, menu.typeface, width)

@@ -20,6 +20,8 @@ pub spec fn is_cut(from: Int, count: Int, ends: [Int]) -> Bool {
 // how uneven they are. These compare in that order, so nothing is pushed off the page for the sake
 // of a span that's too tall, and no amount of evenness makes up for running off the page.
 spec fn badness(spans: [Span], slots: [Slot], from: Int, ends: [Int]) -> (Int, Int, Int) {
+  claim result.0 >= 0
+
   slot = slots.first() else return (0, 0, 0)
   end = ends.first() else return (0, 0, 0)
   first = column_badness(spans, slot, from, end)
@@ -44,6 +46,20 @@ pub spec fn is_best_cut(spans: [Span], slots: [Slot], ends: [Int]) -> Bool {
   }
 }
 
+// A column is within its room, unless it has just one span.
+pub spec fn fits(spans: [Span], from: Int, end: Int, room: Int) -> Bool {
+  not (0 <= from < end - 1 < spans.size) or spans[end - 1].bottom - spans[from].top <= room
+}
+
+// There's a way to cut the spans from `from` on, in which every column fits.
+pub spec fn can_fit(spans: [Span], slots: [Slot], from: Int) -> Bool {
+  if from == spans.size { return true }
+  slot = slots.first() else return false
+  any end in from + 1..=spans.size {
+    fits(spans, from, end, slot.room) and can_fit(spans, slots[1..], end)
+  }
+}
+
 // Where a column begins.
 pub spec fn start_of(column: Int, ends: [Int]) -> Int { ends.get(column - 1) else 0 }
 
@@ -55,7 +71,35 @@ pub fn column_ends(spans: [Span], slots: [Slot]) -> List<Int> {
   // There's no better way to cut the strip.
   claim is_best_cut(spans, slots, result)
 
-  best_plans(spans, slots)[0].ends
+  claim if can_fit(spans, slots, 0) {
+    every at, end in result { fits(spans, start_of(at, result), end, slots[at].room) }
+  }
+
+  plans = best_plans(spans, slots)
+  prove if can_fit(spans, slots, 0) {
+    every at, end in plans[0].ends {
+      fits(spans, start_of(at, plans[0].ends), end, slots[at].room)
+    }
+  } by {
+    prove every at, end in plans[0].ends {
+      fits(spans, start_of(at, plans[0].ends), end, slots[at].room)
+    } by {
+      uncrowded_column_fits(spans, slots, 0, plans[0].ends, at)
+    }
+  }
+
+  plans[0].ends
+}
+
+proof fn uncrowded_column_fits(spans: [Span], slots: [Slot], from: Int, ends: [Int], at: Int) {
+  require 0 <= at < ends.size
+    and ends.size == slots.size
+    and badness(spans, slots, from, ends).0 == 0
+  claim fits(spans, ends.get(at - 1) else from, ends[at], slots[at].room)
+
+  if at > 0 {
+    uncrowded_column_fits(spans, slots[1..], ends[0], ends[1..], at - 1)
+  }
 }
 
 // For each span, the best plan that puts it and all that follow it in these slots.
@@ -63,6 +107,7 @@ fn best_plans(spans: [Span], slots: [Slot]) -> List<Plan> {
   require not slots.is_empty()
   claim result.size == spans.size + 1
   claim every from, plan in result { is_best(plan, spans, slots, from) }
+  claim every from, plan in result { plan.crowding == 0 or not can_fit(spans, slots, from) }
 
   if slots.size == 1 {
     nothing = Plan { ends: [], crowding: 0, overflow: 0, unevenness: 0 }
@@ -91,7 +136,12 @@ spec fn is_best(plan: Plan, spans: [Span], slots: [Slot], from: Int) -> Bool {
 fn best_plan(spans: [Span], slots: [Slot], from: Int, rests: [Plan]) -> Plan {
   require not slots.is_empty() and 0 <= from <= spans.size and rests.size == spans.size + 1
   proved require every end, rest in rests { is_best(rest, spans, slots[1..], end) }
+  proved require every end, rest in rests {
+    rest.crowding == 0 or not can_fit(spans, slots[1..], end)
+  }
+
   claim is_best(result, spans, slots, from)
+  claim result.crowding == 0 or not can_fit(spans, slots, from)
 
   earliest = min(from + 1, spans.size)
   var best_end = earliest, least = cost(rests[earliest], spans, slots[0], from, earliest)
