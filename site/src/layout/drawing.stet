@@ -33,14 +33,31 @@ pub data Drawing {
   is_shaded: Bool = false,
 }
 
+// A byte of text, and the kind of text that it's in.
+pub type Letter = (Role, u8)
+
+// A line may end anywhere, even inside a long word, so claims compare text without its spaces.
+pub spec fn letters(text: [u8], role: Role) -> [Letter] {
+  text.filter(byte => byte != ' ').map(byte => (role, byte))
+}
+
+pub spec fn drawn(runs: [Run]) -> [Letter] { runs.flat_map(run => letters(run.text, run.role)) }
+
 pub fn Run.right(self) -> F64 { @x + @width }
 
 pub fn Drawing.add_space(edit self, height: Int) { @height += height }
 
 // Puts another drawing under this one.
 pub fn Drawing.add(edit self, other: Drawing, indent: F64 = 0.0) {
+  claim drawn(@runs) == drawn(old @runs) + drawn(other.runs)
+
   top = F64(@height)
-  for run in other.runs { @runs.push(Run { ..run, x: run.x + indent, y: run.y + top }) }
+  for at, run in other.runs {
+    invariant drawn(@runs) == drawn(old @runs) + drawn(other.runs[..at])
+
+    @runs.push(Run { ..run, x: run.x + indent, y: run.y + top })
+  }
+
   for line in other.lines {
     @lines.push(Line { ..line, from: line.from + indent, to: line.to + indent, y: line.y + top })
   }
