@@ -1,10 +1,10 @@
 // Lays an edition out on pages: it picks the size of the type, and then fills the columns.
 import ../rules/balance { Slot, Span, can_fit, column_ends, cut, fits, is_best_cut, start_of }
-import ../rules/editions { printed_courses }
+import ../rules/editions { legend, printed_courses }
 import ../rules/menu { Course, Edition, Menu, in_order }
 import ../rules/proofreading { Finding }
 import ./columns { Column, is_stacked, stack_columns }
-import ./sheet { Sheet, room_of }
+import ./sheet { Sheet, draws_legend, room_of }
 import ./strip { Piece, spans_of, strip }
 
 const zoom_step = 3
@@ -48,6 +48,8 @@ pub fn compose(menu: Menu, edition: Edition) -> Layout {
   claim every at, column in result.columns {
     column.entries.size <= 1 or column.bottom <= result.sheet.column_top(at) + result.sheet.room(at)
   }
+
+  claim draws_legend(result.sheet.foot, legend(menu, edition), menu.footer)
 
   courses = printed_courses(menu, edition)
   sheet = Sheet.new(menu, edition, best_zoom(courses, menu, edition))

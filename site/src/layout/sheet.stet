@@ -1,8 +1,8 @@
 // The parts of a page that are outside its columns, and the room that they leave.
 import ../rules/editions { legend }
 import ../rules/menu { Edition, Mark, Menu }
-import ./drawing { Drawing }
-import ./paragraph { Word, after_gap, paragraph, tied }
+import ./drawing { Drawing, Letter, drawn, letters }
+import ./paragraph { Word, after_gap, paragraph, spelled, tied, wording }
 import ./style { alignment, caption, mark_word, styled }
 
 const gutter = 28.0
@@ -19,7 +19,18 @@ pub data Sheet {
   foot: Drawing,
 }
 
+spec fn explanation(mark: Mark) -> [Letter] {
+  letters(mark.code, :mark) + wording(mark.meaning, :legend)
+}
+
+// The foot reads each mark of the legend and its meaning, then the footer, and nothing else.
+pub spec fn draws_legend(drawing: Drawing, marks: [Mark], footer: Str) -> Bool {
+  drawn(drawing.runs) == marks.flat_map(mark => explanation(mark)) + wording(footer, :footer)
+}
+
 pub fn Sheet.new(menu: Menu, edition: Edition, zoom: Int) -> Sheet {
+  claim draws_legend(result.foot, legend(menu, edition), menu.footer)
+
   setup = menu.setup(edition)
   width = F64(setup.paper.width * 100) / F64(zoom)
   margin = (if setup.paper.width < 500 { 32 } else { 44 }) * 100 / zoom
@@ -74,7 +85,16 @@ fn masthead(menu: Menu, edition: Edition, width: F64) -> Drawing {
 }
 
 fn foot(menu: Menu, edition: Edition, width: F64) -> Drawing {
-  entries = legend(menu, edition).flat_map(mark => legend_entry(mark, menu))
+  claim draws_legend(result, legend(menu, edition), menu.footer)
+
+  marks = legend(menu, edition)
+  var entries = List<Word>()
+  for at, mark in marks {
+    invariant spelled(entries) == marks[..at].flat_map(it => explanation(it))
+
+    entries += legend_entry(mark, menu)
+  }
+
   var text = paragraph(entries, width, alignment: alignment(menu.typeface))
   text.add_space(3)
   text.add(caption(menu.footer, :footer, menu.typeface, width))
@@ -87,6 +107,8 @@ fn foot(menu: Menu, edition: Edition, width: F64) -> Drawing {
 }
 
 fn legend_entry(mark: Mark, menu: Menu) -> List<Word> {
+  claim spelled(result) == explanation(mark)
+
   code = after_gap(12.0, [mark_word(mark.code, menu.typeface)])
   tied(code + after_gap(3.5, styled(mark.meaning, :legend, menu.typeface)))
 }

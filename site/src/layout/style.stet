@@ -3,7 +3,7 @@ import unicode
 import ../rules/design { Typeface }
 import ./drawing { Drawing, Role }
 import ./fonts { Face, Font }
-import ./paragraph { Alignment, Word, paragraph, words }
+import ./paragraph { Alignment, Word, paragraph, spelled, wording, words }
 
 type Voice = plain | strong | soft
 
@@ -48,6 +48,8 @@ pub fn font(typeface: Typeface, role: Role) -> Font {
 
 // Text whose letters are spaced out is set in capitals.
 pub fn styled(text: Str, role: Role, typeface: Typeface) -> List<Word> {
+  claim if role is not (:edition | :course | :size) { spelled(result) == wording(text, role) }
+
   chosen = font(typeface, role)
   words(if chosen.tracking > 0.0 { unicode.upper(text) } else { text }, role, chosen)
 }
