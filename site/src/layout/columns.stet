@@ -36,10 +36,15 @@ spec fn bottom_of(entries: [Entry], top: Int) -> Int {
   last.top + last.body.height
 }
 
+pub spec fn bodies_in(columns: [Column]) -> [Drawing] {
+  columns.flat_map(column => column.entries.map(entry => entry.body))
+}
+
 // `shares` has each column's pieces.
 pub fn stack_columns(shares: [List<Piece>], sheet: Sheet) -> List<Column> {
   claim result.flat_map(column => column.entries.map(entry => entry.block))
     == shares.flat_map(column => column).map(piece => piece.block)
+  claim identical(bodies_in(result), shares.flat_map(column => column).map(piece => piece.body))
   claim result.size == shares.size
   claim every at, column in result {
     is_stacked(column, shares[at], sheet.column_top(at), sheet.room(at))
@@ -49,6 +54,10 @@ pub fn stack_columns(shares: [List<Piece>], sheet: Sheet) -> List<Column> {
   for at, pieces in shares {
     invariant columns.flat_map(column => column.entries.map(entry => entry.block))
       == shares[..at].flat_map(column => column).map(piece => piece.block)
+    invariant identical(
+      bodies_in(columns),
+      shares[..at].flat_map(column => column).map(piece => piece.body),
+    )
 
     first_on_page = at - at % sheet.column_count
     goal = shared_height(shares[first_on_page..first_on_page + sheet.column_count], sheet.room(at))

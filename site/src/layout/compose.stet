@@ -1,11 +1,11 @@
 // Lays an edition out on pages: it picks the size of the type, and then fills the columns.
 import ../rules/balance { Slot, Span, can_fit, column_ends, cut, fits, is_best_cut, start_of }
-import ../rules/editions { legend, printed_courses }
+import ../rules/editions { legend, printed_blocks, printed_courses }
 import ../rules/menu { Course, Edition, Menu, in_order }
 import ../rules/proofreading { Finding }
-import ./columns { Column, is_stacked, stack_columns }
+import ./columns { Column, bodies_in, is_stacked, stack_columns }
 import ./sheet { Sheet, draws_legend, room_of }
-import ./strip { Piece, spans_of, strip }
+import ./strip { Piece, are_whole, spans_of, strip }
 
 const zoom_step = 3
 
@@ -34,6 +34,11 @@ pub fn compose(menu: Menu, edition: Edition) -> Layout {
   // Reading down each column in turn gives each of the edition's blocks once, in the menu's order.
   claim result.columns.flat_map(column => column.entries.map(entry => entry.block))
     == in_order(printed_courses(menu, edition)).map(block => block.id)
+
+  // Each of those entries has the whole of its block.
+  claim if printed_blocks(menu, edition) returns printed {
+    are_whole(bodies_in(result.columns), printed, menu, printed)
+  }
 
   // The columns are the edition's strip, cut at the best breaks.
   claim if strip(printed_courses(menu, edition), menu, result.sheet.column_width()) returns whole

@@ -1,9 +1,9 @@
 // Sets a dish, a set meal or a note as one drawing, which nothing later takes apart.
 import ../rules/editions { marks_on }
-import ../rules/menu { Block, Menu }
+import ../rules/menu { Block, Mark, Menu }
 import ../rules/set_meals { offered }
-import ./drawing { Drawing, Line, Role }
-import ./paragraph { Word, paragraph, tied }
+import ./drawing { Drawing, Letter, Line, Role, drawn, letters }
+import ./paragraph { Word, paragraph, spelled, tied, wording }
 import ./style { alignment, caption, mark_word, styled }
 
 // With less room than this beside the prices, they get a line of their own under the name.
@@ -13,6 +13,48 @@ const least_room_for_name = 72.0
 const least_room_for_description = 150.0
 
 const leader_gap = 6.0
+
+// A block reads as its name and marks, its prices, its description and then a set meal's dishes.
+pub spec fn reads_as(
+  drawing: Drawing,
+  block: Block,
+  prices: [Letter],
+  menu: Menu,
+  printed: [Block],
+) -> Bool {
+  name = name_letters(block, :name, menu.marks)
+  if block.kind is :note {
+    return drawn(drawing.runs) == name + note_letters(block.description.lines())
+  }
+
+  drawn(drawing.runs)
+    == name
+      + prices
+      + wording(block.description, :description)
+      + meal_letters(offered(block, printed), menu.marks)
+}
+
+spec fn name_letters(block: Block, role: Role, marks: [Mark]) -> [Letter] {
+  own = marks.filter(mark => block.marks.has(mark.id))
+  wording(block.name, role) + own.flat_map(mark => letters(mark.code, :mark))
+}
+
+spec fn note_letters(lines: [Str]) -> [Letter] {
+  lines.flat_map(line => wording(line, :description))
+}
+
+spec fn meal_letters(choices: [List<Block>], marks: [Mark]) -> [Letter] {
+  last = choices.last() else return []
+  meal_letters(choices[..choices.size - 1], marks) + choice_letters(last, choices.size == 1, marks)
+}
+
+spec fn choice_letters(dishes: [Block], is_first: Bool, marks: [Mark]) -> [Letter] {
+  last = dishes.last() else return []
+  joiner = if dishes.size > 1 { "or" } else if is_first { "" } else { "with" }
+  choice_letters(dishes[..dishes.size - 1], is_first, marks)
+    + wording(joiner, :joiner)
+    + name_letters(last, :included, marks)
+}
 
 // `prices` is the block's row of its grid, `room` is the space before that grid's columns, and
 // `printed` has the edition's blocks.
@@ -24,12 +66,18 @@ pub fn entry(
   menu: Menu,
   printed: [Block],
 ) -> Drawing {
+  claim reads_as(result, block, drawn(prices.runs), menu, printed)
+
   if block.kind is :note { return note(block, width, menu) }
 
   var drawing = name_and_prices(marked_name(block, :name, menu), prices, room, width)
   text_width = if room < least_room_for_description { width } else { room }
   drawing.add(paragraph(styled(block.description, :description, menu.typeface), text_width))
-  for at, dishes in offered(block, printed) {
+  choices = offered(block, printed)
+  spec opening = drawn(drawing.runs)
+  for at, dishes in choices {
+    invariant drawn(drawing.runs) == opening + meal_letters(choices[..at], menu.marks)
+
     drawing.add_space(2)
     drawing.add(paragraph(choice_words(dishes, at == 0, menu), text_width))
   }
@@ -38,9 +86,16 @@ pub fn entry(
 }
 
 fn note(block: Block, width: F64, menu: Menu) -> Drawing {
+  claim drawn(result.runs)
+    == name_letters(block, :name, menu.marks) + note_letters(block.description.lines())
+
   var drawing =
     paragraph(marked_name(block, :name, menu), width, alignment: alignment(menu.typeface))
-  for line in block.description.lines() {
+  lines = block.description.lines()
+  for at, line in lines {
+    invariant drawn(drawing.runs)
+      == name_letters(block, :name, menu.marks) + note_letters(lines[..at])
+
     drawing.add(caption(line, :description, menu.typeface, width))
   }
 
@@ -48,11 +103,23 @@ fn note(block: Block, width: F64, menu: Menu) -> Drawing {
 }
 
 fn marked_name(block: Block, role: Role, menu: Menu) -> List<Word> {
-  marks = marks_on(block, menu.marks).map(mark => mark_word(mark.code, menu.typeface))
+  require role is :name | :included
+  claim spelled(result) == name_letters(block, role, menu.marks)
+
+  own = marks_on(block, menu.marks)
+  marks = own.map(mark => mark_word(mark.code, menu.typeface))
+  proof flat_map_same(
+    marks,
+    word => letters(word.text, word.role),
+    own,
+    mark => letters(mark.code, :mark),
+  )
   styled(block.name, role, menu.typeface) + tied(marks)
 }
 
 fn name_and_prices(name: [Word], prices: Drawing, room: F64, width: F64) -> Drawing {
+  claim drawn(result.runs) == spelled(name) + drawn(prices.runs)
+
   first_price = prices.runs.first() else return paragraph(name, width)
   if room < least_room_for_name {
     var stacked = paragraph(name, width)
@@ -74,8 +141,12 @@ fn name_and_prices(name: [Word], prices: Drawing, room: F64, width: F64) -> Draw
 
 // One part of a set meal, such as "with Tea or Coffee".
 fn choice_words(dishes: [Block], is_first: Bool, menu: Menu) -> List<Word> {
+  claim spelled(result) == choice_letters(dishes, is_first, menu.marks)
+
   var all = List<Word>()
   for at, dish in dishes {
+    invariant spelled(all) == choice_letters(dishes[..at], is_first, menu.marks)
+
     joiner = if at > 0 { "or" } else if is_first { "" } else { "with" }
     all += tied(styled(joiner, :joiner, menu.typeface) + marked_name(dish, :included, menu))
   }

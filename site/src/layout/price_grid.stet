@@ -1,8 +1,8 @@
 // Gives a price table's columns their places. Headings and prices are both set by `row`, so a price
 // ends exactly where its heading does.
 import ../rules/menu { Block, Menu }
-import ../rules/price_tables { PriceTable }
-import ./drawing { Drawing, Role, Run }
+import ../rules/price_tables { PriceTable, heading_of }
+import ./drawing { Drawing, Letter, Role, Run, drawn, letters }
 import ./fonts { Font }
 import ./style { font }
 
@@ -16,7 +16,24 @@ pub type PriceGrid {
   pub readonly rows: List<Drawing>,
 }
 
+// A block's prices, in the order of their headings.
+pub spec fn price_letters(block: Block, headings: [Text], menu: Menu) -> [Letter] {
+  headings.flat_map(heading => letters(amounts_under(heading, block, menu), :price))
+}
+
+spec fn amounts_under(heading: Text, block: Block, menu: Menu) -> [u8] {
+  block.filled_prices()
+    .filter(price => heading_of(price) == heading)
+    .map(price => menu.price_style.format(price.amount))
+    .join(" / ")
+}
+
 pub fn PriceGrid.new(table: PriceTable, menu: Menu, width: F64) -> PriceGrid {
+  claim result.rows.size == table.blocks.size
+  claim every at, block in table.blocks {
+    drawn(result.rows[at].runs) == price_letters(block, table.headings, menu)
+  }
+
   (heading_font, price_font) = (font(menu.typeface, :size), font(menu.typeface, :price))
   amounts = table.blocks.map(block => amounts_of(block, table, menu))
   widths = List.filled_by(table.headings.size, column => {
@@ -34,6 +51,20 @@ pub fn PriceGrid.new(table: PriceTable, menu: Menu, width: F64) -> PriceGrid {
 
 fn amounts_of(block: Block, table: PriceTable, menu: Menu) -> List<Text> {
   proved require table.blocks.has(block)
+  claim result.size == table.headings.size
+  claim every column, heading in table.headings {
+    result[column] == amounts_under(heading, block, menu)
+  }
+
+  claim result.flat_map(text => letters(text, :price))
+      == price_letters(block, table.headings, menu) by {
+    flat_map_same(
+      result,
+      text => letters(text, :price),
+      table.headings,
+      heading => letters(amounts_under(heading, block, menu), :price),
+    )
+  }
 
   table.cells(block)
     .map(cell => cell.map(price => menu.price_style.format(price.amount)).join(" / "))
@@ -50,6 +81,8 @@ fn Columns.new(widths: [F64], width: F64) -> Columns {
 }
 
 fn Columns.row(self, cells: [Text], role: Role, full_size: Font) -> Drawing {
+  claim drawn(result.runs) == cells.flat_map(text => letters(text, role))
+
   shrunk = Font {
     ..full_size,
     size: full_size.size * @shrink,
@@ -58,6 +91,8 @@ fn Columns.row(self, cells: [Text], role: Role, full_size: Font) -> Drawing {
 
   var runs = List<Run>()
   for column, text in cells {
+    invariant drawn(runs) == cells[..column].flat_map(it => letters(it, role))
+
     if text.is_empty() { continue }
     width = shrunk.width(text)
     runs.push(Run {

@@ -3,11 +3,11 @@
 import ../rules/balance { Span }
 import ../rules/design { Typeface }
 import ../rules/menu { Block, Course, Menu, blocks_of, in_order }
-import ../rules/price_tables { PriceTable, price_tables }
+import ../rules/price_tables { PriceTable, has_each_size_once, price_tables }
 import ./drawing { Drawing }
-import ./entries { entry }
+import ./entries { entry, reads_as }
 import ./paragraph { after_gap, paragraph }
-import ./price_grid { PriceGrid }
+import ./price_grid { PriceGrid, price_letters }
 import ./style { alignment, caption, styled }
 
 const gap_between_blocks = 7
@@ -28,12 +28,30 @@ pub data Piece {
   penalty: Int = 0,
 }
 
+// The drawing has all of this block and nothing else.
+spec fn is_all_of(block: Block, body: Drawing, menu: Menu, printed: [Block]) -> Bool {
+  opaque
+
+  any headings: List<Text> {
+    has_each_size_once(headings, block)
+      and reads_as(body, block, price_letters(block, headings, menu), menu, printed)
+  }
+}
+
+pub spec fn are_whole(bodies: [Drawing], blocks: [Block], menu: Menu, printed: [Block]) -> Bool {
+  bodies.size == blocks.size
+    and every at, block in blocks { is_all_of(block, bodies[at], menu, printed) }
+}
+
 pub fn strip(courses: [Course], menu: Menu, width: F64) -> List<Piece> {
   claim result.map(piece => piece.block) == in_order(courses).map(block => block.id)
+  claim are_whole(result.map(piece => piece.body), in_order(courses), menu, in_order(courses))
 
   printed = blocks_of(courses)
   var pieces = List<Piece>()
   for at, course in courses {
+    invariant are_whole(pieces.map(piece => piece.body), in_order(courses[..at]), menu, printed)
+
     // With no heading between them, this course's prices could be read under the last one's sizes.
     must_label = at > 0 and not course.has_heading()
     blocks = set_blocks(course.blocks, must_label, menu, printed, width)
@@ -91,6 +109,7 @@ fn set_blocks(
   width: F64,
 ) -> List<Piece> {
   claim result.map(piece => piece.block) == blocks.map(block => block.id)
+  claim are_whole(result.map(piece => piece.body), blocks, menu, printed)
 
   tables = price_tables(blocks)
   is_labeled = must_label or tables.any(table => table.has_sizes())
@@ -98,6 +117,12 @@ fn set_blocks(
   for at, table in tables {
     invariant pieces.map(piece => piece.block)
       == tables[..at].flat_map(done => done.blocks).map(block => block.id)
+    invariant are_whole(
+      pieces.map(piece => piece.body),
+      tables[..at].flat_map(done => done.blocks),
+      menu,
+      printed,
+    )
 
     pieces += set_table(table, is_labeled, menu, printed, width)
   }
@@ -115,6 +140,7 @@ fn set_table(
   width: F64,
 ) -> List<Piece> {
   claim result.map(piece => piece.block) == table.blocks.map(block => block.id)
+  claim are_whole(result.map(piece => piece.body), table.blocks, menu, printed)
 
   grid = PriceGrid(table, menu, width)
   sizes = if is_labeled { grid.headings } else { Drawing {} }
@@ -122,10 +148,19 @@ fn set_table(
   last_priced = grid.rows.find_last_where(row => not row.runs.is_empty()) else 0
   var pieces = List<Piece>()
   for at, block in table.blocks {
+    invariant pieces.size == at
+    invariant every done, piece in pieces {
+      is_all_of(table.blocks[done], piece.body, menu, printed)
+    }
+
+    body = entry(block, grid.rows[at], grid.room, width, menu, printed)
+    prove has_each_size_once(table.headings, block)
+    prove reads_as(body, block, price_letters(block, table.headings, menu), menu, printed)
+    prove is_all_of(block, body, menu, printed)
     gap = Drawing { height: gap_between_blocks }
     pieces.push(Piece {
       block: block.id,
-      body: entry(block, grid.rows[at], grid.room, width, menu, printed),
+      body,
       lead: if at == first_priced { gap.above(sizes) } else { gap },
       lead_at_top: if first_priced <= at <= last_priced { copy sizes } else { Drawing {} },
     })
@@ -141,6 +176,7 @@ fn under_heading(
   width: F64,
 ) -> List<Piece> {
   claim result.map(piece => piece.block) == (old pieces).map(piece => piece.block)
+  claim identical(result.map(piece => piece.body), (old pieces).map(piece => piece.body))
 
   // A course with no name still gets the rule, which sets it apart from the one before.
   heading = underlined(caption(course.name, :course, typeface, width), width)

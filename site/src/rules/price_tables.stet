@@ -31,12 +31,17 @@ spec fn are_distinct(headings: [Text]) -> Bool {
   }
 }
 
+pub spec fn has_each_size_once(headings: [Text], block: Block) -> Bool {
+  are_distinct(headings)
+    and every price in block.filled_prices() { headings.has(heading_of(price)) }
+}
+
 spec fn is_sold_as(block: Block, heading: Text) -> Bool {
   block.filled_prices().any(price => heading_of(price) == heading)
 }
 
 pub fn price_tables(blocks: [Block]) -> List<PriceTable> {
-  claim result.flat_map(table => table.blocks) == blocks
+  claim identical(result.flat_map(table => table.blocks), blocks)
 
   var tables = List<PriceTable>(), current = PriceTable {}
   for block in blocks {
