@@ -77,6 +77,12 @@ pub fn Layout.page_of(self, block: Int) -> Int? {
 
 // A block is never split, so one that's taller than a column runs past the end of it.
 pub fn Layout.findings(self) -> List<Finding> {
+  claim every column in @columns {
+    if column.bottom > @sheet.foot_top() and column.entries is [entry] {
+      result.has(Finding { block: entry.block, problem: :too_tall })
+    }
+  }
+
   @columns.filter_map(column => {
     if column.bottom <= @sheet.foot_top() { return none }
     some(Finding {

@@ -5,19 +5,35 @@ import ./menu { Mark, Menu, is_blank }
 
 pub type Refusal = no_code | no_meaning | taken(by: Mark)
 
+spec fn have_own_codes(marks: [Mark]) -> Bool {
+  every one in marks {
+    every other in marks {
+      one.id == other.id or unicode.name_key(one.code) != unicode.name_key(other.code)
+    }
+  }
+}
+
 // Changes the mark that has this id, or else adds a new one. Returns the mark's id.
 pub fn save_mark(edit menu: Menu, id: Int?, code: Str, meaning: Str) -> Int {
+  claim if have_own_codes(old menu.marks) { have_own_codes(menu.marks) }
+  claim if fails {
+    identical(menu, old menu)
+  } else {
+    menu.marks.has(Mark { id: result, code: unicode.trim(code), meaning: unicode.trim(meaning) })
+  }
+
+  letters = unicode.trim(code)
   if is_blank(code) { fail Refusal.no_code }
   if is_blank(meaning) { fail Refusal.no_meaning }
   if menu.marks.first_where(
-    it => it.id != id and unicode.name_key(it.code) == unicode.name_key(code)
+    it => it.id != id and unicode.name_key(it.code) == unicode.name_key(letters)
   ) is some(other) {
     fail Refusal.taken(other)
   }
 
   found = menu.marks.find_where(it => it.id == id)
   mark_id = if found is some(at) { menu.marks[at].id } else { take_id(edit menu) }
-  mark = Mark { id: mark_id, code: unicode.trim(code), meaning: unicode.trim(meaning) }
+  mark = Mark { id: mark_id, code: letters, meaning: unicode.trim(meaning) }
   if found is some(at) { menu.marks[at] = mark } else { menu.marks.push(mark) }
   mark_id
 }
