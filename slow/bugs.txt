@@ -44,3 +44,143 @@ views/printout.stet
 - Window.print()
 + // This was left out.
 cd ../.. && stet build && SITE=site/tmp/site test/real_print.mjs
+
+# These were planted later, to look for gaps.
+
+The second page's first column leaves room for a masthead
+layout/sheet.stet
+- if column < @column_count {
++ if column <= @column_count {
+stet test layout
+
+A block that covers only the legend isn't flagged
+layout/compose.stet
+- column.bottom <= @sheet.foot_top()
++ column.bottom <= @sheet.foot_top() + @sheet.foot.height
+stet test layout
+
+A long name runs into its prices
+layout/entries.stet
+- paragraph(name, room)
++ paragraph(name, width)
+stet test layout
+
+Long size headings run into each other
+layout/price_grid.stet
+- max(widest_price, heading_font.width(table.headings[column]))
++ max(widest_price, min(25.0, heading_font.width(table.headings[column])))
+stet test layout
+
+A course's opening note is easily left behind
+layout/strip.stet
+- at <= first_dish
++ at < first_dish
+stet test layout
+
+Columns are stretched over the legend, to match one that's too tall
+layout/columns.stet
+- min(room, tallest)
++ tallest
+stet prove layout/columns.stet
+
+Narrow paper gets too many columns
+rules/design.stet
+- min(@columns, @paper.most_columns)
++ @columns
+stet test layout
+
+A dish with only a price counts as blank
+rules/menu.stet
+- and @filled_prices().is_empty()
++ // This was left out.
+stet test layout
+
+A set meal with only its dishes counts as blank
+rules/menu.stet
+- and @choices().is_empty()
++ // This was left out.
+stet test layout
+
+A file may give one code two meanings
+rules/saving.stet
+- are_unambiguous(menu.marks)
++ are_unambiguous(menu.marks[..0])
+stet test rules
+
+A file may have a block on the menu and on the shelf
+rules/saving.stet
+- ids += menu.shelf.map(shelved => shelved.block.id)
++ // This was left out.
+stet test rules
+
+A file may give two marks one id
+rules/saving.stet
+- ids += menu.marks.map(mark => mark.id)
++ // This was left out.
+stet test rules
+
+A set meal with no dishes isn't flagged
+rules/proofreading.stet
+- if block.kind is :set_meal([]) { problems.push(:no_dishes) }
++ // This was left out.
+stet test rules
+
+Taking a mark off a dish takes the others instead
+views/block_form.stet
+- it.marks.retain(other => other != mark)
++ it.marks.retain(other => other == mark)
+stet test views/block_form.tests --only soup
+
+A dish looks ticked though its course isn't
+views/edition_ticks.stet
+- ticked.has(edition) and allowed.has(edition)
++ ticked.has(edition)
+stet test views/outline.tests --only untick
+
+Move down passes two courses
+views/course_header.stet
+- course.id, 1)
++ course.id, 2)
+stet test views/outline.tests --only moved
+
+The overview gives every edition the same page count
+views/overview.stet
+- layout.page_count().with_noun
++ desk.layout.page_count().with_noun
+stet test views/printout.tests
+
+The overview shows one edition's flags on all three
+views/overview.stet
+- desk.findings_on(layout)
++ desk.findings
+stet test views/printout.tests
+
+Cancel deletes the mark anyway
+views/marks_panel.stet
+-   ) {
++   ) or mark.id >= 0 {
+stet test views/marks_panel.tests
+
+A set meal's form points out the wrong dishes
+views/choice_fields.stet
+- class.missing={@missing.has(option.value)}
++ class.missing={not @missing.has(option.value)}
+stet test views/choice_fields.tests
+
+A set meal can include a set meal
+views/choice_fields.stet
+- block.kind is :dish and
++ block.is_food() and
+stet test views/choice_fields.tests
+
+Previous page does nothing
+views/preview.stet
+- desk.turn_to(desk.page_index - 1)
++ desk.turn_to(desk.page_index)
+stet test views/design_panel.tests --only pages
+
+Cancel prints anyway
+views/printout.stet
+- "Print anyway") { return }
++ "Print anyway") and detail.is_empty() { return }
+cd ../.. && stet build && SITE=site/tmp/site test/real_print.mjs

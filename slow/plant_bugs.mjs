@@ -2,7 +2,7 @@
 // Plants each bug of bugs.txt in a copy of the project, and fails if its check doesn't catch it.
 // Run it from the project's top. Given some words, it plants only the bugs whose titles have one.
 import assert from "node:assert/strict"
-import { execFileSync, spawnSync } from "node:child_process"
+import { execSync, spawnSync } from "node:child_process"
 import { cpSync, mkdtempSync, readFileSync, rmSync, writeFileSync } from "node:fs"
 import { tmpdir } from "node:os"
 import { join } from "node:path"
@@ -37,9 +37,8 @@ function isCaught({ title, file, right, wrong, check }) {
 }
 
 try {
-  for (const file of execFileSync("git", ["ls-files"], { encoding: "utf8" }).trim().split("\n")) {
-    cpSync(file, join(copy, file))
-  }
+  const files = execSync("git ls-files --cached --others --exclude-standard", { encoding: "utf8" })
+  for (const file of files.trim().split("\n")) cpSync(file, join(copy, file))
 
   for (const [check, group] of Map.groupBy(bugs, (bug) => bug.check)) {
     assert(passes(check), `This fails with no bug planted: ${check}`)

@@ -67,6 +67,11 @@ async function click(selector) {
   await evaluate(`document.querySelector("${selector}").click()`)
 }
 
+async function afterDrawing() {
+  const expression = "new Promise((done) => requestAnimationFrame(() => requestAnimationFrame(done)))"
+  await send("Runtime.evaluate", { expression, awaitPromise: true })
+}
+
 async function openFile(menu) {
   await evaluate(`{
     const chosen = new DataTransfer(), field = document.querySelector("input[type=file]")
@@ -131,12 +136,18 @@ try {
   assert.deepEqual(await printedSheets(), [inches.letter, inches.letter, inches.letter_wide])
 
   // With a flag, Print asks first. Its question has to have gone when the browser is told to print.
-  await evaluate(`window.print = () => window.dialogsAtPrint = document.querySelectorAll("dialog").length`)
+  await evaluate(`window.dialogsAtPrint = []`)
+  await evaluate(`window.print = () => dialogsAtPrint.push(document.querySelectorAll("dialog").length)`)
   await click("[aria-label='Remove Grilled Cheese']")
   await click("header .primary")
+  await click("dialog button:not(.primary)")
+  await waitFor(`document.querySelector("dialog") == null`)
+  await afterDrawing()
+  assert.deepEqual(await evaluate("dialogsAtPrint"), [])
+  await click("header .primary")
   await click("dialog .primary")
-  await waitFor(`"dialogsAtPrint" in window`)
-  assert.equal(await evaluate("dialogsAtPrint"), 0)
+  await waitFor(`dialogsAtPrint.length > 0`)
+  assert.deepEqual(await evaluate("dialogsAtPrint"), [0])
   await click("[aria-label=Undo]")
 
   await showTab(0)

@@ -214,3 +214,8 @@ test "the type shrinks to save a page, and grows to fill one" {
 test "an empty edition is one page with nothing in its columns" {
   expect buns(0, Setup {}).columns.map(column => column.entries.size) == [0, 0]
 }
+
+test "narrow paper has only as many columns as suit it" {
+  expect buns(9, Setup { paper: :a5, columns: 4 }).columns.map(column => column.entries.size)
+    == [5, 4]
+}

@@ -27,3 +27,8 @@ test "spans measure a column with its repeated headings" {
   column = pieces[2].lead_at_top.above(pieces[2].body).above(pieces[3].lead).above(pieces[3].body)
   expect spans[3].bottom - spans[2].top == column.height
 }
+
+test "a break costs most between a course's opening note and its first dish" {
+  expect lunch_strip(small_menu()).map(piece => piece.penalty)
+    == [0, 200 * 200, 18 * 18, 0, 18 * 18]
+}

@@ -43,3 +43,16 @@ test "a menu whose ids clash, or soon would, is refused" {
   change_block(edit menu, 21, block => block.id = clashing)
   expect read_menu(json.encode(menu)) is none
 }
+
+test "a file is refused if a block on its shelf is on its menu too" {
+  var menu = small_menu()
+  remove_block(edit menu, 21)
+  expect read_menu(json.encode(Menu { ..menu, courses: small_menu().courses })) is none
+}
+
+test "a file is refused if two marks share their id or their letters, or one has none" {
+  var menu = small_menu()
+  (id, code) = each((1, "GF"), (2, " v"), (2, " "))
+  (menu.marks[1].id, menu.marks[1].code) = (id, code)
+  expect read_menu(json.encode(menu)) is none
+}

@@ -34,3 +34,13 @@ test "a set meal follows a dish that's renamed" {
   tab.type("Name", "Toastie")
   expect entry(tab, 61).join(" ").ends_with("Red Lentil VG with Toastie V")
 }
+
+test "a set meal's form points out a dish that has gone, and offers only dishes" {
+  tab = open_tab("/")
+  tab.click("Remove Red Lentil")
+  tab.click("Edit The Mill Street Lunch")
+  expect tab.texts(css(".chip .missing")) == ["Red Lentil"]
+  tab.type("Part 3", "ee")
+  offered = tab.texts(role(:option))
+  expect offered.has("Beet & Walnut") and not offered.has("Three-Course Supper")
+}

@@ -15,6 +15,9 @@ test "an edition on small paper runs over pages, and loses no dish" {
   tab.click("Next page")
   expect tab.is_visible("Page 2 of 2") and printed(tab, "title") == []
   expect on_first_page + printed(tab, "name") == on_one_page and tab.is_disabled("Next page")
+  tab.click("Previous page")
+  expect printed(tab, "name") == on_first_page
+  tab.click("Next page")
 
   // The preview turns to the page of the dish that's being edited.
   show(tab, "Dishes")

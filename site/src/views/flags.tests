@@ -19,6 +19,13 @@ test "removing a dish flags every set meal that includes it, until it's put back
   expect tab.count(css(".flag, .flagged")) == 0
 }
 
+test "removing a course flags the set meals that include its dishes" {
+  tab = open_tab("/")
+  for label in ["More for Soups", "Remove course"] { tab.click(label) }
+  expect flags(tab, 61) == ["Roasted Tomato is off the menu.", "Red Lentil is off the menu."]
+  expect flags(tab, 62) == ["Roasted Tomato is off the menu."] and tab.is_visible("2 flags")
+}
+
 test "a dish that's unticked flags its set meal in that edition alone" {
   tab = open_tab("/")
   tab.click("Grilled Cheese at takeout")

@@ -38,6 +38,8 @@ test "a mark that's changed or deleted changes on its dishes and in the legend" 
   tab.click("Save mark")
   expect entry(tab, 22)[1] == "PB"
     and tab.texts(css(".preview .foot text"))[2..4] == ["PB", "Vegan"]
+  for label in ["Delete Vegan", "Cancel"] { tab.click(label) }
+  expect entry(tab, 22)[1] == "PB"
   tab.click("Delete Vegan")
   tab.click("Delete")
   expect not printed(tab, "mark").has("PB") and not printed(tab, "legend").has("Vegan")

@@ -30,6 +30,7 @@ test "a course that's unticked and ticked again keeps its dishes' own ticks" {
   show(tab, "Dinner")
   tab.click("Soups at dinner")
   expect printed(tab, "course")[0] == "SALADS" and tab.is_disabled("French Onion at dinner")
+  expect tab.texts(css("#block-23 [aria-pressed=true]")) == ["L"]
   tab.click("Soups at dinner")
   expect printed(tab, "name")[2..4] == ["French Onion", "Beet & Walnut"]
 }
@@ -65,4 +66,6 @@ test "a new course is printed once it has a dish, and can be moved" {
   // The first move only passes the takeout note.
   for label in ["More for Sides", "Move up", "More for Sides", "Move up"] { tab.click(label) }
   expect printed(tab, "course").reversed()[..3] == ["DRINKS", "SIDES", "SWEETS"]
+  for label in ["More for Soups", "Move down"] { tab.click(label) }
+  expect printed(tab, "course")[..3] == ["SALADS", "SOUPS", "SANDWICHES"]
 }

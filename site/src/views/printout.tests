@@ -28,6 +28,18 @@ test "all three editions can be seen and printed together, each on its own paper
   expect printed(tab, "edition") == ["DINNER"]
 }
 
+test "side by side, each edition has its own flags and its own count of pages" {
+  tab = open_tab("/")
+  tab.click("Grilled Cheese at takeout")
+  show(tab, "All three")
+  expect tab.count(css(".overview .flagged")) == 1
+  expect tab.count(css("[aria-label='Open the takeout edition'] .flagged")) == 1
+  show(tab, "Design")
+  tab.type("Type size", "Large print")
+  expect tab.texts(css(".overview span"))
+    == ["Lunch · 2 pages", "Dinner · 1 page", "Takeout · 1 page"]
+}
+
 test "every page is printed, each with the legend" {
   tab = open_tab("/")
   names = printed(tab, "name")
