@@ -12,9 +12,20 @@ const most_ids = 1_000_000_000
 pub fn read_menu(text: Str) -> Menu? {
   var menu = try json.try_decode<Menu>(text)
   if not has_sound_ids(menu) or not are_unambiguous(menu.marks) { return none }
+  skip_mentioned_ids(edit menu)
   settle_places(edit menu)
   settle_removed_courses(edit menu)
   menu
+}
+
+// A block that was pasted from another file may name marks and dishes that this one never had. If a
+// new mark took such an id, it would be printed on that block unasked.
+fn skip_mentioned_ids(edit menu: Menu) {
+  for block in menu.blocks() + menu.shelf.map(shelved => shelved.block) {
+    for id in block.marks + block.choices().flat_map(choice => choice) {
+      if id < most_ids { menu.next_id = max(menu.next_id, id + 1) }
+    }
+  }
 }
 
 fn has_sound_ids(menu: Menu) -> Bool {

@@ -56,3 +56,15 @@ test "a file is refused if two marks share their id or their letters, or one has
   (menu.marks[1].id, menu.marks[1].code) = (id, code)
   expect read_menu(json.encode(menu)) is none
 }
+
+test "a new mark or dish doesn't take an id that a file's blocks already mention" {
+  var saved = small_menu()
+  if each(true, false) {
+    saved.courses[1].blocks[2].marks = [30]
+  } else {
+    saved.courses[1].blocks[2].kind = :set_meal([[30]])
+  }
+
+  if each(true, false) { remove_block(edit saved, 23) }
+  expect read_menu(json.encode(saved)) == Menu { ..saved, next_id: 31 }
+}
