@@ -184,3 +184,59 @@ views/printout.stet
 - "Print anyway") { return }
 + "Print anyway") and detail.is_empty() { return }
 cd ../.. && stet build && SITE=site/tmp/site test/real_print.mjs
+
+# These show that the claims say enough.
+
+A set meal's choices are listed backward
+rules/set_meals.stet
+- .map(choice => choice.flat_map(id
++ .reversed().map(choice => choice.flat_map(id
+stet prove rules/set_meals.stet
+
+A flag names every edition
+rules/set_meals.stet
+- Reason.left_out(lacking)
++ Reason.left_out(Edition.all)
+stet prove rules/set_meals.stet
+
+A removed course's notes don't reach the shelf
+rules/shelf.stet
+- shelve(course, _ => true)
++ shelve(course, block => block.is_food())
+stet prove rules/shelf.stet
+
+A block is put back in the first course
+rules/shelf.stet
+- restore_block(edit menu.courses, at,
++ restore_block(edit menu.courses, min(at, 0),
+stet prove rules/shelf.stet
+
+A block is put back at the top of its course
+rules/shelf.stet
+- shelved.block, menu.places)
++ shelved.block, [])
+stet prove rules/shelf.stet
+
+A copy goes above its original
+rules/editing.stet
+- course.blocks.insert(at + 1,
++ course.blocks.insert(at,
+stet prove rules/editing.stet
+
+Prices that need their own line are dropped
+layout/entries.stet
+- stacked.add(prices)
++ stacked.add_space(prices.height)
+stet prove layout/entries.stet
+
+Every edition has the lunch legend
+layout/sheet.stet
+- foot(menu, edition, inside)
++ foot(menu, :lunch, inside)
+stet prove layout/sheet.stet
+
+The breaks are chosen without their penalties
+layout/compose.stet
+- column_ends(spans,
++ column_ends(spans.map(span => Span { ..span, penalty: 0 }),
+stet prove layout/compose.stet
