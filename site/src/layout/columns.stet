@@ -98,7 +98,6 @@ fn stack_column(pieces: [Piece], left: F64, top: Int, goal: Int) -> Column {
     if at > 0 {
       prove give_left >= give_above(piece)
       extra = to_share * give_above(piece) / give_left
-      prove 0 <= extra <= to_share
       (bottom, to_share, give_left) =
         (bottom + extra, to_share - extra, give_left - give_above(piece))
     }

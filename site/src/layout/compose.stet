@@ -7,6 +7,8 @@ import ./columns { Column, bodies_in, is_stacked, stack_columns }
 import ./sheet { Sheet, draws_legend, room_of }
 import ./strip { Piece, are_whole, spans_of, strip }
 
+part proofs/compose
+
 const zoom_step = 3
 
 // Type isn't enlarged if that would leave columns narrower than this, where names break badly.
@@ -158,31 +160,6 @@ spec fn last_column(spans: [Span], sheet: Sheet, column: Int, first: Int, at: In
   }
 }
 
-proof fn filling_fits(
-  spans: [Span],
-  sheet: Sheet,
-  slots: [Slot],
-  column: Int,
-  first: Int,
-  at: Int,
-) {
-  require every index, slot in slots { slot.room == room_of(sheet, index) }
-  require 0 <= column <= first <= at <= spans.size
-    and fits(spans, first, at, room_of(sheet, column))
-  require last_column(spans, sheet, column, first, at) < slots.size
-  decreases spans.size - at
-  claim can_fit(spans, slots[column..], first)
-
-  if at == spans.size {
-    prove can_fit(spans, slots[column..][1..], at)
-  } else if fits(spans, first, at + 1, room_of(sheet, column)) {
-    filling_fits(spans, sheet, slots, column, first, at + 1)
-  } else {
-    filling_fits(spans, sheet, slots, column + 1, at, at + 1)
-    prove can_fit(spans, slots[column..][1..], at)
-  }
-}
-
 // Counts pages by filling each column to the brim.
 fn pages_needed(spans: [Span], sheet: Sheet) -> Int {
   claim if sheet.column_count > 0 {
@@ -192,7 +169,6 @@ fn pages_needed(spans: [Span], sheet: Sheet) -> Int {
   var column = 0, first = 0
   for at, span in spans {
     invariant 0 <= column <= first <= at
-    invariant last_column(spans, sheet, column, first, at) == last_column(spans, sheet, 0, 0, 0)
 
     if at > first and span.bottom - spans[first].top > sheet.room(column) {
       (column, first) = (column + 1, at)

@@ -52,11 +52,7 @@ pub fn Drawing.add(edit self, other: Drawing, indent: F64 = 0.0) {
   claim drawn(@runs) == drawn(old @runs) + drawn(other.runs)
 
   top = F64(@height)
-  for at, run in other.runs {
-    invariant drawn(@runs) == drawn(old @runs) + drawn(other.runs[..at])
-
-    @runs.push(Run { ..run, x: run.x + indent, y: run.y + top })
-  }
+  for run in other.runs { @runs.push(Run { ..run, x: run.x + indent, y: run.y + top }) }
 
   for line in other.lines {
     @lines.push(Line { ..line, from: line.from + indent, to: line.to + indent, y: line.y + top })

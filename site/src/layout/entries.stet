@@ -74,10 +74,7 @@ pub fn entry(
   text_width = if room < least_room_for_description { width } else { room }
   drawing.add(paragraph(styled(block.description, :description, menu.typeface), text_width))
   choices = offered(block, printed)
-  spec opening = drawn(drawing.runs)
   for at, dishes in choices {
-    invariant drawn(drawing.runs) == opening + meal_letters(choices[..at], menu.marks)
-
     drawing.add_space(2)
     drawing.add(paragraph(choice_words(dishes, at == 0, menu), text_width))
   }

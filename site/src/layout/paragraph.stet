@@ -53,11 +53,7 @@ pub fn paragraph(all: [Word], width: F64, alignment: Alignment = :left) -> Drawi
   claim drawn(result.runs) == spelled(all)
 
   var parts = List<Word>()
-  for at, word in all {
-    invariant spelled(parts) == spelled(all[..at])
-
-    parts += split_to_fit(word, width)
-  }
+  for word in all { parts += split_to_fit(word, width) }
 
   lines = wrap(parts, width)
   var drawing = Drawing {}

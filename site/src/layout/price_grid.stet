@@ -91,8 +91,6 @@ fn Columns.row(self, cells: [Text], role: Role, full_size: Font) -> Drawing {
 
   var runs = List<Run>()
   for column, text in cells {
-    invariant drawn(runs) == cells[..column].flat_map(it => letters(it, role))
-
     if text.is_empty() { continue }
     width = shrunk.width(text)
     runs.push(Run {

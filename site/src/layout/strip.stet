@@ -80,14 +80,10 @@ pub fn spans_of(pieces: [Piece]) -> List<Span> {
     every from in 0..end {
       result[end - 1].bottom - result[from].top == height_of(pieces[from..end])
     }
-  } by {
-    prove length_of(pieces[..end])
-      == length_of(pieces[..from + 1]) + length_of(pieces[from + 1..end])
   }
 
   var spans = List<Span>(), bottom = 0
-  for at, piece in pieces {
-    invariant spans.size == at and bottom == length_of(pieces[..at])
+  for piece in pieces {
     invariant every done, span in spans {
       span.bottom == length_of(pieces[..done + 1])
         and span.top == span.bottom - pieces[done].body.height - pieces[done].lead_at_top.height
@@ -154,8 +150,6 @@ fn set_table(
     }
 
     body = entry(block, grid.rows[at], grid.room, width, menu, printed)
-    prove has_each_size_once(table.headings, block)
-    prove reads_as(body, block, price_letters(block, table.headings, menu), menu, printed)
     prove is_all_of(block, body, menu, printed)
     gap = Drawing { height: gap_between_blocks }
     pieces.push(Piece {

@@ -1,5 +1,7 @@
 // Picks the column breaks. The menu is first set as one long strip, and this chooses where to cut.
 
+part proofs/balance
+
 // A part of the strip that can't be cut. `top` is where a column that began with it would start,
 // which allows for the headings that it would have to repeat. `penalty` counts against such a cut.
 pub data Span { top: Int, bottom: Int, penalty: Int = 0 }
@@ -71,35 +73,14 @@ pub fn column_ends(spans: [Span], slots: [Slot]) -> List<Int> {
   // There's no better way to cut the strip.
   claim is_best_cut(spans, slots, result)
 
-  claim if can_fit(spans, slots, 0) {
-    every at, end in result { fits(spans, start_of(at, result), end, slots[at].room) }
-  }
-
-  plans = best_plans(spans, slots)
-  prove if can_fit(spans, slots, 0) {
-    every at, end in plans[0].ends {
-      fits(spans, start_of(at, plans[0].ends), end, slots[at].room)
-    }
+  // If there's any way for every column to fit, then they all do.
+  claim every at, end in result {
+    if can_fit(spans, slots, 0) { fits(spans, start_of(at, result), end, slots[at].room) }
   } by {
-    prove every at, end in plans[0].ends {
-      fits(spans, start_of(at, plans[0].ends), end, slots[at].room)
-    } by {
-      uncrowded_column_fits(spans, slots, 0, plans[0].ends, at)
-    }
+    uncrowded_column_fits(spans, slots, 0, result, at)
   }
 
-  plans[0].ends
-}
-
-proof fn uncrowded_column_fits(spans: [Span], slots: [Slot], from: Int, ends: [Int], at: Int) {
-  require 0 <= at < ends.size
-    and ends.size == slots.size
-    and badness(spans, slots, from, ends).0 == 0
-  claim fits(spans, ends.get(at - 1) else from, ends[at], slots[at].room)
-
-  if at > 0 {
-    uncrowded_column_fits(spans, slots[1..], ends[0], ends[1..], at - 1)
-  }
+  best_plans(spans, slots)[0].ends
 }
 
 // For each span, the best plan that puts it and all that follow it in these slots.
@@ -211,10 +192,6 @@ pub fn cut<T: Copy + Equal>(items: [T], ends: [Int]) -> List<List<T>> {
     invariant from == start_of(at, ends)
       and columns.size == at
       and is_cut(from, items.size, ends[at..])
-    invariant every done in 0..at {
-      0 <= start_of(done, ends) <= ends[done] <= items.size
-        and identical(columns[done], items[start_of(done, ends)..ends[done]])
-    }
 
     invariant identical(columns.flat_map(column => column), items[..from])
 

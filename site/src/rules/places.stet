@@ -18,7 +18,7 @@ pub spec fn is_in_place(courses: [Course], places: [Int]) -> Bool {
     and every course in courses { follows(places, course.blocks.map(it => it.id)) }
 }
 
-// One was above the other, among these courses or among the blocks of one of them.
+// One is above the other, among these courses or among the blocks of one of them.
 spec fn is_above(courses: [Course], upper: Int, lower: Int) -> Bool {
   goes_before(courses.map(it => it.id), upper, lower) and courses.any(it => it.id == lower)
     or courses.any(
@@ -49,48 +49,9 @@ pub spec fn keeps_places(menu: Menu, before: [Int]) -> Bool {
   }
 }
 
+// Everything but this id keeps its order.
 pub spec fn moves_only(id: Int, now: [Int], before: [Int]) -> Bool {
   now.filter(it => it != id) == before.filter(it => it != id)
-}
-
-// What `remembers_order` means for a course that's still on the menu.
-pub proof fn course_keeps_order(menu: Menu, before: Menu, at: Size) {
-  require is_in_place(before.courses, before.places) and remembers_order(menu, before.courses)
-  require at < before.courses.size and at < menu.courses.size and not menu.shelf.is_empty()
-
-  spec ids = before.courses[at].blocks.map(it => it.id)
-
-  require every id in ids {
-    menu.courses[at].blocks.any(it => it.id == id) or menu.shelf[0].block.id == id
-  }
-
-  claim every lower in 0..ids.size {
-    every upper in 0..lower { goes_before(menu.places, ids[upper], ids[lower]) }
-  }
-
-  claim every earlier in 0..at { before.courses[earlier].id != before.courses[at].id }
-
-  course_ids = before.courses.map(it => it.id)
-  split_around(before.courses, at)
-  prove all_ids(before.courses)
-    == course_ids
-      + in_order(before.courses[..at]).map(it => it.id)
-      + ids
-      + in_order(before.courses[at + 1..]).map(it => it.id)
-  prove every id: Int { ids.count_of(id) <= 1 and course_ids.count_of(id) <= 1 } by {
-    prove all_ids(before.courses).count_of(id) <= 1
-  }
-
-  prove every index in 0..ids.size { ids.find(ids[index]) == index } by {
-    found_where_it_is(ids, index)
-  }
-
-  found_where_it_is(course_ids, at)
-  split_around(menu.courses, at)
-  prove every id in ids { is_kept(menu, id) }
-  prove every lower in 0..ids.size {
-    every upper in 0..lower { is_above(before.courses, ids[upper], ids[lower]) }
-  }
 }
 
 fn ids_in(courses: [Course]) -> List<Int> {
@@ -105,6 +66,7 @@ fn shelved_ids(menu: Menu) -> List<Int> {
 
 fn rank(places: [Int], id: Int) -> Size { places.find(id) else places.size }
 
+// An id that isn't listed goes after all those that are.
 pub spec fn goes_before(places: [Int], earlier: Int, later: Int) -> Bool {
   at = places.find(earlier) else return false
   at < (places.find(later) else places.size)
@@ -150,11 +112,6 @@ pub fn record_places(edit menu: Menu) {
 
   listed = Set.of(menu.places)
   menu.places += ids_in(menu.courses).filter(id => not listed.has(id))
-  proof filter_same(
-    all_ids(menu.courses),
-    id => not listed.has(id),
-    id => not (old menu.places).has(id),
-  )
   proof listing_records_order(menu.courses, old menu.places, menu.places)
 }
 

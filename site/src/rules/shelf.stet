@@ -3,8 +3,8 @@ import ./menu {
   Block, Course, Menu, Shelved, differ_only_by, has_distinct_ids, in_order, split_around,
 }
 import ./places {
-  all_ids, drop_unneeded_places, follows, goes_before, is_in_place, is_place_of, keeps_places,
-  position_among, record_places, remembers_order, course_keeps_order,
+  all_ids, course_keeps_order, drop_unneeded_places, follows, goes_before, is_in_place, is_place_of,
+  keeps_places, position_among, record_places, remembers_order,
 }
 import ./set_meals { Flag, flags_on }
 
@@ -81,9 +81,7 @@ fn without_block(courses: [Course], id: Int) -> List<Course> {
   claim differ_only_by(id, result, courses)
 
   var kept = List<Course>()
-  for at, course in courses {
-    invariant identical(in_order(kept), in_order(courses[..at]).filter(block => block.id != id))
-
+  for course in courses {
     kept.push(Course { ..course, blocks: course.blocks.filter(block => block.id != id) })
   }
 
@@ -131,9 +129,7 @@ pub fn remove_course(edit menu: Menu, id: Int) {
   menu.shelf = shelve(course, _ => true) + menu.shelf
   update_copies(edit menu.shelf, course)
   drop_unneeded_places(edit menu)
-  prove if has_distinct_ids(in_order(old menu.courses)) {
-    every dish in course.blocks { flags_its_set_meals(dish.id, menu) }
-  } by {
+  proof if has_distinct_ids(in_order(old menu.courses)) {
     prove every dish in course.blocks { flags_its_set_meals(dish.id, menu) } by {
       leaves_with_its_course(old menu.courses, at, dish)
       missing_dish_is_flagged(dish.id, menu)

@@ -17,8 +17,6 @@ proof fn filter_keeps_order(ids: [Int], stays: fn(Int) -> Bool) {
         goes_before(ids.filter(stays), upper, lower)
       }
     }
-  } by {
-    filter_keeps_pair(ids, stays, upper, lower)
   }
 }
 
@@ -29,7 +27,6 @@ proof fn filter_keeps_pair(ids: [Int], stays: fn(Int) -> Bool, upper: Int, lower
   at = ids.find(upper) else return
   prove ids == ids[..at + 1] + ids[at + 1..]
   filter_join(ids[..at + 1], ids[at + 1..], stays)
-  front_goes_first(ids[..at + 1].filter(stays), ids[at + 1..].filter(stays), upper, lower)
 }
 
 proof fn front_goes_first(front: [Int], back: [Int], upper: Int, lower: Int) {
@@ -63,13 +60,10 @@ proof fn listing_records_pair(courses: [Course], places: [Int], upper: Int, lowe
   spec added = all_ids(courses).filter(id => not places.has(id))
   claim goes_before(places + added, upper, lower)
 
-  if goes_before(places, upper, lower) {
-    front_goes_first(places, added, upper, lower)
-  } else {
+  // If their order wasn't recorded, neither was listed, and they're added in the menu's order.
+  if not goes_before(places, upper, lower) {
     above_is_listed_first(courses, places, upper, lower)
-    prove not places.has(upper) and not places.has(lower)
     filter_keeps_pair(all_ids(courses), id => not places.has(id), upper, lower)
-    back_keeps_order(places, added, upper, lower)
   }
 }
 
@@ -100,7 +94,31 @@ proof fn above_is_listed_first(courses: [Course], places: [Int], upper: Int, low
 proof fn found_where_it_is(ids: [Int], at: Int) {
   require 0 <= at < ids.size and ids.count_of(ids[at]) <= 1
   claim ids.find(ids[at]) == at
+}
 
-  prove ids == ids[..at] + [ids[at]] + ids[at + 1..]
-  prove ids[..at].count_of(ids[at]) == 0
+// What `remembers_order` means for a course that's still on the menu.
+pub proof fn course_keeps_order(menu: Menu, before: Menu, at: Size) {
+  require is_in_place(before.courses, before.places) and remembers_order(menu, before.courses)
+  require at < before.courses.size and at < menu.courses.size and not menu.shelf.is_empty()
+
+  spec ids = before.courses[at].blocks.map(it => it.id)
+
+  require every id in ids {
+    menu.courses[at].blocks.any(it => it.id == id) or menu.shelf[0].block.id == id
+  }
+
+  claim every lower in 0..ids.size {
+    every upper in 0..lower { goes_before(menu.places, ids[upper], ids[lower]) }
+  }
+
+  claim every earlier in 0..at { before.courses[earlier].id != before.courses[at].id }
+
+  course_ids = before.courses.map(it => it.id)
+  split_around(before.courses, at)
+
+  prove every index in 0..ids.size { ids.find(ids[index]) == index }
+
+  found_where_it_is(course_ids, at)
+  split_around(menu.courses, at)
+  prove every id in ids { is_kept(menu, id) }
 }

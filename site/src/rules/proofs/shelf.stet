@@ -6,12 +6,6 @@ proof fn leaves_with_its_course(courses: [Course], at: Size, dish: Block) {
 
   split_around(courses, at)
   prove in_order(courses).count(block => block.id == dish.id) <= 1
-  prove courses[at].blocks.count(block => block.id == dish.id) >= 1
-  prove identical(
-    in_order(courses.without(at)),
-    in_order(courses[..at]) + in_order(courses[at + 1..]),
-  )
-  prove in_order(courses.without(at)).count(block => block.id == dish.id) == 0
 }
 
 proof fn missing_dish_is_flagged(dish: Int, menu: Menu) {
@@ -68,18 +62,6 @@ proof fn gap_is_only_place(blocks: [Block], position: Size, places: [Int]) {
   claim every spot in 0..blocks.size {
     if is_place_of(id, spot, others, places) { spot == position }
   }
-
-  prove every index, other in others {
-    other == blocks[if index < position { index } else { index + 1 }].id
-  }
-
-  prove every lower in 0..others.size {
-    every upper in 0..lower { goes_before(places, others[upper], others[lower]) }
-  }
-
-  prove follows(places, others)
-  prove position == 0 or goes_before(places, others[position - 1], id)
-  prove position == others.size or goes_before(places, id, others[position])
 }
 
 // No other block has this one's id.
