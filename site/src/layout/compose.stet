@@ -182,6 +182,11 @@ fn pages_needed(spans: [Span], sheet: Sheet) -> Int {
 fn slots_for(spans: [Span], sheet: Sheet) -> List<Slot> {
   claim every column, slot in result { slot.room == sheet.room(column) }
   claim if sheet.column_count > 0 { can_fit(spans, result, 0) }
+  claim if spans.first() is some(first) and spans.last() is some(last) {
+    every slot in result {
+      slot.target == (last.bottom - first.top) * slot.room / result.sum(it => it.room)
+    }
+  }
 
   rooms =
     List.filled_by(pages_needed(spans, sheet) * sheet.column_count, column => sheet.room(column))
