@@ -20,18 +20,20 @@ It opens on a sample café. Change that, or choose **New**, and then **Blank men
 
 | Rule | Proved | Only tested |
 |-|-|-|
-| Dishes keep their order. | Reading down each column in turn gives each of the edition's blocks once, in the menu's order. No dish that's filled in and ticked, in a ticked course, goes missing, and none that's unticked appears. | Moving dishes and courses, and drawing the columns. |
-| A dish is never split from its description or price. | Each block is one entry, in one column. | That the entry holds the block's name, description and prices. |
-| Every price sits under its own size heading. | Every price is put in the column of its own size. In a table, no size has two columns and no column is empty. | Which spellings are the same size, where the columns are drawn, and repeating the headings after a break. |
-| A legend lists exactly the marks used. | A mark is in an edition's legend if and only if it's on one of that edition's blocks. | Drawing the marks and the legend, and that no two marks share their letters. |
-| Empty courses disappear. | No course in an edition is empty, and one with a heading has a dish or a set meal. | Drawing the headings. |
-| Removing a dish flags its set meals. | After a dish is removed, every set meal that includes it has a flag for it. A set meal offers just those of its dishes that are in the edition. | Showing the flags, and removing a whole course. |
-| What's put back returns to its place. | Putting back a shelved block puts it on the menu, leaves the other blocks there unchanged and in order, and never loses or doubles a block. | Which course and place it returns to, the order, names and ticks of the courses, and that removing things and putting them all back in any order gives the same menu. Random edits are compared with a model that only hides what's removed. |
-| Columns are even. | For the heights and targets that it's given, no other choice of breaks is better. | Measuring text, choosing the number of pages and the targets, and stretching the gaps. |
+| Dishes keep their order. | Reading down each column in turn gives each of the edition's blocks once, in the menu's order. No dish that's filled in and ticked, in a ticked course, goes missing, and none that's unticked appears. Adding, moving, duplicating or removing a block leaves the others unchanged and in order, as does moving or removing a course. A copy goes right after its original, and a moved block lands where it's dropped.¹ | What counts as filled in, and drawing the columns. |
+| A dish is never split from its description or price. | Each block is one entry, in one column. White space aside, the entry reads just the block's name, marks, prices, description and a set meal's dishes, in that order. | How an amount is spelled, and where each line sits in its entry. |
+| Every price sits under its own size heading. | Every price is put in the column of its own size, and an entry's prices are in the order of their headings. In a table, no size has two columns and no column is empty. | Which spellings are the same size, where the columns and their headings are drawn, and repeating the headings after a break. |
+| A legend lists exactly the marks used. | A mark is in an edition's legend if and only if it's on one of that edition's blocks. The foot reads each of those marks and its meaning, then the footer, and nothing else. Saving a mark never gives it another's letters. | That each page shows the foot, and that a file is refused if two of its marks share their letters. |
+| Empty courses disappear. | No course in an edition is empty, and one with a heading has a dish or a set meal. | The headings' text and places. |
+| Removing a dish flags its set meals. | After a dish or its course¹ is removed, every set meal that includes it has a flag for it. The flag for a dish that's only left out names just the editions that have the meal without it, and each flag is listed in just the editions that it affects. A set meal offers just those of its dishes that are in the edition, each in its own choice, in the meal's order. | Showing the flags, and the flags on names, prices and empty set meals. |
+| What's put back returns to its place. | A block that's removed, alone or with its course, reaches the shelf, unless it's blank, and its place is recorded.² Later removing, putting back, deleting, moving and duplicating keep the recorded order of everything else. A block goes back to its own course, at its recorded place,² and a removed course comes back with it, as its copy on the shelf has it. Nothing else is changed, lost or doubled. Putting a block straight back undoes its removal.² | That many removals, put back in any order, give the same menu; where a moved or new block stands among the shelved ones; and the places of an older save. Random edits are compared with a model that only hides what's removed. |
+| Columns are even. | No other breaks on that many pages are better, where each column's target is its share of the whole by its room. Entries don't overlap. Even with the gaps stretched, only a block that has a column to itself can run past the end, and it's then flagged. | Measuring text, choosing the type size and the fewest pages, what each break costs, and that stretching levels the columns. |
+
+¹ If no two blocks share an id. ² If each id names one thing, and the menu is in the order of its recorded places. That every menu stays so is only tested, by random edits, and is checked or mended each time that a saved menu is read.
 
 Breaks are better if the columns that hold several blocks overflow less, then if all the columns do, and then if they're more even. "More even" means a smaller sum of the squares by which the columns miss their targets. A break inside a course counts as a further miss of 18 points, and one between a course's opening note and its first dish as 200.
 
-The proofs are about calls that return, and don't show that the page never panics. The editor, Undo, saving and printing are only tested.
+The proofs are about calls that return, and don't show that the page never panics. They stop at the layout: drawing it, the editor, Undo, saving and printing are only tested. Random menus, with set meals, unticked courses, long names and real amounts, are laid out and read back by where things are.
 
 ## Places on the shelf
 
@@ -52,8 +54,9 @@ The proofs are about calls that return, and don't show that the page never panic
 
 ## The code
 
-- site/src/rules has the menu and its rules, and site/src/layout turns an edition into placed text. Neither has vars or views.
+- site/src/rules has the menu and its rules, and site/src/layout turns an edition into placed text. Neither has vars or views, and each keeps its lemmas in proofs/.
 - site/src/store.stet holds the menu, desk.stet what's on show, and views/ draws them.
 - `stet prove --thorough` and `stet test --thorough --scripts` check it. The script in test/ prints the built site to PDF in Chromium.
+- slow/plant_bugs.mjs plants each bug of slow/bugs.txt in a copy, and fails if its test or proof misses it. That takes about five minutes.
 
 It uses Stet's look, sortable, panes, zoomable, undo, uploads, icons, dialog, toasts, tabs, menus, tooltips, shortcuts and combobox. Two parts were left out. extra/data_table is for rows to sort and filter, where the price columns here are typeset for paper in a fixed order. extra/tree_view gives its rows the arrow keys and typeahead, where a row here opens into a form.
