@@ -39,3 +39,14 @@ test "Undo doesn't erase a change from another tab that this one hasn't heard of
   tab.click("Undo")
   expect printed(tab, "title") == ["Elsewhere"]
 }
+
+test "a new dish that was undone until it's empty can be redone after its form has closed" {
+  tab = open_tab("/")
+  tab.click("Add a dish to Soups")
+  tab.type("Name", "Borscht")
+  tab.click("Undo")
+  tab.click("Edit Latte")
+  expect not tab.is_disabled("Redo")
+  tab.click("Redo")
+  expect printed(tab, "name").has("Borscht")
+}
