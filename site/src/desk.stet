@@ -80,5 +80,5 @@ pub fn open_title() {
 // A block that's left with nothing in it is dropped.
 pub fn close() {
   id = @open_block.take() else return
-  if store.menu.block(id)?.is_blank() == true { store.change(it => remove_block(edit it, id)) }
+  store.tidy(it => if it.block(id)?.is_blank() == true { remove_block(edit it, id) })
 }

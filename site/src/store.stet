@@ -42,6 +42,14 @@ pub fn change<R: Owned, E>(make_change: fn(edit Menu) -> R fails E, field: Text?
   outcome
 }
 
+// A change that the person didn't ask for is no step of Undo, since that would clear Redo.
+pub fn tidy(make_change: fn(edit Menu)) {
+  @saved.read_again()
+  var tidied = copy @menu
+  make_change(edit tidied)
+  if tidied != @menu { save_unrecorded(tidied) }
+}
+
 pub fn change_block(id: Int, make_change: fn(edit Block), field: Text? = none) {
   change(
     it => editing.change_block(edit it, id, make_change),
@@ -58,7 +66,11 @@ pub fn change_course(id: Int, make_change: fn(edit Course), field: Text? = none)
 
 pub fn change_setup(edition: Edition, make_change: fn(edit Setup), field: Text? = none) {
   change(
-    it => make_change(edit it.setups.get_or_insert(edition, Setup {})),
+    it => {
+      var setup = it.setup(edition)
+      make_change(edit setup)
+      if setup != it.setup(edition) { it.setups[edition] = setup }
+    },
     field: field.map(name => "{edition.name} {name}"),
   )
 }
@@ -66,16 +78,16 @@ pub fn change_setup(edition: Edition, make_change: fn(edit Setup), field: Text? 
 pub fn go_back() {
   @saved.read_again()
   var earlier = copy @menu
-  if @history.undo(edit earlier) { restore(earlier) }
+  if @history.undo(edit earlier) { save_unrecorded(earlier) }
 }
 
 pub fn go_forward() {
   @saved.read_again()
   var later = copy @menu
-  if @history.redo(edit later) { restore(later) }
+  if @history.redo(edit later) { save_unrecorded(later) }
 }
 
-fn restore(version: Menu) {
+fn save_unrecorded(version: Menu) {
   @last_field = none
   @saved.set(version)
 }
