@@ -1,5 +1,5 @@
 import test_tabs { css, open_tab }
-import ./reading { printed, show }
+import ./reading { choose_file, printed, show }
 
 with test_tabs
 
@@ -80,4 +80,12 @@ test "all that was undone can be redone, whatever is looked at in between" (
   expect not tab.is_disabled("Redo")
   for _ in 0..undone { tab.click("Redo") }
   expect tab.stored(:unsent, "menu") == finished
+}
+
+test "a menu that was opened with large ids is still there after a change and a reload" {
+  tab = open_tab("/")
+  choose_file(tab, `{"title": "Mine", "courses": [{"id": 999999999}], "next_id": 1000000000}`)
+  tab.click("Add a course")
+  tab.reload()
+  expect printed(tab, "title") == ["Mine"]
 }
