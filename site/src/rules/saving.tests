@@ -14,8 +14,7 @@ type Step =
   | remove_course(Id)
   | put_back(Id)
 
-test "whatever is done to a menu, it reads back, and no dish is lost" (steps: List<Step>) {
-  var menu = small_menu()
+fn after(steps: [Step], take menu: Menu) -> Menu {
   for step in steps {
     match step {
       :add(course) => _ = add_block(edit menu, course, :dish)
@@ -28,9 +27,28 @@ test "whatever is done to a menu, it reads back, and no dish is lost" (steps: Li
     }
   }
 
+  menu
+}
+
+test "whatever is done to a menu, it reads back, and no dish is lost" (steps: List<Step>) {
+  menu = after(steps, small_menu())
   expect read_menu(json.encode(menu)) == menu
   kept = menu.blocks() + menu.shelf.map(shelved => shelved.block)
   expect small_menu().blocks().all(block => kept.has(block))
+}
+
+type Digits = Int where 2 <= it <= 18
+type Bits = Int where 5 <= it <= 62
+
+test "a menu that opens reads back after any edits, however large its ids" (
+  digits: Digits,
+  bits: Bits,
+  steps: List<Step>,
+) {
+  next_id = each(10.pow(digits), 2.pow(bits)) - each(0, 1)
+  opened = read_menu(json.encode(Menu { ..small_menu(), next_id })) else return
+  menu = after(steps, opened)
+  expect read_menu(json.encode(menu)) == menu
 }
 
 test "other JSON isn't taken for an empty menu" {
