@@ -5,9 +5,6 @@ import ./menu { Menu }
 import ./places { settle_places }
 import ./shelf { settle_removed_courses }
 
-// This is far more than anyone could use up, and leaves room to go on counting.
-const most_ids = 1_000_000_000
-
 // A file may have been edited by hand, and everything else takes it that an id names one thing.
 pub fn read_menu(text: Str) -> Menu? {
   var menu = try json.try_decode<Menu>(text)
@@ -23,7 +20,7 @@ pub fn read_menu(text: Str) -> Menu? {
 fn skip_mentioned_ids(edit menu: Menu) {
   for block in menu.blocks() + menu.shelf.map(shelved => shelved.block) {
     for id in block.marks + block.choices().flat_map(choice => choice) {
-      if id < most_ids { menu.next_id = max(menu.next_id, id + 1) }
+      if id < Int.max_value() { menu.next_id = max(menu.next_id, id + 1) }
     }
   }
 }
@@ -38,7 +35,7 @@ fn has_sound_ids(menu: Menu) -> Bool {
   ids += menu.shelf.map(shelved => shelved.block.id)
   ids += menu.marks.map(mark => mark.id)
   Set.of(ids).size == ids.size
-    and 0 <= menu.next_id <= most_ids
+    and menu.next_id >= 0
     and ids.all(id => 0 <= id < menu.next_id)
     and menu.shelf.all(shelved => shelved.course.blocks.is_empty())
 }
