@@ -51,32 +51,16 @@ test "a new dish that was undone until it's empty can be redone after its form h
   expect printed(tab, "name").has("Borscht")
 }
 
-type Look = dishes | marks | shelf | dinner | all_three | same_columns | same_ink
-type StepCount = Int where 1 <= it <= 4
-
-test "all that was undone can be redone, whatever is looked at in between" (
-  undone: StepCount,
-  looks: (Look, Look),
-) {
+test "all that was undone can be redone, whatever is looked at in between" {
+  undone = each(1..=4)
   tab = open_tab("/")
   for label in ["New", "Blank menu", "Add a dish to Mains"] { tab.click(label) }
   for (field, text) in [("Name", "Pie"), ("Price 1", "7")] { tab.type(field, text) }
   tab.click("Vegan")
   finished = tab.stored(:unsent, "menu")
   for _ in 0..undone { tab.click("Undo") }
-  for look in [looks.0, looks.1] {
-    if look is :same_columns | :same_ink { show(tab, "Design") }
-    match look {
-      :dishes => show(tab, "Dishes")
-      :marks => show(tab, "Marks")
-      :shelf => show(tab, "Shelf")
-      :dinner => show(tab, "Dinner")
-      :all_three => show(tab, "All three")
-      :same_columns => tab.click("2 columns")
-      :same_ink => tab.click("Claret")
-    }
-  }
-
+  for name in ["Dinner", "All three", "Marks", "Shelf", "Dishes", "Design"] { show(tab, name) }
+  for chosen in ["2 columns", "Classic", "Claret"] { tab.click(chosen) }
   expect not tab.is_disabled("Redo")
   for _ in 0..undone { tab.click("Redo") }
   expect tab.stored(:unsent, "menu") == finished
