@@ -50,6 +50,14 @@ test "a flag outlasts the dish's deletion, and goes when the set meal drops that
   expect flags(tab, 61) == []
 }
 
+test "a currency sign by itself is flagged, and a pasted price is printed in the menu's style" {
+  tab = open_tab("/")
+  tab.click("Edit Latte")
+  tab.type("Price 1", "$")
+  tab.type("Price 2", "4,5\u{a0}€")
+  expect (flags(tab, 82), entry(tab, 82)[2]) == (["“$” doesn’t look like a price."], "4.50")
+}
+
 test "slips in a dish's prices are flagged, and nothing that was typed is lost" {
   tab = open_tab("/")
   tab.click("Edit Latte")
