@@ -21,6 +21,12 @@ test "with no course heading between them, plain prices don't fall under earlier
   expect words_of(lunch_strip(menu)[3].lead) == "EACH"
 }
 
+test "a size that was typed as Each has its heading, even if it's the only size" {
+  var menu = small_menu()
+  menu.courses[1].blocks[0].prices[0].size = "Each"
+  expect words_of(lunch_strip(menu)[3].lead) == "MAINS EACH"
+}
+
 test "spans measure a column with its repeated headings" {
   pieces = lunch_strip(small_menu())
   spans = spans_of(pieces)
