@@ -108,6 +108,13 @@ fn expect_column(column: Column, width: F64, menu: Menu, courses: [Course]) {
     prices = entry.body.runs.filter(run => run.role == :price)
     expect prices.map(price => (size_above(price, above), price.text)).sorted()
       == expected_prices(block, menu.price_style)
+
+    // Only a price that was given no size may go without a heading.
+    if block.prices.any(price => price.size != "" and price.amount != " ") {
+      headings = above[(above.find_last_where(run => run.role == :course) else 0)..]
+      expect prices.is_empty() or headings.any(run => run.role == :size)
+    }
+
     expect_whole(block, entry.body.runs, menu, printed)
     expect_legible(entry.lead.above(entry.body), width)
   }
