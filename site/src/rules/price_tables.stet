@@ -75,7 +75,9 @@ pub fn PriceTable.cells(self, block: Block) -> List<List<Price>> {
 }
 
 // Whether any price has a size. If none has, the table can do without its heading.
-pub fn PriceTable.has_sizes(self) -> Bool { @headings.any(heading => heading != each) }
+pub fn PriceTable.has_sizes(self) -> Bool {
+  @blocks.any(block => block.filled_prices().any(price => not is_blank(price.size)))
+}
 
 fn PriceTable.has_room_for(self, block: Block) -> Bool {
   prices = block.filled_prices()
