@@ -50,3 +50,12 @@ test "a size with no price gets no column" {
 test "two prices for one size are both kept" {
   expect rows_of([dish(1, "Tomato", prices: [("Cup", "4"), ("cup", "5")])]) == ["4/5"]
 }
+
+test "a size that was pasted shares the column of one that was typed" {
+  pasted = each("Pequen\u{303}o", "Pequeño\u{200b}")
+  coffees = [
+    dish(1, "Latte", prices: [("Pequeño", "4")]),
+    dish(2, "Cortado", prices: [(pasted, "3")]),
+  ]
+  expect headings_of(coffees) == ["PEQUEÑO"]
+}
