@@ -1,3 +1,5 @@
+import ./pasting { Pasting }
+
 // What may be typed or pasted around a number.
 table Padding     | typed: Str {
   space           | " "
@@ -28,4 +30,9 @@ test "signs and digits that make no sum are flagged, whatever is around them" (
 ) {
   expect looks_mistyped("{text_of(before)}{each("$", ".", "4..5", "4.505")}{text_of(after)}")
   expect looks_mistyped("4{text_of(before)} 50")
+}
+
+test "a price is read as it looks" (pasting: Pasting) {
+  expect PriceStyle.pounds.format(pasting.of("$ 4.5")) == "£4.50"
+  expect looks_mistyped(pasting.of("4..5")) and is_blank(pasting.of(" "))
 }

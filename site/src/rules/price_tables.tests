@@ -1,4 +1,5 @@
 import ./fixtures { dish }
+import ./pasting { Pasting }
 
 fn headings_of(blocks: [Block]) -> List<Text> {
   price_tables(blocks).map(table => table.headings.join("|"))
@@ -58,4 +59,9 @@ test "a size that was pasted shares the column of one that was typed" {
     dish(2, "Cortado", prices: [(pasted, "3")]),
   ]
   expect headings_of(coffees) == ["PEQUEÑO"]
+}
+
+test "sizes that look alike have one heading" (pasting: Pasting) {
+  (size, heading) = each(("Pequeño", "PEQUEÑO"), (" à  part", "À PART"), (" ", "EACH"))
+  expect heading_of(Price { size: pasting.of(size) }) == heading
 }
