@@ -1,6 +1,6 @@
 // Prints every price in one style, however it was typed.
 import unicode
-import ./menu { is_blank }
+import ./menu { as_seen, is_blank }
 
 pub table PriceStyle | before: Str | point: Str | after: Str | always_has_cents: Bool {
   plain              | ""          | "."        | ""         | true
@@ -27,20 +27,22 @@ pub fn PriceStyle.format(self, typed: Str) -> Text {
 pub fn looks_mistyped(typed: Str) -> Bool {
   not is_blank(typed)
     and read_cents(typed) is none
-    and unicode.trim_where(typed, c => is_padding(c) or c is '0'..='9' | '.' | ',').is_empty()
+    and unicode
+      .trim_where(as_seen(typed), c => is_padding(c) or c is '0'..='9' | '.' | ',')
+      .is_empty()
 }
 
 // Either a point or a comma may come before the cents. "1,200" isn't read, since it could be
 // either.
 fn read_cents(typed: Str) -> Int? {
-  number = unicode.trim_where(typed, is_padding).replace(",", ".")
+  number = unicode.trim_where(as_seen(typed), is_padding).replace(",", ".")
   (whole, after_point) = number.cut('.')
   fraction = after_point else ""
   if fraction.size > 2 or whole.size + fraction.size == 0 { return none }
   "{whole}{fraction}{"0".repeat(2 - fraction.size)}".parse_digits(10)
 }
 
-fn is_padding(letter: Char) -> Bool { letter is '$' | '£' | '€' | '\u{feff}' or letter.is_space() }
+fn is_padding(letter: Char) -> Bool { letter is '$' | '£' | '€' | ' ' }
 
 test "sums of money are printed in the menu's style" {
   expect PriceStyle.all.map(style => style.format("8")) == ["8.00", "8", "$8.00", "£8.00", "8,00 €"]

@@ -1,15 +1,15 @@
 // The owner's dietary marks. A guest with an allergy relies on each code having just one meaning.
 import unicode
 import ./editing { take_id }
-import ./menu { Mark, Menu, is_blank }
+import ./menu { Mark, Menu, as_seen, is_blank }
 
 pub type Refusal = no_code | no_meaning | taken(by: Mark)
 
+fn key_of(code: Str) -> Text { unicode.name_key(as_seen(code)) }
+
 spec fn have_own_codes(marks: [Mark]) -> Bool {
   every one in marks {
-    every other in marks {
-      one.id == other.id or unicode.name_key(one.code) != unicode.name_key(other.code)
-    }
+    every other in marks { one.id == other.id or key_of(one.code) != key_of(other.code) }
   }
 }
 
@@ -25,9 +25,8 @@ pub fn save_mark(edit menu: Menu, id: Int?, code: Str, meaning: Str) -> Int {
   letters = unicode.trim(code)
   if is_blank(code) { fail Refusal.no_code }
   if is_blank(meaning) { fail Refusal.no_meaning }
-  if menu.marks.first_where(
-    it => it.id != id and unicode.name_key(it.code) == unicode.name_key(letters)
-  ) is some(other) {
+  if menu.marks.first_where(it => it.id != id and key_of(it.code) == key_of(letters))
+      is some(other) {
     fail Refusal.taken(other)
   }
 
@@ -41,8 +40,9 @@ pub fn save_mark(edit menu: Menu, id: Int?, code: Str, meaning: Str) -> Int {
 // Blocks keep the id, which prints nothing and is never used again.
 pub fn delete_mark(edit menu: Menu, id: Int) { menu.marks.retain(mark => mark.id != id) }
 
+// This counts unseen characters, unlike `save_mark`, so that a menu which already has some opens.
 pub fn are_unambiguous(marks: [Mark]) -> Bool {
-  marks.all(mark => not is_blank(mark.code) and not is_blank(mark.meaning))
+  marks.all(mark => unicode.trim(mark.code) != "" and unicode.trim(mark.meaning) != "")
     and Set.of(marks.map(mark => unicode.name_key(mark.code))).size == marks.size
 }
 

@@ -65,7 +65,19 @@ pub data Menu {
 
 pub Menu is Json
 
-pub fn is_blank(text: Str) -> Bool { unicode.trim(text).is_empty() }
+pub fn is_blank(text: Str) -> Bool {
+  unicode.trim_where(text, c => c.is_space() or unicode.is_default_ignorable(c)).is_empty()
+}
+
+// Pasted text can differ from typed text in ways that don't show, so it's compared in this form.
+// The two joiners stay, since they shape Persian words and emoji.
+pub fn as_seen(text: Str) -> Text {
+  parts = unicode.split_where(
+    text,
+    c => unicode.is_default_ignorable(c) and c is not ('\u{200c}' | '\u{200d}'),
+  )
+  unicode.nfc(unicode.words(parts.join("")).join(" "))
+}
 
 pub fn Block.is_food(self) -> Bool { @kind is not :note }
 

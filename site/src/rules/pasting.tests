@@ -1,11 +1,11 @@
 // Text that looks just like what was typed, as it may come from a web page or a PDF.
 import unicode
 
-pub table Unseen | typed: Str {
+pub table Unseen   | typed: Str {
   zero_width_space | "\u{200b}"
-  soft_hyphen | "\u{ad}"
-  direction_mark | "\u{200e}"
-  word_joiner | "\u{2060}"
+  soft_hyphen      | "\u{ad}"
+  direction_mark   | "\u{200e}"
+  word_joiner      | "\u{2060}"
 }
 
 pub data Pasting { has_loose_accents: Bool, unseen: List<(u8, Unseen)> }

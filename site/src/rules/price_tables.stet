@@ -1,6 +1,6 @@
 // Builds the price columns that a course's dishes share.
 import unicode
-import ./menu { Block, Price, is_blank }
+import ./menu { Block, Price, as_seen, is_blank }
 
 // More columns than this would squeeze the names, so a dish that would add one starts a new table.
 const most_shared_columns = 3
@@ -10,7 +10,7 @@ pub const each = "EACH"
 
 // Headings are printed in capitals, so "cup" and " Cup" are the same size.
 pub fn heading_of(price: Price) -> Text {
-  if is_blank(price.size) { each } else { unicode.upper(unicode.words(price.size).join(" ")) }
+  if is_blank(price.size) { each } else { unicode.upper(as_seen(price.size)) }
 }
 
 // Neighbors in a course, and the headings of the columns that they share.

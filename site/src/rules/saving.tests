@@ -75,6 +75,12 @@ test "a file is refused if two marks share their id or their letters, or one has
   expect read_menu(json.encode(menu)) is none
 }
 
+test "a menu still opens if it was saved with unseen characters in its marks" {
+  var menu = small_menu()
+  menu.marks[1].code = each("V\u{200b}", "\u{200b}")
+  expect read_menu(json.encode(menu)) == menu
+}
+
 test "a new mark or dish doesn't take an id that a file's blocks already mention" {
   var saved = small_menu()
   if each(true, false) {
