@@ -240,3 +240,27 @@ layout/compose.stet
 - column_ends(spans,
 + column_ends(spans.map(span => Span { ..span, penalty: 0 }),
 stet prove layout/compose.stet
+
+A course's dishes are printed backward
+rules/editions.stet
+- block.editions.has(edition) and not block.is_blank())
++ block.editions.has(edition) and not block.is_blank()).reversed()
+stet prove rules/editions.stet
+
+A new mark wipes out the others
+rules/marks.stet
+- menu.marks.push(mark)
++ menu.marks = [mark]
+stet prove rules/marks.stet
+
+Deleting a mark wipes out the older ones
+rules/marks.stet
+- retain(mark => mark.id != id)
++ retain(mark => mark.id > id)
+stet prove rules/marks.stet
+
+A column that's exactly full is flagged
+layout/compose.stet
+- column.bottom <= @sheet.foot_top()
++ column.bottom < @sheet.foot_top()
+stet prove layout/compose.stet

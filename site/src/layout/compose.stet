@@ -85,6 +85,14 @@ pub fn Layout.findings(self) -> List<Finding> {
     }
   }
 
+  // Nothing is flagged in a column that fits.
+  claim every finding in result {
+    @columns.any(
+      column => column.bottom > @sheet.foot_top()
+        and column.entries.any(entry => entry.block == finding.block)
+    )
+  }
+
   @columns.filter_map(column => {
     if column.bottom <= @sheet.foot_top() { return none }
     some(Finding {

@@ -11,12 +11,26 @@ fn is_printed(course: Course, edition: Edition) -> Bool {
     and ticked_blocks(course, edition).any(block => block.is_food() or not course.has_heading())
 }
 
+spec fn is_printed_from(printed: Course, course: Course, edition: Edition) -> Bool {
+  printed.id == course.id
+    and printed.name == course.name
+    and identical(
+      printed.blocks,
+      course.blocks.filter(it => it.editions.has(edition) and not it.is_blank()),
+    )
+}
+
 // The courses that an edition prints, each with just the blocks that it prints.
 pub fn printed_courses(menu: Menu, edition: Edition) -> List<Course> {
   // Courses and their blocks keep their order, and are otherwise unchanged.
   claim result == menu.courses
     .filter(course => is_printed(course, edition))
     .map(course => narrowed(course, edition))
+
+  // That claim shares the code's helpers, so this says what's printed, and in what order, afresh.
+  claim every printed in result {
+    menu.courses.any(course => is_printed_from(printed, course, edition))
+  }
 
   // No course is empty, and every heading has something to order under it.
   claim every course in result {
@@ -29,12 +43,12 @@ pub fn printed_courses(menu: Menu, edition: Edition) -> List<Course> {
     course.editions.has(edition) and course.blocks.all(block => block.editions.has(edition))
   }
 
-  // No dish or set meal goes missing if it and its course are both ticked.
+  // No dish, set meal or note under no heading goes missing if it and its course are both ticked.
   claim every course in menu.courses {
     every block in course.blocks {
       if course.editions.has(edition)
           and block.editions.has(edition)
-          and block.is_food()
+          and (block.is_food() or not course.has_heading())
           and not block.is_blank() {
         result.any(printed => printed.id == course.id and printed.blocks.has(block))
       }

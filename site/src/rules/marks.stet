@@ -22,6 +22,27 @@ pub fn save_mark(edit menu: Menu, id: Int?, code: Str, meaning: Str) -> Int {
     menu.marks.has(Mark { id: result, code: unicode.trim(code), meaning: unicode.trim(meaning) })
   }
 
+  // It's refused only if a part is blank, or another mark has its letters.
+  claim fails
+    == (is_blank(code)
+      or is_blank(meaning)
+      or (old menu.marks).any(it => it.id != id and key_of(it.code) == key_of(unicode.trim(code))))
+
+  // No other mark changes, and a new one takes the next id.
+  claim if succeeds {
+    identical(
+      menu.marks.filter(it => it.id != result),
+      (old menu.marks).filter(it => it.id != result),
+    )
+      and if (old menu.marks).any(it => it.id == id) {
+        result == id
+      } else {
+        result == old menu.next_id and menu.next_id == result + 1
+      }
+  }
+
+  claim identical(menu, Menu { ..old menu, marks: menu.marks, next_id: menu.next_id })
+
   letters = unicode.trim(code)
   if is_blank(code) { fail Refusal.no_code }
   if is_blank(meaning) { fail Refusal.no_meaning }
@@ -38,7 +59,13 @@ pub fn save_mark(edit menu: Menu, id: Int?, code: Str, meaning: Str) -> Int {
 }
 
 // Blocks keep the id, which prints nothing and is never used again.
-pub fn delete_mark(edit menu: Menu, id: Int) { menu.marks.retain(mark => mark.id != id) }
+pub fn delete_mark(edit menu: Menu, id: Int) {
+  claim every mark: Mark {
+    menu.marks.has(mark) == ((old menu.marks).has(mark) and mark.id != id)
+  }
+
+  menu.marks.retain(mark => mark.id != id)
+}
 
 // This counts unseen characters, unlike `save_mark`, so that a menu which already has some opens.
 pub fn are_unambiguous(marks: [Mark]) -> Bool {
