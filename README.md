@@ -4,13 +4,28 @@ A web page that turns one list of dishes into lunch, dinner and takeout menus, r
 
 It's written in Stet, whose pages are experimental. This one has only been tried in Chromium.
 
+## Questions for the owner
+
+The brief doesn't settle these. The first three can mislead a guest, so decide them before a release.
+
+1. **Should a set meal print when a whole part of it is gone?** It does, at its full price, even with no dishes left. Print asks first, but the browser's own Print doesn't. It could be left out instead.
+2. **Should a set meal's marks be checked against its dishes?** One marked Vegan can offer Grilled Cheese, with no flag. To check, each mark would have to say whether it's a promise or a warning.
+3. **Should a tall dish move to the second page?** On the first page, where the title takes room, it's flagged and runs over the legend, even if it would fit on the next. Roasted Tomato does, with 210 letters of description, in large print on A5. Moving it could leave a column empty or add a page.
+4. **Should an emptied part of a set meal keep its place?** The next part moves up at once. So if you take out the only soup and then pick another, "soup with sandwich" becomes "sandwich or soup".
+5. **Should a saved menu that can't be read be offered as a file?** The page warns, and shows the sample. After the next change, the old text is only in the browser's storage, as "menu.unread".
+6. **Should a nameless course's notes go when all its dishes are unticked?** They stay.
+7. **Should more prices be flagged?** "4.5o" and "4;50" print as typed, like "MP", with no flag.
+8. **Should a dish's description keep its line breaks,** as a note's does? They become spaces.
+9. **Should a later dish reorder the sizes?** A bowl-only soup and then a cup-only one put Bowl before Cup, even if the next has both.
+10. **Should a block that's too tall put a dot on its edition's tab?** It's flagged only in the preview and by Print. The dot would mean laying out all three editions at each key.
+
 ## Using it
 
     stet run    # serves it at http://127.0.0.1:8080, with Node 22.15 or later
 
 It opens on a sample café. Change that, or choose **New**, and then **Blank menu**.
 
-- **Dishes.** Add courses, dishes, set meals and notes. Click one, in the list or on the page, to change it, and drag its handle to move it. A course moves from its **⋯** menu. **L**, **D** and **T** choose the editions.
+- **Dishes.** Add courses, dishes, set meals and notes. Click one, in the list or on the page, to change it, and drag its handle to move it. By the keys, Space lifts it, ↑ and ↓ move it, and ← and → change its course. A course moves from its **⋯** menu. **L**, **D** and **T** choose the editions.
 - **Marks** has your dietary marks, and **Design** has the paper, columns, type and ink.
 - **Shelf** keeps what you remove, so that it can go back another week.
 - **Print** prints the edition on show, or all three. It asks first if anything is flagged, which the browser's own Print doesn't.
@@ -22,8 +37,8 @@ It opens on a sample café. Change that, or choose **New**, and then **Blank men
 |-|-|-|
 | Dishes keep their order. | Reading down each column in turn gives each of the edition's blocks once, in the menu's order. No dish that's filled in and ticked, in a ticked course, goes missing, and none that's unticked appears. Adding, moving, duplicating or removing a block leaves the others unchanged and in order, as does moving or removing a course. A copy goes right after its original, and a moved block lands where it's dropped.¹ | What counts as filled in, and drawing the columns. |
 | A dish is never split from its description or price. | Each block is one entry, in one column. White space aside, the entry reads just the block's name, marks, prices, description and a set meal's dishes, in that order. | How an amount is spelled, and where each line sits in its entry. |
-| Every price sits under its own size heading. | Every price is put in the column of its own size, and an entry's prices are in the order of their headings. In a table, no size has two columns and no column is empty. | Which spellings are the same size, where the columns and their headings are drawn, and repeating the headings after a break. |
-| A legend lists exactly the marks used. | A mark is in an edition's legend if and only if it's on one of that edition's blocks. The foot reads each of those marks and its meaning, then the footer, and nothing else. Saving a mark never gives it another's letters. | That each page shows the foot, and that a file is refused if two of its marks share their letters. |
+| Every price sits under its own size heading. | Every price is put in the column of its own size, and an entry's prices are in the order of their headings. In a table, no size has two columns and no column is empty. | Which spellings are the same size, which tables get headings, where the columns and their headings are drawn, and repeating the headings after a break. |
+| A legend lists exactly the marks used. | A mark is in an edition's legend if and only if it's on one of that edition's blocks. The foot reads each of those marks and its meaning, then the footer, and nothing else. Saving a mark never gives it another's letters, and saving or deleting one leaves the others as they were. | Which letters count as the same, that each page shows the foot, and that a file is refused if two of its marks share their letters. |
 | Empty courses disappear. | No course in an edition is empty, and one with a heading has a dish or a set meal. | The headings' text and places. |
 | Removing a dish flags its set meals. | After a dish or its course¹ is removed, every set meal that includes it has a flag for it. The flag for a dish that's only left out names just the editions that have the meal without it, and each flag is listed in just the editions that it affects. A set meal offers just those of its dishes that are in the edition, each in its own choice, in the meal's order. | Showing the flags, and the flags on names, prices and empty set meals. |
 | What's put back returns to its place. | A block that's removed, alone or with its course, reaches the shelf, unless it's blank, and its place is recorded.² Later removing, putting back, deleting, moving and duplicating keep the recorded order of everything else. A block goes back to its own course, at its recorded place,² and a removed course comes back with it, as its copy on the shelf has it. Nothing else is changed, lost or doubled. Putting a block straight back undoes its removal.² | That many removals, put back in any order, give the same menu; where a moved or new block stands among the shelved ones; and the places of an older save. Random edits are compared with a model that only hides what's removed. |
@@ -46,10 +61,12 @@ The proofs are about calls that return, and don't show that the page never panic
 - A course with only notes left counts as empty. For a note that stands by itself, put it in a course with no name.
 - A set meal is also flagged in an edition that has it but lacks one of its dishes. A flagged set meal is still printed, without that dish.
 - Neighbors in a course share up to three price columns, or four if one dish has that many. A dish that needs more starts new headings. Among sized prices, one with no size goes under "Each".
-- A price that's a number is printed in the menu's style, whichever of $, £ or € was typed. Anything else, such as "MP", is printed as typed. A missing or garbled price is flagged, and so are two for one size.
-- "Fit the page" picks the largest type, from 85% to 130%, that needs no more pages than the smallest. It doesn't go past 100% in narrow columns.
+- Sizes, marks and prices are compared without case, extra white space or unseen characters, other than the two joiners, and however an accent was typed. Letters of different alphabets count as different, even if they look alike.
+- A price that's a number is printed in the menu's style, whichever of $, £ or € was typed. Anything else, such as "MP", is printed as typed. A dish with no price is flagged, and so are two prices for one size, and digits or signs that make no sum, such as "4..5" or "$".
+- "Fit the page" picks the largest type, from 85% to 130%, that needs no more pages than the smallest. It doesn't go past 100% in narrow columns, or up to a size at which any block would be too tall for the first page.
 - A long edition runs over several pages, each with the edition's whole legend. A block that's taller than its column has it to itself, runs past its end, and is flagged.
-- A block that's left empty is dropped. Another tab's change clears Undo.
+- A block that's empty when its form closes is dropped, which isn't a step of Undo. One that's left by a reload stays in the list, and isn't printed.
+- Another tab's change clears Undo.
 - Text is measured by the widths of Times, Helvetica and Courier. Widths in other scripts are estimates, and lines are always laid out from the left.
 
 ## The code
