@@ -6,18 +6,13 @@ It's written in Stet, whose pages are experimental. This one has only been tried
 
 ## Questions for the owner
 
-The brief doesn't settle these. The first three can mislead a guest, so decide them before a release.
+TICKET.md answers these, and each goes as it's mended.
 
 1. **Should a set meal print when a whole part of it is gone?** It does, at its full price, even with no dishes left. Print asks first, but the browser's own Print doesn't. It could be left out instead.
 2. **Should a set meal's marks be checked against its dishes?** One marked Vegan can offer Grilled Cheese, with no flag. To check, each mark would have to say whether it's a promise or a warning.
 3. **Should a tall dish move to the second page?** On the first page, where the title takes room, it's flagged and runs over the legend, even if it would fit on the next. Roasted Tomato does, with 210 letters of description, in large print on A5. Moving it could leave a column empty or add a page.
 4. **Should an emptied part of a set meal keep its place?** The next part moves up at once. So if you take out the only soup and then pick another, "soup with sandwich" becomes "sandwich or soup".
-5. **Should a saved menu that can't be read be offered as a file?** The page warns, and shows the sample. After the next change, the old text is only in the browser's storage, as "menu.unread".
-6. **Should a nameless course's notes go when all its dishes are unticked?** They stay.
-7. **Should more prices be flagged?** "4.5o" and "4;50" print as typed, like "MP", with no flag.
-8. **Should a dish's description keep its line breaks,** as a note's does? They become spaces.
-9. **Should a later dish reorder the sizes?** A bowl-only soup and then a cup-only one put Bowl before Cup, even if the next has both.
-10. **Should a block that's too tall put a dot on its edition's tab?** It's flagged only in the preview and by Print. The dot would mean laying out all three editions at each key.
+5. **Should a later dish reorder the sizes?** A bowl-only soup and then a cup-only one put Bowl before Cup, even if the next has both.
 
 ## Using it
 
@@ -58,15 +53,17 @@ The proofs are about calls that return, and don't show that the page never panic
 
 ## Where the brief was silent
 
-- A course with only notes left counts as empty. For a note that stands by itself, put it in a course with no name.
+- A course with only notes left counts as empty. For a note that stands by itself, put it in a course with no name. That course's notes stay even when all its dishes are unticked.
 - A set meal is also flagged in an edition that has it but lacks one of its dishes. A flagged set meal is still printed, without that dish.
 - Neighbors in a course share up to three price columns, or four if one dish has that many. A dish that needs more starts new headings. Among sized prices, one with no size goes under "Each".
 - Sizes, marks and prices are compared without case, extra white space or unseen characters, other than the two joiners, and however an accent was typed. Letters of different alphabets count as different, even if they look alike.
-- A price that's a number is printed in the menu's style, whichever of $, £ or € was typed. Anything else, such as "MP", is printed as typed. A dish with no price is flagged, and so are two prices for one size, and digits or signs that make no sum, such as "4..5" or "$".
+- A price that's a number is printed in the menu's style, whichever of $, £ or € was typed. Anything else, such as "MP", is printed as typed. A dish with no price is flagged, and so are two prices for one size, and digits or signs that make no sum, such as "4..5" or "$". Other slips, such as "4.5o" and "4;50", print as typed, with no flag.
+- A note keeps its line breaks. In a dish's or a set meal's description, they become spaces.
 - "Fit the page" picks the largest type, from 85% to 130%, that needs no more pages than the smallest. It doesn't go past 100% in narrow columns, or up to a size at which any block would be too tall for the first page.
-- A long edition runs over several pages, each with the edition's whole legend. A block that's taller than its column has it to itself, runs past its end, and is flagged.
+- A long edition runs over several pages, each with the edition's whole legend. A block that's taller than its column has it to itself, runs past its end, and is flagged. That flag is only in the preview and in Print's question, and puts no dot on the edition's tab.
 - A block that's empty when its form closes is dropped, which isn't a step of Undo. One that's left by a reload stays in the list, and isn't printed.
 - Another tab's change clears Undo.
+- If the saved menu can't be read, the page warns and shows the sample. The old text isn't offered as a file. After the next change, it's only in the browser's storage, as "menu.unread".
 - Text is measured by the widths of Times, Helvetica and Courier. Widths in other scripts are estimates, and lines are always laid out from the left.
 
 ## The code
