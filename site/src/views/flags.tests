@@ -1,9 +1,18 @@
 import test_tabs { BrowserTab, css, open_tab }
-import ../reading { entry, show }
+import ../reading { entry, printed, show }
 
 with test_tabs
 
 fn flags(tab: BrowserTab, block: Int) -> List<Text> { tab.texts(css("#block-{block} .flag span")) }
+
+fn dotted(tab: BrowserTab) -> List<Text> { tab.texts(css("[role=tab]:has(.dot)")) }
+
+fn page_of(tab: BrowserTab, edition: Str) -> List<Text> {
+  show(tab, edition)
+  tab.texts(css(".preview text"))
+}
+
+fn legend_codes(tab: BrowserTab) -> List<Text> { tab.texts(css(".preview .foot [data-role=mark]")) }
 
 test "removing a dish flags every set meal that includes it, until it's put back" {
   tab = open_tab("/")
@@ -68,4 +77,56 @@ test "slips in a dish's prices are flagged, and nothing that was typed is lost" 
   expect entry(tab, 82)[1] == "4.25 / 5..0" and tab.is_visible("2 flags")
   for field in ["Name", "Price 1", "Price 2"] { tab.type(field, "") }
   expect flags(tab, 82) == ["It has no name.", "It has no price."]
+}
+
+test "a set meal is left out while a whole part of it is gone, and says so" {
+  tab = open_tab("/")
+  before = ["Lunch", "Dinner", "Takeout"].map(edition => page_of(tab, edition))
+  tab.click("Remove Grilled Cheese")
+  expect page_of(tab, "Dinner") == before[1]
+  for edition in ["Takeout", "Lunch"] {
+    show(tab, edition)
+    expect entry(tab, 61) == [] and not printed(tab, "course").has("SET MEALS")
+    expect tab.is_visible("2 flags")
+  }
+
+  expect flags(tab, 61)
+    == ["Grilled Cheese is off the menu.", "It’s left out of the lunch and takeout editions."]
+  expect dotted(tab) == ["Lunch", "Takeout"]
+  expect tab.texts(css("#block-61 [aria-pressed=true]")) == ["L", "T"]
+  tab.click("Print")
+  expect tab.is_visible("Print with 2 flags?")
+  tab.click("Cancel")
+  tab.click("Put it back")
+  expect ["Lunch", "Dinner", "Takeout"].map(edition => page_of(tab, edition)) == before
+  expect tab.count(css(".flag, .flagged, .dot")) == 0
+}
+
+test "a set meal that's left out takes its heading and its marks with it" {
+  tab = open_tab("/")
+  show(tab, "Dinner")
+  for label in ["Clam Chowder at dinner", "Edit Three-Course Supper", "Contains shellfish"] {
+    tab.click(label)
+  }
+
+  expect legend_codes(tab) == ["V", "VG", "GF", "N", "SH"]
+  tab.click("Pear & Almond Tart at dinner")
+  expect entry(tab, 62) == [] and not printed(tab, "course").has("SET MEALS")
+  expect legend_codes(tab) == ["V", "VG", "GF", "N"]
+  expect flags(tab, 62)
+    == ["Pear & Almond Tart isn’t in the dinner edition.", "It’s left out of the dinner edition."]
+  expect dotted(tab) == ["Dinner"]
+}
+
+test "a set meal still prints while each part has a dish left" {
+  tab = open_tab("/")
+  tab.click("Remove Roasted Tomato")
+  for (edition, meal, first) in [
+    ("Lunch", 61, "Red Lentil"),
+    ("Dinner", 62, "Little Gem Caesar"),
+    ("Takeout", 61, "Red Lentil"),
+  ] {
+    show(tab, edition)
+    expect entry(tab, meal)[3] == first and flags(tab, meal) == ["Roasted Tomato is off the menu."]
+  }
 }
