@@ -68,6 +68,11 @@ fn narrowed(course: Course, edition: Edition) -> Course {
 }
 
 pub fn printed_blocks(menu: Menu, edition: Edition) -> List<Block> {
+  // A guest is never sold a set meal without one of its parts.
+  claim every meal in result {
+    every part in meal.choices() { part.is_empty() or result.any(dish => part.has(dish.id)) }
+  }
+
   blocks_of(printed_courses(menu, edition))
 }
 
