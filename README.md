@@ -8,11 +8,10 @@ It's written in Stet, whose pages are experimental. This one has only been tried
 
 TICKET.md answers these, and each goes as it's mended.
 
-1. **Should a set meal print when a whole part of it is gone?** It does, at its full price, even with no dishes left. Print asks first, but the browser's own Print doesn't. It could be left out instead.
-2. **Should a set meal's marks be checked against its dishes?** One marked Vegan can offer Grilled Cheese, with no flag. To check, each mark would have to say whether it's a promise or a warning.
-3. **Should a tall dish move to the second page?** On the first page, where the title takes room, it's flagged and runs over the legend, even if it would fit on the next. Roasted Tomato does, with 210 letters of description, in large print on A5. Moving it could leave a column empty or add a page.
-4. **Should an emptied part of a set meal keep its place?** The next part moves up at once. So if you take out the only soup and then pick another, "soup with sandwich" becomes "sandwich or soup".
-5. **Should a later dish reorder the sizes?** A bowl-only soup and then a cup-only one put Bowl before Cup, even if the next has both.
+1. **Should a set meal's marks be checked against its dishes?** One marked Vegan can offer Grilled Cheese, with no flag. To check, each mark would have to say whether it's a promise or a warning.
+2. **Should a tall dish move to the second page?** On the first page, where the title takes room, it's flagged and runs over the legend, even if it would fit on the next. Roasted Tomato does, with 210 letters of description, in large print on A5. Moving it could leave a column empty or add a page.
+3. **Should an emptied part of a set meal keep its place?** The next part moves up at once. So if you take out the only soup and then pick another, "soup with sandwich" becomes "sandwich or soup".
+4. **Should a later dish reorder the sizes?** A bowl-only soup and then a cup-only one put Bowl before Cup, even if the next has both.
 
 ## Using it
 
@@ -35,7 +34,8 @@ It opens on a sample café. Change that, or choose **New**, and then **Blank men
 | Every price sits under its own size heading. | Every price is put in the column of its own size, and an entry's prices are in the order of their headings. In a table, no size has two columns and no column is empty. | Which spellings are the same size, which tables get headings, where the columns and their headings are drawn, and repeating the headings after a break. |
 | A legend lists exactly the marks used. | A mark is in an edition's legend if and only if it's on one of that edition's blocks. The foot reads each of those marks and its meaning, then the footer, and nothing else. Saving a mark never gives it another's letters, and saving or deleting one leaves the others as they were. | Which letters count as the same, that each page shows the foot, and that a file is refused if two of its marks share their letters. |
 | Empty courses disappear. | No course in an edition is empty, and one with a heading has a dish or a set meal. | The headings' text and places. |
-| Removing a dish flags its set meals. | After a dish or its course¹ is removed, every set meal that includes it has a flag for it. The flag for a dish that's only left out names just the editions that have the meal without it, and each flag is listed in just the editions that it affects. A set meal offers just those of its dishes that are in the edition, each in its own choice, in the meal's order. | Showing the flags, and the flags on names, prices and empty set meals. |
+| Removing a dish flags its set meals. | After a dish or its course¹ is removed, every set meal that includes it has a flag for it. The flag for a dish that's only left out names just the meal's editions that lack it, and each flag is listed in just the editions that it affects. A set meal offers just those of its dishes that are in the edition, each in its own choice, in the meal's order. | Showing the flags, and the flags on names, prices and empty set meals. |
+| No printed set meal lacks a part. | Each part of a printed set meal has a dish in that edition. A set meal that's filled in and ticked, in a ticked course, is left out only if one of its parts has no such dish, and then has a flag in that edition which says so. | The flag's words, the dots and Print's question. |
 | What's put back returns to its place. | A block that's removed, alone or with its course, reaches the shelf, unless it's blank, and its place is recorded.² Later removing, putting back, deleting, moving and duplicating keep the recorded order of everything else. A block goes back to its own course, at its recorded place,² and a removed course comes back with it, as its copy on the shelf has it. Nothing else is changed, lost or doubled. Putting a block straight back undoes its removal.² | That many removals, put back in any order, give the same menu; where a moved or new block stands among the shelved ones; and the places of an older save. Random edits are compared with a model that only hides what's removed. |
 | Columns are even. | No other breaks on that many pages are better, where each column's target is its share of the whole by its room. Entries don't overlap. Even with the gaps stretched, only a block that has a column to itself can run past the end, and it's then flagged. | Measuring text, choosing the type size and the fewest pages, what each break costs, and that stretching levels the columns. |
 
@@ -44,6 +44,12 @@ It opens on a sample café. Change that, or choose **New**, and then **Blank men
 Breaks are better if the columns that hold several blocks overflow less, then if all the columns do, and then if they're more even. "More even" means a smaller sum of the squares by which the columns miss their targets. A break inside a course counts as a further miss of 18 points, and one between a course's opening note and its first dish as 200.
 
 The proofs are about calls that return, and don't show that the page never panics. They stop at the layout: drawing it, the editor, Undo, saving and printing are only tested. Random menus, with set meals, unticked courses, long names and real amounts, are laid out and read back by where things are.
+
+## Set meals
+
+- A set meal is flagged in each edition that it's ticked for and that lacks one of its dishes. It's printed without that dish.
+- It's left out of an edition that has no dish for one of its parts, and then counts for neither its course nor the legend. It stays ticked, keeps its flags, and gets one more that names those editions. These flags count in those editions' dots and totals, and Print asks about them.
+- One that has no parts at all is printed, and flagged.
 
 ## Places on the shelf
 
@@ -54,7 +60,6 @@ The proofs are about calls that return, and don't show that the page never panic
 ## Where the brief was silent
 
 - A course with only notes left counts as empty. For a note that stands by itself, put it in a course with no name. That course's notes stay even when all its dishes are unticked.
-- A set meal is also flagged in an edition that has it but lacks one of its dishes. A flagged set meal is still printed, without that dish.
 - Neighbors in a course share up to three price columns, or four if one dish has that many. A dish that needs more starts new headings. Among sized prices, one with no size goes under "Each".
 - Sizes, marks and prices are compared without case, extra white space or unseen characters, other than the two joiners, and however an accent was typed. Letters of different alphabets count as different, even if they look alike.
 - A price that's a number is printed in the menu's style, whichever of $, £ or € was typed. Anything else, such as "MP", is printed as typed. A dish with no price is flagged, and so are two prices for one size, and digits or signs that make no sum, such as "4..5" or "$". Other slips, such as "4.5o" and "4;50", print as typed, with no flag.

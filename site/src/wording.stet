@@ -1,6 +1,6 @@
 // What the editor calls things.
 import unicode
-import ./rules/menu { Block, Course, Kind, Menu, is_blank }
+import ./rules/menu { Block, Course, Edition, Kind, Menu, is_blank }
 import ./rules/proofreading { Problem }
 import ./rules/set_meals { Reason }
 
@@ -30,6 +30,7 @@ pub fn title_of(menu: Menu, id: Int) -> Text {
 pub fn explain(problem: Problem, menu: Menu) -> Text {
   match problem {
     :missing_dish(flag) => "{title_of(menu, flag.dish)} {where_it_went(flag.reason)}."
+    :left_out(editions) => "It’s left out of the {all_of(editions)}."
     :no_dishes => "It includes no dishes."
     :no_name => "It has no name."
     :no_price => "It has no price."
@@ -37,6 +38,13 @@ pub fn explain(problem: Problem, menu: Menu) -> Text {
     :repeated_size => "It has two prices for the same size."
     :too_tall => "It’s too tall for a column. Try fewer columns or larger paper."
   }
+}
+
+fn all_of(editions: [Edition]) -> Text {
+  names = editions.map(edition => edition.name)
+  last = names.last() else panic("a flag names no edition")
+  if names.size == 1 { return "{last} edition" }
+  "{names[..names.size - 1].join(", ")} and {last} editions"
 }
 
 fn where_it_went(reason: Reason) -> Text {

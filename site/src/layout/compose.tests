@@ -36,6 +36,14 @@ fn expected_courses(menu: Menu, edition: Edition) -> List<Course> {
     course.blocks.retain(block => block.editions.has(edition) and is_filled_in(block))
   }
 
+  ids = courses.flat_map(course => course.blocks.map(block => block.id))
+  for edit course in courses {
+    course.blocks.retain(block => {
+      :set_meal(parts) = block.kind else return true
+      parts.all(part => part.any(id => ids.has(id)))
+    })
+  }
+
   courses.filter(course => course.blocks.any(it => it.kind is not :note or course.name == ""))
 }
 

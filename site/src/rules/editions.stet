@@ -1,35 +1,84 @@
 // Chooses what each edition prints, and writes its legend.
 import ./menu { Block, Course, Edition, Mark, Menu, blocks_of }
 
-fn ticked_blocks(course: Course, edition: Edition) -> List<Block> {
-  course.blocks.filter(block => block.editions.has(edition) and not block.is_blank())
+// What the owner has filled in and ticked for an edition, in the courses that are ticked for it.
+pub fn ticked_blocks(menu: Menu, edition: Edition) -> List<Block> {
+  claim every block: Block {
+    result.has(block)
+      == (block.editions.has(edition)
+        and not block.is_blank()
+        and menu.courses.any(course => course.editions.has(edition) and course.blocks.has(block)))
+  }
+
+  menu.courses
+    .filter(course => course.editions.has(edition))
+    .flat_map(course => course.blocks.filter(block => is_ticked(block, edition)))
+}
+
+fn is_ticked(block: Block, edition: Edition) -> Bool {
+  block.editions.has(edition) and not block.is_blank()
+}
+
+// It's a set meal, and one of its parts has no dish among these blocks.
+pub spec fn lacks_a_part(meal: Block, blocks: [Block]) -> Bool {
+  any part in meal.choices() {
+    not part.is_empty() and not blocks.any(it => it.kind is :dish and part.has(it.id))
+  }
+}
+
+fn kept_blocks(course: Course, edition: Edition, ticked: [Block]) -> List<Block> {
+  claim identical(
+    result,
+    course.blocks.filter(
+      it => it.editions.has(edition) and not it.is_blank() and not lacks_a_part(it, ticked)
+    ),
+  )
+
+  course.blocks.filter(block => is_ticked(block, edition) and can_be_served(block, ticked))
+}
+
+fn can_be_served(block: Block, ticked: [Block]) -> Bool {
+  claim result == not lacks_a_part(block, ticked)
+
+  block.choices()
+    .all(part => part.is_empty() or ticked.any(it => it.kind is :dish and part.has(it.id)))
 }
 
 // A note such as "Served with bread" isn't enough to keep its course on the menu.
-fn is_printed(course: Course, edition: Edition) -> Bool {
+fn is_printed(course: Course, edition: Edition, ticked: [Block]) -> Bool {
   course.editions.has(edition)
-    and ticked_blocks(course, edition).any(block => block.is_food() or not course.has_heading())
+    and kept_blocks(course, edition, ticked)
+      .any(block => block.is_food() or not course.has_heading())
 }
 
-spec fn is_printed_from(printed: Course, course: Course, edition: Edition) -> Bool {
+spec fn is_printed_from(
+  printed: Course,
+  course: Course,
+  edition: Edition,
+  ticked: [Block],
+) -> Bool {
   printed.id == course.id
     and printed.name == course.name
     and identical(
       printed.blocks,
-      course.blocks.filter(it => it.editions.has(edition) and not it.is_blank()),
+      course.blocks.filter(
+        it => it.editions.has(edition) and not it.is_blank() and not lacks_a_part(it, ticked)
+      ),
     )
 }
 
 // The courses that an edition prints, each with just the blocks that it prints.
 pub fn printed_courses(menu: Menu, edition: Edition) -> List<Course> {
+  spec asked_for = ticked_blocks(menu, edition)
+
   // Courses and their blocks keep their order, and are otherwise unchanged.
   claim result == menu.courses
-    .filter(course => is_printed(course, edition))
-    .map(course => narrowed(course, edition))
+    .filter(course => is_printed(course, edition, asked_for))
+    .map(course => narrowed(course, edition, asked_for))
 
   // That claim shares the code's helpers, so this says what's printed, and in what order, afresh.
   claim every printed in result {
-    menu.courses.any(course => is_printed_from(printed, course, edition))
+    menu.courses.any(course => is_printed_from(printed, course, edition, asked_for))
   }
 
   // No course is empty, and every heading has something to order under it.
@@ -43,28 +92,30 @@ pub fn printed_courses(menu: Menu, edition: Edition) -> List<Course> {
     course.editions.has(edition) and course.blocks.all(block => block.editions.has(edition))
   }
 
-  // No dish, set meal or note under no heading goes missing if it and its course are both ticked.
+  // No dish, whole set meal or note under no heading goes missing if it and its course are ticked.
   claim every course in menu.courses {
     every block in course.blocks {
       if course.editions.has(edition)
           and block.editions.has(edition)
           and (block.is_food() or not course.has_heading())
-          and not block.is_blank() {
+          and not block.is_blank()
+          and not lacks_a_part(block, asked_for) {
         result.any(printed => printed.id == course.id and printed.blocks.has(block))
       }
     }
   }
 
+  ticked = ticked_blocks(menu, edition)
   var printed = List<Course>()
   for course in menu.courses {
-    if is_printed(course, edition) { printed.push(narrowed(course, edition)) }
+    if is_printed(course, edition, ticked) { printed.push(narrowed(course, edition, ticked)) }
   }
 
   printed
 }
 
-fn narrowed(course: Course, edition: Edition) -> Course {
-  Course { ..course, blocks: ticked_blocks(course, edition) }
+fn narrowed(course: Course, edition: Edition, ticked: [Block]) -> Course {
+  Course { ..course, blocks: kept_blocks(course, edition, ticked) }
 }
 
 pub fn printed_blocks(menu: Menu, edition: Edition) -> List<Block> {
@@ -73,7 +124,29 @@ pub fn printed_blocks(menu: Menu, edition: Edition) -> List<Block> {
     every part in meal.choices() { part.is_empty() or result.any(dish => part.has(dish.id)) }
   }
 
-  blocks_of(printed_courses(menu, edition))
+  courses = printed_courses(menu, edition)
+  printed = blocks_of(courses)
+  spec ticked = ticked_blocks(menu, edition)
+  prove every course in menu.courses {
+    every dish in course.blocks {
+      if course.editions.has(edition) and is_ticked(dish, edition) and dish.kind is :dish {
+        printed.any(it => it.id == dish.id)
+      }
+    }
+  } by {
+    prove dish.kind is not :dish or not lacks_a_part(dish, ticked)
+  }
+
+  prove every dish in ticked {
+    dish.kind is not :dish or printed.any(it => it.id == dish.id)
+  }
+
+  prove every course in courses {
+    every meal in course.blocks { not lacks_a_part(meal, ticked) }
+  }
+
+  prove every meal in printed { not lacks_a_part(meal, ticked) }
+  printed
 }
 
 // The marks that are printed beside a block, in the legend's order.

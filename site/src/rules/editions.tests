@@ -36,6 +36,13 @@ test "a legend has each mark of its edition once, in the menu's order" {
 test "leaving a course out of an edition leaves out its dishes and their marks" {
   var menu = small_menu()
   menu.courses[0].editions = only([:dinner])
-  expect outline(printed_courses(menu, :lunch)) == ["Mains: Pie, Duo"]
+  expect outline(printed_courses(menu, :lunch)) == ["Mains: Pie"]
   expect codes(menu, :lunch) == ["N"]
+}
+
+test "a set meal that's left out doesn't keep its course's note on the menu" {
+  var menu = small_menu()
+  menu.courses[0].blocks.push(Block { id: 14, name: "Grill", kind: :set_meal([[21], [22]]) })
+  expect outline(printed_courses(menu, :takeout)) == ["Mains: Pie"]
+  expect outline(printed_courses(menu, :dinner))[0] == "Soups: With bread, Chowder, Grill"
 }

@@ -1,8 +1,8 @@
 // Finds the set meals that name a dish which a guest can't have.
-import ./editions { printed_blocks }
+import ./editions { printed_blocks, ticked_blocks }
 import ./menu { Block, Choice, Edition, Menu }
 
-// Why a set meal can't offer a dish: it's off the menu, or these editions have the meal without it.
+// Why a set meal can't offer a dish: it's off the menu, or out of these of the meal's editions.
 pub type Reason = removed | left_out(List<Edition>)
 
 pub data Flag { dish: Int, reason: Reason }
@@ -20,18 +20,17 @@ pub fn flags_on(meal: Block, menu: Menu) -> List<Flag> {
 fn why_missing(dish: Int, meal: Block, menu: Menu) -> Reason? {
   spec is_on_menu = has_id(menu.blocks(), dish)
   spec is_always_beside_meal = every edition: Edition {
-    has_id(printed_blocks(menu, edition), dish)
-      or not has_id(printed_blocks(menu, edition), meal.id)
+    has_id(printed_blocks(menu, edition), dish) or not has_id(ticked_blocks(menu, edition), meal.id)
   }
 
   claim (result is none) == (is_on_menu and is_always_beside_meal)
   claim (result == Reason.removed) == not is_on_menu
 
-  // It names just the editions that have the meal without the dish, each once and in order.
+  // It names just the meal's editions that lack the dish, each once and in order.
   claim if result is some(:left_out(named)) {
     every edition: Edition {
       named.has(edition)
-        == (has_id(printed_blocks(menu, edition), meal.id)
+        == (has_id(ticked_blocks(menu, edition), meal.id)
           and not has_id(printed_blocks(menu, edition), dish))
     }
   }
@@ -42,11 +41,25 @@ fn why_missing(dish: Int, meal: Block, menu: Menu) -> Reason? {
 
   if not has_id(menu.blocks(), dish) { return Reason.removed }
   lacking = Edition.all.filter(edition => {
-    printed = printed_blocks(menu, edition)
-    has_id(printed, meal.id) and not has_id(printed, dish)
+    has_id(ticked_blocks(menu, edition), meal.id)
+      and not has_id(printed_blocks(menu, edition), dish)
   })
 
   if lacking.is_empty() { none } else { Reason.left_out(lacking) }
+}
+
+// The editions that a set meal is ticked for, but left out of.
+pub fn editions_without(meal: Block, menu: Menu) -> List<Edition> {
+  claim every edition: Edition {
+    result.has(edition)
+      == (has_id(ticked_blocks(menu, edition), meal.id)
+        and not has_id(printed_blocks(menu, edition), meal.id))
+  }
+
+  Edition.all.filter(edition => {
+    has_id(ticked_blocks(menu, edition), meal.id)
+      and not has_id(printed_blocks(menu, edition), meal.id)
+  })
 }
 
 pub fn has_id(blocks: [Block], id: Int) -> Bool { blocks.any(block => block.id == id) }

@@ -3,6 +3,8 @@ import ../reading { entry, printed, show }
 
 with test_tabs
 
+const left_out_by_day = "It’s left out of the lunch and takeout editions."
+
 fn flags(tab: BrowserTab, block: Int) -> List<Text> { tab.texts(css("#block-{block} .flag span")) }
 
 fn dotted(tab: BrowserTab) -> List<Text> { tab.texts(css("[role=tab]:has(.dot)")) }
@@ -31,19 +33,21 @@ test "removing a dish flags every set meal that includes it, until it's put back
 test "removing a course flags the set meals that include its dishes" {
   tab = open_tab("/")
   for label in ["More for Soups", "Remove course"] { tab.click(label) }
-  expect flags(tab, 61) == ["Roasted Tomato is off the menu.", "Red Lentil is off the menu."]
-  expect flags(tab, 62) == ["Roasted Tomato is off the menu."] and tab.is_visible("2 flags")
+  expect flags(tab, 61)
+    == ["Roasted Tomato is off the menu.", "Red Lentil is off the menu.", left_out_by_day]
+  expect flags(tab, 62) == ["Roasted Tomato is off the menu."] and tab.is_visible("3 flags")
 }
 
 test "a dish that's unticked flags its set meal in that edition alone" {
   tab = open_tab("/")
   tab.click("Grilled Cheese at takeout")
-  expect flags(tab, 61) == ["Grilled Cheese isn’t in the takeout edition."] and flags(tab, 62) == []
-  expect not tab.is_visible("1 flag")
-  expect tab.texts(css("[role=tab]:has(.dot)")) == ["Takeout"]
+  expect flags(tab, 61)
+    == ["Grilled Cheese isn’t in the takeout edition.", "It’s left out of the takeout edition."]
+  expect flags(tab, 62) == [] and tab.count(css(".preview .count")) == 0
+  expect dotted(tab) == ["Takeout"]
   show(tab, "Takeout")
-  tab.click("1 flag")
-  tab.click(css(".finding"))
+  tab.click("2 flags")
+  tab.click(css(".finding:last-of-type"))
   expect tab.value("Name") == "The Mill Street Lunch" and tab.is_focused("Name")
 }
 
@@ -53,7 +57,7 @@ test "a flag outlasts the dish's deletion, and goes when the set meal drops that
   show(tab, "Shelf")
   tab.click("Delete Grilled Cheese")
   show(tab, "Dishes")
-  expect flags(tab, 61) == ["A deleted dish is off the menu."]
+  expect flags(tab, 61) == ["A deleted dish is off the menu.", left_out_by_day]
   tab.click("Edit The Mill Street Lunch")
   tab.press_in("Part 2", "backspace")
   expect flags(tab, 61) == []
@@ -90,8 +94,7 @@ test "a set meal is left out while a whole part of it is gone, and says so" {
     expect tab.is_visible("2 flags")
   }
 
-  expect flags(tab, 61)
-    == ["Grilled Cheese is off the menu.", "It’s left out of the lunch and takeout editions."]
+  expect flags(tab, 61) == ["Grilled Cheese is off the menu.", left_out_by_day]
   expect dotted(tab) == ["Lunch", "Takeout"]
   expect tab.texts(css("#block-61 [aria-pressed=true]")) == ["L", "T"]
   tab.click("Print")
@@ -129,4 +132,10 @@ test "a set meal still prints while each part has a dish left" {
     show(tab, edition)
     expect entry(tab, meal)[3] == first and flags(tab, meal) == ["Roasted Tomato is off the menu."]
   }
+}
+
+test "a set meal's flag can name all three editions" {
+  tab = open_tab("/")
+  for label in ["The Mill Street Lunch at dinner", "Remove Grilled Cheese"] { tab.click(label) }
+  expect flags(tab, 61).last() == "It’s left out of the lunch, dinner and takeout editions."
 }

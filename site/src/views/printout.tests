@@ -30,7 +30,7 @@ test "all three editions can be seen and printed together, each on its own paper
 
 test "side by side, each edition has its own flags and its own count of pages" {
   tab = open_tab("/")
-  tab.click("Grilled Cheese at takeout")
+  tab.click("Red Lentil at takeout")
   show(tab, "All three")
   expect tab.count(css(".overview .flagged")) == 1
   expect tab.count(css("[aria-label='Open the takeout edition'] .flagged")) == 1
@@ -61,7 +61,7 @@ test "Print asks first only if what it would print has a flag" {
   expect not tab.is_visible("Print anyway")
   show(tab, "All three")
   tab.click("Print")
-  expect tab.is_visible("Print with 1 flag?")
+  expect tab.is_visible("Print with 2 flags?")
   expect tab.is_visible("The Mill Street Lunch: Grilled Cheese is off the menu.")
   tab.click("Print anyway")
 }
