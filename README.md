@@ -51,6 +51,11 @@ The proofs are about calls that return, and don't show that the page never panic
 - It's left out of an edition that has no dish for one of its parts, and then counts for neither its course nor the legend. It stays ticked, keeps its flags, and gets one more that names those editions. These flags count in those editions' dots and totals, and Print asks about them.
 - One that has no parts at all is printed, and flagged.
 
+## Promises and warnings
+
+- Each mark is a promise, such as Vegan, or a warning, such as Contains nuts. Choose which in its form. A new mark starts as a promise.
+- In a menu that was saved before marks had kinds, one whose meaning begins with "Contains", in any case, is a warning, and any other is a promise.
+
 ## Places on the shelf
 
 - A block on the shelf keeps its place in its course, as if it were only hidden. So does a removed course, which comes back with the first of its blocks to be put back, named and ticked as it was when it was removed.

@@ -5,8 +5,8 @@ import ./rules/menu { Block, Course, Edition, Mark, Menu, Price }
 const vegetarian = Mark { id: 1, code: "V", meaning: "Vegetarian" }
 const vegan = Mark { id: 2, code: "VG", meaning: "Vegan" }
 const gluten_free = Mark { id: 3, code: "GF", meaning: "Gluten free" }
-const nuts = Mark { id: 4, code: "N", meaning: "Contains nuts" }
-const shellfish = Mark { id: 5, code: "SH", meaning: "Contains shellfish" }
+const nuts = Mark { id: 4, code: "N", meaning: "Contains nuts", kind: :warning }
+const shellfish = Mark { id: 5, code: "SH", meaning: "Contains shellfish", kind: :warning }
 
 const all_day = Set.of(Edition.all)
 const daytime = Set.of([Edition.lunch, :takeout])

@@ -1,7 +1,7 @@
 // The owner's dietary marks. A guest with an allergy relies on each code having just one meaning.
 import unicode
 import ./editing { take_id }
-import ./menu { Mark, Menu, as_seen, is_blank }
+import ./menu { Mark, MarkKind, Menu, as_seen, is_blank }
 
 pub type Refusal = no_code | no_meaning | taken(by: Mark)
 
@@ -14,12 +14,17 @@ spec fn have_own_codes(marks: [Mark]) -> Bool {
 }
 
 // Changes the mark that has this id, or else adds a new one. Returns the mark's id.
-pub fn save_mark(edit menu: Menu, id: Int?, code: Str, meaning: Str) -> Int {
+pub fn save_mark(edit menu: Menu, id: Int?, code: Str, meaning: Str, kind: MarkKind) -> Int {
   claim if have_own_codes(old menu.marks) { have_own_codes(menu.marks) }
   claim if fails {
     identical(menu, old menu)
   } else {
-    menu.marks.has(Mark { id: result, code: unicode.trim(code), meaning: unicode.trim(meaning) })
+    menu.marks.has(Mark {
+      id: result,
+      code: unicode.trim(code),
+      meaning: unicode.trim(meaning),
+      kind,
+    })
   }
 
   // It's refused only if a part is blank, or another mark has its letters.
@@ -53,7 +58,7 @@ pub fn save_mark(edit menu: Menu, id: Int?, code: Str, meaning: Str) -> Int {
 
   found = menu.marks.find_where(it => it.id == id)
   mark_id = if found is some(at) { menu.marks[at].id } else { take_id(edit menu) }
-  mark = Mark { id: mark_id, code: letters, meaning: unicode.trim(meaning) }
+  mark = Mark { id: mark_id, code: letters, meaning: unicode.trim(meaning), kind }
   if found is some(at) { menu.marks[at] = mark } else { menu.marks.push(mark) }
   mark_id
 }
@@ -73,10 +78,10 @@ pub fn are_unambiguous(marks: [Mark]) -> Bool {
     and Set.of(marks.map(mark => unicode.name_key(mark.code))).size == marks.size
 }
 
-test "no marks that can be entered are ambiguous" (entries: List<(Int?, Text, Text)>) {
+test "no marks that can be entered are ambiguous" (entries: List<(Int?, Text, Text, MarkKind)>) {
   var menu = Menu { courses: [], next_id: 0 }
-  for (id, code, meaning) in entries {
-    _ = save_mark(edit menu, id, code, meaning) catch _ { continue }
+  for (id, code, meaning, kind) in entries {
+    _ = save_mark(edit menu, id, code, meaning, kind) catch _ { continue }
   }
 
   expect are_unambiguous(menu.marks)

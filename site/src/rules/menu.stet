@@ -10,8 +10,33 @@ pub table Edition | label: Str {
   takeout         | "Takeout"
 }
 
+// A promise says what a guest can count on, such as "Vegan", and a warning what to beware of.
+pub table MarkKind | label: Str {
+  promise          | "Promise"
+  warning          | "Warning"
+}
+
 // A dietary mark, such as "GF" for "Gluten free".
-pub data Mark { key id: Int, code: Text, meaning: Text }
+pub data Mark { key id: Int, code: Text, meaning: Text, kind: MarkKind = :promise }
+
+pub Mark is Json {
+  version = 2
+
+  fn upgrade(take old: MarkV1) -> Mark {
+    is_warning = unicode.lower(as_seen(old.meaning)).starts_with("contains")
+    Mark {
+      id: old.id,
+      code: old.code,
+      meaning: old.meaning,
+      kind: if is_warning { :warning } else { :promise },
+    }
+  }
+}
+
+// A mark as it was saved before marks had kinds.
+data MarkV1 { id: Int, code: Text, meaning: Text }
+
+pub MarkV1 is Json
 
 // Both parts are kept as they were typed, so that a price can be "MP" and a slip is never lost. A
 // dish that comes in just one size leaves `size` blank.
@@ -63,7 +88,7 @@ pub data Menu {
   next_id: Int,
 }
 
-pub Menu is Json
+pub Menu is Json { is_saved = true }
 
 pub fn is_blank(text: Str) -> Bool {
   unicode.trim_where(text, c => c.is_space() or unicode.is_default_ignorable(c)).is_empty()

@@ -1,5 +1,6 @@
 import ./editing { add_block, add_course, change_block, duplicate_block, move_block }
 import ./fixtures { small_menu }
+import ./menu { Mark, MarkKind }
 import ./shelf { put_back, remove_block, remove_course }
 
 type Id = Int where 10 <= it <= 33
@@ -91,4 +92,25 @@ test "a new mark or dish doesn't take an id that a file's blocks already mention
 
   if each(true, false) { remove_block(edit saved, 23) }
   expect read_menu(json.encode(saved)) == Menu { ..saved, next_id: 31 }
+}
+
+test "in an older save, a mark is a warning if its meaning begins with Contains" {
+  (meaning, kind) = each(
+    ("Contains nuts", MarkKind.warning),
+    ("CONTAINS EGG", MarkKind.warning),
+    (" \u{200b}contains: soy", MarkKind.warning),
+    ("May contain nuts", MarkKind.promise),
+    ("Never contains nuts", MarkKind.promise),
+  )
+  saved = json.fill(
+    `{"courses": [], "marks": [{"id": 1, "code": "X", "meaning": ?}], "next_id": 2}`,
+    meaning,
+  )
+  expect read_menu(saved)?.marks == [Mark { id: 1, code: "X", meaning, kind }]
+}
+
+test "a mark's kind is read back as it was chosen, whatever it means" (kind: MarkKind) {
+  var menu = small_menu()
+  (menu.marks[0].meaning, menu.marks[0].kind) = (each("Contains nuts", "Vegan"), kind)
+  expect read_menu(json.encode(menu)) == menu
 }

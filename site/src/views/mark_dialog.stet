@@ -2,7 +2,7 @@
 import widgets/dialog { Dialog }
 import ../rules/editing { change_block }
 import ../rules/marks { save_mark }
-import ../rules/menu { Mark }
+import ../rules/menu { Mark, MarkKind }
 import ../store
 
 // A new mark has no `id`, and goes on the `block` from whose form it was asked for.
@@ -11,6 +11,7 @@ data MarkDraft {
   block: Int? = none,
   code: Text = "",
   meaning: Text = "",
+  kind: MarkKind = :promise,
   problem: Text? = none,
 }
 
@@ -19,13 +20,13 @@ var draft: MarkDraft? = none
 pub fn add_mark(block: Int? = none) { @draft = MarkDraft { block } }
 
 pub fn edit_mark(mark: Mark) {
-  @draft = MarkDraft { id: mark.id, code: mark.code, meaning: mark.meaning }
+  @draft = MarkDraft { id: mark.id, code: mark.code, meaning: mark.meaning, kind: mark.kind }
 }
 
 fn save() {
   entered = @draft.take() else return
   store.change(menu => {
-    id = save_mark(edit menu, entered.id, entered.code, entered.meaning)
+    id = save_mark(edit menu, entered.id, entered.code, entered.meaning, entered.kind)
     if entered.block is some(block) { change_block(edit menu, block, it => it.marks.push(id)) }
   }) catch refusal {
     problem = match refusal {
@@ -58,6 +59,23 @@ pub view MarkDialog() {
             value={edit draft.meaning}
           />
         </label>
+        <fieldset>
+          <legend>"Kind"</legend>
+          for kind in MarkKind.all {
+            <label>
+              <input
+                type="radio"
+                name="kind"
+                checked={draft.kind == kind}
+                on.change={@draft = MarkDraft { ..draft, kind }}
+              />
+              {kind.label}
+            </label>
+          }
+          <p class="hint">
+            "A promise is a mark such as Vegan, and a warning is one such as Contains nuts."
+          </p>
+        </fieldset>
         if draft.problem is some(problem) { <p class="alert danger" role="alert">{problem}</p> }
         <footer>
           <button type="button" on.click={@draft = none}>"Cancel"</button>

@@ -46,6 +46,7 @@ view MarkRow(mark: Mark) {
         }
       </small>
     </div>
+    <span class="badge" class.warning={mark.kind == :warning}>{mark.kind.label}</span>
     <button
       class="ghost icon small"
       aria-label="Change {mark.meaning}"

@@ -1,4 +1,4 @@
-import test_tabs { css, open_tab, role }
+import test_tabs { BrowserTab, css, open_tab, role }
 import ../reading { entry, printed, show }
 
 with test_tabs
@@ -43,4 +43,26 @@ test "a mark that's changed or deleted changes on its dishes and in the legend" 
   tab.click("Delete Vegan")
   tab.click("Delete")
   expect not printed(tab, "mark").has("PB") and not printed(tab, "legend").has("Vegan")
+}
+
+fn kinds(tab: BrowserTab) -> Text { tab.texts(css(".marks .badge")).join(" ") }
+
+test "a mark starts as a promise, whatever it means, and its kind is chosen in its form" {
+  tab = open_tab("/")
+  show(tab, "Marks")
+  expect kinds(tab) == "Promise Promise Promise Warning Warning"
+  tab.click("New mark")
+  tab.type("Letters", "E")
+  tab.type("Meaning", "Contains egg")
+  expect tab.is_checked("Promise")
+  for label in ["Save mark", "Change Vegan", "Warning", "Save mark", "Change Contains nuts"] {
+    tab.click(label)
+  }
+
+  expect tab.is_checked("Warning")
+  tab.type("Meaning", "Nuts")
+  tab.click("Save mark")
+  tab.reload()
+  show(tab, "Marks")
+  expect kinds(tab) == "Promise Warning Promise Warning Warning Promise"
 }
