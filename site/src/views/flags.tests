@@ -1,7 +1,10 @@
 import test_tabs { BrowserTab, css, open_tab }
-import ../reading { entry, printed, show }
+import ../reading { choose_file, entry, printed, show }
 
 with test_tabs
+
+// The sample, saved before marks had kinds, with The Mill Street Lunch marked VG and N.
+const older_file: [u8] = embed "../golden/without_kinds.json"
 
 const left_out_by_day = "It’s left out of the lunch and takeout editions."
 
@@ -138,4 +141,49 @@ test "a set meal's flag can name all three editions" {
   tab = open_tab("/")
   for label in ["The Mill Street Lunch at dinner", "Remove Grilled Cheese"] { tab.click(label) }
   expect flags(tab, 61).last() == "It’s left out of the lunch, dinner and takeout editions."
+}
+
+type Source = clicks | older_file | older_storage
+
+test "a set meal's promise is flagged for a dish that lacks it, and a warning isn't" {
+  tab = open_tab("/")
+  match each(Source.clicks, :older_file, :older_storage) {
+    :clicks => for label in ["Edit The Mill Street Lunch", "Vegan", "Contains nuts"] {
+      tab.click(label)
+    }
+    :older_file => choose_file(tab, older_file)
+    :older_storage => {
+      tab.store(:unsent, "menu", older_file.utf8_lossy())
+      tab.reload()
+    }
+  }
+
+  expect entry(tab, 61)[..3] == ["The Mill Street Lunch", "VG", "N"]
+  expect flags(tab, 61) == ["Grilled Cheese isn’t marked Vegan."]
+  expect dotted(tab) == ["Lunch", "Takeout"] and tab.is_visible("1 flag")
+  show(tab, "Marks")
+  for label in ["Change Vegan", "Warning", "Save mark"] { tab.click(label) }
+  expect dotted(tab) == []
+  tab.reload()
+  expect entry(tab, 61)[1] == "VG" and tab.count(css(".flag, .flagged, .dot")) == 0
+}
+
+test "a broken promise counts only where the set meal is printed with that dish" {
+  tab = open_tab("/")
+  for label in ["Edit The Mill Street Lunch", "Vegetarian", "Red Lentil at takeout"] {
+    tab.click(label)
+  }
+
+  // Both soups are marked Vegan, which implies nothing.
+  broken: List<Text> = [
+    "Roasted Tomato isn’t marked Vegetarian.",
+    "Red Lentil isn’t marked Vegetarian.",
+  ]
+  expect flags(tab, 61)[1..] == broken and tab.is_visible("2 flags")
+  show(tab, "Takeout")
+  tab.click("2 flags")
+  expect tab.texts(css(".finding span")) == ["Red Lentil isn’t in the takeout edition.", broken[0]]
+  tab.press("escape")
+  tab.click("Remove Grilled Cheese")
+  expect flags(tab, 61)[3..] == broken and tab.is_visible("3 flags")
 }
