@@ -30,7 +30,7 @@ pub fn small_menu() -> Menu {
     marks: [
       Mark { id: 1, code: "V", meaning: "Vegetarian" },
       Mark { id: 2, code: "GF", meaning: "Gluten free" },
-      Mark { id: 3, code: "N", meaning: "Nuts" },
+      Mark { id: 3, code: "N", meaning: "Nuts", kind: :warning },
     ],
     next_id: 30,
   }

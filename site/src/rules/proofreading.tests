@@ -1,3 +1,5 @@
+import ../layout/random_menus { random_menu }
+import ../wording { block_title, explain }
 import ./fixtures { small_menu }
 
 test "a set meal with no dishes is flagged, in the editions that print it" {
@@ -19,4 +21,28 @@ test "a set meal that's left out keeps its other flags, which count wherever it'
     :no_price,
   ]
   expect Edition.all.map(edition => findings_in(findings, menu, edition).size) == [1, 2, 4]
+}
+
+// What a guest who trusted this block's marks would be wrong about.
+fn untrue_promises(block: Block, printed: [Block], menu: Menu) -> List<Text> {
+  promises = menu.marks.filter(mark => mark.kind == :promise and block.marks.has(mark.id))
+  printed.filter(dish => block.includes(dish.id)).flat_map(dish => {
+    promises
+      .filter(mark => not dish.marks.has(mark.id))
+      .map(mark => "{block_title(dish)} isn’t marked {mark.meaning}.")
+  })
+}
+
+test "an edition flags just the promises that its set meals don't keep" (
+  seed: u32,
+  edition: Edition,
+) {
+  menu = random_menu(seed)
+  printed = printed_blocks(menu, edition)
+  findings = findings_in(proofread(menu), menu, edition)
+  for block in menu.blocks() {
+    flags = findings.filter(it => it.block == block.id).map(it => explain(it.problem, menu))
+    expect flags.filter(flag => flag.contains("isn’t marked")).sorted()
+      == if printed.has(block) { untrue_promises(block, printed, menu).sorted() } else { [] }
+  }
 }
