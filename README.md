@@ -8,10 +8,9 @@ It's written in Stet, whose pages are experimental. This one has only been tried
 
 TICKET.md answers these, and each goes as it's mended.
 
-1. **Should a set meal's marks be checked against its dishes?** One marked Vegan can offer Grilled Cheese, with no flag. To check, each mark would have to say whether it's a promise or a warning.
-2. **Should a tall dish move to the second page?** On the first page, where the title takes room, it's flagged and runs over the legend, even if it would fit on the next. Roasted Tomato does, with 210 letters of description, in large print on A5. Moving it could leave a column empty or add a page.
-3. **Should an emptied part of a set meal keep its place?** The next part moves up at once. So if you take out the only soup and then pick another, "soup with sandwich" becomes "sandwich or soup".
-4. **Should a later dish reorder the sizes?** A bowl-only soup and then a cup-only one put Bowl before Cup, even if the next has both.
+1. **Should a tall dish move to the second page?** On the first page, where the title takes room, it's flagged and runs over the legend, even if it would fit on the next. Roasted Tomato does, with 210 letters of description, in large print on A5. Moving it could leave a column empty or add a page.
+2. **Should an emptied part of a set meal keep its place?** The next part moves up at once. So if you take out the only soup and then pick another, "soup with sandwich" becomes "sandwich or soup".
+3. **Should a later dish reorder the sizes?** A bowl-only soup and then a cup-only one put Bowl before Cup, even if the next has both.
 
 ## Using it
 
@@ -36,6 +35,7 @@ It opens on a sample café. Change that, or choose **New**, and then **Blank men
 | Empty courses disappear. | No course in an edition is empty, and one with a heading has a dish or a set meal. | The headings' text and places. |
 | Removing a dish flags its set meals. | After a dish or its course¹ is removed, every set meal that includes it has a flag for it. The flag for a dish that's only left out names just the meal's editions that lack it, and each flag is listed in just the editions that it affects. A set meal offers just those of its dishes that are in the edition, each in its own choice, in the meal's order. | Showing the flags, and the flags on names, prices and empty set meals. |
 | No printed set meal lacks a part. | Each part of a printed set meal has a dish in that edition. A set meal that's filled in and ticked, in a ticked course, is left out only if one of its parts has no such dish, and then has a flag in that edition which says so. | The flag's words, the dots and Print's question. |
+| A set meal keeps its promises, or is flagged. | If a printed set meal has a promise that one of its printed dishes lacks, it has a flag for that dish and mark. The flag is listed in just the editions that print both. | The flag's words, that no other such flag is raised, and the kinds of an older save's marks. |
 | What's put back returns to its place. | A block that's removed, alone or with its course, reaches the shelf, unless it's blank, and its place is recorded.² Later removing, putting back, deleting, moving and duplicating keep the recorded order of everything else. A block goes back to its own course, at its recorded place,² and a removed course comes back with it, as its copy on the shelf has it. Nothing else is changed, lost or doubled. Putting a block straight back undoes its removal.² | That many removals, put back in any order, give the same menu; where a moved or new block stands among the shelved ones; and the places of an older save. Random edits are compared with a model that only hides what's removed. |
 | Columns are even. | No other breaks on that many pages are better, where each column's target is its share of the whole by its room. Entries don't overlap. Even with the gaps stretched, only a block that has a column to itself can run past the end, and it's then flagged. | Measuring text, choosing the type size and the fewest pages, what each break costs, and that stretching levels the columns. |
 
@@ -55,6 +55,9 @@ The proofs are about calls that return, and don't show that the page never panic
 
 - Each mark is a promise, such as Vegan, or a warning, such as Contains nuts. Choose which in its form. A new mark starts as a promise.
 - In a menu that was saved before marks had kinds, one whose meaning begins with "Contains", in any case, is a warning, and any other is a promise.
+- A set meal with a promise is flagged for each dish that it offers without that mark, and the mark still prints. The flag counts in just the editions that print the meal with that dish. A dish that's ticked for none of the meal's editions isn't offered, and raises no such flag.
+- Warnings raise no flag.
+- No mark implies another, not even Vegan and Vegetarian. So a Vegetarian set meal is flagged for a dish that's only marked Vegan.
 
 ## Places on the shelf
 

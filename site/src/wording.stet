@@ -31,6 +31,7 @@ pub fn explain(problem: Problem, menu: Menu) -> Text {
   match problem {
     :missing_dish(flag) => "{title_of(menu, flag.dish)} {where_it_went(flag.reason)}."
     :left_out(editions) => "It’s left out of the {all_of(editions)}."
+    :broken_promise(broken) => "{title_of(menu, broken.dish)} isn’t marked {broken.mark.meaning}."
     :no_dishes => "It includes no dishes."
     :no_name => "It has no name."
     :no_price => "It has no price."

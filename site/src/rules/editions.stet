@@ -10,6 +10,14 @@ pub fn ticked_blocks(menu: Menu, edition: Edition) -> List<Block> {
         and menu.courses.any(course => course.editions.has(edition) and course.blocks.has(block)))
   }
 
+  claim every course in menu.courses {
+    every block in course.blocks {
+      if course.editions.has(edition) and is_ticked(block, edition) {
+        result.any(it => identical(it, block))
+      }
+    }
+  }
+
   menu.courses
     .filter(course => course.editions.has(edition))
     .flat_map(course => course.blocks.filter(block => is_ticked(block, edition)))
@@ -92,6 +100,10 @@ pub fn printed_courses(menu: Menu, edition: Edition) -> List<Course> {
     course.editions.has(edition) and course.blocks.all(block => block.editions.has(edition))
   }
 
+  claim every course in result {
+    every block in course.blocks { asked_for.any(it => identical(it, block)) }
+  }
+
   // No dish, whole set meal or note under no heading goes missing if it and its course are ticked.
   claim every course in menu.courses {
     every block in course.blocks {
@@ -119,6 +131,8 @@ fn narrowed(course: Course, edition: Edition, ticked: [Block]) -> Course {
 }
 
 pub fn printed_blocks(menu: Menu, edition: Edition) -> List<Block> {
+  claim every block in result { ticked_blocks(menu, edition).any(it => identical(it, block)) }
+
   // A guest is never sold a set meal without one of its parts.
   claim every meal in result {
     every part in meal.choices() { part.is_empty() or result.any(dish => part.has(dish.id)) }
@@ -143,6 +157,10 @@ pub fn printed_blocks(menu: Menu, edition: Edition) -> List<Block> {
 
   prove every course in courses {
     every meal in course.blocks { not lacks_a_part(meal, ticked) }
+  }
+
+  prove every course in courses {
+    every block in course.blocks { ticked.any(it => identical(it, block)) }
   }
 
   prove every meal in printed { not lacks_a_part(meal, ticked) }

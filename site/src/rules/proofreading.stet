@@ -4,11 +4,12 @@ import ./amounts { looks_mistyped }
 import ./editions { printed_blocks, ticked_blocks }
 import ./menu { Block, Edition, Menu, in_order, is_blank }
 import ./price_tables { heading_of }
-import ./set_meals { Flag, editions_without, flags_on, has_id }
+import ./set_meals { BrokenPromise, Flag, broken_promises, editions_without, flags_on, has_id }
 
 pub type Problem =
   | missing_dish(Flag)
   | left_out(List<Edition>)
+  | broken_promise(BrokenPromise)
   | no_dishes
   | no_name
   | no_price
@@ -33,24 +34,23 @@ pub fn proofread(menu: Menu) -> List<Finding> {
   without_repeats(findings)
 }
 
-// Each dish that a set meal lacks is flagged, and so is each edition that it's left out of.
+// A set meal is flagged for each dish that it lacks, for each promise that a dish breaks, and if
+// it's left out of an edition.
 spec fn has_its_flags(meal: Block, menu: Menu, findings: [Finding]) -> Bool {
-  (if flags_on(meal, menu) returns flags {
-    every flag in flags {
-      findings.has(Finding { block: meal.id, problem: :missing_dish(flag) })
-    }
-  })
-    and (if meal.kind is :set_meal(_)
-        and not meal.is_blank()
-        and editions_without(meal, menu) returns named {
-          named.is_empty() or findings.has(Finding { block: meal.id, problem: :left_out(named) })
-        })
+  if meal.kind is not :set_meal(_) or meal.is_blank() { return true }
+  (block, without) = (meal.id, editions_without(meal, menu))
+  flags_on(meal, menu).all(it => findings.has(Finding { block, problem: :missing_dish(it) }))
+    and broken_promises(meal, menu)
+      .all(it => findings.has(Finding { block, problem: :broken_promise(it) }))
+    and (without.is_empty() or findings.has(Finding { block, problem: :left_out(without) }))
 }
 
 fn findings_on(block: Block, menu: Menu) -> List<Finding> {
   claim has_its_flags(block, menu, result)
 
-  problems_with(block, menu).map(problem => Finding { block: block.id, problem })
+  if not block.is_food() or block.is_blank() { return [] }
+  problems = if block.kind is :set_meal(_) { meal_problems(block, menu) } else { [] }
+  (problems + slips_in(block)).map(problem => Finding { block: block.id, problem })
 }
 
 pub fn without_repeats(findings: [Finding]) -> List<Finding> {
@@ -86,37 +86,47 @@ pub fn findings_in(findings: [Finding], menu: Menu, edition: Edition) -> List<Fi
     }
   }
 
-  ticked = ticked_blocks(menu, edition)
-  findings.filter(finding => has_id(ticked, finding.block) and finding.problem.affects(edition))
+  // A broken promise shows just where the meal is printed with that dish.
+  claim every finding in findings {
+    if finding.problem is :broken_promise(broken) {
+      result.has(finding)
+        == (has_id(printed_blocks(menu, edition), finding.block)
+          and has_id(printed_blocks(menu, edition), broken.dish))
+    }
+  }
+
+  (ticked, printed) = (ticked_blocks(menu, edition), printed_blocks(menu, edition))
+  findings.filter(finding => has_id(ticked, finding.block) and finding.affects(edition, printed))
 }
 
-fn Problem.affects(self, edition: Edition) -> Bool {
-  match self {
+fn Finding.affects(self, edition: Edition, printed: [Block]) -> Bool {
+  match @problem {
     :missing_dish(flag) if flag.reason is :left_out(editions) => editions.has(edition)
     :left_out(editions) => editions.has(edition)
+    :broken_promise(broken) => has_id(printed, @block) and has_id(printed, broken.dish)
     else => true
   }
 }
 
-fn problems_with(block: Block, menu: Menu) -> List<Problem> {
-  claim if flags_on(block, menu) returns flags {
-    every flag: Flag { result.has(:missing_dish(flag)) == flags.has(flag) }
+fn meal_problems(meal: Block, menu: Menu) -> List<Problem> {
+  claim every flag: Flag {
+    result.has(:missing_dish(flag)) == flags_on(meal, menu).has(flag)
   }
 
-  claim if block.kind is :set_meal(_)
-      and not block.is_blank()
-      and editions_without(block, menu) returns named {
-    named.is_empty() or result.has(:left_out(named))
-  }
+  claim every broken in broken_promises(meal, menu) { result.has(:broken_promise(broken)) }
+  claim editions_without(meal, menu).is_empty()
+    or result.has(:left_out(editions_without(meal, menu)))
 
-  if not block.is_food() or block.is_blank() { return [] }
+  var problems = flags_on(meal, menu).map(flag => Problem.missing_dish(flag))
+  editions = editions_without(meal, menu)
+  if not editions.is_empty() { problems.push(:left_out(editions)) }
+  problems + broken_promises(meal, menu).map(broken => Problem.broken_promise(broken))
+}
 
-  var problems = flags_on(block, menu).map(flag => Problem.missing_dish(flag))
-  if block.kind is :set_meal(_) {
-    editions = editions_without(block, menu)
-    if not editions.is_empty() { problems.push(:left_out(editions)) }
-  }
+fn slips_in(block: Block) -> List<Problem> {
+  claim every problem in result { problem is not :missing_dish(_) }
 
+  var problems = List<Problem>()
   prices = block.filled_prices()
   if block.kind is :set_meal([]) { problems.push(:no_dishes) }
   if is_blank(block.name) { problems.push(:no_name) }

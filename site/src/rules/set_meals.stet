@@ -1,6 +1,6 @@
-// Finds the set meals that name a dish which a guest can't have.
+// Finds the set meals that name a dish which a guest can't have, or promise more than a dish does.
 import ./editions { printed_blocks, ticked_blocks }
-import ./menu { Block, Choice, Edition, Menu }
+import ./menu { Block, Choice, Edition, Mark, Menu }
 
 // Why a set meal can't offer a dish: it's off the menu, or out of these of the meal's editions.
 pub type Reason = removed | left_out(List<Edition>)
@@ -59,6 +59,72 @@ pub fn editions_without(meal: Block, menu: Menu) -> List<Edition> {
   Edition.all.filter(edition => {
     has_id(ticked_blocks(menu, edition), meal.id)
       and not has_id(printed_blocks(menu, edition), meal.id)
+  })
+}
+
+pub data BrokenPromise { dish: Int, mark: Mark }
+
+pub spec fn breaks_promise(dish: Block, meal: Block, mark: Mark) -> Bool {
+  meal.includes(dish.id)
+    and mark.kind == :promise
+    and meal.marks.has(mark.id)
+    and not dish.marks.has(mark.id)
+}
+
+// A dish counts if it's ticked for one of the meal's editions, even while the meal is left out.
+pub fn broken_promises(meal: Block, menu: Menu) -> List<BrokenPromise> {
+  // A printed set meal's promise is on every dish that it offers, or else that dish is named here.
+  claim every edition: Edition {
+    every dish in printed_blocks(menu, edition) {
+      every mark in menu.marks {
+        if has_id(printed_blocks(menu, edition), meal.id) and breaks_promise(dish, meal, mark) {
+          result.has(BrokenPromise { dish: dish.id, mark })
+        }
+      }
+    }
+  }
+
+  promises = menu.marks.filter(mark => mark.kind == :promise and meal.marks.has(mark.id))
+  if promises.is_empty() { return [] }
+
+  var beside = List<Block>()
+  for at, edition in Edition.all {
+    invariant every done in Edition.all[..at] { is_among(meal, ticked_blocks(menu, done), beside) }
+
+    ticked = ticked_blocks(menu, edition)
+    if has_id(ticked, meal.id) { beside += ticked }
+  }
+
+  prove every edition: Edition { is_among(meal, ticked_blocks(menu, edition), beside) }
+  prove every edition: Edition { is_among(meal, printed_blocks(menu, edition), beside) }
+  dishes = meal.choices().flat_map(choice => choice)
+  broken = unmarked(dishes, promises, beside)
+  prove every id: Int { dishes.has(id) == meal.includes(id) }
+  prove every dish in beside {
+    every mark in menu.marks {
+      if breaks_promise(dish, meal, mark) { broken.has(BrokenPromise { dish: dish.id, mark }) }
+    }
+  }
+
+  broken
+}
+
+spec fn is_among(meal: Block, blocks: [Block], beside: [Block]) -> Bool {
+  not has_id(blocks, meal.id) or every block in blocks { beside.any(it => identical(it, block)) }
+}
+
+fn unmarked(dishes: [Int], promises: [Mark], blocks: [Block]) -> List<BrokenPromise> {
+  claim every broken: BrokenPromise {
+    result.has(broken)
+      == (dishes.has(broken.dish)
+        and promises.has(broken.mark)
+        and blocks.any(it => it.id == broken.dish and not it.marks.has(broken.mark.id)))
+  }
+
+  dishes.flat_map(dish => {
+    promises
+      .filter(mark => blocks.any(it => it.id == dish and not it.marks.has(mark.id)))
+      .map(mark => BrokenPromise { dish, mark })
   })
 }
 

@@ -73,7 +73,7 @@ pub view MarkDialog() {
             </label>
           }
           <p class="hint">
-            "A promise is a mark such as Vegan, and a warning is one such as Contains nuts."
+            "A set meal with a promise, such as Vegan, is flagged for each of its dishes that lacks it. A warning, such as Contains nuts, raises no flag."
           </p>
         </fieldset>
         if draft.problem is some(problem) { <p class="alert danger" role="alert">{problem}</p> }
