@@ -1,5 +1,5 @@
 import test_tabs { BrowserTab, css, open_tab, role }
-import ../reading { entry }
+import ../reading { entry, show }
 
 with test_tabs
 
@@ -19,13 +19,78 @@ test "a set meal is built from the menu's dishes, and prints their marks" {
   expect entry(tab, 100).join(" ") == "Tea Time 10.00 Latte or Cortado with Chocolate Pot V GF"
 }
 
-test "a part that loses its last dish goes, and the next moves up" {
+// The dishes in each field of the open form.
+fn fields(tab: BrowserTab) -> List<Text> {
+  List.filled_by(tab.count(css("fieldset:has(.hint) > div")), at => {
+    tab.texts(css("fieldset > div:nth-of-type({at + 1}) .chip .dish")).join("/")
+  })
+}
+
+fn supper_line(tab: BrowserTab) -> Text {
+  tab.texts(css(".preview [data-block='62'] :is([data-role=included], [data-role=joiner])"))
+    .join(" ")
+}
+
+fn supper_without_mains() -> BrowserTab {
   tab = open_tab("/")
-  tab.click("Edit The Mill Street Lunch")
+  show(tab, "Dinner")
+  tab.click("Edit Three-Course Supper")
+  for _ in 0..2 { tab.press_in("Part 2", "backspace") }
+  tab
+}
+
+const starters = "Roasted Tomato/Little Gem Caesar"
+
+test "a part that's emptied keeps its place for the dish that's picked next" {
+  tab = supper_without_mains()
+  expect fields(tab) == [starters, "", "Pear & Almond Tart", ""]
+  expect supper_line(tab) == "Roasted Tomato or Little Gem Caesar with Pear & Almond Tart"
+  expect tab.count(css(".flag, .flagged, .dot")) == 0
+  pick(tab, "Part 2", "Braised Short Rib")
+  expect supper_line(tab)
+    == "Roasted Tomato or Little Gem Caesar with Braised Short Rib with Pear & Almond Tart"
+}
+
+type Closing = done | reload | duplicate | other_form
+
+test "a part that's still empty goes, however its form is closed" {
+  tab = supper_without_mains()
+  match each(Closing.done, :reload, :duplicate, :other_form) {
+    :done => tab.click("Done")
+    :reload => tab.reload()
+    :duplicate => {
+      tab.click("Duplicate")
+      expect fields(tab) == [starters, "Pear & Almond Tart", ""]
+    }
+    :other_form => tab.click("Edit Latte")
+  }
+
+  tab.click(css("#edit-62"))
+  expect fields(tab) == [starters, "Pear & Almond Tart", ""]
+}
+
+test "dropping an empty part is no step of Undo, and leaves Redo alone" {
+  tab = supper_without_mains()
+  pick(tab, "Part 2", "Braised Short Rib")
+  tab.click("Undo")
+  expect fields(tab) == [starters, "", "Pear & Almond Tart", ""]
+  for label in ["Done", "Undo"] { tab.click(label) }
+  expect supper_line(tab).contains("with Mushroom Risotto with")
+  for _ in 0..2 { tab.click("Redo") }
+  expect supper_line(tab).contains("with Braised Short Rib with")
+}
+
+test "a set meal with only empty parts has no dishes, and is dropped if it has nothing else" {
+  tab = open_tab("/")
+  tab.click("Add a set meal to Set Meals")
+  pick(tab, "Part 1", "Latte")
   tab.press_in("Part 1", "backspace")
-  tab.press_in("Part 1", "backspace")
-  expect tab.texts(css(".chip .dish")) == ["Grilled Cheese"] and tab.count("Part 3") == 0
-  expect entry(tab, 61)[3..] == ["Grilled Cheese", "V"]
+  tab.type("Name", "Tea Time")
+  expect tab.texts(css(".flag span")) == ["It includes no dishes.", "It has no price."]
+  expect entry(tab, 100) == ["Tea Time"]
+  tab.type("Name", "")
+  tab.click("Done")
+  expect tab.count(css("#block-100")) == 0
 }
 
 test "a set meal follows a dish that's renamed" {
