@@ -158,6 +158,12 @@ pub fn offered(meal: Block, printed: [Block]) -> List<List<Block>> {
 
 // Replaces one part of a set meal, or adds one if `at` is past the last. An empty part is dropped.
 pub fn set_choice(edit meal: Block, at: Int, dishes: Choice) {
+  // The dishes go where they were put, and no other part moves or changes.
+  claim if (old meal).kind is :set_meal(before) and meal.kind is :set_meal(after) {
+    (at >= before.size or after.get(at) == dishes)
+      and every other, part in before { other == at or after.get(other) == part }
+  }
+
   var choices = meal.choices()
   if at < choices.size { choices[at] = dishes } else { choices.push(dishes) }
   meal.kind = :set_meal(choices.filter(choice => not choice.is_empty()))
