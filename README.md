@@ -9,8 +9,7 @@ It's written in Stet, whose pages are experimental. This one has only been tried
 TICKET.md answers these, and each goes as it's mended.
 
 1. **Should a tall dish move to the second page?** On the first page, where the title takes room, it's flagged and runs over the legend, even if it would fit on the next. Roasted Tomato does, with 210 letters of description, in large print on A5. Moving it could leave a column empty or add a page.
-2. **Should an emptied part of a set meal keep its place?** The next part moves up at once. So if you take out the only soup and then pick another, "soup with sandwich" becomes "sandwich or soup".
-3. **Should a later dish reorder the sizes?** A bowl-only soup and then a cup-only one put Bowl before Cup, even if the next has both.
+2. **Should a later dish reorder the sizes?** A bowl-only soup and then a cup-only one put Bowl before Cup, even if the next has both.
 
 ## Using it
 
@@ -49,7 +48,8 @@ The proofs are about calls that return, and don't show that the page never panic
 
 - A set meal is flagged in each edition that it's ticked for and that lacks one of its dishes. It's printed without that dish.
 - It's left out of an edition that has no dish for one of its parts, and then counts for neither its course nor the legend. It stays ticked, keeps its flags, and gets one more that names those editions. These flags count in those editions' dots and totals, and Print asks about them.
-- One that has no parts at all is printed, and flagged.
+- A part that's emptied keeps its place while the form is open, and goes when the form closes, which isn't a step of Undo. While it's empty, it isn't a part for printing or flags.
+- A set meal that has no parts at all is printed, and flagged.
 
 ## Promises and warnings
 

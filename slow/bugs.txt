@@ -121,7 +121,7 @@ stet test rules
 
 A set meal with no dishes isn't flagged
 rules/proofreading.stet
-- if block.kind is :set_meal([]) { problems.push(:no_dishes) }
+- if block.kind is :set_meal(_) and block.choices().is_empty() { problems.push(:no_dishes) }
 + // This was left out.
 stet test rules
 

@@ -1,7 +1,9 @@
 // What the person is looking at. None of this is saved.
 import ./layout/compose { Layout, compose }
+import ./rules/editing { change_block }
 import ./rules/menu { Edition }
 import ./rules/proofreading { Finding, findings_in, without_repeats }
+import ./rules/set_meals { drop_empty_choices }
 import ./rules/shelf { remove_block }
 import ./store
 
@@ -65,7 +67,13 @@ pub fn set_previewing(is_on: Bool) { @is_previewing = is_on }
 pub fn turn_to(index: Int) { @wanted_page = index }
 
 pub fn open(id: Int) {
-  if @open_block != id { close() }
+  if @open_block != id {
+    close()
+
+    // A reload, Undo or Duplicate can leave an empty part in a set meal whose form is closed.
+    store.tidy(it => change_block(edit it, id, block => drop_empty_choices(edit block)))
+  }
+
   (@section, @open_block, @is_previewing) = (:dishes, id, false)
   Window.focus("block-name")
   Window.scroll_into_view("block-{id}")
@@ -77,8 +85,11 @@ pub fn open_title() {
   Window.focus("title")
 }
 
-// A block that's left with nothing in it is dropped.
+// A block that's left with nothing in it is dropped, and so is such a part of a set meal.
 pub fn close() {
   id = @open_block.take() else return
-  store.tidy(it => if it.block(id)?.is_blank() == true { remove_block(edit it, id) })
+  store.tidy(it => {
+    change_block(edit it, id, block => drop_empty_choices(edit block))
+    if it.block(id)?.is_blank() == true { remove_block(edit it, id) }
+  })
 }

@@ -40,7 +40,7 @@ fn expected_courses(menu: Menu, edition: Edition) -> List<Course> {
   for edit course in courses {
     course.blocks.retain(block => {
       :set_meal(parts) = block.kind else return true
-      parts.all(part => part.any(id => ids.has(id)))
+      parts.all(part => part == [] or part.any(id => ids.has(id)))
     })
   }
 
@@ -50,7 +50,7 @@ fn expected_courses(menu: Menu, edition: Edition) -> List<Course> {
 fn is_filled_in(block: Block) -> Bool {
   squeezed(block.name + block.description) != ""
     or expected_prices(block, :plain).size > 0
-    or block.kind is :set_meal([_, ..])
+    or (block.kind is :set_meal(parts) and parts.any(part => part != []))
 }
 
 fn codes_on(block: Block, menu: Menu) -> List<Text> {
@@ -191,7 +191,11 @@ test "the type is the largest that needs no more pages than the smallest" (
 }
 
 test "a size that fits is found, even if the one below it doesn't fit" {
-  expect_largest_type(set_up(random_menu(468), Setup { paper: :a5, columns: 1 }))
+  menu = set_up(random_menu(23), Setup { paper: :a5, columns: 1 })
+  expect_largest_type(menu)
+  layout = compose(menu, :lunch)
+  smaller = Sheet(menu, :lunch, layout.sheet.zoom - 3)
+  expect pages_on(smaller, expected_courses(menu, :lunch), menu) != layout.page_count()
 }
 
 fn buns(count: Size, setup: Setup) -> Layout {

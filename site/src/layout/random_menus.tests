@@ -74,14 +74,15 @@ fn block(edit rng: Rng, id: Int, most_words: Int) -> Block {
   }
 }
 
-// A set meal may name a dish of any course, or dish 99, which has been removed.
+// A set meal may name a dish of any course, or dish 99, which has been removed, and a part may be
+// empty.
 fn fill_set_meals(edit rng: Rng, edit menu: Menu) {
   dishes = menu.blocks().filter(it => it.kind is :dish).map(it => it.id) + [99]
   for edit course in menu.courses {
     for edit meal in course.blocks {
       if meal.kind is not :set_meal(_) { continue }
       meal.kind = :set_meal(List.filled_by(rng.below(4), _ => {
-        List.filled_by(1 + rng.below(3), _ => dishes[rng.below(dishes.size)])
+        List.filled_by(rng.below(4), _ => dishes[rng.below(dishes.size)])
       }))
     }
   }

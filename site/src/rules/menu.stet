@@ -118,8 +118,14 @@ pub fn Block.filled_prices(self) -> List<Price> {
   if @is_food() { @prices.filter(price => not is_blank(price.amount)) } else { [] }
 }
 
-pub fn Block.choices(self) -> List<Choice> {
+// A set meal's parts as its form has them, where one that was emptied keeps its place.
+pub fn Block.choice_fields(self) -> List<Choice> {
   if @kind is :set_meal(choices) { choices } else { [] }
+}
+
+// The parts that count, for printing and for flags.
+pub fn Block.choices(self) -> List<Choice> {
+  @choice_fields().filter(choice => not choice.is_empty())
 }
 
 pub fn Block.includes(self, dish: Int) -> Bool { @choices().any(choice => choice.has(dish)) }

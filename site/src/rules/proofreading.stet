@@ -128,7 +128,7 @@ fn slips_in(block: Block) -> List<Problem> {
 
   var problems = List<Problem>()
   prices = block.filled_prices()
-  if block.kind is :set_meal([]) { problems.push(:no_dishes) }
+  if block.kind is :set_meal(_) and block.choices().is_empty() { problems.push(:no_dishes) }
   if is_blank(block.name) { problems.push(:no_name) }
   if prices.is_empty() { problems.push(:no_price) }
   if Set.of(prices.map(heading_of)).size < prices.size { problems.push(:repeated_size) }

@@ -156,7 +156,7 @@ pub fn offered(meal: Block, printed: [Block]) -> List<List<Block>> {
     .map(choice => choice.flat_map(id => printed.filter(block => block.id == id)))
 }
 
-// Replaces one part of a set meal, or adds one if `at` is past the last. An empty part is dropped.
+// Replaces one part of a set meal, or adds one if `at` is past the last.
 pub fn set_choice(edit meal: Block, at: Int, dishes: Choice) {
   // The dishes go where they were put, and no other part moves or changes.
   claim if (old meal).kind is :set_meal(before) and meal.kind is :set_meal(after) {
@@ -164,7 +164,11 @@ pub fn set_choice(edit meal: Block, at: Int, dishes: Choice) {
       and every other, part in before { other == at or after.get(other) == part }
   }
 
-  var choices = meal.choices()
+  var choices = meal.choice_fields()
   if at < choices.size { choices[at] = dishes } else { choices.push(dishes) }
-  meal.kind = :set_meal(choices.filter(choice => not choice.is_empty()))
+  meal.kind = :set_meal(choices)
+}
+
+pub fn drop_empty_choices(edit block: Block) {
+  if block.kind is :set_meal(_) { block.kind = :set_meal(block.choices()) }
 }

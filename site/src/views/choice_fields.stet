@@ -9,14 +9,14 @@ import ../wording { block_title, title_of }
 pub view ChoiceFields(meal: Block) {
   <fieldset>
     <legend>"Includes"</legend>
-    for at in 0..=meal.choices().size { <ChoiceField meal={meal} at={at}/> }
+    for at in 0..=meal.choice_fields().size { <ChoiceField meal={meal} at={at}/> }
     <p class="hint">"Dishes on the same line are a choice, as in “soup or salad”."</p>
   </fieldset>
 }
 
 view ChoiceField(meal: Block, at: Int) {
   var query = ""
-  live dishes: Choice = meal.choices().get(at) else []
+  live dishes: Choice = meal.choice_fields().get(at) else []
   live chosen = @dishes.map(id => Option { value: "{id}", label: title_of(store.menu, id) })
   live missing = flags_on(meal, store.menu).map(flag => "{flag.dish}")
   live options = store.menu.blocks()

@@ -109,3 +109,9 @@ test "a set meal's form points out a dish that has gone, and offers only dishes"
   offered = tab.texts(role(:option))
   expect offered.has("Beet & Walnut") and not offered.has("Three-Course Supper")
 }
+
+test "Backspace in the field for a new part adds no part" {
+  tab = supper_without_mains()
+  tab.press_in("Part 4", "backspace")
+  expect fields(tab).size == 4
+}
