@@ -5,6 +5,7 @@ import ../rules/amounts { PriceStyle }
 import ../rules/design { Paper, Setup, Typeface }
 import ../rules/fixtures { dish }
 import ../rules/menu { Block }
+import ../sample { sample_menu }
 import ./drawing { Drawing, Role, Run }
 import ./random_menus { Amount, Serving, random_menu }
 
@@ -169,6 +170,28 @@ test "a block that's too tall pushes no other past the end of a column" {
   (seed, paper) = each((3, Paper.letter_wide), (17, Paper.a5))
   menu = Menu { ..random_menu(u32(seed)), typeface: :typewriter, price_style: :pounds }
   expect_rules_kept(set_up(menu, Setup { paper, columns: 4, text_size: :large }), :dinner)
+}
+
+fn with_long_tomato(sentences: Size) -> Menu {
+  var menu = set_up(sample_menu(), Setup { paper: :a5, columns: 2, text_size: :large })
+  menu.courses[0].blocks[1].description =
+    List.filled(sentences, "Slow roasted plum tomatoes with basil oil.").join(" ")
+  menu
+}
+
+test "a dish that only fits a later page goes to the second, with all that follows it" {
+  layout = compose(with_long_tomato(6), :lunch)
+  expect layout.findings() == []
+  expect layout.columns_on(0).map(column => column.entries.map(it => it.block)) == [[21], []]
+  expect layout.page_of(22) == 1
+  expect layout.columns.flat_map(column => column.entries.map(it => it.block))
+    == [21, 22, 23, 24, 25, 31, 32, 41, 42, 43, 61, 71, 72, 81, 82, 83, 84]
+}
+
+test "a dish that fits no page has a column to itself, runs over and is flagged" {
+  layout = compose(with_long_tomato(20), :lunch)
+  expect layout.findings() == [Finding { block: 22, problem: :too_tall }]
+  expect layout.columns.any(column => column.entries.map(it => it.block) == [22])
 }
 
 fn expect_largest_type(menu: Menu) {

@@ -1,4 +1,4 @@
-import test_tabs { css, open_tab }
+import test_tabs { BrowserTab, css, open_tab }
 import ../reading { entry, printed, show }
 
 with test_tabs
@@ -59,4 +59,45 @@ test "a dish that's too tall for any column is flagged, and not split" {
   tab.click(css(".preview .count"))
   expect tab.texts(css(".finding strong")).has("Latte")
   expect tab.texts(css(".finding span")).all(text => text.starts_with("It’s too tall"))
+}
+
+fn with_long_tomato(sentences: Size) -> BrowserTab {
+  tab = open_tab("/")
+  show(tab, "Design")
+  tab.type("Paper", "A5")
+  tab.click("2 columns")
+  tab.type("Type size", "Large print")
+  show(tab, "Dishes")
+  tab.click("Edit Roasted Tomato")
+  tab.type(
+    "Description",
+    List.filled(sentences, "Slow roasted plum tomatoes with basil oil.").join(" "),
+  )
+  tab
+}
+
+test "a dish that's too tall for the first page goes to the second, and isn't flagged" {
+  tab = with_long_tomato(6)
+  expect tab.texts(css(".pager span"))[0].starts_with("Page 2 of")
+  expect printed(tab, "size")[..2] == ["CUP", "BOWL"]
+  expect entry(tab, 22).join(" ").split_text("basil oil.").list().size == 7
+  expect tab.count(css(".preview .count, .flagged, .dot")) == 0
+  dish = tab.bounding_box(css(".preview [data-block='22']"))
+  expect dish.y + dish.height < tab.bounding_box(css(".preview .foot")).y
+}
+
+test "a dish that's too tall for every page is still flagged" {
+  tab = with_long_tomato(20)
+  tab.click("1 flag")
+  expect tab.texts(css(".finding strong")) == ["Roasted Tomato"]
+}
+
+test "a first page that's left with only its title isn't taken for an empty edition" {
+  tab = with_long_tomato(6)
+  for label in ["Remove All come with our own sourdough", "Done", "Previous page"] {
+    tab.click(label)
+  }
+
+  expect printed(tab, "name") == [] and printed(tab, "edition") == ["LUNCH"]
+  expect tab.count(css(".nothing")) == 0
 }
