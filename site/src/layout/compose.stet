@@ -56,6 +56,13 @@ pub fn compose(menu: Menu, edition: Edition) -> Layout {
     column.entries.size <= 1 or column.bottom <= result.sheet.column_top(at) + result.sheet.room(at)
   }
 
+  // Nothing runs over the legend if it would fit a column of a later page.
+  claim every at, column in result.columns {
+    if column.bottom > result.sheet.column_top(at) + result.sheet.room(at) {
+      column.bottom - result.sheet.column_top(at) > result.sheet.room(result.sheet.column_count)
+    }
+  }
+
   claim draws_legend(result.sheet.foot, legend(menu, edition), menu.footer)
 
   courses = printed_courses(menu, edition)

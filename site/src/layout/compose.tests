@@ -137,7 +137,10 @@ fn expect_rules_kept(menu: Menu, edition: Edition) {
     == courses.flat_map(course => course.blocks.map(it => it.id))
   for column in layout.columns {
     expect_column(column, sheet.column_width(), menu, courses)
-    expect column.bottom <= sheet.foot_top() or column.entries.size == 1
+    if column.bottom > sheet.foot_top() and not column.entries.is_empty() {
+      [entry] = column.entries else panic("several blocks run over the legend")
+      expect sheet.margin + entry.lead.height + entry.body.height > sheet.foot_top()
+    }
   }
 
   expect layout.findings().map(finding => finding.block)
