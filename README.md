@@ -8,8 +8,7 @@ It's written in Stet, whose pages are experimental. This one has only been tried
 
 TICKET.md answers these, and each goes as it's mended.
 
-1. **Should a tall dish move to the second page?** On the first page, where the title takes room, it's flagged and runs over the legend, even if it would fit on the next. Roasted Tomato does, with 210 letters of description, in large print on A5. Moving it could leave a column empty or add a page.
-2. **Should a later dish reorder the sizes?** A bowl-only soup and then a cup-only one put Bowl before Cup, even if the next has both.
+1. **Should a later dish reorder the sizes?** A bowl-only soup and then a cup-only one put Bowl before Cup, even if the next has both.
 
 ## Using it
 
@@ -36,7 +35,7 @@ It opens on a sample café. Change that, or choose **New**, and then **Blank men
 | No printed set meal lacks a part. | Each part of a printed set meal has a dish in that edition. A set meal that's filled in and ticked, in a ticked course, is left out only if one of its parts has no such dish, and then has a flag in that edition which says so. | The flag's words, the dots and Print's question. |
 | A set meal keeps its promises, or is flagged. | If a printed set meal has a promise that one of its printed dishes lacks, it has a flag for that dish and mark. The flag is listed in just the editions that print both. | The flag's words, that no other such flag is raised, and the kinds of an older save's marks. |
 | What's put back returns to its place. | A block that's removed, alone or with its course, reaches the shelf, unless it's blank, and its place is recorded.² Later removing, putting back, deleting, moving and duplicating keep the recorded order of everything else. A block goes back to its own course, at its recorded place,² and a removed course comes back with it, as its copy on the shelf has it. Nothing else is changed, lost or doubled. Putting a block straight back undoes its removal.² | That many removals, put back in any order, give the same menu; where a moved or new block stands among the shelved ones; and the places of an older save. Random edits are compared with a model that only hides what's removed. |
-| Columns are even. | No other breaks on that many pages are better, where each column's target is its share of the whole by its room. Entries don't overlap. Even with the gaps stretched, only a block that has a column to itself can run past the end, and it's then flagged. | Measuring text, choosing the type size and the fewest pages, what each break costs, and that stretching levels the columns. |
+| Columns are even. | No other breaks on that many pages are better, of those that keep a block which only fits a later page off the first, where each column's target is its share of the whole by its room. Entries don't overlap. Even with the gaps stretched, only a block that has a column to itself, and is too tall for a later page's, can run past the end, and it's then flagged. | Measuring text, choosing the type size and the fewest pages, what each break costs, and that stretching levels the columns. |
 
 ¹ If no two blocks share an id. ² If each id names one thing, and the menu is in the order of its recorded places. That every menu stays so is only tested, by random edits, and is checked or mended each time that a saved menu is read.
 
@@ -73,7 +72,9 @@ The proofs are about calls that return, and don't show that the page never panic
 - A price that's a number is printed in the menu's style, whichever of $, £ or € was typed. Anything else, such as "MP", is printed as typed. A dish with no price is flagged, and so are two prices for one size, and digits or signs that make no sum, such as "4..5" or "$". Other slips, such as "4.5o" and "4;50", print as typed, with no flag.
 - A note keeps its line breaks. In a dish's or a set meal's description, they become spaces.
 - "Fit the page" picks the largest type, from 85% to 130%, that needs no more pages than the smallest. It doesn't go past 100% in narrow columns, or up to a size at which any block would be too tall for the first page.
-- A long edition runs over several pages, each with the edition's whole legend. A block that's taller than its column has it to itself, runs past its end, and is flagged. That flag is only in the preview and in Print's question, and puts no dot on the edition's tab.
+- A long edition runs over several pages, each with the edition's whole legend.
+- A block that's too tall for the first page, under the title, but fits a later page's column, goes to the second page with all that follows it. That may leave columns empty or add a page. A block's height includes the headings that would be repeated above it.
+- A block that fits no page's column has one to itself, runs past its end, and is flagged. That flag is only in the preview and in Print's question, and puts no dot on the edition's tab.
 - A block that's empty when its form closes is dropped, which isn't a step of Undo. One that's left by a reload stays in the list, and isn't printed.
 - Another tab's change clears Undo.
 - If the saved menu can't be read, the page warns and shows the sample. The old text isn't offered as a file. After the next change, it's only in the browser's storage, as "menu.unread".

@@ -1,11 +1,13 @@
 // Lays an edition out on pages: it picks the size of the type, and then fills the columns.
-import ../rules/balance { Slot, Span, can_fit, column_ends, cut, fits, is_best_cut, start_of }
+import ../rules/balance {
+  Slot, Span, can_fit, column_ends, cut, fits, is_best_cut, may_take, start_of,
+}
 import ../rules/editions { legend, printed_blocks, printed_courses }
 import ../rules/menu { Course, Edition, Menu, in_order }
 import ../rules/proofreading { Finding }
 import ./columns { Column, bodies_in, is_stacked, stack_columns }
 import ./sheet { Sheet, draws_legend, room_of }
-import ./strip { Piece, are_whole, spans_of, strip }
+import ./strip { Piece, are_whole, height_of, spans_of, strip }
 
 part proofs/compose
 
@@ -69,8 +71,24 @@ pub fn compose(menu: Menu, edition: Edition) -> Layout {
   sheet = Sheet.new(menu, edition, best_zoom(courses, menu, edition))
   pieces = strip(courses, menu, sheet.column_width())
   spans = spans_of(pieces)
-  shares = cut(pieces, column_ends(spans, slots_for(spans, sheet)))
+  ends = best_breaks(spans, sheet)
+  shares = cut(pieces, ends)
+  prove every at, share in shares { fits_if_it_can(height_of(share), sheet, at) }
   Layout { edition, columns: stack_columns(shares, sheet), sheet }
+}
+
+spec fn fits_if_it_can(height: Int, sheet: Sheet, column: Int) -> Bool {
+  height <= room_of(sheet, column) or height > room_of(sheet, sheet.column_count)
+}
+
+fn best_breaks(spans: [Span], sheet: Sheet) -> List<Int> {
+  require sheet.column_count > 0
+  claim every at, end in result {
+    from = start_of(at, result)
+    from == end or fits_if_it_can(spans[end - 1].bottom - spans[from].top, sheet, at)
+  }
+
+  column_ends(spans, slots_for(spans, sheet))
 }
 
 pub fn Layout.page_count(self) -> Size { @columns.size / @sheet.column_count }
@@ -84,7 +102,7 @@ pub fn Layout.page_of(self, block: Int) -> Int? {
     / @sheet.column_count
 }
 
-// A block is never split, so one that's taller than a column runs past the end of it.
+// A block is never split, so one that's taller than any column runs past the end of it.
 pub fn Layout.findings(self) -> List<Finding> {
   claim every column in @columns {
     if column.bottom > @sheet.foot_top() and column.entries is [entry] {
@@ -163,29 +181,40 @@ fn pages_on(sheet: Sheet, courses: [Course], menu: Menu) -> Int? {
 
 // The last column that's used if each is filled to the brim, once `column` has the spans
 // `first..at`.
-spec fn last_column(spans: [Span], sheet: Sheet, column: Int, first: Int, at: Int) -> Int {
+spec fn last_column(
+  spans: [Span],
+  sheet: Sheet,
+  held: Size?,
+  column: Int,
+  first: Int,
+  at: Int,
+) -> Int {
   decreases spans.size - at
   claim result >= column
 
-  if not (0 <= column <= first <= at < spans.size) { return column }
-  if fits(spans, first, at + 1, room_of(sheet, column)) {
-    last_column(spans, sheet, column, first, at + 1)
+  if not (0 <= column and 0 <= first <= at < spans.size) { return column }
+  if held == at and column < sheet.column_count {
+    last_column(spans, sheet, held, sheet.column_count, at, at + 1)
+  } else if fits(spans, first, at + 1, room_of(sheet, column)) {
+    last_column(spans, sheet, held, column, first, at + 1)
   } else {
-    last_column(spans, sheet, column + 1, at, at + 1)
+    last_column(spans, sheet, held, column + 1, at, at + 1)
   }
 }
 
-// Counts pages by filling each column to the brim.
-fn pages_needed(spans: [Span], sheet: Sheet) -> Int {
+// Counts pages by filling each column to the brim. The span that's `held` back ends the first page.
+fn pages_needed(spans: [Span], sheet: Sheet, held: Size? = none) -> Int {
   claim if sheet.column_count > 0 {
-    result == last_column(spans, sheet, 0, 0, 0) / sheet.column_count + 1
+    result == last_column(spans, sheet, held, 0, 0, 0) / sheet.column_count + 1
   }
 
   var column = 0, first = 0
   for at, span in spans {
-    invariant 0 <= column <= first <= at
+    invariant 0 <= column and 0 <= first <= at
 
-    if at > first and span.bottom - spans[first].top > sheet.room(column) {
+    if held == at and column < sheet.column_count {
+      (column, first) = (sheet.column_count, at)
+    } else if at > first and span.bottom - spans[first].top > sheet.room(column) {
       (column, first) = (column + 1, at)
     }
   }
@@ -193,9 +222,19 @@ fn pages_needed(spans: [Span], sheet: Sheet) -> Int {
   column / sheet.column_count + 1
 }
 
+// The first span that's too tall to go under the masthead, but would fit on a later page.
+fn held_back(spans: [Span], sheet: Sheet) -> Size? {
+  (first_room, later_room) = (sheet.room(0), sheet.room(sheet.column_count))
+  spans.find_where(span => first_room < span.bottom - span.top <= later_room)
+}
+
 // Each column is to take a share of the strip that's in proportion to its room.
 fn slots_for(spans: [Span], sheet: Sheet) -> List<Slot> {
   claim every column, slot in result { slot.room == sheet.room(column) }
+  claim every column, slot in result {
+    slot.limit == if column < sheet.column_count { held_back(spans, sheet) } else { none }
+  }
+
   claim if sheet.column_count > 0 { can_fit(spans, result, 0) }
   claim if spans.first() is some(first) and spans.last() is some(last) {
     every slot in result {
@@ -203,10 +242,18 @@ fn slots_for(spans: [Span], sheet: Sheet) -> List<Slot> {
     }
   }
 
-  rooms =
-    List.filled_by(pages_needed(spans, sheet) * sheet.column_count, column => sheet.room(column))
+  held = held_back(spans, sheet)
+  rooms = List.filled_by(
+    pages_needed(spans, sheet, held: held) * sheet.column_count,
+    column => sheet.room(column),
+  )
   length = (spans.last()?.bottom else 0) - (spans.first()?.top else 0)
-  slots = rooms.map(room => Slot { room, target: length * room / rooms.sum() })
-  proof if sheet.column_count > 0 { filling_fits(spans, sheet, slots, 0, 0, 0) }
+  slots = List.filled_by(rooms.size, column => {
+    room = rooms[column]
+    limit = if column < sheet.column_count { held } else { none }
+    Slot { room, target: length * room / rooms.sum(), limit }
+  })
+
+  proof if sheet.column_count > 0 { filling_fits(spans, sheet, held, slots, 0, 0, 0) }
   slots
 }

@@ -6,16 +6,27 @@ part proofs/balance
 // which allows for the headings that it would have to repeat. `penalty` counts against such a cut.
 pub data Span { top: Int, bottom: Int, penalty: Int = 0 }
 
-// `target` is the height that the column would have if the strip could be cut anywhere.
-pub data Slot { room: Int, target: Int }
+// `target` is the height that the column would have if the strip could be cut anywhere. With a
+// `limit`, it may only take the spans before that one.
+pub data Slot { room: Int, target: Int, limit: Size? = none }
+
+fn Slot.latest_end(self, from: Int, count: Int) -> Int { max(from, min(count, @limit else count)) }
 
 // A way to cut the strip. Each column takes the spans up to its entry in `ends`.
 data Plan { ends: List<Int>, crowding: Int, overflow: Int, unevenness: Int }
 
-// Whether `ends` deals out the spans `from..count`, with no empty column until they've run out.
-pub spec fn is_cut(from: Int, count: Int, ends: [Int]) -> Bool {
+// A column keeps to its limit, and is only empty if the spans that it may take have run out.
+pub spec fn may_take(slot: Slot, from: Int, end: Int, count: Int) -> Bool {
+  0 <= from <= end <= count
+    and (from == end or end <= (slot.limit else count))
+    and (from < end or end == count or end >= (slot.limit else count))
+}
+
+// Whether `ends` deals out the spans `from..count` to these slots.
+spec fn is_cut(from: Int, count: Int, slots: [Slot], ends: [Int]) -> Bool {
   end = ends.first() else return from == count
-  0 <= from <= end <= count and (from < end or end == count) and is_cut(end, count, ends[1..])
+  slot = slots.first() else return false
+  may_take(slot, from, end, count) and is_cut(end, count, slots[1..], ends[1..])
 }
 
 // How far the columns with several spans run past their room, then how far all of them do, and then
@@ -41,8 +52,8 @@ spec fn column_badness(spans: [Span], slot: Slot, from: Int, end: Int) -> (Int, 
 }
 
 pub spec fn is_best_cut(spans: [Span], slots: [Slot], ends: [Int]) -> Bool {
-  ends.size == slots.size and is_cut(0, spans.size, ends) and every other: List<Int> {
-    if other.size == slots.size and is_cut(0, spans.size, other) {
+  ends.size == slots.size and is_cut(0, spans.size, slots, ends) and every other: List<Int> {
+    if other.size == slots.size and is_cut(0, spans.size, slots, other) {
       badness(spans, slots, 0, ends) <= badness(spans, slots, 0, other)
     }
   }
@@ -57,8 +68,10 @@ pub spec fn fits(spans: [Span], from: Int, end: Int, room: Int) -> Bool {
 pub spec fn can_fit(spans: [Span], slots: [Slot], from: Int) -> Bool {
   if from == spans.size { return true }
   slot = slots.first() else return false
-  any end in from + 1..=spans.size {
-    fits(spans, from, end, slot.room) and can_fit(spans, slots[1..], end)
+  any end in from..=spans.size {
+    may_take(slot, from, end, spans.size)
+      and fits(spans, from, end, slot.room)
+      and can_fit(spans, slots[1..], end)
   }
 }
 
@@ -67,8 +80,14 @@ pub spec fn start_of(column: Int, ends: [Int]) -> Int { ends.get(column - 1) els
 
 // Where each column ends.
 pub fn column_ends(spans: [Span], slots: [Slot]) -> List<Int> {
-  require not slots.is_empty()
-  claim result.size == slots.size and is_cut(0, spans.size, result)
+  require slots.last() is some(last) and last.limit is none
+  claim result.size == slots.size and start_of(result.size, result) == spans.size by {
+    cut_column_is_allowed(0, spans.size, slots, result, result.size - 1)
+  }
+
+  claim every at, end in result { may_take(slots[at], start_of(at, result), end, spans.size) } by {
+    cut_column_is_allowed(0, spans.size, slots, result, at)
+  }
 
   // There's no better way to cut the strip.
   claim is_best_cut(spans, slots, result)
@@ -85,7 +104,7 @@ pub fn column_ends(spans: [Span], slots: [Slot]) -> List<Int> {
 
 // For each span, the best plan that puts it and all that follow it in these slots.
 fn best_plans(spans: [Span], slots: [Slot]) -> List<Plan> {
-  require not slots.is_empty()
+  require slots.last() is some(last) and last.limit is none
   claim result.size == spans.size + 1
   claim every from, plan in result { is_best(plan, spans, slots, from) }
   claim every from, plan in result { plan.crowding == 0 or not can_fit(spans, slots, from) }
@@ -104,10 +123,10 @@ fn best_plans(spans: [Span], slots: [Slot]) -> List<Plan> {
 
 spec fn is_best(plan: Plan, spans: [Span], slots: [Slot], from: Int) -> Bool {
   plan.ends.size == slots.size
-    and is_cut(from, spans.size, plan.ends)
+    and is_cut(from, spans.size, slots, plan.ends)
     and (plan.crowding, plan.overflow, plan.unevenness) == badness(spans, slots, from, plan.ends)
     and every other: List<Int> {
-      if other.size == slots.size and is_cut(from, spans.size, other) {
+      if other.size == slots.size and is_cut(from, spans.size, slots, other) {
         (plan.crowding, plan.overflow, plan.unevenness) <= badness(spans, slots, from, other)
       }
     }
@@ -124,10 +143,11 @@ fn best_plan(spans: [Span], slots: [Slot], from: Int, rests: [Plan]) -> Plan {
   claim is_best(result, spans, slots, from)
   claim result.crowding == 0 or not can_fit(spans, slots, from)
 
-  earliest = min(from + 1, spans.size)
+  latest = slots[0].latest_end(from, spans.size)
+  earliest = min(from + 1, latest)
   var best_end = earliest, least = cost(rests[earliest], spans, slots[0], from, earliest)
-  for end in earliest + 1..spans.size + 1 {
-    invariant earliest <= best_end <= spans.size
+  for end in earliest + 1..latest + 1 {
+    invariant earliest <= best_end <= latest
     invariant least == cost(rests[best_end], spans, slots[0], from, best_end)
     invariant every past in earliest..end {
       least <= cost(rests[past], spans, slots[0], from, past)
@@ -177,7 +197,8 @@ fn cost(rest: Plan, spans: [Span], slot: Slot, from: Int, end: Int) -> (Int, Int
 
 // Deals the items out to their columns.
 pub fn cut<T: Copy + Equal>(items: [T], ends: [Int]) -> List<List<T>> {
-  proved require is_cut(0, items.size, ends)
+  proved require start_of(ends.size, ends) == items.size
+  proved require every at, end in ends { 0 <= start_of(at, ends) <= end <= items.size }
   claim result.size == ends.size
 
   // Reading down each column in turn gives every item, once, whole and in order.
@@ -189,10 +210,7 @@ pub fn cut<T: Copy + Equal>(items: [T], ends: [Int]) -> List<List<T>> {
 
   var columns = List<List<T>>(), from = 0
   for at, end in ends {
-    invariant from == start_of(at, ends)
-      and columns.size == at
-      and is_cut(from, items.size, ends[at..])
-
+    invariant from == start_of(at, ends) and columns.size == at
     invariant identical(columns.flat_map(column => column), items[..from])
 
     columns.push(items[from..end])

@@ -43,3 +43,8 @@ test "no span is pushed off the page to find a roomier column for one that's too
   slots = [30, 30, 50, 50].map(room => Slot { room, target: 35 })
   expect column_ends(strip([10, 10, 50, 30, 25]), slots) == [2, 3, 4, 5]
 }
+
+test "columns with a limit share the spans before it, and are then left empty" {
+  slots = [2, 2, 2].map(limit => Slot { room: 1000, target: 50, limit }) + equal_slots(2, 50)
+  expect column_ends(strip([10, 10, 10, 10, 10, 10]), slots) == [1, 2, 2, 4, 6]
+}

@@ -69,7 +69,8 @@ fn with_long_tomato(sentences: Size) -> BrowserTab {
   tab.type("Type size", "Large print")
   show(tab, "Dishes")
   tab.click("Edit Roasted Tomato")
-  tab.type(
+  tab.type("Description", "")
+  tab.paste(
     "Description",
     List.filled(sentences, "Slow roasted plum tomatoes with basil oil.").join(" "),
   )

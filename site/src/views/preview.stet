@@ -68,7 +68,7 @@ view OnePage() {
         on.pick={desk.open(value)}
         on.pick_title={desk.open_title()}
       />
-      if desk.layout.columns[0].entries.is_empty() {
+      if desk.layout.columns.all(column => column.entries.is_empty()) {
         <p class="nothing">
           "Nothing is in the {desk.edition.name} edition yet. Add a dish, or tick one for it."
         </p>
