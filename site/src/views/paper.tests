@@ -1,6 +1,6 @@
 // These measure what a real browser has drawn.
-import test_tabs { BoundingBox, BrowserTab, css, open_tab }
-import ../reading { printed, show }
+import test_tabs { BoundingBox, BrowserTab, css, open_tab, wait }
+import ../reading { entry, printed, show }
 
 with test_tabs
 
@@ -47,4 +47,30 @@ test "the two columns end on one line, above the legend, and no dishes overlap" 
   expect (bottoms[second - 1] - bottoms[entries.size - 1]).abs() < 1.0
   expect bottoms[second - 1] < boxes(tab, ".foot")[0].y
   for at in 1..entries.size { expect at == second or bottoms[at - 1] <= entries[at].y }
+}
+
+test "Cup comes before Bowl in every edition if any soup lists them so" {
+  tab = still_tab()
+  for label in [
+    "Edit Roasted Tomato",
+    "Remove size 1",
+    "Edit Clam Chowder",
+    "Remove size 2",
+    "Done",
+  ] {
+    tab.click(label)
+    wait(1s)
+  }
+
+  for edition in ["Lunch", "Dinner", "Takeout"] {
+    show(tab, edition)
+    expect printed(tab, "size")[..2] == ["CUP", "BOWL"] and sizes_above(tab, 22) == ["BOWL"]
+    if edition != "Takeout" {
+      expect sizes_above(tab, 23) == ["CUP"] and sizes_above(tab, 24) == ["BOWL"]
+    }
+
+    if edition != "Dinner" {
+      expect sizes_above(tab, 25) == ["CUP", "BOWL"] and entry(tab, 25)[2..4] == ["5.00", "8.50"]
+    }
+  }
 }
