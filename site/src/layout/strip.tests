@@ -1,5 +1,5 @@
 import ../rules/editions { printed_courses }
-import ../rules/fixtures { small_menu }
+import ../rules/fixtures { dish, only, small_menu }
 
 fn lunch_strip(menu: Menu) -> List<Piece> { strip(printed_courses(menu, :lunch), menu, 250.0) }
 
@@ -37,4 +37,32 @@ test "spans measure a column with its repeated headings" {
 test "a break costs most between a course's opening note and its first dish" {
   expect lunch_strip(small_menu()).map(piece => piece.penalty)
     == [0, 200 * 200, 18 * 18, 0, 18 * 18]
+}
+
+// Sizes are listed in this order, but Each may go anywhere.
+type Serving = cup | mug | bowl | pot
+data Soup { servings: Set<Serving>, each_at: u8?, is_at_lunch: Bool }
+
+fn sizes_of(soup: Soup) -> List<Text> {
+  var sizes: List<Text> =
+    Serving.all.filter(it => soup.servings.has(it)).map(it => it.name.upper_ascii())
+  if soup.each_at is some(at) { sizes.insert(Int(at) % (sizes.size + 1), "EACH") }
+  sizes
+}
+
+test "headings keep the order of every dish in their course, with Each last" (soups: List<Soup>) {
+  blocks = List.filled_by(soups.size, at => Block {
+    ..dish(at + 1, "Soup", prices: sizes_of(soups[at]).map(size => (size[..], "5"))),
+    editions: only(if soups[at].is_at_lunch { [:lunch] } else { [:dinner] }),
+  })
+
+  menu = Menu { courses: [Course { id: 0, name: "Soups", blocks }], next_id: soups.size + 1 }
+  for piece in lunch_strip(menu) {
+    headings = piece.lead_at_top.runs.filter(run => run.role == :size).map(run => run.text)
+    expect not headings.has("EACH") or headings.last() == "EACH"
+    for soup in soups {
+      shared = sizes_of(soup).filter(size => size != "EACH" and headings.has(size))
+      expect headings.filter(heading => shared.has(heading)) == shared
+    }
+  }
 }
