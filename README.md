@@ -4,12 +4,6 @@ A web page that turns one list of dishes into lunch, dinner and takeout menus, r
 
 It's written in Stet, whose pages are experimental. This one has only been tried in Chromium.
 
-## Questions for the owner
-
-TICKET.md answers these, and each goes as it's mended.
-
-1. **Should a later dish reorder the sizes?** A bowl-only soup and then a cup-only one put Bowl before Cup, even if the next has both.
-
 ## Using it
 
     stet run    # serves it at http://127.0.0.1:8080, with Node 22.15 or later
@@ -28,7 +22,7 @@ It opens on a sample café. Change that, or choose **New**, and then **Blank men
 |-|-|-|
 | Dishes keep their order. | Reading down each column in turn gives each of the edition's blocks once, in the menu's order. No dish that's filled in and ticked, in a ticked course, goes missing, and none that's unticked appears. Adding, moving, duplicating or removing a block leaves the others unchanged and in order, as does moving or removing a course. A copy goes right after its original, and a moved block lands where it's dropped.¹ | What counts as filled in, and drawing the columns. |
 | A dish is never split from its description or price. | Each block is one entry, in one column. White space aside, the entry reads just the block's name, marks, prices, description and a set meal's dishes, in that order. | How an amount is spelled, and where each line sits in its entry. |
-| Every price sits under its own size heading. | Every price is put in the column of its own size, and an entry's prices are in the order of their headings. In a table, no size has two columns and no column is empty. | Which spellings are the same size, which tables get headings, where the columns and their headings are drawn, and repeating the headings after a break. |
+| Every price sits under its own size heading. | Every price is put in the column of its own size, and an entry's prices are in the order of their headings. In a table, no size has two columns and no column is empty. | Which spellings are the same size, the order of the headings, which tables get headings, where the columns and their headings are drawn, and repeating the headings after a break. |
 | A legend lists exactly the marks used. | A mark is in an edition's legend if and only if it's on one of that edition's blocks. The foot reads each of those marks and its meaning, then the footer, and nothing else. Saving a mark never gives it another's letters, and saving or deleting one leaves the others as they were. | Which letters count as the same, that each page shows the foot, and that a file is refused if two of its marks share their letters. |
 | Empty courses disappear. | No course in an edition is empty, and one with a heading has a dish or a set meal. | The headings' text and places. |
 | Removing a dish flags its set meals. | After a dish or its course¹ is removed, every set meal that includes it has a flag for it. The flag for a dish that's only left out names just the meal's editions that lack it, and each flag is listed in just the editions that it affects. A set meal offers just those of its dishes that are in the edition, each in its own choice, in the meal's order. | Showing the flags, and the flags on names, prices and empty set meals. |
@@ -67,7 +61,8 @@ The proofs are about calls that return, and don't show that the page never panic
 ## Where the brief was silent
 
 - A course with only notes left counts as empty. For a note that stands by itself, put it in a course with no name. That course's notes stay even when all its dishes are unticked.
-- Neighbors in a course share up to three price columns, or four if one dish has that many. A dish that needs more starts new headings. Among sized prices, one with no size goes under "Each".
+- Neighbors in a course share up to three price columns, or four if one dish has that many. A dish that needs more starts new headings. Among sized prices, one with no size goes under "Each", which comes last.
+- If a dish or a set meal has prices for one size and then another, its course's headings go in that order, whichever editions it's ticked for. Cup before Mug in one dish, and Mug before Bowl in another, put Cup before Bowl. Where the dishes don't settle the order of a set of headings, or no order of it suits them all, each new size goes before those that its own dish lists after it, or else at the end.
 - Sizes, marks and prices are compared without case, extra white space or unseen characters, other than the two joiners, and however an accent was typed. Letters of different alphabets count as different, even if they look alike.
 - A price that's a number is printed in the menu's style, whichever of $, £ or € was typed. Anything else, such as "MP", is printed as typed. A dish with no price is flagged, and so are two prices for one size, and digits or signs that make no sum, such as "4..5" or "$". Other slips, such as "4.5o" and "4;50", print as typed, with no flag.
 - A note keeps its line breaks. In a dish's or a set meal's description, they become spaces.

@@ -54,7 +54,7 @@ pub fn strip(courses: [Course], menu: Menu, width: F64) -> List<Piece> {
 
     // With no heading between them, this course's prices could be read under the last one's sizes.
     must_label = at > 0 and not course.has_heading()
-    blocks = set_blocks(course.blocks, must_label, menu, printed, width)
+    blocks = set_blocks(course, must_label, menu, printed, width)
     pieces += under_heading(blocks, course, menu.typeface, width)
   }
 
@@ -98,16 +98,17 @@ pub fn spans_of(pieces: [Piece]) -> List<Span> {
 }
 
 fn set_blocks(
-  blocks: [Block],
+  course: Course,
   must_label: Bool,
   menu: Menu,
   printed: [Block],
   width: F64,
 ) -> List<Piece> {
-  claim result.map(piece => piece.block) == blocks.map(block => block.id)
-  claim are_whole(result.map(piece => piece.body), blocks, menu, printed)
+  claim result.map(piece => piece.block) == course.blocks.map(block => block.id)
+  claim are_whole(result.map(piece => piece.body), course.blocks, menu, printed)
 
-  tables = price_tables(blocks)
+  whole = menu.courses.first_where(it => it.id == course.id) else panic("it isn't on the menu")
+  tables = price_tables(course.blocks, whole.blocks)
   is_labeled = must_label or tables.any(table => table.has_sizes())
   var pieces = List<Piece>()
   for at, table in tables {

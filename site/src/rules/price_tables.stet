@@ -1,6 +1,7 @@
 // Builds the price columns that a course's dishes share.
 import unicode
 import ./menu { Block, Price, as_seen, is_blank }
+import ./size_order { SizeOrder }
 
 // More columns than this would squeeze the names, so a dish that would add one starts a new table.
 const most_shared_columns = 3
@@ -40,21 +41,37 @@ spec fn is_sold_as(block: Block, heading: Text) -> Bool {
   block.filled_prices().any(price => heading_of(price) == heading)
 }
 
-pub fn price_tables(blocks: [Block]) -> List<PriceTable> {
+// `whole_course` has the course's blocks in every edition, which settle the order of the headings.
+pub fn price_tables(blocks: [Block], whole_course: [Block]) -> List<PriceTable> {
   claim identical(result.flat_map(table => table.blocks), blocks)
 
+  order = SizeOrder(whole_course.map(sizes_listed_by))
   var tables = List<PriceTable>(), current = PriceTable {}
-  for block in blocks {
+  for at, block in blocks {
+    invariant identical(tables.flat_map(table => table.blocks) + current.blocks, blocks[..at])
+
     if not current.has_room_for(block) {
-      tables.push(current)
+      tables.push(current.arranged_by(order))
       current = PriceTable {}
     }
 
     current.add(block)
   }
 
-  tables.push(current)
+  tables.push(current.arranged_by(order))
   tables
+}
+
+// Each is left out, since it stays last wherever it's listed.
+fn sizes_listed_by(block: Block) -> List<Text> {
+  block.filled_prices().map(heading_of).filter(heading => heading != each)
+}
+
+fn PriceTable.arranged_by(take self, order: SizeOrder) -> PriceTable {
+  claim identical(result.blocks, old @blocks)
+
+  @headings = order.arrange(@headings)
+  self
 }
 
 // What a block prints under each of the table's headings. If it has two prices for one size, both

@@ -2,12 +2,12 @@ import ./fixtures { dish }
 import ./pasting { Pasting }
 
 fn headings_of(blocks: [Block]) -> List<Text> {
-  price_tables(blocks).map(table => table.headings.join("|"))
+  price_tables(blocks, blocks).map(table => table.headings.join("|"))
 }
 
 fn rows_of(blocks: [Block]) -> List<Text> {
   var rows = List<Text>()
-  for table in price_tables(blocks) {
+  for table in price_tables(blocks, blocks) {
     for block in table.blocks {
       rows.push(table.cells(block).map(cell => cell.map(price => price.amount).join("/")).join("|"))
     }
@@ -64,4 +64,35 @@ test "a size that was pasted shares the column of one that was typed" {
 test "sizes that look alike have one heading" (pasting: Pasting) {
   (size, heading) = each(("Pequeño", "PEQUEÑO"), (" à  part", "À PART"), (" ", "EACH"))
   expect heading_of(Price { size: pasting.of(size) }) == heading
+}
+
+// Each listing is a dish's sizes, such as "Cup Bowl".
+fn sold_as(listings: [Str]) -> List<Block> {
+  listings.map(listing => dish(1, "Soup", prices: listing.words().list().map(size => (size, "5"))))
+}
+
+test "sizes that the dishes don't put in order stay as they came" {
+  expect headings_of(sold_as(["Bowl", "Cup"])) == ["BOWL|CUP"]
+  expect headings_of(sold_as(["Mug", "Bowl", "Cup", "Cup Bowl"])) == ["MUG|CUP|BOWL"]
+  expect headings_of(sold_as(["Bowl", "Cup", "Mug", "Cup Bowl"])) == ["CUP|BOWL|MUG"]
+}
+
+test "sizes stay as they came if no order suits every dish" {
+  expect headings_of(sold_as(["Bowl", "Cup", "Cup Bowl", "Bowl Cup"])) == ["BOWL|CUP"]
+  expect headings_of(sold_as(["Bowl", "Cup", "Mug", "Cup Bowl", "Bowl Mug", "Mug Cup"]))
+    == ["BOWL|CUP|MUG"]
+}
+
+test "dishes that disagree about other sizes don't unsettle a table" {
+  expect headings_of(sold_as(["Bowl", "Cup", "Cup Bowl", "Half Whole", "Whole Half"]))
+    == ["CUP|BOWL", "HALF|WHOLE"]
+}
+
+test "two sizes are put in order by way of a third, which isn't printed" {
+  tables = price_tables(sold_as(["Bowl", "Cup"]), sold_as(["Bowl", "Cup", "Cup Mug", "Mug Bowl"]))
+  expect tables[0].headings == ["CUP", "BOWL"]
+}
+
+test "a size that a dish lists twice running doesn't unsettle the order" {
+  expect headings_of(sold_as(["Bowl", "Cup", "Cup Cup Bowl"])) == ["CUP|BOWL"]
 }
