@@ -69,3 +69,20 @@ test "a new course is printed once it has a dish, and can be moved" {
   for label in ["More for Soups", "Move down"] { tab.click(label) }
   expect printed(tab, "course")[..3] == ["SALADS", "SOUPS", "SANDWICHES"]
 }
+
+test "after a row is removed by the keys, the focus stays nearby" {
+  tab = open_tab("/")
+  for (title, next) in [
+    ("Latte", "#edit-83"), ("House White", "#edit-85"), ("Order ahead", "#course-10"),
+  ] {
+    tab.press_in("Remove {title}", "enter")
+    expect not tab.is_visible("Edit {title}") and tab.is_focused(css(next))
+  }
+}
+
+test "the focus stays nearby when Escape drops an empty row" {
+  tab = open_tab("/")
+  tab.click("Add a dish to Soups")
+  tab.press("escape")
+  expect tab.is_focused("Edit Red Lentil")
+}
