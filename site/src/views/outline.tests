@@ -86,3 +86,18 @@ test "the focus stays nearby when Escape drops an empty row" {
   tab.press("escape")
   expect tab.is_focused("Edit Red Lentil")
 }
+
+test "whichever rows are removed, open or not, the focus goes to the next, or the last, or the name" (
+  picks: [(u8, Bool); 6],
+) {
+  tab = open_tab("/")
+  var rows: List<Int> = [81, 82, 83, 84, 85, 86]
+  for (pick, is_open) in picks {
+    at = Int(pick) % rows.size
+    id = rows.remove(at)
+    if is_open { tab.press_in(css("#edit-{id}"), "enter") }
+    tab.press_in(css("#block-{id} .line > [aria-label^=Remove]"), "space")
+    next = if rows.is_empty() { "#course-80" } else { "#edit-{rows[min(at, rows.size - 1)]}" }
+    expect tab.is_focused(css(next))
+  }
+}
