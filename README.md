@@ -71,6 +71,7 @@ The proofs are about calls that return, and don't show that the page never panic
 - A block that's too tall for the first page, under the title, but fits a later page's column, goes to the second page with all that follows it. That may leave columns empty or add a page. A block's height includes the headings that would be repeated above it.
 - A block that fits no page's column has one to itself, runs past its end, and is flagged. That flag is only in the preview and in Print's question, and puts no dot on the edition's tab.
 - A block that's empty when its form closes is dropped, which isn't a step of Undo. One that's left by a reload stays in the list, and isn't printed.
+- When a row is removed, or dropped for being empty, the focus goes to its course's next row, or else the one before, or else the course's name. A finger's tap on Remove doesn't move it, since that could bring up the keyboard.
 - Another tab's change clears Undo.
 - If the saved menu can't be read, the page warns and shows the sample. The old text isn't offered as a file. After the next change, it's only in the browser's storage, as "menu.unread".
 - Text is measured by the widths of Times, Helvetica and Courier. Widths in other scripts are estimates, and lines are always laid out from the left.

@@ -16,6 +16,15 @@ pub fn duplicate_block(id: Int) {
   desk.open(store.change(it => editing.duplicate_block(edit it, id)))
 }
 
+// For a row that's about to go, so that Tab carries on from where it was.
+pub fn focus_beside(id: Int) {
+  for course in store.menu.courses {
+    at = course.blocks.find_where(block => block.id == id) else continue
+    neighbor = course.blocks.get(at + 1) else course.blocks.get(at - 1)
+    Window.focus(if neighbor is some(row) { "edit-{row.id}" } else { "course-{course.id}" })
+  }
+}
+
 pub action remove_block(block: Block) {
   restart if running
 

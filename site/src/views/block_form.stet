@@ -10,7 +10,7 @@ import ./price_fields { PriceFields }
 
 pub view BlockForm(block: Block) {
   fn finish() {
-    if not block.is_blank() { Window.focus("edit-{block.id}") }
+    if block.is_blank() { commands.focus_beside(block.id) } else { Window.focus("edit-{block.id}") }
     desk.close()
   }
 

@@ -13,6 +13,12 @@ pub view BlockRow(block: Block, allowed: Set<Edition>) {
   live title = block_title(block)
   live is_open = desk.open_block == block.id
 
+  fn remove(event: PointerEvent) {
+    // On a phone, the course's name would bring up the keyboard.
+    if not event.touch { commands.focus_beside(block.id) }
+    commands.remove_block(block)
+  }
+
   <div class="block" id="block-{block.id}">
     <div class="line">
       <button
@@ -35,7 +41,7 @@ pub view BlockRow(block: Block, allowed: Set<Edition>) {
         class="ghost icon small"
         aria-label="Remove {@title}"
         data-tip="Remove to the shelf"
-        on.click={commands.remove_block(block)}
+        on.click={remove(event)}
       >
         <Icon name={icons.x}/>
       </button>

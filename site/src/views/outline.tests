@@ -1,4 +1,4 @@
-import test_tabs { css, open_tab }
+import test_tabs { css, open_blank_tab, open_tab }
 import ../reading { printed, show }
 
 with test_tabs
@@ -87,17 +87,24 @@ test "the focus stays nearby when Escape drops an empty row" {
   expect tab.is_focused("Edit Red Lentil")
 }
 
-test "whichever rows are removed, open or not, the focus goes to the next, or the last, or the name" (
-  picks: [(u8, Bool); 6],
-) {
+test "in whatever order rows go, open or not, the focus is on a neighbor, or the course's name" {
+  is_open = each(false, true)
   tab = open_tab("/")
-  var rows: List<Int> = [81, 82, 83, 84, 85, 86]
-  for (pick, is_open) in picks {
-    at = Int(pick) % rows.size
+  var rows: List<Int> = [41, 42, 43]
+  while not rows.is_empty() {
+    at = each(0..rows.size)
     id = rows.remove(at)
     if is_open { tab.press_in(css("#edit-{id}"), "enter") }
     tab.press_in(css("#block-{id} .line > [aria-label^=Remove]"), "space")
-    next = if rows.is_empty() { "#course-80" } else { "#edit-{rows[min(at, rows.size - 1)]}" }
+    next = if rows.is_empty() { "#course-40" } else { "#edit-{rows[min(at, rows.size - 1)]}" }
     expect tab.is_focused(css(next))
   }
+}
+
+test "a tap that removes a course's last row doesn't bring up the keyboard" {
+  tab = open_blank_tab()
+  tab.add_touch_screen()
+  tab.visit("/")
+  tab.tap("Remove Order ahead")
+  expect not tab.is_visible("Edit Order ahead") and not tab.is_focused(css("#course-10"))
 }
