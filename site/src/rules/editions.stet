@@ -28,7 +28,7 @@ fn is_ticked(block: Block, edition: Edition) -> Bool {
 }
 
 // It's a set meal, and one of its parts has no dish among these blocks.
-pub spec fn lacks_a_part(meal: Block, blocks: [Block]) -> Bool {
+spec fn lacks_a_part(meal: Block, blocks: [Block]) -> Bool {
   any part in meal.choices() { not blocks.any(it => it.kind is :dish and part.has(it.id)) }
 }
 
@@ -127,7 +127,19 @@ fn narrowed(course: Course, edition: Edition, ticked: [Block]) -> Course {
   Course { ..course, blocks: kept_blocks(course, edition, ticked) }
 }
 
+// Such a dish is always printed, so this can tell without working out the whole edition.
+pub fn has_ticked_dish(menu: Menu, edition: Edition, id: Int) -> Bool {
+  menu.courses.any(course => {
+    course.blocks.any(it => it.id == id and it.kind is :dish and is_ticked(it, edition))
+      and course.editions.has(edition)
+  })
+}
+
 pub fn printed_blocks(menu: Menu, edition: Edition) -> List<Block> {
+  claim every id: Int {
+    not has_ticked_dish(menu, edition, id) or result.any(it => it.id == id)
+  }
+
   claim every block in result { ticked_blocks(menu, edition).any(it => identical(it, block)) }
 
   // A guest is never sold a set meal without one of its parts.

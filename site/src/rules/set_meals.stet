@@ -1,5 +1,5 @@
 // Finds the set meals that name a dish which a guest can't have, or promise more than a dish does.
-import ./editions { printed_blocks, ticked_blocks }
+import ./editions { has_ticked_dish, printed_blocks, ticked_blocks }
 import ./menu { Block, Choice, Edition, Mark, Menu }
 
 // Why a set meal can't offer a dish: it's off the menu, or out of these of the meal's editions.
@@ -19,29 +19,26 @@ pub fn flags_on(meal: Block, menu: Menu) -> List<Flag> {
 
 fn why_missing(dish: Int, meal: Block, menu: Menu) -> Reason? {
   spec is_on_menu = has_id(menu.blocks(), dish)
-  spec is_always_beside_meal = every edition: Edition {
-    has_id(printed_blocks(menu, edition), dish) or not has_id(ticked_blocks(menu, edition), meal.id)
-  }
-
-  claim (result is none) == (is_on_menu and is_always_beside_meal)
   claim (result == Reason.removed) == not is_on_menu
 
   // It names just the meal's editions that lack the dish, each once and in order.
-  claim if result is some(:left_out(named)) {
-    every edition: Edition {
-      named.has(edition)
-        == (has_id(ticked_blocks(menu, edition), meal.id)
-          and not has_id(printed_blocks(menu, edition), dish))
+  claim every edition: Edition {
+    if is_on_menu
+        and ticked_blocks(menu, edition) returns ticked
+        and printed_blocks(menu, edition) returns printed {
+      (result is some(:left_out(named)) and named.has(edition))
+        == (has_id(ticked, meal.id) and not has_id(printed, dish))
     }
   }
 
   claim if result is some(:left_out(named)) {
-    every at in 1..named.size { Int(named[at - 1]) < Int(named[at]) }
+    not named.is_empty() and every at in 1..named.size { Int(named[at - 1]) < Int(named[at]) }
   }
 
   if not has_id(menu.blocks(), dish) { return Reason.removed }
   lacking = Edition.all.filter(edition => {
-    has_id(ticked_blocks(menu, edition), meal.id)
+    not has_ticked_dish(menu, edition, dish)
+      and has_id(ticked_blocks(menu, edition), meal.id)
       and not has_id(printed_blocks(menu, edition), dish)
   })
 
@@ -64,7 +61,7 @@ pub fn editions_without(meal: Block, menu: Menu) -> List<Edition> {
 
 pub data BrokenPromise { dish: Int, mark: Mark }
 
-pub spec fn breaks_promise(dish: Block, meal: Block, mark: Mark) -> Bool {
+spec fn breaks_promise(dish: Block, meal: Block, mark: Mark) -> Bool {
   meal.includes(dish.id)
     and mark.kind == :promise
     and meal.marks.has(mark.id)
