@@ -26,10 +26,10 @@ It opens on a sample café. Change that, or choose **New**, and then **Blank men
 | A legend lists exactly the marks used. | A mark is in an edition's legend if and only if it's on one of that edition's blocks. The foot reads each of those marks and its meaning, then the footer, and nothing else. Saving a mark never gives it another's letters, and saving or deleting one leaves the others as they were. | Which letters count as the same, that each page shows the foot, and that a file is refused if two of its marks share their letters. |
 | Empty courses disappear. | No course in an edition is empty, and one with a heading has a dish or a set meal. | The headings' text and places. |
 | Removing a dish flags its set meals. | After a dish or its course¹ is removed, every set meal that includes it has a flag for it. The flag for a dish that's only left out names just the meal's editions that lack it, and each flag is listed in just the editions that it affects. A set meal offers just those of its dishes that are in the edition, each in its own choice, in the meal's order. | Showing the flags, and the flags on names, prices and empty set meals. |
-| No printed set meal lacks a part. | Each part of a printed set meal has a dish in that edition. A set meal that's filled in and ticked, in a ticked course, is left out only if one of its parts has no such dish, and then has a flag in that edition which says so. | The flag's words, the dots and Print's question. |
+| No printed set meal lacks a part. | Each part of a printed set meal has a dish in that edition. A set meal that's filled in and ticked, in a ticked course, is left out only if one of its parts has no such dish, and then has a flag in that edition which says so.¹ Changing one part moves no other. | Passing over empty parts and dropping them, the flag's words, the dots and Print's question. |
 | A set meal keeps its promises, or is flagged. | If a printed set meal has a promise that one of its printed dishes lacks, it has a flag for that dish and mark. The flag is listed in just the editions that print both. | The flag's words, that no other such flag is raised, and the kinds of an older save's marks. |
 | What's put back returns to its place. | A block that's removed, alone or with its course, reaches the shelf, unless it's blank, and its place is recorded.² Later removing, putting back, deleting, moving and duplicating keep the recorded order of everything else. A block goes back to its own course, at its recorded place,² and a removed course comes back with it, as its copy on the shelf has it. Nothing else is changed, lost or doubled. Putting a block straight back undoes its removal.² | That many removals, put back in any order, give the same menu; where a moved or new block stands among the shelved ones; and the places of an older save. Random edits are compared with a model that only hides what's removed. |
-| Columns are even. | No other breaks on that many pages are better, of those that keep a block which only fits a later page off the first, where each column's target is its share of the whole by its room. Entries don't overlap. Even with the gaps stretched, only a block that has a column to itself, and is too tall for a later page's, can run past the end, and it's then flagged. | Measuring text, choosing the type size and the fewest pages, what each break costs, and that stretching levels the columns. |
+| Columns are even. | No other breaks on that many pages are better, of those that keep a block which only fits a later page off the first, where each column's target is its share of the whole by its room. Entries don't overlap. Even with the gaps stretched, only a block that has a column to itself, and is too tall for a later page's, can run past the end, and it's then flagged. | Measuring text, choosing the type size and the fewest pages, that a block which is kept off the first page lands on the second, what each break costs, and that stretching levels the columns. |
 
 ¹ If no two blocks share an id. ² If each id names one thing, and the menu is in the order of its recorded places. That every menu stays so is only tested, by random edits, and is checked or mended each time that a saved menu is read.
 
@@ -47,7 +47,7 @@ The proofs are about calls that return, and don't show that the page never panic
 ## Promises and warnings
 
 - Each mark is a promise, such as Vegan, or a warning, such as Contains nuts. Choose which in its form. A new mark starts as a promise.
-- In a menu that was saved before marks had kinds, one whose meaning begins with "Contains", in any case, is a warning, and any other is a promise.
+- In a menu that was saved before marks had kinds, one whose meaning begins with "Contains", in any case, is a warning, and any other is a promise. A menu that's been saved with kinds can't be read by an older copy of the page, so reload any tab that still has one.
 - A set meal with a promise is flagged for each dish that it offers without that mark, and the mark still prints. The flag counts in just the editions that print the meal with that dish. A dish that's ticked for none of the meal's editions isn't offered, and raises no such flag.
 - Warnings raise no flag.
 - No mark implies another, not even Vegan and Vegetarian. So a Vegetarian set meal is flagged for a dish that's only marked Vegan.

@@ -243,8 +243,8 @@ stet prove layout/compose.stet
 
 A course's dishes are printed backward
 rules/editions.stet
-- block.editions.has(edition) and not block.is_blank())
-+ block.editions.has(edition) and not block.is_blank()).reversed()
+- and can_be_served(block, ticked))
++ and can_be_served(block, ticked)).reversed()
 stet prove rules/editions.stet
 
 A new mark wipes out the others
@@ -264,3 +264,39 @@ layout/compose.stet
 - column.bottom <= @sheet.foot_top()
 + column.bottom < @sheet.foot_top()
 stet prove layout/compose.stet
+
+A set meal prints if any one of its parts has a dish
+rules/editions.stet
+- block.choices().all(part
++ block.choices().is_empty() or block.choices().any(part
+stet prove rules/editions.stet
+
+A set meal that's left out has no flag for it
+rules/proofreading.stet
+- if not editions.is_empty() { problems
++ if editions.size > 1 { problems
+stet prove rules/proofreading.stet
+
+Only a set meal's first part has to keep its promises
+rules/set_meals.stet
+- unmarked(dishes, promises, beside)
++ unmarked(meal.choices().first() else dishes, promises, beside)
+stet prove rules/set_meals.stet
+
+A block that just fits a later page stays on the first
+layout/compose.stet
+- span.top <= later_room
++ span.top < later_room
+stet prove layout/compose.stet
+
+A warning is flagged like a promise
+rules/set_meals.stet
+- filter(mark => mark.kind == :promise and
++ filter(mark =>
+stet test rules
+
+Only this edition's dishes settle the order of the sizes
+layout/strip.stet
+- price_tables(course.blocks, whole.blocks)
++ price_tables(course.blocks, whole.blocks.filter(it => course.blocks.has(it)))
+stet test layout

@@ -77,6 +77,7 @@ pub fn compose(menu: Menu, edition: Edition) -> Layout {
   Layout { edition, columns: stack_columns(shares, sheet), sheet }
 }
 
+// A column of this height is within its room, unless a later page's wouldn't hold it either.
 spec fn fits_if_it_can(height: Int, sheet: Sheet, column: Int) -> Bool {
   height <= room_of(sheet, column) or height > room_of(sheet, sheet.column_count)
 }

@@ -231,6 +231,17 @@ fn buns(count: Size, setup: Setup) -> Layout {
   compose(menu, :lunch)
 }
 
+// A column has 624 points of room on the first page, and 704 on the next. This note takes 648.
+test "a block that only fits a later page is on the second, wherever on the first it would fall" {
+  (before, after, columns) = (each(0, 1, 2, 28), each(0, 1, 40), each(1, 2, 3))
+  var blocks = List.filled_by(before + after, at => dish(at + 1, "Bun"))
+  blocks.insert(before, Block { id: 99, kind: :note, description: "Line\n".repeat(54) })
+  menu = Menu { title: "Café", courses: [Course { id: 0, blocks }], next_id: 100 }
+  layout = compose(set_up(menu, Setup { columns, text_size: :medium }), :lunch)
+  expect layout.page_of(99) == 1 and layout.findings() == []
+  expect not layout.columns_on(layout.page_count() - 1)[0].entries.is_empty()
+}
+
 test "an odd dish goes in the first column, and the second is stretched to end beside it" {
   layout = buns(21, Setup { text_size: :medium })
   expect layout.columns.map(column => column.entries.size) == [11, 10]

@@ -127,7 +127,7 @@ fn narrowed(course: Course, edition: Edition, ticked: [Block]) -> Course {
   Course { ..course, blocks: kept_blocks(course, edition, ticked) }
 }
 
-// Such a dish is always printed, so this can tell without working out the whole edition.
+// A dish that's ticked is always printed, so this can tell without working out the whole edition.
 pub fn has_ticked_dish(menu: Menu, edition: Edition, id: Int) -> Bool {
   menu.courses.any(course => {
     course.blocks.any(it => it.id == id and it.kind is :dish and is_ticked(it, edition))
@@ -149,6 +149,8 @@ pub fn printed_blocks(menu: Menu, edition: Edition) -> List<Block> {
 
   courses = printed_courses(menu, edition)
   printed = blocks_of(courses)
+
+  // A dish has no parts to lack, so each one that a printed set meal counted on is printed too.
   spec ticked = ticked_blocks(menu, edition)
   prove every course in menu.courses {
     every dish in course.blocks {
