@@ -37,12 +37,27 @@ Breaks are better if the columns that hold several blocks overflow less, then if
 
 The proofs are about calls that return, and don't show that the page never panics. They stop at the layout: drawing it, the editor, Undo, saving and printing are only tested. Random menus, with set meals, unticked courses, long names and real amounts, are laid out and read back by where things are.
 
+## Prices by edition
+
+All of this goes for set meals too.
+
+- **Own prices.** A size has a usual price, and may have an own price for an edition, which prints there instead and is never marked up or rounded. A blank one means none. A size may have own prices and no usual one.
+- **Markups.** An edition's markup is a whole percentage from 0 to 100, at first 0, and its step is 0.01, 0.05, 0.25, 0.50 or 1.00, at first 0.25. A usual price that's a number is raised by the markup, exactly, and then rounded up to a multiple of the step. At 0%, nothing is rounded. What was typed never changes.
+- Any other markup is refused, a blank one too, and the field says why. The markup is then what it was before that typing began, so "101" doesn't leave 10%.
+- **Sizes.** A size doesn't print in an edition that it's unticked for, and keeps its prices. A heading with no price left under it goes, and takes none of the shared columns. The order of the headings counts every size that has any price, whatever its ticks.
+- A dish whose sizes are all unticked for an edition counts as unticked there, until one is ticked again. A size that's ticked but has no price keeps the dish in, flagged. A new dish takes its course's sizes, but not their ticks or own prices.
+- **Flags.** Those for no price, a mistyped price and two prices for one size go by what each of the dish's editions prints, and count just where they're true. They name those editions, unless that's all of the dish's. So a dish that's in no edition has none of them. A set meal that's left out for lack of a part keeps them.
+- A usual price that isn't a number prints as typed. If it has a digit and would have been marked up, it's flagged, unless it's flagged as mistyped. That flag always names its editions.
+- Changing one edition's own prices, size ticks or markup changes no price in another.
+- An older save has no own prices, unticked sizes or markups. An older copy of the page ignores all three and drops them when it saves, so reload any tab that still has one.
+
 ## Set meals
 
 - A set meal is flagged in each edition that it's ticked for and that lacks one of its dishes. It's printed without that dish.
 - It's left out of an edition that has no dish for one of its parts, and then counts for neither its course nor the legend. It stays ticked, keeps its flags, and gets one more that names those editions. These flags count in those editions' dots and totals, and Print asks about them.
 - A part that's emptied keeps its place while the form is open, and goes when the form closes, which isn't a step of Undo. While it's empty, it isn't a part for printing or flags.
 - A set meal that has no parts at all is printed, and flagged.
+- It offers a dish that's sold in any size. If a part takes several lines, the later ones are indented.
 
 ## Promises and warnings
 
