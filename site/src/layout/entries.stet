@@ -14,6 +14,9 @@ const least_room_for_description = 150.0
 
 const leader_gap = 6.0
 
+// A part of a set meal indents its later lines, so that they don't read as another part.
+const part_hang = 14.0
+
 // A block reads as its name and marks, its prices, its description and then a set meal's dishes.
 pub spec fn reads_as(
   drawing: Drawing,
@@ -76,7 +79,7 @@ pub fn entry(
   choices = offered(block, printed)
   for at, dishes in choices {
     drawing.add_space(2)
-    drawing.add(paragraph(choice_words(dishes, at == 0, menu), text_width))
+    drawing.add(paragraph(choice_words(dishes, at == 0, menu), text_width, hang: part_hang))
   }
 
   if block.kind is :set_meal(_) { on_shade(drawing) } else { drawing }

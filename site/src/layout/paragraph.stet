@@ -49,19 +49,26 @@ pub fn tied(take all: List<Word>) -> List<Word> {
   all
 }
 
-pub fn paragraph(all: [Word], width: F64, alignment: Alignment = :left) -> Drawing {
+// Every line but the first is indented by `hang`.
+pub fn paragraph(
+  all: [Word],
+  width: F64,
+  alignment: Alignment = :left,
+  hang: F64 = 0.0,
+) -> Drawing {
   claim drawn(result.runs) == spelled(all)
 
   var parts = List<Word>()
-  for word in all { parts += split_to_fit(word, width) }
+  for word in all { parts += split_to_fit(word, width - hang) }
 
-  lines = wrap(parts, width)
+  lines = wrap(parts, width, width - hang)
   var drawing = Drawing {}
   for at, line in lines {
     invariant drawn(drawing.runs) == lines[..at].flat_map(it => spelled(it))
 
-    indent = if alignment == :center { (width - line_width(line)) / 2.0 } else { 0.0 }
-    drawing.add(set_line(line), indent: indent)
+    left = if at == 0 { 0.0 } else { hang }
+    spare = if alignment == :center { (width - left - line_width(line)) / 2.0 } else { 0.0 }
+    drawing.add(set_line(line), indent: left + spare)
   }
 
   drawing
@@ -80,7 +87,7 @@ fn line_width(line: [Word]) -> F64 {
   line.sum(word => word.space_before + word.width()) - line[0].space_before
 }
 
-fn wrap(all: [Word], width: F64) -> List<List<Word>> {
+fn wrap(all: [Word], first_width: F64, later_width: F64) -> List<List<Word>> {
   claim result.flat_map(line => spelled(line)) == spelled(all)
 
   var lines = List<List<Word>>(), start = 0, used = 0.0
@@ -93,6 +100,7 @@ fn wrap(all: [Word], width: F64) -> List<List<Word>> {
       all[at + 1..].find_where(next => not next.is_tied) else (all.size - at - 1)
     }
 
+    width = if lines.is_empty() { first_width } else { later_width }
     if at > start and used + word.space_before + line_width(all[at..at + 1 + followers]) > width {
       lines.push(all[start..at])
       (start, used) = (at, 0.0)

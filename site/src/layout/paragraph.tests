@@ -30,9 +30,15 @@ test "a centered line has the same room on each side" {
     == [(29.0, 71.0)]
 }
 
+test "later lines can be indented, which leaves them less room" {
+  expect paragraph(typed("leek and pea soup pot"), 48.0, hang: 12.0).runs
+      .map(run => (run.x, run.text))
+    == [(0.0, "leek and"), (12.0, "pea"), (12.0, "soup"), (12.0, "pot")]
+}
+
 test "no letter is lost, and none runs past the edge" (text: Text, extra_width: u8) {
   width = 60.0 + F64(extra_width)
-  runs = paragraph(typed(text), width).runs
+  runs = paragraph(typed(text), width, hang: each(0.0, 14.0)).runs
   expect runs.map(run => run.text.replace(" ", "")).join("") == unicode.words(text).join("")
   expect runs.all(run => run.right() <= width + 0.001)
 }

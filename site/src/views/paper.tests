@@ -74,3 +74,12 @@ test "Cup comes before Bowl in every edition if any soup lists them so" {
     }
   }
 }
+
+test "a part of a set meal that wraps is indented, and the next part isn't" {
+  tab = still_tab()
+  show(tab, "Dinner")
+  expect printed(tab, "joiner") == ["or", "with", "or", "with"]
+  [_, main, wrapped, sweet] = boxes(tab, "[data-role=joiner]") else panic("it has four joiners")
+  expect main.y < wrapped.y < sweet.y
+  expect wrapped.x > main.x + 10.0 and (sweet.x - main.x).abs() < 1.0
+}
