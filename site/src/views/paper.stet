@@ -72,7 +72,8 @@ view PlacedEntry(placed: Placed, width: F64, is_chosen: Bool, is_flagged: Bool, 
       if entry.body.is_shaded {
         <rect class="shade" x="-7" rx="2" width={width + 14.0} height={entry.body.height}/>
       }
-      <rect class="halo" x="-9" y="-2" rx="4" width={width + 18.0} height={entry.body.height + 4}/>
+      // The size headings end where the entry begins, so the outline can't reach above it.
+      <rect class="halo" x="-9" y="1" rx="4" width={width + 18.0} height={entry.body.height + 1}/>
       <Shapes drawing={entry.body}/>
       if is_flagged { <path class="pennant" d="M-20 14V0l9 3.5-9 3.5"/> }
     </g>

@@ -83,3 +83,16 @@ test "a part of a set meal that wraps is indented, and the next part isn't" {
   expect main.y < wrapped.y < sweet.y
   expect wrapped.x > main.x + 10.0 and (sweet.x - main.x).abs() < 1.0
 }
+
+test "the outline of an open or flagged dish is clear of the size headings, and holds its mark" {
+  set_time_limit(120s)
+  tab = still_tab()
+  show(tab, "Design")
+  tab.click(each("Classic", "Modern", "Typewriter"))
+  show(tab, "Dishes")
+  tab.click("Edit Roasted Tomato")
+  tab.type("Price 1", "5..0")
+  (outline, heading) = (boxes(tab, ".chosen.flagged .halo")[0], boxes(tab, "[data-role=size]")[0])
+  expect heading.y + heading.height <= outline.y
+  expect outline.y < boxes(tab, ".chosen .outline")[0].y
+}
