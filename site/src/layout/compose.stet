@@ -41,11 +41,16 @@ pub fn compose(menu: Menu, edition: Edition) -> Layout {
 
   // Each of those entries has the whole of its block.
   claim if printed_blocks(menu, edition) returns printed {
-    are_whole(bodies_in(result.columns), printed, menu, printed)
+    are_whole(bodies_in(result.columns), printed, menu, edition, printed)
   }
 
   // The columns are the edition's strip, cut at the best breaks.
-  claim if strip(printed_courses(menu, edition), menu, result.sheet.column_width()) returns whole
+  claim if strip(
+    printed_courses(menu, edition),
+    menu,
+    edition,
+    result.sheet.column_width(),
+  ) returns whole
       and spans_of(whole) returns measured
       and slots_for(measured, result.sheet) returns slots {
     any ends: List<Int> {
@@ -69,7 +74,7 @@ pub fn compose(menu: Menu, edition: Edition) -> Layout {
 
   courses = printed_courses(menu, edition)
   sheet = Sheet.new(menu, edition, best_zoom(courses, menu, edition))
-  pieces = strip(courses, menu, sheet.column_width())
+  pieces = strip(courses, menu, edition, sheet.column_width())
   spans = spans_of(pieces)
   ends = best_breaks(spans, sheet)
   shares = cut(pieces, ends)
@@ -137,15 +142,15 @@ fn best_zoom(courses: [Course], menu: Menu, edition: Edition) -> Int {
   )
   if larger.is_empty() { return text_size.least }
   smallest = Sheet.new(menu, edition, text_size.least)
-  fewest = pages_on(smallest, courses, menu) else return text_size.least
+  fewest = pages_on(smallest, courses, menu, edition) else return text_size.least
 
   // A size may fit when a smaller one doesn't, as descriptions widen to run under the prices, so
   // they're all tried. Most are ruled out without being set.
-  unbroken = strip(courses, menu, endless_width)
+  unbroken = strip(courses, menu, edition, endless_width)
   larger.last_where(zoom => {
     sheet = Sheet.new(menu, edition, zoom)
     pages_needed(least_spans(unbroken, sheet.column_width()), sheet) <= fewest
-      and pages_on(sheet, courses, menu) is some(pages)
+      and pages_on(sheet, courses, menu, edition) is some(pages)
       and pages <= fewest
   }) else text_size.least
 }
@@ -170,9 +175,9 @@ fn least_spans(unbroken: [Piece], width: F64) -> List<Span> {
 }
 
 // This is none if the type is too large for the columns.
-fn pages_on(sheet: Sheet, courses: [Course], menu: Menu) -> Int? {
+fn pages_on(sheet: Sheet, courses: [Course], menu: Menu, edition: Edition) -> Int? {
   if sheet.zoom > 100 and sheet.column_width() < comfortable_width { return none }
-  spans = spans_of(strip(courses, menu, sheet.column_width()))
+  spans = spans_of(strip(courses, menu, edition, sheet.column_width()))
   if spans.any(span => span.bottom - span.top > sheet.room(0)) {
     none
   } else {

@@ -4,10 +4,10 @@ import unicode
 import ../rules/amounts { PriceStyle }
 import ../rules/design { Paper, Setup, Typeface }
 import ../rules/fixtures { dish }
-import ../rules/menu { Block }
+import ../rules/menu { Block, Price }
 import ../sample { sample_menu }
 import ./drawing { Drawing, Role, Run }
-import ./random_menus { Amount, Serving, random_menu }
+import ./random_menus { Amount, Serving, priced_by_edition, random_menu }
 
 // A line may end anywhere, even inside a long word, so text is compared without its spaces.
 fn squeezed(text: Str) -> Text { unicode.words(text).join("") }
@@ -18,14 +18,22 @@ fn texts(runs: [Run], role: Role) -> List<Text> {
   runs.filter(run => run.role == role).map(run => run.text)
 }
 
+// What an edition should print for a size, if anything.
+fn expected_amount(price: Price, menu: Menu, edition: Edition) -> Text? {
+  own = price.own.get(edition) else " "
+  typed = if own == " " { price.amount } else { own }
+  amount = Amount.all.first_where(it => it.typed == typed) else panic("no such amount")
+  if amount is :blank { return none }
+  amount.printed.split('|').list()[Int(menu.price_style)]
+}
+
 // The text that should be under each heading.
-fn expected_prices(block: Block, style: PriceStyle) -> List<(Text, Text)> {
+fn expected_prices(block: Block, menu: Menu, edition: Edition) -> List<(Text, Text)> {
   var cells = Map<Text, List<Text>>()
   for price in block.prices {
     serving = Serving.all.first_where(it => it.typed == price.size) else panic("no such size")
-    amount = Amount.all.first_where(it => it.typed == price.amount) else panic("no such amount")
-    if block.kind is :note or amount is :blank { continue }
-    cells.get_or_insert(serving.heading, []).push(amount.printed.split('|').list()[Int(style)])
+    amount = expected_amount(price, menu, edition) else continue
+    if block.kind is not :note { cells.get_or_insert(serving.heading, []).push(amount) }
   }
 
   cells.map((heading, amounts) => (heading, amounts.join(" / "))).sorted()
@@ -50,7 +58,8 @@ fn expected_courses(menu: Menu, edition: Edition) -> List<Course> {
 
 fn is_filled_in(block: Block) -> Bool {
   squeezed(block.name + block.description) != ""
-    or expected_prices(block, :plain).size > 0
+    or (block.kind is not :note
+      and block.prices.any(it => it.amount != " " or it.own.any((_, own) => own != " ")))
     or (block.kind is :set_meal(parts) and parts.any(part => part != []))
 }
 
@@ -102,7 +111,7 @@ fn expect_legible(drawing: Drawing, width: F64) {
   }
 }
 
-fn expect_column(column: Column, width: F64, menu: Menu, courses: [Course]) {
+fn expect_column(column: Column, width: F64, menu: Menu, edition: Edition, courses: [Course]) {
   printed = courses.flat_map(course => course.blocks)
   var above = List<Run>()
   for at, entry in column.entries {
@@ -116,10 +125,12 @@ fn expect_column(column: Column, width: F64, menu: Menu, courses: [Course]) {
     above += entry.lead.runs
     prices = entry.body.runs.filter(run => run.role == :price)
     expect prices.map(price => (size_above(price, above), price.text)).sorted()
-      == expected_prices(block, menu.price_style)
+      == expected_prices(block, menu, edition)
 
     // Only a price that was given no size may go without a heading.
-    if block.prices.any(price => price.size != "" and price.amount != " ") {
+    if block.prices.any(
+      price => price.size != "" and expected_amount(price, menu, edition) is not none
+    ) {
       headings = above[(above.find_last_where(run => run.role == :course) else 0)..]
       expect prices.is_empty() or headings.any(run => run.role == :size)
     }
@@ -136,7 +147,7 @@ fn expect_rules_kept(menu: Menu, edition: Edition) {
   expect entries.map(entry => entry.block)
     == courses.flat_map(course => course.blocks.map(it => it.id))
   for column in layout.columns {
-    expect_column(column, sheet.column_width(), menu, courses)
+    expect_column(column, sheet.column_width(), menu, edition, courses)
     if column.bottom > sheet.foot_top() and not column.entries.is_empty() {
       [entry] = column.entries else panic("several blocks run over the legend")
       expect sheet.margin + entry.lead.height + entry.body.height > sheet.foot_top()
@@ -166,7 +177,8 @@ test "any menu keeps the rules on paper" (
   price_style: PriceStyle,
   edition: Edition,
 ) {
-  expect_rules_kept(set_up(Menu { ..random_menu(seed), typeface, price_style }, setup), edition)
+  menu = set_up(Menu { ..random_menu(seed), typeface, price_style }, setup)
+  expect_rules_kept(priced_by_edition(menu, seed), edition)
 }
 
 test "a block that's too tall pushes no other past the end of a column" {
@@ -199,8 +211,9 @@ test "a dish that fits no page has a column to itself, runs over and is flagged"
 
 fn expect_largest_type(menu: Menu) {
   zooms = List.filled_by(16, at => 85 + 3 * at)
-  pages =
-    zooms.map(zoom => pages_on(Sheet(menu, :lunch, zoom), expected_courses(menu, :lunch), menu))
+  pages = zooms.map(
+    zoom => pages_on(Sheet(menu, :lunch, zoom), expected_courses(menu, :lunch), menu, :lunch)
+  )
   best = pages.find_last_where(
     it => it is some(count) and pages[0] is some(fewest) and count <= fewest
   ) else 0
@@ -221,7 +234,7 @@ test "a size that fits is found, even if the one below it doesn't fit" {
   expect_largest_type(menu)
   layout = compose(menu, :lunch)
   smaller = Sheet(menu, :lunch, layout.sheet.zoom - 3)
-  expect pages_on(smaller, expected_courses(menu, :lunch), menu) != layout.page_count()
+  expect pages_on(smaller, expected_courses(menu, :lunch), menu, :lunch) != layout.page_count()
 }
 
 fn buns(count: Size, setup: Setup) -> Layout {

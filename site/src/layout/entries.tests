@@ -5,7 +5,7 @@ import ./price_grid { PriceGrid }
 
 fn set_alone(block: Block, width: F64) -> Drawing {
   menu = small_menu()
-  grid = PriceGrid(price_tables([block], [block])[0], menu, width)
+  grid = PriceGrid(price_tables([block], [block], :lunch)[0], menu, width)
   entry(block, grid.rows[0], grid.room, width, menu, printed_blocks(menu, :lunch))
 }
 

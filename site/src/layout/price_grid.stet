@@ -1,7 +1,8 @@
 // Gives a price table's columns their places. Headings and prices are both set by `row`, so a price
 // ends exactly where its heading does.
-import ../rules/menu { Block, Menu }
+import ../rules/menu { Block, Edition, Menu }
 import ../rules/price_tables { PriceTable, heading_of }
+import ../rules/pricing { printed_amount }
 import ./drawing { Drawing, Letter, Role, Run, drawn, letters }
 import ./fonts { Font }
 import ./style { font }
@@ -17,21 +18,26 @@ pub type PriceGrid {
 }
 
 // A block's prices, in the order of their headings.
-pub spec fn price_letters(block: Block, headings: [Text], menu: Menu) -> [Letter] {
-  headings.flat_map(heading => letters(amounts_under(heading, block, menu), :price))
+pub spec fn price_letters(
+  block: Block,
+  headings: [Text],
+  menu: Menu,
+  edition: Edition,
+) -> [Letter] {
+  headings.flat_map(heading => letters(amounts_under(heading, block, menu, edition), :price))
 }
 
-spec fn amounts_under(heading: Text, block: Block, menu: Menu) -> [u8] {
-  block.filled_prices()
+spec fn amounts_under(heading: Text, block: Block, menu: Menu, edition: Edition) -> [u8] {
+  block.prices_in(edition)
     .filter(price => heading_of(price) == heading)
-    .map(price => menu.price_style.format(price.amount))
+    .map(price => printed_amount(price, edition, menu))
     .join(" / ")
 }
 
 pub fn PriceGrid.new(table: PriceTable, menu: Menu, width: F64) -> PriceGrid {
   claim result.rows.size == table.blocks.size
   claim every at, block in table.blocks {
-    drawn(result.rows[at].runs) == price_letters(block, table.headings, menu)
+    drawn(result.rows[at].runs) == price_letters(block, table.headings, menu, table.edition)
   }
 
   (heading_font, price_font) = (font(menu.typeface, :size), font(menu.typeface, :price))
@@ -53,21 +59,21 @@ fn amounts_of(block: Block, table: PriceTable, menu: Menu) -> List<Text> {
   proved require table.blocks.has(block)
   claim result.size == table.headings.size
   claim every column, heading in table.headings {
-    result[column] == amounts_under(heading, block, menu)
+    result[column] == amounts_under(heading, block, menu, table.edition)
   }
 
   claim result.flat_map(text => letters(text, :price))
-      == price_letters(block, table.headings, menu) by {
+      == price_letters(block, table.headings, menu, table.edition) by {
     flat_map_same(
       result,
       text => letters(text, :price),
       table.headings,
-      heading => letters(amounts_under(heading, block, menu), :price),
+      heading => letters(amounts_under(heading, block, menu, table.edition), :price),
     )
   }
 
   table.cells(block)
-    .map(cell => cell.map(price => menu.price_style.format(price.amount)).join(" / "))
+    .map(cell => cell.map(price => printed_amount(price, table.edition, menu)).join(" / "))
 }
 
 // `shrink` is under 1 if the prices have to be set smaller to fit at all.

@@ -46,11 +46,10 @@ fn phrase(edit rng: Rng, most_words: Int) -> Text {
 
 fn ticks(edit rng: Rng) -> Set<Edition> { Set.of(Edition.all.filter(_ => rng.below(5) > 0)) }
 
+fn amount(edit rng: Rng) -> Text { Amount.all[rng.below(Amount.all.size)].typed }
+
 fn price(edit rng: Rng) -> Price {
-  Price {
-    size: Serving.all[rng.below(Serving.all.size)].typed,
-    amount: Amount.all[rng.below(Amount.all.size)].typed,
-  }
+  Price { size: Serving.all[rng.below(Serving.all.size)].typed, amount: amount(edit rng) }
 }
 
 // Mark 6 has been deleted.
@@ -107,5 +106,26 @@ pub fn random_menu(seed: u32) -> Menu {
   }
 
   fill_set_meals(edit rng, edit menu)
+  menu
+}
+
+// Draws afresh how one edition is priced, and changes nothing else.
+pub fn repriced(take menu: Menu, edition: Edition, seed: u32) -> Menu {
+  var rng = random.new(Int(seed) * 3 + Int(edition))
+  rarity = [2, 4, 1000][rng.below(3)]
+  for edit course in menu.courses {
+    for edit it in course.blocks {
+      for edit size in it.prices {
+        size.own.swap_remove(edition)
+        if rng.below(rarity) == 0 { size.own[edition] = amount(edit rng) }
+      }
+    }
+  }
+
+  menu
+}
+
+pub fn priced_by_edition(take menu: Menu, seed: u32) -> Menu {
+  for edition in Edition.all { menu = repriced(menu, edition, seed) }
   menu
 }

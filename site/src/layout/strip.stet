@@ -2,7 +2,7 @@
 // piece below it, so no column can end with one.
 import ../rules/balance { Span }
 import ../rules/design { Typeface }
-import ../rules/menu { Block, Course, Menu, blocks_of, in_order }
+import ../rules/menu { Block, Course, Edition, Menu, blocks_of, in_order }
 import ../rules/price_tables { PriceTable, has_each_size_once, price_tables }
 import ./drawing { Drawing }
 import ./entries { entry, reads_as }
@@ -29,32 +29,56 @@ pub data Piece {
 }
 
 // The drawing has all of this block and nothing else.
-spec fn is_all_of(block: Block, body: Drawing, menu: Menu, printed: [Block]) -> Bool {
+spec fn is_all_of(
+  block: Block,
+  body: Drawing,
+  menu: Menu,
+  edition: Edition,
+  printed: [Block],
+) -> Bool {
   opaque
 
   any headings: List<Text> {
-    has_each_size_once(headings, block)
-      and reads_as(body, block, price_letters(block, headings, menu), menu, printed)
+    has_each_size_once(headings, block, edition)
+      and reads_as(body, block, price_letters(block, headings, menu, edition), menu, printed)
   }
 }
 
-pub spec fn are_whole(bodies: [Drawing], blocks: [Block], menu: Menu, printed: [Block]) -> Bool {
+pub spec fn are_whole(
+  bodies: [Drawing],
+  blocks: [Block],
+  menu: Menu,
+  edition: Edition,
+  printed: [Block],
+) -> Bool {
   bodies.size == blocks.size
-    and every at, block in blocks { is_all_of(block, bodies[at], menu, printed) }
+    and every at, block in blocks { is_all_of(block, bodies[at], menu, edition, printed) }
 }
 
-pub fn strip(courses: [Course], menu: Menu, width: F64) -> List<Piece> {
+pub fn strip(courses: [Course], menu: Menu, edition: Edition, width: F64) -> List<Piece> {
   claim result.map(piece => piece.block) == in_order(courses).map(block => block.id)
-  claim are_whole(result.map(piece => piece.body), in_order(courses), menu, in_order(courses))
+  claim are_whole(
+    result.map(piece => piece.body),
+    in_order(courses),
+    menu,
+    edition,
+    in_order(courses),
+  )
 
   printed = blocks_of(courses)
   var pieces = List<Piece>()
   for at, course in courses {
-    invariant are_whole(pieces.map(piece => piece.body), in_order(courses[..at]), menu, printed)
+    invariant are_whole(
+      pieces.map(piece => piece.body),
+      in_order(courses[..at]),
+      menu,
+      edition,
+      printed,
+    )
 
     // With no heading between them, this course's prices could be read under the last one's sizes.
     must_label = at > 0 and not course.has_heading()
-    blocks = set_blocks(course, must_label, menu, printed, width)
+    blocks = set_blocks(course, must_label, menu, edition, printed, width)
     pieces += under_heading(blocks, course, menu.typeface, width)
   }
 
@@ -101,14 +125,15 @@ fn set_blocks(
   course: Course,
   must_label: Bool,
   menu: Menu,
+  edition: Edition,
   printed: [Block],
   width: F64,
 ) -> List<Piece> {
   claim result.map(piece => piece.block) == course.blocks.map(block => block.id)
-  claim are_whole(result.map(piece => piece.body), course.blocks, menu, printed)
+  claim are_whole(result.map(piece => piece.body), course.blocks, menu, edition, printed)
 
   whole = menu.courses.first_where(it => it.id == course.id) else panic("it isn't on the menu")
-  tables = price_tables(course.blocks, whole.blocks)
+  tables = price_tables(course.blocks, whole.blocks, edition)
   is_labeled = must_label or tables.any(table => table.has_sizes())
   var pieces = List<Piece>()
   for at, table in tables {
@@ -118,6 +143,7 @@ fn set_blocks(
       pieces.map(piece => piece.body),
       tables[..at].flat_map(done => done.blocks),
       menu,
+      edition,
       printed,
     )
 
@@ -137,7 +163,7 @@ fn set_table(
   width: F64,
 ) -> List<Piece> {
   claim result.map(piece => piece.block) == table.blocks.map(block => block.id)
-  claim are_whole(result.map(piece => piece.body), table.blocks, menu, printed)
+  claim are_whole(result.map(piece => piece.body), table.blocks, menu, table.edition, printed)
 
   grid = PriceGrid(table, menu, width)
   sizes = if is_labeled { grid.headings } else { Drawing {} }
@@ -147,11 +173,11 @@ fn set_table(
   for at, block in table.blocks {
     invariant pieces.size == at
     invariant every done, piece in pieces {
-      is_all_of(table.blocks[done], piece.body, menu, printed)
+      is_all_of(table.blocks[done], piece.body, menu, table.edition, printed)
     }
 
     body = entry(block, grid.rows[at], grid.room, width, menu, printed)
-    prove is_all_of(block, body, menu, printed)
+    prove is_all_of(block, body, menu, table.edition, printed)
     gap = Drawing { height: gap_between_blocks }
     pieces.push(Piece {
       block: block.id,

@@ -1,7 +1,9 @@
 import ../rules/editions { printed_courses }
 import ../rules/fixtures { dish, only, small_menu }
 
-fn lunch_strip(menu: Menu) -> List<Piece> { strip(printed_courses(menu, :lunch), menu, 250.0) }
+fn lunch_strip(menu: Menu) -> List<Piece> {
+  strip(printed_courses(menu, :lunch), menu, :lunch, 250.0)
+}
 
 fn words_of(drawing: Drawing) -> Text { drawing.runs.map(run => run.text).join(" ") }
 

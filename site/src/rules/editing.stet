@@ -40,7 +40,7 @@ fn first_prices(course: Course, kind: Kind) -> List<Price> {
   if kind is :note { return [] }
   neighbors = course.blocks.filter(block => block.kind == kind and not block.prices.is_empty())
   fullest = neighbors.max_by(block => block.prices.size) else return [Price {}]
-  fullest.prices.map(price => Price { size: price.size })
+  fullest.prices.map(price => Price { size: price.size, own: Map() })
 }
 
 pub fn change_block(edit menu: Menu, id: Int, change: fn(edit Block)) {

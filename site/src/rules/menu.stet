@@ -38,9 +38,10 @@ data MarkV1 { id: Int, code: Text, meaning: Text }
 
 pub MarkV1 is Json
 
-// Both parts are kept as they were typed, so that a price can be "MP" and a slip is never lost. A
+// A size and its prices: `amount` is the usual one, and `own` has those that editions print
+// instead. All are kept as they were typed, so that a price can be "MP" and a slip is never lost. A
 // dish that comes in just one size leaves `size` blank.
-pub data Price { size: Text = "", amount: Text = "" }
+pub data Price { size: Text = "", amount: Text = "", own: Map<Edition, Text> = Map() }
 
 // One part of a set meal: the ids of the dishes from which a guest picks one.
 pub type Choice = List<Int>
@@ -104,6 +105,25 @@ pub fn as_seen(text: Str) -> Text {
   unicode.nfc(unicode.words(parts.join("")).join(" "))
 }
 
+pub fn Price.own_amount(self, edition: Edition) -> Text { @own.get(edition) else "" }
+
+pub fn Price.has_own(self, edition: Edition) -> Bool {
+  @own.get(edition) is some(typed) and not is_blank(typed)
+}
+
+// The price that an edition goes by, as it was typed.
+pub fn Price.amount_in(self, edition: Edition) -> Text {
+  if @has_own(edition) { @own_amount(edition) } else { @amount }
+}
+
+pub fn Price.is_filled(self) -> Bool {
+  not is_blank(@amount) or Edition.all.any(edition => @has_own(edition))
+}
+
+pub fn Price.is_printed_in(self, edition: Edition) -> Bool {
+  @has_own(edition) or not is_blank(@amount)
+}
+
 pub fn Block.is_food(self) -> Bool { @kind is not :note }
 
 // A block that was added and never filled in.
@@ -114,8 +134,14 @@ pub fn Block.is_blank(self) -> Bool {
     and @choices().is_empty()
 }
 
+// The sizes that have any price, in any edition.
 pub fn Block.filled_prices(self) -> List<Price> {
-  if @is_food() { @prices.filter(price => not is_blank(price.amount)) } else { [] }
+  if @is_food() { @prices.filter(price => price.is_filled()) } else { [] }
+}
+
+// The sizes that have a price to print in this edition.
+pub fn Block.prices_in(self, edition: Edition) -> List<Price> {
+  if @is_food() { @prices.filter(price => price.is_printed_in(edition)) } else { [] }
 }
 
 // A set meal's parts as its form has them, where one that was emptied keeps its place.

@@ -1,6 +1,6 @@
 // Builds the price columns that a course's dishes share.
 import unicode
-import ./menu { Block, Price, as_seen, is_blank }
+import ./menu { Block, Edition, Price, as_seen, is_blank }
 import ./size_order { SizeOrder }
 
 // More columns than this would squeeze the names, so a dish that would add one starts a new table.
@@ -14,17 +14,18 @@ pub fn heading_of(price: Price) -> Text {
   if is_blank(price.size) { each } else { unicode.upper(as_seen(price.size)) }
 }
 
-// Neighbors in a course, and the headings of the columns that they share.
+// Neighbors in a course, and the headings of the columns that they share in one edition.
 pub type PriceTable {
+  pub readonly edition: Edition,
   pub readonly headings: List<Text> = [],
   pub readonly blocks: List<Block> = [],
 }
   // Every price has a column, no size has two, and no column is empty.
   claim every block in @blocks {
-    every price in block.filled_prices() { @headings.has(heading_of(price)) }
+    every price in block.prices_in(@edition) { @headings.has(heading_of(price)) }
   }
   claim are_distinct(@headings)
-  claim every heading in @headings { @blocks.any(block => is_sold_as(block, heading)) }
+  claim every heading in @headings { @blocks.any(block => is_sold_as(block, heading, @edition)) }
 
 spec fn are_distinct(headings: [Text]) -> Bool {
   every later in 0..headings.size {
@@ -32,27 +33,28 @@ spec fn are_distinct(headings: [Text]) -> Bool {
   }
 }
 
-pub spec fn has_each_size_once(headings: [Text], block: Block) -> Bool {
+pub spec fn has_each_size_once(headings: [Text], block: Block, edition: Edition) -> Bool {
   are_distinct(headings)
-    and every price in block.filled_prices() { headings.has(heading_of(price)) }
+    and every price in block.prices_in(edition) { headings.has(heading_of(price)) }
 }
 
-spec fn is_sold_as(block: Block, heading: Text) -> Bool {
-  block.filled_prices().any(price => heading_of(price) == heading)
+spec fn is_sold_as(block: Block, heading: Text, edition: Edition) -> Bool {
+  block.prices_in(edition).any(price => heading_of(price) == heading)
 }
 
 // `whole_course` has the course's blocks in every edition, which settle the order of the headings.
-pub fn price_tables(blocks: [Block], whole_course: [Block]) -> List<PriceTable> {
+pub fn price_tables(blocks: [Block], whole_course: [Block], edition: Edition) -> List<PriceTable> {
   claim identical(result.flat_map(table => table.blocks), blocks)
+  claim every table in result { table.edition == edition }
 
   order = SizeOrder(whole_course.map(sizes_listed_by))
-  var tables = List<PriceTable>(), current = PriceTable {}
+  var tables = List<PriceTable>(), current = PriceTable { edition }
   for at, block in blocks {
     invariant identical(tables.flat_map(table => table.blocks) + current.blocks, blocks[..at])
 
     if not current.has_room_for(block) {
       tables.push(current.arranged_by(order))
-      current = PriceTable {}
+      current = PriceTable { edition }
     }
 
     current.add(block)
@@ -68,7 +70,7 @@ fn sizes_listed_by(block: Block) -> List<Text> {
 }
 
 fn PriceTable.arranged_by(take self, order: SizeOrder) -> PriceTable {
-  claim identical(result.blocks, old @blocks)
+  claim identical(result.blocks, old @blocks) and result.edition == old @edition
 
   @headings = order.arrange(@headings)
   self
@@ -84,26 +86,26 @@ pub fn PriceTable.cells(self, block: Block) -> List<List<Price>> {
   }
 
   claim every price: Price {
-    block.filled_prices().has(price) == result.any(cell => cell.has(price))
+    block.prices_in(@edition).has(price) == result.any(cell => cell.has(price))
   }
 
-  prices = block.filled_prices()
+  prices = block.prices_in(@edition)
   @headings.map(heading => prices.filter(price => heading_of(price) == heading))
 }
 
 // Whether any price has a size. If none has, the table can do without its heading.
 pub fn PriceTable.has_sizes(self) -> Bool {
-  @blocks.any(block => block.filled_prices().any(price => not is_blank(price.size)))
+  @blocks.any(block => block.prices_in(@edition).any(price => not is_blank(price.size)))
 }
 
 fn PriceTable.has_room_for(self, block: Block) -> Bool {
-  prices = block.filled_prices()
+  prices = block.prices_in(@edition)
   widest_alone = max(@headings.size, merged([], prices).size)
   merged(@headings, prices).size <= max(widest_alone, most_shared_columns)
 }
 
 fn PriceTable.add(edit self, block: Block) {
-  @headings = merged(@headings, block.filled_prices())
+  @headings = merged(@headings, block.prices_in(@edition))
   @blocks.push(block)
 }
 

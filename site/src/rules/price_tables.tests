@@ -2,12 +2,12 @@ import ./fixtures { dish }
 import ./pasting { Pasting }
 
 fn headings_of(blocks: [Block]) -> List<Text> {
-  price_tables(blocks, blocks).map(table => table.headings.join("|"))
+  price_tables(blocks, blocks, :lunch).map(table => table.headings.join("|"))
 }
 
 fn rows_of(blocks: [Block]) -> List<Text> {
   var rows = List<Text>()
-  for table in price_tables(blocks, blocks) {
+  for table in price_tables(blocks, blocks, :lunch) {
     for block in table.blocks {
       rows.push(table.cells(block).map(cell => cell.map(price => price.amount).join("/")).join("|"))
     }
@@ -89,10 +89,22 @@ test "dishes that disagree about other sizes don't unsettle a table" {
 }
 
 test "two sizes are put in order by way of a third, which isn't printed" {
-  tables = price_tables(sold_as(["Bowl", "Cup"]), sold_as(["Bowl", "Cup", "Cup Mug", "Mug Bowl"]))
+  tables =
+    price_tables(sold_as(["Bowl", "Cup"]), sold_as(["Bowl", "Cup", "Cup Mug", "Mug Bowl"]), :lunch)
   expect tables[0].headings == ["CUP", "BOWL"]
 }
 
 test "a size that a dish lists twice running doesn't unsettle the order" {
   expect headings_of(sold_as(["Bowl", "Cup", "Cup Cup Bowl"])) == ["CUP|BOWL"]
+}
+
+test "a size that only has another edition's price gets no column, but still settles the order" {
+  var soups = sold_as(["Bowl", "Cup", "Cup Mug Bowl"])
+  for edit price in soups[2].prices {
+    price.amount = ""
+    price.own[:dinner] = "6"
+  }
+
+  expect headings_of(soups) == ["CUP|BOWL"]
+  expect price_tables(soups, soups, :dinner)[0].headings == ["CUP", "MUG", "BOWL"]
 }

@@ -2,7 +2,7 @@ import icons { Icon }
 import ../commands
 import ../desk
 import ../rules/editions { marks_on }
-import ../rules/menu { Block, Edition }
+import ../rules/menu { Block, Edition, is_blank }
 import ../store
 import ../wording { block_title, noun }
 import ./block_form { BlockForm }
@@ -52,8 +52,9 @@ pub view BlockRow(block: Block, allowed: Set<Edition>) {
 }
 
 view Details(block: Block) {
-  live prices =
-    block.filled_prices().map(price => "{price.size} {store.menu.price_style.format(price.amount)}")
+  live prices = block.filled_prices()
+    .filter(price => not is_blank(price.amount))
+    .map(price => "{price.size} {store.menu.price_style.format(price.amount)}")
 
   <small>
     if block.kind is not :dish { <span class="kind">{noun(block.kind)}</span> }
