@@ -23,7 +23,7 @@ fn expected_amount(price: Price, menu: Menu, edition: Edition) -> Text? {
   own = price.own.get(edition) else " "
   typed = if own == " " { price.amount } else { own }
   amount = Amount.all.first_where(it => it.typed == typed) else panic("no such amount")
-  if amount is :blank { return none }
+  if amount is :blank or not price.editions.has(edition) { return none }
   amount.printed.split('|').list()[Int(menu.price_style)]
 }
 
@@ -43,6 +43,10 @@ fn expected_courses(menu: Menu, edition: Edition) -> List<Course> {
   var courses = menu.courses.filter(course => course.editions.has(edition))
   for edit course in courses {
     course.blocks.retain(block => block.editions.has(edition) and is_filled_in(block))
+    course.blocks.retain(block => {
+      unticked = block.prices.count(price => not price.editions.has(edition))
+      block.kind is :note or unticked == 0 or unticked < block.prices.size
+    })
   }
 
   ids = courses.flat_map(course => course.blocks.map(block => block.id))

@@ -118,6 +118,8 @@ pub fn repriced(take menu: Menu, edition: Edition, seed: u32) -> Menu {
       for edit size in it.prices {
         size.own.swap_remove(edition)
         if rng.below(rarity) == 0 { size.own[edition] = amount(edit rng) }
+        size.editions.swap_remove(edition)
+        if rng.below(rarity) > 0 { size.editions.add(edition) }
       }
     }
   }

@@ -43,7 +43,7 @@ test "a break costs most between a course's opening note and its first dish" {
 
 // Sizes are listed in this order, but Each may go anywhere.
 type Serving = cup | mug | bowl | pot
-data Soup { servings: Set<Serving>, each_at: u8?, is_at_lunch: Bool }
+data Soup { servings: Set<Serving>, each_at: u8?, is_at_lunch: Bool, unticked: Set<Serving> }
 
 fn sizes_of(soup: Soup) -> List<Text> {
   var sizes: List<Text> =
@@ -53,10 +53,16 @@ fn sizes_of(soup: Soup) -> List<Text> {
 }
 
 test "headings keep the order of every dish in their course, with Each last" (soups: List<Soup>) {
-  blocks = List.filled_by(soups.size, at => Block {
+  var blocks = List.filled_by(soups.size, at => Block {
     ..dish(at + 1, "Soup", prices: sizes_of(soups[at]).map(size => (size[..], "5"))),
     editions: only(if soups[at].is_at_lunch { [:lunch] } else { [:dinner] }),
   })
+
+  for at, soup in soups {
+    for edit price in blocks[at].prices {
+      if soup.unticked.any(it => it.name.upper_ascii() == price.size) { price.editions = only([]) }
+    }
+  }
 
   menu = Menu { courses: [Course { id: 0, name: "Soups", blocks }], next_id: soups.size + 1 }
   for piece in lunch_strip(menu) {

@@ -1,7 +1,8 @@
 // Adds, changes and moves the parts of a menu. One that has gone meanwhile, as it may have in
 // another tab, is left alone.
 import ./menu {
-  Block, Course, Kind, Menu, Price, differ_only_by, has_distinct_ids, in_order, split_around,
+  Block, Course, Edition, Kind, Menu, Price, differ_only_by, has_distinct_ids, in_order,
+  split_around,
 }
 import ./places { moves_only, place_above }
 
@@ -40,7 +41,7 @@ fn first_prices(course: Course, kind: Kind) -> List<Price> {
   if kind is :note { return [] }
   neighbors = course.blocks.filter(block => block.kind == kind and not block.prices.is_empty())
   fullest = neighbors.max_by(block => block.prices.size) else return [Price {}]
-  fullest.prices.map(price => Price { size: price.size, own: Map() })
+  fullest.prices.map(price => Price { size: price.size, own: Map(), editions: Set.of(Edition.all) })
 }
 
 pub fn change_block(edit menu: Menu, id: Int, change: fn(edit Block)) {

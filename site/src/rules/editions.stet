@@ -1,11 +1,20 @@
 // Chooses what each edition prints, and writes its legend.
 import ./menu { Block, Course, Edition, Mark, Menu, blocks_of }
 
+// A block counts as unticked where all of its sizes are. A note, or a dish with no sizes, has just
+// its own tick.
+spec fn counts_as_ticked(block: Block, edition: Edition) -> Bool {
+  block.editions.has(edition)
+    and (block.kind is :note
+      or block.prices.is_empty()
+      or any price in block.prices { price.editions.has(edition) })
+}
+
 // What the owner has filled in and ticked for an edition, in the courses that are ticked for it.
 pub fn ticked_blocks(menu: Menu, edition: Edition) -> List<Block> {
   claim every block: Block {
     result.has(block)
-      == (block.editions.has(edition)
+      == (counts_as_ticked(block, edition)
         and not block.is_blank()
         and menu.courses.any(course => course.editions.has(edition) and course.blocks.has(block)))
   }
@@ -24,7 +33,9 @@ pub fn ticked_blocks(menu: Menu, edition: Edition) -> List<Block> {
 }
 
 fn is_ticked(block: Block, edition: Edition) -> Bool {
-  block.editions.has(edition) and not block.is_blank()
+  claim result == (counts_as_ticked(block, edition) and not block.is_blank())
+
+  block.editions.has(edition) and not block.lacks_sizes_in(edition) and not block.is_blank()
 }
 
 // It's a set meal, and one of its parts has no dish among these blocks.
@@ -36,7 +47,7 @@ fn kept_blocks(course: Course, edition: Edition, ticked: [Block]) -> List<Block>
   claim identical(
     result,
     course.blocks.filter(
-      it => it.editions.has(edition) and not it.is_blank() and not lacks_a_part(it, ticked)
+      it => counts_as_ticked(it, edition) and not it.is_blank() and not lacks_a_part(it, ticked)
     ),
   )
 
@@ -67,7 +78,7 @@ spec fn is_printed_from(
     and identical(
       printed.blocks,
       course.blocks.filter(
-        it => it.editions.has(edition) and not it.is_blank() and not lacks_a_part(it, ticked)
+        it => counts_as_ticked(it, edition) and not it.is_blank() and not lacks_a_part(it, ticked)
       ),
     )
 }
@@ -94,7 +105,7 @@ pub fn printed_courses(menu: Menu, edition: Edition) -> List<Course> {
 
   // Nothing is printed in an edition that it isn't ticked for.
   claim every course in result {
-    course.editions.has(edition) and course.blocks.all(block => block.editions.has(edition))
+    course.editions.has(edition) and course.blocks.all(block => counts_as_ticked(block, edition))
   }
 
   claim every course in result {
@@ -105,7 +116,7 @@ pub fn printed_courses(menu: Menu, edition: Edition) -> List<Course> {
   claim every course in menu.courses {
     every block in course.blocks {
       if course.editions.has(edition)
-          and block.editions.has(edition)
+          and counts_as_ticked(block, edition)
           and (block.is_food() or not course.has_heading())
           and not block.is_blank()
           and not lacks_a_part(block, asked_for) {

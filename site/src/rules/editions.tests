@@ -46,3 +46,18 @@ test "a set meal that's left out doesn't keep its course's note on the menu" {
   expect outline(printed_courses(menu, :takeout)) == ["Mains: Pie"]
   expect outline(printed_courses(menu, :dinner))[0] == "Soups: With bread, Chowder, Grill"
 }
+
+test "a dish with all its sizes unticked takes its course, its marks and its set meal with it" {
+  var menu = small_menu()
+  menu.courses[0].blocks[2].prices[0].editions = only([:dinner])
+  menu.courses[0].blocks[1].prices[0].editions = only([:dinner])
+  expect outline(printed_courses(menu, :lunch)) == ["Soups: With bread, Tomato", "Mains: Pie, Duo"]
+  menu.courses[0].blocks[1].prices[1].editions = only([:dinner])
+  expect outline(printed_courses(menu, :lunch)) == ["Mains: Pie"] and codes(menu, :lunch) == ["N"]
+}
+
+test "a dish that has no sizes to untick is still printed" {
+  var menu = small_menu()
+  menu.courses[1].blocks[0].prices = []
+  expect outline(printed_courses(menu, :takeout)) == ["Mains: Pie"]
+}

@@ -41,7 +41,12 @@ pub MarkV1 is Json
 // A size and its prices: `amount` is the usual one, and `own` has those that editions print
 // instead. All are kept as they were typed, so that a price can be "MP" and a slip is never lost. A
 // dish that comes in just one size leaves `size` blank.
-pub data Price { size: Text = "", amount: Text = "", own: Map<Edition, Text> = Map() }
+pub data Price {
+  size: Text = "",
+  amount: Text = "",
+  own: Map<Edition, Text> = Map(),
+  editions: Set<Edition> = Set.of(Edition.all),
+}
 
 // One part of a set meal: the ids of the dishes from which a guest picks one.
 pub type Choice = List<Int>
@@ -121,7 +126,7 @@ pub fn Price.is_filled(self) -> Bool {
 }
 
 pub fn Price.is_printed_in(self, edition: Edition) -> Bool {
-  @has_own(edition) or not is_blank(@amount)
+  @editions.has(edition) and (@has_own(edition) or not is_blank(@amount))
 }
 
 pub fn Block.is_food(self) -> Bool { @kind is not :note }
@@ -134,7 +139,7 @@ pub fn Block.is_blank(self) -> Bool {
     and @choices().is_empty()
 }
 
-// The sizes that have any price, in any edition.
+// The sizes that have any price, whatever their ticks.
 pub fn Block.filled_prices(self) -> List<Price> {
   if @is_food() { @prices.filter(price => price.is_filled()) } else { [] }
 }
@@ -142,6 +147,11 @@ pub fn Block.filled_prices(self) -> List<Price> {
 // The sizes that have a price to print in this edition.
 pub fn Block.prices_in(self, edition: Edition) -> List<Price> {
   if @is_food() { @prices.filter(price => price.is_printed_in(edition)) } else { [] }
+}
+
+// It has sizes, and every one of them is unticked for this edition.
+pub fn Block.lacks_sizes_in(self, edition: Edition) -> Bool {
+  @is_food() and not @prices.is_empty() and not @prices.any(price => price.editions.has(edition))
 }
 
 // A set meal's parts as its form has them, where one that was emptied keeps its place.

@@ -72,8 +72,22 @@ fn sizes_listed_by(block: Block) -> List<Text> {
 fn PriceTable.arranged_by(take self, order: SizeOrder) -> PriceTable {
   claim identical(result.blocks, old @blocks) and result.edition == old @edition
 
+  // Sizes that this edition doesn't print keep their say, so that unticking one moves no other.
+  if @blocks.any(
+    block => block.prices.any(it => it.is_filled() and not it.is_printed_in(@edition))
+  ) {
+    usual = order.arrange(every_heading_of(@blocks))
+    @headings = @headings.sorted_by(heading => usual.find(heading) else panic("it has no price"))
+  }
+
   @headings = order.arrange(@headings)
   self
+}
+
+fn every_heading_of(blocks: [Block]) -> List<Text> {
+  var headings = List<Text>()
+  for block in blocks { headings = merged(headings, block.filled_prices()) }
+  headings
 }
 
 // What a block prints under each of the table's headings. If it has two prices for one size, both

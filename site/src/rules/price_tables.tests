@@ -1,4 +1,4 @@
-import ./fixtures { dish }
+import ./fixtures { dish, only }
 import ./pasting { Pasting }
 
 fn headings_of(blocks: [Block]) -> List<Text> {
@@ -107,4 +107,36 @@ test "a size that only has another edition's price gets no column, but still set
 
   expect headings_of(soups) == ["CUP|BOWL"]
   expect price_tables(soups, soups, :dinner)[0].headings == ["CUP", "MUG", "BOWL"]
+}
+
+fn without_at_lunch(size: Str, take blocks: List<Block>) -> List<Block> {
+  for edit block in blocks {
+    for edit price in block.prices {
+      if price.size == size { price.editions = only([:dinner]) }
+    }
+  }
+
+  blocks
+}
+
+test "an unticked size takes none of the shared columns" {
+  dishes = without_at_lunch("Cup", sold_as(["Cup Bowl", "Half Whole"]))
+  expect headings_of(dishes) == ["BOWL|HALF|WHOLE"]
+  expect price_tables(dishes, dishes, :dinner).size == 2
+}
+
+test "unticking a size moves no other heading, even where the dishes don't settle their order" {
+  var soups = sold_as(["Cup Mug", "Bowl", "Cup"])
+  expect headings_of(soups) == ["CUP|MUG|BOWL"]
+  soups[0].prices[0].editions = only([:dinner])
+  expect headings_of(soups) == ["CUP|MUG|BOWL"]
+
+  others = sold_as(["Bowl", "Mug", "Cup", "Cup Bowl"])
+  expect headings_of(others) == ["MUG|CUP|BOWL"]
+  expect headings_of(without_at_lunch("Cup", others)) == ["MUG|BOWL"]
+}
+
+test "a disagreement about unticked sizes doesn't unsettle the others" {
+  soups = sold_as(["Bowl", "Cup", "Cup Bowl", "Half Whole", "Whole Half"])
+  expect headings_of(without_at_lunch("Half", soups)) == ["CUP|BOWL|WHOLE"]
 }
