@@ -7,7 +7,7 @@ import ../rules/fixtures { dish }
 import ../rules/menu { Block, Price }
 import ../sample { sample_menu }
 import ./drawing { Drawing, Role, Run }
-import ./random_menus { Amount, Serving, priced_by_edition, random_menu }
+import ./random_menus { Amount, Serving, priced_by_edition, random_menu, repriced }
 
 // A line may end anywhere, even inside a long word, so text is compared without its spaces.
 fn squeezed(text: Str) -> Text { unicode.words(text).join("") }
@@ -24,7 +24,20 @@ fn expected_amount(price: Price, menu: Menu, edition: Edition) -> Text? {
   typed = if own == " " { price.amount } else { own }
   amount = Amount.all.first_where(it => it.typed == typed) else panic("no such amount")
   if amount is :blank or not price.editions.has(edition) { return none }
+  setup = menu.setup(edition)
+  if own == " " and setup.markup > 0 and amount.in_cents is some(usual) {
+    var cents = usual
+    while cents * 100 < usual * (100 + setup.markup) or cents % setup.step.cents != 0 { cents += 1 }
+    return in_each_style(cents)[Int(menu.price_style)]
+  }
+
   amount.printed.split('|').list()[Int(menu.price_style)]
+}
+
+fn in_each_style(cents: Int) -> List<Text> {
+  (whole, fraction) = (cents / 100, (cents % 100).zero_pad(2))
+  plain = "{whole}.{fraction}"
+  [plain, plain.replace(".00", ""), "${plain}", "£{plain}", "{whole},{fraction} €"]
 }
 
 // The text that should be under each heading.
@@ -183,6 +196,34 @@ test "any menu keeps the rules on paper" (
 ) {
   menu = set_up(Menu { ..random_menu(seed), typeface, price_style }, setup)
   expect_rules_kept(priced_by_edition(menu, seed), edition)
+}
+
+// Each price on the pages, with its block and the heading that it's under.
+fn prices_on_paper(menu: Menu, edition: Edition) -> List<(Int, Text, Text)> {
+  var found = List<(Int, Text, Text)>()
+  for column in compose(menu, edition).columns {
+    var above = List<Run>()
+    for entry in column.entries {
+      above += entry.lead.runs
+      for run in entry.body.runs {
+        if run.role == :price { found.push((entry.block, size_above(run, above), run.text)) }
+      }
+    }
+  }
+
+  found.sorted()
+}
+
+test "however one edition is priced, no price changes in another" (
+  seed: u32,
+  other_seed: u32,
+  changed: Edition,
+) {
+  menu = priced_by_edition(set_up(random_menu(seed), Setup { text_size: :medium }), seed)
+  after = repriced(menu, changed, other_seed)
+  for edition in Edition.all {
+    expect edition == changed or prices_on_paper(after, edition) == prices_on_paper(menu, edition)
+  }
 }
 
 test "a block that's too tall pushes no other past the end of a column" {

@@ -1,5 +1,6 @@
 // Menus for tests, drawn at random from all that the editor lets an owner type.
 import random { Rng }
+import ../rules/design { Setup, Step }
 import ../rules/fixtures { small_menu }
 import ../rules/menu { Block, Course, Edition, Kind, Mark, Menu, Price }
 
@@ -15,17 +16,17 @@ pub table Serving | typed: Str       | heading: Str {
 }
 
 // `printed` has the amount in each of the styles of PriceStyle.
-pub table Amount | typed: Str | printed: Str {
-  whole          | "8"        | "8.00|8|$8.00|£8.00|8,00 €"
-  tenths         | "4.5"      | "4.50|4.50|$4.50|£4.50|4,50 €"
-  dollars        | " $12.05"  | "12.05|12.05|$12.05|£12.05|12,05 €"
-  euros          | "3,25 €"   | "3.25|3.25|$3.25|£3.25|3,25 €"
-  cents          | ".95"      | "0.95|0.95|$0.95|£0.95|0,95 €"
-  free           | "0"        | "0.00|0|$0.00|£0.00|0,00 €"
-  dear           | "£1250.00" | "1250.00|1250|$1250.00|£1250.00|1250,00 €"
-  market         | "MP"       | "MP|MP|MP|MP|MP"
-  garbled        | "4..5"     | "4..5|4..5|4..5|4..5|4..5"
-  blank          | " "        | "||||"
+pub table Amount | typed: Str | in_cents: Int? | printed: Str {
+  whole          | "8"        | 800            | "8.00|8|$8.00|£8.00|8,00 €"
+  tenths         | "4.5"      | 450            | "4.50|4.50|$4.50|£4.50|4,50 €"
+  dollars        | " $12.05"  | 1205           | "12.05|12.05|$12.05|£12.05|12,05 €"
+  euros          | "3,25 €"   | 325            | "3.25|3.25|$3.25|£3.25|3,25 €"
+  cents          | ".95"      | 95             | "0.95|0.95|$0.95|£0.95|0,95 €"
+  free           | "0"        | 0              | "0.00|0|$0.00|£0.00|0,00 €"
+  dear           | "£1250.00" | 125000         | "1250.00|1250|$1250.00|£1250.00|1250,00 €"
+  market         | "MP"       | none           | "MP|MP|MP|MP|MP"
+  garbled        | "4..5"     | none           | "4..5|4..5|4..5|4..5|4..5"
+  blank          | " "        | none           | "||||"
 }
 
 const vocabulary = [
@@ -112,6 +113,8 @@ pub fn random_menu(seed: u32) -> Menu {
 // Draws afresh how one edition is priced, and changes nothing else.
 pub fn repriced(take menu: Menu, edition: Edition, seed: u32) -> Menu {
   var rng = random.new(Int(seed) * 3 + Int(edition))
+  (markup, step) = ([0, 100, rng.below(101)][rng.below(3)], Step.all[rng.below(Step.all.size)])
+  menu.setups[edition] = Setup { ..menu.setup(edition), markup, step }
   rarity = [2, 4, 1000][rng.below(3)]
   for edit course in menu.courses {
     for edit it in course.blocks {

@@ -13,8 +13,13 @@ pub table PriceStyle | before: Str | point: Str | after: Str | always_has_cents:
 // Anything that isn't plainly a sum of money, such as "MP" or "+2", is printed as it was typed.
 pub fn PriceStyle.format(self, typed: Str) -> Text {
   cents = read_cents(typed) else return unicode.words(typed).join(" ")
+  @spell(cents)
+}
+
+// A markup can double the largest sum that's read, which an Int wouldn't hold.
+pub fn PriceStyle.spell(self, cents: i128) -> Text {
   fraction = if cents % 100 != 0 or @always_has_cents {
-    "{@point}{(cents % 100).zero_pad(2)}"
+    "{@point}{Int(cents % 100).zero_pad(2)}"
   } else {
     ""
   }
@@ -34,7 +39,7 @@ pub fn looks_mistyped(typed: Str) -> Bool {
 
 // Either a point or a comma may come before the cents. "1,200" isn't read, since it could be
 // either.
-fn read_cents(typed: Str) -> Int? {
+pub fn read_cents(typed: Str) -> Int? {
   number = unicode.trim_where(as_seen(typed), is_padding).replace(",", ".")
   (whole, after_point) = number.cut('.')
   fraction = after_point else ""

@@ -1,4 +1,4 @@
-// How a menu looks, and the paper that each edition goes on.
+// How a menu looks, and each edition's paper and markup.
 
 pub table Typeface | label: Str {
   classic          | "Classic"
@@ -36,12 +36,26 @@ pub table TextSize | label: Str     | least: Int | most: Int {
 
 pub type ColumnCount = Int where 1 <= it <= 4
 
+// The percentage by which an edition raises its usual prices.
+pub type Markup = Int where 0 <= it <= 100
+
+// A price that's marked up is rounded up to a multiple of this.
+pub table Step | label: Str | cents: Int {
+  cent         | "0.01"     | 1
+  nickel       | "0.05"     | 5
+  quarter      | "0.25"     | 25
+  half         | "0.50"     | 50
+  whole        | "1.00"     | 100
+}
+
 // `hours` is a line under the edition's name, such as when it's served.
 pub data Setup {
   hours: Text = "",
   paper: Paper = :letter,
   columns: ColumnCount = 2,
   text_size: TextSize = :fit,
+  markup: Markup = 0,
+  step: Step = :quarter,
 }
 
 // Narrow paper has fewer columns, but the choice is kept for when the paper changes back.

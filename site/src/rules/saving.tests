@@ -1,3 +1,4 @@
+import ../layout/random_menus { priced_by_edition }
 import ./editing { add_block, add_course, change_block, duplicate_block, move_block }
 import ./fixtures { small_menu }
 import ./menu { Mark, MarkKind }
@@ -31,11 +32,15 @@ fn after(steps: [Step], take menu: Menu) -> Menu {
   menu
 }
 
-test "whatever is done to a menu, it reads back, and no dish is lost" (steps: List<Step>) {
-  menu = after(steps, small_menu())
+test "whatever is done to a menu, it reads back, and no dish is lost" (
+  steps: List<Step>,
+  seed: u32,
+) {
+  start = if each(true, false) { small_menu() } else { priced_by_edition(small_menu(), seed) }
+  menu = after(steps, start)
   expect read_menu(json.encode(menu)) == menu
   kept = menu.blocks() + menu.shelf.map(shelved => shelved.block)
-  expect small_menu().blocks().all(block => kept.has(block))
+  expect start.blocks().all(block => kept.has(block))
 }
 
 type Digits = Int where 2 <= it <= 18
@@ -113,4 +118,10 @@ test "a mark's kind is read back as it was chosen, whatever it means" (kind: Mar
   var menu = small_menu()
   (menu.marks[0].meaning, menu.marks[0].kind) = (each("Contains nuts", "Vegan"), kind)
   expect read_menu(json.encode(menu)) == menu
+}
+
+test "a file is refused if a markup isn't a whole percentage from 0 to 100" {
+  saved = `{"courses": [], "setups": [["dinner", {"markup": 100}]], "next_id": 0}`
+  expect read_menu(saved)?.setup(:dinner).markup == 100
+  expect read_menu(saved.replace("100", each("101", "-5", "7.5"))) is none
 }
