@@ -1,6 +1,7 @@
 // What the editor calls things.
 import unicode
 import ./rules/menu { Block, Course, Edition, Kind, Menu, is_blank }
+import ./rules/price_flags { PriceFlag }
 import ./rules/proofreading { Problem }
 import ./rules/set_meals { Reason }
 
@@ -34,10 +35,19 @@ pub fn explain(problem: Problem, menu: Menu) -> Text {
     :broken_promise(broken) => "{title_of(menu, broken.dish)} isn’t marked {broken.mark.meaning}."
     :no_dishes => "It includes no dishes."
     :no_name => "It has no name."
-    :no_price => "It has no price."
-    :mistyped(amount) => "“{amount}” doesn’t look like a price."
-    :repeated_size => "It has two prices for the same size."
+    :price(flag) => explain_price(flag)
     :too_tall => "It’s too tall for a column. Try fewer columns or larger paper."
+  }
+}
+
+fn explain_price(flag: PriceFlag) -> Text {
+  named = " in the {all_of(flag.editions)}"
+  place = if flag.is_everywhere { "" } else { named }
+  match flag.slip {
+    :no_price => "It has no price{place}."
+    :repeated_size => "It has two prices for the same size{place}."
+    :mistyped(amount) => "“{amount}” doesn’t look like a price{place}."
+    :not_marked_up(amount) => "“{amount}” can’t be marked up{named}."
   }
 }
 

@@ -32,6 +32,18 @@ pub fn ticked_blocks(menu: Menu, edition: Edition) -> List<Block> {
     .flat_map(course => course.blocks.filter(block => is_ticked(block, edition)))
 }
 
+// The editions that a block is ticked for, without working out the whole of each.
+pub fn editions_of(block: Block, menu: Menu) -> List<Edition> {
+  claim every edition: Edition {
+    result.has(edition) == ticked_blocks(menu, edition).has(block)
+  }
+
+  Edition.all.filter(edition => {
+    is_ticked(block, edition)
+      and menu.courses.any(course => course.editions.has(edition) and course.blocks.has(block))
+  })
+}
+
 fn is_ticked(block: Block, edition: Edition) -> Bool {
   claim result == (counts_as_ticked(block, edition) and not block.is_blank())
 

@@ -1,9 +1,7 @@
 // Finds what the owner would want to know before she prints.
-import unicode
-import ./amounts { looks_mistyped }
 import ./editions { printed_blocks, ticked_blocks }
 import ./menu { Block, Edition, Menu, in_order, is_blank }
-import ./price_tables { heading_of }
+import ./price_flags { PriceFlag, price_flags }
 import ./set_meals { BrokenPromise, Flag, broken_promises, editions_without, flags_on, has_id }
 
 pub type Problem =
@@ -12,9 +10,7 @@ pub type Problem =
   | broken_promise(BrokenPromise)
   | no_dishes
   | no_name
-  | no_price
-  | mistyped(amount: Text)
-  | repeated_size
+  | price(PriceFlag)
   | too_tall
 
 pub data Finding { block: Int, problem: Problem }
@@ -50,7 +46,7 @@ fn findings_on(block: Block, menu: Menu) -> List<Finding> {
 
   if not block.is_food() or block.is_blank() { return [] }
   problems = if block.kind is :set_meal(_) { meal_problems(block, menu) } else { [] }
-  (problems + slips_in(block)).map(problem => Finding { block: block.id, problem })
+  (problems + slips_in(block, menu)).map(problem => Finding { block: block.id, problem })
 }
 
 pub fn without_repeats(findings: [Finding]) -> List<Finding> {
@@ -86,6 +82,13 @@ pub fn findings_in(findings: [Finding], menu: Menu, edition: Edition) -> List<Fi
     }
   }
 
+  claim every finding in findings {
+    if finding.problem is :price(flag) {
+      result.has(finding)
+        == (has_id(ticked_blocks(menu, edition), finding.block) and flag.editions.has(edition))
+    }
+  }
+
   // A broken promise shows just where the meal is printed with that dish.
   claim every finding in findings {
     if finding.problem is :broken_promise(broken) {
@@ -104,6 +107,7 @@ fn Finding.affects(self, edition: Edition, printed: [Block]) -> Bool {
     :missing_dish(flag) if flag.reason is :left_out(editions) => editions.has(edition)
     :left_out(editions) => editions.has(edition)
     :broken_promise(broken) => has_id(printed, @block) and has_id(printed, broken.dish)
+    :price(flag) => flag.editions.has(edition)
     else => true
   }
 }
@@ -123,18 +127,11 @@ fn meal_problems(meal: Block, menu: Menu) -> List<Problem> {
   problems + broken_promises(meal, menu).map(broken => Problem.broken_promise(broken))
 }
 
-fn slips_in(block: Block) -> List<Problem> {
+fn slips_in(block: Block, menu: Menu) -> List<Problem> {
   claim every problem in result { problem is not :missing_dish(_) }
 
   var problems = List<Problem>()
-  prices = block.filled_prices()
   if block.kind is :set_meal(_) and block.choices().is_empty() { problems.push(:no_dishes) }
   if is_blank(block.name) { problems.push(:no_name) }
-  if prices.is_empty() { problems.push(:no_price) }
-  if Set.of(prices.map(heading_of)).size < prices.size { problems.push(:repeated_size) }
-  for price in prices {
-    if looks_mistyped(price.amount) { problems.push(:mistyped(unicode.trim(price.amount))) }
-  }
-
-  problems
+  problems + price_flags(block, menu).map(flag => Problem.price(flag))
 }

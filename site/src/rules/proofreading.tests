@@ -18,7 +18,7 @@ test "a set meal that's left out keeps its other flags, which count wherever it'
     :missing_dish(Flag { dish: 12, reason: :left_out([:dinner, :takeout]) }),
     :missing_dish(Flag { dish: 13, reason: :left_out([:takeout]) }),
     :left_out([:takeout]),
-    :no_price,
+    :price(PriceFlag { slip: :no_price, editions: Edition.all, is_everywhere: true }),
   ]
   expect Edition.all.map(edition => findings_in(findings, menu, edition).size) == [1, 2, 4]
 }

@@ -1,0 +1,60 @@
+// Finds what's wrong with a block's prices, going by what each edition prints.
+import unicode
+import ./amounts { looks_mistyped, read_cents }
+import ./editions { editions_of, ticked_blocks }
+import ./menu { Block, Edition, Menu, Price }
+import ./price_tables { heading_of }
+import ./pricing { takes_markup }
+
+pub type Slip = no_price | repeated_size | mistyped(amount: Text) | not_marked_up(amount: Text)
+
+// `editions` has those where the slip is true, and `is_everywhere` says that the block has no
+// other.
+pub data PriceFlag { slip: Slip, editions: List<Edition>, is_everywhere: Bool }
+
+// The flags of a dish or a set meal.
+pub fn price_flags(block: Block, menu: Menu) -> List<PriceFlag> {
+  // A flag has just those of the block's editions where it's true, and no slip goes without one.
+  claim every flag in result {
+    not flag.editions.is_empty() and every edition: Edition {
+      flag.editions.has(edition)
+        == (ticked_blocks(menu, edition).has(block)
+          and slips_in(block, edition, menu).has(flag.slip))
+    }
+  }
+
+  claim every edition in editions_of(block, menu) {
+    every slip in slips_in(block, edition, menu) { result.any(flag => flag.slip == slip) }
+  }
+
+  all = editions_of(block, menu)
+  found = all.flat_map(edition => slips_in(block, edition, menu).map(slip => (edition, slip)))
+  Set.of(found.map(it => it.1)).keys().map(slip => {
+    editions = all.filter(edition => found.has((edition, slip)))
+    PriceFlag { slip, editions, is_everywhere: editions.size == all.size }
+  })
+}
+
+fn slips_in(block: Block, edition: Edition, menu: Menu) -> List<Slip> {
+  prices = block.prices_in(edition)
+  if prices.is_empty() { return [:no_price] }
+  slips = prices.filter_map(price => slip_in(price, edition, menu))
+  if Set.of(prices.map(heading_of)).size < prices.size {
+    [Slip.repeated_size] + slips
+  } else {
+    slips
+  }
+}
+
+fn slip_in(price: Price, edition: Edition, menu: Menu) -> Slip? {
+  typed = price.amount_in(edition)
+  if read_cents(typed) is not none { return none }
+  if looks_mistyped(typed) { return Slip.mistyped(unicode.trim(typed)) }
+  if takes_markup(price, edition, menu) and has_digit(typed) {
+    return Slip.not_marked_up(unicode.trim(typed))
+  }
+
+  none
+}
+
+fn has_digit(text: Str) -> Bool { unicode.split_where(text, unicode.is_digit).size > 1 }
