@@ -129,6 +129,10 @@ pub fn Price.is_printed_in(self, edition: Edition) -> Bool {
   @editions.has(edition) and (@has_own(edition) or not is_blank(@amount))
 }
 
+pub fn Price.varies(self) -> Bool {
+  Edition.all.any(edition => @has_own(edition) or not @editions.has(edition))
+}
+
 pub fn Block.is_food(self) -> Bool { @kind is not :note }
 
 // A block that was added and never filled in.

@@ -35,3 +35,11 @@ pub fn printed_amount(price: Price, edition: Edition, menu: Menu) -> Text {
 
   menu.price_style.format(price.amount_in(edition))
 }
+
+pub fn set_own_price(edit price: Price, edition: Edition, typed: Str) {
+  if typed.is_empty() { price.own.swap_remove(edition) } else { price.own[edition] = typed }
+}
+
+pub fn flip_size(edit price: Price, edition: Edition) {
+  if not price.editions.add(edition) { price.editions.swap_remove(edition) }
+}

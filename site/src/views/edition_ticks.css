@@ -6,6 +6,7 @@
 
 button {
   display: grid;
+  flex: none;
   place-content: center;
   width: 1.75rem;
   height: 1.75rem;

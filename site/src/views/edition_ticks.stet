@@ -8,30 +8,36 @@ pub view EditionTicks(
   allowed: Set<Edition> = Set.of(Edition.all),
   on.change: Set<Edition>,
 ) {
-  fn flip(edition: Edition) {
-    on.change(Set.of(Edition.all.filter(it => ticked.has(it) != (it == edition))))
+  fn barrier(edition: Edition) -> Text? {
+    if not allowed.has(edition) { return "This course isn’t in the {edition.name} edition" }
+    none
   }
 
   <div class="ticks">
     for edition in Edition.all {
-      <button
-        type="button"
-        class="plain"
-        data-edition={edition}
-        aria-label="{name} at {edition.name}"
-        aria-pressed={ticked.has(edition) and allowed.has(edition)}
-        data-tip={
-          if allowed.has(edition) {
-            "{edition.label} edition"
-          } else {
-            "This course isn’t in the {edition.name} edition"
-          }
-        }
-        disabled={not allowed.has(edition)}
-        on.click={flip(edition)}
-      >
-        {edition.label.first_bytes(1)}
-      </button>
+      <EditionTick
+        name={name}
+        edition={edition}
+        is_ticked={ticked.has(edition)}
+        barrier={barrier(edition)}
+        on.flip={on.change(Set.of(Edition.all.filter(it => ticked.has(it) != (it == edition))))}
+      />
     }
   </div>
+}
+
+// `barrier` says why the tick has no effect, if it hasn't.
+pub view EditionTick(name: Str, edition: Edition, is_ticked: Bool, barrier: Text? = none, on.flip) {
+  <button
+    type="button"
+    class="plain"
+    data-edition={edition}
+    aria-label="{name} at {edition.name}"
+    aria-pressed={is_ticked and barrier is none}
+    data-tip={barrier else "{edition.label} edition"}
+    disabled={barrier is not none}
+    on.click={on.flip()}
+  >
+    {edition.label.first_bytes(1)}
+  </button>
 }

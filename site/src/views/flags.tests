@@ -1,5 +1,5 @@
 import test_tabs { BrowserTab, css, open_tab }
-import ../reading { choose_file, entry, printed, show }
+import ../reading { choose_file, dotted, entry, flags, legend_codes, page_of, printed, show }
 
 with test_tabs
 
@@ -7,17 +7,6 @@ with test_tabs
 const older_file: [u8] = embed "../golden/without_kinds.json"
 
 const left_out_by_day = "It’s left out of the lunch and takeout editions."
-
-fn flags(tab: BrowserTab, block: Int) -> List<Text> { tab.texts(css("#block-{block} .flag span")) }
-
-fn dotted(tab: BrowserTab) -> List<Text> { tab.texts(css("[role=tab]:has(.dot)")) }
-
-fn page_of(tab: BrowserTab, edition: Str) -> List<Text> {
-  show(tab, edition)
-  tab.texts(css(".preview text"))
-}
-
-fn legend_codes(tab: BrowserTab) -> List<Text> { tab.texts(css(".preview .foot [data-role=mark]")) }
 
 test "removing a dish flags every set meal that includes it, until it's put back" {
   tab = open_tab("/")

@@ -1,14 +1,28 @@
 import icons { Icon }
 import text_search
 import widgets/combobox { Combobox }
-import ../rules/menu { Block, Price }
+import ../rules/editions { printed_blocks }
+import ../rules/menu { Block, Edition, Price }
 import ../rules/price_tables { sizes_in }
+import ../rules/set_meals { has_id }
 import ../store
+import ./edition_prices { EditionPrices }
 
 // No column of a menu is wide enough for more.
 const most_sizes = 4
 
 pub view PriceFields(block: Block) {
+  // A dish that's the same in every edition has no more fields to pass on the way to its next size.
+  var is_by_edition = block.prices.any(price => price.varies())
+
+  // A blank dish isn't printed anywhere yet, but its form shouldn't say that it's not sold.
+  live printing = Edition.all.filter(edition => block.is_blank() or has_id(printed_blocks(store.menu, edition), block.id))
+
+  fn flip_by_edition() {
+    @is_by_edition = not @is_by_edition
+    if @is_by_edition { Window.focus("own-0-lunch") }
+  }
+
   fn add_size() {
     Window.focus("size-{block.prices.size}")
     store.change_block(block.id, it => it.prices.push(Price {}))
@@ -16,12 +30,20 @@ pub view PriceFields(block: Block) {
 
   <fieldset>
     <legend>"Sizes and prices"</legend>
-    for at, price in block.prices key at { <PriceRow block={block} at={at} price={price}/> }
-    if block.prices.size < most_sizes {
-      <button type="button" class="ghost small" on.click={add_size()}>
-        <Icon name={icons.plus}/>"Add a size"
-      </button>
+    for at, price in block.prices key at {
+      <PriceRow block={block} at={at} price={price}/>
+      <EditionPrices block={block} at={at} price={price} printing={@printing} is_open={@is_by_edition}/>
     }
+    <div class="more">
+      if block.prices.size < most_sizes {
+        <button type="button" class="ghost small" on.click={add_size()}>
+          <Icon name={icons.plus}/>"Add a size"
+        </button>
+      }
+      <button type="button" class="ghost small" aria-expanded={@is_by_edition} on.click={flip_by_edition()}>
+        <Icon name={if @is_by_edition { icons.chevron_up } else { icons.chevron_down }}/>"By edition"
+      </button>
+    </div>
   </fieldset>
 }
 

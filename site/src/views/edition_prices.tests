@@ -1,0 +1,109 @@
+import test_tabs { BrowserTab, css, open_tab }
+import ../reading {
+  dotted, edit_by_edition, entry, flags, page_of, prices, prices_by_edition, printed, show,
+}
+
+with test_tabs
+
+// What the open form says that lunch, dinner and takeout print, size by size.
+fn outcomes(tab: BrowserTab) -> List<Text> { tab.texts(css("form .outcome")) }
+
+test "an own price prints in its edition alone, until it's cleared" {
+  tab = open_tab("/")
+  edit_by_edition(tab, "Roasted Tomato")
+  tab.type("Dinner price 2", "9.50")
+  expect prices_by_edition(tab, 22) == ["5.00, 8.00", "5.00, 9.50", "5.00, 8.00"]
+  expect outcomes(tab) == ["5.00", "5.00", "5.00", "8.00", "9.50 own", "8.00"]
+  show(tab, "Dinner")
+  expect entry(tab, 62).has("Roasted Tomato") and tab.count(css(".flag, .flagged, .dot")) == 0
+  tab.type("Price 2", "8.25")
+  expect prices_by_edition(tab, 22) == ["5.00, 8.25", "5.00, 9.50", "5.00, 8.25"]
+  tab.type("Dinner price 2", each("", " "))
+  expect prices_by_edition(tab, 22) == ["5.00, 8.25", "5.00, 8.25", "5.00, 8.25"]
+}
+
+test "a size that's unticked on every dish loses its heading, in that edition alone" {
+  tab = open_tab("/")
+  before = ["Lunch", "Takeout"].map(edition => page_of(tab, edition))
+  for soup in ["Roasted Tomato", "Clam Chowder"] {
+    edit_by_edition(tab, soup)
+    tab.click("Size 1 at dinner")
+  }
+
+  expect outcomes(tab) == ["6.50", "not sold", "not sold", "10.50", "10.50", "not sold"]
+  expect ["Lunch", "Takeout"].map(edition => page_of(tab, edition)) == before
+  show(tab, "Dinner")
+  expect printed(tab, "size")[..2] == ["BOWL", "HALF"]
+  expect [22, 23, 24].map(id => prices(tab, id)) == ["8.00", "10.50", "11.00"]
+  expect entry(tab, 62).has("Roasted Tomato") and tab.count(css(".flag, .flagged, .dot")) == 0
+}
+
+test "a size may have own prices and no usual one, and its flags name their editions" {
+  tab = open_tab("/")
+  edit_by_edition(tab, "Chocolate Pot")
+  tab.type("Price 1", "")
+  tab.type("Lunch price 1", "6")
+  expect prices_by_edition(tab, 72) == ["6.00", "", ""] and entry(tab, 72)[0] == "Chocolate Pot"
+  expect outcomes(tab) == ["6.00 own", "no price", "no price"]
+  expect flags(tab, 72) == ["It has no price in the dinner and takeout editions."]
+  expect dotted(tab) == ["Dinner", "Takeout"]
+  tab.type("Dinner price 1", "7..5")
+  expect flags(tab, 72) == [
+    "“7..5” doesn’t look like a price in the dinner edition.",
+    "It has no price in the takeout edition.",
+  ]
+  expect tab.is_visible("1 flag")
+}
+
+test "two rows for one size only clash in an edition that prints both" {
+  tab = open_tab("/")
+  edit_by_edition(tab, "Cortado")
+  tab.click("Add a size")
+  tab.type("Size 2", "Small")
+  tab.type("Price 2", "4.50")
+  for label in ["Size 2 at lunch", "Size 2 at takeout"] { tab.click(label) }
+  expect flags(tab, 83) == ["It has two prices for the same size in the dinner edition."]
+  expect dotted(tab) == ["Dinner"]
+  tab.click("Size 1 at dinner")
+  expect flags(tab, 83) == [] and prices_by_edition(tab, 83) == ["4.00", "4.50", "4.00"]
+}
+
+test "a set meal has own prices and size ticks too" {
+  tab = open_tab("/")
+  edit_by_edition(tab, "The Mill Street Lunch")
+  tab.type("Takeout price 1", "15")
+  expect prices_by_edition(tab, 61) == ["14.00", "", "15.00"]
+  tab.click("Size 1 at takeout")
+  expect not printed(tab, "course").has("SET MEALS") and flags(tab, 61) == []
+  tab.click("Size 1 at takeout")
+  expect prices(tab, 61) == "15.00"
+}
+
+test "by the keys, the fields for each edition are out of the way until they're asked for" {
+  tab = open_tab("/")
+  tab.click("Add a dish to Soups")
+  tab.type("Name", "Borscht")
+  tab.type("Price 1", "4")
+  for next in ["Remove size 1", "Size 2", "Price 2", "Remove size 2", "Add a size", "By edition"] {
+    tab.press("tab")
+    expect tab.is_focused(next)
+  }
+
+  tab.press("enter")
+  expect tab.is_focused("Lunch price 1")
+  for key in ["5", "tab", "space", "tab", "tab", "tab", "6", "enter"] { tab.press(key) }
+  expect tab.is_focused("Edit Borscht") and prices_by_edition(tab, 100) == ["5.00", "", "6.00"]
+
+  // They're open from the start once the dish needs them.
+  tab.click("Edit Borscht")
+  expect tab.value("Takeout price 1") == "6"
+}
+
+test "a phone has room for each edition's fields" {
+  tab = open_tab("/")
+  tab.resize(360, 740)
+  edit_by_edition(tab, "Roasted Tomato")
+  tab.type("Takeout price 2", "ask your server!")
+  expect not tab.overflows_horizontally(css(".editor .panel"))
+  expect tab.bounding_boxes(css(".editions input")).all(box => box.width > 75.0)
+}
