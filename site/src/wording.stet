@@ -52,10 +52,28 @@ fn explain_price(flag: PriceFlag) -> Text {
 }
 
 fn all_of(editions: [Edition]) -> Text {
+  "{listed(editions)} {if editions.size == 1 { "edition" } else { "editions" }}"
+}
+
+fn listed(editions: [Edition]) -> Text {
   names = editions.map(edition => edition.name)
-  last = names.last() else panic("a flag names no edition")
-  if names.size == 1 { return "{last} edition" }
-  "{names[..names.size - 1].join(", ")} and {last} editions"
+  last = names.last() else panic("there's no edition to name")
+  if names.size == 1 { return last }
+  "{names[..names.size - 1].join(", ")} and {last}"
+}
+
+// How a block's prices and sizes differ by edition, for its row in the list.
+pub fn differences(block: Block) -> List<Text> {
+  if not block.is_food() { return [] }
+  own = Edition.all.filter(edition => block.prices.any(price => price.has_own(edition)))
+  sizeless = Edition.all.filter(edition => block.lacks_sizes_in(edition))
+  fewer = Edition.all.filter(edition => {
+    not sizeless.has(edition) and block.prices.any(price => not price.editions.has(edition))
+  })
+
+  [("Own prices", own), ("Fewer sizes", fewer), ("No sizes", sizeless)]
+    .filter(((_, editions)) => not editions.is_empty())
+    .map(((what, editions)) => "{what} for {listed(editions)}")
 }
 
 fn where_it_went(reason: Reason) -> Text {

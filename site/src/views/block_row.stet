@@ -4,7 +4,7 @@ import ../desk
 import ../rules/editions { marks_on }
 import ../rules/menu { Block, Edition, is_blank }
 import ../store
-import ../wording { block_title, noun }
+import ../wording { block_title, differences, noun }
 import ./block_form { BlockForm }
 import ./edition_ticks { EditionTicks }
 import ./flags { BlockFlags }
@@ -35,6 +35,7 @@ pub view BlockRow(block: Block, allowed: Set<Edition>) {
         name={@title}
         ticked={block.editions}
         allowed={allowed}
+        sizeless={Edition.all.filter(edition => block.lacks_sizes_in(edition))}
         on.change={store.change_block(block.id, it => it.editions = copy value)}
       />
       <button
@@ -60,5 +61,6 @@ view Details(block: Block) {
     if block.kind is not :dish { <span class="kind">{noun(block.kind)}</span> }
     if not @prices.is_empty() { <span>{@prices.join(" · ")}</span> }
     for mark in marks_on(block, store.menu.marks) { <span class="code">{mark.code}</span> }
+    for words in differences(block) { <span class="differs">{words}</span> }
   </small>
 }

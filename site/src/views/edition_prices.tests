@@ -1,6 +1,7 @@
 import test_tabs { BrowserTab, css, open_tab }
 import ../reading {
-  dotted, edit_by_edition, entry, flags, page_of, prices, prices_by_edition, printed, show,
+  dotted, edit_by_edition, entry, flags, legend_codes, page_of, prices, prices_by_edition, printed,
+  show,
 }
 
 with test_tabs
@@ -106,4 +107,55 @@ test "a phone has room for each edition's fields" {
   tab.type("Takeout price 2", "ask your server!")
   expect not tab.overflows_horizontally(css(".editor .panel"))
   expect tab.bounding_boxes(css(".editions input")).all(box => box.width > 75.0)
+}
+
+test "a dish with all its sizes unticked counts as unticked, until one is ticked again" {
+  tab = open_tab("/")
+  show(tab, "Takeout")
+  for soup in ["Roasted Tomato", "Red Lentil"] {
+    edit_by_edition(tab, soup)
+    for label in ["Size 1 at takeout", "Size 2 at takeout"] { tab.click(label) }
+  }
+
+  expect printed(tab, "course").all(name => name != "SOUPS" and name != "SET MEALS")
+  expect entry(tab, 21) == [] and legend_codes(tab) == ["V", "GF", "N"]
+  expect flags(tab, 61) == [
+    "Roasted Tomato isn’t in the takeout edition.",
+    "Red Lentil isn’t in the takeout edition.",
+    "It’s left out of the takeout edition.",
+  ]
+  expect dotted(tab) == ["Takeout"]
+  expect tab.texts(css("#block-25 .line [aria-pressed=true]")) == ["L"]
+
+  // Its other ticks can be changed meanwhile, which mustn't take this one off for good.
+  tab.click("Red Lentil at dinner")
+  tab.click("Size 2 at takeout")
+  expect tab.texts(css("#block-25 .line [aria-pressed=true]")) == ["L", "D", "T"]
+  expect printed(tab, "course")[0] == "SOUPS" and printed(tab, "size")[..2] == ["BOWL", "HALF"]
+  expect entry(tab, 61)[3..] == ["Red Lentil", "VG", "with", "Grilled Cheese", "V"]
+  expect flags(tab, 61) == ["Roasted Tomato isn’t in the takeout edition."]
+}
+
+test "the list says which dishes have own prices or unticked sizes" {
+  tab = open_tab("/")
+  expect tab.count(css(".differs")) == 0
+  edit_by_edition(tab, "Roasted Tomato")
+  for (field, text) in [
+    ("Lunch price 1", "4"), ("Dinner price 2", "9"), ("Takeout price 2", " "), ("Price 1", ""),
+  ] {
+    tab.type(field, text)
+  }
+
+  for label in ["Size 1 at dinner", "Size 1 at takeout", "Size 2 at takeout", "Done"] {
+    tab.click(label)
+  }
+
+  expect tab.texts(css("#block-22 small span")) == [
+    "Bowl 8.00",
+    "VG",
+    "Own prices for lunch and dinner",
+    "Fewer sizes for dinner",
+    "No sizes for takeout",
+  ]
+  expect tab.count(css(".differs")) == 3
 }

@@ -1,15 +1,17 @@
 import ../rules/menu { Edition }
 
 // A button for each edition. A tick that isn't in `allowed` has no effect, because the block's
-// course is left out of that edition.
+// course is left out of that edition. Nor has one in `sizeless`, where all its sizes are unticked.
 pub view EditionTicks(
   name: Str,
   ticked: Set<Edition>,
   allowed: Set<Edition> = Set.of(Edition.all),
+  sizeless: [Edition] = [],
   on.change: Set<Edition>,
 ) {
   fn barrier(edition: Edition) -> Text? {
     if not allowed.has(edition) { return "This course isn’t in the {edition.name} edition" }
+    if sizeless.has(edition) { return "Tick one of its sizes for {edition.name} to bring it back" }
     none
   }
 
