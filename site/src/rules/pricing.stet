@@ -1,7 +1,13 @@
 // What each edition charges for a size.
 import ./amounts { read_cents }
 import ./design { Markup, Step }
-import ./menu { Edition, Menu, Price }
+import ./menu { Edition, Menu, Price, as_seen }
+
+// It may have its sign, as in "10%".
+pub fn read_markup(typed: Str) -> Markup? {
+  seen = as_seen(typed)
+  Markup.of(try (seen.strip_suffix("%") else seen).trim().parse_digits(10))
+}
 
 pub fn marked_up(cents: Int, markup: Markup, step: Step) -> i128 {
   require cents >= 0

@@ -35,3 +35,9 @@ test "an own price, and one that isn't a number, is never marked up" (markup: Ma
 test "the largest sum that can be read can be doubled" {
   expect at_dinner(Price { amount: "92233720368547758.07" }, 100, :whole) == "184467440737095517.00"
 }
+
+test "a markup is a whole percentage from 0 to 100, and nothing else" (markup: Markup) {
+  expect read_markup(each("{markup}", " {markup} ", "{markup}%", "{markup} %")) == markup
+  expect read_markup(each("101", "-5", "7.5", "7,5", "", "%", "1 0", "1e1", "ten", "9".repeat(30)))
+    is none
+}

@@ -3,6 +3,7 @@ import ../rules/amounts { PriceStyle }
 import ../rules/design { Ink, Paper, Setup, TextSize, Typeface }
 import ../rules/menu { Edition }
 import ../store
+import ./markup_fields { MarkupFields }
 
 pub view DesignPanel() {
   <div class="design">
@@ -19,6 +20,7 @@ pub view DesignPanel() {
       }
     </div>
     <EditionFields edition={desk.edition}/>
+    <MarkupFields key={desk.edition} edition={desk.edition}/>
     <h2>"All editions"</h2>
     <WordFields/>
     <StyleFields/>
