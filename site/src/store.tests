@@ -1,7 +1,10 @@
 import test_tabs { css, open_tab }
-import ./reading { choose_file, printed, show }
+import ./reading { choose_file, edit_by_edition, prices_by_edition, printed, show }
 
 with test_tabs
+
+// The sample, as an older version saved it.
+const older_file: [u8] = embed "golden/without_kinds.json"
 
 test "a change can be undone and redone, and outlasts a reload" {
   tab = open_tab("/")
@@ -72,4 +75,43 @@ test "a menu that was opened with large ids is still there after a change and a 
   tab.click("Add a course")
   tab.reload()
   expect printed(tab, "title") == ["Mine"]
+}
+
+test "own prices, size ticks and markups outlast the shelf, a reload, a file, Duplicate and Undo" {
+  set_time_limit(120s)
+  tab = open_tab("/")
+  edit_by_edition(tab, "Roasted Tomato")
+  tab.type("Dinner price 2", "9.50")
+  tab.click("Size 1 at dinner")
+  show(tab, "Design")
+  tab.click("Set up takeout")
+  tab.type("Markup, in %", "10")
+  show(tab, "Dishes")
+  expected: List<Text> = ["5.00, 8.00", "9.50", "5.50, 9.00"]
+  expect prices_by_edition(tab, 22) == expected
+
+  tab.click("Remove Roasted Tomato")
+  tab.click(css("#block-61 .flag button"))
+  expect prices_by_edition(tab, 22) == expected
+  tab.reload()
+  expect prices_by_edition(tab, 22) == expected
+  tab.click("Save to a file")
+  other = open_tab("/", browser: "phone")
+  choose_file(other, tab.downloads()[0].body)
+  expect prices_by_edition(other, 22) == expected
+
+  for label in ["Edit Roasted Tomato", "Duplicate"] { tab.click(label) }
+  expect prices_by_edition(tab, 100) == expected
+  tab.type("Dinner price 2", "12")
+  expect prices_by_edition(tab, 100)[1] == "12.00" and prices_by_edition(tab, 22) == expected
+  tab.click("Undo")
+  expect prices_by_edition(tab, 100) == expected and tab.value("Dinner price 2") == "9.50"
+}
+
+test "an older save prints the prices that it did" {
+  tab = open_tab("/")
+  tab.store(:unsent, "menu", older_file.utf8_lossy().replace(`"3.75"`, `"3.71"`))
+  tab.reload()
+  expect prices_by_edition(tab, 81) == ["3.00, 3.71", "3.00, 3.71", "3.00, 3.71"]
+  expect tab.count(css(".alert, .differs")) == 0
 }
