@@ -29,4 +29,5 @@ small {
 
 .kind { font-size: 0.6875rem; letter-spacing: 0.05em; text-transform: uppercase }
 .differs { flex-basis: 100%; color: var(--primary-text); font-style: italic }
+.summary:has(.differs) { padding-block: 0.375rem }
 .summary:hover .title, [aria-expanded="true"] .title { color: var(--primary-text) }

@@ -29,7 +29,7 @@ pub view BlockRow(block: Block, allowed: Set<Edition>) {
         on.click={if @is_open { desk.close() } else { desk.open(block.id) }}
       >
         <span class="title">{@title}</span>
-        <Details block={block}/>
+        <Details block={block} is_open={@is_open}/>
       </button>
       <EditionTicks
         name={@title}
@@ -52,7 +52,7 @@ pub view BlockRow(block: Block, allowed: Set<Edition>) {
   </div>
 }
 
-view Details(block: Block) {
+view Details(block: Block, is_open: Bool) {
   live prices = block.filled_prices()
     .filter(price => not is_blank(price.amount))
     .map(price => "{price.size} {store.menu.price_style.format(price.amount)}")
@@ -61,6 +61,9 @@ view Details(block: Block) {
     if block.kind is not :dish { <span class="kind">{noun(block.kind)}</span> }
     if not @prices.is_empty() { <span>{@prices.join(" · ")}</span> }
     for mark in marks_on(block, store.menu.marks) { <span class="code">{mark.code}</span> }
-    for words in differences(block) { <span class="differs">{words}</span> }
+    // Above an open form, these lines would shift its ticks from under the pointer as they came.
+    if not is_open {
+      for words in differences(block) { <span class="differs">{words}</span> }
+    }
   </small>
 }

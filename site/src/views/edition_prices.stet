@@ -13,6 +13,7 @@ pub view EditionPrices(block: Block, at: Int, price: Price, printing: [Edition],
         <div class="head">
           if is_open {
             <EditionTick
+              id="size-{at}-{edition.name}"
               name="Size {at + 1}"
               edition={edition}
               is_ticked={price.editions.has(edition)}
@@ -23,7 +24,6 @@ pub view EditionPrices(block: Block, at: Int, price: Price, printing: [Edition],
         </div>
         if is_open {
           <input
-            id="own-{at}-{edition.name}"
             aria-label="{edition.label} price {at + 1}"
             placeholder="Own price"
             maxlength="16"
@@ -55,7 +55,7 @@ view Outcome(price: Price, edition: Edition, is_printed: Bool) {
           " " <strong>"own"</strong>
         } else if takes_markup(price, edition, store.menu)
             and read_cents(price.amount) is not none {
-          " +{store.menu.setup(edition).markup}%"
+          " incl. {store.menu.setup(edition).markup}%"
         }
       }
     </span>

@@ -91,8 +91,8 @@ test "by the keys, the fields for each edition are out of the way until they're 
   }
 
   tab.press("enter")
-  expect tab.is_focused("Lunch price 1")
-  for key in ["5", "tab", "space", "tab", "tab", "tab", "6", "enter"] { tab.press(key) }
+  expect tab.is_focused("Size 1 at lunch")
+  for key in ["tab", "5", "tab", "space", "tab", "tab", "tab", "6", "enter"] { tab.press(key) }
   expect tab.is_focused("Edit Borscht") and prices_by_edition(tab, 100) == ["5.00", "", "6.00"]
 
   // They're open from the start once the dish needs them.

@@ -29,7 +29,7 @@ pub view EditionTicks(
 }
 
 // `barrier` says why the tick has no effect, if it hasn't.
-pub view EditionTick(name: Str, edition: Edition, is_ticked: Bool, barrier: Text? = none, on.flip) {
+pub view EditionTick(name: Str, edition: Edition, is_ticked: Bool, barrier: Text? = none, on.flip, ...button) {
   <button
     type="button"
     class="plain"
@@ -39,6 +39,7 @@ pub view EditionTick(name: Str, edition: Edition, is_ticked: Bool, barrier: Text
     data-tip={barrier else "{edition.label} edition"}
     disabled={barrier is not none}
     on.click={on.flip()}
+    ...
   >
     {edition.label.first_bytes(1)}
   </button>

@@ -28,7 +28,7 @@ test "a markup raises one edition's usual prices, and rounds them up to its step
 
   show(tab, "Dishes")
   edit_by_edition(tab, "Grilled Cheese")
-  expect tab.texts(css("form .outcome")) == ["10.00", "not sold", "11.00 +10%"]
+  expect tab.texts(css("form .outcome")) == ["10.00", "not sold", "11.00 incl. 10%"]
   expect tab.value("Price 1") == "10"
   tab.type("Takeout price 1", "10.10")
   for step in Step.all {

@@ -20,7 +20,7 @@ pub view PriceFields(block: Block) {
 
   fn flip_by_edition() {
     @is_by_edition = not @is_by_edition
-    if @is_by_edition { Window.focus("own-0-lunch") }
+    if @is_by_edition { Window.focus("size-0-lunch") }
   }
 
   fn add_size() {
