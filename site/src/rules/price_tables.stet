@@ -74,7 +74,7 @@ fn PriceTable.arranged_by(take self, order: SizeOrder) -> PriceTable {
 
   // Sizes that this edition doesn't print keep their say, so that unticking one moves no other.
   if @blocks.any(
-    block => block.prices.any(it => it.is_filled() and not it.is_printed_in(@edition))
+    block => block.prices.any(it => not it.is_printed_in(@edition) and it.is_filled())
   ) {
     usual = order.arrange(every_heading_of(@blocks))
     @headings = @headings.sorted_by(heading => usual.find(heading) else panic("it has no price"))

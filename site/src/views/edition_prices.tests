@@ -77,7 +77,9 @@ test "a set meal has own prices and size ticks too" {
   tab.click("Size 1 at takeout")
   expect not printed(tab, "course").has("SET MEALS") and flags(tab, 61) == []
   tab.click("Size 1 at takeout")
-  expect prices(tab, 61) == "15.00"
+  expect prices(tab, 61) == "15.00" and outcomes(tab) == ["14.00", "not sold", "15.00 own"]
+  tab.click("Grilled Cheese at lunch")
+  expect outcomes(tab) == ["not sold", "not sold", "15.00 own"]
 }
 
 test "by the keys, the fields for each edition are out of the way until they're asked for" {

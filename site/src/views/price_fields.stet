@@ -1,10 +1,10 @@
 import icons { Icon }
 import text_search
 import widgets/combobox { Combobox }
-import ../rules/editions { printed_blocks }
+import ../rules/editions { editions_of }
 import ../rules/menu { Block, Edition, Price }
 import ../rules/price_tables { sizes_in }
-import ../rules/set_meals { has_id }
+import ../rules/set_meals { editions_without }
 import ../store
 import ./edition_prices { EditionPrices }
 
@@ -16,7 +16,9 @@ pub view PriceFields(block: Block) {
   var is_by_edition = block.prices.any(price => price.varies())
 
   // A blank dish isn't printed anywhere yet, but its form shouldn't say that it's not sold.
-  live printing = Edition.all.filter(edition => block.is_blank() or has_id(printed_blocks(store.menu, edition), block.id))
+  live ticked: List<Edition> = if block.is_blank() { Edition.all } else { editions_of(block, store.menu) }
+  live left_out: List<Edition> = if block.kind is :dish { [] } else { editions_without(block, store.menu) }
+  live printing = @ticked.filter(edition => not @left_out.has(edition))
 
   fn flip_by_edition() {
     @is_by_edition = not @is_by_edition
