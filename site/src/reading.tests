@@ -18,7 +18,9 @@ pub fn choose_file(tab: BrowserTab, contents: [u8]) {
   tab.type(css("input[type=file]"), "menu.json")
 }
 
-pub fn flags(tab: BrowserTab, block: Int) -> List<Text> { tab.texts(css("#block-{block} .flag span")) }
+pub fn flags(tab: BrowserTab, block: Int) -> List<Text> {
+  tab.texts(css("#block-{block} .flag span"))
+}
 
 pub fn dotted(tab: BrowserTab) -> List<Text> { tab.texts(css("[role=tab]:has(.dot)")) }
 
@@ -27,7 +29,9 @@ pub fn page_of(tab: BrowserTab, edition: Str) -> List<Text> {
   tab.texts(css(".preview text"))
 }
 
-pub fn legend_codes(tab: BrowserTab) -> List<Text> { tab.texts(css(".preview .foot [data-role=mark]")) }
+pub fn legend_codes(tab: BrowserTab) -> List<Text> {
+  tab.texts(css(".preview .foot [data-role=mark]"))
+}
 
 // A block's prices on the previewed page, such as "5.00, 8.00".
 pub fn prices(tab: BrowserTab, id: Int) -> Text {

@@ -56,7 +56,7 @@ pub fn PriceGrid.new(table: PriceTable, menu: Menu, width: F64) -> PriceGrid {
 }
 
 fn amounts_of(block: Block, table: PriceTable, menu: Menu) -> List<Text> {
-  proved require table.blocks.has(block)
+  proved require table.blocks.any(it => identical(it, block))
   claim result.size == table.headings.size
   claim every column, heading in table.headings {
     result[column] == amounts_under(heading, block, menu, table.edition)

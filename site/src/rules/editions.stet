@@ -1,9 +1,13 @@
 // Chooses what each edition prints, and writes its legend.
-import ./menu { Block, Course, Edition, Mark, Menu, blocks_of }
+import ./menu { Block, Course, Edition, Mark, Menu, Price, blocks_of, in_order }
+
+part proofs/editions
 
 // A block counts as unticked where all of its sizes are. A note, or a dish with no sizes, has just
 // its own tick.
 spec fn counts_as_ticked(block: Block, edition: Edition) -> Bool {
+  opaque
+
   block.editions.has(edition)
     and (block.kind is :note
       or block.prices.is_empty()
@@ -25,6 +29,14 @@ pub fn ticked_blocks(menu: Menu, edition: Edition) -> List<Block> {
         result.any(it => identical(it, block))
       }
     }
+  }
+
+  prove every one: Block {
+    every other: Block {
+      one != other or is_ticked(one, edition) == is_ticked(other, edition)
+    }
+  } by {
+    if one == other { equal_blocks_are_ticked_alike(one, other, edition) }
   }
 
   menu.courses
@@ -173,21 +185,8 @@ pub fn printed_blocks(menu: Menu, edition: Edition) -> List<Block> {
   courses = printed_courses(menu, edition)
   printed = blocks_of(courses)
 
-  // A dish has no parts to lack, so each one that a printed set meal counted on is printed too.
   spec ticked = ticked_blocks(menu, edition)
-  prove every course in menu.courses {
-    every dish in course.blocks {
-      if course.editions.has(edition) and is_ticked(dish, edition) and dish.kind is :dish {
-        printed.any(it => it.id == dish.id)
-      }
-    }
-  } by {
-    prove dish.kind is not :dish or not lacks_a_part(dish, ticked)
-  }
-
-  prove every dish in ticked {
-    dish.kind is not :dish or printed.any(it => it.id == dish.id)
-  }
+  proof ticked_dishes_are_printed(menu, edition, ticked, courses)
 
   prove every course in courses {
     every meal in course.blocks { not lacks_a_part(meal, ticked) }

@@ -150,6 +150,19 @@ pub fn Block.filled_prices(self) -> List<Price> {
 
 // The sizes that have a price to print in this edition.
 pub fn Block.prices_in(self, edition: Edition) -> List<Price> {
+  // No size prints in an edition that it's unticked for.
+  claim every price in result { price.editions.has(edition) }
+
+  // Every other size does, in order, if it has a usual price or an own one for this edition.
+  claim if @kind is :note {
+    result.is_empty()
+  } else {
+    identical(result, @prices.filter(it => {
+      it.editions.has(edition)
+        and (not is_blank(it.amount) or (it.own.get(edition) is some(own) and not is_blank(own)))
+    }))
+  }
+
   if @is_food() { @prices.filter(price => price.is_printed_in(edition)) } else { [] }
 }
 

@@ -27,8 +27,34 @@ pub fn price_flags(block: Block, menu: Menu) -> List<PriceFlag> {
     every slip in slips_in(block, edition, menu) { result.any(flag => flag.slip == slip) }
   }
 
+  // A guest is never left without a price unless the owner has been told.
+  claim every edition in editions_of(block, menu) {
+    if block.prices_in(edition).is_empty() {
+      result.any(flag => flag.slip is :no_price and flag.editions.has(edition))
+    }
+  }
+
   all = editions_of(block, menu)
   found = all.flat_map(edition => slips_in(block, edition, menu).map(slip => (edition, slip)))
+  prove every edition: Edition {
+    every slip: Slip {
+      found.has((edition, slip)) == (all.has(edition) and slips_in(block, edition, menu).has(slip))
+    }
+  }
+
+  gathered(found, all)
+}
+
+// One flag for each slip, however many editions it was found in.
+fn gathered(found: [(Edition, Slip)], all: [Edition]) -> List<PriceFlag> {
+  claim every flag in result {
+    found.any(it => it.1 == flag.slip) and every edition: Edition {
+      flag.editions.has(edition) == (all.has(edition) and found.has((edition, flag.slip)))
+    }
+  }
+
+  claim every it in found { result.any(flag => flag.slip == it.1) }
+
   Set.of(found.map(it => it.1)).keys().map(slip => {
     editions = all.filter(edition => found.has((edition, slip)))
     PriceFlag { slip, editions, is_everywhere: editions.size == all.size }

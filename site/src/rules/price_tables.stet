@@ -93,7 +93,7 @@ fn every_heading_of(blocks: [Block]) -> List<Text> {
 // What a block prints under each of the table's headings. If it has two prices for one size, both
 // go in that size's cell.
 pub fn PriceTable.cells(self, block: Block) -> List<List<Price>> {
-  proved require @blocks.has(block)
+  proved require @blocks.any(it => identical(it, block))
   claim result.size == @headings.size
   claim every column, cell in result {
     every price in cell { heading_of(price) == @headings[column] }
@@ -103,8 +103,18 @@ pub fn PriceTable.cells(self, block: Block) -> List<List<Price>> {
     block.prices_in(@edition).has(price) == result.any(cell => cell.has(price))
   }
 
-  prices = block.prices_in(@edition)
-  @headings.map(heading => prices.filter(price => heading_of(price) == heading))
+  sorted_under(@headings, block.prices_in(@edition))
+}
+
+fn sorted_under(headings: [Text], prices: [Price]) -> List<List<Price>> {
+  proved require every price in prices { headings.has(heading_of(price)) }
+  claim identical(
+    result,
+    headings.map(heading => prices.filter(price => heading_of(price) == heading)),
+  )
+  claim every price: Price { prices.has(price) == result.any(cell => cell.has(price)) }
+
+  headings.map(heading => prices.filter(price => heading_of(price) == heading))
 }
 
 // Whether any price has a size. If none has, the table can do without its heading.

@@ -17,12 +17,12 @@ pub data Finding { block: Int, problem: Problem }
 
 // Finds all but `:too_tall`, which depends on an edition's layout.
 pub fn proofread(menu: Menu) -> List<Finding> {
-  claim every meal in in_order(menu.courses) { has_its_flags(meal, menu, result) }
+  claim every block in in_order(menu.courses) { has_its_flags(block, menu, result) }
 
   var findings = List<Finding>()
   blocks = menu.blocks()
   for at, block in blocks {
-    invariant every meal in blocks[..at] { has_its_flags(meal, menu, findings) }
+    invariant every done in blocks[..at] { has_its_flags(done, menu, findings) }
 
     findings += findings_on(block, menu)
   }
@@ -30,9 +30,18 @@ pub fn proofread(menu: Menu) -> List<Finding> {
   without_repeats(findings)
 }
 
+spec fn has_its_flags(block: Block, menu: Menu, findings: [Finding]) -> Bool {
+  has_meal_flags(block, menu, findings) and has_price_flags(block, menu, findings)
+}
+
+spec fn has_price_flags(block: Block, menu: Menu, findings: [Finding]) -> Bool {
+  if not block.is_food() or block.is_blank() { return true }
+  price_flags(block, menu).all(it => findings.has(Finding { block: block.id, problem: :price(it) }))
+}
+
 // A set meal is flagged for each dish that it lacks, for each promise that a dish breaks, and if
 // it's left out of an edition.
-spec fn has_its_flags(meal: Block, menu: Menu, findings: [Finding]) -> Bool {
+spec fn has_meal_flags(meal: Block, menu: Menu, findings: [Finding]) -> Bool {
   if meal.kind is not :set_meal(_) or meal.is_blank() { return true }
   (block, without) = (meal.id, editions_without(meal, menu))
   flags_on(meal, menu).all(it => findings.has(Finding { block, problem: :missing_dish(it) }))
@@ -129,6 +138,7 @@ fn meal_problems(meal: Block, menu: Menu) -> List<Problem> {
 
 fn slips_in(block: Block, menu: Menu) -> List<Problem> {
   claim every problem in result { problem is not :missing_dish(_) }
+  claim every flag in price_flags(block, menu) { result.has(:price(flag)) }
 
   var problems = List<Problem>()
   if block.kind is :set_meal(_) and block.choices().is_empty() { problems.push(:no_dishes) }

@@ -11,7 +11,10 @@ pub view EditionTicks(
 ) {
   fn barrier(edition: Edition) -> Text? {
     if not allowed.has(edition) { return "This course isn’t in the {edition.name} edition" }
-    if sizeless.has(edition) { return "Tick one of its sizes for {edition.name} to bring it back" }
+    if sizeless.has(edition) {
+      return "Tick one of its sizes for {edition.name} to bring it back"
+    }
+
     none
   }
 
@@ -29,7 +32,14 @@ pub view EditionTicks(
 }
 
 // `barrier` says why the tick has no effect, if it hasn't.
-pub view EditionTick(name: Str, edition: Edition, is_ticked: Bool, barrier: Text? = none, on.flip, ...button) {
+pub view EditionTick(
+  name: Str,
+  edition: Edition,
+  is_ticked: Bool,
+  barrier: Text? = none,
+  on.flip,
+  ...button,
+) {
   <button
     type="button"
     class="plain"

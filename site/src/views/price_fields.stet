@@ -16,8 +16,18 @@ pub view PriceFields(block: Block) {
   var is_by_edition = block.prices.any(price => price.varies())
 
   // A blank dish isn't printed anywhere yet, but its form shouldn't say that it's not sold.
-  live ticked: List<Edition> = if block.is_blank() { Edition.all } else { editions_of(block, store.menu) }
-  live left_out: List<Edition> = if block.kind is :dish { [] } else { editions_without(block, store.menu) }
+  live ticked: List<Edition> = if block.is_blank() {
+    Edition.all
+  } else {
+    editions_of(block, store.menu)
+  }
+
+  live left_out: List<Edition> = if block.kind is :dish {
+    []
+  } else {
+    editions_without(block, store.menu)
+  }
+
   live printing = @ticked.filter(edition => not @left_out.has(edition))
 
   fn flip_by_edition() {
@@ -34,7 +44,13 @@ pub view PriceFields(block: Block) {
     <legend>"Sizes and prices"</legend>
     for at, price in block.prices key at {
       <PriceRow block={block} at={at} price={price}/>
-      <EditionPrices block={block} at={at} price={price} printing={@printing} is_open={@is_by_edition}/>
+      <EditionPrices
+        block={block}
+        at={at}
+        price={price}
+        printing={@printing}
+        is_open={@is_by_edition}
+      />
     }
     <div class="more">
       if block.prices.size < most_sizes {
@@ -42,8 +58,14 @@ pub view PriceFields(block: Block) {
           <Icon name={icons.plus}/>"Add a size"
         </button>
       }
-      <button type="button" class="ghost small" aria-expanded={@is_by_edition} on.click={flip_by_edition()}>
-        <Icon name={if @is_by_edition { icons.chevron_up } else { icons.chevron_down }}/>"By edition"
+      <button
+        type="button"
+        class="ghost small"
+        aria-expanded={@is_by_edition}
+        on.click={flip_by_edition()}
+      >
+        <Icon name={if @is_by_edition { icons.chevron_up } else { icons.chevron_down }}/>
+        "By edition"
       </button>
     </div>
   </fieldset>
