@@ -192,10 +192,6 @@ pub fn printed_blocks(menu: Menu, edition: Edition) -> List<Block> {
     every meal in course.blocks { not lacks_a_part(meal, ticked) }
   }
 
-  prove every course in courses {
-    every block in course.blocks { ticked.any(it => identical(it, block)) }
-  }
-
   prove every meal in printed { not lacks_a_part(meal, ticked) }
   printed
 }

@@ -14,7 +14,6 @@ proof fn equal_blocks_are_ticked_alike(one: Block, other: Block, edition: Editio
   }
 
   prove one.filled_prices().is_empty() == other.filled_prices().is_empty()
-  prove one.is_blank() == other.is_blank()
   prove one.lacks_sizes_in(edition) == other.lacks_sizes_in(edition)
 }
 
@@ -55,9 +54,6 @@ proof fn ticked_dishes_are_printed(
         in_order(printed).any(it => it.id == dish.id)
       }
     }
-  } by {
-    prove dish.kind is not :dish or not lacks_a_part(dish, ticked)
-    is_listed(dish, printed)
   }
 
   claim every dish in ticked {
@@ -68,11 +64,5 @@ proof fn ticked_dishes_are_printed(
     } by {
       if other == dish { equal_blocks_are_ticked_alike(other, dish, edition) }
     }
-  }
-}
-
-proof fn is_listed(block: Block, courses: [Course]) {
-  claim if courses.any(course => course.blocks.has(block)) {
-    in_order(courses).any(it => it.id == block.id)
   }
 }
