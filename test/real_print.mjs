@@ -1,7 +1,7 @@
 #!/usr/bin/env node
 // Opens the built site in Chromium and prints it to a PDF, which a page test can't do. It checks
 // that each page takes one sheet of the right size, for the sample and for a menu of 200 dishes.
-// It also puts dishes back from a shelf of 2,000.
+// It also prices 200 dishes by edition, and puts dishes back from a shelf of 2,000.
 import assert from "node:assert/strict"
 import { spawn } from "node:child_process"
 import { once } from "node:events"
@@ -105,6 +105,19 @@ function largeMenu(paper) {
   return { title: paper, courses, setups: [["lunch", { paper }]], next_id: 1000 }
 }
 
+// Every dish has four sizes, one of them at the longest price that can be typed.
+function pricedByEdition(menu) {
+  const prices = [
+    { size: "Cup", amount: "5", editions: ["lunch", "takeout"] },
+    { size: "Mug", own: [["dinner", "7.1"]] },
+    { size: "Bowl", amount: "8.5", own: [["takeout", "9"]] },
+    { size: "Vat", amount: "9999999999999999" },
+  ]
+  for (const course of menu.courses) for (const dish of course.blocks) dish.prices = prices
+  const setups = [["dinner", { markup: 100 }], ["takeout", { markup: 1, step: "whole" }]]
+  return { ...menu, setups }
+}
+
 // As an older version would have saved it, after the first course's top dish went 2,000 times.
 function withLargeShelf(menu) {
   const course = { ...menu.courses[0], blocks: [] }
@@ -157,6 +170,19 @@ try {
     assert.deepEqual(await printedSheets(), Array(await evaluate(pageCount)).fill(size))
     await click("[aria-label=Undo]")
   }
+
+  await openFile(pricedByEdition(largeMenu("by edition")))
+  for (const [tab, row] of [
+    [2, "6.00 9.00 10099999999999999.00"],
+    [1, "7.10 17.00 19999999999999998.00"],
+    [0, "5.00 8.50 9999999999999999.00"],
+  ]) {
+    await showTab(tab)
+    await afterDrawing()
+    const prices = await evaluate(`[...document.querySelectorAll(".leaf [data-role=price]")].map((it) => it.textContent)`)
+    assert.deepEqual(prices, Array(200).fill(row.split(" ")).flat())
+  }
+  await click("[aria-label=Undo]")
 
   await openFile(withLargeShelf(largeMenu("letter")))
   await click(".sections [role=tab]:last-of-type")
