@@ -23,8 +23,8 @@ stet test views/block_form.tests --only soup
 
 An unticked edition still looks pressed
 views/edition_ticks.stet
-- ticked.has(edition) and allowed.has(edition)
-+ ticked.has(edition) or allowed.has(edition)
+- is_ticked and barrier is none
++ is_ticked or barrier is none
 stet test views/outline.tests --only untick
 
 The overview counts columns as pages
@@ -133,8 +133,8 @@ stet test views/block_form.tests --only soup
 
 A dish looks ticked though its course isn't
 views/edition_ticks.stet
-- ticked.has(edition) and allowed.has(edition)
-+ ticked.has(edition)
+- is_ticked and barrier is none
++ is_ticked
 stet test views/outline.tests --only untick
 
 Move down passes two courses
@@ -297,6 +297,62 @@ stet test rules
 
 Only this edition's dishes settle the order of the sizes
 layout/strip.stet
-- price_tables(course.blocks, whole.blocks)
-+ price_tables(course.blocks, whole.blocks.filter(it => course.blocks.has(it)))
+- price_tables(course.blocks, whole.blocks,
++ price_tables(course.blocks, whole.blocks.filter(it => course.blocks.has(it)),
 stet test layout
+
+# These are about each edition's prices and sizes.
+
+A markup is rounded down
+rules/pricing.stet
+- + per_step - 1)
++ + 0)
+stet prove rules/pricing.stet
+
+A markup overrides an own price
+rules/pricing.stet
+- > 0 and not price.has_own(edition)
++ > 0 and price.editions.has(edition)
+stet prove rules/pricing.stet
+
+Every edition rounds to lunch's step
+rules/pricing.stet
+- setup.markup, setup.step))
++ setup.markup, menu.setup(:lunch).step))
+stet prove rules/pricing.stet
+
+Clearing one own price clears the others
+rules/pricing.stet
+- price.own.swap_remove(edition)
++ price.own.clear()
+stet prove rules/pricing.stet
+
+An unticked size prints if it has an own price
+rules/menu.stet
+- @editions.has(edition) and (@has_own(edition) or not is_blank(@amount))
++ @has_own(edition) or (@editions.has(edition) and not is_blank(@amount))
+stet prove rules/menu.stet
+
+Unticking one size takes the whole dish out
+rules/menu.stet
+- not @prices.any(price => price.editions
++ not @prices.all(price => price.editions
+stet test rules
+
+Every edition prints lunch's prices
+layout/strip.stet
+- whole.blocks, edition)
++ whole.blocks, :lunch)
+stet prove layout/strip.stet
+
+A price flag never names its editions
+rules/price_flags.stet
+- editions.size == all.size
++ editions.size <= all.size
+stet test rules
+
+A markup of 101 leaves 10
+views/markup_fields.stet
+- earlier = @before else @setup.markup
++ earlier = @setup.markup
+stet test views/markup_fields.tests

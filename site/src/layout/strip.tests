@@ -58,7 +58,8 @@ test "headings keep the order of every dish in their course, with Each last" (so
     editions: only(if soups[at].is_at_lunch { [:lunch] } else { [:dinner] }),
   })
 
-  for at, soup in soups {
+  // The same soups are tried with all their sizes ticked too.
+  for at, soup in soups[..each(0, soups.size)] {
     for edit price in blocks[at].prices {
       if soup.unticked.any(it => it.name.upper_ascii() == price.size) { price.editions = only([]) }
     }
@@ -73,4 +74,15 @@ test "headings keep the order of every dish in their course, with Each last" (so
       expect headings.filter(heading => shared.has(heading)) == shared
     }
   }
+}
+
+test "a dish that's only in another edition settles the order of the headings" {
+  var menu = small_menu()
+  both = dish(14, "Leek", prices: [("Cup", "4"), ("Bowl", "7")])
+  menu.courses[0].blocks = [
+    dish(12, "Onion", prices: [("Bowl", "7")]),
+    dish(13, "Broth", prices: [("Cup", "4")]),
+    Block { ..both, editions: only([:dinner]) },
+  ]
+  expect words_of(lunch_strip(menu)[0].lead) == "SOUPS CUP BOWL"
 }
