@@ -11,7 +11,8 @@ It's written in Stet, whose pages are experimental. This one has only been tried
 It opens on a sample café. Change that, or choose **New**, and then **Blank menu**.
 
 - **Dishes.** Add courses, dishes, set meals and notes. Click one, in the list or on the page, to change it, and drag its handle to move it. By the keys, Space lifts it, ↑ and ↓ move it, and ← and → change its course. A course moves from its **⋯** menu. **L**, **D** and **T** choose the editions.
-- **Marks** has your dietary marks, and **Design** has the paper, columns, type and ink.
+- **Prices.** Under each size, a dish's form shows what each edition will print. **By edition** opens that size's own prices and its L, D and T. A closed row says if it has own prices or unticked sizes.
+- **Marks** has your dietary marks, and **Design** has the paper, columns, markups, type and ink.
 - **Shelf** keeps what you remove, so that it can go back another week.
 - **Print** prints the edition on show, or all three. It asks first if anything is flagged, which the browser's own Print doesn't.
 - Changes are saved as you type, and Undo takes back the last 200 until you leave the page. **Save to a file** makes a copy to keep.
@@ -20,12 +21,16 @@ It opens on a sample café. Change that, or choose **New**, and then **Blank men
 
 | Rule | Proved | Only tested |
 |-|-|-|
-| Dishes keep their order. | Reading down each column in turn gives each of the edition's blocks once, in the menu's order. No dish that's filled in and ticked, in a ticked course, goes missing, and none that's unticked appears. Adding, moving, duplicating or removing a block leaves the others unchanged and in order, as does moving or removing a course. A copy goes right after its original, and a moved block lands where it's dropped.¹ | What counts as filled in, and drawing the columns. |
+| Dishes keep their order. | Reading down each column in turn gives each of the edition's blocks once, in the menu's order. No dish that's filled in and ticked, in a ticked course, goes missing, and none appears that's unticked, or whose sizes all are. Adding, moving, duplicating or removing a block leaves the others unchanged and in order, as does moving or removing a course. A copy goes right after its original, and a moved block lands where it's dropped.¹ | What counts as filled in, and drawing the columns. |
 | A dish is never split from its description or price. | Each block is one entry, in one column. White space aside, the entry reads just the block's name, marks, prices, description and a set meal's dishes, in that order. | How an amount is spelled, and where each line sits in its entry. |
-| Every price sits under its own size heading. | Every price is put in the column of its own size, and an entry's prices are in the order of their headings. In a table, no size has two columns and no column is empty. | Which spellings are the same size, the order of the headings, which tables get headings, where the columns and their headings are drawn, and repeating the headings after a break. |
+| Every price sits under its own size heading. | Every price that an edition prints is put in the column of its own size, and an entry's prices are in the order of their headings. In a table, no size has two columns and no column is empty. | Which spellings are the same size, the order of the headings, which tables get headings, where the columns and their headings are drawn, and repeating the headings after a break. |
+| Each printed price is its size's own price for that edition, or else its usual price with that edition's markup. | An entry's prices are just those. A marked-up price is the least multiple of the step that covers the exact markup, and is never below the usual price. At 0%, it's the usual price. | Reading a typed price or markup, what counts as blank, spelling the amount, and what the form and the list show. |
+| No size prints in an edition that it's unticked for. | An entry has the prices of just those sizes that are ticked and priced for its edition, and a table has no heading without one. Unticking a size keeps its prices. | That an unticked size takes none of the shared columns, and moves no other heading. |
+| Changing one edition's own prices, size ticks or markup changes no price in another. | Whether a size prints in an edition, and at what price, doesn't depend on another's own prices, ticks or markup. Setting an own price or a size's tick changes nothing of that size for another edition. | That each field changes the edition that it names. Random menus are repriced for one edition, and the others' pages are compared. |
+| A price's flag counts in just the editions where it's true. | A flag is listed in just those of its dish's editions where the slip was found, and no slip that's found goes unflagged. A dish with no price in one of its editions is flagged there. | Finding mistyped prices, two prices for one size and those that can't be marked up, and the flags' words. |
 | A legend lists exactly the marks used. | A mark is in an edition's legend if and only if it's on one of that edition's blocks. The foot reads each of those marks and its meaning, then the footer, and nothing else. Saving a mark never gives it another's letters, and saving or deleting one leaves the others as they were. | Which letters count as the same, that each page shows the foot, and that a file is refused if two of its marks share their letters. |
 | Empty courses disappear. | No course in an edition is empty, and one with a heading has a dish or a set meal. | The headings' text and places. |
-| Removing a dish flags its set meals. | After a dish or its course¹ is removed, every set meal that includes it has a flag for it. The flag for a dish that's only left out names just the meal's editions that lack it, and each flag is listed in just the editions that it affects. A set meal offers just those of its dishes that are in the edition, each in its own choice, in the meal's order. | Showing the flags, and the flags on names, prices and empty set meals. |
+| Removing a dish flags its set meals. | After a dish or its course¹ is removed, every set meal that includes it has a flag for it. The flag for a dish that's only left out names just the meal's editions that lack it, and each flag is listed in just the editions that it affects. A set meal offers just those of its dishes that are in the edition, each in its own choice, in the meal's order. | Showing the flags, and the flags on names and empty set meals. |
 | No printed set meal lacks a part. | Each part of a printed set meal has a dish in that edition. A set meal that's filled in and ticked, in a ticked course, is left out only if one of its parts has no such dish, and then has a flag in that edition which says so.¹ Changing one part moves no other. | Passing over empty parts and dropping them, the flag's words, the dots and Print's question. |
 | A set meal keeps its promises, or is flagged. | If a printed set meal has a promise that one of its printed dishes lacks, it has a flag for that dish and mark. The flag is listed in just the editions that print both. | The flag's words, that no other such flag is raised, and the kinds of an older save's marks. |
 | What's put back returns to its place. | A block that's removed, alone or with its course, reaches the shelf, unless it's blank, and its place is recorded.² Later removing, putting back, deleting, moving and duplicating keep the recorded order of everything else. A block goes back to its own course, at its recorded place,² and a removed course comes back with it, as its copy on the shelf has it. Nothing else is changed, lost or doubled. Putting a block straight back undoes its removal.² | That many removals, put back in any order, give the same menu; where a moved or new block stands among the shelved ones; and the places of an older save. Random edits are compared with a model that only hides what's removed. |
@@ -35,7 +40,7 @@ It opens on a sample café. Change that, or choose **New**, and then **Blank men
 
 Breaks are better if the columns that hold several blocks overflow less, then if all the columns do, and then if they're more even. "More even" means a smaller sum of the squares by which the columns miss their targets. A break inside a course counts as a further miss of 18 points, and one between a course's opening note and its first dish as 200.
 
-The proofs are about calls that return, and don't show that the page never panics. They stop at the layout: drawing it, the editor, Undo, saving and printing are only tested. Random menus, with set meals, unticked courses, long names and real amounts, are laid out and read back by where things are.
+The proofs are about calls that return, and don't show that the page never panics. They stop at the layout: drawing it, the editor, Undo, saving and printing are only tested. Random menus, with set meals, unticked courses and sizes, own prices, markups, long names and real amounts, are laid out and read back by where things are.
 
 ## Prices by edition
 
@@ -43,12 +48,11 @@ All of this goes for set meals too.
 
 - **Own prices.** A size has a usual price, and may have an own price for an edition, which prints there instead and is never marked up or rounded. A blank one means none. A size may have own prices and no usual one.
 - **Markups.** An edition's markup is a whole percentage from 0 to 100, at first 0, and its step is 0.01, 0.05, 0.25, 0.50 or 1.00, at first 0.25. A usual price that's a number is raised by the markup, exactly, and then rounded up to a multiple of the step. At 0%, nothing is rounded. What was typed never changes.
-- Any other markup is refused, a blank one too, and the field says why. The markup is then what it was before that typing began, so "101" doesn't leave 10%.
+- Any other markup is refused, a blank one too, and the field says why. The markup is then what it was before that typing began, so "101" doesn't leave 10%. "10%" is read as 10.
 - **Sizes.** A size doesn't print in an edition that it's unticked for, and keeps its prices. A heading with no price left under it goes, and takes none of the shared columns. The order of the headings counts every size that has any price, whatever its ticks.
 - A dish whose sizes are all unticked for an edition counts as unticked there, until one is ticked again. A size that's ticked but has no price keeps the dish in, flagged. A new dish takes its course's sizes, but not their ticks or own prices.
 - **Flags.** Those for no price, a mistyped price and two prices for one size go by what each of the dish's editions prints, and count just where they're true. They name those editions, unless that's all of the dish's. So a dish that's in no edition has none of them. A set meal that's left out for lack of a part keeps them.
 - A usual price that isn't a number prints as typed. If it has a digit and would have been marked up, it's flagged, unless it's flagged as mistyped. That flag always names its editions.
-- Changing one edition's own prices, size ticks or markup changes no price in another.
 - An older save has no own prices, unticked sizes or markups. An older copy of the page ignores all three and drops them when it saves, so reload any tab that still has one.
 
 ## Set meals
@@ -77,7 +81,7 @@ All of this goes for set meals too.
 
 - A course with only notes left counts as empty. For a note that stands by itself, put it in a course with no name. That course's notes stay even when all its dishes are unticked.
 - Neighbors in a course share up to three price columns, or four if one dish has that many. A dish that needs more starts new headings. Among sized prices, one with no size goes under "Each", which comes last.
-- If a dish or a set meal has prices for one size and then another, its course's headings go in that order, whichever editions it's ticked for. Cup before Mug in one dish, and Mug before Bowl in another, put Cup before Bowl. Where the dishes don't settle the order of a set of headings, or no order of it suits them all, each new size goes before those that its own dish lists after it, or else at the end.
+- If a dish or a set meal has prices for one size and then another, its course's headings go in that order, whichever editions it or those sizes are ticked for. Cup before Mug in one dish, and Mug before Bowl in another, put Cup before Bowl. Where the dishes don't settle the order of a set of headings, or no order of it suits them all, each new size goes before those that its own dish lists after it, or else at the end.
 - Sizes, marks and prices are compared without case, extra white space or unseen characters, other than the two joiners, and however an accent was typed. Letters of different alphabets count as different, even if they look alike.
 - A price that's a number is printed in the menu's style, whichever of $, £ or € was typed. Anything else, such as "MP", is printed as typed. A dish with no price is flagged, and so are two prices for one size, and digits or signs that make no sum, such as "4..5" or "$". Other slips, such as "4.5o" and "4;50", print as typed, with no flag.
 - A note keeps its line breaks. In a dish's or a set meal's description, they become spaces.
@@ -98,4 +102,4 @@ All of this goes for set meals too.
 - `stet prove --thorough` and `stet test --thorough --scripts` check it. The script in test/ prints the built site to PDF in Chromium.
 - slow/plant_bugs.mjs plants each bug of slow/bugs.txt in a copy, and fails if its test or proof misses it. That takes about five minutes.
 
-It uses Stet's look, sortable, panes, zoomable, undo, uploads, icons, dialog, toasts, tabs, menus, tooltips, shortcuts and combobox. Two parts were left out. extra/data_table is for rows to sort and filter, where the price columns here are typeset for paper in a fixed order. extra/tree_view gives its rows the arrow keys and typeahead, where a row here opens into a form.
+It uses Stet's look, sortable, panes, zoomable, undo, uploads, icons, dialog, toasts, tabs, menus, tooltips, shortcuts and combobox. Two parts were left out. extra/data_table is for rows to sort and filter, where the price columns here are typeset for paper in a fixed order, and a size's prices by edition are fields of a form. extra/tree_view gives its rows the arrow keys and typeahead, where a row here opens into a form.
