@@ -61,7 +61,15 @@ All of this goes for set meals too.
 - It's left out of an edition that has no dish for one of its parts, and then counts for neither its course nor the legend. It stays ticked, keeps its flags, and gets one more that names those editions. These flags count in those editions' dots and totals, and Print asks about them.
 - A part that's emptied keeps its place while the form is open, and goes when the form closes, which isn't a step of Undo. While it's empty, it isn't a part for printing or flags.
 - A set meal that has no parts at all is printed, and flagged.
-- It offers a dish that's sold in any size. If a part takes several lines, the later ones are indented.
+- It offers a dish that's sold in any size, even if that's not the chosen one. If a part takes several lines, the later ones are indented.
+
+## Sizes in a set meal
+
+- Each dish in each part is in "Any size" until one of its named sizes is chosen. That prints in parentheses, between the dish's name and its marks, as it was typed but for extra spaces. It changes no price.
+- The choice follows its row of the dish's form, however that's renamed. Two rows for one size are one choice, spelled as the first is, and if the chosen row is removed, the other takes over.
+- Taking a dish out of a part forgets its size there. The shelf doesn't, whether it's the dish or the set meal that's on it.
+- **The ticket didn't say what happens when a chosen size can't print.** That's where all its rows are unticked for the edition, while its name is blank, and once it's been removed. The dish is then printed with no size, never another one, and the set meal is flagged in just those editions that both are ticked for. A size that only lacks a price still prints.
+- A removed size stays flagged until you undo that or choose again, even if a new size has the same name. The form keeps the choice on show for that, even for a dish with no named size left.
 
 ## Promises and warnings
 
