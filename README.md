@@ -70,6 +70,7 @@ All of this goes for set meals too.
 - Taking a dish out of a part forgets its size there. The shelf doesn't, whether it's the dish or the set meal that's on it.
 - **The ticket didn't say what happens when a chosen size can't print.** That's where all its rows are unticked for the edition, while its name is blank, and once it's been removed. The dish is then printed with no size, never another one, and the set meal is flagged in just those editions that both are ticked for. A size that only lacks a price still prints.
 - A removed size stays flagged until you undo that or choose again, even if a new size has the same name. The form keeps the choice on show for that, even for a dish with no named size left.
+- An older save has every dish in "Any size". A menu that this version has saved can't be read by an older copy of the page, so reload any tab that still has one.
 
 ## Promises and warnings
 

@@ -1,6 +1,6 @@
 // The menu that a first visit opens with.
 import ./rules/design { Setup }
-import ./rules/menu { Block, Course, Edition, Mark, Menu, Price }
+import ./rules/menu { Block, Course, Edition, Mark, Menu, Price, in_any_size }
 
 const vegetarian = Mark { id: 1, code: "V", meaning: "Vegetarian" }
 const vegan = Mark { id: 2, code: "VG", meaning: "Vegan" }
@@ -180,8 +180,8 @@ fn set_meals() -> Course {
   lunch = dish(61, "The Mill Street Lunch", "A cup of soup and a sandwich", at("14"), [], daytime)
   supper = dish(62, "Three-Course Supper", "For tables seated before 7", at("34"), [], evening)
   blocks: List<Block> = [
-    Block { ..lunch, kind: :set_meal([[22, 25], [41]]) },
-    Block { ..supper, kind: :set_meal([[22, 32], [51, 52], [71]]) },
+    Block { ..lunch, kind: :set_meal(in_any_size([[22, 25], [41]])) },
+    Block { ..supper, kind: :set_meal(in_any_size([[22, 32], [51, 52], [71]])) },
   ]
   Course { id: 60, name: "Set Meals", blocks }
 }

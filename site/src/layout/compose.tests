@@ -66,7 +66,7 @@ fn expected_courses(menu: Menu, edition: Edition) -> List<Course> {
   for edit course in courses {
     course.blocks.retain(block => {
       :set_meal(parts) = block.kind else return true
-      parts.all(part => part == [] or part.any(id => ids.has(id)))
+      parts.all(part => part == [] or part.any(pick => ids.has(pick.dish)))
     })
   }
 
@@ -90,8 +90,8 @@ fn expect_whole(block: Block, runs: [Run], menu: Menu, printed: [Block]) {
   var text = block.name + codes.join("") + block.description, joiner = ""
   if block.kind is :set_meal(choices) {
     for choice in choices {
-      for id in choice {
-        included = printed.first_where(it => it.id == id) else continue
+      for pick in choice {
+        included = printed.first_where(it => it.id == pick.dish) else continue
         text += joiner + included.name + codes_on(included, menu).join("")
         codes += codes_on(included, menu)
         joiner = "or"

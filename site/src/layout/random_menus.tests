@@ -2,7 +2,7 @@
 import random { Rng }
 import ../rules/design { Setup, Step }
 import ../rules/fixtures { small_menu }
-import ../rules/menu { Block, Course, Edition, Kind, Mark, Menu, Price }
+import ../rules/menu { Block, Course, Edition, Kind, Mark, Menu, Pick, Price }
 
 pub table Serving | typed: Str       | heading: Str {
   plain           | ""               | "EACH"
@@ -82,7 +82,7 @@ fn fill_set_meals(edit rng: Rng, edit menu: Menu) {
     for edit meal in course.blocks {
       if meal.kind is not :set_meal(_) { continue }
       meal.kind = :set_meal(List.filled_by(rng.below(4), _ => {
-        List.filled_by(rng.below(4), _ => dishes[rng.below(dishes.size)])
+        List.filled_by(rng.below(4), _ => Pick { dish: dishes[rng.below(dishes.size)] })
       }))
     }
   }

@@ -1,5 +1,5 @@
 // Chooses what each edition prints, and writes its legend.
-import ./menu { Block, Course, Edition, Mark, Menu, Price, blocks_of, in_order }
+import ./menu { Block, Course, Edition, Mark, Menu, Price, blocks_of, has_dish, in_order }
 
 part proofs/editions
 
@@ -64,7 +64,9 @@ fn is_ticked(block: Block, edition: Edition) -> Bool {
 
 // It's a set meal, and one of its parts has no dish among these blocks.
 spec fn lacks_a_part(meal: Block, blocks: [Block]) -> Bool {
-  any part in meal.choices() { not blocks.any(it => it.kind is :dish and part.has(it.id)) }
+  any part in meal.choices() {
+    not blocks.any(it => it.kind is :dish and has_dish(part, it.id))
+  }
 }
 
 fn kept_blocks(course: Course, edition: Edition, ticked: [Block]) -> List<Block> {
@@ -81,7 +83,7 @@ fn kept_blocks(course: Course, edition: Edition, ticked: [Block]) -> List<Block>
 fn can_be_served(block: Block, ticked: [Block]) -> Bool {
   claim result == not lacks_a_part(block, ticked)
 
-  block.choices().all(part => ticked.any(it => it.kind is :dish and part.has(it.id)))
+  block.choices().all(part => ticked.any(it => it.kind is :dish and has_dish(part, it.id)))
 }
 
 // A note such as "Served with bread" isn't enough to keep its course on the menu.
@@ -179,7 +181,7 @@ pub fn printed_blocks(menu: Menu, edition: Edition) -> List<Block> {
 
   // A guest is never sold a set meal without one of its parts.
   claim every meal in result {
-    every part in meal.choices() { result.any(dish => part.has(dish.id)) }
+    every part in meal.choices() { result.any(dish => has_dish(part, dish.id)) }
   }
 
   courses = printed_courses(menu, edition)

@@ -1,4 +1,5 @@
 import ./fixtures { only, outline, small_menu }
+import ./menu { in_any_size }
 
 fn codes(menu: Menu, edition: Edition) -> List<Text> {
   legend(menu, edition).map(mark => mark.code)
@@ -42,7 +43,12 @@ test "leaving a course out of an edition leaves out its dishes and their marks" 
 
 test "a set meal that's left out doesn't keep its course's note on the menu" {
   var menu = small_menu()
-  menu.courses[0].blocks.push(Block { id: 14, name: "Grill", kind: :set_meal([[21], [22]]) })
+  menu.courses[0].blocks.push(Block {
+    id: 14,
+    name: "Grill",
+    kind: :set_meal(in_any_size([[21], [22]])),
+  })
+
   expect outline(printed_courses(menu, :takeout)) == ["Mains: Pie"]
   expect outline(printed_courses(menu, :dinner))[0] == "Soups: With bread, Chowder, Grill"
 }

@@ -1,5 +1,5 @@
 // A small menu for tests, on which each edition comes out differently.
-import ./menu { Block, Course, Edition, Mark, Menu, Price }
+import ./menu { Block, Course, Edition, Mark, Menu, Price, in_any_size }
 
 pub fn only(editions: [Edition]) -> Set<Edition> { Set.of(editions) }
 
@@ -20,7 +20,11 @@ pub fn small_menu() -> Menu {
   mains: List<Block> = [
     Block { ..dish(21, "Pie"), marks: [3] },
     Block { ..dish(22, "Steak"), marks: [3, 2], editions: only([:dinner]) },
-    Block { ..dish(23, "Duo"), kind: :set_meal([[12, 13], [21]]), editions: only([:lunch]) },
+    Block {
+      ..dish(23, "Duo"),
+      kind: :set_meal(in_any_size([[12, 13], [21]])),
+      editions: only([:lunch]),
+    },
   ]
   Menu {
     courses: [

@@ -48,8 +48,17 @@ pub data Price {
   editions: Set<Edition> = Set.of(Edition.all),
 }
 
-// One part of a set meal: the ids of the dishes from which a guest picks one.
-pub type Choice = List<Int>
+// A dish as one part of a set meal has it. `dish` is its id.
+pub data Pick { dish: Int }
+
+// One part of a set meal: the dishes from which a guest picks one.
+pub type Choice = List<Pick>
+
+pub fn has_dish(choice: [Pick], id: Int) -> Bool { choice.any(pick => pick.dish == id) }
+
+pub fn in_any_size(parts: [List<Int>]) -> List<Choice> {
+  parts.map(ids => ids.map(dish => Pick { dish }))
+}
 
 pub type Kind = dish | set_meal(List<Choice>) | note
 
@@ -63,6 +72,41 @@ pub data Block {
   marks: List<Int> = [],
   editions: Set<Edition> = Set.of(Edition.all),
 }
+
+pub Block is Json {
+  version = 2
+
+  fn upgrade(take old: BlockV1) -> Block {
+    Block {
+      id: old.id,
+      kind: match old.kind {
+        :dish => :dish
+        :set_meal(parts) => :set_meal(in_any_size(parts))
+        :note => :note
+      },
+      name: old.name,
+      description: old.description,
+      prices: old.prices,
+      marks: old.marks,
+      editions: old.editions,
+    }
+  }
+}
+
+// A block as it was saved when a set meal had only its dishes' ids.
+data BlockV1 {
+  id: Int,
+  kind: KindV1 = :dish,
+  name: Text = "",
+  description: Text = "",
+  prices: List<Price> = [],
+  marks: List<Int> = [],
+  editions: Set<Edition> = Set.of(Edition.all),
+}
+
+type KindV1 = dish | set_meal(List<List<Int>>) | note
+
+pub BlockV1 is Json
 
 // A course with no name has no heading, and is where a note goes if it's to stand by itself.
 pub data Course {
@@ -181,7 +225,9 @@ pub fn Block.choices(self) -> List<Choice> {
   @choice_fields().filter(choice => not choice.is_empty())
 }
 
-pub fn Block.includes(self, dish: Int) -> Bool { @choices().any(choice => choice.has(dish)) }
+pub fn Block.picks(self) -> List<Pick> { @choices().flat_map(choice => choice) }
+
+pub fn Block.includes(self, dish: Int) -> Bool { @choices().any(choice => has_dish(choice, dish)) }
 
 pub fn Course.has_heading(self) -> Bool { not is_blank(@name) }
 

@@ -19,7 +19,7 @@ pub fn read_menu(text: Str) -> Menu? {
 // new mark took such an id, it would be printed on that block unasked.
 fn skip_mentioned_ids(edit menu: Menu) {
   for block in menu.blocks() + menu.shelf.map(shelved => shelved.block) {
-    for id in block.marks + block.choices().flat_map(choice => choice) {
+    for id in block.marks + block.picks().map(pick => pick.dish) {
       if id < Int.max_value() { menu.next_id = max(menu.next_id, id + 1) }
     }
   }

@@ -1,8 +1,12 @@
 import ../layout/random_menus { priced_by_edition }
+import ../sample { sample_menu }
 import ./editing { add_block, add_course, change_block, duplicate_block, move_block }
-import ./fixtures { small_menu }
-import ./menu { Mark, MarkKind }
+import ./fixtures { only, small_menu }
+import ./menu { Block, Edition, Mark, MarkKind, Pick, Price, in_any_size }
 import ./shelf { put_back, remove_block, remove_course }
+
+// The sample with two marks on its lunch, as an older version saved it.
+const older_file: [u8] = embed "../golden/without_kinds.json"
 
 type Id = Int where 10 <= it <= 33
 type Place = Int where 0 <= it <= 3
@@ -92,7 +96,7 @@ test "a new mark or dish doesn't take an id that a file's blocks already mention
   if each(true, false) {
     saved.courses[1].blocks[2].marks = [30]
   } else {
-    saved.courses[1].blocks[2].kind = :set_meal([[30]])
+    saved.courses[1].blocks[2].kind = :set_meal(in_any_size([[30]]))
   }
 
   if each(true, false) { remove_block(edit saved, 23) }
@@ -124,4 +128,35 @@ test "a file is refused if a markup isn't a whole percentage from 0 to 100" {
   saved = `{"courses": [], "setups": [["dinner", {"markup": 100}]], "next_id": 0}`
   expect read_menu(saved)?.setup(:dinner).markup == 100
   expect read_menu(saved.replace("100", each("101", "-5", "7.5"))) is none
+}
+
+test "an older save has the same blocks, with each set meal's dishes in any size" {
+  var saved = sample_menu()
+  change_block(edit saved, 61, meal => meal.marks = [2, 4])
+  expect read_menu(older_file.utf8_lossy())?.courses == saved.courses
+}
+
+test "an older save keeps all of a set meal that's on its shelf" {
+  price = `{"size": "Two", "amount": "9", "own": [["lunch", "8"]], "editions": ["lunch"]}`
+  meal = `{"id": 2, "kind": {"set_meal": [[3, 4], [], [3]]}, "name": "Duo", "description": "Hot",`
+    + `"prices": [`
+    + price
+    + `], "marks": [5], "editions": ["dinner"]}`
+  saved = `{"courses": [], "next_id": 6, "shelf": [{"course": {"id": 1}, "position": 0, "block": `
+  expect read_menu(saved + meal + "}]}")?.shelf.first()?.block == Block {
+    id: 2,
+    kind: :set_meal([[Pick { dish: 3 }, Pick { dish: 4 }], [], [Pick { dish: 3 }]]),
+    name: "Duo",
+    description: "Hot",
+    prices: [
+      Price {
+        size: "Two",
+        amount: "9",
+        own: Map.of([Edition.lunch], it => (it, "8")),
+        editions: only([:lunch]),
+      },
+    ],
+    marks: [5],
+    editions: only([:dinner]),
+  }
 }

@@ -1,6 +1,6 @@
 // Finds the set meals that name a dish which a guest can't have, or promise more than a dish does.
 import ./editions { has_ticked_dish, printed_blocks, ticked_blocks }
-import ./menu { Block, Choice, Edition, Mark, Menu }
+import ./menu { Block, Edition, Mark, Menu, Pick }
 
 // Why a set meal can't offer a dish: it's off the menu, or out of these of the meal's editions.
 pub type Reason = removed | left_out(List<Edition>)
@@ -13,7 +13,7 @@ pub fn flags_on(meal: Block, menu: Menu) -> List<Flag> {
       == (meal.includes(flag.dish) and why_missing(flag.dish, meal, menu) == flag.reason)
   }
 
-  dishes = meal.choices().flat_map(choice => choice)
+  dishes = meal.picks().map(pick => pick.dish)
   dishes.filter_map(dish => why_missing(dish, meal, menu).map(reason => Flag { dish, reason }))
 }
 
@@ -94,7 +94,7 @@ pub fn broken_promises(meal: Block, menu: Menu) -> List<BrokenPromise> {
 
   prove every edition: Edition { is_among(meal, ticked_blocks(menu, edition), beside) }
   prove every edition: Edition { is_among(meal, printed_blocks(menu, edition), beside) }
-  dishes = meal.choices().flat_map(choice => choice)
+  dishes = meal.picks().map(pick => pick.dish)
   broken = unmarked(dishes, promises, beside)
   prove every id: Int { dishes.has(id) == meal.includes(id) }
   prove every dish in beside {
@@ -127,8 +127,8 @@ fn unmarked(dishes: [Int], promises: [Mark], blocks: [Block]) -> List<BrokenProm
 
 pub fn has_id(blocks: [Block], id: Int) -> Bool { blocks.any(block => block.id == id) }
 
-spec fn dishes_for(choice: [Int], printed: [Block]) -> [Block] {
-  choice.flat_map(id => printed.filter(block => block.id == id))
+spec fn dishes_for(choice: [Pick], printed: [Block]) -> [Block] {
+  choice.flat_map(pick => printed.filter(block => block.id == pick.dish))
 }
 
 // The dishes that a set meal lists in an edition that prints these blocks, choice by choice.
@@ -144,25 +144,26 @@ pub fn offered(meal: Block, printed: [Block]) -> List<List<Block>> {
   }
 
   // The choices keep their order, and so do the dishes in each. Only a choice with none left goes.
-  spec left = meal.choices().filter(choice => choice.any(id => has_id(printed, id)))
+  spec left = meal.choices().filter(choice => choice.any(pick => has_id(printed, pick.dish)))
   claim result.size == left.size
   claim every at, choice in left { identical(result[at], dishes_for(choice, printed)) }
 
   meal.choices()
-    .filter(choice => choice.any(id => has_id(printed, id)))
-    .map(choice => choice.flat_map(id => printed.filter(block => block.id == id)))
+    .filter(choice => choice.any(pick => has_id(printed, pick.dish)))
+    .map(choice => choice.flat_map(pick => printed.filter(block => block.id == pick.dish)))
 }
 
 // Replaces one part of a set meal, or adds one if `at` is past the last.
-pub fn set_choice(edit meal: Block, at: Int, dishes: Choice) {
+pub fn set_choice(edit meal: Block, at: Int, dishes: [Int]) {
   // The dishes go where they were put, and no other part moves or changes.
   claim if (old meal).kind is :set_meal(before) and meal.kind is :set_meal(after) {
-    (at >= before.size or after.get(at) == dishes)
+    (at >= before.size or after[at].map(pick => pick.dish) == dishes)
       and every other, part in before { other == at or after.get(other) == part }
   }
 
   var choices = meal.choice_fields()
-  if at < choices.size { choices[at] = dishes } else { choices.push(dishes) }
+  picks = dishes.map(dish => Pick { dish })
+  if at < choices.size { choices[at] = picks } else { choices.push(picks) }
   meal.kind = :set_meal(choices)
 }
 

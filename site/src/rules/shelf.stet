@@ -1,6 +1,6 @@
 // Takes blocks off the menu, and keeps them on a shelf in case they come back another week.
 import ./menu {
-  Block, Course, Menu, Shelved, differ_only_by, has_distinct_ids, in_order, split_around,
+  Block, Course, Menu, Shelved, differ_only_by, has_dish, has_distinct_ids, in_order, split_around,
 }
 import ./places {
   all_ids, course_keeps_order, drop_unneeded_places, follows, goes_before, is_in_place, is_place_of,
@@ -20,7 +20,7 @@ spec fn is_from(shelved: Shelved, course: Course) -> Bool {
 
 spec fn flags_its_set_meals(dish: Int, menu: Menu) -> Bool {
   every meal in in_order(menu.courses) {
-    if meal.choices().any(choice => choice.has(dish)) and flags_on(meal, menu) returns flags {
+    if meal.choices().any(choice => has_dish(choice, dish)) and flags_on(meal, menu) returns flags {
       flags.any(flag => flag.dish == dish and flag.reason is :removed)
     }
   }

@@ -16,8 +16,9 @@ pub view ChoiceFields(meal: Block) {
 
 view ChoiceField(meal: Block, at: Int) {
   var query = ""
-  live dishes: Choice = meal.choice_fields().get(at) else []
-  live chosen = @dishes.map(id => Option { value: "{id}", label: title_of(store.menu, id) })
+  live picks: Choice = meal.choice_fields().get(at) else []
+  live chosen =
+    @picks.map(pick => Option { value: "{pick.dish}", label: title_of(store.menu, pick.dish) })
   live missing = flags_on(meal, store.menu).map(flag => "{flag.dish}")
   live options = store.menu.blocks()
     .filter(block => block.kind is :dish and text_search.contains(block.name, @query))
@@ -31,7 +32,7 @@ view ChoiceField(meal: Block, at: Int) {
   <div>
     <MultiSelect
       aria-label="Part {at + 1}"
-      placeholder={if @dishes.is_empty() { "Add a dish…" } else { "or…" }}
+      placeholder={if @picks.is_empty() { "Add a dish…" } else { "or…" }}
       chosen={@chosen}
       options={@options}
       on.search={@query = value}
