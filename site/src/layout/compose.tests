@@ -4,10 +4,12 @@ import unicode
 import ../rules/amounts { PriceStyle }
 import ../rules/design { Paper, Setup, Typeface }
 import ../rules/fixtures { dish }
-import ../rules/menu { Block, Price }
+import ../rules/menu { Block, Pick, Price }
 import ../sample { sample_menu }
 import ./drawing { Drawing, Role, Run }
-import ./random_menus { Amount, Serving, priced_by_edition, random_menu, repriced }
+import ./random_menus {
+  Amount, Serving, priced_by_edition, random_menu, repriced, with_chosen_sizes,
+}
 
 // A line may end anywhere, even inside a long word, so text is compared without its spaces.
 fn squeezed(text: Str) -> Text { unicode.words(text).join("") }
@@ -40,13 +42,18 @@ fn in_each_style(cents: Int) -> List<Text> {
   [plain, plain.replace(".00", ""), "${plain}", "£{plain}", "{whole},{fraction} €"]
 }
 
+fn serving_of(price: Price) -> Serving {
+  Serving.all.first_where(it => it.typed == price.size) else panic("no such size")
+}
+
 // The text that should be under each heading.
 fn expected_prices(block: Block, menu: Menu, edition: Edition) -> List<(Text, Text)> {
   var cells = Map<Text, List<Text>>()
   for price in block.prices {
-    serving = Serving.all.first_where(it => it.typed == price.size) else panic("no such size")
     amount = expected_amount(price, menu, edition) else continue
-    if block.kind is not :note { cells.get_or_insert(serving.heading, []).push(amount) }
+    if block.kind is not :note {
+      cells.get_or_insert(serving_of(price).heading, []).push(amount)
+    }
   }
 
   cells.map((heading, amounts) => (heading, amounts.join(" / "))).sorted()
@@ -84,15 +91,25 @@ fn codes_on(block: Block, menu: Menu) -> List<Text> {
   menu.marks.filter(mark => block.marks.has(mark.id)).map(mark => mark.code)
 }
 
+// What should follow a dish's name in a set meal.
+fn expected_size(pick: Pick, included: Block, edition: Edition) -> Text {
+  :row(at) = pick.size else return ""
+  chosen = serving_of(included.prices.get(at) else return "")
+  sold = included.prices.filter(it => it.size != "" and it.editions.has(edition))
+  is_sold = sold.any(it => serving_of(it).heading == chosen.heading)
+  if chosen is not :plain and is_sold { "({chosen.typed})" } else { "" }
+}
+
 // All but the prices, as it's read. Each mark has to come right after the name of its own dish.
-fn expect_whole(block: Block, runs: [Run], menu: Menu, printed: [Block]) {
+fn expect_whole(block: Block, runs: [Run], menu: Menu, edition: Edition, printed: [Block]) {
   var codes = codes_on(block, menu)
   var text = block.name + codes.join("") + block.description, joiner = ""
   if block.kind is :set_meal(choices) {
     for choice in choices {
       for pick in choice {
         included = printed.first_where(it => it.id == pick.dish) else continue
-        text += joiner + included.name + codes_on(included, menu).join("")
+        text += joiner + included.name + expected_size(pick, included, edition)
+        text += codes_on(included, menu).join("")
         codes += codes_on(included, menu)
         joiner = "or"
       }
@@ -152,7 +169,7 @@ fn expect_column(column: Column, width: F64, menu: Menu, edition: Edition, cours
       expect prices.is_empty() or headings.any(run => run.role == :size)
     }
 
-    expect_whole(block, entry.body.runs, menu, printed)
+    expect_whole(block, entry.body.runs, menu, edition, printed)
     expect_legible(entry.lead.above(entry.body), width)
   }
 }
@@ -195,7 +212,7 @@ test "any menu keeps the rules on paper" (
   edition: Edition,
 ) {
   menu = set_up(Menu { ..random_menu(seed), typeface, price_style }, setup)
-  expect_rules_kept(priced_by_edition(menu, seed), edition)
+  expect_rules_kept(with_chosen_sizes(priced_by_edition(menu, seed), seed), edition)
 }
 
 // Each price on the pages, with its block and the heading that it's under.

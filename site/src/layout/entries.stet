@@ -1,8 +1,8 @@
 // Sets a dish, a set meal or a note as one drawing, which nothing later takes apart.
 import ../rules/editions { marks_on }
-import ../rules/menu { Block, Mark, Menu }
-import ../rules/set_meals { offered }
-import ./drawing { Drawing, Letter, Line, Role, drawn, letters }
+import ../rules/menu { Block, Edition, Mark, Menu }
+import ../rules/set_meals { Offer, offered }
+import ./drawing { Drawing, Letter, Line, drawn, letters }
 import ./paragraph { Word, paragraph, spelled, tied, wording }
 import ./style { alignment, caption, mark_word, styled }
 
@@ -23,9 +23,10 @@ pub spec fn reads_as(
   block: Block,
   prices: [Letter],
   menu: Menu,
+  edition: Edition,
   printed: [Block],
 ) -> Bool {
-  name = name_letters(block, :name, menu.marks)
+  name = name_letters(block, menu.marks)
   if block.kind is :note {
     return drawn(drawing.runs) == name + note_letters(block.description.lines())
   }
@@ -34,29 +35,39 @@ pub spec fn reads_as(
     == name
       + prices
       + wording(block.description, :description)
-      + meal_letters(offered(block, printed), menu.marks)
+      + meal_letters(offered(block, printed, edition), menu.marks)
 }
 
-spec fn name_letters(block: Block, role: Role, marks: [Mark]) -> [Letter] {
-  own = marks.filter(mark => block.marks.has(mark.id))
-  wording(block.name, role) + own.flat_map(mark => letters(mark.code, :mark))
+spec fn name_letters(block: Block, marks: [Mark]) -> [Letter] {
+  wording(block.name, :name) + mark_letters(block, marks)
+}
+
+spec fn mark_letters(block: Block, marks: [Mark]) -> [Letter] {
+  marks.filter(mark => block.marks.has(mark.id)).flat_map(mark => letters(mark.code, :mark))
+}
+
+// A set meal's dish reads as its name, its size in parentheses if it has one, and its marks.
+spec fn offer_letters(offer: Offer, marks: [Mark]) -> [Letter] {
+  name = wording(offer.dish.name, :included)
+  size = offer.size else return name + mark_letters(offer.dish, marks)
+  name + wording("({size})", :included) + mark_letters(offer.dish, marks)
 }
 
 spec fn note_letters(lines: [Str]) -> [Letter] {
   lines.flat_map(line => wording(line, :description))
 }
 
-spec fn meal_letters(choices: [List<Block>], marks: [Mark]) -> [Letter] {
+spec fn meal_letters(choices: [List<Offer>], marks: [Mark]) -> [Letter] {
   last = choices.last() else return []
   meal_letters(choices[..choices.size - 1], marks) + choice_letters(last, choices.size == 1, marks)
 }
 
-spec fn choice_letters(dishes: [Block], is_first: Bool, marks: [Mark]) -> [Letter] {
+spec fn choice_letters(dishes: [Offer], is_first: Bool, marks: [Mark]) -> [Letter] {
   last = dishes.last() else return []
   joiner = if dishes.size > 1 { "or" } else if is_first { "" } else { "with" }
   choice_letters(dishes[..dishes.size - 1], is_first, marks)
     + wording(joiner, :joiner)
-    + name_letters(last, :included, marks)
+    + offer_letters(last, marks)
 }
 
 // `prices` is the block's row of its grid, `room` is the space before that grid's columns, and
@@ -67,16 +78,17 @@ pub fn entry(
   room: F64,
   width: F64,
   menu: Menu,
+  edition: Edition,
   printed: [Block],
 ) -> Drawing {
-  claim reads_as(result, block, drawn(prices.runs), menu, printed)
+  claim reads_as(result, block, drawn(prices.runs), menu, edition, printed)
 
   if block.kind is :note { return note(block, width, menu) }
 
-  var drawing = name_and_prices(marked_name(block, :name, menu), prices, room, width)
+  var drawing = name_and_prices(marked_name(block, menu), prices, room, width)
   text_width = if room < least_room_for_description { width } else { room }
   drawing.add(paragraph(styled(block.description, :description, menu.typeface), text_width))
-  choices = offered(block, printed)
+  choices = offered(block, printed, edition)
   for at, dishes in choices {
     drawing.add_space(2)
     drawing.add(paragraph(choice_words(dishes, at == 0, menu), text_width, hang: part_hang))
@@ -87,14 +99,12 @@ pub fn entry(
 
 fn note(block: Block, width: F64, menu: Menu) -> Drawing {
   claim drawn(result.runs)
-    == name_letters(block, :name, menu.marks) + note_letters(block.description.lines())
+    == name_letters(block, menu.marks) + note_letters(block.description.lines())
 
-  var drawing =
-    paragraph(marked_name(block, :name, menu), width, alignment: alignment(menu.typeface))
+  var drawing = paragraph(marked_name(block, menu), width, alignment: alignment(menu.typeface))
   lines = block.description.lines()
   for at, line in lines {
-    invariant drawn(drawing.runs)
-      == name_letters(block, :name, menu.marks) + note_letters(lines[..at])
+    invariant drawn(drawing.runs) == name_letters(block, menu.marks) + note_letters(lines[..at])
 
     drawing.add(caption(line, :description, menu.typeface, width))
   }
@@ -102,9 +112,22 @@ fn note(block: Block, width: F64, menu: Menu) -> Drawing {
   drawing
 }
 
-fn marked_name(block: Block, role: Role, menu: Menu) -> List<Word> {
-  require role is :name | :included
-  claim spelled(result) == name_letters(block, role, menu.marks)
+fn marked_name(block: Block, menu: Menu) -> List<Word> {
+  claim spelled(result) == name_letters(block, menu.marks)
+
+  styled(block.name, :name, menu.typeface) + mark_words(block, menu)
+}
+
+fn offer_words(offer: Offer, menu: Menu) -> List<Word> {
+  claim spelled(result) == offer_letters(offer, menu.marks)
+
+  var all = styled(offer.dish.name, :included, menu.typeface)
+  if offer.size is some(size) { all += styled("({size})", :included, menu.typeface) }
+  all + mark_words(offer.dish, menu)
+}
+
+fn mark_words(block: Block, menu: Menu) -> List<Word> {
+  claim spelled(result) == mark_letters(block, menu.marks)
 
   own = marks_on(block, menu.marks)
   marks = own.map(mark => mark_word(mark.code, menu.typeface))
@@ -114,7 +137,7 @@ fn marked_name(block: Block, role: Role, menu: Menu) -> List<Word> {
     own,
     mark => letters(mark.code, :mark),
   )
-  styled(block.name, role, menu.typeface) + tied(marks)
+  tied(marks)
 }
 
 fn name_and_prices(name: [Word], prices: Drawing, room: F64, width: F64) -> Drawing {
@@ -140,7 +163,7 @@ fn name_and_prices(name: [Word], prices: Drawing, room: F64, width: F64) -> Draw
 }
 
 // One part of a set meal, such as "with Tea or Coffee".
-fn choice_words(dishes: [Block], is_first: Bool, menu: Menu) -> List<Word> {
+fn choice_words(dishes: [Offer], is_first: Bool, menu: Menu) -> List<Word> {
   claim spelled(result) == choice_letters(dishes, is_first, menu.marks)
 
   var all = List<Word>()
@@ -148,7 +171,7 @@ fn choice_words(dishes: [Block], is_first: Bool, menu: Menu) -> List<Word> {
     invariant spelled(all) == choice_letters(dishes[..at], is_first, menu.marks)
 
     joiner = if at > 0 { "or" } else if is_first { "" } else { "with" }
-    all += tied(styled(joiner, :joiner, menu.typeface) + marked_name(dish, :included, menu))
+    all += tied(styled(joiner, :joiner, menu.typeface) + offer_words(dish, menu))
   }
 
   all

@@ -1,12 +1,13 @@
 import ../rules/editions { printed_blocks }
 import ../rules/fixtures { dish, small_menu }
+import ../rules/menu { Pick }
 import ../rules/price_tables { price_tables }
 import ./price_grid { PriceGrid }
 
 fn set_alone(block: Block, width: F64) -> Drawing {
   menu = small_menu()
   grid = PriceGrid(price_tables([block], [block], :lunch)[0], menu, width)
-  entry(block, grid.rows[0], grid.room, width, menu, printed_blocks(menu, :lunch))
+  entry(block, grid.rows[0], grid.room, width, menu, :lunch, printed_blocks(menu, :lunch))
 }
 
 fn lines_of(drawing: Drawing) -> List<Text> {
@@ -34,6 +35,15 @@ test "marks that don't fit beside a name go under it together" {
 test "a set meal lists its dishes with their marks" {
   duo = small_menu().courses[1].blocks[2]
   expect lines_of(set_alone(duo, 250.0)) == ["Duo 5.00", "Tomato V or Chowder", "with Pie N"]
+}
+
+test "a chosen size goes between a dish's name and its marks, and stays on their line" {
+  soups = [Pick { dish: 13, size: :row(0) }, Pick { dish: 12, size: :row(0) }]
+  duo = Block { ..dish(23, "Duo"), kind: :set_meal([soups, [Pick { dish: 12, size: :row(1) }]]) }
+  expect lines_of(set_alone(duo, 250.0))
+    == ["Duo 5.00", "Chowder (Bowl) or Tomato (Cup) V", "with Tomato (Bowl) V"]
+  expect lines_of(set_alone(duo, 120.0))
+    == ["Duo 5.00", "Chowder (Bowl)", "or Tomato (Cup) V", "with Tomato (Bowl) V"]
 }
 
 test "a note keeps its line breaks, and has no price" {

@@ -88,6 +88,24 @@ fn fill_set_meals(edit rng: Rng, edit menu: Menu) {
   }
 }
 
+// A size may be past a dish's last, as in a file that was edited by hand.
+pub fn with_chosen_sizes(take menu: Menu, seed: u32) -> Menu {
+  var rng = random.new(seed)
+  for edit course in menu.courses {
+    for edit meal in course.blocks {
+      if edit meal.kind is :set_meal(parts) {
+        for edit part in parts {
+          for edit pick in part {
+            if rng.below(4) > 0 { pick.size = :row(rng.below(4)) }
+          }
+        }
+      }
+    }
+  }
+
+  menu
+}
+
 pub fn random_menu(seed: u32) -> Menu {
   var rng = random.new(seed)
   var menu = Menu {

@@ -40,7 +40,14 @@ spec fn is_all_of(
 
   any headings: List<Text> {
     has_each_size_once(headings, block, edition)
-      and reads_as(body, block, price_letters(block, headings, menu, edition), menu, printed)
+      and reads_as(
+        body,
+        block,
+        price_letters(block, headings, menu, edition),
+        menu,
+        edition,
+        printed,
+      )
   }
 }
 
@@ -176,7 +183,7 @@ fn set_table(
       is_all_of(table.blocks[done], piece.body, menu, table.edition, printed)
     }
 
-    body = entry(block, grid.rows[at], grid.room, width, menu, printed)
+    body = entry(block, grid.rows[at], grid.room, width, menu, table.edition, printed)
     prove is_all_of(block, body, menu, table.edition, printed)
     gap = Drawing { height: gap_between_blocks }
     pieces.push(Piece {

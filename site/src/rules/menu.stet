@@ -48,8 +48,11 @@ pub data Price {
   editions: Set<Edition> = Set.of(Edition.all),
 }
 
+// A size is known by its row in the dish's `prices`, so that it outlasts any retyping of its name.
+pub type ChosenSize = any_size | row(Size)
+
 // A dish as one part of a set meal has it. `dish` is its id.
-pub data Pick { dish: Int }
+pub data Pick { dish: Int, size: ChosenSize = :any_size }
 
 // One part of a set meal: the dishes from which a guest picks one.
 pub type Choice = List<Pick>

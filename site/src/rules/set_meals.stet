@@ -1,5 +1,6 @@
 // Finds the set meals that name a dish which a guest can't have, or promise more than a dish does.
 import ./editions { has_ticked_dish, printed_blocks, ticked_blocks }
+import ./meal_sizes { printed_size }
 import ./menu { Block, Edition, Mark, Menu, Pick }
 
 // Why a set meal can't offer a dish: it's off the menu, or out of these of the meal's editions.
@@ -127,30 +128,46 @@ fn unmarked(dishes: [Int], promises: [Mark], blocks: [Block]) -> List<BrokenProm
 
 pub fn has_id(blocks: [Block], id: Int) -> Bool { blocks.any(block => block.id == id) }
 
-spec fn dishes_for(choice: [Pick], printed: [Block]) -> [Block] {
-  choice.flat_map(pick => printed.filter(block => block.id == pick.dish))
+// A dish as a set meal lists it.
+pub data Offer { dish: Block, size: Text? }
+
+spec fn offers_for(choice: [Pick], printed: [Block], edition: Edition) -> [Offer] {
+  choice.flat_map(pick => {
+    printed
+      .filter(dish => dish.id == pick.dish)
+      .map(dish => Offer { dish, size: printed_size(dish, pick.size, edition) })
+  })
 }
 
 // The dishes that a set meal lists in an edition that prints these blocks, choice by choice.
-pub fn offered(meal: Block, printed: [Block]) -> List<List<Block>> {
+pub fn offered(meal: Block, printed: [Block], edition: Edition) -> List<List<Offer>> {
   // A guest is never offered a dish that isn't on the menu in their hands.
   claim every choice in result {
-    every dish in choice { printed.has(dish) and meal.includes(dish.id) }
+    every offer in choice { printed.has(offer.dish) and meal.includes(offer.dish.id) }
   }
 
   // Every dish of the meal's that is on that menu is listed.
   claim every dish in printed {
-    if meal.includes(dish.id) { result.any(choice => choice.has(dish)) }
+    if meal.includes(dish.id) {
+      result.any(choice => choice.any(offer => offer.dish == dish))
+    }
   }
 
-  // The choices keep their order, and so do the dishes in each. Only a choice with none left goes.
+  // The choices keep their order, and so do the dishes in each, which have the sizes that were
+  // chosen for them there. Only a choice with none left goes.
   spec left = meal.choices().filter(choice => choice.any(pick => has_id(printed, pick.dish)))
   claim result.size == left.size
-  claim every at, choice in left { identical(result[at], dishes_for(choice, printed)) }
+  claim every at, choice in left { identical(result[at], offers_for(choice, printed, edition)) }
 
   meal.choices()
     .filter(choice => choice.any(pick => has_id(printed, pick.dish)))
-    .map(choice => choice.flat_map(pick => printed.filter(block => block.id == pick.dish)))
+    .map(choice => choice.flat_map(pick => offers_of(pick, printed, edition)))
+}
+
+fn offers_of(pick: Pick, printed: [Block], edition: Edition) -> List<Offer> {
+  printed
+    .filter(dish => dish.id == pick.dish)
+    .map(dish => Offer { dish, size: printed_size(dish, pick.size, edition) })
 }
 
 // Replaces one part of a set meal, or adds one if `at` is past the last.
