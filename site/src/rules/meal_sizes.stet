@@ -1,6 +1,7 @@
 // The size in which a set meal includes a dish.
 import unicode
-import ./menu { Block, ChosenSize, Edition, Price, is_blank }
+import ./editing { change_block }
+import ./menu { Block, ChosenSize, Edition, Menu, Pick, Price, is_blank }
 import ./price_tables { heading_of }
 
 // A size's name as it was typed, without extra spaces.
@@ -34,4 +35,53 @@ pub fn printed_size(dish: Block, chosen: ChosenSize, edition: Edition) -> Text? 
   } else {
     none
   }
+}
+
+// Removes one row of a block's sizes. Every set meal, shelved or not, keeps the size that it chose.
+pub fn remove_size(edit menu: Menu, id: Int, gone: Size) {
+  dish = menu.block(id) else return
+  if gone >= dish.prices.size { return }
+  change_block(edit menu, id, it => _ = it.prices.remove(gone))
+  change_sizes(edit menu, pick => {
+    if pick.dish == id { after_removal(pick.size, dish.prices, gone) } else { pick.size }
+  })
+}
+
+fn after_removal(chosen: ChosenSize, prices: [Price], gone: Size) -> ChosenSize {
+  require gone < prices.size
+
+  :row(at) = chosen else return chosen
+  if at != gone {
+    return :row(if at > gone { at - 1 } else { at })
+  }
+
+  left = prices[..gone] + prices[gone + 1..]
+  twin = left.find_where(it => are_one_size(it, prices[gone])) else return :removed
+  :row(twin)
+}
+
+// A file that was edited by hand may name a row that its dish lacks. The next size to be added
+// would take that row, and be printed unasked.
+pub fn settle_sizes(edit menu: Menu) {
+  rows = Map.of(menu.blocks_and_shelf(), block => (block.id, block.prices.size))
+  change_sizes(edit menu, pick => {
+    if pick.size is :row(at) and rows.get(pick.dish) is some(count) and at >= count {
+      :removed
+    } else {
+      pick.size
+    }
+  })
+}
+
+fn change_sizes(edit menu: Menu, size_for: fn(Pick) -> ChosenSize) {
+  for edit course in menu.courses {
+    for edit block in course.blocks { change_sizes_in(edit block, size_for) }
+  }
+
+  for edit shelved in menu.shelf { change_sizes_in(edit shelved.block, size_for) }
+}
+
+fn change_sizes_in(edit meal: Block, size_for: fn(Pick) -> ChosenSize) {
+  :set_meal(parts) = meal.kind else return
+  meal.kind = :set_meal(parts.map(part => part.map(pick => Pick { ..pick, size: size_for(pick) })))
 }

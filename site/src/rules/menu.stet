@@ -49,7 +49,8 @@ pub data Price {
 }
 
 // A size is known by its row in the dish's `prices`, so that it outlasts any retyping of its name.
-pub type ChosenSize = any_size | row(Size)
+// Whatever moves or removes a row has to bring these up to date, as `remove_size` does.
+pub type ChosenSize = any_size | row(Size) | removed
 
 // A dish as one part of a set meal has it. `dish` is its id.
 pub data Pick { dish: Int, size: ChosenSize = :any_size }
@@ -269,5 +270,7 @@ pub fn blocks_of(courses: [Course]) -> List<Block> {
 pub fn Menu.blocks(self) -> List<Block> { blocks_of(@courses) }
 
 pub fn Menu.block(self, id: Int) -> Block? { @blocks().first_where(block => block.id == id) }
+
+pub fn Menu.blocks_and_shelf(self) -> List<Block> { @blocks() + @shelf.map(it => it.block) }
 
 pub fn Menu.setup(self, edition: Edition) -> Setup { @setups.get(edition) else Setup {} }

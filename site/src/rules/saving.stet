@@ -1,6 +1,7 @@
 // Reads a menu that was saved, in the browser or in a file.
 import json
 import ./marks { are_unambiguous }
+import ./meal_sizes { settle_sizes }
 import ./menu { Menu }
 import ./places { settle_places }
 import ./shelf { settle_removed_courses }
@@ -12,13 +13,14 @@ pub fn read_menu(text: Str) -> Menu? {
   skip_mentioned_ids(edit menu)
   settle_places(edit menu)
   settle_removed_courses(edit menu)
+  settle_sizes(edit menu)
   menu
 }
 
 // A block that was pasted from another file may name marks and dishes that this one never had. If a
 // new mark took such an id, it would be printed on that block unasked.
 fn skip_mentioned_ids(edit menu: Menu) {
-  for block in menu.blocks() + menu.shelf.map(shelved => shelved.block) {
+  for block in menu.blocks_and_shelf() {
     for id in block.marks + block.picks().map(pick => pick.dish) {
       if id < Int.max_value() { menu.next_id = max(menu.next_id, id + 1) }
     }

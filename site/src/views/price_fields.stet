@@ -2,6 +2,7 @@ import icons { Icon }
 import text_search
 import widgets/combobox { Combobox }
 import ../rules/editions { editions_of }
+import ../rules/meal_sizes { remove_size }
 import ../rules/menu { Block, Edition, Price }
 import ../rules/price_tables { sizes_in }
 import ../rules/set_meals { editions_without }
@@ -71,7 +72,7 @@ pub view PriceFields(block: Block) {
   </fieldset>
 }
 
-view PriceRow(block: Block, at: Int, price: Price) {
+view PriceRow(block: Block, at: Size, price: Price) {
   live suggestions = sizes_in(store.menu.blocks(), block.prices)
     .filter(size => text_search.contains(size, price.size))
 
@@ -112,7 +113,7 @@ view PriceRow(block: Block, at: Int, price: Price) {
       class="ghost icon small"
       aria-label="Remove size {at + 1}"
       disabled={block.prices.size == 1}
-      on.click={store.change_block(block.id, it => _ = it.prices.remove(at))}
+      on.click={store.change(it => remove_size(edit it, block.id, at))}
     >
       <Icon name={icons.x}/>
     </button>
