@@ -51,3 +51,9 @@ pub fn edit_by_edition(tab: BrowserTab, name: Str) {
   tab.click("Edit {name}")
   tab.click("By edition")
 }
+
+// Adds a dish to a part of the set meal whose form is open.
+pub fn pick(tab: BrowserTab, part: Str, dish: Str) {
+  tab.type(part, dish.first_bytes(6))
+  tab.click(role(:option, dish))
+}

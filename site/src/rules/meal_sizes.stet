@@ -37,6 +37,40 @@ pub fn printed_size(dish: Block, chosen: ChosenSize, edition: Edition) -> Text? 
   }
 }
 
+// The sizes that can be chosen for a dish, in its own order and each once.
+pub fn named_sizes(dish: Block) -> List<Text> {
+  var names = List<Text>()
+  for at, price in dish.prices {
+    if dish.prices.find_where(it => are_one_size(it, price)) == at { names.push(size_name(price)) }
+  }
+
+  names
+}
+
+// Which of those was chosen. It's none if that size has lost its name or been removed.
+pub fn chosen_name(dish: Block, chosen: ChosenSize) -> Text? {
+  price = try chosen_row(dish, chosen)
+  size_name(try dish.prices.first_where(it => are_one_size(it, price)))
+}
+
+// None chooses any size. This goes by the name, since another tab may have just moved the rows.
+pub fn choose_size(edit menu: Menu, meal: Int, part: Size, dish: Int, name: Text?) {
+  size = size_called(name, menu.block_or_shelved(dish) else return) else return
+  change_block(edit menu, meal, it => set_size(edit it, part, dish, size))
+}
+
+fn size_called(name: Text?, dish: Block) -> ChosenSize? {
+  wanted = name else return ChosenSize.any_size
+  ChosenSize.row(try dish.prices.find_where(it => size_name(it) == wanted))
+}
+
+fn set_size(edit meal: Block, part: Size, dish: Int, size: ChosenSize) {
+  if edit meal.kind is :set_meal(parts) and part < parts.size {
+    parts[part] =
+      parts[part].map(pick => if pick.dish == dish { Pick { dish, size } } else { pick })
+  }
+}
+
 // Removes one row of a block's sizes. Every set meal, shelved or not, keeps the size that it chose.
 pub fn remove_size(edit menu: Menu, id: Int, gone: Size) {
   dish = menu.block(id) else return

@@ -85,3 +85,16 @@ test "a new size doesn't take a row that a file's set meal already mentions" {
   change_block(edit menu, 12, it => it.prices.push(Price { size: "Vat" }))
   expect duo_sizes(menu) == ["Cup", "-", "Bowl"]
 }
+
+test "a dish's named sizes are listed in its own order, each once" {
+  soup = sized(["Mug", " ", " big  Cup", "Each", "MUG\u{200b}", "Big cup"])
+  expect named_sizes(soup) == ["Mug", "big Cup", "Each"] and named_sizes(sized([""])) == []
+  expect chosen_name(soup, :row(4)) == "Mug" and chosen_name(soup, :row(1)) is none
+}
+
+test "a choice is ignored if its size, dish or part has gone meanwhile" {
+  var menu = small_menu()
+  (part, id, name) = each((0, 12, "Mug"), (0, 99, "Cup"), (1, 12, "Cup"), (2, 12, "Cup"))
+  choose_size(edit menu, 23, part, id, name)
+  expect menu == small_menu()
+}

@@ -273,4 +273,8 @@ pub fn Menu.block(self, id: Int) -> Block? { @blocks().first_where(block => bloc
 
 pub fn Menu.blocks_and_shelf(self) -> List<Block> { @blocks() + @shelf.map(it => it.block) }
 
+pub fn Menu.block_or_shelved(self, id: Int) -> Block? {
+  @blocks_and_shelf().first_where(block => block.id == id)
+}
+
 pub fn Menu.setup(self, edition: Edition) -> Setup { @setups.get(edition) else Setup {} }

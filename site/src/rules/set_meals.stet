@@ -170,7 +170,8 @@ fn offers_of(pick: Pick, printed: [Block], edition: Edition) -> List<Offer> {
     .map(dish => Offer { dish, size: printed_size(dish, pick.size, edition) })
 }
 
-// Replaces one part of a set meal, or adds one if `at` is past the last.
+// Replaces one part of a set meal, or adds one if `at` is past the last. A dish that stays in the
+// part keeps its size.
 pub fn set_choice(edit meal: Block, at: Int, dishes: [Int]) {
   // The dishes go where they were put, and no other part moves or changes.
   claim if (old meal).kind is :set_meal(before) and meal.kind is :set_meal(after) {
@@ -179,7 +180,8 @@ pub fn set_choice(edit meal: Block, at: Int, dishes: [Int]) {
   }
 
   var choices = meal.choice_fields()
-  picks = dishes.map(dish => Pick { dish })
+  current = choices.get(at) else []
+  picks = dishes.map(dish => current.first_where(pick => pick.dish == dish) else Pick { dish })
   if at < choices.size { choices[at] = picks } else { choices.push(picks) }
   meal.kind = :set_meal(choices)
 }

@@ -1,7 +1,8 @@
 // The dishes in a set meal: a field for each part of the meal, and an empty one for the next.
 import text_search
 import widgets/combobox { MultiSelect, Option }
-import ../rules/menu { Block, Choice }
+import ../rules/meal_sizes { choose_size, chosen_name, named_sizes }
+import ../rules/menu { Block, Choice, Pick }
 import ../rules/set_meals { flags_on, set_choice }
 import ../store
 import ../wording { block_title, title_of }
@@ -14,7 +15,7 @@ pub view ChoiceFields(meal: Block) {
   </fieldset>
 }
 
-view ChoiceField(meal: Block, at: Int) {
+view ChoiceField(meal: Block, at: Size) {
   var query = ""
   live picks: Choice = meal.choice_fields().get(at) else []
   live chosen =
@@ -42,5 +43,46 @@ view ChoiceField(meal: Block, at: Int) {
         <span class="dish" class.missing={@missing.has(option.value)}>{option.label}</span>
       }
     </MultiSelect>
+    for index, pick in @picks key index {
+      dish = store.menu.block_or_shelved(pick.dish) else continue
+      <SizeField meal={meal.id} part={at} pick={pick} dish={dish}/>
+    }
   </div>
+}
+
+// The values of the options that aren't a size's name, which is never blank.
+const any_size = ""
+const lost_size = " "
+
+view SizeField(meal: Int, part: Size, pick: Pick, dish: Block) {
+  live names = named_sizes(dish)
+  live chosen: Text = if pick.size is :any_size {
+    any_size
+  } else {
+    chosen_name(dish, pick.size) else lost_size
+  }
+
+  fn choose(option: Text) {
+    name: Text? = if option == any_size { none } else { option }
+    store.change(it => choose_size(edit it, meal, part, dish.id, name))
+  }
+
+  if not @names.is_empty() or @chosen == lost_size {
+    <label class="size">
+      <span>{block_title(dish)}</span>
+      <select
+        aria-label="Size of {block_title(dish)} in part {part + 1}"
+        value={@chosen}
+        on.change={choose(value)}
+      >
+        if @chosen == lost_size {
+          <option value={lost_size} disabled>
+            if pick.size is :removed { "Removed size" } else { "Unnamed size" }
+          </option>
+        }
+        <option value={any_size}>"Any size"</option>
+        for at, name in @names key at { <option value={name}>{name}</option> }
+      </select>
+    </label>
+  }
 }

@@ -1,12 +1,7 @@
 import test_tabs { BrowserTab, css, open_tab, role }
-import ../reading { entry, show }
+import ../reading { entry, pick, show }
 
 with test_tabs
-
-fn pick(tab: BrowserTab, part: Str, dish: Str) {
-  tab.type(part, dish.first_bytes(6))
-  tab.click(role(:option, dish))
-}
 
 test "a set meal is built from the menu's dishes, and prints their marks" {
   tab = open_tab("/")

@@ -1,0 +1,160 @@
+import test_tabs { BrowserTab, css, open_tab }
+import ../reading { choose_file, flags, pick, prices, show }
+
+with test_tabs
+
+// A set meal's parts as the previewed page has them, one after another.
+fn parts(tab: BrowserTab, id: Int) -> Text {
+  roles = ":is([data-role=included], [data-role=joiner], [data-role=mark])"
+  tab.texts(css(".preview [data-block='{id}'] {roles}")).join(" ")
+}
+
+fn options(tab: BrowserTab, dish: Str, part: Int = 1) -> List<Text> {
+  tab.texts(css("select[aria-label='Size of {dish} in part {part}'] option"))
+}
+
+fn choose(tab: BrowserTab, dish: Str, size: Str, part: Int = 1) {
+  tab.type("Size of {dish} in part {part}", size)
+}
+
+fn take_out_first(tab: BrowserTab, part: Int) {
+  tab.click(css("fieldset > div:nth-of-type({part}) .chip:first-child [aria-label^=Remove]"))
+}
+
+fn has_no_flags(tab: BrowserTab) -> Bool { tab.count(css(".flag, .flagged, .dot")) == 0 }
+
+fn with_cups() -> BrowserTab {
+  tab = open_tab("/")
+  tab.click("Edit The Mill Street Lunch")
+  for soup in ["Roasted Tomato", "Red Lentil"] { choose(tab, soup, "Cup") }
+  tab
+}
+
+const in_cups = "Roasted Tomato (Cup) VG or Red Lentil (Cup) VG with Grilled Cheese V"
+
+test "a chosen size prints in its own set meal, and changes no price" {
+  tab = with_cups()
+  expect options(tab, "Roasted Tomato") == ["Any size", "Cup", "Bowl"]
+  expect tab.texts(css("form .size span")) == ["Roasted Tomato", "Red Lentil"]
+  for edition in ["Lunch", "Takeout"] {
+    show(tab, edition)
+    expect parts(tab, 61) == in_cups and prices(tab, 61) == "14.00"
+    expect prices(tab, 22) == "5.00, 8.00"
+  }
+
+  show(tab, "Dinner")
+  expect parts(tab, 62).starts_with("Roasted Tomato VG or Little Gem Caesar with ")
+  expect has_no_flags(tab)
+}
+
+test "each choice of a size is one step of Undo" {
+  tab = open_tab("/")
+  show(tab, "Dinner")
+  tab.click("Edit Three-Course Supper")
+  choose(tab, "Roasted Tomato", "Bowl")
+  choose(tab, "Little Gem Caesar", "Half")
+  expect parts(tab, 62).starts_with("Roasted Tomato (Bowl) VG or Little Gem Caesar (Half) with ")
+  choose(tab, "Little Gem Caesar", "Any size")
+  expect parts(tab, 62).starts_with("Roasted Tomato (Bowl) VG or Little Gem Caesar with ")
+  tab.click("Undo")
+  expect parts(tab, 62).starts_with("Roasted Tomato (Bowl) VG or Little Gem Caesar (Half) with ")
+  expect tab.value("Size of Little Gem Caesar in part 1") == "Half"
+}
+
+fn with_coffees() -> BrowserTab {
+  tab = with_cups()
+  for (part, size) in [(3, "Small"), (4, "Large")] {
+    pick(tab, "Part {part}", "Filter Coffee")
+    choose(tab, "Filter Coffee", size, part: part)
+  }
+
+  tab
+}
+
+test "a size belongs to its dish in its part, and is forgotten when the dish is taken out" {
+  tab = with_coffees()
+  three_parts = "{in_cups} with Filter Coffee (Small)"
+  expect parts(tab, 61) == "{three_parts} with Filter Coffee (Large)"
+  pick(tab, "Part 4", "Latte")
+  expect parts(tab, 61) == "{three_parts} with Filter Coffee (Large) or Latte"
+  take_out_first(tab, 4)
+  pick(tab, "Part 4", "Filter Coffee")
+  expect parts(tab, 61) == "{three_parts} with Latte or Filter Coffee"
+}
+
+test "sizes stay with their dishes when another dish or an earlier part goes" {
+  tab = with_coffees()
+  take_out_first(tab, 1)
+  tab.press_in("Part 2", "backspace")
+  tab.click("Done")
+  expect parts(tab, 61)
+    == "Red Lentil (Cup) VG with Filter Coffee (Small) with Filter Coffee (Large)"
+  tab.click("Edit The Mill Street Lunch")
+  expect tab.value("Size of Filter Coffee in part 2") == "Small"
+}
+
+test "a set meal follows a size that's retyped, even by way of another size's name" {
+  tab = with_cups()
+  tab.click("Edit Roasted Tomato")
+  tab.press_in("Size 1", "end")
+  for _ in 0..3 { tab.press("backspace") }
+  expect parts(tab, 61).starts_with("Roasted Tomato VG or")
+  name = each("Mug", "Bowlette")
+  for letter in name.chars { tab.press("{letter}") }
+  expect parts(tab, 61) == "Roasted Tomato ({name}) VG or Red Lentil (Cup) VG with Grilled Cheese V"
+  expect has_no_flags(tab)
+}
+
+test "a dish that's put back has its size again" {
+  tab = with_cups()
+  tab.click(css("#block-25 [aria-label='Remove Red Lentil']"))
+  expect parts(tab, 61) == "Roasted Tomato (Cup) VG with Grilled Cheese V"
+  expect flags(tab, 61) == ["Red Lentil is off the menu."]
+  expect tab.value("Size of Red Lentil in part 1") == "Cup"
+  tab.click("Put it back")
+  expect parts(tab, 61) == in_cups and has_no_flags(tab)
+}
+
+test "sizes outlast the shelf, a reload, a file and Duplicate" {
+  set_time_limit(120s)
+  tab = with_cups()
+  for label in ["Remove The Mill Street Lunch", "Put back"] { tab.click(label) }
+  expect parts(tab, 61) == in_cups
+  tab.reload()
+  expect parts(tab, 61) == in_cups
+  tab.click("Save to a file")
+  other = open_tab("/", browser: "phone")
+  choose_file(other, tab.downloads()[0].body)
+  expect parts(other, 61) == in_cups
+
+  for label in ["Edit The Mill Street Lunch", "Duplicate"] { tab.click(label) }
+  expect parts(tab, 100) == in_cups
+  choose(tab, "Red Lentil", "Bowl")
+  expect parts(tab, 100) == in_cups.replace("Lentil (Cup)", "Lentil (Bowl)")
+  expect parts(tab, 61) == in_cups
+}
+
+test "a size that another tab has just moved is still the one that's chosen" {
+  tab = with_cups()
+  saved = tab.stored(:unsent, "menu") else panic("nothing was saved")
+  swapped = saved.replace("Cup", "Was cup").replace("Bowl", "Cup").replace("Was cup", "Bowl")
+  tab.store(:unsent, "menu", swapped, is_heard: false)
+  choose(tab, "Red Lentil", "Bowl")
+  expect parts(tab, 61).contains("Red Lentil (Bowl)")
+}
+
+test "on a phone, a size can be chosen by the keys" {
+  set_time_limit(120s)
+  tab = open_tab("/")
+  tab.resize(360, 740)
+  tab.click("Edit Roasted Tomato")
+  tab.type("Name", "Tomato".repeat(12))
+  tab.type("Size 2", "W".repeat(16))
+  tab.click("Edit The Mill Street Lunch")
+  expect not tab.overflows_horizontally(css(".editor .panel"))
+  tab.focus("Part 1")
+  for key in ["tab", "tab", "down", "down"] { tab.press(key) }
+  expect tab.is_focused("Size of Red Lentil in part 1")
+  tab.click("See the menu")
+  expect parts(tab, 61).contains("Red Lentil (Bowl)")
+}
