@@ -1,5 +1,6 @@
 // What the editor calls things.
 import unicode
+import ./rules/meal_sizes { SizeFlag }
 import ./rules/menu { Block, Course, Edition, Kind, Menu, is_blank }
 import ./rules/price_flags { PriceFlag }
 import ./rules/proofreading { Problem }
@@ -31,12 +32,21 @@ pub fn title_of(menu: Menu, id: Int) -> Text {
 pub fn explain(problem: Problem, menu: Menu) -> Text {
   match problem {
     :missing_dish(flag) => "{title_of(menu, flag.dish)} {where_it_went(flag.reason)}."
+    :missing_size(flag) => explain_size(flag, title_of(menu, flag.dish))
     :left_out(editions) => "It’s left out of the {all_of(editions)}."
     :broken_promise(broken) => "{title_of(menu, broken.dish)} isn’t marked {broken.mark.meaning}."
     :no_dishes => "It includes no dishes."
     :no_name => "It has no name."
     :price(flag) => explain_price(flag)
     :too_tall => "It’s too tall for a column. Try fewer columns or larger paper."
+  }
+}
+
+fn explain_size(flag: SizeFlag, dish: Str) -> Text {
+  match flag.lapse {
+    :removed => "The size chosen for {dish} was removed."
+    :unnamed => "The size chosen for {dish} has no name."
+    :unticked(name) => "{dish} doesn’t come in “{name}” in the {all_of(flag.editions)}."
   }
 }
 

@@ -1,11 +1,13 @@
 // Finds what the owner would want to know before she prints.
 import ./editions { printed_blocks, ticked_blocks }
+import ./meal_sizes { SizeFlag, size_flags }
 import ./menu { Block, Edition, Menu, in_order, is_blank }
 import ./price_flags { PriceFlag, price_flags }
 import ./set_meals { BrokenPromise, Flag, broken_promises, editions_without, flags_on, has_id }
 
 pub type Problem =
   | missing_dish(Flag)
+  | missing_size(SizeFlag)
   | left_out(List<Edition>)
   | broken_promise(BrokenPromise)
   | no_dishes
@@ -39,12 +41,14 @@ spec fn has_price_flags(block: Block, menu: Menu, findings: [Finding]) -> Bool {
   price_flags(block, menu).all(it => findings.has(Finding { block: block.id, problem: :price(it) }))
 }
 
-// A set meal is flagged for each dish that it lacks, for each promise that a dish breaks, and if
-// it's left out of an edition.
+// A set meal is flagged for each dish or size that it lacks, for each promise that a dish breaks,
+// and if it's left out of an edition.
 spec fn has_meal_flags(meal: Block, menu: Menu, findings: [Finding]) -> Bool {
   if meal.kind is not :set_meal(_) or meal.is_blank() { return true }
   (block, without) = (meal.id, editions_without(meal, menu))
   flags_on(meal, menu).all(it => findings.has(Finding { block, problem: :missing_dish(it) }))
+    and size_flags(meal, menu)
+      .all(it => findings.has(Finding { block, problem: :missing_size(it) }))
     and broken_promises(meal, menu)
       .all(it => findings.has(Finding { block, problem: :broken_promise(it) }))
     and (without.is_empty() or findings.has(Finding { block, problem: :left_out(without) }))
@@ -98,6 +102,13 @@ pub fn findings_in(findings: [Finding], menu: Menu, edition: Edition) -> List<Fi
     }
   }
 
+  claim every finding in findings {
+    if finding.problem is :missing_size(flag) {
+      result.has(finding)
+        == (has_id(ticked_blocks(menu, edition), finding.block) and flag.editions.has(edition))
+    }
+  }
+
   // A broken promise shows just where the meal is printed with that dish.
   claim every finding in findings {
     if finding.problem is :broken_promise(broken) {
@@ -114,6 +125,7 @@ pub fn findings_in(findings: [Finding], menu: Menu, edition: Edition) -> List<Fi
 fn Finding.affects(self, edition: Edition, printed: [Block]) -> Bool {
   match @problem {
     :missing_dish(flag) if flag.reason is :left_out(editions) => editions.has(edition)
+    :missing_size(flag) => flag.editions.has(edition)
     :left_out(editions) => editions.has(edition)
     :broken_promise(broken) => has_id(printed, @block) and has_id(printed, broken.dish)
     :price(flag) => flag.editions.has(edition)
@@ -126,11 +138,13 @@ fn meal_problems(meal: Block, menu: Menu) -> List<Problem> {
     result.has(:missing_dish(flag)) == flags_on(meal, menu).has(flag)
   }
 
+  claim every flag in size_flags(meal, menu) { result.has(:missing_size(flag)) }
   claim every broken in broken_promises(meal, menu) { result.has(:broken_promise(broken)) }
   claim editions_without(meal, menu).is_empty()
     or result.has(:left_out(editions_without(meal, menu)))
 
   var problems = flags_on(meal, menu).map(flag => Problem.missing_dish(flag))
+  problems += size_flags(meal, menu).map(flag => Problem.missing_size(flag))
   editions = editions_without(meal, menu)
   if not editions.is_empty() { problems.push(:left_out(editions)) }
   problems + broken_promises(meal, menu).map(broken => Problem.broken_promise(broken))

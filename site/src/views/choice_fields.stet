@@ -45,7 +45,7 @@ view ChoiceField(meal: Block, at: Size) {
     </MultiSelect>
     for index, pick in @picks key index {
       dish = store.menu.block_or_shelved(pick.dish) else continue
-      <SizeField meal={meal.id} part={at} pick={pick} dish={dish}/>
+      <SizeField key={dish.id} meal={meal.id} part={at} pick={pick} dish={dish}/>
     }
   </div>
 }
@@ -62,12 +62,16 @@ view SizeField(meal: Int, part: Size, pick: Pick, dish: Block) {
     chosen_name(dish, pick.size) else lost_size
   }
 
+  // A field that has been used stays while the form is open, so that the focus isn't lost.
+  var was_used = false
+
   fn choose(option: Text) {
+    @was_used = true
     name: Text? = if option == any_size { none } else { option }
     store.change(it => choose_size(edit it, meal, part, dish.id, name))
   }
 
-  if not @names.is_empty() or @chosen == lost_size {
+  if not @names.is_empty() or @chosen == lost_size or @was_used {
     <label class="size">
       <span>{block_title(dish)}</span>
       <select

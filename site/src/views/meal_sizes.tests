@@ -1,5 +1,5 @@
 import test_tabs { BrowserTab, css, open_tab }
-import ../reading { choose_file, flags, pick, prices, show }
+import ../reading { choose_file, dotted, edit_by_edition, flags, pick, prices, show }
 
 with test_tabs
 
@@ -132,6 +132,54 @@ test "sizes outlast the shelf, a reload, a file and Duplicate" {
   choose(tab, "Red Lentil", "Bowl")
   expect parts(tab, 100) == in_cups.replace("Lentil (Cup)", "Lentil (Bowl)")
   expect parts(tab, 61) == in_cups
+}
+
+test "a size doesn't print where it's unticked, and the set meal is flagged just there" {
+  tab = with_cups()
+  edit_by_edition(tab, "Roasted Tomato")
+  for label in ["Size 2 at lunch", "Size 1 at dinner"] { tab.click(label) }
+  expect has_no_flags(tab)
+  tab.click("Size 1 at takeout")
+  expect flags(tab, 61) == ["Roasted Tomato doesn’t come in “Cup” in the takeout edition."]
+  expect dotted(tab) == ["Takeout"] and parts(tab, 61) == in_cups
+  show(tab, "Takeout")
+  expect parts(tab, 61) == in_cups.replace("Tomato (Cup)", "Tomato") and tab.is_visible("1 flag")
+  tab.click("Size 2 at takeout")
+  expect flags(tab, 61) == ["Roasted Tomato isn’t in the takeout edition."]
+  tab.click("Size 1 at takeout")
+  expect parts(tab, 61) == in_cups and has_no_flags(tab)
+}
+
+test "a size that's removed is flagged, and no other takes its place until one is chosen" {
+  tab = with_cups()
+  for label in ["Edit Roasted Tomato", "Remove size 1", "Undo"] { tab.click(label) }
+  expect parts(tab, 61) == in_cups and has_no_flags(tab)
+  for label in ["Redo", "Add a size"] { tab.click(label) }
+  tab.type("Size 2", "Mug")
+  expect parts(tab, 61) == in_cups.replace("Tomato (Cup)", "Tomato")
+  expect flags(tab, 61) == ["The size chosen for Roasted Tomato was removed."]
+  expect dotted(tab) == ["Lunch", "Takeout"]
+  tab.click("Edit The Mill Street Lunch")
+  expect options(tab, "Roasted Tomato") == ["Removed size", "Any size", "Bowl", "Mug"]
+  choose(tab, "Roasted Tomato", "Bowl")
+  expect parts(tab, 61).starts_with("Roasted Tomato (Bowl) VG") and has_no_flags(tab)
+  expect tab.value("Size of Roasted Tomato in part 1") == "Bowl"
+}
+
+test "a size that's left with no name is flagged, until any size is chosen" {
+  tab = with_cups()
+  pick(tab, "Part 3", "Cortado")
+  choose(tab, "Cortado", "Small", part: 3)
+  tab.click("Edit Cortado")
+  tab.type("Size 1", " ")
+  expect parts(tab, 61) == "{in_cups} with Cortado"
+  expect flags(tab, 61) == ["The size chosen for Cortado has no name."]
+  tab.click("Edit The Mill Street Lunch")
+  expect options(tab, "Cortado", part: 3) == ["Unnamed size", "Any size"]
+  choose(tab, "Cortado", "Any size", part: 3)
+  expect tab.is_focused("Size of Cortado in part 3") and has_no_flags(tab)
+  for label in ["Done", "Edit The Mill Street Lunch"] { tab.click(label) }
+  expect options(tab, "Cortado", part: 3) == []
 }
 
 test "a size that another tab has just moved is still the one that's chosen" {
