@@ -55,7 +55,7 @@ view Outcome(price: Price, edition: Edition, is_printed: Bool) {
           " " <strong>"own"</strong>
         } else if takes_markup(price, edition, store.menu)
             and read_cents(price.amount) is not none {
-          " incl. {store.menu.setup(edition).markup}%"
+          " " <span class="markup">"incl. {store.menu.setup(edition).markup}%"</span>
         }
       }
     </span>

@@ -111,6 +111,24 @@ test "a phone has room for each edition's fields" {
   expect tab.bounding_boxes(css(".editions input")).all(box => box.width > 75.0)
 }
 
+test "on a phone, a markup's words stay on one line, inside their column" {
+  set_time_limit(120s)
+  tab = open_tab("/")
+  tab.resize(360, 740)
+  show(tab, "Design")
+  percent = each("10", "100")
+  tab.type("Markup, in %", percent)
+  show(tab, "Dishes")
+  tab.click("Edit Grilled Cheese")
+  for _ in 0..2 {
+    expect tab.texts(css(".outcome .markup")) == ["incl. {percent}%"]
+    words = tab.bounding_box(css(".outcome .markup"))
+    column = tab.bounding_box(css(".edition:first-child"))
+    expect words.height < 20.0 and words.x + words.width <= column.x + column.width
+    tab.click("By edition")
+  }
+}
+
 test "a dish with all its sizes unticked counts as unticked, until one is ticked again" {
   tab = open_tab("/")
   show(tab, "Takeout")
