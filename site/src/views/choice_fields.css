@@ -2,8 +2,7 @@ fieldset { display: grid; gap: 0.375rem }
 .dish.missing { color: var(--flag-text); text-decoration: underline wavy }
 
 .size {
-  display: grid;
-  grid-template-columns: minmax(0, 1fr) 8.5rem;
+  display: flex;
   align-items: center;
   gap: 0.375rem;
   margin: 0.25rem 0 0 0.75rem;
@@ -11,5 +10,5 @@ fieldset { display: grid; gap: 0.375rem }
 }
 
 .size:last-child { margin-bottom: 0.375rem }
-.size span { overflow-wrap: anywhere }
-.size select { width: 100%; min-width: 0 }
+.size span { flex: 1; overflow-wrap: anywhere }
+.size select { flex: none; width: 8.5rem }

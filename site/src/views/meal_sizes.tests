@@ -191,7 +191,7 @@ test "a size that another tab has just moved is still the one that's chosen" {
   expect parts(tab, 61).contains("Red Lentil (Bowl)")
 }
 
-test "on a phone, a size can be chosen by the keys" {
+test "on a phone, a size is beside its dish's name, and can be chosen by the keys" {
   set_time_limit(120s)
   tab = open_tab("/")
   tab.resize(360, 740)
@@ -200,9 +200,11 @@ test "on a phone, a size can be chosen by the keys" {
   tab.type("Size 2", "W".repeat(16))
   tab.click("Edit The Mill Street Lunch")
   expect not tab.overflows_horizontally(css(".editor .panel"))
+  (name, field) = (css(".size:last-child span"), "Size of Red Lentil in part 1")
+  expect tab.bounding_box(name).x + tab.bounding_box(name).width <= tab.bounding_box(field).x
   tab.focus("Part 1")
   for key in ["tab", "tab", "down", "down"] { tab.press(key) }
-  expect tab.is_focused("Size of Red Lentil in part 1")
+  expect tab.is_focused(field)
   tab.click("See the menu")
   expect parts(tab, 61).contains("Red Lentil (Bowl)")
 }
