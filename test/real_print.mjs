@@ -1,7 +1,8 @@
 #!/usr/bin/env node
 // Opens the built site in Chromium and prints it to a PDF, which a page test can't do. It checks
 // that each page takes one sheet of the right size, for the sample and for a menu of 200 dishes.
-// It also prices 200 dishes by edition, and puts dishes back from a shelf of 2,000.
+// It also prices 200 dishes by edition, chooses their sizes in set meals, and puts dishes back from
+// a shelf of 2,000.
 import assert from "node:assert/strict"
 import { spawn } from "node:child_process"
 import { once } from "node:events"
@@ -118,6 +119,16 @@ function pricedByEdition(menu) {
   return { ...menu, setups }
 }
 
+// Each course gets a set meal that has all ten of its dishes in a bowl, two to a part.
+function withSetMeals(menu) {
+  for (const course of menu.courses) {
+    const picks = course.blocks.map((dish) => ({ dish: dish.id, size: { row: 1 } }))
+    const kind = { set_meal: Array.from({ length: 5 }, (_, at) => picks.slice(2 * at, 2 * at + 2)) }
+    course.blocks.push({ stet_version: 2, id: 500 + course.id, kind, name: "Feast", prices: [{ amount: "30" }] })
+  }
+  return menu
+}
+
 // As an older version would have saved it, after the first course's top dish went 2,000 times.
 function withLargeShelf(menu) {
   const course = { ...menu.courses[0], blocks: [] }
@@ -183,6 +194,21 @@ try {
     assert.deepEqual(prices, Array(200).fill(row.split(" ")).flat())
   }
   await click("[aria-label=Undo]")
+
+  await openFile(withSetMeals(largeMenu("a4")))
+  await click("#edit-100")
+  await click("[aria-label='Remove size 1']")
+  await click("#edit-500")
+  await waitFor(`document.querySelectorAll(".size select").length == 10`)
+  await evaluate(`{
+    const field = document.querySelector("[aria-label='Size of Dish number 101 in part 1']")
+    field.value = "Cup"
+    field.dispatchEvent(new Event("change", { bubbles: true }))
+  }`)
+  await afterDrawing()
+  const included = await evaluate(`[...document.querySelectorAll(".leaf [data-role=included]")].map((it) => it.textContent)`)
+  assert.deepEqual(included, Array.from({ length: 200 }, (_, at) => `Dish number ${100 + at} (${at == 1 ? "Cup" : "Bowl"})`))
+  for (let step = 0; step < 3; step++) await click("[aria-label=Undo]")
 
   await openFile(withLargeShelf(largeMenu("letter")))
   await click(".sections [role=tab]:last-of-type")
