@@ -1,6 +1,9 @@
 import json
+import random
+import ./editions { printed_blocks }
 import ./fixtures { dish, only, small_menu }
 import ./saving { read_menu }
+import ./set_meals { drop_empty_choices, offered, set_choice }
 import ./shelf { put_back, remove_block }
 
 fn sized(names: [Str]) -> Block { dish(1, "Soup", prices: names.map(name => (name, "5"))) }
@@ -97,4 +100,69 @@ test "a choice is ignored if its size, dish or part has gone meanwhile" {
   (part, id, name) = each((0, 12, "Mug"), (0, 99, "Cup"), (1, 12, "Cup"), (2, 12, "Cup"))
   choose_size(edit menu, 23, part, id, name)
   expect menu == small_menu()
+}
+
+// This model knows a size by its name alone, and every name that's typed is a new one.
+test "after any edits, each dish is printed in the size that was last chosen for it" (seed: u32) {
+  var rng = random.new(seed), menu = small_menu()
+  var model: List<List<(Int, Text?)>> = [[(12, none), (13, none)], [(21, none)]]
+  for step in 0..40 {
+    (id, part) = ([12, 13, 21][rng.below(3)], rng.below(model.size + 1))
+    rows = menu.block(id)?.prices else panic("the dish has gone")
+    (row, new_name) = (rng.below(rows.size), "Size {step}")
+    name: Text? = if rows[row].size == "" { none } else { rows[row].size }
+    is_shelved = rng.below(4) == 0
+    match rng.below(7) {
+      0 | 1 if part < model.size => {
+        wanted = if rng.below(5) == 0 { none } else { name }
+        choose_size(edit menu, 23, part, id, wanted)
+        model[part] = model[part].map(it => if it.0 == id { (id, wanted) } else { it })
+      }
+      2 => {
+        if part == model.size { model.push([]) }
+        others = model[part].filter(it => it.0 != id)
+        if others.size < model[part].size {
+          model[part] = others
+        } else {
+          model[part].push((id, none))
+        }
+
+        change_block(
+          edit menu,
+          23,
+          it => set_choice(edit it, part, model[part].map(pick => pick.0)),
+        )
+      }
+      3 => change_block(edit menu, id, it => it.prices.push(Price { size: new_name }))
+      4 => {
+        change_block(edit menu, id, it => it.prices[row].size = copy new_name)
+        if name is not none { model = respelled(model, (id, name), new_name) }
+      }
+      5 if rows.size > 1 => {
+        if is_shelved { remove_block(edit menu, 23) }
+        remove_size(edit menu, id, row)
+        put_back(edit menu, 23)
+        model = respelled(model, (id, name), none)
+      }
+      else => {
+        change_block(edit menu, 23, it => drop_empty_choices(edit it))
+        model.retain(picks => not picks.is_empty())
+      }
+    }
+
+    duo = menu.block(23) else panic("the set meal has gone")
+    listed = offered(duo, printed_blocks(menu, :lunch), :lunch)
+    expect listed.map(choice => choice.map(it => (it.dish.id, it.size)))
+      == model.filter(picks => not picks.is_empty())
+  }
+
+  expect read_menu(json.encode(menu)) == menu
+}
+
+fn respelled(
+  model: [List<(Int, Text?)>],
+  from: (Int, Text?),
+  to: Text?,
+) -> List<List<(Int, Text?)>> {
+  model.map(picks => picks.map(it => if it == from { (it.0, to) } else { it }))
 }
