@@ -50,7 +50,7 @@ spec fn mark_letters(block: Block, marks: [Mark]) -> [Letter] {
 spec fn offer_letters(offer: Offer, marks: [Mark]) -> [Letter] {
   name = wording(offer.dish.name, :included)
   size = offer.size else return name + mark_letters(offer.dish, marks)
-  name + wording("({size})", :included) + mark_letters(offer.dish, marks)
+  name + wording(in_parentheses(size), :included) + mark_letters(offer.dish, marks)
 }
 
 spec fn note_letters(lines: [Str]) -> [Letter] {
@@ -122,8 +122,17 @@ fn offer_words(offer: Offer, menu: Menu) -> List<Word> {
   claim spelled(result) == offer_letters(offer, menu.marks)
 
   var all = styled(offer.dish.name, :included, menu.typeface)
-  if offer.size is some(size) { all += styled("({size})", :included, menu.typeface) }
+  if offer.size is some(size) {
+    all += styled(in_parentheses(size), :included, menu.typeface)
+  }
+
   all + mark_words(offer.dish, menu)
+}
+
+fn in_parentheses(size: Str) -> Text {
+  claim result == "({size})"
+
+  "({size})"
 }
 
 fn mark_words(block: Block, menu: Menu) -> List<Word> {

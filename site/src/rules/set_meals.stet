@@ -1,7 +1,7 @@
 // Finds the set meals that name a dish which a guest can't have, or promise more than a dish does.
 import ./editions { has_ticked_dish, printed_blocks, ticked_blocks }
 import ./meal_sizes { printed_size }
-import ./menu { Block, Edition, Mark, Menu, Pick }
+import ./menu { Block, Edition, Mark, Menu, Pick, has_dish }
 
 // Why a set meal can't offer a dish: it's off the menu, or out of these of the meal's editions.
 pub type Reason = removed | left_out(List<Edition>)
@@ -161,13 +161,21 @@ pub fn offered(meal: Block, printed: [Block], edition: Edition) -> List<List<Off
 
   meal.choices()
     .filter(choice => choice.any(pick => has_id(printed, pick.dish)))
-    .map(choice => choice.flat_map(pick => offers_of(pick, printed, edition)))
+    .map(choice => offers_in(choice, printed, edition))
 }
 
-fn offers_of(pick: Pick, printed: [Block], edition: Edition) -> List<Offer> {
-  printed
-    .filter(dish => dish.id == pick.dish)
-    .map(dish => Offer { dish, size: printed_size(dish, pick.size, edition) })
+fn offers_in(choice: [Pick], printed: [Block], edition: Edition) -> List<Offer> {
+  claim identical(result, offers_for(choice, printed, edition))
+  claim every offer in result { printed.has(offer.dish) and has_dish(choice, offer.dish.id) }
+  claim every dish in printed {
+    if has_dish(choice, dish.id) { result.any(offer => offer.dish == dish) }
+  }
+
+  choice.flat_map(pick => {
+    printed
+      .filter(dish => dish.id == pick.dish)
+      .map(dish => Offer { dish, size: printed_size(dish, pick.size, edition) })
+  })
 }
 
 // Replaces one part of a set meal, or adds one if `at` is past the last. A dish that stays in the
@@ -175,8 +183,14 @@ fn offers_of(pick: Pick, printed: [Block], edition: Edition) -> List<Offer> {
 pub fn set_choice(edit meal: Block, at: Int, dishes: [Int]) {
   // The dishes go where they were put, and no other part moves or changes.
   claim if (old meal).kind is :set_meal(before) and meal.kind is :set_meal(after) {
-    (at >= before.size or after[at].map(pick => pick.dish) == dishes)
+    (at >= before.size or (after.get(at) is some(put) and put.map(it => it.dish) == dishes))
       and every other, part in before { other == at or after.get(other) == part }
+  }
+
+  // A dish that was in that part keeps its size, and any other starts in any size.
+  spec had = (old meal).choice_fields().get(at) else []
+  claim every pick in meal.choice_fields().get(min(at, meal.choice_fields().size - 1)) else [] {
+    if has_dish(had, pick.dish) { had.has(pick) } else { pick.size is :any_size }
   }
 
   var choices = meal.choice_fields()
@@ -187,5 +201,7 @@ pub fn set_choice(edit meal: Block, at: Int, dishes: [Int]) {
 }
 
 pub fn drop_empty_choices(edit block: Block) {
+  claim block.choices() == (old block).choices()
+
   if block.kind is :set_meal(_) { block.kind = :set_meal(block.choices()) }
 }
