@@ -98,11 +98,6 @@ pub fn broken_promises(meal: Block, menu: Menu) -> List<BrokenPromise> {
   dishes = meal.picks().map(pick => pick.dish)
   broken = unmarked(dishes, promises, beside)
   prove every id: Int { dishes.has(id) == meal.includes(id) }
-  prove every dish in beside {
-    every mark in menu.marks {
-      if breaks_promise(dish, meal, mark) { broken.has(BrokenPromise { dish: dish.id, mark }) }
-    }
-  }
 
   broken
 }

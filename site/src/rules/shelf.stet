@@ -54,6 +54,7 @@ pub fn remove_block(edit menu: Menu, id: Int) {
   menu.shelf = shelve_block(menu.courses, id) + menu.shelf
   menu.courses = without_block(menu.courses, id)
   drop_unneeded_places(edit menu)
+  proof missing_dish_is_flagged(id, menu)
 }
 
 fn shelve_block(courses: [Course], id: Int) -> List<Shelved> {

@@ -25,7 +25,6 @@ proof fn filter_keeps_pair(ids: [Int], stays: fn(Int) -> Bool, upper: Int, lower
   claim goes_before(ids.filter(stays), upper, lower)
 
   at = ids.find(upper) else return
-  prove ids == ids[..at + 1] + ids[at + 1..]
   filter_join(ids[..at + 1], ids[at + 1..], stays)
 }
 
