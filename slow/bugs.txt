@@ -189,8 +189,8 @@ cd ../.. && stet build && SITE=site/tmp/site test/real_print.mjs
 
 A set meal's choices are listed backward
 rules/set_meals.stet
-- .map(choice => choice.flat_map(id
-+ .reversed().map(choice => choice.flat_map(id
+- .map(choice => offers_in(
++ .reversed().map(choice => offers_in(
 stet prove rules/set_meals.stet
 
 A flag names every edition
@@ -280,7 +280,7 @@ stet prove rules/proofreading.stet
 Only a set meal's first part has to keep its promises
 rules/set_meals.stet
 - unmarked(dishes, promises, beside)
-+ unmarked(meal.choices().first() else dishes, promises, beside)
++ unmarked(dishes[..meal.choices().first()?.size else 0], promises, beside)
 stet prove rules/set_meals.stet
 
 A block that just fits a later page stays on the first
@@ -356,3 +356,65 @@ views/markup_fields.stet
 - earlier = @before else @setup.markup
 + earlier = @setup.markup
 stet test views/markup_fields.tests
+
+# Sizes in a set meal.
+
+A chosen size prints where it's unticked
+rules/meal_sizes.stet
+-   if dish.prices.any(it => it.editions.has(edition) and
++   if dish.prices.any(it => (it.editions.has(edition) or it.editions.has(:lunch)) and
+stet prove rules/meal_sizes.stet
+
+A chosen size goes to that dish in every set meal
+rules/meal_sizes.stet
+- change_block(edit menu, meal, it => set_size
++ change_every_block(edit menu, it => set_size
+stet prove rules/meal_sizes.stet
+
+A chosen size goes to every dish of its part
+rules/meal_sizes.stet
+- if pick.dish == dish { Pick { dish, size } }
++ if pick.dish >= dish { Pick { ..pick, size } }
+stet prove rules/meal_sizes.stet
+
+A chosen size slips to the next row when an earlier one goes
+rules/meal_sizes.stet
+- if at > gone { at - 1 }
++ if at > gone + 1 { at - 1 }
+stet prove rules/meal_sizes.stet
+
+A chosen size on the shelf doesn't follow a removal
+rules/meal_sizes.stet
+- for edit shelved in menu.shelf { change(edit shelved.block) }
++ // This was left out.
+stet prove rules/meal_sizes.stet
+
+A chosen size is flagged in editions that lack its set meal
+rules/meal_sizes.stet
+- with_dish.has(edition) and with_meal
++ with_dish.has(edition) or with_meal
+stet prove rules/meal_sizes.stet
+
+A chosen size is forgotten when its part gains a dish
+rules/set_meals.stet
+- current = choices.get(at)
++ current = choices.get(at + 1)
+stet prove rules/set_meals.stet
+
+A chosen size is listed twice
+rules/meal_sizes.stet
+- are_one_size(it, price)) == at {
++ are_one_size(it, price)) is not none and at >= 0 {
+stet test rules/meal_sizes.tests
+
+A chosen size that a file's dish lacks goes to its next new row
+rules/saving.stet
+-   settle_sizes(edit menu)
++   if menu.next_id < 0 { settle_sizes(edit menu) }
+stet test rules/meal_sizes.tests
+
+A chosen size goes to the first part, whichever field it's chosen in
+views/choice_fields.stet
+- meal, part, dish.id
++ meal, 0, dish.id
+stet test views/meal_sizes.tests --only belongs
