@@ -12,6 +12,7 @@ It opens on a sample café. Change that, or choose **New**, and then **Blank men
 
 - **Dishes.** Add courses, dishes, set meals and notes. Click one, in the list or on the page, to change it, and drag its handle to move it. By the keys, Space lifts it, ↑ and ↓ move it, and ← and → change its course. A course moves from its **⋯** menu. **L**, **D** and **T** choose the editions.
 - **Prices.** Under each size, a dish's form shows what each edition will print. **By edition** opens that size's own prices and its L, D and T. A closed row says if it has own prices or unticked sizes.
+- **Set meals.** Under each part, choose the size of each dish that has named sizes, or leave it at **Any size**.
 - **Marks** has your dietary marks, and **Design** has the paper, columns, markups, type and ink.
 - **Shelf** keeps what you remove, so that it can go back another week.
 - **Print** prints the edition on show, or all three. It asks first if anything is flagged, which the browser's own Print doesn't.
@@ -22,16 +23,18 @@ It opens on a sample café. Change that, or choose **New**, and then **Blank men
 | Rule | Proved | Only tested |
 |-|-|-|
 | Dishes keep their order. | Reading down each column in turn gives each of the edition's blocks once, in the menu's order. No dish that's filled in and ticked, in a ticked course, goes missing, and none appears that's unticked, or whose sizes all are. Adding, moving, duplicating or removing a block leaves the others unchanged and in order, as does moving or removing a course. A copy goes right after its original, and a moved block lands where it's dropped.¹ | What counts as filled in, and drawing the columns. |
-| A dish is never split from its description or price. | Each block is one entry, in one column. White space aside, the entry reads just the block's name, marks, prices, description and a set meal's dishes, in that order. | How an amount is spelled, and where each line sits in its entry. |
+| A dish is never split from its description or price. | Each block is one entry, in one column. White space aside, the entry reads just the block's name, marks, prices, description and a set meal's dishes with their sizes and marks, in that order. | How an amount is spelled, and where each line sits in its entry. |
 | Every price sits under its own size heading. | Every price that an edition prints is put in the column of its own size, and an entry's prices are in the order of their headings. In a table, no size has two columns and no column is empty. | Which spellings are the same size, the order of the headings, which tables get headings, where the columns and their headings are drawn, and repeating the headings after a break. |
 | Each printed price is its size's own price for that edition, or else its usual price with that edition's markup. | An entry's prices are just those. A marked-up price is the least multiple of the step that covers the exact markup, and is never below the usual price. At 0%, it's the usual price. | Reading a typed price or markup, what counts as blank, spelling the amount, and what the form and the list show. |
-| No size prints in an edition that it's unticked for. | An entry has the prices of just those sizes that are ticked and priced for its edition, and a table has no heading without one. Unticking a size keeps its prices. | That an unticked size takes none of the shared columns, and moves no other heading. |
+| No size prints in an edition that it's unticked for. | An entry has the prices of just those sizes that are ticked and priced for its edition, and a table has no heading without one. Unticking a size keeps its prices. A set meal prints a size only where the dish has a row for it that's ticked. | Which spellings are the same size, and that an unticked size takes none of the shared columns, and moves no other heading. |
 | Changing one edition's own prices, size ticks or markup changes no price in another. | Whether a size prints in an edition, and at what price, doesn't depend on another's own prices, ticks or markup. Setting an own price or a size's tick changes nothing of that size for another edition. | That each field changes the edition that it names. Random menus are repriced for one edition, and the others' pages are compared. |
 | A price's flag counts in just the editions where it's true. | A flag is listed in just those of its dish's editions where the slip was found, and no slip that's found goes unflagged. A dish with no price in one of its editions is flagged there. | Finding mistyped prices, two prices for one size and those that can't be marked up, and the flags' words. |
 | A legend lists exactly the marks used. | A mark is in an edition's legend if and only if it's on one of that edition's blocks. The foot reads each of those marks and its meaning, then the footer, and nothing else. Saving a mark never gives it another's letters, and saving or deleting one leaves the others as they were. | Which letters count as the same, that each page shows the foot, and that a file is refused if two of its marks share their letters. |
 | Empty courses disappear. | No course in an edition is empty, and one with a heading has a dish or a set meal. | The headings' text and places. |
 | Removing a dish flags its set meals. | After a dish or its course¹ is removed, every set meal that includes it has a flag for it. The flag for a dish that's only left out names just the meal's editions that lack it, and each flag is listed in just the editions that it affects. A set meal offers just those of its dishes that are in the edition, each in its own choice, in the meal's order. | Showing the flags, and the flags on names and empty set meals. |
 | No printed set meal lacks a part. | Each part of a printed set meal has a dish in that edition. A set meal that's filled in and ticked, in a ticked course, is left out only if one of its parts has no such dish, and then has a flag in that edition which says so.¹ Changing one part moves no other. | Passing over empty parts and dropping them, the flag's words, the dots and Print's question. |
+| A size that's printed in a set meal is the one that was chosen. | Each dish is listed with the name of the row that its part has for it, or with no size if it's in Any size or that size can't print. Choosing a name finds a row with that name. Adding or taking out a part's other dishes keeps a dish's size, and one that's added starts in Any size. When a row is removed, every set meal, shelved or not, keeps its row, or gets another for the same size, or is marked as having lost it. A chosen size that can't print is flagged in each edition that the dish and the set meal are both ticked for. | Spelling the name, which spellings are the same size, the form and its list of sizes, that a choice reaches its set meal, retyping a name, the flags' words, that no other such flag is raised, and older or hand-edited saves. Random edits are compared with a model that goes by names. |
+| Choosing a size changes no price, no dish and no other set meal. | Nothing in the menu changes but that dish's size, in that part of that set meal.¹ | That each field names its own dish and part, and that it's one step of Undo. |
 | A set meal keeps its promises, or is flagged. | If a printed set meal has a promise that one of its printed dishes lacks, it has a flag for that dish and mark. The flag is listed in just the editions that print both. | The flag's words, that no other such flag is raised, and the kinds of an older save's marks. |
 | What's put back returns to its place. | A block that's removed, alone or with its course, reaches the shelf, unless it's blank, and its place is recorded.² Later removing, putting back, deleting, moving and duplicating keep the recorded order of everything else. A block goes back to its own course, at its recorded place,² and a removed course comes back with it, as its copy on the shelf has it. Nothing else is changed, lost or doubled. Putting a block straight back undoes its removal.² | That many removals, put back in any order, give the same menu; where a moved or new block stands among the shelved ones; and the places of an older save. Random edits are compared with a model that only hides what's removed. |
 | Columns are even. | No other breaks on that many pages are better, of those that keep a block which only fits a later page off the first, where each column's target is its share of the whole by its room. Entries don't overlap. Even with the gaps stretched, only a block that has a column to itself, and is too tall for a later page's, can run past the end, and it's then flagged. | Measuring text, choosing the type size and the fewest pages, that a block which is kept off the first page lands on the second, what each break costs, and that stretching levels the columns. |
@@ -40,7 +43,7 @@ It opens on a sample café. Change that, or choose **New**, and then **Blank men
 
 Breaks are better if the columns that hold several blocks overflow less, then if all the columns do, and then if they're more even. "More even" means a smaller sum of the squares by which the columns miss their targets. A break inside a course counts as a further miss of 18 points, and one between a course's opening note and its first dish as 200.
 
-The proofs are about calls that return, and don't show that the page never panics. They stop at the layout: drawing it, the editor, Undo, saving and printing are only tested. Random menus, with set meals, unticked courses and sizes, own prices, markups, long names and real amounts, are laid out and read back by where things are.
+The proofs are about calls that return, and don't show that the page never panics. They stop at the layout: drawing it, the editor, Undo, saving and printing are only tested. Random menus, with set meals, unticked courses and sizes, own prices, markups, chosen sizes, long names and real amounts, are laid out and read back by where things are.
 
 ## Prices by edition
 
@@ -66,9 +69,9 @@ All of this goes for set meals too.
 ## Sizes in a set meal
 
 - Each dish in each part is in "Any size" until one of its named sizes is chosen. That prints in parentheses, between the dish's name and its marks, as it was typed but for extra spaces. It changes no price.
-- The choice follows its row of the dish's form, however that's renamed. Two rows for one size are one choice, spelled as the first is, and if the chosen row is removed, the other takes over.
+- The choice follows its row of the dish's form, however that's renamed. Two rows for one size are one choice, which takes the first, and if the chosen row is removed, the other takes over.
 - Taking a dish out of a part forgets its size there. The shelf doesn't, whether it's the dish or the set meal that's on it.
-- **The ticket didn't say what happens when a chosen size can't print.** That's where all its rows are unticked for the edition, while its name is blank, and once it's been removed. The dish is then printed with no size, never another one, and the set meal is flagged in just those editions that both are ticked for. A size that only lacks a price still prints.
+- A chosen size can't print where all its rows are unticked for the edition, while its name is blank, or once it's been removed. The dish is then printed with no size, never another one, and the set meal is flagged there, if both it and the dish are ticked for that edition. A size that only lacks a price still prints.
 - A removed size stays flagged until you undo that or choose again, even if a new size has the same name. The form keeps the choice on show for that, even for a dish with no named size left.
 - An older save has every dish in "Any size". A menu that this version has saved can't be read by an older copy of the page, so reload any tab that still has one.
 
@@ -111,4 +114,4 @@ All of this goes for set meals too.
 - `stet prove --thorough` and `stet test --thorough --scripts` check it. The script in test/ prints the built site to PDF in Chromium.
 - slow/plant_bugs.mjs plants each bug of slow/bugs.txt in a copy, and fails if its test or proof misses it. That takes about ten minutes.
 
-It uses Stet's look, sortable, panes, zoomable, undo, uploads, icons, dialog, toasts, tabs, menus, tooltips, shortcuts and combobox. Two parts were left out. extra/data_table is for rows to sort and filter, where the price columns here are typeset for paper in a fixed order, and a size's prices by edition are fields of a form. extra/tree_view gives its rows the arrow keys and typeahead, where a row here opens into a form.
+It uses Stet's look, sortable, panes, zoomable, undo, uploads, icons, dialog, toasts, tabs, menus, tooltips, shortcuts and combobox. A dish's size in a set meal is a plain select, since it has at most five options and a phone has its own picker for those. Two parts were left out. extra/data_table is for rows to sort and filter, where the price columns here are typeset for paper in a fixed order, and a size's prices by edition are fields of a form. extra/tree_view gives its rows the arrow keys and typeahead, where a row here opens into a form.
