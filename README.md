@@ -20,30 +20,40 @@ It opens on a sample café. Change that, or choose **New**, and then **Blank men
 
 ## The rules that it keeps
 
+A *block* is a dish, a set meal or a note, and its *entry* is what's printed for it. A *part* of a set meal is one choice of dishes, such as "soup or salad".
+
+The proofs cover changes to the menu, and working out its pages and flags. For every rule, these are only tested:
+
+- The editor, including that each field changes the dish, part or edition that it names.
+- Undo, saving, and opening a menu, including an older or hand-edited one.
+- Drawing and printing the pages, and wording and showing the flags.
+- What counts as blank, which spellings are the same size or mark, and how an amount or a size is spelled.
+- That the page never stops with an error.
+
 | Rule | Proved | Only tested |
 |-|-|-|
-| Dishes keep their order. | Reading down each column in turn gives each of the edition's blocks once, in the menu's order. No dish that's filled in and ticked, in a ticked course, goes missing, and none appears that's unticked, or whose sizes all are. Adding, moving, duplicating or removing a block leaves the others unchanged and in order, as does moving or removing a course. A copy goes right after its original, and a moved block lands where it's dropped.¹ | What counts as filled in, and drawing the columns. |
-| A dish is never split from its description or price. | Each block is one entry, in one column. White space aside, the entry reads just the block's name, marks, prices, description and a set meal's dishes with their sizes and marks, in that order. | How an amount is spelled, and where each line sits in its entry. |
-| Every price sits under its own size heading. | Every price that an edition prints is put in the column of its own size, and an entry's prices are in the order of their headings. In a table, no size has two columns and no column is empty. | Which spellings are the same size, the order of the headings, which tables get headings, where the columns and their headings are drawn, and repeating the headings after a break. |
-| Each printed price is its size's own price for that edition, or else its usual price with that edition's markup. | An entry's prices are just those. A marked-up price is the least multiple of the step that covers the exact markup, and is never below the usual price. At 0%, it's the usual price. | Reading a typed price or markup, what counts as blank, spelling the amount, and what the form and the list show. |
-| No size prints in an edition that it's unticked for. | An entry has the prices of just those sizes that are ticked and priced for its edition, and a table has no heading without one. Unticking a size keeps its prices. A set meal prints a size only where the dish has a row for it that's ticked. | Which spellings are the same size, and that an unticked size takes none of the shared columns, and moves no other heading. |
-| Changing one edition's own prices, size ticks or markup changes no price in another. | Whether a size prints in an edition, and at what price, doesn't depend on another's own prices, ticks or markup. Setting an own price or a size's tick changes nothing of that size for another edition. | That each field changes the edition that it names. Random menus are repriced for one edition, and the others' pages are compared. |
-| A price's flag counts in just the editions where it's true. | A flag is listed in just those of its dish's editions where the slip was found, and no slip that's found goes unflagged. A dish with no price in one of its editions is flagged there. | Finding mistyped prices, two prices for one size and those that can't be marked up, and the flags' words. |
-| A legend lists exactly the marks used. | A mark is in an edition's legend if and only if it's on one of that edition's blocks. The foot reads each of those marks and its meaning, then the footer, and nothing else. Saving a mark never gives it another's letters, and saving or deleting one leaves the others as they were. | Which letters count as the same, that each page shows the foot, and that a file is refused if two of its marks share their letters. |
+| Dishes keep their order. | Reading down each column in turn gives each of the edition's blocks once, in the menu's order. A dish prints if it's filled in and it and its course are ticked, unless all its sizes are unticked. No other dish does. Adding, moving, duplicating or removing a block leaves the others unchanged and in order, as does moving or removing a course. A copy goes right after its original, and a moved block lands where it's dropped.¹ | |
+| A dish is never split from its description or price. | Each block is one entry, in one column. White space aside, the entry reads just the block's name, marks, prices and description, and then a set meal's dishes with their sizes and marks. | Spaces, line breaks, and where each line sits. A long word can be cut in two. |
+| Every price sits under its own size heading. | Each price is assigned to the column for its size, and an entry's prices are in the order of their headings. Under one set of headings, no size has two columns and no column is empty. | That prices line up with their headings on the page, which headings are shown and in what order, and repeating them after a break. |
+| Each printed price is its size's own price for that edition, or else its usual price with that edition's markup. | An entry has no other prices. A marked-up price is the exact markup, rounded up to a multiple of the step, and is never below the usual price. At 0%, it's the usual price. One that isn't a number, such as "MP", is never marked up. | Reading a typed price or markup. |
+| No size prints in an edition that it's unticked for. | An entry has the prices of just those sizes that are ticked and priced for its edition, and no heading is left without a price. Unticking a size keeps its prices. A set meal prints a size only where the dish has it ticked. | That an unticked size takes none of the shared columns, and moves no other heading. |
+| Changing one edition's own prices, size ticks or markup changes no price in another. | Whether a size prints in an edition, and at what price, doesn't depend on another's own prices, ticks or markup. Setting an own price or a size's tick changes nothing of that size for another edition. | |
+| A price's flag counts in just the editions where it's true. | Each slip that's found is flagged, in just the editions where it was found. A dish with no price at all in one of its editions is flagged there. | Finding mistyped prices, two prices for one size, and those that can't be marked up. |
+| A legend lists exactly the marks used. | A mark is in an edition's legend if and only if it's on a block that the edition prints. The foot reads each of those marks and its meaning, then the footer, and nothing else. Saving a mark never gives it another's letters, and saving or deleting one leaves the others as they were. | That every page shows the foot. |
 | Empty courses disappear. | No course in an edition is empty, and one with a heading has a dish or a set meal. | The headings' text and places. |
-| Removing a dish flags its set meals. | After a dish or its course¹ is removed, every set meal that includes it has a flag for it. The flag for a dish that's only left out names just the meal's editions that lack it, and each flag is listed in just the editions that it affects. A set meal offers just those of its dishes that are in the edition, each in its own choice, in the meal's order. | Showing the flags, and the flags on names and empty set meals. |
-| No printed set meal lacks a part. | Each part of a printed set meal has a dish in that edition. A set meal that's filled in and ticked, in a ticked course, is left out only if one of its parts has no such dish, and then has a flag in that edition which says so.¹ Changing one part moves no other. | Passing over empty parts and dropping them, the flag's words, the dots and Print's question. |
-| A size that's printed in a set meal is the one that was chosen. | Each dish is listed with the name of the row that its part has for it, or with no size if it's in Any size or that size can't print. Choosing a name finds a row with that name. Adding or taking out a part's other dishes keeps a dish's size, and one that's added starts in Any size. When a row is removed, every set meal, shelved or not, keeps its row, or gets another for the same size, or is marked as having lost it. A chosen size that can't print is flagged in each edition that the dish and the set meal are both ticked for. | Spelling the name, which spellings are the same size, the form and its list of sizes, that a choice reaches its set meal, retyping a name, the flags' words, that no other such flag is raised, and older or hand-edited saves. Random edits are compared with a model that goes by names. |
-| Choosing a size changes no price, no dish and no other set meal. | Nothing in the menu changes but that dish's size, in that part of that set meal.¹ | That each field names its own dish and part, and that it's one step of Undo. |
-| A set meal keeps its promises, or is flagged. | If a printed set meal has a promise that one of its printed dishes lacks, it has a flag for that dish and mark. The flag is listed in just the editions that print both. | The flag's words, that no other such flag is raised, and the kinds of an older save's marks. |
-| What's put back returns to its place. | A block that's removed, alone or with its course, reaches the shelf, unless it's blank, and its place is recorded.² Later removing, putting back, deleting, moving and duplicating keep the recorded order of everything else. A block goes back to its own course, at its recorded place,² and a removed course comes back with it, as its copy on the shelf has it. Nothing else is changed, lost or doubled. Putting a block straight back undoes its removal.² | That many removals, put back in any order, give the same menu; where a moved or new block stands among the shelved ones; and the places of an older save. Random edits are compared with a model that only hides what's removed. |
-| Columns are even. | No other breaks on that many pages are better, of those that keep a block which only fits a later page off the first, where each column's target is its share of the whole by its room. Entries don't overlap. Even with the gaps stretched, only a block that has a column to itself, and is too tall for a later page's, can run past the end, and it's then flagged. | Measuring text, choosing the type size and the fewest pages, that a block which is kept off the first page lands on the second, what each break costs, and that stretching levels the columns. |
+| Removing a dish flags its set meals. | After a dish or its course¹ is removed, every set meal on the menu that includes it is flagged. If the dish is only missing from some of the meal's editions, the flag counts in just those. A set meal offers just those of its dishes that are in the edition, each in its own part, in the meal's order. | The flags for a missing name, and for a set meal with no dishes. |
+| No printed set meal lacks a part. | Each part of a printed set meal has a dish in that edition. A set meal that would otherwise print is left out only if a part has none, and is then flagged there.¹ Changing one part moves no other. | That an empty part is ignored, and dropped when the form closes. |
+| A size that's printed in a set meal is the one that was chosen. | Each dish prints with the size that's stored for it in that part, or with none if that's Any size or can't print. A chosen size that can't print is flagged wherever the dish and the meal are both ticked. A dish starts in Any size, and keeps its size as others join or leave the part. Removing one of a dish's sizes never switches a set meal, shelved or not, to a different size. | That choosing a size stores it, that it follows a retyped name, and that no size is flagged needlessly. |
+| Choosing a size changes no price, no dish and no other set meal. | Nothing in the menu changes but that dish's size, in that part of that set meal.¹ | |
+| A set meal keeps its promises, or is flagged. | If a printed set meal has a promise, such as Vegan, that one of its printed dishes lacks, it's flagged for that dish and mark. The flag counts in just the editions that print both. | That no promise is flagged needlessly. |
+| What's put back returns to its place. | A block that's removed, alone or with its course, reaches the shelf unless it's blank, and its place is recorded.² Later removing, putting back, deleting, moving and duplicating keep the recorded order of everything else. A block goes back to its own course, at its recorded place,² and brings that course back if it was removed. No other block or course is changed, lost or doubled. Putting a block straight back leaves the courses and the shelf as they were.² | That many removals, put back in any order, give the same menu, and where a moved or new block stands among the shelved ones. |
+| Columns are even. | On that many pages, no other breaks are better, as defined below. Entries don't overlap. A block runs past the end of its column only if it's alone there and too tall for any page's column, and it's then flagged. This covers only blocks: a very long title can run over the legend, with no flag. | Measuring text, choosing the type size and the fewest pages, that a block which is kept off the first page lands on the second, what each break costs, and that stretching the gaps levels the columns. |
 
-¹ If no two blocks share an id. ² If each id names one thing, and the menu is in the order of its recorded places. That every menu stays so is only tested, by random edits, and is checked or mended each time that a saved menu is read.
+¹ If no two blocks share an id. ² If each id names one thing, and the menu is in the order of its recorded places. That every menu stays so is only tested, and is checked or mended each time that a saved menu is read.
 
-Breaks are better if the columns that hold several blocks overflow less, then if all the columns do, and then if they're more even. "More even" means a smaller sum of the squares by which the columns miss their targets. A break inside a course counts as a further miss of 18 points, and one between a course's opening note and its first dish as 200.
+**Better breaks.** Overflow counts first: that of the columns which hold several blocks, and then that of all the columns. After that, the more even breaks win. Each column has a target height, which is its share of the whole in proportion to its room, and the squares of the misses are added up. A break inside a course counts as a further miss of 18 points, and one between a course's opening note and its first dish as 200. A block that only fits a later page is always kept off the first.
 
-The proofs are about calls that return, and don't show that the page never panics. They stop at the layout: drawing it, the editor, Undo, saving and printing are only tested. Random menus, with set meals, unticked courses and sizes, own prices, markups, chosen sizes, long names and real amounts, are laid out and read back by where things are.
+The tests include random menus, which are laid out and read back by where things are, or repriced for one edition while the others' pages are compared. Random edits of the shelf and of set meals' sizes are compared with simple models. REVIEWS.md lists the known bugs.
 
 ## Prices by edition
 
@@ -53,7 +63,7 @@ All of this goes for set meals too.
 - **Markups.** An edition's markup is a whole percentage from 0 to 100, at first 0, and its step is 0.01, 0.05, 0.25, 0.50 or 1.00, at first 0.25. A usual price that's a number is raised by the markup, exactly, and then rounded up to a multiple of the step. At 0%, nothing is rounded. What was typed never changes.
 - Any other markup is refused, a blank one too, and the field says why. The markup is then what it was before that typing began, so "101" doesn't leave 10%. "10%" is read as 10.
 - **Sizes.** A size doesn't print in an edition that it's unticked for, and keeps its prices. A heading with no price left under it goes, and takes none of the shared columns. The order of the headings counts every size that has any price, whatever its ticks.
-- A dish whose sizes are all unticked for an edition counts as unticked there, until one is ticked again. A size that's ticked but has no price keeps the dish in, flagged. A new dish takes its course's sizes, but not their ticks or own prices.
+- A dish whose sizes are all unticked for an edition counts as unticked there, until one is ticked again. A size that's ticked but has no price keeps the dish in, which is flagged only if no other size has a price there. A new dish takes its course's sizes, but not their ticks or own prices.
 - **Flags.** Those for no price, a mistyped price and two prices for one size go by what each of the dish's editions prints, and count just where they're true. They name those editions, unless that's all of the dish's. So a dish that's in no edition has none of them. A set meal that's left out for lack of a part keeps them.
 - A usual price that isn't a number prints as typed. If it has a digit and would have been marked up, it's flagged, unless it's flagged as mistyped. That flag always names its editions.
 - An older save has no own prices, unticked sizes or markups. An older copy of the page ignores all three and drops them when it saves, so reload any tab that still has one.
