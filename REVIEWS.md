@@ -53,3 +53,45 @@ README.md names each of these, and each could mislead a guest.
 4. **Should the browser's own Print show that there are flags?** It prints a flagged menu without asking.
 
 I also tried three gaps that the owner has already chosen to keep, and they're as README.md says. "4.5o" prints with no flag. A block that's too tall puts no dot on its edition's tab. A save that can't be read isn't offered as a file, and its warning goes at the next change.
+
+## 2027-01-08, of e0307bf
+
+A second look at the same code, so the five bugs above still stand. I found three more.
+
+### What I tried
+
+All of it was on the built site, in Chromium. This machine has no fonts for Chinese, Thai or Hindi, so I couldn't judge those.
+
+- 2,400 random clicks, taps and keys in the editor. The page never stopped with an error, a form's name, description, sizes and usual prices always matched what was saved, and each menu printed the same after a reload.
+- Ctrl+Z in fields and dialogs, mixed with Undo. Held keys, an input method, double taps, and dragging with the mouse, also into an empty course and with an Undo on the way.
+- Killing the browser after a change, blocked storage, going Back to the page after another tab's change, control characters in a saved file, and a file with a byte order mark.
+- Other scripts, marks such as "GF*" and emoji, high contrast, long size names, and an opening note in 192 layouts.
+- With 200 dishes, 30 set meals of 12 dishes each and 468 flags, a key takes 0.3 s.
+
+### Bugs, worst first
+
+Each starts from the sample.
+
+1. **Ctrl+Z in a field can give one size another's price, or one edition another's hours.**
+   - Input: give Roasted Tomato's Cup an own price of 4 for lunch, and press Done. Open it again, rub out the 4, and remove Cup with its ✕. Click in Bowl's usual price, and press Ctrl+Z.
+   - Right answer: Cup comes back, or nothing happens. The bowl has never cost 4.
+   - Cup stays removed, and Bowl gets an own price of 4 for lunch. Lunch prints the bowl at 4.00 in place of 8.00, with no flag.
+   - Likewise, in Design, type "daily from 11 until 3" over takeout's hours, so that they match lunch's. Choose Lunch, click in Hours, and press Ctrl+Z. Lunch's hours become "all day", and takeout's aren't taken back.
+2. **Undo skips a finished change, which is then lost.**
+   - Input: change Clam Chowder's description to "Now with celery and cream", and press Done. Print dinner, wait a minute, and open and close Latte. Open Clam Chowder again, type "x" over its description, press Done, and then Undo.
+   - Right answer: "Now with celery and cream". These were two changes, and README.md says that Undo takes back the last 200. A run of typing can fairly be one step, but not across Done and Print.
+   - It goes back to "Smoked bacon, new potatoes, thyme", and Redo gives "x". Neither they nor Ctrl+Z can reach the text that was printed.
+   - Prices do the same. Change Grilled Cheese from 10 to 11 and then to 15, with Done after each. One Undo prints 10.00.
+3. **Size headings and prices can shrink until they can't be read, with no flag, and most of all in Large print.**
+   - Input: give House Red the sizes Small glass, Large glass, Half carafe and Bottle, at 9, 12, 17 and 34. For dinner, choose three columns and Large print.
+   - Right answer: headings that a guest can read, or else a flag, as there is for a block that's too tall. Large print should never be smaller than Small.
+   - Those headings print at 4.4 points and the prices at 6.8, where House White's prices are 17.6. With Small type they're 4.8 and 7.5, and with "Fit the page" 4.7 and 7.3. Half Letter in two columns is much the same. README.md doesn't say that anything shrinks.
+
+### For the owner to decide
+
+README.md allows the first three, and is silent on the last.
+
+1. **Should "Fit the page" enlarge the type until a heading is parted from all its dishes?** Choose Modern, and put the note "All come with cream" at the top of Sweets. Takeout goes to 127%, and its second column ends with just that heading and note, so the course looks empty. Both sweets are in the third column.
+2. **Should a dish that's been emptied go to the shelf?** Rub out Grilled Cheese's name, description and price, as if to retype them, and look at Marks. The dish is deleted, with no notice. The Mill Street Lunch is left out of both its editions, and its flag says "A deleted dish is off the menu."
+3. **Should right-to-left text be set from the right?** An Arabic description that ends in a full stop prints it at the right, where the sentence begins.
+4. **Should a set meal's list tell two dishes of one name apart?** Duplicate Grilled Cheese, and change the copy's price. A part then offers "Grilled Cheese" twice, with no course, price or edition to choose by.
