@@ -2,7 +2,7 @@
 // Opens the built site in Chromium and prints it to a PDF, which a page test can't do. It checks
 // that each page takes one sheet of the right size, for the sample and for a menu of 200 dishes.
 // It also prices 200 dishes by edition, chooses their sizes in set meals, and puts dishes back from
-// a shelf of 2,000.
+// a shelf of 2,000. Nor can a page test choose Undo from the browser's own menu, as this does.
 import assert from "node:assert/strict"
 import { spawn } from "node:child_process"
 import { once } from "node:events"
@@ -174,7 +174,22 @@ try {
   assert.deepEqual(await evaluate("dialogsAtPrint"), [0])
   await click("[aria-label=Undo]")
 
+  // The browser's own record of typing knows nothing of the Undo button, and would make this 1010.
   await showTab(0)
+  await click("#edit-41")
+  await click("[aria-label='Price 1']")
+  const priceField = `document.querySelector("[aria-label='Price 1']")`
+  const editCommand = (name) => send("Input.dispatchKeyEvent", { type: "rawKeyDown", commands: [name] })
+  await evaluate(`${priceField}.focus(), ${priceField}.select()`)
+  await editCommand("deleteBackward")
+  await waitFor(`${priceField}.value == ""`)
+  await click("[aria-label=Undo]")
+  await waitFor(`${priceField}.value == "10"`)
+  await editCommand("undo")
+  await afterDrawing()
+  assert.equal(await evaluate(`${priceField}.value`), "10")
+  await click("#edit-41")
+
   for (const [paper, size] of Object.entries(inches)) {
     await openFile(largeMenu(paper))
     assert.equal(await evaluate(`document.querySelectorAll(".leaf [data-block]").length`), 200)

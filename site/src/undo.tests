@@ -1,6 +1,10 @@
 // Undo by its button and by the keys, in the fields and out of them.
-import test_tabs { css, open_tab }
+import random { Rng }
+import test_tabs { BrowserTab, css, open_tab }
 import ./reading { edit_by_edition, printed, prices_by_edition, show }
+import ./rules/menu { Edition, Menu }
+import ./rules/saving { read_menu }
+import ./sample { sample_menu }
 
 with test_tabs
 
@@ -35,4 +39,55 @@ test "Ctrl+Z takes back what has just been typed, and Redo's keys bring it back"
   expect tab.value("Name") == "Grilled Cheese" and printed(tab, "name").has("Grilled Cheese")
   tab.press(each("ctrl+shift+z", "ctrl+y"))
   expect printed(tab, "name").has("Grilled Cheesex") and tab.is_focused(css("#block-name"))
+}
+
+fn saved_menu(tab: BrowserTab) -> Menu {
+  read_menu(tab.stored(:unsent, "menu") else return sample_menu()) else panic("it can't be read")
+}
+
+fn one_of(edit rng: Rng, options: [Text]) -> Text { options[rng.below(options.size)] }
+
+// Opens a soup's form or an edition's design, and returns the fields there.
+fn go_somewhere(tab: BrowserTab, edit rng: Rng) -> List<Text> {
+  if rng.below(3) == 0 {
+    show(tab, "Design")
+    tab.click("Set up {Edition.all[rng.below(3)].name}")
+    return ["Hours", "Markup, in %", "Café’s name", "Footer"]
+  }
+
+  show(tab, "Dishes")
+  soup = css("#edit-{22 + rng.below(2)}")
+  if tab.attribute(soup, "aria-expanded") != "true" { tab.click(soup) }
+  if not tab.is_visible("Lunch price 1") { tab.click("By edition") }
+  size = 1 + rng.below(tab.count(css("form .price")))
+  ["Name", "Size {size}", "Price {size}", "Lunch price {size}", css("#course-20")]
+}
+
+// Makes a change in one of these fields, or to the rows of sizes that they're in.
+fn change_something(tab: BrowserTab, edit rng: Rng, fields: [Text]) {
+  sizes = tab.count(css("form .price"))
+  match rng.below(6) {
+    0 if sizes > 1 => tab.click("Remove size {1 + rng.below(sizes)}")
+    1 if 0 < sizes < 4 => tab.click("Add a size")
+    else => {
+      tab.press_in(one_of(edit rng, fields), "end")
+      for _ in 0..=rng.below(3) { tab.press(one_of(edit rng, ["1", "5", "backspace"])) }
+    }
+  }
+}
+
+test "in any field, Ctrl+Z brings back the menu as it was before the last change" {
+  set_time_limit(180s)
+  var rng = random.new(each(1..=4))
+  tab = open_tab("/")
+  var versions: List<Menu> = [sample_menu()]
+  for _ in 0..8 {
+    change_something(tab, edit rng, go_somewhere(tab, edit rng))
+    if saved_menu(tab) != versions.last() { versions.push(saved_menu(tab)) }
+  }
+
+  for earlier in reverse versions[..versions.size - 1] {
+    tab.press_in(one_of(edit rng, go_somewhere(tab, edit rng)), "ctrl+z")
+    expect saved_menu(tab) == earlier
+  }
 }
