@@ -1,7 +1,6 @@
 // A menu builder: the editor on one side, and the composed edition on the other.
 import extra/panes { Pane, Panes }
 import widgets/dialog { ConfirmDialog }
-import widgets/shortcuts { Command }
 import widgets/toasts { ToastList }
 import widgets/tooltips { Tooltips }
 import ./desk
@@ -11,14 +10,7 @@ import ./views/mark_dialog { MarkDialog }
 import ./views/preview { Preview }
 import ./views/printout { Printout }
 import ./views/top_bar { TopBar }
-
-type Shortcut = undo | redo
-
-const commands = [
-  Command { id: Shortcut.undo, label: "Undo", keys: "mod+z" },
-  Command { id: Shortcut.redo, label: "Redo", keys: "mod+shift+z" },
-  Command { id: Shortcut.redo, label: "Redo", keys: "mod+y" },
-]
+import ./views/undo_requests { Request, by_browser, by_key }
 
 const sides = [
   Pane { label: "Editor", size: 480, least: 360 },
@@ -37,17 +29,14 @@ task follow_width {
 }
 
 view Page() {
-  var listener = shortcuts.Listener()
-
-  fn run_shortcut(event: KeyEvent) {
-    shortcut = @listener.press(event, commands) else return
-    match shortcut {
+  fn carry_out(request: Request?) {
+    match (request else return) {
       :undo => store.go_back()
       :redo => store.go_forward()
     }
   }
 
-  <div on.keydown={run_shortcut(event)}>
+  <div on.keydown={carry_out(by_key(event))} on.beforeinput={carry_out(by_browser(event))}>
     <div class="workspace">
       <TopBar/>
       if @is_narrow { <OneSide/> } else { <BothSides/> }

@@ -1,7 +1,7 @@
 // Undo by its button and by the keys, in the fields and out of them.
 import random { Rng }
 import test_tabs { BrowserTab, css, open_tab }
-import ./reading { edit_by_edition, printed, prices_by_edition, show }
+import ./reading { edit_by_edition, pick, prices, printed, prices_by_edition, show }
 import ./rules/menu { Edition, Menu }
 import ./rules/saving { read_menu }
 import ./sample { sample_menu }
@@ -39,6 +39,41 @@ test "Ctrl+Z takes back what has just been typed, and Redo's keys bring it back"
   expect tab.value("Name") == "Grilled Cheese" and printed(tab, "name").has("Grilled Cheese")
   tab.press(each("ctrl+shift+z", "ctrl+y"))
   expect printed(tab, "name").has("Grilled Cheesex") and tab.is_focused(css("#block-name"))
+}
+
+test "Ctrl+Z takes back a search or a refused markup before it changes the menu" {
+  tab = open_tab("/")
+  tab.click("Edit The Mill Street Lunch")
+  tab.type("Name", "Duo")
+  (field, typed, before) =
+    each(("Part 3", "Lat", ""), ("Markup, in %", "101", "0"), ("Markup, in %", "0%", "0"))
+  if field != "Part 3" { show(tab, "Design") }
+  tab.type(field, typed)
+  tab.press("ctrl+z")
+  expect tab.value(field) == before and tab.is_focused(field) and prices(tab, 61) == "14.00"
+  expect printed(tab, "name").has("Duo")
+}
+
+test "Ctrl+Z takes back the choice of a dish once its search is over" {
+  tab = open_tab("/")
+  tab.click("Edit The Mill Street Lunch")
+  pick(tab, "Part 2", "Smoked Trout")
+  expect printed(tab, "included").has("Smoked Trout")
+  tab.press("ctrl+z")
+  expect saved_menu(tab) == sample_menu()
+}
+
+test "Ctrl+Z in a dialog takes back what was typed there, and leaves the menu alone" {
+  tab = open_tab("/")
+  tab.click("Edit Grilled Cheese")
+  tab.type("Name", "Toastie")
+  tab.click("New mark")
+  tab.press_in("Letters", "D")
+  for _ in 0..3 { tab.press("ctrl+z") }
+  expect tab.value("Letters") == "" and printed(tab, "name").has("Toastie")
+  for label in ["Cancel", "New", "Blank menu"] { tab.click(label) }
+  tab.press("ctrl+z")
+  expect tab.is_visible("Replace this menu?") and printed(tab, "name").has("Toastie")
 }
 
 fn saved_menu(tab: BrowserTab) -> Menu {

@@ -6,6 +6,7 @@ import ../rules/menu { Block, Choice, Pick }
 import ../rules/set_meals { flags_on, set_choice }
 import ../store
 import ../wording { block_title, title_of }
+import ./undo_requests { DraftField }
 
 pub view ChoiceFields(meal: Block) {
   <fieldset>
@@ -17,6 +18,10 @@ pub view ChoiceFields(meal: Block) {
 
 view ChoiceField(meal: Block, at: Size) {
   var query = ""
+
+  // The field keeps its own text, and only a new key clears that.
+  var times_cleared = 0
+
   live picks: Choice = meal.choice_fields().get(at) else []
   live chosen =
     @picks.map(pick => Option { value: "{pick.dish}", label: title_of(store.menu, pick.dish) })
@@ -30,19 +35,29 @@ view ChoiceField(meal: Block, at: Size) {
     store.change_block(meal.id, it => set_choice(edit it, at, ids))
   }
 
+  fn clear_search() {
+    @query = ""
+    @times_cleared += 1
+    Window.focus("part-{at}")
+  }
+
   <div>
-    <MultiSelect
-      aria-label="Part {at + 1}"
-      placeholder={if @picks.is_empty() { "Add a dish…" } else { "or…" }}
-      chosen={@chosen}
-      options={@options}
-      on.search={@query = value}
-      on.change={choose(value)}
-    >
-      view chip(option) {
-        <span class="dish" class.missing={@missing.has(option.value)}>{option.label}</span>
-      }
-    </MultiSelect>
+    <DraftField has_draft={@query != ""} on.undo={clear_search()}>
+      <MultiSelect
+        key={@times_cleared}
+        id="part-{at}"
+        aria-label="Part {at + 1}"
+        placeholder={if @picks.is_empty() { "Add a dish…" } else { "or…" }}
+        chosen={@chosen}
+        options={@options}
+        on.search={@query = value}
+        on.change={choose(value)}
+      >
+        view chip(option) {
+          <span class="dish" class.missing={@missing.has(option.value)}>{option.label}</span>
+        }
+      </MultiSelect>
+    </DraftField>
     for index, pick in @picks key index {
       dish = store.menu.block_or_shelved(pick.dish) else continue
       <SizeField key={dish.id} meal={meal.id} part={at} pick={pick} dish={dish}/>

@@ -19,7 +19,7 @@ pub view DesignPanel() {
         </button>
       }
     </div>
-    <EditionFields edition={desk.edition}/>
+    <EditionFields key={desk.edition} edition={desk.edition}/>
     <MarkupFields key={desk.edition} edition={desk.edition}/>
     <h2>"All editions"</h2>
     <WordFields/>

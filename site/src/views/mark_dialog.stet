@@ -45,7 +45,8 @@ pub view MarkDialog() {
       <h2>
         if draft.id is none { "New dietary mark" } else { "Change dietary mark" }
       </h2>
-      <form on.submit={save()}>
+      // The draft isn't in the menu yet, so the browser's Undo is left to work on it.
+      <form on.submit={save()} on.beforeinput={event.stop_propagation()}>
         <label>
           "Letters"
           <input maxlength="4" autocomplete="off" placeholder="Such as DF" value={edit draft.code}/>

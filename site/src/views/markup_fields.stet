@@ -3,6 +3,7 @@ import ../rules/design { Markup, Step }
 import ../rules/menu { Edition }
 import ../rules/pricing { read_markup }
 import ../store
+import ./undo_requests { DraftField }
 
 pub view MarkupFields(edition: Edition) {
   live setup = store.menu.setup(edition)
@@ -16,6 +17,9 @@ pub view MarkupFields(edition: Edition) {
 
   live text = if @typed is some(entry) { entry.0 } else { "{@setup.markup}" }
   live is_refused = read_markup(@text) is none
+
+  // Typing such as "0" to "00" isn't refused, but nor is it in the menu.
+  live has_draft = @is_refused or (@before == @setup.markup and @text != "{@setup.markup}")
 
   // Undo or another tab can change the markup under the field.
   task follow_markup {
@@ -34,16 +38,18 @@ pub view MarkupFields(edition: Edition) {
   <div class="markup">
     <label>
       "Markup, in %"
-      <input
-        inputmode="numeric"
-        autocomplete="off"
-        aria-invalid={@is_refused}
-        aria-describedby="markup-note"
-        value={@text}
-        on.input={enter(value)}
-        on.change={@before = none}
-        on.blur={@before = none}
-      />
+      <DraftField has_draft={@has_draft} on.undo={(@typed, @before) = (none, none)}>
+        <input
+          inputmode="numeric"
+          autocomplete="off"
+          aria-invalid={@is_refused}
+          aria-describedby="markup-note"
+          value={@text}
+          on.input={enter(value)}
+          on.change={@before = none}
+          on.blur={@before = none}
+        />
+      </DraftField>
     </label>
     <label>
       "Step"
