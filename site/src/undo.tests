@@ -1,7 +1,7 @@
 // Undo by its button and by the keys, in the fields and out of them.
 import random { Rng }
 import test_tabs { BrowserTab, css, open_tab }
-import ./reading { edit_by_edition, pick, prices, printed, prices_by_edition, show }
+import ./reading { edit_by_edition, entry, pick, prices, printed, prices_by_edition, show }
 import ./rules/menu { Edition, Menu }
 import ./rules/saving { read_menu }
 import ./sample { sample_menu }
@@ -74,6 +74,34 @@ test "Ctrl+Z in a dialog takes back what was typed there, and leaves the menu al
   for label in ["Cancel", "New", "Blank menu"] { tab.click(label) }
   tab.press("ctrl+z")
   expect tab.is_visible("Replace this menu?") and printed(tab, "name").has("Toastie")
+}
+
+fn change_cheese(tab: BrowserTab, field: Str, text: Str) {
+  tab.click("Edit Grilled Cheese")
+  tab.type(field, text)
+  tab.click("Done")
+}
+
+test "two changes to one field are two steps" {
+  tab = open_tab("/")
+  for amount in ["11", "15"] { change_cheese(tab, "Price 1", amount) }
+  for (button, price) in [("Undo", "11.00"), ("Undo", "10.00"), ("Redo", "11.00")] {
+    tab.click(button)
+    expect prices(tab, 41) == price
+  }
+}
+
+test "a refused markup leaves no step" {
+  tab = open_tab("/")
+  change_cheese(tab, "Price 1", "11")
+  change_cheese(tab, "Name", "Hot Cheese")
+  show(tab, "Design")
+  tab.click("Set up takeout")
+  tab.type("Markup, in %", "101")
+  tab.press("tab")
+  expect saved_menu(tab).setup(:takeout).markup == 0
+  tab.click("Undo")
+  expect entry(tab, 41)[..3] == ["Grilled Cheese", "V", "11.00"]
 }
 
 fn saved_menu(tab: BrowserTab) -> Menu {
