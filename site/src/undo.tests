@@ -154,3 +154,65 @@ test "in any field, Ctrl+Z brings back the menu as it was before the last change
     expect saved_menu(tab) == earlier
   }
 }
+
+type Leaving = by_tab | by_closing | by_another_section
+
+// Types in the field, which is in a soup's form or in Design, and leaves it in a way that's drawn.
+fn type_a_run(tab: BrowserTab, edit rng: Rng, field: Str) {
+  if field == "Markup, in %" or field == "Hours" {
+    show(tab, "Design")
+  } else {
+    show(tab, "Dishes")
+    if not tab.is_visible("Done") { tab.click(css("#edit-22")) }
+  }
+
+  // One kind of run ends with the text that it began with.
+  tab.type(field, one_of(edit rng, ["7", "15", "101", tab.value(field)]))
+  match Leaving.all[rng.below(Leaving.all.size)] {
+    :by_closing if tab.is_visible("Done") => tab.press_in(field, "escape")
+    :by_another_section => show(tab, "Shelf")
+    else => tab.press("tab")
+  }
+}
+
+test "each run of typing that changes the menu is one step, and no other run is" {
+  set_time_limit(180s)
+  (seed, field) = each((1, "Price 1"), (2, "Description"), (3, "Markup, in %"), (4, "Hours"))
+  var rng = random.new(seed)
+  tab = open_tab("/")
+  var versions: List<Menu> = [sample_menu()], at = 0
+  for _ in 0..14 {
+    if at > 0 and rng.below(4) == 0 {
+      tab.click("Undo")
+      at -= 1
+    } else {
+      type_a_run(tab, edit rng, field)
+      if saved_menu(tab) != versions[at] {
+        at += 1
+        versions = versions[..at] + [saved_menu(tab)]
+      }
+    }
+
+    expect saved_menu(tab) == versions[at]
+    expect (tab.is_enabled("Undo"), tab.is_enabled("Redo")) == (at > 0, at < versions.size - 1)
+  }
+
+  for earlier in reverse versions[..at] {
+    tab.click("Undo")
+    expect saved_menu(tab) == earlier
+  }
+
+  for later in versions[1..] {
+    tab.click("Redo")
+    expect saved_menu(tab) == later
+  }
+}
+
+test "a refused markup leaves no step in a menu whose edition was never set up" {
+  tab = open_tab("/")
+  for label in ["New", "Blank menu"] { tab.click(label) }
+  show(tab, "Design")
+  tab.type("Markup, in %", "101")
+  tab.click("Undo")
+  expect saved_menu(tab) == sample_menu()
+}
