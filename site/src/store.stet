@@ -10,8 +10,11 @@ import ./sample { sample_menu }
 
 var history = undo.History<Menu>.new(max_steps: 200)
 
-// The field that the last change was typed in. More typing there joins the same step of Undo.
-var last_field: Text? = none
+// A run of typing in one field. It's one step of Undo, and joins the history when it ends, since it
+// may yet come to nothing.
+data Typing { field: Text, before: Menu }
+
+var typing: Typing? = none
 
 // Undo would erase what another tab has done, so a change from there clears it.
 live saved = storage.slot(
@@ -25,8 +28,9 @@ live saved = storage.slot(
 pub live menu = @saved.value
 pub live findings = proofread(@menu)
 pub live is_unreadable = @saved.is_unreadable
-pub live can_undo = @history.can_undo()
-pub live can_redo = @history.can_redo()
+live has_typed = @typing is some(run) and spelled_out(run.before) != spelled_out(@menu)
+pub live can_undo = @has_typed or @history.can_undo()
+pub live can_redo = not @has_typed and @history.can_redo()
 
 pub fn change<R: Owned, E>(make_change: fn(edit Menu) -> R fails E, field: Text? = none) -> R
     fails E {
@@ -34,20 +38,35 @@ pub fn change<R: Owned, E>(make_change: fn(edit Menu) -> R fails E, field: Text?
   var changed = copy @menu
   outcome = make_change(edit changed)
   if changed != @menu {
-    if field is none or field != @last_field { @history.record(@menu) }
-    @last_field = field
+    if field != @typing?.field { end_typing() }
+    match field {
+      some(name) => if @typing is none { @typing = Typing { field: name, before: @menu } }
+      none => @history.record(@menu)
+    }
+
     @saved.set(changed)
   }
 
   outcome
 }
 
+pub fn end_typing() {
+  is_step = @has_typed
+  if @typing.take() is some(run) and is_step { @history.record(run.before) }
+}
+
+// An edition that has no setup is the same as one whose setup has been put back to the defaults.
+fn spelled_out(version: Menu) -> Menu {
+  Menu { ..version, setups: Map.of(Edition.all, edition => (edition, version.setup(edition))) }
+}
+
 // A change that the person didn't ask for is no step of Undo, since that would clear Redo.
 pub fn tidy(make_change: fn(edit Menu)) {
   @saved.read_again()
+  end_typing()
   var tidied = copy @menu
   make_change(edit tidied)
-  if tidied != @menu { save_unrecorded(tidied) }
+  if tidied != @menu { @saved.set(tidied) }
 }
 
 pub fn change_block(id: Int, make_change: fn(edit Block), field: Text? = none) {
@@ -77,22 +96,19 @@ pub fn change_setup(edition: Edition, make_change: fn(edit Setup), field: Text? 
 
 pub fn go_back() {
   @saved.read_again()
+  end_typing()
   var earlier = copy @menu
-  if @history.undo(edit earlier) { save_unrecorded(earlier) }
+  if @history.undo(edit earlier) { @saved.set(earlier) }
 }
 
 pub fn go_forward() {
   @saved.read_again()
+  end_typing()
   var later = copy @menu
-  if @history.redo(edit later) { save_unrecorded(later) }
-}
-
-fn save_unrecorded(version: Menu) {
-  @last_field = none
-  @saved.set(version)
+  if @history.redo(edit later) { @saved.set(later) }
 }
 
 fn forget_history() {
   @history.clear()
-  @last_field = none
+  @typing = none
 }
