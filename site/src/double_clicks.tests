@@ -1,6 +1,6 @@
 // A click that takes a row away slides the next row under the pointer.
-import test_tabs { BrowserTab, open_tab, wait }
-import ./reading { prices, printed }
+import test_tabs { BrowserTab, css, open_tab, wait }
+import ./reading { pick, prices, printed, show }
 
 with test_tabs
 
@@ -34,4 +34,49 @@ test "a double click removes one size, and two clicks a second apart remove two"
   }
 
   expect prices(tab, 22) == "12.00"
+}
+
+// Each list in the editor that has a button which takes its own row away.
+type Rows = sizes | dishes | dishes_in_a_part | flags | shelf_put_back | shelf_delete
+
+// Makes the list at least three rows long, and returns the button in one of the first two.
+fn button_in(tab: BrowserTab, rows: Rows, at: Int) -> Text {
+  dishes = ["Roasted Tomato", "Red Lentil", "Grilled Cheese"]
+  if rows is :flags | :shelf_put_back | :shelf_delete {
+    for dish in dishes {
+      tab.click("Remove {dish}")
+      wait(1s)
+    }
+
+    if rows is not :flags { show(tab, "Shelf") }
+  }
+
+  match rows {
+    :sizes => {
+      add_sizes(tab, [("Pot", "12"), ("Vat", "20")])
+      "Remove size {at + 1}"
+    }
+    :dishes => ["Remove Clam Chowder", "Remove French Onion"][at]
+    :dishes_in_a_part => {
+      tab.click("Edit The Mill Street Lunch")
+      pick(tab, "Part 1", "Cortado")
+      "Remove: {dishes[at]}"
+    }
+    :flags => css("#block-61 .flag:nth-of-type({at + 1}) button")
+    :shelf_put_back => "Put back {dishes[2 - at]}"
+    :shelf_delete => "Delete {dishes[2 - at]}"
+  }
+}
+
+test "in every list, a double click on a row's button is one change" {
+  set_time_limit(120s)
+  (rows, at) = (each(Rows.all), each(0, 1))
+  tab = open_tab("/")
+  tab.click("Latte at lunch")
+  button = button_in(tab, rows, at)
+  before = tab.stored(:unsent, "menu")
+  double_click(tab, button)
+  expect tab.stored(:unsent, "menu") != before
+  tab.click("Undo")
+  expect tab.stored(:unsent, "menu") == before
 }
