@@ -80,3 +80,10 @@ test "in every list, a double click on a row's button is one change" {
   tab.click("Undo")
   expect tab.stored(:unsent, "menu") == before
 }
+
+test "the focus goes on to the next size's button" {
+  tab = open_tab("/")
+  add_sizes(tab, [("Pot", "12")])
+  tab.press_in("Remove size 1", "enter")
+  expect prices(tab, 22) == "8.00, 12.00" and tab.is_focused("Remove size 1")
+}

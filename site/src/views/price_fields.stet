@@ -43,7 +43,9 @@ pub view PriceFields(block: Block) {
 
   <fieldset>
     <legend>"Sizes and prices"</legend>
-    for at, price in block.prices key at {
+    // A size has no id. So when one comes or goes, every row gets new controls, and none that's
+    // under the pointer or has the focus becomes another size's.
+    for at, price in block.prices key (block.prices.size, at) {
       <PriceRow block={block} at={at} price={price}/>
       <EditionPrices
         block={block}
@@ -80,6 +82,11 @@ view PriceRow(block: Block, at: Size, price: Price) {
     store.change_block(block.id, it => it.prices[at].size = copy size, field: "size {at}")
   }
 
+  fn remove() {
+    if at + 1 < block.prices.size { Window.focus("remove-size-{at}") }
+    store.change(it => remove_size(edit it, block.id, at))
+  }
+
   <div class="price">
     <div>
       <Combobox
@@ -111,9 +118,10 @@ view PriceRow(block: Block, at: Size, price: Price) {
     <button
       type="button"
       class="ghost icon small"
+      id="remove-size-{at}"
       aria-label="Remove size {at + 1}"
       disabled={block.prices.size == 1}
-      on.click={store.change(it => remove_size(edit it, block.id, at))}
+      on.click={remove()}
     >
       <Icon name={icons.x}/>
     </button>
