@@ -1,5 +1,5 @@
 import test_tabs { BrowserTab, css, open_tab }
-import ../reading { choose_file, dotted, edit_by_edition, flags, pick, prices, show }
+import ../reading { choose_file, dotted, edit_by_edition, flags, pick, prices, printed, show }
 
 with test_tabs
 
@@ -148,6 +148,49 @@ test "a size doesn't print where it's unticked, and the set meal is flagged just
   expect flags(tab, 61) == ["Roasted Tomato isn’t in the takeout edition."]
   tab.click("Size 1 at takeout")
   expect parts(tab, 61) == in_cups and has_no_flags(tab)
+}
+
+test "a set meal is left out where the only dish of a part isn't sold in its chosen size" {
+  set_time_limit(120s)
+  tab = open_tab("/")
+  show(tab, "Dinner")
+  tab.click("Edit Three-Course Supper")
+  pick(tab, "Part 4", "House Red")
+  choose(tab, "House Red", "Glass", part: 4)
+  edit_by_edition(tab, "House Red")
+  tab.click("Size 1 at dinner")
+  expect parts(tab, 62) == "" and not printed(tab, "course").has("SET MEALS")
+  expect prices(tab, 85) == "34.00"
+  expect flags(tab, 62) == [
+    "House Red doesn’t come in “Glass” in the dinner edition.",
+    "It’s left out of the dinner edition.",
+  ]
+  tab.click("Size 1 at dinner")
+  expect parts(tab, 62).ends_with("with House Red (Glass)") and has_no_flags(tab)
+  tab.click("Remove size 1")
+  expect parts(tab, 62).ends_with("with House Red")
+  expect flags(tab, 62) == ["The size chosen for House Red was removed."]
+}
+
+test "a dish isn't offered where its chosen size is unticked, and breaks no promise there" {
+  set_time_limit(120s)
+  tab = open_tab("/")
+  tab.click("Edit The Mill Street Lunch")
+  choose(tab, "Roasted Tomato", "Cup")
+  edit_by_edition(tab, "Roasted Tomato")
+  tab.click("Size 1 at lunch")
+  expect parts(tab, 61) == "Red Lentil VG with Grilled Cheese V"
+  show(tab, "Takeout")
+  expect parts(tab, 61) == "Roasted Tomato (Cup) VG or Red Lentil VG with Grilled Cheese V"
+  expect flags(tab, 61) == ["Roasted Tomato doesn’t come in “Cup” in the lunch edition."]
+  for label in ["Size 1 at takeout", "Edit The Mill Street Lunch", "Vegetarian"] {
+    tab.click(label)
+  }
+
+  expect flags(tab, 61) == [
+    "Roasted Tomato doesn’t come in “Cup” in the lunch and takeout editions.",
+    "Red Lentil isn’t marked Vegetarian.",
+  ]
 }
 
 test "a size that's removed is flagged, and no other takes its place until one is chosen" {
