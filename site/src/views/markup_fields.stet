@@ -36,9 +36,9 @@ pub view MarkupFields(edition: Edition) {
   }
 
   <div class="markup">
-    <label>
-      "Markup, in %"
-      <DraftField has_draft={@has_draft} on.undo={(@typed, @before) = (none, none)}>
+    <DraftField has_draft={@has_draft} on.undo={(@typed, @before) = (none, none)}>
+      <label>
+        "Markup, in %"
         <input
           inputmode="numeric"
           autocomplete="off"
@@ -49,8 +49,8 @@ pub view MarkupFields(edition: Edition) {
           on.change={@before = none}
           on.blur={@before = none}
         />
-      </DraftField>
-    </label>
+      </label>
+    </DraftField>
     <label>
       "Step"
       <select value={@setup.step} on.change={store.change_setup(edition, it => it.step = value)}>

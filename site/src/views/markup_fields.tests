@@ -85,3 +85,9 @@ test "Undo and Redo show in the field, whatever was left in it" {
   tab.click("Redo")
   expect tab.value(field) == "20" and tab.count(css(".markup .alert")) == 0
 }
+
+test "the markup's field is level with the step's" {
+  tab = open_tab("/")
+  show(tab, "Design")
+  expect (tab.bounding_box(field).y - tab.bounding_box("Step").y).abs() < 1.0
+}
