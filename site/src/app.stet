@@ -36,8 +36,13 @@ view Page() {
     }
   }
 
-  // A field that's removed isn't told that it has lost the focus, so typing ends as the next gets it.
-  <div on.keydown={carry_out(by_key(event))} on.beforeinput={carry_out(by_browser(event))} on.focusin={store.end_typing()}>
+  // A field that's removed isn't told that it has lost the focus, so typing ends as the next gets
+  // it.
+  <div
+    on.keydown={carry_out(by_key(event))}
+    on.beforeinput={carry_out(by_browser(event))}
+    on.focusin={store.end_typing()}
+  >
     <div class="workspace">
       <TopBar/>
       if @is_narrow { <OneSide/> } else { <BothSides/> }

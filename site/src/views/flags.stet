@@ -14,7 +14,9 @@ pub view BlockFlags(block: Int) {
       <span>{explain(finding.problem, store.menu)}</span>
       if finding.problem is :missing_dish(flag)
           and store.menu.shelf.any(it => it.block.id == flag.dish) {
-        <button key={flag.dish} class="link" on.click={commands.put_back(flag.dish)}>"Put it back"</button>
+        <button key={flag.dish} class="link" on.click={commands.put_back(flag.dish)}>
+          "Put it back"
+        </button>
       }
     </p>
   }

@@ -1,7 +1,8 @@
 // Hears the keys for Undo and Redo, and those commands in the browser's own menus.
 //
-// The browser is never left to carry one out on the menu. It would replay keys into the element that
-// they were typed in, which may since have been given other text, or may now be another size's field.
+// The browser is never left to carry one out on the menu. It would replay keys into the element
+// that they were typed in, which may since have been given other text, or may now be another size's
+// field.
 import widgets/shortcuts { Command }
 
 pub type Request = undo | redo
