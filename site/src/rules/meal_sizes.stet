@@ -19,6 +19,15 @@ fn chosen_row(dish: Block, chosen: ChosenSize) -> Price? {
   if chosen is :row(at) { dish.prices.get(at) } else { none }
 }
 
+// The chosen row is unticked for the edition, and so is every other row for that size.
+pub spec fn is_unticked(dish: Block, chosen: ChosenSize, edition: Edition) -> Bool {
+  :row(at) = chosen else return false
+  price = dish.prices.get(at) else return false
+  every row, other in dish.prices {
+    if row == at or are_one_size(other, price) { not other.editions.has(edition) }
+  }
+}
+
 // The size that a set meal prints after this dish's name, if any.
 pub fn printed_size(dish: Block, chosen: ChosenSize, edition: Edition) -> Text? {
   // It's the size that was chosen, and is left off only if it has no name or no tick.

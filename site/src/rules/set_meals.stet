@@ -1,6 +1,6 @@
 // Finds the set meals that name a dish which a guest can't have, or promise more than a dish does.
 import ./editions { has_ticked_dish, printed_blocks, ticked_blocks }
-import ./meal_sizes { printed_size }
+import ./meal_sizes { is_unticked, printed_size }
 import ./menu { Block, Edition, Mark, Menu, Pick, has_dish }
 
 // Why a set meal can't offer a dish: it's off the menu, or out of these of the meal's editions.
@@ -134,11 +134,22 @@ spec fn offers_for(choice: [Pick], printed: [Block], edition: Edition) -> [Offer
   })
 }
 
+spec fn is_sold_as_chosen(offers: [Offer], part: [Pick], edition: Edition) -> Bool {
+  every offer in offers {
+    part.any(pick => pick.dish == offer.dish.id and not is_unticked(offer.dish, pick.size, edition))
+  }
+}
+
 // The dishes that a set meal lists in an edition that prints these blocks, choice by choice.
 pub fn offered(meal: Block, printed: [Block], edition: Edition) -> List<List<Offer>> {
   // A guest is never offered a dish that isn't on the menu in their hands.
   claim every choice in result {
     every offer in choice { printed.has(offer.dish) and meal.includes(offer.dish.id) }
+  }
+
+  // Nor is a guest offered one whose size in that part isn't sold there.
+  claim every choice in result {
+    meal.choices().any(part => is_sold_as_chosen(choice, part, edition))
   }
 
   // Every dish of the meal's that is on that menu is listed.
