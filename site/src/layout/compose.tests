@@ -69,15 +69,27 @@ fn expected_courses(menu: Menu, edition: Edition) -> List<Course> {
     })
   }
 
-  ids = courses.flat_map(course => course.blocks.map(block => block.id))
+  ticked = courses.flat_map(course => course.blocks)
   for edit course in courses {
     course.blocks.retain(block => {
       :set_meal(parts) = block.kind else return true
-      parts.all(part => part == [] or part.any(pick => ids.has(pick.dish)))
+      parts.all(
+        part => part == [] or part.any(pick => expected_dish(pick, ticked, edition) is not none)
+      )
     })
   }
 
   courses.filter(course => course.blocks.any(it => it.kind is not :note or course.name == ""))
+}
+
+// A dish whose chosen size is unticked is as good as out of the edition. A size with no name has
+// only its own row.
+fn expected_dish(pick: Pick, blocks: [Block], edition: Edition) -> Block? {
+  included = try blocks.first_where(it => it.id == pick.dish)
+  :row(at) = pick.size else return included
+  chosen = included.prices.get(at) else return included
+  is_sold = chosen.editions.has(edition) or expected_size(pick, included, edition) != ""
+  if is_sold { included } else { none }
 }
 
 fn is_filled_in(block: Block) -> Bool {
@@ -107,7 +119,7 @@ fn expect_whole(block: Block, runs: [Run], menu: Menu, edition: Edition, printed
   if block.kind is :set_meal(choices) {
     for choice in choices {
       for pick in choice {
-        included = printed.first_where(it => it.id == pick.dish) else continue
+        included = expected_dish(pick, printed, edition) else continue
         text += joiner + included.name + expected_size(pick, included, edition)
         text += codes_on(included, menu).join("")
         codes += codes_on(included, menu)

@@ -1,5 +1,6 @@
 // Chooses what each edition prints, and writes its legend.
-import ./menu { Block, Course, Edition, Mark, Menu, Price, blocks_of, has_dish, in_order }
+import ./meal_sizes { part_offers }
+import ./menu { Block, Course, Edition, Mark, Menu, Price, blocks_of, in_order }
 
 part proofs/editions
 
@@ -29,6 +30,12 @@ pub fn ticked_blocks(menu: Menu, edition: Edition) -> List<Block> {
         result.any(it => identical(it, block))
       }
     }
+  }
+
+  claim every block in result {
+    is_ticked(block, edition) and menu.courses.any(course => {
+      course.editions.has(edition) and course.blocks.any(it => identical(it, block))
+    })
   }
 
   prove every one: Block {
@@ -62,10 +69,10 @@ fn is_ticked(block: Block, edition: Edition) -> Bool {
   block.editions.has(edition) and not block.lacks_sizes_in(edition) and not block.is_blank()
 }
 
-// It's a set meal, and one of its parts has no dish among these blocks.
-spec fn lacks_a_part(meal: Block, blocks: [Block]) -> Bool {
+// It's a set meal, and one of its parts offers none of these blocks.
+spec fn lacks_a_part(meal: Block, blocks: [Block], edition: Edition) -> Bool {
   any part in meal.choices() {
-    not blocks.any(it => it.kind is :dish and has_dish(part, it.id))
+    not blocks.any(it => it.kind is :dish and part_offers(part, it, edition))
   }
 }
 
@@ -73,17 +80,19 @@ fn kept_blocks(course: Course, edition: Edition, ticked: [Block]) -> List<Block>
   claim identical(
     result,
     course.blocks.filter(
-      it => counts_as_ticked(it, edition) and not it.is_blank() and not lacks_a_part(it, ticked)
+      it => counts_as_ticked(it, edition)
+        and not it.is_blank()
+        and not lacks_a_part(it, ticked, edition)
     ),
   )
 
-  course.blocks.filter(block => is_ticked(block, edition) and can_be_served(block, ticked))
+  course.blocks.filter(block => is_ticked(block, edition) and can_be_served(block, ticked, edition))
 }
 
-fn can_be_served(block: Block, ticked: [Block]) -> Bool {
-  claim result == not lacks_a_part(block, ticked)
+fn can_be_served(block: Block, ticked: [Block], edition: Edition) -> Bool {
+  claim result == not lacks_a_part(block, ticked, edition)
 
-  block.choices().all(part => ticked.any(it => it.kind is :dish and has_dish(part, it.id)))
+  block.choices().all(part => ticked.any(it => it.kind is :dish and part_offers(part, it, edition)))
 }
 
 // A note such as "Served with bread" isn't enough to keep its course on the menu.
@@ -104,7 +113,9 @@ spec fn is_printed_from(
     and identical(
       printed.blocks,
       course.blocks.filter(
-        it => counts_as_ticked(it, edition) and not it.is_blank() and not lacks_a_part(it, ticked)
+        it => counts_as_ticked(it, edition)
+          and not it.is_blank()
+          and not lacks_a_part(it, ticked, edition)
       ),
     )
 }
@@ -145,8 +156,10 @@ pub fn printed_courses(menu: Menu, edition: Edition) -> List<Course> {
           and counts_as_ticked(block, edition)
           and (block.is_food() or not course.has_heading())
           and not block.is_blank()
-          and not lacks_a_part(block, asked_for) {
-        result.any(printed => printed.id == course.id and printed.blocks.has(block))
+          and not lacks_a_part(block, asked_for, edition) {
+        result.any(
+          printed => printed.id == course.id and printed.blocks.any(it => identical(it, block))
+        )
       }
     }
   }
@@ -181,7 +194,7 @@ pub fn printed_blocks(menu: Menu, edition: Edition) -> List<Block> {
 
   // A guest is never sold a set meal without one of its parts.
   claim every meal in result {
-    every part in meal.choices() { result.any(dish => has_dish(part, dish.id)) }
+    every part in meal.choices() { result.any(dish => part_offers(part, dish, edition)) }
   }
 
   courses = printed_courses(menu, edition)
@@ -191,10 +204,10 @@ pub fn printed_blocks(menu: Menu, edition: Edition) -> List<Block> {
   proof ticked_dishes_are_printed(menu, edition, ticked, courses)
 
   prove every course in courses {
-    every meal in course.blocks { not lacks_a_part(meal, ticked) }
+    every meal in course.blocks { not lacks_a_part(meal, ticked, edition) }
   }
 
-  prove every meal in printed { not lacks_a_part(meal, ticked) }
+  prove every meal in printed { not lacks_a_part(meal, ticked, edition) }
   printed
 }
 

@@ -28,6 +28,24 @@ pub spec fn is_unticked(dish: Block, chosen: ChosenSize, edition: Edition) -> Bo
   }
 }
 
+// Whether this pick offers this dish, in an edition that has the dish.
+pub fn pick_offers(pick: Pick, dish: Block, edition: Edition) -> Bool {
+  claim result == (pick.dish == dish.id and not is_unticked(dish, pick.size, edition))
+
+  if pick.dish != dish.id { return false }
+  price = chosen_row(dish, pick.size) else return true
+  price.editions.has(edition)
+    or dish.prices.any(it => it.editions.has(edition) and are_one_size(it, price))
+}
+
+pub fn part_offers(part: [Pick], dish: Block, edition: Edition) -> Bool {
+  part.any(pick => pick_offers(pick, dish, edition))
+}
+
+pub fn meal_offers(meal: Block, dish: Block, edition: Edition) -> Bool {
+  meal.choices().any(part => part_offers(part, dish, edition))
+}
+
 // The size that a set meal prints after this dish's name, if any.
 pub fn printed_size(dish: Block, chosen: ChosenSize, edition: Edition) -> Text? {
   // It's the size that was chosen, and is left off only if it has no name or no tick.
@@ -47,7 +65,7 @@ pub fn printed_size(dish: Block, chosen: ChosenSize, edition: Edition) -> Text? 
   }
 }
 
-// Why a dish is listed without the size that was chosen for it.
+// Why a chosen size doesn't print.
 pub type Lapse = removed | unnamed | unticked(name: Text)
 
 pub data SizeFlag { dish: Int, lapse: Lapse, editions: List<Edition> }

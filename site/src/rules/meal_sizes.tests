@@ -53,6 +53,19 @@ fn duo_sizes(menu: Menu) -> List<Text> {
   })
 }
 
+test "a part offers a dish unless every row of its chosen size is unticked" {
+  var menu = with_each_size(["Cup", "Bowl", "cup", "", "Mug", " "])
+  change_block(edit menu, 12, it => {
+    for row in [0, 1, 3] { it.prices[row].editions = only([:dinner]) }
+    it.prices[4].amount = ""
+  })
+
+  duo = menu.block(23) else panic("the set meal has gone")
+  expect offered(duo, printed_blocks(menu, :lunch), :lunch).map(choice => choice[0].size else "-")
+    == ["Cup", "cup", "Mug", "-", "Bowl"]
+  expect not printed_blocks(menu, :lunch).has(duo)
+}
+
 test "removing a size moves no other choice, even in a set meal on the shelf" {
   var menu = with_each_size(["Cup", "Mug", "Bowl"])
   (gone, left) = each((0, "- Mug Bowl Bowl"), (1, "Cup - Bowl Bowl"), (2, "Cup Mug - Bowl"))

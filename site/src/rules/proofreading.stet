@@ -1,6 +1,6 @@
 // Finds what the owner would want to know before she prints.
 import ./editions { printed_blocks, ticked_blocks }
-import ./meal_sizes { SizeFlag, size_flags }
+import ./meal_sizes { SizeFlag, meal_offers, size_flags }
 import ./menu { Block, Edition, Menu, in_order, is_blank }
 import ./price_flags { PriceFlag, price_flags }
 import ./set_meals { BrokenPromise, Flag, broken_promises, editions_without, flags_on, has_id }
@@ -112,9 +112,11 @@ pub fn findings_in(findings: [Finding], menu: Menu, edition: Edition) -> List<Fi
   // A broken promise shows just where the meal is printed with that dish.
   claim every finding in findings {
     if finding.problem is :broken_promise(broken) {
-      result.has(finding)
-        == (has_id(printed_blocks(menu, edition), finding.block)
-          and has_id(printed_blocks(menu, edition), broken.dish))
+      result.has(finding) == any meal in printed_blocks(menu, edition) {
+        meal.id == finding.block and any dish in printed_blocks(menu, edition) {
+          dish.id == broken.dish and meal_offers(meal, dish, edition)
+        }
+      }
     }
   }
 
@@ -127,7 +129,10 @@ fn Finding.affects(self, edition: Edition, printed: [Block]) -> Bool {
     :missing_dish(flag) if flag.reason is :left_out(editions) => editions.has(edition)
     :missing_size(flag) => flag.editions.has(edition)
     :left_out(editions) => editions.has(edition)
-    :broken_promise(broken) => has_id(printed, @block) and has_id(printed, broken.dish)
+    :broken_promise(broken) => printed.any(meal => {
+      meal.id == @block
+        and printed.any(it => it.id == broken.dish and meal_offers(meal, it, edition))
+    })
     :price(flag) => flag.editions.has(edition)
     else => true
   }

@@ -1,6 +1,7 @@
-import ../layout/random_menus { random_menu }
+import ../layout/random_menus { priced_by_edition, random_menu, with_chosen_sizes }
 import ../wording { block_title, explain }
 import ./fixtures { small_menu }
+import ./set_meals { offered }
 
 test "a set meal with no dishes is flagged, in the editions that print it" {
   var menu = small_menu()
@@ -24,9 +25,10 @@ test "a set meal that's left out keeps its other flags, which count wherever it'
 }
 
 // What a guest who trusted this block's marks would be wrong about.
-fn untrue_promises(block: Block, printed: [Block], menu: Menu) -> List<Text> {
+fn untrue_promises(block: Block, printed: [Block], menu: Menu, edition: Edition) -> List<Text> {
   promises = menu.marks.filter(mark => mark.kind == :promise and block.marks.has(mark.id))
-  printed.filter(dish => block.includes(dish.id)).flat_map(dish => {
+  listed = offered(block, printed, edition).flat_map(choice => choice.map(it => it.dish.id))
+  printed.filter(dish => listed.has(dish.id)).flat_map(dish => {
     promises
       .filter(mark => not dish.marks.has(mark.id))
       .map(mark => "{block_title(dish)} isn’t marked {mark.meaning}.")
@@ -37,12 +39,17 @@ test "an edition flags just the promises that its set meals don't keep" (
   seed: u32,
   edition: Edition,
 ) {
-  menu = random_menu(seed)
+  plain = random_menu(seed)
+  menu = each(plain, with_chosen_sizes(priced_by_edition(plain, seed), seed))
   printed = printed_blocks(menu, edition)
   findings = findings_in(proofread(menu), menu, edition)
   for block in menu.blocks() {
     flags = findings.filter(it => it.block == block.id).map(it => explain(it.problem, menu))
     expect flags.filter(flag => flag.contains("isn’t marked")).sorted()
-      == if printed.has(block) { untrue_promises(block, printed, menu).sorted() } else { [] }
+      == if printed.has(block) {
+        untrue_promises(block, printed, menu, edition).sorted()
+      } else {
+        []
+      }
   }
 }

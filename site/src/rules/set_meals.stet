@@ -1,6 +1,6 @@
 // Finds the set meals that name a dish which a guest can't have, or promise more than a dish does.
 import ./editions { has_ticked_dish, printed_blocks, ticked_blocks }
-import ./meal_sizes { is_unticked, printed_size }
+import ./meal_sizes { is_unticked, meal_offers, part_offers, pick_offers, printed_size }
 import ./menu { Block, Edition, Mark, Menu, Pick, has_dish }
 
 // Why a set meal can't offer a dish: it's off the menu, or out of these of the meal's editions.
@@ -62,20 +62,21 @@ pub fn editions_without(meal: Block, menu: Menu) -> List<Edition> {
 
 pub data BrokenPromise { dish: Int, mark: Mark }
 
-spec fn breaks_promise(dish: Block, meal: Block, mark: Mark) -> Bool {
-  meal.includes(dish.id)
+spec fn breaks_promise(dish: Block, meal: Block, mark: Mark, edition: Edition) -> Bool {
+  meal_offers(meal, dish, edition)
     and mark.kind == :promise
     and meal.marks.has(mark.id)
     and not dish.marks.has(mark.id)
 }
 
-// A dish counts if it's ticked for one of the meal's editions, even while the meal is left out.
+// A dish counts if the meal would offer it in one of its editions, even while the meal is left out.
 pub fn broken_promises(meal: Block, menu: Menu) -> List<BrokenPromise> {
   // A printed set meal's promise is on every dish that it offers, or else that dish is named here.
   claim every edition: Edition {
     every dish in printed_blocks(menu, edition) {
       every mark in menu.marks {
-        if has_id(printed_blocks(menu, edition), meal.id) and breaks_promise(dish, meal, mark) {
+        if has_id(printed_blocks(menu, edition), meal.id)
+            and breaks_promise(dish, meal, mark, edition) {
           result.has(BrokenPromise { dish: dish.id, mark })
         }
       }
@@ -87,14 +88,24 @@ pub fn broken_promises(meal: Block, menu: Menu) -> List<BrokenPromise> {
 
   var beside = List<Block>()
   for at, edition in Edition.all {
-    invariant every done in Edition.all[..at] { is_among(meal, ticked_blocks(menu, done), beside) }
+    invariant every done in Edition.all[..at] {
+      is_among(meal, ticked_blocks(menu, done), done, beside)
+    }
 
     ticked = ticked_blocks(menu, edition)
-    if has_id(ticked, meal.id) { beside += ticked }
+    if has_id(ticked, meal.id) {
+      beside += ticked.filter(it => meal_offers(meal, it, edition))
+    }
   }
 
-  prove every edition: Edition { is_among(meal, ticked_blocks(menu, edition), beside) }
-  prove every edition: Edition { is_among(meal, printed_blocks(menu, edition), beside) }
+  prove every edition: Edition {
+    is_among(meal, ticked_blocks(menu, edition), edition, beside)
+  }
+
+  prove every edition: Edition {
+    is_among(meal, printed_blocks(menu, edition), edition, beside)
+  }
+
   dishes = meal.picks().map(pick => pick.dish)
   broken = unmarked(dishes, promises, beside)
   prove every id: Int { dishes.has(id) == meal.includes(id) }
@@ -102,8 +113,10 @@ pub fn broken_promises(meal: Block, menu: Menu) -> List<BrokenPromise> {
   broken
 }
 
-spec fn is_among(meal: Block, blocks: [Block], beside: [Block]) -> Bool {
-  not has_id(blocks, meal.id) or every block in blocks { beside.any(it => identical(it, block)) }
+spec fn is_among(meal: Block, blocks: [Block], edition: Edition, beside: [Block]) -> Bool {
+  not has_id(blocks, meal.id) or every block in blocks {
+    if meal_offers(meal, block, edition) { beside.any(it => identical(it, block)) }
+  }
 }
 
 fn unmarked(dishes: [Int], promises: [Mark], blocks: [Block]) -> List<BrokenPromise> {
@@ -129,7 +142,7 @@ pub data Offer { dish: Block, size: Text? }
 spec fn offers_for(choice: [Pick], printed: [Block], edition: Edition) -> [Offer] {
   choice.flat_map(pick => {
     printed
-      .filter(dish => dish.id == pick.dish)
+      .filter(dish => pick_offers(pick, dish, edition))
       .map(dish => Offer { dish, size: printed_size(dish, pick.size, edition) })
   })
 }
@@ -152,34 +165,35 @@ pub fn offered(meal: Block, printed: [Block], edition: Edition) -> List<List<Off
     meal.choices().any(part => is_sold_as_chosen(choice, part, edition))
   }
 
-  // Every dish of the meal's that is on that menu is listed.
+  // Every other dish of the meal's that is on that menu is listed.
   claim every dish in printed {
-    if meal.includes(dish.id) {
+    if meal_offers(meal, dish, edition) {
       result.any(choice => choice.any(offer => offer.dish == dish))
     }
   }
 
   // The choices keep their order, and so do the dishes in each, which have the sizes that were
   // chosen for them there. Only a choice with none left goes.
-  spec left = meal.choices().filter(choice => choice.any(pick => has_id(printed, pick.dish)))
+  spec left = meal.choices().filter(choice => printed.any(it => part_offers(choice, it, edition)))
   claim result.size == left.size
   claim every at, choice in left { identical(result[at], offers_for(choice, printed, edition)) }
 
   meal.choices()
-    .filter(choice => choice.any(pick => has_id(printed, pick.dish)))
+    .filter(choice => printed.any(it => part_offers(choice, it, edition)))
     .map(choice => offers_in(choice, printed, edition))
 }
 
 fn offers_in(choice: [Pick], printed: [Block], edition: Edition) -> List<Offer> {
   claim identical(result, offers_for(choice, printed, edition))
+  claim is_sold_as_chosen(result, choice, edition)
   claim every offer in result { printed.has(offer.dish) and has_dish(choice, offer.dish.id) }
   claim every dish in printed {
-    if has_dish(choice, dish.id) { result.any(offer => offer.dish == dish) }
+    if part_offers(choice, dish, edition) { result.any(offer => offer.dish == dish) }
   }
 
   choice.flat_map(pick => {
     printed
-      .filter(dish => dish.id == pick.dish)
+      .filter(dish => pick_offers(pick, dish, edition))
       .map(dish => Offer { dish, size: printed_size(dish, pick.size, edition) })
   })
 }

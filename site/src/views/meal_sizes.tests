@@ -143,7 +143,7 @@ test "a size doesn't print where it's unticked, and the set meal is flagged just
   expect flags(tab, 61) == ["Roasted Tomato doesn’t come in “Cup” in the takeout edition."]
   expect dotted(tab) == ["Takeout"] and parts(tab, 61) == in_cups
   show(tab, "Takeout")
-  expect parts(tab, 61) == in_cups.replace("Tomato (Cup)", "Tomato") and tab.is_visible("1 flag")
+  expect parts(tab, 61) == "Red Lentil (Cup) VG with Grilled Cheese V" and tab.is_visible("1 flag")
   tab.click("Size 2 at takeout")
   expect flags(tab, 61) == ["Roasted Tomato isn’t in the takeout edition."]
   tab.click("Size 1 at takeout")

@@ -32,8 +32,9 @@ proof fn ticked_dishes_are_printed(
   printed: [Course],
 ) {
   require every block in ticked {
-    menu.courses.any(course => course.editions.has(edition) and course.blocks.has(block))
-      and is_ticked(block, edition)
+    menu.courses.any(
+      course => course.editions.has(edition) and course.blocks.any(it => identical(it, block))
+    ) and is_ticked(block, edition)
   }
 
   require every course in menu.courses {
@@ -42,8 +43,8 @@ proof fn ticked_dishes_are_printed(
           and counts_as_ticked(block, edition)
           and (block.is_food() or not course.has_heading())
           and not block.is_blank()
-          and not lacks_a_part(block, ticked) {
-        printed.any(it => it.id == course.id and it.blocks.has(block))
+          and not lacks_a_part(block, ticked, edition) {
+        printed.any(it => it.id == course.id and it.blocks.any(kept => identical(kept, block)))
       }
     }
   }
@@ -51,18 +52,12 @@ proof fn ticked_dishes_are_printed(
   claim every course in menu.courses {
     every dish in course.blocks {
       if course.editions.has(edition) and is_ticked(dish, edition) and dish.kind is :dish {
-        in_order(printed).any(it => it.id == dish.id)
+        in_order(printed).any(it => identical(it, dish))
       }
     }
   }
 
   claim every dish in ticked {
-    dish.kind is not :dish or in_order(printed).any(it => it.id == dish.id)
-  } by {
-    prove every other: Block {
-      other != dish or is_ticked(other, edition) == is_ticked(dish, edition)
-    } by {
-      if other == dish { equal_blocks_are_ticked_alike(other, dish, edition) }
-    }
+    dish.kind is not :dish or in_order(printed).any(it => identical(it, dish))
   }
 }
