@@ -1,0 +1,73 @@
+import test_tabs { BrowserTab, css, open_tab }
+import ../reading { dotted, prices, printed, show }
+
+with test_tabs
+
+fn rename(tab: BrowserTab, dish: Str, name: Str) {
+  tab.click("Edit {dish}")
+  tab.type("Name", "")
+  tab.paste("Name", name)
+}
+
+fn set_in_large_print(tab: BrowserTab) {
+  show(tab, "Design")
+  tab.type("Paper", "Half Letter")
+  tab.type("Type size", "Large print")
+}
+
+// One block's lines of one kind, on whichever page it is.
+fn lines(tab: BrowserTab, block: Int, kind: Str) -> List<Text> {
+  show(tab, "Dishes")
+  if tab.attribute(css("#edit-{block}"), "aria-expanded") != "true" {
+    tab.click(css("#edit-{block}"))
+  }
+
+  tab.texts(css(".preview [data-block='{block}'] [data-role={kind}]"))
+}
+
+// Each flag in the preview's list, after what it's on.
+fn listed_flags(tab: BrowserTab) -> List<Text> {
+  tab.click(css(".preview .count"))
+  (places, problems) = (tab.texts(css(".finding strong")), tab.texts(css(".finding span")))
+  tab.press("escape")
+  List.filled_by(places.size, at => "{places[at]}: {problems[at]}")
+}
+
+fn cut_flag(place: Str, word: Str) -> Text {
+  "{place}: “{word}” is too wide for a column, so it’s cut. Try fewer columns or smaller type."
+}
+
+test "a long word in a name prints whole, or breaks after its hyphen" {
+  set_time_limit(120s)
+  tab = open_tab("/")
+  name = each("Strawberry-Watermelon Salad", "Donaudampfschifffahrtssalat")
+  rename(tab, "Beet & Walnut", name)
+  for edition in ["Lunch", "Dinner", "Takeout"] {
+    show(tab, edition)
+    expect lines(tab, 31, "name").join("\n").replace("-\n", "-").replace("\n", " ") == name
+    expect prices(tab, 31) == "8.00, 13.50" and tab.count(css(".count, .flagged")) == 0
+  }
+}
+
+test "a heading that's too wide for its column is flagged, and Print asks about it" {
+  tab = open_tab("/")
+  set_in_large_print(tab)
+  expect listed_flags(tab) == [cut_flag("Sandwiches", "Sandwiches")] and dotted(tab) == []
+  tab.click("Print")
+  expect tab.is_visible(cut_flag("Sandwiches", "Sandwiches"))
+  for label in ["Cancel", "1 column"] { tab.click(label) }
+  expect lines(tab, 41, "name") != [] and printed(tab, "course").has("SANDWICHES")
+  expect tab.count(css(".preview .count")) == 0
+}
+
+test "a name that's too wide for its column is flagged, and has no space put in it" {
+  set_time_limit(120s)
+  tab = open_tab("/")
+  rename(tab, "Roasted Tomato", "Tomatencremesuppe")
+  tab.click("Vegan")
+  set_in_large_print(tab)
+  expect lines(tab, 61, "included")[0] == "Tomatencremesuppe"
+  expect lines(tab, 22, "name") == ["Tomatencremesup", "pe"]
+  expect listed_flags(tab).has(cut_flag("Tomatencremesuppe", "Tomatencremesuppe"))
+  expect tab.attribute(css(".preview .flagged"), "data-block") == "22"
+}
