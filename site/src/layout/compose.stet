@@ -6,6 +6,7 @@ import ../rules/editions { legend, printed_blocks, printed_courses }
 import ../rules/menu { Course, Edition, Menu, in_order }
 import ../rules/proofreading { Finding }
 import ./columns { Column, bodies_in, is_stacked, stack_columns }
+import ./drawing { Cut }
 import ./sheet { Sheet, draws_legend, room_of }
 import ./strip { Piece, are_whole, height_of, spans_of, strip }
 
@@ -133,7 +134,7 @@ pub fn Layout.findings(self) -> List<Finding> {
   })
 }
 
-// The largest type that takes no more pages than the smallest would.
+// The largest type that takes no more pages than the smallest would, and cuts no other words.
 fn best_zoom(courses: [Course], menu: Menu, edition: Edition) -> Int {
   text_size = menu.setup(edition).text_size
   larger = List.filled_by(
@@ -142,16 +143,17 @@ fn best_zoom(courses: [Course], menu: Menu, edition: Edition) -> Int {
   )
   if larger.is_empty() { return text_size.least }
   smallest = Sheet.new(menu, edition, text_size.least)
-  fewest = pages_on(smallest, courses, menu, edition) else return text_size.least
+  least = try_out(smallest, courses, menu, edition) else return text_size.least
 
   // A size may fit when a smaller one doesn't, as descriptions widen to run under the prices, so
   // they're all tried. Most are ruled out without being set.
   unbroken = strip(courses, menu, edition, endless_width)
   larger.last_where(zoom => {
     sheet = Sheet.new(menu, edition, zoom)
-    pages_needed(least_spans(unbroken, sheet.column_width()), sheet) <= fewest
-      and pages_on(sheet, courses, menu, edition) is some(pages)
-      and pages <= fewest
+    pages_needed(least_spans(unbroken, sheet.column_width()), sheet) <= least.pages
+      and try_out(sheet, courses, menu, edition) is some(trial)
+      and trial.pages <= least.pages
+      and trial.cuts.all(it => least.cuts.has(it))
   }) else text_size.least
 }
 
@@ -174,14 +176,19 @@ fn least_spans(unbroken: [Piece], width: F64) -> List<Span> {
   spans
 }
 
+// What comes of setting an edition in one size of type.
+data Trial { pages: Int, cuts: Set<Cut> }
+
 // This is none if the type is too large for the columns.
-fn pages_on(sheet: Sheet, courses: [Course], menu: Menu, edition: Edition) -> Int? {
+fn try_out(sheet: Sheet, courses: [Course], menu: Menu, edition: Edition) -> Trial? {
   if sheet.zoom > 100 and sheet.column_width() < comfortable_width { return none }
-  spans = spans_of(strip(courses, menu, edition, sheet.column_width()))
-  if spans.any(span => span.bottom - span.top > sheet.room(0)) {
-    none
-  } else {
-    pages_needed(spans, sheet)
+  pieces = strip(courses, menu, edition, sheet.column_width())
+  spans = spans_of(pieces)
+  if spans.any(span => span.bottom - span.top > sheet.room(0)) { return none }
+  in_columns = pieces.flat_map(piece => piece.lead.cuts + piece.body.cuts)
+  Trial {
+    pages: pages_needed(spans, sheet),
+    cuts: Set.of(sheet.masthead.cuts + in_columns + sheet.foot.cuts),
   }
 }
 

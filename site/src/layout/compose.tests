@@ -11,7 +11,7 @@ import ./random_menus {
   Amount, Serving, priced_by_edition, random_menu, repriced, with_chosen_sizes,
 }
 
-// A line may end anywhere, even inside a long word, so text is compared without its spaces.
+// A line may end inside a long word, so text is compared without its spaces.
 fn squeezed(text: Str) -> Text { unicode.words(text).join("") }
 
 fn text_of(runs: [Run], role: Role) -> Text { squeezed(texts(runs, role).join("")) }
@@ -285,18 +285,22 @@ test "a dish that fits no page has a column to itself, runs over and is flagged"
 
 fn expect_largest_type(menu: Menu) {
   zooms = List.filled_by(16, at => 85 + 3 * at)
-  pages = zooms.map(
-    zoom => pages_on(Sheet(menu, :lunch, zoom), expected_courses(menu, :lunch), menu, :lunch)
+  trials = zooms.map(
+    zoom => try_out(Sheet(menu, :lunch, zoom), expected_courses(menu, :lunch), menu, :lunch)
   )
-  best = pages.find_last_where(
-    it => it is some(count) and pages[0] is some(fewest) and count <= fewest
+  pages = trials.map(it => it?.pages)
+  best = trials.find_last_where(
+    it => it is some(trial)
+      and trials[0] is some(least)
+      and trial.pages <= least.pages
+      and trial.cuts == least.cuts
   ) else 0
   layout = compose(menu, :lunch)
   expect layout.sheet.zoom == zooms[best]
   expect pages[best] is none or (layout.page_count() == pages[best] and layout.findings() == [])
 }
 
-test "the type is the largest that needs no more pages than the smallest" (
+test "the type is the largest that needs no more pages than the smallest, and cuts no more words" (
   seed: u32,
   setup: Setup,
 ) {
@@ -308,7 +312,8 @@ test "a size that fits is found, even if the one below it doesn't fit" {
   expect_largest_type(menu)
   layout = compose(menu, :lunch)
   smaller = Sheet(menu, :lunch, layout.sheet.zoom - 3)
-  expect pages_on(smaller, expected_courses(menu, :lunch), menu, :lunch) != layout.page_count()
+  expect try_out(smaller, expected_courses(menu, :lunch), menu, :lunch)?.pages
+    != layout.page_count()
 }
 
 fn buns(count: Size, setup: Setup) -> Layout {

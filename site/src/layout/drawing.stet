@@ -26,9 +26,13 @@ pub type Stroke = rule | leader
 // A level line.
 pub data Line { stroke: Stroke, from: F64, to: F64, y: F64 }
 
+// A word, as it was typed, that was too wide for any line and had to be cut.
+pub data Cut { word: Text, role: Role }
+
 pub data Drawing {
   runs: List<Run> = [],
   lines: List<Line> = [],
+  cuts: List<Cut> = [],
   height: Int = 0,
   is_shaded: Bool = false,
 }
@@ -36,7 +40,7 @@ pub data Drawing {
 // A byte of text, and the kind of text that it's in.
 pub type Letter = (Role, u8)
 
-// A line may end anywhere, even inside a long word, so claims compare text without its spaces.
+// A line may end inside a long word, so claims compare text without its spaces.
 pub spec fn letters(text: [u8], role: Role) -> [Letter] {
   text.filter(byte => byte != ' ').map(byte => (role, byte))
 }
@@ -58,6 +62,7 @@ pub fn Drawing.add(edit self, other: Drawing, indent: F64 = 0.0) {
     @lines.push(Line { ..line, from: line.from + indent, to: line.to + indent, y: line.y + top })
   }
 
+  @cuts.extend(other.cuts)
   @height += other.height
 }
 

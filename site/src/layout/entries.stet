@@ -6,7 +6,8 @@ import ./drawing { Drawing, Letter, Line, drawn, letters }
 import ./paragraph { Word, paragraph, spelled, tied, wording }
 import ./style { alignment, caption, mark_word, styled }
 
-// With less room than this beside the prices, they get a line of their own under the name.
+// With less room than this beside the prices, or too little for one of the name's words, they get a
+// line of their own under the name.
 const least_room_for_name = 72.0
 
 // With less room than this, a description runs on under the price columns.
@@ -87,14 +88,22 @@ pub fn entry(
 
   var drawing = name_and_prices(marked_name(block, menu), prices, room, width)
   text_width = if room < least_room_for_description { width } else { room }
-  drawing.add(paragraph(styled(block.description, :description, menu.typeface), text_width))
+  drawing.add(under_name(styled(block.description, :description, menu.typeface), text_width, width))
   choices = offered(block, printed, edition)
   for at, dishes in choices {
     drawing.add_space(2)
-    drawing.add(paragraph(choice_words(dishes, at == 0, menu), text_width, hang: part_hang))
+    drawing.add(under_name(choice_words(dishes, at == 0, menu), text_width, width, hang: part_hang))
   }
 
   if block.kind is :set_meal(_) { on_shade(drawing) } else { drawing }
+}
+
+// Text runs on under the price columns if one of its words would be cut in the `room` before them.
+fn under_name(all: [Word], room: F64, width: F64, hang: F64 = 0.0) -> Drawing {
+  claim drawn(result.runs) == spelled(all)
+
+  narrow = paragraph(all, room, hang: hang)
+  if narrow.cuts.is_empty() { narrow } else { paragraph(all, width, hang: hang) }
 }
 
 fn note(block: Block, width: F64, menu: Menu) -> Drawing {
@@ -153,13 +162,9 @@ fn name_and_prices(name: [Word], prices: Drawing, room: F64, width: F64) -> Draw
   claim drawn(result.runs) == spelled(name) + drawn(prices.runs)
 
   first_price = prices.runs.first() else return paragraph(name, width)
-  if room < least_room_for_name {
-    var stacked = paragraph(name, width)
-    stacked.add(prices)
-    return stacked
-  }
-
+  if room < least_room_for_name { return paragraph(name, width).above(prices) }
   var drawing = paragraph(name, room)
+  if not drawing.cuts.is_empty() { return paragraph(name, width).above(prices) }
   name_end = drawing.runs.last_where(run => run.y <= first_price.y)?.right() else 0.0
   (from, to) = (name_end + leader_gap, first_price.x - leader_gap / 2.0)
   if to - from > leader_gap {

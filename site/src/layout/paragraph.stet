@@ -1,15 +1,26 @@
 // Breaks words into lines.
 import unicode
-import ./drawing { Drawing, Letter, Role, Run, drawn, letters }
+import ./drawing { Cut, Drawing, Letter, Role, Run, drawn, letters }
 import ./fonts { Font }
+import ./line_breaks { has_unspaced_script, may_break }
 
 // The room on each side of a dietary mark's letters, inside its outline.
 pub const mark_padding = 2.6
 
 pub type Alignment = left | center
 
-// A word that `is_tied` stays on the line of the one before it, if the two can fit on one.
-pub data Word { role: Role, text: Text, font: Font, space_before: F64, is_tied: Bool = false }
+pub data Word {
+  role: Role,
+  text: Text,
+  font: Font,
+  space_before: F64,
+  // It stays on the line of the one before it, if the two can fit on one.
+  is_tied: Bool = false,
+  // It's a later part of the word before it.
+  is_continuation: Bool = false,
+  // How it was typed, if `text` has it in capitals.
+  typed: Text? = none,
+}
 
 pub spec fn spelled(all: [Word]) -> [Letter] { all.flat_map(word => letters(word.text, word.role)) }
 
@@ -33,6 +44,10 @@ pub fn words(text: Str, role: Role, font: Font) -> List<Word> {
   all
 }
 
+pub fn in_capitals(all: [Word]) -> List<Word> {
+  all.map(word => Word { ..word, text: unicode.upper(word.text), typed: word.text })
+}
+
 // Sets the words off from whatever comes before them.
 pub fn after_gap(gap: F64, take all: List<Word>) -> List<Word> {
   claim spelled(result) == spelled(old all)
@@ -49,7 +64,7 @@ pub fn tied(take all: List<Word>) -> List<Word> {
   all
 }
 
-// Every line but the first is indented by `hang`.
+// Every line but the first is indented by `hang`, or by less if a word needs the room.
 pub fn paragraph(
   all: [Word],
   width: F64,
@@ -58,15 +73,22 @@ pub fn paragraph(
 ) -> Drawing {
   claim drawn(result.runs) == spelled(all)
 
-  var parts = List<Word>()
-  for word in all { parts += split_to_fit(word, width - hang) }
+  var parts = List<Word>(), cuts = List<Cut>()
+  for word in all {
+    split = split_to_fit(word, width - hang, width)
+    if split.size > 1 and unbreakable_parts(word).any(part => part.width() > width) {
+      cuts.push(Cut { word: word.typed else word.text, role: word.role })
+    }
+
+    parts += split
+  }
 
   lines = wrap(parts, width, width - hang)
-  var drawing = Drawing {}
+  var drawing = Drawing { cuts }
   for at, line in lines {
     invariant drawn(drawing.runs) == lines[..at].flat_map(it => spelled(it))
 
-    left = if at == 0 { 0.0 } else { hang }
+    left = if at == 0 or hang == 0.0 { 0.0 } else { (width - line_width(line)).clamp(0.0, hang) }
     spare = if alignment == :center { (width - left - line_width(line)) / 2.0 } else { 0.0 }
     drawing.add(set_line(line), indent: left + spare)
   }
@@ -113,12 +135,32 @@ fn wrap(all: [Word], first_width: F64, later_width: F64) -> List<List<Word>> {
   lines
 }
 
-// Cuts up a word that's wider than a line, as a sentence in Chinese or Japanese can be.
-fn split_to_fit(word: Word, width: F64) -> List<Word> {
+// Divides a word that's wider than `width` where a line may end. Only a part of it that's wider
+// than `widest` is cut anywhere else.
+fn split_to_fit(word: Word, width: F64, widest: F64) -> List<Word> {
   claim spelled(result) == letters(word.text, word.role)
 
   if word.width() <= width { return [word] }
-  var parts = List<Word>(), part = Word { ..word, text: "" }
+  var bits = List<Word>()
+  for part in unbreakable_parts(word) {
+    if part.width() > widest { bits += divided(part, (_, _) => true) } else { bits.push(part) }
+  }
+
+  rejoined(bits, width)
+}
+
+fn unbreakable_parts(word: Word) -> List<Word> {
+  claim spelled(result) == letters(word.text, word.role)
+
+  is_unspaced = has_unspaced_script(word.text)
+  divided(word, (before, after) => may_break(before, after, is_unspaced))
+}
+
+// Divides a word between each two letters that `is_break` is true of.
+fn divided(word: Word, is_break: fn(Str, Str) -> Bool) -> List<Word> {
+  claim spelled(result) == letters(word.text, word.role)
+
+  var parts = List<Word>(), part = Word { ..word, text: "" }, before: Str = ""
   var unset = unicode.graphemes(word.text)
   while not unset.rest.is_empty() {
     invariant part.role == word.role
@@ -126,16 +168,35 @@ fn split_to_fit(word: Word, width: F64) -> List<Word> {
       == letters(word.text, word.role)
 
     letter = unset.next() else panic("there was text left")
-    if not part.text.is_empty() and part.width() + word.font.width(letter) > width {
+    if not part.text.is_empty() and is_break(before, letter) {
       parts.push(part)
-      part = Word { ..word, text: "", space_before: 0.0, is_tied: false }
+      part = Word { ..word, text: "", space_before: 0.0, is_tied: false, is_continuation: true }
     }
 
     part.text.add(letter)
+    before = letter
   }
 
   prove spelled(parts) + letters(part.text, word.role) == letters(word.text, word.role)
   parts + [part]
+}
+
+// Puts the bits of a word together again, as far as they fit this width.
+fn rejoined(bits: [Word], width: F64) -> List<Word> {
+  claim spelled(result) == spelled(bits)
+
+  var parts = List<Word>()
+  for bit in bits {
+    if edit parts.last() is some(part)
+        and part.role == bit.role
+        and part.width() + bit.font.width(bit.text) <= width {
+      part.text.add(bit.text)
+    } else {
+      parts.push(bit)
+    }
+  }
+
+  parts
 }
 
 fn set_line(line: [Word]) -> Drawing {
@@ -150,7 +211,7 @@ fn set_line(line: [Word]) -> Drawing {
     if at > 0 { x += word.space_before }
     if at > 0 and word.role == line[at - 1].role and word.role != :mark {
       edit run = runs[runs.size - 1]
-      run.text.add(" {word.text}")
+      run.text.add(if word.is_continuation { word.text } else { " {word.text}" })
       run.width = x + word.width() - run.x
     } else {
       Word { role, text, font, .. } = word

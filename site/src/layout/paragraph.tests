@@ -42,3 +42,34 @@ test "no letter is lost, and none runs past the edge" (text: Text, extra_width: 
   expect runs.map(run => run.text.replace(" ", "")).join("") == unicode.words(text).join("")
   expect runs.all(run => run.right() <= width + 0.001)
 }
+
+fn cut_words(text: Str, width: F64) -> List<Text> {
+  paragraph(typed(text), width).cuts.map(it => it.word)
+}
+
+test "a word breaks after a hyphen only if it's too long for any line" {
+  expect lines_of(typed("a stir-fry"), 48.0) == ["a", "stir-fry"]
+  expect lines_of(typed("a pan-fried eel"), 48.0) == ["a pan-", "fried", "eel"]
+  expect lines_of(typed("pot\u{2010}au\u{2010}feu"), 48.0) == ["pot\u{2010}au\u{2010}", "feu"]
+  expect cut_words("pan-fried fish/chips pan\u{2011}fried", 48.0)
+    == ["fish/chips", "pan\u{2011}fried"]
+}
+
+test "an indent gives way to a word that fits the whole width" {
+  drawing = paragraph(typed("chowder or chowder"), 48.0, hang: 12.0)
+  expect drawing.runs.map(run => (run.x, run.text))
+    == [(0.0, "chowder"), (12.0, "or"), (6.0, "chowder")]
+  expect drawing.cuts == []
+}
+
+// These letters are 10 points wide.
+test "a script that has no spaces wraps anywhere, and no word counts as cut" {
+  expect lines_of(typed("a 新鮮なコーヒー、紅茶。"), 48.0)
+    == ["a", "新鮮なコ", "ーヒー、", "紅茶。"]
+  expect cut_words("新鮮なコーヒー、紅茶。 ต้มยำกุ้งน้ำข้นรสเผ็ดจัดจ้าน", 48.0) == []
+}
+
+test "a word stays whole among such letters, and Korean has words" {
+  expect lines_of(typed("特製の品BBQ丼"), 48.0) == ["特製の品", "BBQ丼"]
+  expect cut_words("丼bouillabaisse 김치볶음밥", 48.0) == ["丼bouillabaisse", "김치볶음밥"]
+}

@@ -1,9 +1,8 @@
 // The font of each kind of text, in each typeface.
-import unicode
 import ../rules/design { Typeface }
 import ./drawing { Drawing, Role }
 import ./fonts { Face, Font }
-import ./paragraph { Alignment, Word, paragraph, spelled, wording, words }
+import ./paragraph { Alignment, Word, in_capitals, paragraph, spelled, wording, words }
 
 type Voice = plain | strong | soft
 
@@ -51,7 +50,8 @@ pub fn styled(text: Str, role: Role, typeface: Typeface) -> List<Word> {
   claim if role is not (:edition | :course | :size) { spelled(result) == wording(text, role) }
 
   chosen = font(typeface, role)
-  words(if chosen.tracking > 0.0 { unicode.upper(text) } else { text }, role, chosen)
+  all = words(text, role, chosen)
+  if chosen.tracking > 0.0 { in_capitals(all) } else { all }
 }
 
 // How headings and notes are aligned. Dishes always start at the left.
