@@ -6,7 +6,7 @@ import ../rules/editions { legend, printed_blocks, printed_courses }
 import ../rules/menu { Course, Edition, Menu, in_order }
 import ../rules/proofreading { Finding }
 import ./columns { Column, bodies_in, is_stacked, stack_columns }
-import ./drawing { Cut }
+import ./drawing { Cut, Drawing }
 import ./sheet { Sheet, draws_legend, room_of }
 import ./strip { Piece, are_whole, height_of, spans_of, strip }
 
@@ -183,13 +183,33 @@ data Trial { pages: Int, cuts: Set<Cut> }
 fn try_out(sheet: Sheet, courses: [Course], menu: Menu, edition: Edition) -> Trial? {
   if sheet.zoom > 100 and sheet.column_width() < comfortable_width { return none }
   pieces = strip(courses, menu, edition, sheet.column_width())
-  spans = spans_of(pieces)
-  if spans.any(span => span.bottom - span.top > sheet.room(0)) { return none }
+  (page, spans) = without_savings(sheet, pieces)
+  if spans.any(span => span.bottom - span.top > page.room(0)) { return none }
   in_columns = pieces.flat_map(piece => piece.lead.cuts + piece.body.cuts)
   Trial {
-    pages: pages_needed(spans, sheet),
+    pages: pages_needed(spans, page),
     cuts: Set.of(sheet.masthead.cuts + in_columns + sheet.foot.cuts),
   }
+}
+
+// The lines that are saved by keeping a long word whole don't count in choosing the size. Otherwise
+// they'd enlarge a page on which every word fits its line, to a size at which one doesn't.
+fn without_savings(sheet: Sheet, pieces: [Piece]) -> (Sheet, List<Span>) {
+  spaces = pieces.map(piece => Piece {
+    ..piece,
+    body: space_for(piece.body),
+    lead: space_for(piece.lead),
+    lead_at_top: space_for(piece.lead_at_top),
+  })
+
+  (
+    Sheet { ..sheet, masthead: space_for(sheet.masthead), foot: space_for(sheet.foot) },
+    spans_of(spaces),
+  )
+}
+
+fn space_for(drawing: Drawing) -> Drawing {
+  Drawing { height: drawing.height + drawing.height_saved }
 }
 
 // The last column that's used if each is filled to the brim, once `column` has the spans

@@ -297,7 +297,13 @@ fn expect_largest_type(menu: Menu) {
   ) else 0
   layout = compose(menu, :lunch)
   expect layout.sheet.zoom == zooms[best]
-  expect pages[best] is none or (layout.page_count() == pages[best] and layout.findings() == [])
+  counted = pages[best] else return
+  pieces = strip(expected_courses(menu, :lunch), menu, :lunch, layout.sheet.column_width())
+  drawings = pieces.flat_map(it => [it.lead, it.lead_at_top, it.body])
+    + [layout.sheet.masthead, layout.sheet.foot]
+  has_savings = drawings.any(it => it.height_saved > 0)
+  expect layout.page_count() == counted or (has_savings and layout.page_count() < counted)
+  expect layout.findings() == []
 }
 
 test "the type is the largest that needs no more pages than the smallest, and cuts no more words" (
@@ -314,6 +320,17 @@ test "a size that fits is found, even if the one below it doesn't fit" {
   smaller = Sheet(menu, :lunch, layout.sheet.zoom - 3)
   expect try_out(smaller, expected_courses(menu, :lunch), menu, :lunch)?.pages
     != layout.page_count()
+}
+
+// At 118%, the long word takes the column's width, and the dish a line less than if it were cut.
+test "a line that's saved by keeping a word whole doesn't enlarge the type" {
+  var menu = Menu {
+    ..set_up(sample_menu(), Setup { paper: :a4_wide, columns: 3 }),
+    typeface: :typewriter,
+  }
+
+  menu.courses[1].blocks[1].name = "Fresh Donaudampfschifffahrt"
+  expect compose(menu, :lunch).sheet.zoom == 115
 }
 
 fn buns(count: Size, setup: Setup) -> Layout {

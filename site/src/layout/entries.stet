@@ -103,7 +103,11 @@ fn under_name(all: [Word], room: F64, width: F64, hang: F64 = 0.0) -> Drawing {
   claim drawn(result.runs) == spelled(all)
 
   narrow = paragraph(all, room, hang: hang)
-  if narrow.cuts.is_empty() { narrow } else { paragraph(all, width, hang: hang) }
+  if narrow.cuts.is_empty() {
+    narrow
+  } else {
+    paragraph(all, width, hang: hang).in_place_of(narrow)
+  }
 }
 
 fn note(block: Block, width: F64, menu: Menu) -> Drawing {
@@ -164,7 +168,10 @@ fn name_and_prices(name: [Word], prices: Drawing, room: F64, width: F64) -> Draw
   first_price = prices.runs.first() else return paragraph(name, width)
   if room < least_room_for_name { return paragraph(name, width).above(prices) }
   var drawing = paragraph(name, room)
-  if not drawing.cuts.is_empty() { return paragraph(name, width).above(prices) }
+  if not drawing.cuts.is_empty() {
+    return paragraph(name, width).above(prices).in_place_of(drawing)
+  }
+
   name_end = drawing.runs.last_where(run => run.y <= first_price.y)?.right() else 0.0
   (from, to) = (name_end + leader_gap, first_price.x - leader_gap / 2.0)
   if to - from > leader_gap {

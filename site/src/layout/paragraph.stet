@@ -73,14 +73,18 @@ pub fn paragraph(
 ) -> Drawing {
   claim drawn(result.runs) == spelled(all)
 
-  var parts = List<Word>(), cuts = List<Cut>()
+  var parts = List<Word>(), cuts = List<Cut>(), has_long_word = false
   for word in all {
-    split = split_to_fit(word, width - hang, width)
-    if split.size > 1 and unbreakable_parts(word).any(part => part.width() > width) {
-      cuts.push(Cut { word: word.typed else word.text, role: word.role })
+    if word.width() <= width - hang {
+      parts.push(word)
+      continue
     }
 
-    parts += split
+    has_long_word = true
+    parts += split_to_fit(word, width - hang, width)
+    if unbreakable_parts(word).any(part => part.width() > width) {
+      cuts.push(Cut { word: word.typed else word.text, role: word.role })
+    }
   }
 
   lines = wrap(parts, width, width - hang)
@@ -93,7 +97,16 @@ pub fn paragraph(
     drawing.add(set_line(line), indent: left + spare)
   }
 
+  if has_long_word {
+    drawing.height_saved = max(0, height_if_cut(all, width, hang) - drawing.height)
+  }
+
   drawing
+}
+
+fn height_if_cut(all: [Word], width: F64, hang: F64) -> Int {
+  parts = all.flat_map(word => rejoined(divided(word, (_, _) => true), width - hang))
+  wrap(parts, width, width - hang).sum(line => set_line(line).height)
 }
 
 fn Word.padding(self) -> F64 {
@@ -140,7 +153,6 @@ fn wrap(all: [Word], first_width: F64, later_width: F64) -> List<List<Word>> {
 fn split_to_fit(word: Word, width: F64, widest: F64) -> List<Word> {
   claim spelled(result) == letters(word.text, word.role)
 
-  if word.width() <= width { return [word] }
   var bits = List<Word>()
   for part in unbreakable_parts(word) {
     if part.width() > widest { bits += divided(part, (_, _) => true) } else { bits.push(part) }
