@@ -1,8 +1,9 @@
 // What the person is looking at. None of this is saved.
 import ./layout/compose { Layout, compose }
+import ./layout/page_flags { PageFlag, Place, page_flags }
 import ./rules/editing { change_block }
 import ./rules/menu { Edition }
-import ./rules/proofreading { Finding, findings_in, without_repeats }
+import ./rules/proofreading { findings_in }
 import ./rules/set_meals { drop_empty_choices }
 import ./rules/shelf { remove_block }
 import ./store
@@ -36,7 +37,7 @@ pub live layouts: List<Layout> = if @shows_all_editions {
   [@layout]
 }
 
-pub live findings = without_repeats(@layouts.flat_map(it => findings_on(it)))
+pub live flags = Set.of(@layouts.flat_map(it => flags_on(it))).keys()
 
 live open_page = if @open_block is some(id) { @layout.page_of(id) } else { none }
 
@@ -58,8 +59,8 @@ pub fn show_edition(chosen: Edition?) {
   @wanted_page = 0
 }
 
-pub fn findings_on(shown: Layout) -> List<Finding> {
-  findings_in(store.findings, store.menu, shown.edition) + shown.findings()
+pub fn flags_on(shown: Layout) -> List<PageFlag> {
+  page_flags(shown, store.menu, findings_in(store.findings, store.menu, shown.edition))
 }
 
 pub fn set_previewing(is_on: Bool) { @is_previewing = is_on }
@@ -79,10 +80,21 @@ pub fn open(id: Int) {
   Window.scroll_into_view("block-{id}")
 }
 
-pub fn open_title() {
-  show_section(:design)
+// Shows where that part of the page can be changed.
+pub fn go_to(place: Place) {
+  match place {
+    :block(id) => open(id)
+    :heading(id) => show_editor(:dishes, "course-{id}")
+    :masthead => show_editor(:design, "title")
+    :legend => show_editor(:marks, "marks")
+    :footer => show_editor(:design, "footer")
+  }
+}
+
+fn show_editor(chosen: Section, focus: Str) {
+  show_section(chosen)
   @is_previewing = false
-  Window.focus("title")
+  Window.focus(focus)
 }
 
 // A block that's left with nothing in it is dropped, and so is such a part of a set meal.

@@ -1,5 +1,6 @@
 // What the editor calls things.
 import unicode
+import ./layout/page_flags { Place }
 import ./rules/meal_sizes { SizeFlag }
 import ./rules/menu { Block, Course, Edition, Kind, Menu, is_blank }
 import ./rules/price_flags { PriceFlag }
@@ -29,6 +30,17 @@ pub fn title_of(menu: Menu, id: Int) -> Text {
   block_title(shelved.block)
 }
 
+pub fn place_title(place: Place, menu: Menu) -> Text {
+  match place {
+    :block(id) => title_of(menu, id)
+    :heading(id) =>
+      course_title(menu.courses.first_where(it => it.id == id) else panic("it isn't on the menu"))
+    :masthead => "Top of the page"
+    :legend => "Legend"
+    :footer => "Footer"
+  }
+}
+
 pub fn explain(problem: Problem, menu: Menu) -> Text {
   match problem {
     :missing_dish(flag) => "{title_of(menu, flag.dish)} {where_it_went(flag.reason)}."
@@ -39,6 +51,10 @@ pub fn explain(problem: Problem, menu: Menu) -> Text {
     :no_name => "It has no name."
     :price(flag) => explain_price(flag)
     :too_tall => "It’s too tall for a column. Try fewer columns or larger paper."
+    :wider_than_column(word) =>
+      "“{word}” is too wide for a column, so it’s cut. Try fewer columns or smaller type."
+    :wider_than_page(word) =>
+      "“{word}” is too wide for the page, so it’s cut. Try wider paper or smaller type."
   }
 }
 

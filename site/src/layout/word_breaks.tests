@@ -7,6 +7,7 @@ import ../rules/menu { Block, Menu }
 import ../rules/set_meals { offered }
 import ./compose { Layout, compose }
 import ./drawing { Drawing, Role }
+import ./page_flags { Place, page_flags }
 import ./random_menus { random_menu, with_chosen_sizes }
 
 fn long_word(edit rng: Rng, most_letters: Int) -> Text {
@@ -75,24 +76,24 @@ fn dishes_in(meal: Block, menu: Menu) -> Text {
 }
 
 // Each cut word, after the place where it is.
-fn cut_on(layout: Layout, menu: Menu) -> Set<(Text, Text)> {
+fn cut_on(layout: Layout, menu: Menu) -> Set<(Place, Text)> {
   sheet = layout.sheet
   (column, page) = (sheet.column_width(), sheet.width - F64(2 * sheet.margin))
-  var places: List<(Text, List<Text>)> = [
-    ("masthead", cut_in(sheet.masthead, :title, menu.title, page)),
-    ("masthead", cut_in(sheet.masthead, :tagline, menu.setup(:lunch).hours, page)),
+  var places: List<(Place, List<Text>)> = [
+    (:masthead, cut_in(sheet.masthead, :title, menu.title, page)),
+    (:masthead, cut_in(sheet.masthead, :tagline, menu.setup(:lunch).hours, page)),
     (
-      "legend",
+      :legend,
       cut_in(sheet.foot, :legend, legend(menu, :lunch).map(it => it.meaning).join(" "), page),
     ),
-    ("footer", cut_in(sheet.foot, :footer, menu.footer, page)),
+    (:footer, cut_in(sheet.foot, :footer, menu.footer, page)),
   ]
 
   for entry in layout.columns.flat_map(it => it.entries) {
     block = menu.block(entry.block) else panic("no such block")
     course = menu.courses.first_where(it => it.blocks.has(block)) else panic("no such course")
     if entry.lead.runs.any(run => run.role == :course) {
-      places.push(("heading {course.id}", cut_in(entry.lead, :course, course.name, column)))
+      places.push((:heading(course.id), cut_in(entry.lead, :course, course.name, column)))
     }
 
     for (role, typed) in [
@@ -100,20 +101,26 @@ fn cut_on(layout: Layout, menu: Menu) -> Set<(Text, Text)> {
       (Role.description, block.description),
       (Role.included, dishes_in(block, menu)),
     ] {
-      places.push(("block {block.id}", cut_in(entry.body, role, typed, column)))
+      places.push((:block(block.id), cut_in(entry.body, role, typed, column)))
     }
   }
 
   Set.of(places.flat_map(((place, words)) => words.map(word => (place, word))))
 }
 
-test "a word is cut only if it's wider than its whole column" (
+test "a word is cut only if it's wider than its whole column, and is then flagged" (
   seed: u32,
   setup: Setup,
   typeface: Typeface,
 ) {
   menu = with_long_words(seed, setup, typeface)
-  _ = cut_on(compose(menu, :lunch), menu)
+  layout = compose(menu, :lunch)
+  flagged = page_flags(layout, menu, []).filter_map(flag => match flag.problem {
+    :wider_than_column(word) | :wider_than_page(word) => some((flag.place, word))
+    else => none
+  })
+
+  expect Set.of(flagged) == cut_on(layout, menu) and Set.of(flagged).size == flagged.size
 }
 
 test "Fit the page cuts no word that its smallest size keeps whole" (

@@ -14,10 +14,12 @@ pub type Problem =
   | no_name
   | price(PriceFlag)
   | too_tall
+  | wider_than_column(word: Text)
+  | wider_than_page(word: Text)
 
 pub data Finding { block: Int, problem: Problem }
 
-// Finds all but `:too_tall`, which depends on an edition's layout.
+// Finds all but what's too tall or too wide, which depends on an edition's layout.
 pub fn proofread(menu: Menu) -> List<Finding> {
   claim every block in in_order(menu.courses) { has_its_flags(block, menu, result) }
 
@@ -62,7 +64,7 @@ fn findings_on(block: Block, menu: Menu) -> List<Finding> {
   (problems + slips_in(block, menu)).map(problem => Finding { block: block.id, problem })
 }
 
-pub fn without_repeats(findings: [Finding]) -> List<Finding> {
+fn without_repeats(findings: [Finding]) -> List<Finding> {
   claim every finding: Finding { result.has(finding) == findings.has(finding) }
   claim every finding: Finding { result.count_of(finding) <= 1 }
 

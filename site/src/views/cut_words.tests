@@ -55,7 +55,10 @@ test "a heading that's too wide for its column is flagged, and Print asks about 
   expect listed_flags(tab) == [cut_flag("Sandwiches", "Sandwiches")] and dotted(tab) == []
   tab.click("Print")
   expect tab.is_visible(cut_flag("Sandwiches", "Sandwiches"))
-  for label in ["Cancel", "1 column"] { tab.click(label) }
+  for target in ["Cancel", "1 flag", css(".finding")] { tab.click(target) }
+  expect tab.is_focused(css("#course-40"))
+  show(tab, "Design")
+  tab.click("1 column")
   expect lines(tab, 41, "name") != [] and printed(tab, "course").has("SANDWICHES")
   expect tab.count(css(".preview .count")) == 0
 }
@@ -70,4 +73,23 @@ test "a name that's too wide for its column is flagged, and has no space put in 
   expect lines(tab, 22, "name") == ["Tomatencremesup", "pe"]
   expect listed_flags(tab).has(cut_flag("Tomatencremesuppe", "Tomatencremesuppe"))
   expect tab.attribute(css(".preview .flagged"), "data-block") == "22"
+}
+
+test "a word that's wider than the page is flagged, and its flag leads to its field" {
+  set_time_limit(120s)
+  (field, place, word) = each(
+    ("Café’s name", "Top of the page", "Kaffeehauskonditorei"),
+    ("Footer", "Footer", "www.{"thelarchcafe".repeat(5)}.example"),
+  )
+
+  tab = open_tab("/")
+  set_in_large_print(tab)
+  tab.click("1 column")
+  tab.type(field, "")
+  tab.paste(field, word)
+  show(tab, "Shelf")
+  expect listed_flags(tab)
+    == ["{place}: “{word}” is too wide for the page, so it’s cut. Try wider paper or smaller type."]
+  for target in ["1 flag", css(".finding")] { tab.click(target) }
+  expect tab.is_focused(field)
 }

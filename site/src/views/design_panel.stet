@@ -90,6 +90,7 @@ view WordFields() {
   <label>
     "Footer"
     <input
+      id="footer"
       maxlength="240"
       value={store.menu.footer}
       on.input={store.change(it => it.footer = copy value, field: "footer")}

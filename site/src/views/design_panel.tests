@@ -57,8 +57,10 @@ test "a dish that's too tall for any column is flagged, and not split" {
   tab.type("Paper", "A5")
   tab.type("Type size", "Large print")
   tab.click(css(".preview .count"))
-  expect tab.texts(css(".finding strong")).has("Latte")
-  expect tab.texts(css(".finding span")).all(text => text.starts_with("It’s too tall"))
+
+  // At this size, the heading Sandwiches is too wide, and has a flag of its own.
+  expect tab.texts(css(".finding strong")) == ["Latte", "Sandwiches"]
+  expect tab.texts(css(".finding span"))[0].starts_with("It’s too tall")
 }
 
 fn with_long_tomato(sentences: Size) -> BrowserTab {
@@ -68,6 +70,9 @@ fn with_long_tomato(sentences: Size) -> BrowserTab {
   tab.click("2 columns")
   tab.type("Type size", "Large print")
   show(tab, "Dishes")
+
+  // "Sandwiches" would be flagged as too wide.
+  tab.type(css("#course-40"), "Rolls")
   tab.click("Edit Roasted Tomato")
   tab.type("Description", "")
   tab.paste(

@@ -3,8 +3,9 @@ import icons { Icon }
 import widgets/menus
 import ../commands
 import ../desk
+import ../layout/page_flags { Place }
 import ../store
-import ../wording { explain, title_of }
+import ../wording { explain, place_title }
 
 // One block's flags, under its row of the outline.
 pub view BlockFlags(block: Int) {
@@ -24,19 +25,19 @@ pub view BlockFlags(block: Int) {
 
 // Every flag in the previewed edition, behind a button that counts them.
 pub view EditionFlags() {
-  fn go_to(block: Int) {
+  fn go_to(place: Place) {
     menus.close_popover()
-    desk.open(block)
+    desk.go_to(place)
   }
 
   <menus.Popover class="small count" popup_label="Flags">
     view label() {
-      <Icon name={icons.flag}/>{desk.findings.size.with_noun("flag", "flags")}
+      <Icon name={icons.flag}/>{desk.flags.size.with_noun("flag", "flags")}
     }
-    for at, finding in desk.findings key at {
-      <button class="plain finding" on.click={go_to(finding.block)}>
-        <strong>{title_of(store.menu, finding.block)}</strong>
-        <span class="muted">{explain(finding.problem, store.menu)}</span>
+    for at, flag in desk.flags key at {
+      <button class="plain finding" on.click={go_to(flag.place)}>
+        <strong>{place_title(flag.place, store.menu)}</strong>
+        <span class="muted">{explain(flag.problem, store.menu)}</span>
       </button>
     }
   </menus.Popover>

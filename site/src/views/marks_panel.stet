@@ -25,7 +25,7 @@ pub view MarksPanel() {
     <p class="hint">
       "Tick marks on each dish. Every edition writes its own legend, from just the marks that it uses."
     </p>
-    <ul class="list marks" tabindex="-1">
+    <ul id="marks" class="list marks" tabindex="-1">
       for mark in store.menu.marks { <MarkRow mark={mark}/> }
     </ul>
     <button on.click={add_mark()}><Icon name={icons.plus}/>"New mark"</button>

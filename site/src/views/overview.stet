@@ -1,5 +1,6 @@
 // The first page of every edition, side by side.
 import ../desk
+import ../layout/page_flags { flagged_blocks }
 import ../store
 import ./paper { Paper }
 
@@ -18,7 +19,7 @@ pub view Overview() {
             layout={layout}
             index={0}
             ink={store.menu.ink}
-            flagged={desk.findings_on(layout).map(finding => finding.block)}
+            flagged={flagged_blocks(desk.flags_on(layout))}
           />
         </div>
         <span>"{layout.edition.label} · {layout.page_count().with_noun("page", "pages")}"</span>

@@ -3,6 +3,7 @@ import icons { Icon }
 import extra/zoomable { Zoomable }
 import widgets/tabs
 import ../desk
+import ../layout/page_flags { flagged_blocks }
 import ../rules/editions { printed_blocks }
 import ../rules/menu { Edition }
 import ../rules/proofreading { findings_in }
@@ -18,7 +19,7 @@ pub view Preview() {
   <section class="preview" aria-label="Preview">
     <header>
       <EditionTabs/>
-      if not desk.findings.is_empty() { <EditionFlags/> }
+      if not desk.flags.is_empty() { <EditionFlags/> }
       if not desk.shows_all_editions {
         <Summary/>
         if desk.layout.page_count() > 1 { <Pager/> }
@@ -64,9 +65,9 @@ view OnePage() {
         index={desk.page_index}
         ink={store.menu.ink}
         chosen={desk.open_block}
-        flagged={desk.findings.map(finding => finding.block)}
+        flagged={flagged_blocks(desk.flags)}
         on.pick={desk.open(value)}
-        on.pick_title={desk.open_title()}
+        on.pick_title={desk.go_to(:masthead)}
       />
       if desk.layout.columns.all(column => column.entries.is_empty()) {
         <p class="nothing">

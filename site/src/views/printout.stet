@@ -2,15 +2,15 @@
 import widgets/dialog
 import ../desk
 import ../store
-import ../wording { explain, title_of }
+import ../wording { explain, place_title }
 import ./paper { Paper }
 
 pub action print() {
   skip if running
 
-  if desk.findings.first() is some(first) {
-    question = "Print with {desk.findings.size.with_noun("flag", "flags")}?"
-    detail = "{title_of(store.menu, first.block)}: {explain(first.problem, store.menu)}"
+  if desk.flags.first() is some(first) {
+    question = "Print with {desk.flags.size.with_noun("flag", "flags")}?"
+    detail = "{place_title(first.place, store.menu)}: {explain(first.problem, store.menu)}"
     if not await dialog.confirm(question, detail: detail, accept: "Print anyway") { return }
   }
 

@@ -1,0 +1,56 @@
+// The flags on an edition's pages, some of which are about no block.
+import ../rules/menu { Menu }
+import ../rules/proofreading { Finding, Problem }
+import ./compose { Layout }
+import ./drawing { Cut }
+
+// A heading has its course's id. The masthead has the café's name, the tagline and the hours.
+pub type Place = block(Int) | heading(Int) | masthead | legend | footer
+
+pub data PageFlag { place: Place, problem: Problem }
+
+// `proofread` has what was found in this edition before it was laid out.
+pub fn page_flags(layout: Layout, menu: Menu, proofread: [Finding]) -> List<PageFlag> {
+  on_blocks = (proofread + layout.findings()).map(it => PageFlag {
+    place: :block(it.block),
+    problem: it.problem,
+  })
+
+  on_blocks + cut_words(layout, menu)
+}
+
+pub fn flagged_blocks(flags: [PageFlag]) -> List<Int> {
+  flags.filter_map(flag => if flag.place is :block(id) { some(id) } else { none })
+}
+
+// A word is flagged once in each place, however often it's cut there.
+fn cut_words(layout: Layout, menu: Menu) -> List<PageFlag> {
+  var flags = Set<PageFlag>()
+  for cut in layout.sheet.masthead.cuts { flags.add(across_page(:masthead, cut)) }
+  for column in layout.columns {
+    for entry in column.entries {
+      for cut in entry.lead.cuts { flags.add(in_column(heading_over(entry.block, menu), cut)) }
+      for cut in entry.body.cuts { flags.add(in_column(:block(entry.block), cut)) }
+    }
+  }
+
+  for cut in layout.sheet.foot.cuts {
+    flags.add(across_page(if cut.role == :footer { :footer } else { :legend }, cut))
+  }
+
+  flags.keys()
+}
+
+fn in_column(place: Place, cut: Cut) -> PageFlag {
+  PageFlag { place, problem: :wider_than_column(cut.word) }
+}
+
+fn across_page(place: Place, cut: Cut) -> PageFlag {
+  PageFlag { place, problem: :wider_than_page(cut.word) }
+}
+
+fn heading_over(block: Int, menu: Menu) -> Place {
+  course = menu.courses.first_where(course => course.blocks.any(it => it.id == block))
+    else panic("it isn't on the menu")
+  :heading(course.id)
+}
