@@ -162,6 +162,7 @@ fn split_to_fit(word: Word, width: F64, widest: F64) -> List<Word> {
 }
 
 fn unbreakable_parts(word: Word) -> List<Word> {
+  claim every part in result { part.role == word.role }
   claim spelled(result) == letters(word.text, word.role)
 
   is_unspaced = has_unspaced_script(word.text)
@@ -170,6 +171,7 @@ fn unbreakable_parts(word: Word) -> List<Word> {
 
 // Divides a word between each two letters that `is_break` is true of.
 fn divided(word: Word, is_break: fn(Str, Str) -> Bool) -> List<Word> {
+  claim every part in result { part.role == word.role }
   claim spelled(result) == letters(word.text, word.role)
 
   var parts = List<Word>(), part = Word { ..word, text: "" }, before: Str = ""
@@ -195,20 +197,22 @@ fn divided(word: Word, is_break: fn(Str, Str) -> Bool) -> List<Word> {
 
 // Puts the bits of a word together again, as far as they fit this width.
 fn rejoined(bits: [Word], width: F64) -> List<Word> {
+  proved require every bit in bits { bit.role == bits[0].role }
   claim spelled(result) == spelled(bits)
 
-  var parts = List<Word>()
-  for bit in bits {
-    if edit parts.last() is some(part)
-        and part.role == bit.role
-        and part.width() + bit.font.width(bit.text) <= width {
-      part.text.add(bit.text)
+  var parts = List<Word>(), part = copy (bits.first() else return [])
+  for at in 1..bits.size {
+    invariant part.role == bits[0].role
+    invariant spelled(parts) + letters(part.text, part.role) == spelled(bits[..at])
+
+    if part.width() + part.font.width(bits[at].text) <= width {
+      part.text.add(bits[at].text)
     } else {
-      parts.push(bit)
+      parts.push(replace(edit part, bits[at]))
     }
   }
 
-  parts
+  parts + [part]
 }
 
 fn set_line(line: [Word]) -> Drawing {
@@ -223,7 +227,8 @@ fn set_line(line: [Word]) -> Drawing {
     if at > 0 { x += word.space_before }
     if at > 0 and word.role == line[at - 1].role and word.role != :mark {
       edit run = runs[runs.size - 1]
-      run.text.add(if word.is_continuation { word.text } else { " {word.text}" })
+      if not word.is_continuation { run.text.add(" ") }
+      run.text.add(word.text)
       run.width = x + word.width() - run.x
     } else {
       Word { role, text, font, .. } = word
