@@ -215,6 +215,17 @@ fn rejoined(bits: [Word], width: F64) -> List<Word> {
   parts + [part]
 }
 
+// `x` is where the word begins.
+fn extend_run(edit run: Run, word: Word, x: F64) {
+  claim run.role == old run.role
+  claim letters(run.text, run.role)
+    == letters(old run.text, run.role) + letters(word.text, run.role)
+
+  if not word.is_continuation { run.text.add(" ") }
+  run.text.add(word.text)
+  run.width = x + word.width() - run.x
+}
+
 fn set_line(line: [Word]) -> Drawing {
   claim drawn(result.runs) == spelled(line)
 
@@ -226,10 +237,7 @@ fn set_line(line: [Word]) -> Drawing {
 
     if at > 0 { x += word.space_before }
     if at > 0 and word.role == line[at - 1].role and word.role != :mark {
-      edit run = runs[runs.size - 1]
-      if not word.is_continuation { run.text.add(" ") }
-      run.text.add(word.text)
-      run.width = x + word.width() - run.x
+      extend_run(edit runs[runs.size - 1], word, x)
     } else {
       Word { role, text, font, .. } = word
       runs.push(Run {
