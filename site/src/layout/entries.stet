@@ -103,7 +103,7 @@ fn under_name(all: [Word], room: F64, width: F64, hang: F64 = 0.0) -> Drawing {
   claim drawn(result.runs) == spelled(all)
 
   narrow = paragraph(all, room, hang: hang)
-  if narrow.cuts.is_empty() {
+  if narrow.cuts.is_empty() or room == width {
     narrow
   } else {
     paragraph(all, width, hang: hang).in_place_of(narrow)

@@ -80,11 +80,13 @@ pub fn paragraph(
       continue
     }
 
-    has_long_word = true
-    parts += split_to_fit(word, width - hang, width)
-    if unbreakable_parts(word).any(part => part.width() > width) {
+    (split, is_cut) = split_to_fit(word, width - hang, width)
+    parts += split
+    if is_cut {
       cuts.push(Cut { word: word.typed else word.text, role: word.role })
     }
+
+    if not has_unspaced_script(word.text) { has_long_word = true }
   }
 
   lines = wrap(parts, width, width - hang)
@@ -149,24 +151,22 @@ fn wrap(all: [Word], first_width: F64, later_width: F64) -> List<List<Word>> {
 }
 
 // Divides a word that's wider than `width` where a line may end. Only a part of it that's wider
-// than `widest` is cut anywhere else.
-fn split_to_fit(word: Word, width: F64, widest: F64) -> List<Word> {
-  claim spelled(result) == letters(word.text, word.role)
-
-  var bits = List<Word>()
-  for part in unbreakable_parts(word) {
-    if part.width() > widest { bits += divided(part, (_, _) => true) } else { bits.push(part) }
-  }
-
-  rejoined(bits, width)
-}
-
-fn unbreakable_parts(word: Word) -> List<Word> {
-  claim every part in result { part.role == word.role }
-  claim spelled(result) == letters(word.text, word.role)
+// than `widest` is cut anywhere else, and the Bool says if one was.
+fn split_to_fit(word: Word, width: F64, widest: F64) -> (List<Word>, Bool) {
+  claim spelled(result.0) == letters(word.text, word.role)
 
   is_unspaced = has_unspaced_script(word.text)
-  divided(word, (before, after) => may_break(before, after, is_unspaced))
+  var bits = List<Word>(), is_cut = false
+  for part in divided(word, (before, after) => may_break(before, after, is_unspaced)) {
+    if part.width() > widest {
+      bits += divided(part, (_, _) => true)
+      is_cut = true
+    } else {
+      bits.push(part)
+    }
+  }
+
+  (rejoined(bits, width), is_cut)
 }
 
 // Divides a word between each two letters that `is_break` is true of.
