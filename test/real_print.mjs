@@ -1,8 +1,9 @@
 #!/usr/bin/env node
 // Opens the built site in Chromium and prints it to a PDF, which a page test can't do. It checks
 // that each page takes one sheet of the right size, for the sample and for a menu of 200 dishes.
-// It also prices 200 dishes by edition, chooses their sizes in set meals, and puts dishes back from
-// a shelf of 2,000. Nor can a page test choose Undo from the browser's own menu, as this does.
+// It also prices 200 dishes by edition, chooses their sizes in set meals, gives them the longest
+// words, and puts dishes back from a shelf of 2,000. Nor can a page test choose Undo from the
+// browser's own menu, as this does.
 import assert from "node:assert/strict"
 import { spawn } from "node:child_process"
 import { once } from "node:events"
@@ -129,6 +130,14 @@ function withSetMeals(menu) {
   return menu
 }
 
+// Every name and description is one word, as long as its field allows.
+function withLongestWords(menu) {
+  for (const dish of menu.courses.flatMap((course) => course.blocks)) {
+    Object.assign(dish, { name: "N".repeat(100), description: "d".repeat(600) })
+  }
+  return menu
+}
+
 // As an older version would have saved it, after the first course's top dish went 2,000 times.
 function withLargeShelf(menu) {
   const course = { ...menu.courses[0], blocks: [] }
@@ -224,6 +233,12 @@ try {
   const included = await evaluate(`[...document.querySelectorAll(".leaf [data-role=included]")].map((it) => it.textContent)`)
   assert.deepEqual(included, Array.from({ length: 200 }, (_, at) => `Dish number ${100 + at} (${at == 1 ? "Cup" : "Bowl"})`))
   for (let step = 0; step < 3; step++) await click("[aria-label=Undo]")
+
+  await openFile(withLongestWords(largeMenu("legal")))
+  await waitFor(`document.querySelector(".preview .count")?.textContent == "400 flags"`)
+  const names = await evaluate(`[...document.querySelectorAll(".leaf [data-role=name]")].map((it) => it.textContent)`)
+  assert.equal(names.join(""), "N".repeat(200 * 100))
+  await click("[aria-label=Undo]")
 
   await openFile(withLargeShelf(largeMenu("letter")))
   await click(".sections [role=tab]:last-of-type")
