@@ -151,8 +151,8 @@ stet test views/printout.tests
 
 The overview shows one edition's flags on all three
 views/overview.stet
-- desk.findings_on(layout)
-+ desk.findings
+- desk.flags_on(layout)
++ desk.flags
 stet test views/printout.tests
 
 Cancel deletes the mark anyway
@@ -225,8 +225,8 @@ stet prove rules/editing.stet
 
 Prices that need their own line are dropped
 layout/entries.stet
-- stacked.add(prices)
-+ stacked.add_space(prices.height)
+- { return paragraph(name, width).above(prices) }
++ { return paragraph(name, width) }
 stet prove layout/entries.stet
 
 Every edition has the lunch legend
@@ -243,8 +243,8 @@ stet prove layout/compose.stet
 
 A course's dishes are printed backward
 rules/editions.stet
-- and can_be_served(block, ticked))
-+ and can_be_served(block, ticked)).reversed()
+- and can_be_served(block, ticked, edition))
++ and can_be_served(block, ticked, edition)).reversed()
 stet prove rules/editions.stet
 
 A new mark wipes out the others
@@ -418,3 +418,41 @@ views/choice_fields.stet
 - meal, part, dish.id
 + meal, 0, dish.id
 stet test views/meal_sizes.tests --only belongs
+
+An unsold size is offered if lunch has it
+rules/meal_sizes.stet
+-     or dish.prices.any(it => it.editions.has(edition) and
++     or dish.prices.any(it => it.editions.has(:lunch) and
+stet prove rules/meal_sizes.stet
+
+# Long words.
+
+A long word in a description is cut beside the prices
+layout/entries.stet
+- or room == width
++ or room <= width
+stet test layout
+
+A long word in a heading isn't counted by Fit the page
+layout/compose.stet
+- piece.lead.cuts + piece.body.cuts
++ piece.body.cuts
+stet test layout
+
+A long word in the foot isn't counted by Fit the page
+layout/compose.stet
+- in_columns + sheet.foot.cuts
++ in_columns
+stet test layout
+
+A long word that's kept whole enlarges the type
+layout/compose.stet
+- drawing.height + drawing.height_saved
++ drawing.height
+stet test layout
+
+A long word in the legend is flagged as the footer's
+layout/page_flags.stet
+- cut.role == :footer
++ cut.role != :mark
+stet test layout
