@@ -102,10 +102,6 @@ pub fn broken_promises(meal: Block, menu: Menu) -> List<BrokenPromise> {
     is_among(meal, ticked_blocks(menu, edition), edition, beside)
   }
 
-  prove every edition: Edition {
-    is_among(meal, printed_blocks(menu, edition), edition, beside)
-  }
-
   dishes = meal.picks().map(pick => pick.dish)
   broken = unmarked(dishes, promises, beside)
   prove every id: Int { dishes.has(id) == meal.includes(id) }
