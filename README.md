@@ -59,7 +59,7 @@ The tests include random menus, which are laid out and read back by where things
 
 ## Prices by edition
 
-All of this goes for set meals too, except that a new one doesn't take its course's sizes.
+All of this goes for set meals too, except for the sizes that a new one starts with, which are under Limits.
 
 - **Own prices.** A size has a usual price, and may have an own price for an edition, which prints there instead and is never marked up or rounded. A blank one means none. A size may have own prices and no usual one.
 - **Markups.** An edition's markup is a whole percentage from 0 to 100, at first 0, and its step is 0.01, 0.05, 0.25, 0.50 or 1.00, at first 0.25. A usual price that's a number is raised by the markup, exactly, and then rounded up to a multiple of the step. At 0%, nothing is rounded. What was typed never changes.
@@ -137,19 +137,18 @@ All of this goes for set meals too, except that a new one doesn't take its cours
 
 ## Limits
 
-REVIEWS.md has the steps for each of these. Its other bugs have been fixed.
-
-- A very long title can print over the legend, with no flag.
-- Long size names shrink their headings and prices to fit the column, with no flag, so they can be too small to read, and smaller in Large print than in Small.
-- A note loses its blank lines, so it can't have paragraphs.
-- A new set meal starts with one row and no size, whatever sizes its course has.
-- A named size with no price drops off the page unflagged if the dish has another price, and a set meal that chose it still prints it.
-- Two marks whose letters look alike, such as a Latin and a Cyrillic "C", are both accepted, and print alike.
+- A very long title can print over the legend, with no flag. It takes small paper and large type, such as A5 in Large print, with a long name, tagline, legend and footer.
+- Long size names shrink their headings and prices to fit the column, with no flag. They can be too small to read, and smaller in Large print than in Small, as with four sizes like "Half carafe" in three columns.
+- A note keeps its line breaks but loses its blank lines, so it can't have paragraphs.
+- A new set meal starts with one row and no size, unless its course has a set meal with no parts yet, whose sizes it then takes.
+- A named size with no price drops off the page unflagged if the dish has another price, and a set meal that chose that size still prints it.
+- Letters of different alphabets count as different. So two marks that look alike, such as a Latin and a Cyrillic "C", are both accepted, and print alike.
 - The browser's own Print prints a flagged menu without asking.
-- "Fit the page" can enlarge the type until a heading and its opening note end one column, and all its dishes are in the next.
-- A dish whose name, description and prices are all rubbed out is deleted when its form closes, with no notice, and doesn't go to the shelf.
-- Right-to-left text is set from the left, so a closing full stop prints at the wrong end.
-- A set meal's list of dishes doesn't tell two dishes of one name apart.
+- "Fit the page" can enlarge the type until a heading and its opening note end one column and all its dishes are in the next, so that the course looks empty.
+- A dish whose name, description and prices are all rubbed out is deleted when its form closes, with no notice, and doesn't go to the shelf. Its set meals are flagged for "A deleted dish", and Undo brings it back.
+- Right-to-left text, such as Arabic, is set from the left, so a closing full stop prints at the wrong end.
+- The list of dishes in a set meal's form doesn't tell two dishes of one name apart.
+- A dish that's added and then closed while blank leaves a step of Undo that shows nothing.
 
 ## The code
 

@@ -36,7 +36,9 @@ pub fn add_block(edit menu: Menu, course_id: Int, kind: Kind) -> Int {
   id
 }
 
-// A new dish starts with its course's sizes, so that only the amounts are left to type.
+// A new dish starts with its course's sizes, so that only the amounts are left to type. A set
+// meal's kind includes its parts, so a new one takes only the sizes of another that has no parts
+// yet.
 fn first_prices(course: Course, kind: Kind) -> List<Price> {
   if kind is :note { return [] }
   neighbors = course.blocks.filter(block => block.kind == kind and not block.prices.is_empty())
