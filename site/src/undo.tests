@@ -1,7 +1,9 @@
 // Undo by its button and by the keys, in the fields and out of them.
 import random { Rng }
 import test_tabs { BrowserTab, css, open_tab }
-import ./reading { edit_by_edition, entry, pick, prices, printed, prices_by_edition, show }
+import ./reading {
+  edit_by_edition, entry, flags, page_of, pick, prices, printed, prices_by_edition, show,
+}
 import ./rules/menu { Edition, Menu }
 import ./rules/saving { read_menu }
 import ./sample { sample_menu }
@@ -215,4 +217,36 @@ test "a refused markup leaves no step in a menu whose edition was never set up" 
   tab.type("Markup, in %", "101")
   tab.click("Undo")
   expect saved_menu(tab) == sample_menu()
+}
+
+test "a dish that's added and closed while blank leaves a step that shows nothing" {
+  tab = open_tab("/")
+  for label in ["Latte at lunch", "Add a dish to Soups", "Done"] { tab.click(label) }
+  editions = ["Takeout", "Dinner", "Lunch"]
+  before = editions.map(edition => page_of(tab, edition))
+  tab.click("Undo")
+  expect editions.map(edition => page_of(tab, edition)) == before
+  expect not printed(tab, "name").has("Latte")
+  tab.click("Undo")
+  expect printed(tab, "name").has("Latte") and tab.is_disabled("Undo")
+}
+
+test "Undo takes back just the last 200 changes" {
+  set_time_limit(300s)
+  tab = open_tab("/")
+  for _ in 0..201 { tab.click("Latte at lunch") }
+  for _ in 0..200 { tab.click("Undo") }
+  expect tab.is_disabled("Undo") and not printed(tab, "name").has("Latte")
+}
+
+test "a dish that's rubbed out is deleted as its form closes, and Undo brings it back whole" {
+  tab = open_tab("/")
+  tab.click("Edit Grilled Cheese")
+  for field in ["Name", "Description", "Price 1"] { tab.type(field, "") }
+  tab.click("Done")
+  expect saved_menu(tab).shelf == []
+  expect flags(tab, 61)
+    == ["A deleted dish is off the menu.", "It’s left out of the lunch and takeout editions."]
+  for _ in 0..3 { tab.click("Undo") }
+  expect saved_menu(tab) == sample_menu() and tab.count(css(".flag, .flagged, .dot")) == 0
 }

@@ -22,6 +22,18 @@ test "a new soup starts with the course's sizes, and prints as it's typed" {
   expect tab.texts(css("#block-100 small span")) == ["Cup 4.50 · Bowl 7.00", "V", "GF"]
 }
 
+test "a new set meal takes only the sizes of one that has no parts yet" {
+  tab = open_tab("/")
+  tab.click("Edit The Mill Street Lunch")
+  tab.type("Size 1", "Adult")
+  tab.click("Add a set meal to Set Meals")
+  expect tab.count(css("form .price")) == 1 and tab.value("Size 1") == ""
+  tab.type("Name", "Feast")
+  tab.type("Size 1", "Child")
+  tab.click("Add a set meal to Set Meals")
+  expect (tab.value("Name"), tab.value("Size 1")) == ("", "Child")
+}
+
 test "a new size gets a column, which goes again with its last price" {
   tab = open_tab("/")
   tab.click("Edit French Onion")

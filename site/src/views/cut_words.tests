@@ -93,3 +93,21 @@ test "a word that's wider than the page is flagged, and its flag leads to its fi
   for target in ["1 flag", css(".finding")] { tab.click(target) }
   expect tab.is_focused(field)
 }
+
+test "a word in the legend that's wider than the page is flagged, and its flag leads to Marks" {
+  set_time_limit(120s)
+  tab = open_tab("/")
+  set_in_large_print(tab)
+  tab.click("1 column")
+  show(tab, "Marks")
+  tab.click("Change Vegan")
+  word = "W".repeat(40)
+  tab.type("Meaning", word)
+  tab.click("Save mark")
+  show(tab, "Design")
+  expect listed_flags(tab)
+    == ["Legend: “{word}” is too wide for the page, so it’s cut. Try wider paper or smaller type."]
+  expect dotted(tab) == [] and not tab.is_visible("Change Vegetarian")
+  for target in ["1 flag", css(".finding")] { tab.click(target) }
+  expect tab.is_visible("Change Vegetarian")
+}

@@ -193,6 +193,44 @@ test "a dish isn't offered where its chosen size is unticked, and breaks no prom
   ]
 }
 
+test "a chosen size needs no price, and one that's unticked isn't offered even with no name" {
+  set_time_limit(120s)
+  tab = open_tab("/")
+  tab.click("Edit The Mill Street Lunch")
+  choose(tab, "Roasted Tomato", "Cup")
+  edit_by_edition(tab, "Roasted Tomato")
+  tab.type("Price 1", "")
+  (in_a_cup, just_lentil) = (
+    "Roasted Tomato (Cup) VG or Red Lentil VG with Grilled Cheese V",
+    "Red Lentil VG with Grilled Cheese V",
+  )
+  expect prices(tab, 22) == "8.00" and parts(tab, 61) == in_a_cup and has_no_flags(tab)
+  tab.click("Size 1 at lunch")
+  expect parts(tab, 61) == just_lentil
+  show(tab, "Takeout")
+  expect parts(tab, 61) == in_a_cup
+  tab.type("Size 1", "")
+  expect parts(tab, 61) == "Roasted Tomato VG or Red Lentil VG with Grilled Cheese V"
+  show(tab, "Lunch")
+  expect parts(tab, 61) == just_lentil
+  expect tab.texts(css(".flag span")) == ["The size chosen for Roasted Tomato has no name."]
+}
+
+test "a dish that's in two parts is still offered in the one whose size is sold" {
+  set_time_limit(120s)
+  tab = open_tab("/")
+  tab.click("Edit The Mill Street Lunch")
+  choose(tab, "Roasted Tomato", "Cup")
+  pick(tab, "Part 3", "Roasted Tomato")
+  choose(tab, "Roasted Tomato", "Bowl", part: 3)
+  edit_by_edition(tab, "Roasted Tomato")
+  tab.click("Size 1 at lunch")
+  expect parts(tab, 61) == "Red Lentil VG with Grilled Cheese V with Roasted Tomato (Bowl) VG"
+  expect tab.texts(css(".flag span"))
+    == ["Roasted Tomato doesn’t come in “Cup” in the lunch edition."]
+  expect dotted(tab) == ["Lunch"]
+}
+
 test "a size that's removed is flagged, and no other takes its place until one is chosen" {
   tab = with_cups()
   for label in ["Edit Roasted Tomato", "Remove size 1", "Undo"] { tab.click(label) }

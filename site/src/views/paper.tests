@@ -84,6 +84,19 @@ test "a part of a set meal that wraps is indented, and the next part isn't" {
   expect wrapped.x > main.x + 10.0 and (sweet.x - main.x).abs() < 1.0
 }
 
+test "a note's blank line takes no room" {
+  set_time_limit(120s)
+  tab = still_tab()
+  tab.click("Add a note to Soups")
+  [with_blank, without] = ["One\n\nTwo", "One\nTwo"].map(text => {
+    tab.type("Text", text)
+    expect tab.value("Text") == text and entry(tab, 100) == ["One", "Two"]
+    boxes(tab, "[data-block='100'] text")
+  }) else panic("two texts were typed")
+
+  expect with_blank == without
+}
+
 test "the outline of an open or flagged dish is clear of the size headings, and holds its mark" {
   set_time_limit(120s)
   tab = still_tab()
