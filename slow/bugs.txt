@@ -97,7 +97,7 @@ stet test layout
 
 A set meal with only its dishes counts as blank
 rules/menu.stet
-- and @choices().is_empty()
+- and @parts().is_empty()
 + // This was left out.
 stet test layout
 
@@ -121,7 +121,7 @@ stet test rules
 
 A set meal with no dishes isn't flagged
 rules/proofreading.stet
-- if block.kind is :set_meal(_) and block.choices().is_empty() { problems.push(:no_dishes) }
+- if block.kind is :set_meal(_) and block.parts().is_empty() { problems.push(:no_dishes) }
 + // This was left out.
 stet test rules
 
@@ -162,16 +162,16 @@ views/marks_panel.stet
 stet test views/marks_panel.tests
 
 A set meal's form points out the wrong dishes
-views/choice_fields.stet
+views/part_fields.stet
 - class.missing={@missing.has(option.value)}
 + class.missing={not @missing.has(option.value)}
-stet test views/choice_fields.tests
+stet test views/part_fields.tests
 
 A set meal can include a set meal
-views/choice_fields.stet
+views/part_fields.stet
 - block.kind is :dish and
 + block.is_food() and
-stet test views/choice_fields.tests
+stet test views/part_fields.tests
 
 Previous page does nothing
 views/preview.stet
@@ -187,10 +187,10 @@ cd ../.. && stet build && SITE=site/tmp/site test/real_print.mjs
 
 # These show that the claims say enough.
 
-A set meal's choices are listed backward
+A set meal's parts are listed backward
 rules/set_meals.stet
-- .map(choice => offers_in(
-+ .reversed().map(choice => offers_in(
+- .map(part => offers_in(
++ .reversed().map(part => offers_in(
 stet prove rules/set_meals.stet
 
 A flag names every edition
@@ -267,8 +267,8 @@ stet prove layout/compose.stet
 
 A set meal prints if any one of its parts has a dish
 rules/editions.stet
-- block.choices().all(part
-+ block.choices().is_empty() or block.choices().any(part
+- block.parts().all(part
++ block.parts().is_empty() or block.parts().any(part
 stet prove rules/editions.stet
 
 A set meal that's left out has no flag for it
@@ -280,7 +280,7 @@ stet prove rules/proofreading.stet
 Only a set meal's first part has to keep its promises
 rules/set_meals.stet
 - unmarked(dishes, promises, beside)
-+ unmarked(dishes[..meal.choices().first()?.size else 0], promises, beside)
++ unmarked(dishes[..meal.parts().first()?.size else 0], promises, beside)
 stet prove rules/set_meals.stet
 
 A block that just fits a later page stays on the first
@@ -397,8 +397,8 @@ stet prove rules/meal_sizes.stet
 
 A chosen size is forgotten when its part gains a dish
 rules/set_meals.stet
-- current = choices.get(at)
-+ current = choices.get(at + 1)
+- current = parts.get(at)
++ current = parts.get(at + 1)
 stet prove rules/set_meals.stet
 
 A chosen size is listed twice
@@ -414,7 +414,7 @@ rules/saving.stet
 stet test rules/meal_sizes.tests
 
 A chosen size goes to the first part, whichever field it's chosen in
-views/choice_fields.stet
+views/part_fields.stet
 - meal, part, dish.id
 + meal, 0, dish.id
 stet test views/meal_sizes.tests --only belongs

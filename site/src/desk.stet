@@ -4,7 +4,7 @@ import ./layout/page_flags { PageFlag, Place, page_flags }
 import ./rules/editing { change_block }
 import ./rules/menu { Edition }
 import ./rules/proofreading { findings_in }
-import ./rules/set_meals { drop_empty_choices }
+import ./rules/set_meals { drop_empty_parts }
 import ./rules/shelf { remove_block }
 import ./store
 
@@ -72,7 +72,7 @@ pub fn open(id: Int) {
     close()
 
     // A reload, Undo or Duplicate can leave an empty part in a set meal whose form is closed.
-    store.tidy(it => change_block(edit it, id, block => drop_empty_choices(edit block)))
+    store.tidy(it => change_block(edit it, id, block => drop_empty_parts(edit block)))
   }
 
   (@section, @open_block, @is_previewing) = (:dishes, id, false)
@@ -101,7 +101,7 @@ fn show_editor(chosen: Section, focus: Str) {
 pub fn close() {
   id = @open_block.take() else return
   store.tidy(it => {
-    change_block(edit it, id, block => drop_empty_choices(edit block))
+    change_block(edit it, id, block => drop_empty_parts(edit block))
     if it.block(id)?.is_blank() == true { remove_block(edit it, id) }
   })
 }

@@ -56,7 +56,7 @@ test "Ctrl+Z takes back a search or a refused markup before it changes the menu"
   expect printed(tab, "name").has("Duo")
 }
 
-test "Ctrl+Z takes back the choice of a dish once its search is over" {
+test "Ctrl+Z takes back a dish that was picked, once its search is over" {
   tab = open_tab("/")
   tab.click("Edit The Mill Street Lunch")
   pick(tab, "Part 2", "Smoked Trout")

@@ -116,9 +116,9 @@ fn expected_size(pick: Pick, included: Block, edition: Edition) -> Text {
 fn expect_whole(block: Block, runs: [Run], menu: Menu, edition: Edition, printed: [Block]) {
   var codes = codes_on(block, menu)
   var text = block.name + codes.join("") + block.description, joiner = ""
-  if block.kind is :set_meal(choices) {
-    for choice in choices {
-      for pick in choice {
+  if block.kind is :set_meal(parts) {
+    for part in parts {
+      for pick in part {
         included = expected_dish(pick, printed, edition) else continue
         text += joiner + included.name + expected_size(pick, included, edition)
         text += codes_on(included, menu).join("")

@@ -58,15 +58,15 @@ spec fn note_letters(lines: [Str]) -> [Letter] {
   lines.flat_map(line => wording(line, :description))
 }
 
-spec fn meal_letters(choices: [List<Offer>], marks: [Mark]) -> [Letter] {
-  last = choices.last() else return []
-  meal_letters(choices[..choices.size - 1], marks) + choice_letters(last, choices.size == 1, marks)
+spec fn meal_letters(parts: [List<Offer>], marks: [Mark]) -> [Letter] {
+  last = parts.last() else return []
+  meal_letters(parts[..parts.size - 1], marks) + part_letters(last, parts.size == 1, marks)
 }
 
-spec fn choice_letters(dishes: [Offer], is_first: Bool, marks: [Mark]) -> [Letter] {
+spec fn part_letters(dishes: [Offer], is_first: Bool, marks: [Mark]) -> [Letter] {
   last = dishes.last() else return []
   joiner = if dishes.size > 1 { "or" } else if is_first { "" } else { "with" }
-  choice_letters(dishes[..dishes.size - 1], is_first, marks)
+  part_letters(dishes[..dishes.size - 1], is_first, marks)
     + wording(joiner, :joiner)
     + offer_letters(last, marks)
 }
@@ -89,10 +89,10 @@ pub fn entry(
   var drawing = name_and_prices(marked_name(block, menu), prices, room, width)
   text_width = if room < least_room_for_description { width } else { room }
   drawing.add(under_name(styled(block.description, :description, menu.typeface), text_width, width))
-  choices = offered(block, printed, edition)
-  for at, dishes in choices {
+  parts = offered(block, printed, edition)
+  for at, dishes in parts {
     drawing.add_space(2)
-    drawing.add(under_name(choice_words(dishes, at == 0, menu), text_width, width, hang: part_hang))
+    drawing.add(under_name(part_words(dishes, at == 0, menu), text_width, width, hang: part_hang))
   }
 
   if block.kind is :set_meal(_) { on_shade(drawing) } else { drawing }
@@ -184,12 +184,12 @@ fn name_and_prices(name: [Word], prices: Drawing, room: F64, width: F64) -> Draw
 }
 
 // One part of a set meal, such as "with Tea or Coffee".
-fn choice_words(dishes: [Offer], is_first: Bool, menu: Menu) -> List<Word> {
-  claim spelled(result) == choice_letters(dishes, is_first, menu.marks)
+fn part_words(dishes: [Offer], is_first: Bool, menu: Menu) -> List<Word> {
+  claim spelled(result) == part_letters(dishes, is_first, menu.marks)
 
   var all = List<Word>()
   for at, dish in dishes {
-    invariant spelled(all) == choice_letters(dishes[..at], is_first, menu.marks)
+    invariant spelled(all) == part_letters(dishes[..at], is_first, menu.marks)
 
     joiner = if at > 0 { "or" } else if is_first { "" } else { "with" }
     all += tied(styled(joiner, :joiner, menu.typeface) + offer_words(dish, menu))

@@ -71,7 +71,7 @@ fn cut_in(drawing: Drawing, role: Role, typed: Str, width: F64) -> List<Text> {
 }
 
 fn dishes_in(meal: Block, menu: Menu) -> Text {
-  offers = offered(meal, printed_blocks(menu, :lunch), :lunch).flat_map(choice => choice)
+  offers = offered(meal, printed_blocks(menu, :lunch), :lunch).flat_map(part => part)
   offers.map(it => "{it.dish.name} {it.size.map(size => "({size})") else ""}").join(" ")
 }
 

@@ -71,7 +71,7 @@ fn is_ticked(block: Block, edition: Edition) -> Bool {
 
 // It's a set meal, and one of its parts offers none of these blocks.
 spec fn lacks_a_part(meal: Block, blocks: [Block], edition: Edition) -> Bool {
-  any part in meal.choices() {
+  any part in meal.parts() {
     not blocks.any(it => it.kind is :dish and part_offers(part, it, edition))
   }
 }
@@ -92,7 +92,7 @@ fn kept_blocks(course: Course, edition: Edition, ticked: [Block]) -> List<Block>
 fn can_be_served(block: Block, ticked: [Block], edition: Edition) -> Bool {
   claim result == not lacks_a_part(block, ticked, edition)
 
-  block.choices().all(part => ticked.any(it => it.kind is :dish and part_offers(part, it, edition)))
+  block.parts().all(part => ticked.any(it => it.kind is :dish and part_offers(part, it, edition)))
 }
 
 // A note such as "Served with bread" isn't enough to keep its course on the menu.
@@ -194,7 +194,7 @@ pub fn printed_blocks(menu: Menu, edition: Edition) -> List<Block> {
 
   // A guest is never sold a set meal without one of its parts.
   claim every meal in result {
-    every part in meal.choices() { result.any(dish => part_offers(part, dish, edition)) }
+    every part in meal.parts() { result.any(dish => part_offers(part, dish, edition)) }
   }
 
   courses = printed_courses(menu, edition)

@@ -43,7 +43,7 @@ pub fn part_offers(part: [Pick], dish: Block, edition: Edition) -> Bool {
 }
 
 pub fn meal_offers(meal: Block, dish: Block, edition: Edition) -> Bool {
-  meal.choices().any(part => part_offers(part, dish, edition))
+  meal.parts().any(part => part_offers(part, dish, edition))
 }
 
 // The size that a set meal prints after this dish's name, if any.
@@ -160,9 +160,9 @@ spec fn differs_only_in_sizes(now: Block, before: Block) -> Bool {
 
 // That dish has that size in that part, and nothing else has changed.
 spec fn has_chosen(now: Block, before: Block, part: Int, dish: Int, size: ChosenSize) -> Bool {
-  differs_only_in_sizes(now, before) and every at, picks in before.choice_fields() {
+  differs_only_in_sizes(now, before) and every at, picks in before.parts_in_form() {
     every index, pick in picks {
-      now.choice_fields()[at][index].size
+      now.parts_in_form()[at][index].size
         == if at == part and pick.dish == dish { size } else { pick.size }
     }
   }
@@ -234,9 +234,9 @@ spec fn follows_removal(now: Block, before: Block, dish: Block, gone: Int) -> Bo
   prices = if before.id == dish.id { dish.prices.without(gone) } else { before.prices }
   identical(now.prices, prices)
     and differs_only_in_sizes(Block { ..now, prices: before.prices }, before)
-    and every at, picks in before.choice_fields() {
+    and every at, picks in before.parts_in_form() {
       every index, pick in picks {
-        size = now.choice_fields()[at][index].size
+        size = now.parts_in_form()[at][index].size
         if pick.dish == dish.id {
           outlasts(size, pick.size, dish.prices, gone)
         } else {

@@ -3,7 +3,7 @@ import random
 import ./editions { printed_blocks }
 import ./fixtures { dish, only, small_menu }
 import ./saving { read_menu }
-import ./set_meals { drop_empty_choices, offered, set_choice }
+import ./set_meals { drop_empty_parts, offered, set_part }
 import ./shelf { put_back, remove_block }
 
 fn sized(names: [Str]) -> Block { dish(1, "Soup", prices: names.map(name => (name, "5"))) }
@@ -61,12 +61,12 @@ test "a part offers a dish unless every row of its chosen size is unticked" {
   })
 
   duo = menu.block(23) else panic("the set meal has gone")
-  expect offered(duo, printed_blocks(menu, :lunch), :lunch).map(choice => choice[0].size else "-")
+  expect offered(duo, printed_blocks(menu, :lunch), :lunch).map(offers => offers[0].size else "-")
     == ["Cup", "cup", "Mug", "-", "Bowl"]
   expect not printed_blocks(menu, :lunch).has(duo)
 }
 
-test "removing a size moves no other choice, even in a set meal on the shelf" {
+test "removing a size changes no other chosen size, even in a set meal on the shelf" {
   var menu = with_each_size(["Cup", "Mug", "Bowl"])
   (gone, left) = each((0, "- Mug Bowl Bowl"), (1, "Cup - Bowl Bowl"), (2, "Cup Mug - Bowl"))
   if each(true, false) { remove_block(edit menu, 23) }
@@ -108,7 +108,7 @@ test "a dish's named sizes are listed in its own order, each once" {
   expect chosen_name(soup, :row(4)) == "Mug" and chosen_name(soup, :row(1)) is none
 }
 
-test "a choice is ignored if its size, dish or part has gone meanwhile" {
+test "choosing a size does nothing if that size, dish or part has gone meanwhile" {
   var menu = small_menu()
   (part, id, name) = each((0, 12, "Mug"), (0, 99, "Cup"), (1, 12, "Cup"), (2, 12, "Cup"))
   choose_size(edit menu, 23, part, id, name)
@@ -140,11 +140,7 @@ test "after any edits, each dish is printed in the size that was last chosen for
           model[part].push((id, none))
         }
 
-        change_block(
-          edit menu,
-          23,
-          it => set_choice(edit it, part, model[part].map(pick => pick.0)),
-        )
+        change_block(edit menu, 23, it => set_part(edit it, part, model[part].map(pick => pick.0)))
       }
       3 => change_block(edit menu, id, it => it.prices.push(Price { size: new_name }))
       4 => {
@@ -158,14 +154,14 @@ test "after any edits, each dish is printed in the size that was last chosen for
         model = respelled(model, (id, name), none)
       }
       else => {
-        change_block(edit menu, 23, it => drop_empty_choices(edit it))
+        change_block(edit menu, 23, it => drop_empty_parts(edit it))
         model.retain(picks => not picks.is_empty())
       }
     }
 
     duo = menu.block(23) else panic("the set meal has gone")
     listed = offered(duo, printed_blocks(menu, :lunch), :lunch)
-    expect listed.map(choice => choice.map(it => (it.dish.id, it.size)))
+    expect listed.map(offers => offers.map(it => (it.dish.id, it.size)))
       == model.filter(picks => not picks.is_empty())
   }
 

@@ -56,15 +56,15 @@ pub type ChosenSize = any_size | row(Size) | removed
 pub data Pick { dish: Int, size: ChosenSize = :any_size }
 
 // One part of a set meal: the dishes from which a guest picks one.
-pub type Choice = List<Pick>
+pub type Part = List<Pick>
 
-pub fn has_dish(choice: [Pick], id: Int) -> Bool { choice.any(pick => pick.dish == id) }
+pub fn has_dish(part: [Pick], id: Int) -> Bool { part.any(pick => pick.dish == id) }
 
-pub fn in_any_size(parts: [List<Int>]) -> List<Choice> {
+pub fn in_any_size(parts: [List<Int>]) -> List<Part> {
   parts.map(ids => ids.map(dish => Pick { dish }))
 }
 
-pub type Kind = dish | set_meal(List<Choice>) | note
+pub type Kind = dish | set_meal(List<Part>) | note
 
 // Anything that goes in a course. `marks` has the ids of its dietary marks.
 pub data Block {
@@ -185,10 +185,7 @@ pub fn Block.is_food(self) -> Bool { @kind is not :note }
 
 // A block that was added and never filled in.
 pub fn Block.is_blank(self) -> Bool {
-  is_blank(@name)
-    and is_blank(@description)
-    and @filled_prices().is_empty()
-    and @choices().is_empty()
+  is_blank(@name) and is_blank(@description) and @filled_prices().is_empty() and @parts().is_empty()
 }
 
 // The sizes that have any price, whatever their ticks.
@@ -220,18 +217,16 @@ pub fn Block.lacks_sizes_in(self, edition: Edition) -> Bool {
 }
 
 // A set meal's parts as its form has them, where one that was emptied keeps its place.
-pub fn Block.choice_fields(self) -> List<Choice> {
-  if @kind is :set_meal(choices) { choices } else { [] }
+pub fn Block.parts_in_form(self) -> List<Part> {
+  if @kind is :set_meal(parts) { parts } else { [] }
 }
 
 // The parts that count, for printing and for flags.
-pub fn Block.choices(self) -> List<Choice> {
-  @choice_fields().filter(choice => not choice.is_empty())
-}
+pub fn Block.parts(self) -> List<Part> { @parts_in_form().filter(part => not part.is_empty()) }
 
-pub fn Block.picks(self) -> List<Pick> { @choices().flat_map(choice => choice) }
+pub fn Block.picks(self) -> List<Pick> { @parts().flat_map(part => part) }
 
-pub fn Block.includes(self, dish: Int) -> Bool { @choices().any(choice => has_dish(choice, dish)) }
+pub fn Block.includes(self, dish: Int) -> Bool { @parts().any(part => has_dish(part, dish)) }
 
 pub fn Course.has_heading(self) -> Bool { not is_blank(@name) }
 

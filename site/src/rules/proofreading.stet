@@ -162,7 +162,7 @@ fn slips_in(block: Block, menu: Menu) -> List<Problem> {
   claim every flag in price_flags(block, menu) { result.has(:price(flag)) }
 
   var problems = List<Problem>()
-  if block.kind is :set_meal(_) and block.choices().is_empty() { problems.push(:no_dishes) }
+  if block.kind is :set_meal(_) and block.parts().is_empty() { problems.push(:no_dishes) }
   if is_blank(block.name) { problems.push(:no_name) }
   problems + price_flags(block, menu).map(flag => Problem.price(flag))
 }

@@ -27,7 +27,7 @@ test "a set meal that's left out keeps its other flags, which count wherever it'
 // What a guest who trusted this block's marks would be wrong about.
 fn untrue_promises(block: Block, printed: [Block], menu: Menu, edition: Edition) -> List<Text> {
   promises = menu.marks.filter(mark => mark.kind == :promise and block.marks.has(mark.id))
-  listed = offered(block, printed, edition).flat_map(choice => choice.map(it => it.dish.id))
+  listed = offered(block, printed, edition).flat_map(part => part.map(it => it.dish.id))
   printed.filter(dish => listed.has(dish.id)).flat_map(dish => {
     promises
       .filter(mark => not dish.marks.has(mark.id))

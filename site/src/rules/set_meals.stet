@@ -135,8 +135,8 @@ pub fn has_id(blocks: [Block], id: Int) -> Bool { blocks.any(block => block.id =
 // A dish as a set meal lists it.
 pub data Offer { dish: Block, size: Text? }
 
-spec fn offers_for(choice: [Pick], printed: [Block], edition: Edition) -> [Offer] {
-  choice.flat_map(pick => {
+spec fn offers_for(part: [Pick], printed: [Block], edition: Edition) -> [Offer] {
+  part.flat_map(pick => {
     printed
       .filter(dish => pick_offers(pick, dish, edition))
       .map(dish => Offer { dish, size: printed_size(dish, pick.size, edition) })
@@ -149,45 +149,45 @@ spec fn is_sold_as_chosen(offers: [Offer], part: [Pick], edition: Edition) -> Bo
   }
 }
 
-// The dishes that a set meal lists in an edition that prints these blocks, choice by choice.
+// The dishes that a set meal lists in an edition that prints these blocks, part by part.
 pub fn offered(meal: Block, printed: [Block], edition: Edition) -> List<List<Offer>> {
   // A guest is never offered a dish that isn't on the menu in their hands.
-  claim every choice in result {
-    every offer in choice { printed.has(offer.dish) and meal.includes(offer.dish.id) }
+  claim every offers in result {
+    every offer in offers { printed.has(offer.dish) and meal.includes(offer.dish.id) }
   }
 
   // Nor is a guest offered one whose size in that part isn't sold there.
-  claim every choice in result {
-    meal.choices().any(part => is_sold_as_chosen(choice, part, edition))
+  claim every offers in result {
+    meal.parts().any(part => is_sold_as_chosen(offers, part, edition))
   }
 
   // Every other dish of the meal's that is on that menu is listed.
   claim every dish in printed {
     if meal_offers(meal, dish, edition) {
-      result.any(choice => choice.any(offer => offer.dish == dish))
+      result.any(offers => offers.any(offer => offer.dish == dish))
     }
   }
 
-  // The choices keep their order, and so do the dishes in each, which have the sizes that were
-  // chosen for them there. Only a choice with none left goes.
-  spec left = meal.choices().filter(choice => printed.any(it => part_offers(choice, it, edition)))
+  // The parts keep their order, and so do the dishes in each, which have the sizes that were
+  // chosen for them there. Only a part with none left goes.
+  spec left = meal.parts().filter(part => printed.any(it => part_offers(part, it, edition)))
   claim result.size == left.size
-  claim every at, choice in left { identical(result[at], offers_for(choice, printed, edition)) }
+  claim every at, part in left { identical(result[at], offers_for(part, printed, edition)) }
 
-  meal.choices()
-    .filter(choice => printed.any(it => part_offers(choice, it, edition)))
-    .map(choice => offers_in(choice, printed, edition))
+  meal.parts()
+    .filter(part => printed.any(it => part_offers(part, it, edition)))
+    .map(part => offers_in(part, printed, edition))
 }
 
-fn offers_in(choice: [Pick], printed: [Block], edition: Edition) -> List<Offer> {
-  claim identical(result, offers_for(choice, printed, edition))
-  claim is_sold_as_chosen(result, choice, edition)
-  claim every offer in result { printed.has(offer.dish) and has_dish(choice, offer.dish.id) }
+fn offers_in(part: [Pick], printed: [Block], edition: Edition) -> List<Offer> {
+  claim identical(result, offers_for(part, printed, edition))
+  claim is_sold_as_chosen(result, part, edition)
+  claim every offer in result { printed.has(offer.dish) and has_dish(part, offer.dish.id) }
   claim every dish in printed {
-    if part_offers(choice, dish, edition) { result.any(offer => offer.dish == dish) }
+    if part_offers(part, dish, edition) { result.any(offer => offer.dish == dish) }
   }
 
-  choice.flat_map(pick => {
+  part.flat_map(pick => {
     printed
       .filter(dish => pick_offers(pick, dish, edition))
       .map(dish => Offer { dish, size: printed_size(dish, pick.size, edition) })
@@ -196,7 +196,7 @@ fn offers_in(choice: [Pick], printed: [Block], edition: Edition) -> List<Offer> 
 
 // Replaces one part of a set meal, or adds one if `at` is past the last. A dish that stays in the
 // part keeps its size.
-pub fn set_choice(edit meal: Block, at: Int, dishes: [Int]) {
+pub fn set_part(edit meal: Block, at: Int, dishes: [Int]) {
   // The dishes go where they were put, and no other part moves or changes.
   claim if (old meal).kind is :set_meal(before) and meal.kind is :set_meal(after) {
     (at >= before.size or (after.get(at) is some(put) and put.map(it => it.dish) == dishes))
@@ -204,20 +204,20 @@ pub fn set_choice(edit meal: Block, at: Int, dishes: [Int]) {
   }
 
   // A dish that was in that part keeps its size, and any other starts in any size.
-  spec had = (old meal).choice_fields().get(at) else []
-  claim every pick in meal.choice_fields().get(min(at, meal.choice_fields().size - 1)) else [] {
+  spec had = (old meal).parts_in_form().get(at) else []
+  claim every pick in meal.parts_in_form().get(min(at, meal.parts_in_form().size - 1)) else [] {
     if has_dish(had, pick.dish) { had.has(pick) } else { pick.size is :any_size }
   }
 
-  var choices = meal.choice_fields()
-  current = choices.get(at) else []
+  var parts = meal.parts_in_form()
+  current = parts.get(at) else []
   picks = dishes.map(dish => current.first_where(pick => pick.dish == dish) else Pick { dish })
-  if at < choices.size { choices[at] = picks } else { choices.push(picks) }
-  meal.kind = :set_meal(choices)
+  if at < parts.size { parts[at] = picks } else { parts.push(picks) }
+  meal.kind = :set_meal(parts)
 }
 
-pub fn drop_empty_choices(edit block: Block) {
-  claim block.choices() == (old block).choices()
+pub fn drop_empty_parts(edit block: Block) {
+  claim block.parts() == (old block).parts()
 
-  if block.kind is :set_meal(_) { block.kind = :set_meal(block.choices()) }
+  if block.kind is :set_meal(_) { block.kind = :set_meal(block.parts()) }
 }

@@ -20,7 +20,7 @@ spec fn is_from(shelved: Shelved, course: Course) -> Bool {
 
 spec fn flags_its_set_meals(dish: Int, menu: Menu) -> Bool {
   every meal in in_order(menu.courses) {
-    if meal.choices().any(choice => has_dish(choice, dish)) and flags_on(meal, menu) returns flags {
+    if meal.parts().any(part => has_dish(part, dish)) and flags_on(meal, menu) returns flags {
       flags.any(flag => flag.dish == dish and flag.reason is :removed)
     }
   }

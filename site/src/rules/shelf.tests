@@ -17,7 +17,7 @@ fn duo_flags(menu: Menu) -> List<(Int, Reason)> {
 
 fn duo_at_lunch(menu: Menu) -> List<Text> {
   offered(duo(menu), printed_blocks(menu, :lunch), :lunch)
-    .map(choice => choice.map(it => it.dish.name).join("/"))
+    .map(part => part.map(it => it.dish.name).join("/"))
 }
 
 test "removing a dish flags its set meal, until the dish is put back" {

@@ -4,7 +4,7 @@ import ../commands
 import ../desk
 import ../rules/menu { Block }
 import ../store
-import ./choice_fields { ChoiceFields }
+import ./part_fields { PartFields }
 import ./mark_dialog { add_mark }
 import ./price_fields { PriceFields }
 
@@ -43,7 +43,7 @@ pub view BlockForm(block: Block) {
         )}
       ></textarea>
     </label>
-    if block.kind is :set_meal(_) { <ChoiceFields meal={block}/> }
+    if block.kind is :set_meal(_) { <PartFields meal={block}/> }
     if block.is_food() { <PriceFields block={block}/> }
     <MarkPicker block={block}/>
     <footer>

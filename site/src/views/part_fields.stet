@@ -2,37 +2,37 @@
 import text_search
 import widgets/combobox { MultiSelect, Option }
 import ../rules/meal_sizes { choose_size, chosen_name, named_sizes }
-import ../rules/menu { Block, Choice, Pick }
-import ../rules/set_meals { flags_on, set_choice }
+import ../rules/menu { Block, Part, Pick }
+import ../rules/set_meals { flags_on, set_part }
 import ../store
 import ../wording { block_title, title_of }
 import ./undo_requests { DraftField }
 
-pub view ChoiceFields(meal: Block) {
+pub view PartFields(meal: Block) {
   <fieldset>
     <legend>"Includes"</legend>
-    for at in 0..=meal.choice_fields().size { <ChoiceField meal={meal} at={at}/> }
+    for at in 0..=meal.parts_in_form().size { <PartField meal={meal} at={at}/> }
     <p class="hint">"Dishes on the same line are a choice, as in “soup or salad”."</p>
   </fieldset>
 }
 
-view ChoiceField(meal: Block, at: Size) {
+view PartField(meal: Block, at: Size) {
   var query = ""
 
   // The field keeps its own text, and only a new key clears that.
   var times_cleared = 0
 
-  live picks: Choice = meal.choice_fields().get(at) else []
-  live chosen =
+  live picks: Part = meal.parts_in_form().get(at) else []
+  live picked =
     @picks.map(pick => Option { value: "{pick.dish}", label: title_of(store.menu, pick.dish) })
   live missing = flags_on(meal, store.menu).map(flag => "{flag.dish}")
   live options = store.menu.blocks()
     .filter(block => block.kind is :dish and text_search.contains(block.name, @query))
     .map(block => Option { value: "{block.id}", label: block_title(block) })
 
-  fn choose(picked: [Option]) {
-    ids = picked.filter_map(option => option.value.to_int())
-    store.change_block(meal.id, it => set_choice(edit it, at, ids))
+  fn set_dishes(dishes: [Option]) {
+    ids = dishes.filter_map(option => option.value.to_int())
+    store.change_block(meal.id, it => set_part(edit it, at, ids))
   }
 
   fn clear_search() {
@@ -48,10 +48,10 @@ view ChoiceField(meal: Block, at: Size) {
         id="part-{at}"
         aria-label="Part {at + 1}"
         placeholder={if @picks.is_empty() { "Add a dish…" } else { "or…" }}
-        chosen={@chosen}
+        chosen={@picked}
         options={@options}
         on.search={@query = value}
-        on.change={choose(value)}
+        on.change={set_dishes(value)}
       >
         view chip(option) {
           <span class="dish" class.missing={@missing.has(option.value)}>{option.label}</span>
