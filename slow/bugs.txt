@@ -188,10 +188,10 @@ cd ../.. && stet build && SITE=site/tmp/site test/real_print.mjs
 # These show that the claims say enough.
 
 A set meal's parts are listed backward
-rules/set_meals.stet
+rules/offers.stet
 - .map(part => offers_in(
 + .reversed().map(part => offers_in(
-stet prove rules/set_meals.stet
+stet prove rules/offers.stet
 
 A flag names every edition
 rules/set_meals.stet
@@ -361,8 +361,8 @@ stet test views/markup_fields.tests
 
 A chosen size prints where it's unticked
 rules/meal_sizes.stet
--   if dish.prices.any(it => it.editions.has(edition) and
-+   if dish.prices.any(it => (it.editions.has(edition) or it.editions.has(:lunch)) and
+- not is_sold(price, dish, edition)
++ not (is_sold(price, dish, edition) or is_sold(price, dish, :lunch))
 stet prove rules/meal_sizes.stet
 
 A chosen size goes to that dish in every set meal
@@ -423,7 +423,7 @@ An unsold size is offered if lunch has it
 rules/meal_sizes.stet
 -     or dish.prices.any(it => it.editions.has(edition) and
 +     or dish.prices.any(it => it.editions.has(:lunch) and
-stet prove rules/meal_sizes.stet
+stet prove rules/offers.stet
 
 # Long words.
 

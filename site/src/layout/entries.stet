@@ -1,7 +1,7 @@
 // Sets a dish, a set meal or a note as one drawing, which nothing later takes apart.
 import ../rules/editions { marks_on }
 import ../rules/menu { Block, Edition, Mark, Menu }
-import ../rules/set_meals { Offer, offered }
+import ../rules/offers { Offer, offered }
 import ./drawing { Drawing, Letter, Line, drawn, letters }
 import ./paragraph { Word, paragraph, spelled, tied, wording }
 import ./style { alignment, caption, mark_word, styled }

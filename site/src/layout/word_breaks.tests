@@ -4,7 +4,7 @@ import unicode
 import ../rules/design { Setup, Typeface }
 import ../rules/editions { legend, printed_blocks }
 import ../rules/menu { Block, Menu }
-import ../rules/set_meals { offered }
+import ../rules/offers { offered }
 import ./compose { Layout, compose }
 import ./drawing { Drawing, Role }
 import ./page_flags { Place, page_flags }

@@ -1,6 +1,6 @@
 // Chooses what each edition prints, and writes its legend.
-import ./meal_sizes { part_offers }
 import ./menu { Block, Course, Edition, Mark, Menu, Price, blocks_of, in_order }
+import ./offers { part_offers }
 
 part proofs/editions
 

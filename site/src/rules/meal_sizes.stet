@@ -15,8 +15,14 @@ fn are_one_size(one: Price, other: Price) -> Bool {
   not is_blank(one.size) and not is_blank(other.size) and heading_of(one) == heading_of(other)
 }
 
-fn chosen_row(dish: Block, chosen: ChosenSize) -> Price? {
+pub fn chosen_row(dish: Block, chosen: ChosenSize) -> Price? {
   if chosen is :row(at) { dish.prices.get(at) } else { none }
+}
+
+// A size is sold wherever one of its rows is ticked, whether or not it has a price there.
+pub fn is_sold(row: Price, dish: Block, edition: Edition) -> Bool {
+  row.editions.has(edition)
+    or dish.prices.any(it => it.editions.has(edition) and are_one_size(it, row))
 }
 
 // The chosen row is unticked for the edition, and so is every other row for that size.
@@ -26,24 +32,6 @@ pub spec fn is_unticked(dish: Block, chosen: ChosenSize, edition: Edition) -> Bo
   every row, other in dish.prices {
     if row == at or are_one_size(other, price) { not other.editions.has(edition) }
   }
-}
-
-// Whether this pick offers this dish, in an edition that has the dish.
-pub fn pick_offers(pick: Pick, dish: Block, edition: Edition) -> Bool {
-  claim result == (pick.dish == dish.id and not is_unticked(dish, pick.size, edition))
-
-  if pick.dish != dish.id { return false }
-  price = chosen_row(dish, pick.size) else return true
-  price.editions.has(edition)
-    or dish.prices.any(it => it.editions.has(edition) and are_one_size(it, price))
-}
-
-pub fn part_offers(part: [Pick], dish: Block, edition: Edition) -> Bool {
-  part.any(pick => pick_offers(pick, dish, edition))
-}
-
-pub fn meal_offers(meal: Block, dish: Block, edition: Edition) -> Bool {
-  meal.parts().any(part => part_offers(part, dish, edition))
 }
 
 // The size that a set meal prints after this dish's name, if any.
@@ -58,11 +46,8 @@ pub fn printed_size(dish: Block, chosen: ChosenSize, edition: Edition) -> Text? 
   }
 
   price = try chosen_row(dish, chosen)
-  if dish.prices.any(it => it.editions.has(edition) and are_one_size(it, price)) {
-    size_name(price)
-  } else {
-    none
-  }
+  if is_blank(price.size) or not is_sold(price, dish, edition) { return none }
+  size_name(price)
 }
 
 // Why a chosen size doesn't print.

@@ -2,8 +2,9 @@ import json
 import random
 import ./editions { printed_blocks }
 import ./fixtures { dish, only, small_menu }
+import ./offers { offered }
 import ./saving { read_menu }
-import ./set_meals { drop_empty_parts, offered, set_part }
+import ./set_meals { drop_empty_parts, set_part }
 import ./shelf { put_back, remove_block }
 
 fn sized(names: [Str]) -> Block { dish(1, "Soup", prices: names.map(name => (name, "5"))) }

@@ -252,6 +252,8 @@ pub spec fn differ_only_by(id: Int, now: [Course], before: [Course]) -> Bool {
   }
 }
 
+pub fn has_id(blocks: [Block], id: Int) -> Bool { blocks.any(block => block.id == id) }
+
 pub spec fn has_distinct_ids(blocks: [Block]) -> Bool {
   every id: Int { blocks.count(block => block.id == id) <= 1 }
 }

@@ -1,7 +1,7 @@
 import ../layout/random_menus { priced_by_edition, random_menu, with_chosen_sizes }
 import ../wording { block_title, explain }
 import ./fixtures { small_menu }
-import ./set_meals { offered }
+import ./offers { offered }
 
 test "a set meal with no dishes is flagged, in the editions that print it" {
   var menu = small_menu()

@@ -6,8 +6,9 @@ import ./editing {
 import ./editions { printed_blocks }
 import ./fixtures { dish, only, outline, small_menu }
 import ./menu { Edition }
+import ./offers { offered }
 import ./saving { read_menu }
-import ./set_meals { Reason, offered }
+import ./set_meals { Reason }
 
 fn duo(menu: Menu) -> Block { menu.block(23) else panic("the set meal has gone") }
 

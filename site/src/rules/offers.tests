@@ -1,3 +1,4 @@
+import ./editions { printed_blocks }
 import ./fixtures { small_menu }
 import ./menu { in_any_size }
 
