@@ -366,28 +366,28 @@ rules/meal_sizes.stet
 stet prove rules/meal_sizes.stet
 
 A chosen size goes to that dish in every set meal
-rules/meal_sizes.stet
+rules/meal_editing.stet
 - change_block(edit menu, meal, it => set_size
 + change_every_block(edit menu, it => set_size
-stet prove rules/meal_sizes.stet
+stet prove rules/meal_editing.stet
 
 A chosen size goes to every dish of its part
-rules/meal_sizes.stet
+rules/meal_editing.stet
 - if pick.dish == dish { Pick { dish, size } }
 + if pick.dish >= dish { Pick { ..pick, size } }
-stet prove rules/meal_sizes.stet
+stet prove rules/meal_editing.stet
 
 A chosen size slips to the next row when an earlier one goes
-rules/meal_sizes.stet
+rules/meal_editing.stet
 - if at > gone { at - 1 }
 + if at > gone + 1 { at - 1 }
-stet prove rules/meal_sizes.stet
+stet prove rules/meal_editing.stet
 
 A chosen size on the shelf doesn't follow a removal
-rules/meal_sizes.stet
+rules/editing.stet
 - for edit shelved in menu.shelf { change(edit shelved.block) }
 + // This was left out.
-stet prove rules/meal_sizes.stet
+stet prove rules/meal_editing.stet
 
 A chosen size is flagged in editions that lack its set meal
 rules/meal_sizes.stet
@@ -396,10 +396,10 @@ rules/meal_sizes.stet
 stet prove rules/meal_sizes.stet
 
 A chosen size is forgotten when its part gains a dish
-rules/set_meals.stet
+rules/meal_editing.stet
 - current = parts.get(at)
 + current = parts.get(at + 1)
-stet prove rules/set_meals.stet
+stet prove rules/meal_editing.stet
 
 A chosen size is listed twice
 rules/meal_sizes.stet
@@ -411,7 +411,7 @@ A chosen size that a file's dish lacks goes to its next new row
 rules/saving.stet
 -   settle_sizes(edit menu)
 +   if menu.next_id < 0 { settle_sizes(edit menu) }
-stet test rules/meal_sizes.tests
+stet test rules/saving.tests
 
 A chosen size goes to the first part, whichever field it's chosen in
 views/part_fields.stet

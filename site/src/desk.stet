@@ -2,9 +2,9 @@
 import ./layout/compose { Layout, compose }
 import ./layout/page_flags { PageFlag, Place, page_flags }
 import ./rules/editing { change_block }
+import ./rules/meal_editing { drop_empty_parts }
 import ./rules/menu { Edition }
 import ./rules/proofreading { findings_in }
-import ./rules/set_meals { drop_empty_parts }
 import ./rules/shelf { remove_block }
 import ./store
 

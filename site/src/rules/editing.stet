@@ -1,4 +1,4 @@
-// Adds, changes and moves the parts of a menu. One that has gone meanwhile, as it may have in
+// Adds, changes and moves courses and blocks. One that has gone meanwhile, as it may have in
 // another tab, is left alone.
 import ./menu {
   Block, Course, Edition, Kind, Menu, Price, differ_only_by, has_distinct_ids, in_order,
@@ -52,6 +52,15 @@ pub fn change_block(edit menu: Menu, id: Int, change: fn(edit Block)) {
       return change(edit block)
     }
   }
+}
+
+// That includes the blocks on the shelf.
+pub fn change_every_block(edit menu: Menu, change: fn(edit Block)) {
+  for edit course in menu.courses {
+    for edit block in course.blocks { change(edit block) }
+  }
+
+  for edit shelved in menu.shelf { change(edit shelved.block) }
 }
 
 // Puts a copy just after the block, and returns the copy's id.

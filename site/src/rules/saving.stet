@@ -1,7 +1,8 @@
-// Reads a menu that was saved, in the browser or in a file.
+// Reads a menu that was saved, in the browser or in a file, and mends what it can.
 import json
+import ./editing { change_every_block }
 import ./marks { are_unambiguous }
-import ./meal_sizes { settle_sizes }
+import ./meal_editing { change_sizes }
 import ./menu { Menu }
 import ./places { settle_places }
 import ./shelf { settle_removed_courses }
@@ -25,6 +26,21 @@ fn skip_mentioned_ids(edit menu: Menu) {
       if id < Int.max_value() { menu.next_id = max(menu.next_id, id + 1) }
     }
   }
+}
+
+// A file that was edited by hand may name a row that its dish lacks. The next size to be added
+// would take that row, and be printed unasked.
+fn settle_sizes(edit menu: Menu) {
+  rows = Map.of(menu.blocks_and_shelf(), block => (block.id, block.prices.size))
+  change_every_block(edit menu, block => {
+    change_sizes(edit block, pick => {
+      if pick.size is :row(at) and rows.get(pick.dish) is some(count) and at >= count {
+        :removed
+      } else {
+        pick.size
+      }
+    })
+  })
 }
 
 fn has_sound_ids(menu: Menu) -> Bool {

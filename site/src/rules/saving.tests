@@ -1,7 +1,7 @@
 import ../layout/random_menus { priced_by_edition }
 import ../sample { sample_menu }
 import ./editing { add_block, add_course, change_block, duplicate_block, move_block }
-import ./fixtures { only, small_menu }
+import ./fixtures { duo_sizes, only, small_menu, with_each_size }
 import ./menu { Block, Edition, Mark, MarkKind, Pick, Price, in_any_size }
 import ./shelf { put_back, remove_block, remove_course }
 
@@ -159,4 +159,14 @@ test "an older save keeps all of a set meal that's on its shelf" {
     marks: [5],
     editions: only([:dinner]),
   }
+}
+
+test "a new size doesn't take a row that a file's set meal already mentions" {
+  var saved = with_each_size(["Cup", "Bowl"])
+  change_block(edit saved, 12, it => it.prices.truncate(1))
+  remove_block(edit saved, each(12, 23, 21))
+  var menu = read_menu(json.encode(saved)) else panic("it was refused")
+  for id in [12, 23] { put_back(edit menu, id) }
+  change_block(edit menu, 12, it => it.prices.push(Price { size: "Vat" }))
+  expect duo_sizes(menu) == ["Cup", "-", "Bowl"]
 }

@@ -1,6 +1,6 @@
 // Finds the set meals that name a dish which a guest can't have, or promise more than a dish does.
 import ./editions { has_ticked_dish, printed_blocks, ticked_blocks }
-import ./menu { Block, Edition, Mark, Menu, Pick, has_dish, has_id }
+import ./menu { Block, Edition, Mark, Menu, has_id }
 import ./offers { meal_offers }
 
 // Why a set meal can't offer a dish: it's off the menu, or out of these of the meal's editions.
@@ -128,32 +128,4 @@ fn unmarked(dishes: [Int], promises: [Mark], blocks: [Block]) -> List<BrokenProm
       .filter(mark => blocks.any(it => it.id == dish and not it.marks.has(mark.id)))
       .map(mark => BrokenPromise { dish, mark })
   })
-}
-
-// Replaces one part of a set meal, or adds one if `at` is past the last. A dish that stays in the
-// part keeps its size.
-pub fn set_part(edit meal: Block, at: Int, dishes: [Int]) {
-  // The dishes go where they were put, and no other part moves or changes.
-  claim if (old meal).kind is :set_meal(before) and meal.kind is :set_meal(after) {
-    (at >= before.size or (after.get(at) is some(put) and put.map(it => it.dish) == dishes))
-      and every other, part in before { other == at or after.get(other) == part }
-  }
-
-  // A dish that was in that part keeps its size, and any other starts in any size.
-  spec had = (old meal).parts_in_form().get(at) else []
-  claim every pick in meal.parts_in_form().get(min(at, meal.parts_in_form().size - 1)) else [] {
-    if has_dish(had, pick.dish) { had.has(pick) } else { pick.size is :any_size }
-  }
-
-  var parts = meal.parts_in_form()
-  current = parts.get(at) else []
-  picks = dishes.map(dish => current.first_where(pick => pick.dish == dish) else Pick { dish })
-  if at < parts.size { parts[at] = picks } else { parts.push(picks) }
-  meal.kind = :set_meal(parts)
-}
-
-pub fn drop_empty_parts(edit block: Block) {
-  claim block.parts() == (old block).parts()
-
-  if block.kind is :set_meal(_) { block.kind = :set_meal(block.parts()) }
 }

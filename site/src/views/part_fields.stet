@@ -1,9 +1,10 @@
 // The dishes in a set meal: a field for each part of the meal, and an empty one for the next.
 import text_search
 import widgets/combobox { MultiSelect, Option }
-import ../rules/meal_sizes { choose_size, chosen_name, named_sizes }
+import ../rules/meal_editing { choose_size, set_part }
+import ../rules/meal_sizes { chosen_name, named_sizes }
 import ../rules/menu { Block, Part, Pick }
-import ../rules/set_meals { flags_on, set_part }
+import ../rules/set_meals { flags_on }
 import ../store
 import ../wording { block_title, title_of }
 import ./undo_requests { DraftField }

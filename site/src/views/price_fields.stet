@@ -2,7 +2,7 @@ import icons { Icon }
 import text_search
 import widgets/combobox { Combobox }
 import ../rules/editions { editions_of }
-import ../rules/meal_sizes { remove_size }
+import ../rules/meal_editing { remove_size }
 import ../rules/menu { Block, Edition, Price }
 import ../rules/price_tables { sizes_in }
 import ../rules/set_meals { editions_without }
