@@ -194,10 +194,10 @@ rules/offers.stet
 stet prove rules/offers.stet
 
 A flag names every edition
-rules/set_meals.stet
+rules/meal_flags.stet
 - Reason.left_out(lacking)
 + Reason.left_out(Edition.all)
-stet prove rules/set_meals.stet
+stet prove rules/meal_flags.stet
 
 A removed course's notes don't reach the shelf
 rules/shelf.stet
@@ -278,10 +278,10 @@ rules/proofreading.stet
 stet prove rules/proofreading.stet
 
 Only a set meal's first part has to keep its promises
-rules/set_meals.stet
-- unmarked(dishes, promises, beside)
-+ unmarked(dishes[..meal.parts().first()?.size else 0], promises, beside)
-stet prove rules/set_meals.stet
+rules/meal_flags.stet
+- unmarked(dishes, promises, on_offer)
++ unmarked(dishes[..meal.parts().first()?.size else 0], promises, on_offer)
+stet prove rules/meal_flags.stet
 
 A block that just fits a later page stays on the first
 layout/compose.stet
@@ -290,7 +290,7 @@ layout/compose.stet
 stet prove layout/compose.stet
 
 A warning is flagged like a promise
-rules/set_meals.stet
+rules/meal_flags.stet
 - filter(mark => mark.kind == :promise and
 + filter(mark =>
 stet test rules
@@ -390,10 +390,10 @@ rules/editing.stet
 stet prove rules/meal_editing.stet
 
 A chosen size is flagged in editions that lack its set meal
-rules/meal_sizes.stet
+rules/meal_flags.stet
 - with_dish.has(edition) and with_meal
 + with_dish.has(edition) or with_meal
-stet prove rules/meal_sizes.stet
+stet prove rules/meal_flags.stet
 
 A chosen size is forgotten when its part gains a dish
 rules/meal_editing.stet

@@ -1,11 +1,10 @@
 // What the editor calls things.
 import unicode
 import ./layout/page_flags { Place }
-import ./rules/meal_sizes { SizeFlag }
+import ./rules/meal_flags { Reason, SizeFlag }
 import ./rules/menu { Block, Course, Edition, Kind, Menu, is_blank }
 import ./rules/price_flags { PriceFlag }
 import ./rules/proofreading { Problem }
-import ./rules/set_meals { Reason }
 
 pub table noun(kind: Kind) -> Str {
   :dish        => "dish"

@@ -1,10 +1,11 @@
 // Finds what the owner would want to know before she prints.
 import ./editions { printed_blocks, ticked_blocks }
-import ./meal_sizes { SizeFlag, size_flags }
+import ./meal_flags {
+  BrokenPromise, Flag, SizeFlag, broken_promises, editions_without, flags_on, size_flags,
+}
 import ./menu { Block, Edition, Menu, has_id, in_order, is_blank }
 import ./offers { meal_offers }
 import ./price_flags { PriceFlag, price_flags }
-import ./set_meals { BrokenPromise, Flag, broken_promises, editions_without, flags_on }
 
 pub type Problem =
   | missing_dish(Flag)

@@ -1,4 +1,5 @@
 // Takes blocks off the menu, and keeps them on a shelf in case they come back another week.
+import ./meal_flags { Flag, flags_on }
 import ./menu {
   Block, Course, Menu, Shelved, differ_only_by, has_dish, has_distinct_ids, in_order, split_around,
 }
@@ -6,7 +7,6 @@ import ./places {
   all_ids, course_keeps_order, drop_unneeded_places, follows, goes_before, is_in_place, is_place_of,
   keeps_places, position_among, record_places, remembers_order,
 }
-import ./set_meals { Flag, flags_on }
 
 part proofs/shelf
 

@@ -5,10 +5,10 @@ import ./editing {
 }
 import ./editions { printed_blocks }
 import ./fixtures { dish, only, outline, small_menu }
+import ./meal_flags { Reason }
 import ./menu { Edition }
 import ./offers { offered }
 import ./saving { read_menu }
-import ./set_meals { Reason }
 
 fn duo(menu: Menu) -> Block { menu.block(23) else panic("the set meal has gone") }
 

@@ -2,9 +2,9 @@
 import text_search
 import widgets/combobox { MultiSelect, Option }
 import ../rules/meal_editing { choose_size, set_part }
+import ../rules/meal_flags { flags_on }
 import ../rules/meal_sizes { chosen_name, named_sizes }
 import ../rules/menu { Block, Part, Pick }
-import ../rules/set_meals { flags_on }
 import ../store
 import ../wording { block_title, title_of }
 import ./undo_requests { DraftField }

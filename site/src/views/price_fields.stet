@@ -3,9 +3,9 @@ import text_search
 import widgets/combobox { Combobox }
 import ../rules/editions { editions_of }
 import ../rules/meal_editing { remove_size }
+import ../rules/meal_flags { editions_without }
 import ../rules/menu { Block, Edition, Price }
 import ../rules/price_tables { sizes_in }
-import ../rules/set_meals { editions_without }
 import ../store
 import ./edition_prices { EditionPrices }
 

@@ -1,6 +1,8 @@
-// Finds the set meals that name a dish which a guest can't have, or promise more than a dish does.
-import ./editions { has_ticked_dish, printed_blocks, ticked_blocks }
-import ./menu { Block, Edition, Mark, Menu, has_id }
+// Finds what's wrong with a set meal: a dish or a size that a guest can't have, an edition that
+// it's left out of, or a promise that one of its dishes breaks.
+import ./editions { editions_of, has_ticked_dish, printed_blocks, ticked_blocks }
+import ./meal_sizes { chosen_row, printed_size, size_name }
+import ./menu { Block, ChosenSize, Edition, Mark, Menu, Pick, has_id, in_order, is_blank }
 import ./offers { meal_offers }
 
 // Why a set meal can't offer a dish: it's off the menu, or out of these of the meal's editions.
@@ -37,6 +39,9 @@ fn why_missing(dish: Int, meal: Block, menu: Menu) -> Reason? {
   }
 
   if not has_id(menu.blocks(), dish) { return Reason.removed }
+
+  // The first test is only for speed. A ticked dish is always printed, so it spares working out the
+  // whole edition for every dish of every set meal.
   lacking = Edition.all.filter(edition => {
     not has_ticked_dish(menu, edition, dish)
       and has_id(ticked_blocks(menu, edition), meal.id)
@@ -44,6 +49,71 @@ fn why_missing(dish: Int, meal: Block, menu: Menu) -> Reason? {
   })
 
   if lacking.is_empty() { none } else { Reason.left_out(lacking) }
+}
+
+// Why a chosen size doesn't print.
+pub type Lapse = removed | unnamed | unticked(name: Text)
+
+pub data SizeFlag { dish: Int, lapse: Lapse, editions: List<Edition> }
+
+// The dish and the set meal are both ticked for the edition, and the chosen size doesn't print.
+spec fn goes_unsized(pick: Pick, dish: Block, meal: Block, menu: Menu, edition: Edition) -> Bool {
+  pick.dish == dish.id
+    and pick.size is not :any_size
+    and printed_size(dish, pick.size, edition) is none
+    and ticked_blocks(menu, edition).has(dish)
+    and ticked_blocks(menu, edition).has(meal)
+}
+
+pub fn size_flags(meal: Block, menu: Menu) -> List<SizeFlag> {
+  // A chosen size is never left off unless the owner has been told.
+  claim every pick in meal.picks() {
+    every dish in in_order(menu.courses) {
+      every edition: Edition {
+        if goes_unsized(pick, dish, meal, menu, edition) {
+          result.any(flag => flag.dish == dish.id and flag.editions.has(edition))
+        }
+      }
+    }
+  }
+
+  meal.picks().flat_map(pick => flags_for(pick, meal, menu))
+}
+
+fn flags_for(pick: Pick, meal: Block, menu: Menu) -> List<SizeFlag> {
+  claim every dish in in_order(menu.courses) {
+    every edition: Edition {
+      if goes_unsized(pick, dish, meal, menu, edition) {
+        result.any(flag => flag.dish == dish.id and flag.editions.has(edition))
+      }
+    }
+  }
+
+  if pick.size is :any_size { return [] }
+  menu.blocks().filter_map(dish => size_flag(pick, dish, meal, menu))
+}
+
+fn size_flag(pick: Pick, dish: Block, meal: Block, menu: Menu) -> SizeFlag? {
+  // It names just the editions where that's so.
+  claim every edition: Edition {
+    (result is some(flag) and flag.editions.has(edition))
+      == goes_unsized(pick, dish, meal, menu, edition)
+  }
+
+  claim if result is some(flag) { flag.dish == dish.id and not flag.editions.is_empty() }
+
+  if pick.dish != dish.id or pick.size is :any_size { return none }
+  unsized = Edition.all.filter(edition => printed_size(dish, pick.size, edition) is none)
+  if unsized.is_empty() { return none }
+  (with_dish, with_meal) = (editions_of(dish, menu), editions_of(meal, menu))
+  editions = unsized.filter(edition => with_dish.has(edition) and with_meal.has(edition))
+  if editions.is_empty() { return none }
+  SizeFlag { dish: dish.id, lapse: lapse_of(dish, pick.size), editions }
+}
+
+fn lapse_of(dish: Block, chosen: ChosenSize) -> Lapse {
+  price = chosen_row(dish, chosen) else return :removed
+  if is_blank(price.size) { :unnamed } else { :unticked(size_name(price)) }
 }
 
 // The editions that a set meal is ticked for, but left out of.
@@ -86,32 +156,33 @@ pub fn broken_promises(meal: Block, menu: Menu) -> List<BrokenPromise> {
   promises = menu.marks.filter(mark => mark.kind == :promise and meal.marks.has(mark.id))
   if promises.is_empty() { return [] }
 
-  var beside = List<Block>()
+  var on_offer = List<Block>()
   for at, edition in Edition.all {
     invariant every done in Edition.all[..at] {
-      is_among(meal, ticked_blocks(menu, done), done, beside)
+      has_all_offered(on_offer, meal, ticked_blocks(menu, done), done)
     }
 
     ticked = ticked_blocks(menu, edition)
     if has_id(ticked, meal.id) {
-      beside += ticked.filter(it => meal_offers(meal, it, edition))
+      on_offer += ticked.filter(it => meal_offers(meal, it, edition))
     }
   }
 
   prove every edition: Edition {
-    is_among(meal, ticked_blocks(menu, edition), edition, beside)
+    has_all_offered(on_offer, meal, ticked_blocks(menu, edition), edition)
   }
 
   dishes = meal.picks().map(pick => pick.dish)
-  broken = unmarked(dishes, promises, beside)
+  broken = unmarked(dishes, promises, on_offer)
   prove every id: Int { dishes.has(id) == meal.includes(id) }
 
   broken
 }
 
-spec fn is_among(meal: Block, blocks: [Block], edition: Edition, beside: [Block]) -> Bool {
-  not has_id(blocks, meal.id) or every block in blocks {
-    if meal_offers(meal, block, edition) { beside.any(it => identical(it, block)) }
+// If the meal is one of these ticked blocks, `on_offer` has each of them that it offers.
+spec fn has_all_offered(on_offer: [Block], meal: Block, ticked: [Block], edition: Edition) -> Bool {
+  not has_id(ticked, meal.id) or every block in ticked {
+    if meal_offers(meal, block, edition) { on_offer.any(it => identical(it, block)) }
   }
 }
 
