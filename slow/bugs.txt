@@ -195,8 +195,8 @@ stet prove rules/offers.stet
 
 A flag names every edition
 rules/meal_flags.stet
-- Reason.left_out(lacking)
-+ Reason.left_out(Edition.all)
+- Absence.not_in(lacking)
++ Absence.not_in(Edition.all)
 stet prove rules/meal_flags.stet
 
 A removed course's notes don't reach the shelf

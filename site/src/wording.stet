@@ -1,7 +1,7 @@
 // What the editor calls things.
 import unicode
 import ./layout/page_flags { Place }
-import ./rules/meal_flags { Reason, SizeFlag }
+import ./rules/meal_flags { Absence, MissingSize }
 import ./rules/menu { Block, Course, Edition, Kind, Menu, is_blank }
 import ./rules/price_flags { PriceFlag }
 import ./rules/proofreading { Problem }
@@ -42,8 +42,8 @@ pub fn place_title(place: Place, menu: Menu) -> Text {
 
 pub fn explain(problem: Problem, menu: Menu) -> Text {
   match problem {
-    :missing_dish(flag) => "{title_of(menu, flag.dish)} {where_it_went(flag.reason)}."
-    :missing_size(flag) => explain_size(flag, title_of(menu, flag.dish))
+    :missing_dish(missing) => "{title_of(menu, missing.dish)} {where_it_went(missing.absence)}."
+    :missing_size(missing) => explain_size(missing, title_of(menu, missing.dish))
     :left_out(editions) => "It’s left out of the {all_of(editions)}."
     :broken_promise(broken) => "{title_of(menu, broken.dish)} isn’t marked {broken.mark.meaning}."
     :no_dishes => "It includes no dishes."
@@ -57,11 +57,11 @@ pub fn explain(problem: Problem, menu: Menu) -> Text {
   }
 }
 
-fn explain_size(flag: SizeFlag, dish: Str) -> Text {
-  match flag.lapse {
+fn explain_size(missing: MissingSize, dish: Str) -> Text {
+  match missing.lapse {
     :removed => "The size chosen for {dish} was removed."
     :unnamed => "The size chosen for {dish} has no name."
-    :unticked(name) => "{dish} doesn’t come in “{name}” in the {all_of(flag.editions)}."
+    :unticked(name) => "{dish} doesn’t come in “{name}” in the {all_of(missing.editions)}."
   }
 }
 
@@ -101,10 +101,10 @@ pub fn differences(block: Block) -> List<Text> {
     .map(((what, editions)) => "{what} for {listed(editions)}")
 }
 
-fn where_it_went(reason: Reason) -> Text {
-  match reason {
+fn where_it_went(absence: Absence) -> Text {
+  match absence {
     :removed => "is off the menu"
-    :left_out(editions) =>
+    :not_in(editions) =>
       "isn’t in the {editions.map(edition => edition.name).join(" or ")} edition"
   }
 }

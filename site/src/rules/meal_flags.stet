@@ -6,55 +6,57 @@ import ./menu { Block, ChosenSize, Edition, Mark, Menu, Pick, has_id, in_order, 
 import ./offers { meal_offers }
 
 // Why a set meal can't offer a dish: it's off the menu, or out of these of the meal's editions.
-pub type Reason = removed | left_out(List<Edition>)
+pub type Absence = removed | not_in(List<Edition>)
 
-pub data Flag { dish: Int, reason: Reason }
+pub data MissingDish { dish: Int, absence: Absence }
 
-pub fn flags_on(meal: Block, menu: Menu) -> List<Flag> {
-  claim every flag: Flag {
-    result.has(flag)
-      == (meal.includes(flag.dish) and why_missing(flag.dish, meal, menu) == flag.reason)
+pub fn missing_dishes(meal: Block, menu: Menu) -> List<MissingDish> {
+  claim every missing: MissingDish {
+    result.has(missing)
+      == (meal.includes(missing.dish) and why_missing(missing.dish, meal, menu) == missing.absence)
   }
 
   dishes = meal.picks().map(pick => pick.dish)
-  dishes.filter_map(dish => why_missing(dish, meal, menu).map(reason => Flag { dish, reason }))
+  dishes.filter_map(dish => {
+    why_missing(dish, meal, menu).map(absence => MissingDish { dish, absence })
+  })
 }
 
-fn why_missing(dish: Int, meal: Block, menu: Menu) -> Reason? {
+fn why_missing(dish: Int, meal: Block, menu: Menu) -> Absence? {
   spec is_on_menu = has_id(menu.blocks(), dish)
-  claim (result == Reason.removed) == not is_on_menu
+  claim (result == Absence.removed) == not is_on_menu
 
   // It names just the meal's editions that lack the dish, each once and in order.
   claim every edition: Edition {
     if is_on_menu
         and ticked_blocks(menu, edition) returns ticked
         and printed_blocks(menu, edition) returns printed {
-      (result is some(:left_out(named)) and named.has(edition))
+      (result is some(:not_in(named)) and named.has(edition))
         == (has_id(ticked, meal.id) and not has_id(printed, dish))
     }
   }
 
-  claim if result is some(:left_out(named)) {
+  claim if result is some(:not_in(named)) {
     not named.is_empty() and every at in 1..named.size { Int(named[at - 1]) < Int(named[at]) }
   }
 
-  if not has_id(menu.blocks(), dish) { return Reason.removed }
+  if not has_id(menu.blocks(), dish) { return Absence.removed }
 
-  // The first test is only for speed. A ticked dish is always printed, so it spares working out the
-  // whole edition for every dish of every set meal.
+  // `has_ticked_dish` is only here for speed. A ticked dish is always printed, so the whole edition
+  // needn't be worked out for every dish of every set meal.
   lacking = Edition.all.filter(edition => {
     not has_ticked_dish(menu, edition, dish)
       and has_id(ticked_blocks(menu, edition), meal.id)
       and not has_id(printed_blocks(menu, edition), dish)
   })
 
-  if lacking.is_empty() { none } else { Reason.left_out(lacking) }
+  if lacking.is_empty() { none } else { Absence.not_in(lacking) }
 }
 
 // Why a chosen size doesn't print.
 pub type Lapse = removed | unnamed | unticked(name: Text)
 
-pub data SizeFlag { dish: Int, lapse: Lapse, editions: List<Edition> }
+pub data MissingSize { dish: Int, lapse: Lapse, editions: List<Edition> }
 
 // The dish and the set meal are both ticked for the edition, and the chosen size doesn't print.
 spec fn goes_unsized(pick: Pick, dish: Block, meal: Block, menu: Menu, edition: Edition) -> Bool {
@@ -65,42 +67,42 @@ spec fn goes_unsized(pick: Pick, dish: Block, meal: Block, menu: Menu, edition: 
     and ticked_blocks(menu, edition).has(meal)
 }
 
-pub fn size_flags(meal: Block, menu: Menu) -> List<SizeFlag> {
+pub fn missing_sizes(meal: Block, menu: Menu) -> List<MissingSize> {
   // A chosen size is never left off unless the owner has been told.
   claim every pick in meal.picks() {
     every dish in in_order(menu.courses) {
       every edition: Edition {
         if goes_unsized(pick, dish, meal, menu, edition) {
-          result.any(flag => flag.dish == dish.id and flag.editions.has(edition))
+          result.any(missing => missing.dish == dish.id and missing.editions.has(edition))
         }
       }
     }
   }
 
-  meal.picks().flat_map(pick => flags_for(pick, meal, menu))
+  meal.picks().flat_map(pick => missing_sizes_of(pick, meal, menu))
 }
 
-fn flags_for(pick: Pick, meal: Block, menu: Menu) -> List<SizeFlag> {
+fn missing_sizes_of(pick: Pick, meal: Block, menu: Menu) -> List<MissingSize> {
   claim every dish in in_order(menu.courses) {
     every edition: Edition {
       if goes_unsized(pick, dish, meal, menu, edition) {
-        result.any(flag => flag.dish == dish.id and flag.editions.has(edition))
+        result.any(missing => missing.dish == dish.id and missing.editions.has(edition))
       }
     }
   }
 
   if pick.size is :any_size { return [] }
-  menu.blocks().filter_map(dish => size_flag(pick, dish, meal, menu))
+  menu.blocks().filter_map(dish => missing_size(pick, dish, meal, menu))
 }
 
-fn size_flag(pick: Pick, dish: Block, meal: Block, menu: Menu) -> SizeFlag? {
+fn missing_size(pick: Pick, dish: Block, meal: Block, menu: Menu) -> MissingSize? {
   // It names just the editions where that's so.
   claim every edition: Edition {
-    (result is some(flag) and flag.editions.has(edition))
+    (result is some(missing) and missing.editions.has(edition))
       == goes_unsized(pick, dish, meal, menu, edition)
   }
 
-  claim if result is some(flag) { flag.dish == dish.id and not flag.editions.is_empty() }
+  claim if result is some(missing) { missing.dish == dish.id and not missing.editions.is_empty() }
 
   if pick.dish != dish.id or pick.size is :any_size { return none }
   unsized = Edition.all.filter(edition => printed_size(dish, pick.size, edition) is none)
@@ -108,7 +110,7 @@ fn size_flag(pick: Pick, dish: Block, meal: Block, menu: Menu) -> SizeFlag? {
   (with_dish, with_meal) = (editions_of(dish, menu), editions_of(meal, menu))
   editions = unsized.filter(edition => with_dish.has(edition) and with_meal.has(edition))
   if editions.is_empty() { return none }
-  SizeFlag { dish: dish.id, lapse: lapse_of(dish, pick.size), editions }
+  MissingSize { dish: dish.id, lapse: lapse_of(dish, pick.size), editions }
 }
 
 fn lapse_of(dish: Block, chosen: ChosenSize) -> Lapse {

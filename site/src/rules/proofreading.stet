@@ -1,15 +1,16 @@
 // Finds what the owner would want to know before she prints.
 import ./editions { printed_blocks, ticked_blocks }
 import ./meal_flags {
-  BrokenPromise, Flag, SizeFlag, broken_promises, editions_without, flags_on, size_flags,
+  BrokenPromise, MissingDish, MissingSize, broken_promises, editions_without, missing_dishes,
+  missing_sizes,
 }
 import ./menu { Block, Edition, Menu, has_id, in_order, is_blank }
 import ./offers { meal_offers }
 import ./price_flags { PriceFlag, price_flags }
 
 pub type Problem =
-  | missing_dish(Flag)
-  | missing_size(SizeFlag)
+  | missing_dish(MissingDish)
+  | missing_size(MissingSize)
   | left_out(List<Edition>)
   | broken_promise(BrokenPromise)
   | no_dishes
@@ -50,8 +51,8 @@ spec fn has_price_flags(block: Block, menu: Menu, findings: [Finding]) -> Bool {
 spec fn has_meal_flags(meal: Block, menu: Menu, findings: [Finding]) -> Bool {
   if meal.kind is not :set_meal(_) or meal.is_blank() { return true }
   (block, without) = (meal.id, editions_without(meal, menu))
-  flags_on(meal, menu).all(it => findings.has(Finding { block, problem: :missing_dish(it) }))
-    and size_flags(meal, menu)
+  missing_dishes(meal, menu).all(it => findings.has(Finding { block, problem: :missing_dish(it) }))
+    and missing_sizes(meal, menu)
       .all(it => findings.has(Finding { block, problem: :missing_size(it) }))
     and broken_promises(meal, menu)
       .all(it => findings.has(Finding { block, problem: :broken_promise(it) }))
@@ -63,7 +64,7 @@ fn findings_on(block: Block, menu: Menu) -> List<Finding> {
 
   if not block.is_food() or block.is_blank() { return [] }
   problems = if block.kind is :set_meal(_) { meal_problems(block, menu) } else { [] }
-  (problems + slips_in(block, menu)).map(problem => Finding { block: block.id, problem })
+  (problems + own_problems(block, menu)).map(problem => Finding { block: block.id, problem })
 }
 
 fn without_repeats(findings: [Finding]) -> List<Finding> {
@@ -78,38 +79,29 @@ fn without_repeats(findings: [Finding]) -> List<Finding> {
   kept
 }
 
+// A problem that names editions holds in just those, and any other holds in all.
+spec fn holds_in(problem: Problem, edition: Edition) -> Bool {
+  match problem {
+    :missing_dish(missing) => match missing.absence {
+      :removed => true
+      :not_in(editions) => editions.has(edition)
+    }
+    :missing_size(missing) => missing.editions.has(edition)
+    :left_out(editions) => editions.has(edition)
+    :price(flag) => flag.editions.has(edition)
+    else => true
+  }
+}
+
 // The findings that would show in one edition.
 pub fn findings_in(findings: [Finding], menu: Menu, edition: Edition) -> List<Finding> {
-  // A set meal's flag shows wherever that meal is ticked and the dish is missing, even if the meal
-  // is left out for it.
+  // A flag shows wherever its block is ticked and the problem holds, even if that's a set meal
+  // which is left out for it.
   claim every finding in findings {
-    if finding.problem is :missing_dish(flag) {
+    if finding.problem is not :broken_promise(_) {
       result.has(finding)
-        == (has_id(ticked_blocks(menu, edition), finding.block) and match flag.reason {
-          :removed => true
-          :left_out(editions) => editions.has(edition)
-        })
-    }
-  }
-
-  claim every finding in findings {
-    if finding.problem is :left_out(editions) {
-      result.has(finding)
-        == (has_id(ticked_blocks(menu, edition), finding.block) and editions.has(edition))
-    }
-  }
-
-  claim every finding in findings {
-    if finding.problem is :price(flag) {
-      result.has(finding)
-        == (has_id(ticked_blocks(menu, edition), finding.block) and flag.editions.has(edition))
-    }
-  }
-
-  claim every finding in findings {
-    if finding.problem is :missing_size(flag) {
-      result.has(finding)
-        == (has_id(ticked_blocks(menu, edition), finding.block) and flag.editions.has(edition))
+        == (has_id(ticked_blocks(menu, edition), finding.block)
+          and holds_in(finding.problem, edition))
     }
   }
 
@@ -130,8 +122,8 @@ pub fn findings_in(findings: [Finding], menu: Menu, edition: Edition) -> List<Fi
 
 fn Finding.affects(self, edition: Edition, printed: [Block]) -> Bool {
   match @problem {
-    :missing_dish(flag) if flag.reason is :left_out(editions) => editions.has(edition)
-    :missing_size(flag) => flag.editions.has(edition)
+    :missing_dish(missing) if missing.absence is :not_in(editions) => editions.has(edition)
+    :missing_size(missing) => missing.editions.has(edition)
     :left_out(editions) => editions.has(edition)
     :broken_promise(broken) => printed.any(meal => {
       meal.id == @block
@@ -143,23 +135,24 @@ fn Finding.affects(self, edition: Edition, printed: [Block]) -> Bool {
 }
 
 fn meal_problems(meal: Block, menu: Menu) -> List<Problem> {
-  claim every flag: Flag {
-    result.has(:missing_dish(flag)) == flags_on(meal, menu).has(flag)
+  claim every missing: MissingDish {
+    result.has(:missing_dish(missing)) == missing_dishes(meal, menu).has(missing)
   }
 
-  claim every flag in size_flags(meal, menu) { result.has(:missing_size(flag)) }
+  claim every missing in missing_sizes(meal, menu) { result.has(:missing_size(missing)) }
   claim every broken in broken_promises(meal, menu) { result.has(:broken_promise(broken)) }
   claim editions_without(meal, menu).is_empty()
     or result.has(:left_out(editions_without(meal, menu)))
 
-  var problems = flags_on(meal, menu).map(flag => Problem.missing_dish(flag))
-  problems += size_flags(meal, menu).map(flag => Problem.missing_size(flag))
+  var problems = missing_dishes(meal, menu).map(missing => Problem.missing_dish(missing))
+  problems += missing_sizes(meal, menu).map(missing => Problem.missing_size(missing))
   editions = editions_without(meal, menu)
   if not editions.is_empty() { problems.push(:left_out(editions)) }
   problems + broken_promises(meal, menu).map(broken => Problem.broken_promise(broken))
 }
 
-fn slips_in(block: Block, menu: Menu) -> List<Problem> {
+// What's wrong with a block by itself, whatever else is on the menu.
+fn own_problems(block: Block, menu: Menu) -> List<Problem> {
   claim every problem in result { problem is not :missing_dish(_) }
   claim every flag in price_flags(block, menu) { result.has(:price(flag)) }
 

@@ -16,8 +16,8 @@ test "a set meal that's left out keeps its other flags, which count wherever it'
   (menu.courses[1].blocks[2].editions, menu.courses[1].blocks[2].prices) = (Set.of(Edition.all), [])
   findings = proofread(menu)
   expect findings.map(finding => finding.problem) == [
-    :missing_dish(Flag { dish: 12, reason: :left_out([:dinner, :takeout]) }),
-    :missing_dish(Flag { dish: 13, reason: :left_out([:takeout]) }),
+    :missing_dish(MissingDish { dish: 12, absence: :not_in([:dinner, :takeout]) }),
+    :missing_dish(MissingDish { dish: 13, absence: :not_in([:takeout]) }),
     :left_out([:takeout]),
     :price(PriceFlag { slip: :no_price, editions: Edition.all, is_everywhere: true }),
   ]

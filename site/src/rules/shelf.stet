@@ -1,5 +1,5 @@
 // Takes blocks off the menu, and keeps them on a shelf in case they come back another week.
-import ./meal_flags { Flag, flags_on }
+import ./meal_flags { MissingDish, missing_dishes }
 import ./menu {
   Block, Course, Menu, Shelved, differ_only_by, has_dish, has_distinct_ids, in_order, split_around,
 }
@@ -20,8 +20,9 @@ spec fn is_from(shelved: Shelved, course: Course) -> Bool {
 
 spec fn flags_its_set_meals(dish: Int, menu: Menu) -> Bool {
   every meal in in_order(menu.courses) {
-    if meal.parts().any(part => has_dish(part, dish)) and flags_on(meal, menu) returns flags {
-      flags.any(flag => flag.dish == dish and flag.reason is :removed)
+    if meal.parts().any(part => has_dish(part, dish))
+        and missing_dishes(meal, menu) returns missing {
+      missing.any(it => it.dish == dish and it.absence is :removed)
     }
   }
 }

@@ -5,15 +5,15 @@ import ./editing {
 }
 import ./editions { printed_blocks }
 import ./fixtures { dish, only, outline, small_menu }
-import ./meal_flags { Reason }
+import ./meal_flags { Absence }
 import ./menu { Edition }
 import ./offers { offered }
 import ./saving { read_menu }
 
 fn duo(menu: Menu) -> Block { menu.block(23) else panic("the set meal has gone") }
 
-fn duo_flags(menu: Menu) -> List<(Int, Reason)> {
-  flags_on(duo(menu), menu).map(flag => (flag.dish, flag.reason))
+fn duo_flags(menu: Menu) -> List<(Int, Absence)> {
+  missing_dishes(duo(menu), menu).map(it => (it.dish, it.absence))
 }
 
 fn duo_at_lunch(menu: Menu) -> List<Text> {
@@ -42,7 +42,7 @@ test "the flag stays when the dish is deleted for good" {
 test "a dish is flagged in each edition that has the set meal without it" {
   var menu = small_menu()
   menu.courses[1].blocks[2].editions = only([:dinner, :takeout])
-  expect duo_flags(menu) == [(12, :left_out([:dinner, :takeout])), (13, :left_out([:takeout]))]
+  expect duo_flags(menu) == [(12, :not_in([:dinner, :takeout])), (13, :not_in([:takeout]))]
 }
 
 test "removing a course shelves its dishes, and putting one back brings the course too" {

@@ -13,9 +13,9 @@ pub view BlockFlags(block: Int) {
     <p class="flag">
       <Icon name={icons.flag}/>
       <span>{explain(finding.problem, store.menu)}</span>
-      if finding.problem is :missing_dish(flag)
-          and store.menu.shelf.any(it => it.block.id == flag.dish) {
-        <button key={flag.dish} class="link" on.click={commands.put_back(flag.dish)}>
+      if finding.problem is :missing_dish(missing)
+          and store.menu.shelf.any(it => it.block.id == missing.dish) {
+        <button key={missing.dish} class="link" on.click={commands.put_back(missing.dish)}>
           "Put it back"
         </button>
       }

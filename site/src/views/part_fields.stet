@@ -2,7 +2,7 @@
 import text_search
 import widgets/combobox { MultiSelect, Option }
 import ../rules/meal_editing { choose_size, set_part }
-import ../rules/meal_flags { flags_on }
+import ../rules/meal_flags { missing_dishes }
 import ../rules/meal_sizes { chosen_name, named_sizes }
 import ../rules/menu { Block, Part, Pick }
 import ../store
@@ -26,7 +26,7 @@ view PartField(meal: Block, at: Size) {
   live picks: Part = meal.parts_in_form().get(at) else []
   live picked =
     @picks.map(pick => Option { value: "{pick.dish}", label: title_of(store.menu, pick.dish) })
-  live missing = flags_on(meal, store.menu).map(flag => "{flag.dish}")
+  live missing = missing_dishes(meal, store.menu).map(it => "{it.dish}")
   live options = store.menu.blocks()
     .filter(block => block.kind is :dish and text_search.contains(block.name, @query))
     .map(block => Option { value: "{block.id}", label: block_title(block) })
