@@ -54,9 +54,9 @@ layout/sheet.stet
 stet test layout
 
 A block that covers only the legend isn't flagged
-layout/compose.stet
-- column.bottom <= @sheet.foot_top()
-+ column.bottom <= @sheet.foot_top() + @sheet.foot.height
+layout/page_flags.stet
+- column.bottom <= layout.sheet.foot_top()
++ column.bottom <= layout.sheet.foot_top() + layout.sheet.foot.height
 stet test layout
 
 A long name runs into its prices
@@ -260,10 +260,10 @@ rules/marks.stet
 stet prove rules/marks.stet
 
 A column that's exactly full is flagged
-layout/compose.stet
-- column.bottom <= @sheet.foot_top()
-+ column.bottom < @sheet.foot_top()
-stet prove layout/compose.stet
+layout/page_flags.stet
+- column.bottom <= layout.sheet.foot_top()
++ column.bottom < layout.sheet.foot_top()
+stet prove layout/page_flags.stet
 
 A set meal prints if any one of its parts has a dish
 rules/editions.stet

@@ -4,7 +4,6 @@ import ../rules/balance {
 }
 import ../rules/editions { legend, printed_blocks, printed_courses }
 import ../rules/menu { Course, Edition, Menu, in_order }
-import ../rules/proofreading { Finding }
 import ./columns { Column, bodies_in, is_stacked, stack_columns }
 import ./drawing { Cut, Drawing }
 import ./sheet { Sheet, draws_legend, room_of }
@@ -107,31 +106,6 @@ pub fn Layout.columns_on(self, page: Int) -> [Column] {
 pub fn Layout.page_of(self, block: Int) -> Int? {
   (try @columns.find_where(column => column.entries.any(entry => entry.block == block)))
     / @sheet.column_count
-}
-
-// A block is never split, so one that's taller than any column runs past the end of it.
-pub fn Layout.findings(self) -> List<Finding> {
-  claim every column in @columns {
-    if column.bottom > @sheet.foot_top() and column.entries is [entry] {
-      result.has(Finding { block: entry.block, problem: :too_tall })
-    }
-  }
-
-  // Nothing is flagged in a column that fits.
-  claim every finding in result {
-    @columns.any(
-      column => column.bottom > @sheet.foot_top()
-        and column.entries.any(entry => entry.block == finding.block)
-    )
-  }
-
-  @columns.filter_map(column => {
-    if column.bottom <= @sheet.foot_top() { return none }
-    some(Finding {
-      block: (try column.entries.max_by(entry => entry.body.height)).block,
-      problem: :too_tall,
-    })
-  })
 }
 
 // The largest type that takes no more pages than the smallest would, and cuts no other words.

@@ -7,6 +7,7 @@ import ../rules/fixtures { dish }
 import ../rules/menu { Block, Pick, Price }
 import ../sample { sample_menu }
 import ./drawing { Drawing, Role, Run }
+import ./page_flags { PageFlag, flagged_blocks, too_tall_flags }
 import ./random_menus {
   Amount, Serving, priced_by_edition, random_menu, repriced, with_chosen_sizes,
 }
@@ -200,7 +201,7 @@ fn expect_rules_kept(menu: Menu, edition: Edition) {
     }
   }
 
-  expect layout.findings().map(finding => finding.block)
+  expect flagged_blocks(too_tall_flags(layout))
     == entries.filter(it => it.top + it.body.height > sheet.foot_top()).map(it => it.block)
 
   codes = texts(entries.flat_map(entry => entry.body.runs), :mark)
@@ -270,7 +271,7 @@ fn with_long_tomato(sentences: Size) -> Menu {
 
 test "a dish that only fits a later page goes to the second, with all that follows it" {
   layout = compose(with_long_tomato(6), :lunch)
-  expect layout.findings() == []
+  expect too_tall_flags(layout) == []
   expect layout.columns_on(0).map(column => column.entries.map(it => it.block)) == [[21], []]
   expect layout.page_of(22) == 1
   expect layout.columns.flat_map(column => column.entries.map(it => it.block))
@@ -279,7 +280,7 @@ test "a dish that only fits a later page goes to the second, with all that follo
 
 test "a dish that fits no page has a column to itself, runs over and is flagged" {
   layout = compose(with_long_tomato(20), :lunch)
-  expect layout.findings() == [Finding { block: 22, problem: :too_tall }]
+  expect too_tall_flags(layout) == [PageFlag { place: :block(22), problem: :too_tall }]
   expect layout.columns.any(column => column.entries.map(it => it.block) == [22])
 }
 
@@ -303,7 +304,7 @@ fn expect_largest_type(menu: Menu) {
     + [layout.sheet.masthead, layout.sheet.foot]
   has_savings = drawings.any(it => it.height_saved > 0)
   expect layout.page_count() == counted or (has_savings and layout.page_count() < counted)
-  expect layout.findings() == []
+  expect too_tall_flags(layout) == []
 }
 
 test "the type is the largest that needs no more pages than the smallest, and cuts no more words" (
@@ -347,7 +348,7 @@ test "a block that only fits a later page is on the second, wherever on the firs
   blocks.insert(before, Block { id: 99, kind: :note, description: "Line\n".repeat(54) })
   menu = Menu { title: "Café", courses: [Course { id: 0, blocks }], next_id: 100 }
   layout = compose(set_up(menu, Setup { columns, text_size: :medium }), :lunch)
-  expect layout.page_of(99) == 1 and layout.findings() == []
+  expect layout.page_of(99) == 1 and too_tall_flags(layout) == []
   expect not layout.columns_on(layout.page_count() - 1)[0].entries.is_empty()
 }
 

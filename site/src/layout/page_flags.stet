@@ -1,4 +1,4 @@
-// The flags on an edition's pages, some of which are about no block.
+// The flags on an edition's pages: what proofreading found, and what's too tall or too wide there.
 import ../rules/menu { Menu }
 import ../rules/proofreading { Finding, Problem }
 import ./compose { Layout }
@@ -9,22 +9,42 @@ pub type Place = block(Int) | heading(Int) | masthead | legend | footer
 
 pub data PageFlag { place: Place, problem: Problem }
 
-// `proofread` has what was found in this edition before it was laid out.
-pub fn page_flags(layout: Layout, menu: Menu, proofread: [Finding]) -> List<PageFlag> {
-  on_blocks = (proofread + layout.findings()).map(it => PageFlag {
-    place: :block(it.block),
-    problem: it.problem,
-  })
-
-  on_blocks + cut_words(layout, menu)
+// `findings` has what proofreading found in this edition, before it was laid out.
+pub fn page_flags(layout: Layout, menu: Menu, findings: [Finding]) -> List<PageFlag> {
+  findings.map(it => PageFlag { place: :block(it.block), problem: it.problem })
+    + too_tall_flags(layout)
+    + too_wide_flags(layout, menu)
 }
 
 pub fn flagged_blocks(flags: [PageFlag]) -> List<Int> {
   flags.filter_map(flag => if flag.place is :block(id) { some(id) } else { none })
 }
 
+// A block is never split, so one that's taller than any column runs past the end of it.
+pub fn too_tall_flags(layout: Layout) -> List<PageFlag> {
+  claim every column in layout.columns {
+    if column.bottom > layout.sheet.foot_top() and column.entries is [entry] {
+      result.has(PageFlag { place: :block(entry.block), problem: :too_tall })
+    }
+  }
+
+  // Nothing is flagged in a column that fits.
+  claim every flag in result {
+    layout.columns.any(
+      column => column.bottom > layout.sheet.foot_top()
+        and column.entries.any(entry => flag.place == :block(entry.block))
+    )
+  }
+
+  layout.columns.filter_map(column => {
+    if column.bottom <= layout.sheet.foot_top() { return none }
+    tallest = try column.entries.max_by(entry => entry.body.height)
+    some(PageFlag { place: :block(tallest.block), problem: :too_tall })
+  })
+}
+
 // A word is flagged once in each place, however often it's cut there.
-fn cut_words(layout: Layout, menu: Menu) -> List<PageFlag> {
+fn too_wide_flags(layout: Layout, menu: Menu) -> List<PageFlag> {
   var flags = Set<PageFlag>()
   for cut in layout.sheet.masthead.cuts { flags.add(across_page(:masthead, cut)) }
   for column in layout.columns {

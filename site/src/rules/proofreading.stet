@@ -20,6 +20,7 @@ pub type Problem =
   | wider_than_column(word: Text)
   | wider_than_page(word: Text)
 
+// A problem that's in the menu itself. On an edition's pages, every problem is a `PageFlag`.
 pub data Finding { block: Int, problem: Problem }
 
 // Finds all but what's too tall or too wide, which depends on an edition's layout.
