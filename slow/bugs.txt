@@ -435,13 +435,13 @@ stet test layout
 
 A long word in a heading isn't counted by Fit the page
 layout/compose.stet
-- piece.lead.cuts + piece.body.cuts
-+ piece.body.cuts
+- piece.lead.cut_words + piece.body.cut_words
++ piece.body.cut_words
 stet test layout
 
 A long word in the foot isn't counted by Fit the page
 layout/compose.stet
-- in_columns + sheet.foot.cuts
+- in_columns + sheet.foot.cut_words
 + in_columns
 stet test layout
 

@@ -1,11 +1,11 @@
 // Lays an edition out on pages: it picks the size of the type, and then fills the columns.
 import ../rules/balance {
-  Slot, Span, can_fit, column_ends, cut, fits, is_best_cut, may_take, start_of,
+  Slot, Span, are_best_breaks, can_fit, column_ends, deal_out, fits, may_take, start_of,
 }
 import ../rules/editions { legend, printed_blocks, printed_courses }
 import ../rules/menu { Course, Edition, Menu, in_order }
 import ./columns { Column, bodies_in, is_stacked, stack_columns }
-import ./drawing { Cut, Drawing }
+import ./drawing { CutWord, Drawing }
 import ./sheet { Sheet, draws_legend, room_of }
 import ./strip { Piece, are_whole, height_of, spans_of, strip }
 
@@ -20,8 +20,8 @@ const endless_width = 100_000.0
 
 pub data Layout { edition: Edition, sheet: Sheet, columns: List<Column> }
 
-// The columns are these pieces, cut at `ends`.
-spec fn is_cut_at(ends: [Int], pieces: [Piece], layout: Layout) -> Bool {
+// The columns are these pieces, divided at `ends`.
+spec fn has_breaks_at(ends: [Int], pieces: [Piece], layout: Layout) -> Bool {
   layout.columns.size == ends.size and every at, column in layout.columns {
     from = start_of(at, ends)
     0 <= from <= ends[at] <= pieces.size
@@ -44,7 +44,7 @@ pub fn compose(menu: Menu, edition: Edition) -> Layout {
     are_whole(bodies_in(result.columns), printed, menu, edition, printed)
   }
 
-  // The columns are the edition's strip, cut at the best breaks.
+  // The columns are the edition's strip, divided at the best breaks.
   claim if strip(
     printed_courses(menu, edition),
     menu,
@@ -54,7 +54,7 @@ pub fn compose(menu: Menu, edition: Edition) -> Layout {
       and spans_of(whole) returns measured
       and slots_for(measured, result.sheet) returns slots {
     any ends: List<Int> {
-      is_best_cut(measured, slots, ends) and is_cut_at(ends, whole, result)
+      are_best_breaks(measured, slots, ends) and has_breaks_at(ends, whole, result)
     }
   }
 
@@ -77,7 +77,7 @@ pub fn compose(menu: Menu, edition: Edition) -> Layout {
   pieces = strip(courses, menu, edition, sheet.column_width())
   spans = spans_of(pieces)
   ends = best_breaks(spans, sheet)
-  shares = cut(pieces, ends)
+  shares = deal_out(pieces, ends)
   prove every at, share in shares { fits_if_it_can(height_of(share), sheet, at) }
   Layout { edition, columns: stack_columns(shares, sheet), sheet }
 }
@@ -127,7 +127,7 @@ fn best_zoom(courses: [Course], menu: Menu, edition: Edition) -> Int {
     pages_needed(least_spans(unbroken, sheet.column_width()), sheet) <= least.pages
       and try_out(sheet, courses, menu, edition) is some(trial)
       and trial.pages <= least.pages
-      and trial.cuts.all(it => least.cuts.has(it))
+      and trial.cut_words.all(it => least.cut_words.has(it))
   }) else text_size.least
 }
 
@@ -151,7 +151,7 @@ fn least_spans(unbroken: [Piece], width: F64) -> List<Span> {
 }
 
 // What comes of setting an edition in one size of type.
-data Trial { pages: Int, cuts: Set<Cut> }
+data Trial { pages: Int, cut_words: Set<CutWord> }
 
 // This is none if the type is too large for the columns.
 fn try_out(sheet: Sheet, courses: [Course], menu: Menu, edition: Edition) -> Trial? {
@@ -159,10 +159,10 @@ fn try_out(sheet: Sheet, courses: [Course], menu: Menu, edition: Edition) -> Tri
   pieces = strip(courses, menu, edition, sheet.column_width())
   (page, spans) = without_savings(sheet, pieces)
   if spans.any(span => span.bottom - span.top > page.room(0)) { return none }
-  in_columns = pieces.flat_map(piece => piece.lead.cuts + piece.body.cuts)
+  in_columns = pieces.flat_map(piece => piece.lead.cut_words + piece.body.cut_words)
   Trial {
     pages: pages_needed(spans, page),
-    cuts: Set.of(sheet.masthead.cuts + in_columns + sheet.foot.cuts),
+    cut_words: Set.of(sheet.masthead.cut_words + in_columns + sheet.foot.cut_words),
   }
 }
 

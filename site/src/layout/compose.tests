@@ -294,7 +294,7 @@ fn expect_largest_type(menu: Menu) {
     it => it is some(trial)
       and trials[0] is some(least)
       and trial.pages <= least.pages
-      and trial.cuts == least.cuts
+      and trial.cut_words == least.cut_words
   ) else 0
   layout = compose(menu, :lunch)
   expect layout.sheet.zoom == zooms[best]

@@ -27,12 +27,12 @@ pub type Stroke = rule | leader
 pub data Line { stroke: Stroke, from: F64, to: F64, y: F64 }
 
 // A word, as it was typed, that was too wide for any line and had to be cut.
-pub data Cut { word: Text, role: Role }
+pub data CutWord { word: Text, role: Role }
 
 pub data Drawing {
   runs: List<Run> = [],
   lines: List<Line> = [],
-  cuts: List<Cut> = [],
+  cut_words: List<CutWord> = [],
   height: Int = 0,
   // How much taller it would be if each word that's too long for its line were simply cut there.
   height_saved: Int = 0,
@@ -64,7 +64,7 @@ pub fn Drawing.add(edit self, other: Drawing, indent: F64 = 0.0) {
     @lines.push(Line { ..line, from: line.from + indent, to: line.to + indent, y: line.y + top })
   }
 
-  @cuts.extend(other.cuts)
+  @cut_words.extend(other.cut_words)
   @height += other.height
   @height_saved += other.height_saved
 }

@@ -103,7 +103,7 @@ fn under_name(all: [Word], room: F64, width: F64, hang: F64 = 0.0) -> Drawing {
   claim drawn(result.runs) == spelled(all)
 
   narrow = paragraph(all, room, hang: hang)
-  if narrow.cuts.is_empty() or room == width {
+  if narrow.cut_words.is_empty() or room == width {
     narrow
   } else {
     paragraph(all, width, hang: hang).in_place_of(narrow)
@@ -168,7 +168,7 @@ fn name_and_prices(name: [Word], prices: Drawing, room: F64, width: F64) -> Draw
   first_price = prices.runs.first() else return paragraph(name, width)
   if room < least_room_for_name { return paragraph(name, width).above(prices) }
   var drawing = paragraph(name, room)
-  if not drawing.cuts.is_empty() {
+  if not drawing.cut_words.is_empty() {
     return paragraph(name, width).above(prices).in_place_of(drawing)
   }
 

@@ -2,7 +2,7 @@
 import ../rules/menu { Menu }
 import ../rules/proofreading { Finding, Problem }
 import ./compose { Layout }
-import ./drawing { Cut }
+import ./drawing { CutWord }
 
 // A heading has its course's id. The masthead has the café's name, the tagline and the hours.
 pub type Place = block(Int) | heading(Int) | masthead | legend | footer
@@ -46,26 +46,26 @@ pub fn too_tall_flags(layout: Layout) -> List<PageFlag> {
 // A word is flagged once in each place, however often it's cut there.
 fn too_wide_flags(layout: Layout, menu: Menu) -> List<PageFlag> {
   var flags = Set<PageFlag>()
-  for cut in layout.sheet.masthead.cuts { flags.add(across_page(:masthead, cut)) }
+  for cut in layout.sheet.masthead.cut_words { flags.add(across_page(:masthead, cut)) }
   for column in layout.columns {
     for entry in column.entries {
-      for cut in entry.lead.cuts { flags.add(in_column(heading_over(entry.block, menu), cut)) }
-      for cut in entry.body.cuts { flags.add(in_column(:block(entry.block), cut)) }
+      for cut in entry.lead.cut_words { flags.add(in_column(heading_over(entry.block, menu), cut)) }
+      for cut in entry.body.cut_words { flags.add(in_column(:block(entry.block), cut)) }
     }
   }
 
-  for cut in layout.sheet.foot.cuts {
+  for cut in layout.sheet.foot.cut_words {
     flags.add(across_page(if cut.role == :footer { :footer } else { :legend }, cut))
   }
 
   flags.keys()
 }
 
-fn in_column(place: Place, cut: Cut) -> PageFlag {
+fn in_column(place: Place, cut: CutWord) -> PageFlag {
   PageFlag { place, problem: :wider_than_column(cut.word) }
 }
 
-fn across_page(place: Place, cut: Cut) -> PageFlag {
+fn across_page(place: Place, cut: CutWord) -> PageFlag {
   PageFlag { place, problem: :wider_than_page(cut.word) }
 }
 

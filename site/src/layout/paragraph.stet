@@ -1,6 +1,6 @@
 // Breaks words into lines.
 import unicode
-import ./drawing { Cut, Drawing, Letter, Role, Run, drawn, letters }
+import ./drawing { CutWord, Drawing, Letter, Role, Run, drawn, letters }
 import ./fonts { Font }
 import ./line_breaks { has_unspaced_script, may_break }
 
@@ -73,7 +73,7 @@ pub fn paragraph(
 ) -> Drawing {
   claim drawn(result.runs) == spelled(all)
 
-  var parts = List<Word>(), cuts = List<Cut>(), has_long_word = false
+  var parts = List<Word>(), cut_words = List<CutWord>(), has_long_word = false
   for word in all {
     if word.width() <= width - hang {
       parts.push(word)
@@ -83,14 +83,14 @@ pub fn paragraph(
     (split, is_cut) = split_to_fit(word, width - hang, width)
     parts += split
     if is_cut {
-      cuts.push(Cut { word: word.typed else word.text, role: word.role })
+      cut_words.push(CutWord { word: word.typed else word.text, role: word.role })
     }
 
     if not has_unspaced_script(word.text) { has_long_word = true }
   }
 
   lines = wrap(parts, width, width - hang)
-  var drawing = Drawing { cuts }
+  var drawing = Drawing { cut_words }
   for at, line in lines {
     invariant drawn(drawing.runs) == lines[..at].flat_map(it => spelled(it))
 

@@ -44,7 +44,7 @@ test "no letter is lost, and none runs past the edge" (text: Text, extra_width: 
 }
 
 fn cut_words(text: Str, width: F64) -> List<Text> {
-  paragraph(typed(text), width).cuts.map(it => it.word)
+  paragraph(typed(text), width).cut_words.map(it => it.word)
 }
 
 test "a word breaks after a hyphen only if it's too long for any line" {
@@ -59,7 +59,7 @@ test "an indent gives way to a word that fits the whole width" {
   drawing = paragraph(typed("chowder or chowder"), 48.0, hang: 12.0)
   expect drawing.runs.map(run => (run.x, run.text))
     == [(0.0, "chowder"), (12.0, "or"), (6.0, "chowder")]
-  expect drawing.cuts == []
+  expect drawing.cut_words == []
 }
 
 // These letters are 10 points wide.

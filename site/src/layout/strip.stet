@@ -106,7 +106,7 @@ pub fn spans_of(pieces: [Piece]) -> List<Span> {
   claim result.size == pieces.size
   claim every at, span in result { span.penalty == pieces[at].penalty }
 
-  // They measure every column that could be cut from the strip.
+  // They measure every column that could be taken from the strip.
   claim every end in 1..=pieces.size {
     every from in 0..end {
       result[end - 1].bottom - result[from].top == height_of(pieces[from..end])

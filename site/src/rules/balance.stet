@@ -1,18 +1,19 @@
-// Picks the column breaks. The menu is first set as one long strip, and this chooses where to cut.
+// Picks the column breaks. The menu is first set as one long strip, which this divides.
 
 part proofs/balance
 
-// A part of the strip that can't be cut. `top` is where a column that began with it would start,
-// which allows for the headings that it would have to repeat. `penalty` counts against such a cut.
+// A stretch of the strip with no break in it. `top` is where a column that began with it would
+// start, which allows for the headings that it would have to repeat. `penalty` counts against a
+// break there.
 pub data Span { top: Int, bottom: Int, penalty: Int = 0 }
 
-// `target` is the height that the column would have if the strip could be cut anywhere. With a
+// `target` is the height that the column would have if the strip could break anywhere. With a
 // `limit`, it may only take the spans before that one.
 pub data Slot { room: Int, target: Int, limit: Size? = none }
 
 fn Slot.latest_end(self, from: Int, count: Int) -> Int { max(from, min(count, @limit else count)) }
 
-// A way to cut the strip. Each column takes the spans up to its entry in `ends`.
+// A way to divide the strip. Each column takes the spans up to its entry in `ends`.
 data Plan { ends: List<Int>, crowding: Int, overflow: Int, unevenness: Int }
 
 // A column keeps to its limit, and is only empty if the spans that it may take have run out.
@@ -23,10 +24,10 @@ pub spec fn may_take(slot: Slot, from: Int, end: Int, count: Int) -> Bool {
 }
 
 // Whether `ends` deals out the spans `from..count` to these slots.
-spec fn is_cut(from: Int, count: Int, slots: [Slot], ends: [Int]) -> Bool {
+spec fn are_breaks(from: Int, count: Int, slots: [Slot], ends: [Int]) -> Bool {
   end = ends.first() else return from == count
   slot = slots.first() else return false
-  may_take(slot, from, end, count) and is_cut(end, count, slots[1..], ends[1..])
+  may_take(slot, from, end, count) and are_breaks(end, count, slots[1..], ends[1..])
 }
 
 // How far the columns with several spans run past their room, then how far all of them do, and then
@@ -51,9 +52,9 @@ spec fn column_badness(spans: [Span], slot: Slot, from: Int, end: Int) -> (Int, 
   (crowding, overflow, (height - slot.target) * (height - slot.target) + penalty)
 }
 
-pub spec fn is_best_cut(spans: [Span], slots: [Slot], ends: [Int]) -> Bool {
-  ends.size == slots.size and is_cut(0, spans.size, slots, ends) and every other: List<Int> {
-    if other.size == slots.size and is_cut(0, spans.size, slots, other) {
+pub spec fn are_best_breaks(spans: [Span], slots: [Slot], ends: [Int]) -> Bool {
+  ends.size == slots.size and are_breaks(0, spans.size, slots, ends) and every other: List<Int> {
+    if other.size == slots.size and are_breaks(0, spans.size, slots, other) {
       badness(spans, slots, 0, ends) <= badness(spans, slots, 0, other)
     }
   }
@@ -64,7 +65,7 @@ pub spec fn fits(spans: [Span], from: Int, end: Int, room: Int) -> Bool {
   not (0 <= from < end - 1 < spans.size) or spans[end - 1].bottom - spans[from].top <= room
 }
 
-// There's a way to cut the spans from `from` on, in which every column fits.
+// There's a way to divide the spans from `from` on, in which every column fits.
 pub spec fn can_fit(spans: [Span], slots: [Slot], from: Int) -> Bool {
   if from == spans.size { return true }
   slot = slots.first() else return false
@@ -82,15 +83,15 @@ pub spec fn start_of(column: Int, ends: [Int]) -> Int { ends.get(column - 1) els
 pub fn column_ends(spans: [Span], slots: [Slot]) -> List<Int> {
   require slots.last() is some(last) and last.limit is none
   claim result.size == slots.size and start_of(result.size, result) == spans.size by {
-    cut_column_is_allowed(0, spans.size, slots, result, result.size - 1)
+    each_column_is_allowed(0, spans.size, slots, result, result.size - 1)
   }
 
   claim every at, end in result { may_take(slots[at], start_of(at, result), end, spans.size) } by {
-    cut_column_is_allowed(0, spans.size, slots, result, at)
+    each_column_is_allowed(0, spans.size, slots, result, at)
   }
 
-  // There's no better way to cut the strip.
-  claim is_best_cut(spans, slots, result)
+  // There's no better way to divide the strip.
+  claim are_best_breaks(spans, slots, result)
 
   // If there's any way for every column to fit, then they all do.
   claim every at, end in result {
@@ -123,10 +124,10 @@ fn best_plans(spans: [Span], slots: [Slot]) -> List<Plan> {
 
 spec fn is_best(plan: Plan, spans: [Span], slots: [Slot], from: Int) -> Bool {
   plan.ends.size == slots.size
-    and is_cut(from, spans.size, slots, plan.ends)
+    and are_breaks(from, spans.size, slots, plan.ends)
     and (plan.crowding, plan.overflow, plan.unevenness) == badness(spans, slots, from, plan.ends)
     and every other: List<Int> {
-      if other.size == slots.size and is_cut(from, spans.size, slots, other) {
+      if other.size == slots.size and are_breaks(from, spans.size, slots, other) {
         (plan.crowding, plan.overflow, plan.unevenness) <= badness(spans, slots, from, other)
       }
     }
@@ -161,7 +162,7 @@ fn best_plan(spans: [Span], slots: [Slot], from: Int, rests: [Plan]) -> Plan {
 
   plan = after_column(rests[best_end], spans, slots[0], from, best_end)
 
-  // Any other cut is a first column that was tried, and then a rest that's no better than `rests`.
+  // Any other plan is a first column that was tried, and then a rest that's no better than `rests`.
   prove plan.ends[1..] == rests[best_end].ends and least == badness(spans, slots, from, plan.ends)
   plan
 }
@@ -196,7 +197,7 @@ fn cost(rest: Plan, spans: [Span], slot: Slot, from: Int, end: Int) -> (Int, Int
 }
 
 // Deals the items out to their columns.
-pub fn cut<T: Copy + Equal>(items: [T], ends: [Int]) -> List<List<T>> {
+pub fn deal_out<T: Copy + Equal>(items: [T], ends: [Int]) -> List<List<T>> {
   proved require start_of(ends.size, ends) == items.size
   proved require every at, end in ends { 0 <= start_of(at, ends) <= end <= items.size }
   claim result.size == ends.size

@@ -31,7 +31,7 @@ test "fitting the page matters more than being even" {
   expect column_ends(strip([20, 20, 20, 20]), slots) == [1, 4]
 }
 
-test "a penalty moves a cut, if another is nearly as even" {
+test "a penalty moves a break, if another is nearly as even" {
   var spans = strip([45, 5, 50])
   spans[2].penalty = 49
   expect column_ends(spans, equal_slots(2, 50)) == [2, 3]
