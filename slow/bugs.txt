@@ -4,7 +4,7 @@
 # checks that were added for them.
 
 Every column has the same target, whatever its room
-layout/compose.stet
+layout/paging.stet
 - length * room / rooms.sum()
 + length / rooms.size
 stet test layout/compose.tests
@@ -284,10 +284,10 @@ rules/meal_flags.stet
 stet prove rules/meal_flags.stet
 
 A block that just fits a later page stays on the first
-layout/compose.stet
+layout/paging.stet
 - span.top <= later_room
 + span.top < later_room
-stet prove layout/compose.stet
+stet prove layout/paging.stet
 
 A warning is flagged like a promise
 rules/meal_flags.stet
@@ -434,19 +434,19 @@ layout/entries.stet
 stet test layout
 
 A long word in a heading isn't counted by Fit the page
-layout/compose.stet
+layout/type_size.stet
 - piece.lead.cut_words + piece.body.cut_words
 + piece.body.cut_words
 stet test layout
 
 A long word in the foot isn't counted by Fit the page
-layout/compose.stet
+layout/type_size.stet
 - in_columns + sheet.foot.cut_words
 + in_columns
 stet test layout
 
 A long word that's kept whole enlarges the type
-layout/compose.stet
+layout/type_size.stet
 - drawing.height + drawing.height_saved
 + drawing.height
 stet test layout

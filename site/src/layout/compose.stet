@@ -1,22 +1,12 @@
 // Lays an edition out on pages: it picks the size of the type, and then fills the columns.
-import ../rules/balance {
-  Slot, Span, are_best_breaks, can_fit, column_ends, deal_out, fits, may_take, start_of,
-}
+import ../rules/balance { Span, are_best_breaks, column_ends, deal_out, start_of }
 import ../rules/editions { legend, printed_blocks, printed_courses }
-import ../rules/menu { Course, Edition, Menu, in_order }
+import ../rules/menu { Edition, Menu, in_order }
 import ./columns { Column, bodies_in, is_stacked, stack_columns }
-import ./drawing { CutWord, Drawing }
+import ./paging { slots_for }
 import ./sheet { Sheet, draws_legend, room_of }
 import ./strip { Piece, are_whole, height_of, spans_of, strip }
-
-part proofs/compose
-
-const zoom_step = 3
-
-// Type isn't enlarged if that would leave columns narrower than this, where names break badly.
-const comfortable_width = 160.0
-
-const endless_width = 100_000.0
+import ./type_size { best_zoom }
 
 pub data Layout { edition: Edition, sheet: Sheet, columns: List<Column> }
 
@@ -106,161 +96,4 @@ pub fn Layout.columns_on(self, page: Int) -> [Column] {
 pub fn Layout.page_of(self, block: Int) -> Int? {
   (try @columns.find_where(column => column.entries.any(entry => entry.block == block)))
     / @sheet.column_count
-}
-
-// The largest type that takes no more pages than the smallest would, and cuts no other words.
-fn best_zoom(courses: [Course], menu: Menu, edition: Edition) -> Int {
-  text_size = menu.setup(edition).text_size
-  larger = List.filled_by(
-    (text_size.most - text_size.least) / zoom_step,
-    at => text_size.least + (at + 1) * zoom_step,
-  )
-  if larger.is_empty() { return text_size.least }
-  smallest = Sheet.new(menu, edition, text_size.least)
-  least = try_out(smallest, courses, menu, edition) else return text_size.least
-
-  // A size may fit when a smaller one doesn't, as descriptions widen to run under the prices, so
-  // they're all tried. Most are ruled out without being set.
-  unbroken = strip(courses, menu, edition, endless_width)
-  larger.last_where(zoom => {
-    sheet = Sheet.new(menu, edition, zoom)
-    pages_needed(least_spans(unbroken, sheet.column_width()), sheet) <= least.pages
-      and try_out(sheet, courses, menu, edition) is some(trial)
-      and trial.pages <= least.pages
-      and trial.cut_words.all(it => least.cut_words.has(it))
-  }) else text_size.least
-}
-
-// The least room that these pieces could take, once their descriptions were broken to this width.
-fn least_spans(unbroken: [Piece], width: F64) -> List<Span> {
-  var spans = spans_of(unbroken), growth = 0
-  for at, edit span in spans {
-    span.top += growth
-    for run in unbroken[at].body.runs {
-      if run.role != :description { continue }
-
-      // Each break saves a space, which is never as wide as the font's size.
-      breaks = (run.width / (width + run.font.size)).floor().to_int() else panic("it has no width")
-      growth += breaks * run.font.line_height()
-    }
-
-    span.bottom += growth
-  }
-
-  spans
-}
-
-// What comes of setting an edition in one size of type.
-data Trial { pages: Int, cut_words: Set<CutWord> }
-
-// This is none if the type is too large for the columns.
-fn try_out(sheet: Sheet, courses: [Course], menu: Menu, edition: Edition) -> Trial? {
-  if sheet.zoom > 100 and sheet.column_width() < comfortable_width { return none }
-  pieces = strip(courses, menu, edition, sheet.column_width())
-  (page, spans) = without_savings(sheet, pieces)
-  if spans.any(span => span.bottom - span.top > page.room(0)) { return none }
-  in_columns = pieces.flat_map(piece => piece.lead.cut_words + piece.body.cut_words)
-  Trial {
-    pages: pages_needed(spans, page),
-    cut_words: Set.of(sheet.masthead.cut_words + in_columns + sheet.foot.cut_words),
-  }
-}
-
-// The lines that are saved by keeping a long word whole don't count in choosing the size. Otherwise
-// they'd enlarge a page on which every word fits its line, to a size at which one doesn't.
-fn without_savings(sheet: Sheet, pieces: [Piece]) -> (Sheet, List<Span>) {
-  spaces = pieces.map(piece => Piece {
-    ..piece,
-    body: space_for(piece.body),
-    lead: space_for(piece.lead),
-    lead_at_top: space_for(piece.lead_at_top),
-  })
-
-  (
-    Sheet { ..sheet, masthead: space_for(sheet.masthead), foot: space_for(sheet.foot) },
-    spans_of(spaces),
-  )
-}
-
-fn space_for(drawing: Drawing) -> Drawing {
-  Drawing { height: drawing.height + drawing.height_saved }
-}
-
-// The last column that's used if each is filled to the brim, once `column` has the spans
-// `first..at`.
-spec fn last_column(
-  spans: [Span],
-  sheet: Sheet,
-  held: Size?,
-  column: Int,
-  first: Int,
-  at: Int,
-) -> Int {
-  decreases spans.size - at
-  claim result >= column
-
-  if not (0 <= column and 0 <= first <= at < spans.size) { return column }
-  if held == at and column < sheet.column_count {
-    last_column(spans, sheet, held, sheet.column_count, at, at + 1)
-  } else if fits(spans, first, at + 1, room_of(sheet, column)) {
-    last_column(spans, sheet, held, column, first, at + 1)
-  } else {
-    last_column(spans, sheet, held, column + 1, at, at + 1)
-  }
-}
-
-// Counts pages by filling each column to the brim. The span that's `held` back ends the first page.
-fn pages_needed(spans: [Span], sheet: Sheet, held: Size? = none) -> Int {
-  claim if sheet.column_count > 0 {
-    result == last_column(spans, sheet, held, 0, 0, 0) / sheet.column_count + 1
-  }
-
-  var column = 0, first = 0
-  for at, span in spans {
-    invariant 0 <= column and 0 <= first <= at
-
-    if held == at and column < sheet.column_count {
-      (column, first) = (sheet.column_count, at)
-    } else if at > first and span.bottom - spans[first].top > sheet.room(column) {
-      (column, first) = (column + 1, at)
-    }
-  }
-
-  column / sheet.column_count + 1
-}
-
-// The first span that's too tall to go under the masthead, but would fit on a later page.
-fn held_back(spans: [Span], sheet: Sheet) -> Size? {
-  (first_room, later_room) = (sheet.room(0), sheet.room(sheet.column_count))
-  spans.find_where(span => first_room < span.bottom - span.top <= later_room)
-}
-
-// Each column is to take a share of the strip that's in proportion to its room.
-fn slots_for(spans: [Span], sheet: Sheet) -> List<Slot> {
-  claim every column, slot in result { slot.room == sheet.room(column) }
-  claim every column, slot in result {
-    slot.limit == if column < sheet.column_count { held_back(spans, sheet) } else { none }
-  }
-
-  claim if sheet.column_count > 0 { can_fit(spans, result, 0) }
-  claim if spans.first() is some(first) and spans.last() is some(last) {
-    every slot in result {
-      slot.target == (last.bottom - first.top) * slot.room / result.sum(it => it.room)
-    }
-  }
-
-  held = held_back(spans, sheet)
-  rooms = List.filled_by(
-    pages_needed(spans, sheet, held: held) * sheet.column_count,
-    column => sheet.room(column),
-  )
-  length = (spans.last()?.bottom else 0) - (spans.first()?.top else 0)
-  slots = List.filled_by(rooms.size, column => {
-    room = rooms[column]
-    limit = if column < sheet.column_count { held } else { none }
-    Slot { room, target: length * room / rooms.sum(), limit }
-  })
-
-  proof if sheet.column_count > 0 { filling_fits(spans, sheet, held, slots, 0, 0, 0) }
-  slots
 }

@@ -4,12 +4,12 @@ import unicode
 import ../rules/amounts { PriceStyle }
 import ../rules/design { Paper, Setup, Typeface }
 import ../rules/fixtures { dish }
-import ../rules/menu { Block, Pick, Price }
+import ../rules/menu { Block, Course, Pick, Price }
 import ../sample { sample_menu }
 import ./drawing { Drawing, Role, Run }
 import ./page_flags { PageFlag, flagged_blocks, too_tall_flags }
 import ./random_menus {
-  Amount, Serving, priced_by_edition, random_menu, repriced, with_chosen_sizes,
+  Amount, Serving, priced_by_edition, random_menu, repriced, set_up, with_chosen_sizes,
 }
 
 // A line may end inside a long word, so text is compared without its spaces.
@@ -60,7 +60,7 @@ fn expected_prices(block: Block, menu: Menu, edition: Edition) -> List<(Text, Te
   cells.map((heading, amounts) => (heading, amounts.join(" / "))).sorted()
 }
 
-fn expected_courses(menu: Menu, edition: Edition) -> List<Course> {
+pub fn expected_courses(menu: Menu, edition: Edition) -> List<Course> {
   var courses = menu.courses.filter(course => course.editions.has(edition))
   for edit course in courses {
     course.blocks.retain(block => block.editions.has(edition) and is_filled_in(block))
@@ -212,11 +212,6 @@ fn expect_rules_kept(menu: Menu, edition: Edition) {
   expect_legible(sheet.foot, sheet.width - F64(2 * sheet.margin))
 }
 
-fn set_up(take menu: Menu, setup: Setup) -> Menu {
-  for edition in Edition.all { menu.setups[edition] = Setup { ..setup, hours: "" } }
-  menu
-}
-
 test "any menu keeps the rules on paper" (
   seed: u32,
   setup: Setup,
@@ -282,56 +277,6 @@ test "a dish that fits no page has a column to itself, runs over and is flagged"
   layout = compose(with_long_tomato(20), :lunch)
   expect too_tall_flags(layout) == [PageFlag { place: :block(22), problem: :too_tall }]
   expect layout.columns.any(column => column.entries.map(it => it.block) == [22])
-}
-
-fn expect_largest_type(menu: Menu) {
-  zooms = List.filled_by(16, at => 85 + 3 * at)
-  trials = zooms.map(
-    zoom => try_out(Sheet(menu, :lunch, zoom), expected_courses(menu, :lunch), menu, :lunch)
-  )
-  pages = trials.map(it => it?.pages)
-  best = trials.find_last_where(
-    it => it is some(trial)
-      and trials[0] is some(least)
-      and trial.pages <= least.pages
-      and trial.cut_words == least.cut_words
-  ) else 0
-  layout = compose(menu, :lunch)
-  expect layout.sheet.zoom == zooms[best]
-  counted = pages[best] else return
-  pieces = strip(expected_courses(menu, :lunch), menu, :lunch, layout.sheet.column_width())
-  drawings = pieces.flat_map(it => [it.lead, it.lead_at_top, it.body])
-    + [layout.sheet.masthead, layout.sheet.foot]
-  has_savings = drawings.any(it => it.height_saved > 0)
-  expect layout.page_count() == counted or (has_savings and layout.page_count() < counted)
-  expect too_tall_flags(layout) == []
-}
-
-test "the type is the largest that needs no more pages than the smallest, and cuts no more words" (
-  seed: u32,
-  setup: Setup,
-) {
-  expect_largest_type(set_up(random_menu(seed), Setup { ..setup, text_size: :fit }))
-}
-
-test "a size that fits is found, even if the one below it doesn't fit" {
-  menu = set_up(random_menu(23), Setup { paper: :a5, columns: 1 })
-  expect_largest_type(menu)
-  layout = compose(menu, :lunch)
-  smaller = Sheet(menu, :lunch, layout.sheet.zoom - 3)
-  expect try_out(smaller, expected_courses(menu, :lunch), menu, :lunch)?.pages
-    != layout.page_count()
-}
-
-// At 118%, the long word takes the column's width, and the dish a line less than if it were cut.
-test "a line that's saved by keeping a word whole doesn't enlarge the type" {
-  var menu = Menu {
-    ..set_up(sample_menu(), Setup { paper: :a4_wide, columns: 3 }),
-    typeface: :typewriter,
-  }
-
-  menu.courses[1].blocks[1].name = "Fresh Donaudampfschifffahrt"
-  expect compose(menu, :lunch).sheet.zoom == 115
 }
 
 fn buns(count: Size, setup: Setup) -> Layout {

@@ -152,3 +152,9 @@ pub fn priced_by_edition(take menu: Menu, seed: u32) -> Menu {
   for edition in Edition.all { menu = repriced(menu, edition, seed) }
   menu
 }
+
+// Gives every edition this setup.
+pub fn set_up(take menu: Menu, setup: Setup) -> Menu {
+  for edition in Edition.all { menu.setups[edition] = Setup { ..setup, hours: "" } }
+  menu
+}

@@ -1,4 +1,4 @@
-part of compose
+part of paging
 
 proof fn filling_fits(
   spans: [Span],
