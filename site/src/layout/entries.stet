@@ -3,8 +3,9 @@ import ../rules/editions { marks_on }
 import ../rules/menu { Block, Edition, Mark, Menu }
 import ../rules/offers { Offer, offered }
 import ./drawing { Drawing, Letter, Line, drawn, letters }
-import ./paragraph { Word, paragraph, spelled, tied, wording }
+import ./paragraph { paragraph }
 import ./style { alignment, caption, mark_word, styled }
+import ./words { Word, spelled, tied, wording }
 
 // With less room than this beside the prices, or too little for one of the name's words, they get a
 // line of their own under the name.

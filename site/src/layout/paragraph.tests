@@ -1,3 +1,7 @@
+import unicode
+import ./fonts { Font }
+import ./words { words }
+
 // Every letter of this font is 6 points wide, and a line is 13 high.
 const typewriter = Font { face: :mono, size: 10.0 }
 

@@ -2,8 +2,9 @@
 import ../rules/editions { legend }
 import ../rules/menu { Edition, Mark, Menu }
 import ./drawing { Drawing, Letter, drawn, letters }
-import ./paragraph { Word, after_gap, paragraph, spelled, tied, wording }
+import ./paragraph { paragraph }
 import ./style { alignment, caption, mark_word, styled }
+import ./words { Word, after_gap, spelled, tied, wording }
 
 const gutter = 28.0
 

@@ -6,9 +6,10 @@ import ../rules/menu { Block, Course, Edition, Menu, blocks_of, in_order }
 import ../rules/price_tables { PriceTable, has_each_size_once, price_tables }
 import ./drawing { Drawing }
 import ./entries { entry, reads_as }
-import ./paragraph { after_gap, paragraph }
+import ./paragraph { paragraph }
 import ./price_grid { PriceGrid, price_letters }
 import ./style { alignment, caption, styled }
+import ./words { after_gap }
 
 const gap_between_blocks = 7
 const gap_between_courses = 19

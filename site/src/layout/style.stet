@@ -2,7 +2,8 @@
 import ../rules/design { Typeface }
 import ./drawing { Drawing, Role }
 import ./fonts { Face, Font }
-import ./paragraph { Alignment, Word, in_capitals, paragraph, spelled, wording, words }
+import ./paragraph { Alignment, paragraph }
+import ./words { Word, in_capitals, spelled, wording, words }
 
 type Voice = plain | strong | soft
 

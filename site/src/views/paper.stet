@@ -2,7 +2,7 @@
 import ../layout/columns { Entry }
 import ../layout/compose { Layout }
 import ../layout/drawing { Drawing, Run }
-import ../layout/paragraph { mark_padding }
+import ../layout/words { mark_padding }
 import ../rules/design { Ink }
 
 // An entry and its column's left edge.
