@@ -446,8 +446,8 @@ layout/type_size.stet
 stet test layout
 
 A long word that's kept whole enlarges the type
-layout/type_size.stet
-- drawing.height + drawing.height_saved
+layout/allowance.stet
+- drawing.height + drawing.allowance
 + drawing.height
 stet test layout
 

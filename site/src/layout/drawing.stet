@@ -34,8 +34,8 @@ pub data Drawing {
   lines: List<Line> = [],
   cut_words: List<CutWord> = [],
   height: Int = 0,
-  // How much taller it would be if each word that's too long for its line were simply cut there.
-  height_saved: Int = 0,
+  // Height that only counts in choosing the size of the type, as allowance.stet explains.
+  allowance: Int = 0,
   is_shaded: Bool = false,
 }
 
@@ -66,12 +66,7 @@ pub fn Drawing.add(edit self, other: Drawing, indent: F64 = 0.0) {
 
   @cut_words.extend(other.cut_words)
   @height += other.height
-  @height_saved += other.height_saved
-}
-
-// The same drawing, set in a wider space so as not to cut the words that `narrow` does.
-pub fn Drawing.in_place_of(self, narrow: Drawing) -> Drawing {
-  Drawing { ..self, height_saved: max(0, narrow.height + narrow.height_saved - @height) }
+  @allowance += other.allowance
 }
 
 pub fn Drawing.add_rule(edit self, width: F64) {

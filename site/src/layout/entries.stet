@@ -2,6 +2,7 @@
 import ../rules/editions { marks_on }
 import ../rules/menu { Block, Edition, Mark, Menu }
 import ../rules/offers { Offer, offered }
+import ./allowance { widened }
 import ./drawing { Drawing, Letter, Line, drawn, letters }
 import ./paragraph { paragraph }
 import ./style { alignment, caption, mark_word, styled }
@@ -107,7 +108,7 @@ fn under_name(all: [Word], room: F64, width: F64, hang: F64 = 0.0) -> Drawing {
   if narrow.cut_words.is_empty() or room == width {
     narrow
   } else {
-    paragraph(all, width, hang: hang).in_place_of(narrow)
+    widened(paragraph(all, width, hang: hang), narrow)
   }
 }
 
@@ -170,7 +171,7 @@ fn name_and_prices(name: [Word], prices: Drawing, room: F64, width: F64) -> Draw
   if room < least_room_for_name { return paragraph(name, width).above(prices) }
   var drawing = paragraph(name, room)
   if not drawing.cut_words.is_empty() {
-    return paragraph(name, width).above(prices).in_place_of(drawing)
+    return widened(paragraph(name, width).above(prices), drawing)
   }
 
   name_end = drawing.runs.last_where(run => run.y <= first_price.y)?.right() else 0.0

@@ -1,7 +1,8 @@
 // Sets words as lines of a given width, one under another.
+import ./allowance { allow_for_long_words }
 import ./drawing { Drawing, drawn }
 import ./lines { line_width, set_line, wrap }
-import ./long_words { fit_words, split_anywhere }
+import ./long_words { fit_words }
 import ./words { Word, spelled }
 
 pub type Alignment = left | center
@@ -18,10 +19,7 @@ pub fn paragraph(
   fitted = fit_words(all, width - hang, width)
   var drawing = aligned(wrap(fitted.words, width, width - hang), width, alignment, hang)
   drawing.cut_words = fitted.cut_words
-  if fitted.has_long_word {
-    drawing.height_saved = max(0, height_if_cut(all, width, hang) - drawing.height)
-  }
-
+  if fitted.has_long_word { allow_for_long_words(edit drawing, all, width, hang) }
   drawing
 }
 
@@ -38,9 +36,4 @@ fn aligned(lines: [List<Word>], width: F64, alignment: Alignment, hang: F64) -> 
   }
 
   drawing
-}
-
-fn height_if_cut(all: [Word], width: F64, hang: F64) -> Int {
-  fragments = all.flat_map(word => split_anywhere(word, width - hang))
-  wrap(fragments, width, width - hang).sum(line => set_line(line).height)
 }

@@ -1,6 +1,7 @@
 // Chooses the size of the type, which "Fit the page" leaves to the composer.
 import ../rules/balance { Span }
 import ../rules/menu { Course, Edition, Menu }
+import ./allowance { counted_height }
 import ./drawing { CutWord, Drawing }
 import ./paging { pages_needed }
 import ./sheet { Sheet }
@@ -62,7 +63,7 @@ data Trial { pages: Int, cut_words: Set<CutWord> }
 fn try_out(sheet: Sheet, courses: [Course], menu: Menu, edition: Edition) -> Trial? {
   if sheet.zoom > 100 and sheet.column_width() < comfortable_width { return none }
   pieces = strip(courses, menu, edition, sheet.column_width())
-  (page, spans) = without_savings(sheet, pieces)
+  (page, spans) = (sheet_as_counted(sheet), spans_of(pieces.map(piece_as_counted)))
   if spans.any(span => span.bottom - span.top > page.room(0)) { return none }
   in_columns = pieces.flat_map(piece => piece.lead.cut_words + piece.body.cut_words)
   Trial {
@@ -71,22 +72,17 @@ fn try_out(sheet: Sheet, courses: [Course], menu: Menu, edition: Edition) -> Tri
   }
 }
 
-// The lines that are saved by keeping a long word whole don't count in choosing the size. Otherwise
-// they'd enlarge a page on which every word fits its line, to a size at which one doesn't.
-fn without_savings(sheet: Sheet, pieces: [Piece]) -> (Sheet, List<Span>) {
-  spaces = pieces.map(piece => Piece {
+fn sheet_as_counted(sheet: Sheet) -> Sheet {
+  Sheet { ..sheet, masthead: as_counted(sheet.masthead), foot: as_counted(sheet.foot) }
+}
+
+fn piece_as_counted(piece: Piece) -> Piece {
+  Piece {
     ..piece,
-    body: space_for(piece.body),
-    lead: space_for(piece.lead),
-    lead_at_top: space_for(piece.lead_at_top),
-  })
-
-  (
-    Sheet { ..sheet, masthead: space_for(sheet.masthead), foot: space_for(sheet.foot) },
-    spans_of(spaces),
-  )
+    body: as_counted(piece.body),
+    lead: as_counted(piece.lead),
+    lead_at_top: as_counted(piece.lead_at_top),
+  }
 }
 
-fn space_for(drawing: Drawing) -> Drawing {
-  Drawing { height: drawing.height + drawing.height_saved }
-}
+fn as_counted(drawing: Drawing) -> Drawing { Drawing { height: counted_height(drawing) } }

@@ -7,7 +7,7 @@ import ./page_flags { too_tall_flags }
 import ./random_menus { random_menu, set_up }
 
 // Text is counted with the lines that it saves by keeping a long word whole.
-fn counted(drawing: Drawing) -> Int { drawing.height + drawing.height_saved }
+fn counted(drawing: Drawing) -> Int { drawing.height + drawing.allowance }
 
 data Outcome { pages: Int, cut: Set<CutWord> }
 
