@@ -72,7 +72,7 @@ pub fn open(id: Int) {
     close()
 
     // A reload, Undo or Duplicate can leave an empty part in a set meal whose form is closed.
-    store.tidy(it => change_block(edit it, id, block => drop_empty_parts(edit block)))
+    store.change_without_step(it => change_block(edit it, id, block => drop_empty_parts(edit block)))
   }
 
   (@section, @open_block, @is_previewing) = (:dishes, id, false)
@@ -100,7 +100,7 @@ fn show_editor(chosen: Section, focus: Str) {
 // A block that's left with nothing in it is dropped, and so is such a part of a set meal.
 pub fn close() {
   id = @open_block.take() else return
-  store.tidy(it => {
+  store.change_without_step(it => {
     change_block(edit it, id, block => drop_empty_parts(edit block))
     if it.block(id)?.is_blank() == true { remove_block(edit it, id) }
   })

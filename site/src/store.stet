@@ -28,7 +28,7 @@ live saved = storage.slot(
 pub live menu = @saved.value
 pub live findings = proofread(@menu)
 pub live is_unreadable = @saved.is_unreadable
-live has_typed = @typing is some(run) and spelled_out(run.before) != spelled_out(@menu)
+live has_typed = @typing is some(run) and not are_same_menu(run.before, @menu)
 pub live can_undo = @has_typed or @history.can_undo()
 pub live can_redo = not @has_typed and @history.can_redo()
 
@@ -56,17 +56,21 @@ pub fn end_typing() {
 }
 
 // An edition that has no setup is the same as one whose setup has been put back to the defaults.
-fn spelled_out(version: Menu) -> Menu {
+fn are_same_menu(one: Menu, other: Menu) -> Bool {
+  with_every_setup(one) == with_every_setup(other)
+}
+
+fn with_every_setup(version: Menu) -> Menu {
   Menu { ..version, setups: Map.of(Edition.all, edition => (edition, version.setup(edition))) }
 }
 
 // A change that the person didn't ask for is no step of Undo, since that would clear Redo.
-pub fn tidy(make_change: fn(edit Menu)) {
+pub fn change_without_step(make_change: fn(edit Menu)) {
   @saved.read_again()
   end_typing()
-  var tidied = copy @menu
-  make_change(edit tidied)
-  if tidied != @menu { @saved.set(tidied) }
+  var changed = copy @menu
+  make_change(edit changed)
+  if changed != @menu { @saved.set(changed) }
 }
 
 pub fn change_block(id: Int, make_change: fn(edit Block), field: Text? = none) {
@@ -94,18 +98,16 @@ pub fn change_setup(edition: Edition, make_change: fn(edit Setup), field: Text? 
   )
 }
 
-pub fn go_back() {
-  @saved.read_again()
-  end_typing()
-  var earlier = copy @menu
-  if @history.undo(edit earlier) { @saved.set(earlier) }
-}
+pub fn go_back() { travel(it => @history.undo(edit it)) }
 
-pub fn go_forward() {
+pub fn go_forward() { travel(it => @history.redo(edit it)) }
+
+// `take_step` turns the menu into another of its versions, and returns false if there's none.
+fn travel(take_step: fn(edit Menu) -> Bool) {
   @saved.read_again()
   end_typing()
-  var later = copy @menu
-  if @history.redo(edit later) { @saved.set(later) }
+  var version = copy @menu
+  if take_step(edit version) { @saved.set(version) }
 }
 
 fn forget_history() {
