@@ -353,8 +353,8 @@ stet test rules
 
 A markup of 101 leaves 10
 views/markup_fields.stet
-- earlier = @before else @setup.markup
-+ earlier = @setup.markup
+- @draft?.markup_before else @setup.markup
++ @setup.markup
 stet test views/markup_fields.tests
 
 # Sizes in a set meal.

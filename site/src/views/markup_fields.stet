@@ -5,38 +5,49 @@ import ../rules/pricing { read_markup }
 import ../store
 import ./undo_requests { DraftField }
 
+// What has been typed in the field, and the markup that this led to.
+data Draft {
+  text: Text,
+  markup: Markup,
+  // The markup before this run of typing, until the run ends. Text that's refused goes back to it,
+  // since "101" has passed through 1 and 10 on its way.
+  markup_before: Markup?,
+}
+
+fn Draft.is_refused(self) -> Bool { read_markup(@text) is none }
+
+// The run has only spelled the same markup another way, as "00" does "0".
+fn Draft.is_respelling(self) -> Bool { @markup_before == @markup and @text != "{@markup}" }
+
 pub view MarkupFields(edition: Edition) {
+  var draft: Draft? = none
+
   live setup = store.menu.setup(edition)
+  live is_refused = @draft is some(draft) and draft.is_refused()
 
-  // What's in the field, and the markup that this led to.
-  var typed: (Text, Markup)? = none
-
-  // The markup before this typing began. Text that's refused goes back to it, since "101" has
-  // passed through 1 and 10 on its way.
-  var before: Markup? = none
-
-  live text = if @typed is some(entry) { entry.0 } else { "{@setup.markup}" }
-  live is_refused = read_markup(@text) is none
-
-  // Typing such as "0" to "00" isn't refused, but nor is it in the menu.
-  live has_draft = @is_refused or (@before == @setup.markup and @text != "{@setup.markup}")
+  // The menu's Undo couldn't take this typing back, since the menu has none of it.
+  live is_only_in_field = @is_refused or (@draft is some(draft) and draft.is_respelling())
 
   // Undo or another tab can change the markup under the field.
   task follow_markup {
     restart on @setup.markup
 
-    if @typed?.1 != @setup.markup { (@typed, @before) = (none, none) }
+    if @draft?.markup != @setup.markup { @draft = none }
   }
 
-  fn enter(entered: Text) {
-    earlier = @before else @setup.markup
-    markup = read_markup(entered) else earlier
-    (@typed, @before) = ((entered, markup), earlier)
+  fn enter(text: Text) {
+    markup_before = @draft?.markup_before else @setup.markup
+    markup = read_markup(text) else markup_before
+    @draft = Draft { text, markup, markup_before }
     store.change_setup(edition, it => it.markup = markup, field: "markup")
   }
 
+  fn end_run() {
+    if edit @draft is some(draft) { draft.markup_before = none }
+  }
+
   <div class="markup">
-    <DraftField has_draft={@has_draft} on.undo={(@typed, @before) = (none, none)}>
+    <DraftField has_draft={@is_only_in_field} on.undo={@draft = none}>
       <label>
         "Markup, in %"
         <input
@@ -44,10 +55,10 @@ pub view MarkupFields(edition: Edition) {
           autocomplete="off"
           aria-invalid={@is_refused}
           aria-describedby="markup-note"
-          value={@text}
+          value={@draft?.text else "{@setup.markup}"}
           on.input={enter(value)}
-          on.change={@before = none}
-          on.blur={@before = none}
+          on.change={end_run()}
+          on.blur={end_run()}
         />
       </label>
     </DraftField>
