@@ -37,7 +37,8 @@ pub fn printed_size(dish: Block, chosen: ChosenSize, edition: Edition) -> Text? 
   // It's the size that was chosen, and is left off only if it has no name or no tick.
   claim if chosen is :row(at)
       and dish.prices.get(at) is some(price)
-      and dish.prices.any(it => it.editions.has(edition) and are_one_size(it, price)) {
+      and not is_blank(price.size)
+      and not is_unticked(dish, chosen, edition) {
     result == size_name(price)
   } else {
     result is none
