@@ -1,11 +1,10 @@
 // Each way of putting something back returns it to its place.
 import test_tabs { BrowserTab, css, open_tab, wait }
-import ./reading { choose_file, printed, show }
+import ./older_saves { without_places }
+import ./reading { flags, has_no_flags, page }
+import ./steps { choose_file, reload_with, show }
 
 with test_tabs
-
-// The sample, saved before menus had `places`, after Roasted Tomato and then Clam Chowder went.
-const older_file: [u8] = embed "golden/without_places.json"
 
 const note = "All come with our own sourdough"
 const all_soups: List<Text> = [note, "Roasted Tomato", "Clam Chowder", "French Onion", "Red Lentil"]
@@ -32,12 +31,12 @@ fn soups(tab: BrowserTab) -> List<Text> { listed(tab, 20) }
 
 test "a flag's button and the shelf's put dishes back in their places" {
   tab = open_tab("/")
-  page = tab.texts(css(".preview text"))
+  before = page(tab)
   click_each(tab, ["Remove Roasted Tomato", "Remove Clam Chowder"])
   tab.click(css("#block-61 .flag button"))
   put_back_each(tab, ["Clam Chowder"])
-  expect soups(tab) == all_soups and tab.count(css(".flag, .flagged")) == 0
-  expect tab.texts(css(".preview text")) == page
+  expect soups(tab) == all_soups and has_no_flags(tab)
+  expect page(tab) == before
 }
 
 test "the notice's button puts a dish back in its place" {
@@ -56,16 +55,16 @@ test "a dish finds its place while one above it stays on the shelf" {
   put_back_each(tab, ["French Onion"])
   expect soups(tab) == [note, "Clam Chowder", "French Onion", "Red Lentil"]
   for meal in [61, 62] {
-    expect tab.texts(css("#block-{meal} .flag span")) == ["Roasted Tomato is off the menu."]
+    expect flags(tab, meal) == ["Roasted Tomato is off the menu."]
   }
 }
 
 test "a course that's put back last block first is as it began" {
   tab = open_tab("/")
-  page = tab.texts(css(".preview text"))
+  before = page(tab)
   click_each(tab, ["More for Soups", "Remove course"])
   put_back_each(tab, ["Red Lentil", "French Onion", "Clam Chowder", "Roasted Tomato", note])
-  expect soups(tab) == all_soups and tab.texts(css(".preview text")) == page
+  expect soups(tab) == all_soups and page(tab) == before
 }
 
 test "two courses come back in their places, each with its first dish to be put back" {
@@ -117,10 +116,9 @@ test "a dish comes back between its neighbors after another is dragged past them
 test "an older menu opens with its shelf, from a file or from the browser" {
   tab = open_tab("/")
   if each(true, false) {
-    choose_file(tab, older_file)
+    choose_file(tab, without_places)
   } else {
-    tab.store(:unsent, "menu", older_file.utf8_lossy())
-    tab.reload()
+    reload_with(tab, without_places)
   }
 
   show(tab, "Shelf")

@@ -72,7 +72,9 @@ pub fn open(id: Int) {
     close()
 
     // A reload, Undo or Duplicate can leave an empty part in a set meal whose form is closed.
-    store.change_without_step(it => change_block(edit it, id, block => drop_empty_parts(edit block)))
+    store.change_without_step(
+      it => change_block(edit it, id, block => drop_empty_parts(edit block))
+    )
   }
 
   (@section, @open_block, @is_previewing) = (:dishes, id, false)

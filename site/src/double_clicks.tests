@@ -1,6 +1,7 @@
 // A click that takes a row away slides the next row under the pointer.
 import test_tabs { BrowserTab, css, open_tab, wait }
-import ./reading { pick, prices, printed, show }
+import ./reading { prices, printed, saved_text }
+import ./steps { pick, show }
 
 with test_tabs
 
@@ -74,11 +75,11 @@ test "in every list, a double click on a row's button is one change" {
   tab = open_tab("/")
   tab.click("Latte at lunch")
   button = button_in(tab, rows, at)
-  before = tab.stored(:unsent, "menu")
+  before = saved_text(tab)
   double_click(tab, button)
-  expect tab.stored(:unsent, "menu") != before
+  expect saved_text(tab) != before
   tab.click("Undo")
-  expect tab.stored(:unsent, "menu") == before
+  expect saved_text(tab) == before
 }
 
 test "the focus goes on to the next size's button" {

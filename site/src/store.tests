@@ -1,10 +1,9 @@
 import test_tabs { css, open_tab }
-import ./reading { choose_file, edit_by_edition, prices_by_edition, printed, show }
+import ./older_saves { without_kinds }
+import ./reading { prices_by_edition, printed, saved_text }
+import ./steps { choose_file, edit_by_edition, reload_with, show }
 
 with test_tabs
-
-// The sample, as an older version saved it.
-const older_file: [u8] = embed "golden/without_kinds.json"
 
 test "a change can be undone and redone, and outlasts a reload" {
   tab = open_tab("/")
@@ -60,13 +59,13 @@ test "all that was undone can be redone, whatever is looked at in between" {
   for label in ["New", "Blank menu", "Add a dish to Mains"] { tab.click(label) }
   for (field, text) in [("Name", "Pie"), ("Price 1", "7")] { tab.type(field, text) }
   tab.click("Vegan")
-  finished = tab.stored(:unsent, "menu")
+  finished = saved_text(tab)
   for _ in 0..undone { tab.click("Undo") }
   for name in ["Dinner", "All three", "Marks", "Shelf", "Dishes", "Design"] { show(tab, name) }
   for chosen in ["2 columns", "Classic", "Claret"] { tab.click(chosen) }
   expect not tab.is_disabled("Redo")
   for _ in 0..undone { tab.click("Redo") }
-  expect tab.stored(:unsent, "menu") == finished
+  expect saved_text(tab) == finished
 }
 
 test "a menu that was opened with large ids is still there after a change and a reload" {
@@ -110,8 +109,7 @@ test "own prices, size ticks and markups outlast the shelf, a reload, a file, Du
 
 test "an older save prints the prices that it did" {
   tab = open_tab("/")
-  tab.store(:unsent, "menu", older_file.utf8_lossy().replace(`"3.75"`, `"3.71"`))
-  tab.reload()
+  reload_with(tab, without_kinds.replace(`"3.75"`, `"3.71"`))
   expect prices_by_edition(tab, 81) == ["3.00, 3.71", "3.00, 3.71", "3.00, 3.71"]
   expect tab.count(css(".alert, .differs")) == 0
 }

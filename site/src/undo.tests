@@ -2,11 +2,11 @@
 import random { Rng }
 import test_tabs { BrowserTab, css, open_tab }
 import ./reading {
-  edit_by_edition, entry, flags, page_of, pick, prices, printed, prices_by_edition, show,
+  entry, every_page, flags, has_no_flags, prices, prices_by_edition, printed, saved_menu,
 }
 import ./rules/menu { Edition, Menu }
-import ./rules/saving { read_menu }
 import ./sample { sample_menu }
+import ./steps { edit_by_edition, pick, show }
 
 with test_tabs
 
@@ -104,10 +104,6 @@ test "a refused markup leaves no step" {
   expect saved_menu(tab).setup(:takeout).markup == 0
   tab.click("Undo")
   expect entry(tab, 41)[..3] == ["Grilled Cheese", "V", "11.00"]
-}
-
-fn saved_menu(tab: BrowserTab) -> Menu {
-  read_menu(tab.stored(:unsent, "menu") else return sample_menu()) else panic("it can't be read")
 }
 
 fn one_of(edit rng: Rng, options: [Text]) -> Text { options[rng.below(options.size)] }
@@ -222,10 +218,10 @@ test "a refused markup leaves no step in a menu whose edition was never set up" 
 test "a dish that's added and closed while blank leaves a step that shows nothing" {
   tab = open_tab("/")
   for label in ["Latte at lunch", "Add a dish to Soups", "Done"] { tab.click(label) }
-  editions = ["Takeout", "Dinner", "Lunch"]
-  before = editions.map(edition => page_of(tab, edition))
+  before = every_page(tab)
   tab.click("Undo")
-  expect editions.map(edition => page_of(tab, edition)) == before
+  expect every_page(tab) == before
+  show(tab, "Lunch")
   expect not printed(tab, "name").has("Latte")
   tab.click("Undo")
   expect printed(tab, "name").has("Latte") and tab.is_disabled("Undo")
@@ -248,5 +244,5 @@ test "a dish that's rubbed out is deleted as its form closes, and Undo brings it
   expect flags(tab, 61)
     == ["A deleted dish is off the menu.", "It’s left out of the lunch and takeout editions."]
   for _ in 0..3 { tab.click("Undo") }
-  expect saved_menu(tab) == sample_menu() and tab.count(css(".flag, .flagged, .dot")) == 0
+  expect saved_menu(tab) == sample_menu() and has_no_flags(tab)
 }

@@ -104,8 +104,7 @@ pub fn differences(block: Block) -> List<Text> {
 fn where_it_went(absence: Absence) -> Text {
   match absence {
     :removed => "is off the menu"
-    :not_in(editions) =>
-      "isn’t in the {editions.map(edition => edition.name).join(" or ")} edition"
+    :not_in(editions) => "isn’t in the {editions.map(edition => edition.name).join(" or ")} edition"
   }
 }
 

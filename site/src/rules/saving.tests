@@ -1,12 +1,10 @@
 import ../layout/random_menus { priced_by_edition }
+import ../older_saves { without_kinds }
 import ../sample { sample_menu }
 import ./editing { add_block, add_course, change_block, duplicate_block, move_block }
 import ./fixtures { duo_sizes, only, small_menu, with_each_size }
 import ./menu { Block, Edition, Mark, MarkKind, Pick, Price, in_any_size }
 import ./shelf { put_back, remove_block, remove_course }
-
-// The sample with two marks on its lunch, as an older version saved it.
-const older_file: [u8] = embed "../golden/without_kinds.json"
 
 type Id = Int where 10 <= it <= 33
 type Place = Int where 0 <= it <= 3
@@ -133,7 +131,7 @@ test "a file is refused if a markup isn't a whole percentage from 0 to 100" {
 test "an older save has the same blocks, with each set meal's dishes in any size" {
   var saved = sample_menu()
   change_block(edit saved, 61, meal => meal.marks = [2, 4])
-  expect read_menu(older_file.utf8_lossy())?.courses == saved.courses
+  expect read_menu(without_kinds.utf8_lossy())?.courses == saved.courses
 }
 
 test "an older save keeps all of a set meal that's on its shelf" {

@@ -1,5 +1,6 @@
 import test_tabs { BrowserTab, css, open_tab }
-import ../reading { dotted, prices, printed, show }
+import ../reading { dotted, has_no_flags, listed_flags, prices, printed }
+import ../steps { show, use_large_print }
 
 with test_tabs
 
@@ -7,12 +8,6 @@ fn rename(tab: BrowserTab, dish: Str, name: Str) {
   tab.click("Edit {dish}")
   tab.type("Name", "")
   tab.paste("Name", name)
-}
-
-fn set_in_large_print(tab: BrowserTab) {
-  show(tab, "Design")
-  tab.type("Paper", "Half Letter")
-  tab.type("Type size", "Large print")
 }
 
 // One block's lines of one kind, on whichever page it is.
@@ -23,14 +18,6 @@ fn lines(tab: BrowserTab, block: Int, kind: Str) -> List<Text> {
   }
 
   tab.texts(css(".preview [data-block='{block}'] [data-role={kind}]"))
-}
-
-// Each flag in the preview's list, after what it's on.
-fn listed_flags(tab: BrowserTab) -> List<Text> {
-  tab.click(css(".preview .count"))
-  (places, problems) = (tab.texts(css(".finding strong")), tab.texts(css(".finding span")))
-  tab.press("escape")
-  List.filled_by(places.size, at => "{places[at]}: {problems[at]}")
 }
 
 fn cut_flag(place: Str, word: Str) -> Text {
@@ -45,13 +32,13 @@ test "a long word in a name prints whole, or breaks after its hyphen" {
   for edition in ["Lunch", "Dinner", "Takeout"] {
     show(tab, edition)
     expect lines(tab, 31, "name").join("\n").replace("-\n", "-").replace("\n", " ") == name
-    expect prices(tab, 31) == "8.00, 13.50" and tab.count(css(".count, .flagged")) == 0
+    expect prices(tab, 31) == "8.00, 13.50" and has_no_flags(tab)
   }
 }
 
 test "a heading that's too wide for its column is flagged, and Print asks about it" {
   tab = open_tab("/")
-  set_in_large_print(tab)
+  use_large_print(tab, "Half Letter")
   expect listed_flags(tab) == [cut_flag("Sandwiches", "Sandwiches")] and dotted(tab) == []
   tab.click("Print")
   expect tab.is_visible(cut_flag("Sandwiches", "Sandwiches"))
@@ -60,7 +47,7 @@ test "a heading that's too wide for its column is flagged, and Print asks about 
   show(tab, "Design")
   tab.click("1 column")
   expect lines(tab, 41, "name") != [] and printed(tab, "course").has("SANDWICHES")
-  expect tab.count(css(".preview .count")) == 0
+  expect has_no_flags(tab)
 }
 
 test "a name that's too wide for its column is flagged, and has no space put in it" {
@@ -68,7 +55,7 @@ test "a name that's too wide for its column is flagged, and has no space put in 
   tab = open_tab("/")
   rename(tab, "Roasted Tomato", "Tomatencremesuppe")
   tab.click("Vegan")
-  set_in_large_print(tab)
+  use_large_print(tab, "Half Letter")
   expect lines(tab, 61, "included")[0] == "Tomatencremesuppe"
   expect lines(tab, 22, "name") == ["Tomatencremesup", "pe"]
   expect listed_flags(tab).has(cut_flag("Tomatencremesuppe", "Tomatencremesuppe"))
@@ -83,7 +70,7 @@ test "a word that's wider than the page is flagged, and its flag leads to its fi
   )
 
   tab = open_tab("/")
-  set_in_large_print(tab)
+  use_large_print(tab, "Half Letter")
   tab.click("1 column")
   tab.type(field, "")
   tab.paste(field, word)
@@ -97,7 +84,7 @@ test "a word that's wider than the page is flagged, and its flag leads to its fi
 test "a word in the legend that's wider than the page is flagged, and its flag leads to Marks" {
   set_time_limit(120s)
   tab = open_tab("/")
-  set_in_large_print(tab)
+  use_large_print(tab, "Half Letter")
   tab.click("1 column")
   show(tab, "Marks")
   tab.click("Change Vegan")

@@ -1,5 +1,6 @@
 import test_tabs { BrowserTab, css, open_tab }
-import ../reading { entry, printed, show }
+import ../reading { entry, has_no_flags, printed }
+import ../steps { show, use_large_print }
 
 with test_tabs
 
@@ -53,9 +54,7 @@ test "a dish that's too tall for any column is flagged, and not split" {
   tab = open_tab("/")
   tab.click("Edit Latte")
   tab.paste("Description", "frothy ".repeat(80))
-  show(tab, "Design")
-  tab.type("Paper", "A5")
-  tab.type("Type size", "Large print")
+  use_large_print(tab, "A5")
   tab.click(css(".preview .count"))
 
   // At this size, the heading Sandwiches is too wide, and has a flag of its own.
@@ -65,10 +64,8 @@ test "a dish that's too tall for any column is flagged, and not split" {
 
 fn with_long_tomato(sentences: Size) -> BrowserTab {
   tab = open_tab("/")
-  show(tab, "Design")
-  tab.type("Paper", "A5")
+  use_large_print(tab, "A5")
   tab.click("2 columns")
-  tab.type("Type size", "Large print")
   show(tab, "Dishes")
 
   // "Sandwiches" would be flagged as too wide.
@@ -87,7 +84,7 @@ test "a dish that's too tall for the first page goes to the second, and isn't fl
   expect tab.texts(css(".pager span"))[0].starts_with("Page 2 of")
   expect printed(tab, "size")[..2] == ["CUP", "BOWL"]
   expect entry(tab, 22).join(" ").split_text("basil oil.").list().size == 7
-  expect tab.count(css(".preview .count, .flagged, .dot")) == 0
+  expect has_no_flags(tab)
   dish = tab.bounding_box(css(".preview [data-block='22']"))
   expect dish.y + dish.height < tab.bounding_box(css(".preview .foot")).y
 }

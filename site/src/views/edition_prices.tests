@@ -1,13 +1,11 @@
-import test_tabs { BrowserTab, css, open_tab }
+import test_tabs { css, open_tab }
 import ../reading {
-  dotted, edit_by_edition, entry, flags, legend_codes, page_of, prices, prices_by_edition, printed,
-  show,
+  dotted, entry, flags, has_no_flags, legend_codes, outcomes, page_of, prices, prices_by_edition,
+  printed,
 }
+import ../steps { edit_by_edition, show }
 
 with test_tabs
-
-// What the open form says that lunch, dinner and takeout print, size by size.
-fn outcomes(tab: BrowserTab) -> List<Text> { tab.texts(css("form .outcome")) }
 
 test "an own price prints in its edition alone, until it's cleared" {
   tab = open_tab("/")
@@ -16,7 +14,7 @@ test "an own price prints in its edition alone, until it's cleared" {
   expect prices_by_edition(tab, 22) == ["5.00, 8.00", "5.00, 9.50", "5.00, 8.00"]
   expect outcomes(tab) == ["5.00", "5.00", "5.00", "8.00", "9.50 own", "8.00"]
   show(tab, "Dinner")
-  expect entry(tab, 62).has("Roasted Tomato") and tab.count(css(".flag, .flagged, .dot")) == 0
+  expect entry(tab, 62).has("Roasted Tomato") and has_no_flags(tab)
   tab.type("Price 2", "8.25")
   expect prices_by_edition(tab, 22) == ["5.00, 8.25", "5.00, 9.50", "5.00, 8.25"]
   tab.type("Dinner price 2", each("", " "))
@@ -36,7 +34,7 @@ test "a size that's unticked on every dish loses its heading, in that edition al
   show(tab, "Dinner")
   expect printed(tab, "size")[..2] == ["BOWL", "HALF"]
   expect [22, 23, 24].map(id => prices(tab, id)) == ["8.00", "10.50", "11.00"]
-  expect entry(tab, 62).has("Roasted Tomato") and tab.count(css(".flag, .flagged, .dot")) == 0
+  expect entry(tab, 62).has("Roasted Tomato") and has_no_flags(tab)
 }
 
 test "a size may have own prices and no usual one, and its flags name their editions" {

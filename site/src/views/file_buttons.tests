@@ -1,5 +1,6 @@
 import test_tabs { css, open_tab }
-import ../reading { choose_file, printed }
+import ../reading { page, printed }
+import ../steps { choose_file }
 
 with test_tabs
 
@@ -9,7 +10,7 @@ test "a menu that's saved to a file opens in another browser" {
   tab.click("Save to a file")
   other = open_tab("/", browser: "phone")
   choose_file(other, tab.downloads()[0].body)
-  expect other.texts(css(".preview text")) == tab.texts(css(".preview text"))
+  expect page(other) == page(tab)
   expect other.is_visible("1 flag")
 }
 
@@ -26,7 +27,7 @@ test "starting over asks first once there's work to lose, and can be undone" {
   for label in ["New", "Blank menu", "Cancel"] { tab.click(label) }
   expect printed(tab, "name")[0] == "Clam Chowder"
   for label in ["New", "Blank menu", "Replace"] { tab.click(label) }
-  expect tab.texts(css(".preview text")) == ["My Café", "LUNCH"]
+  expect page(tab) == ["My Café", "LUNCH"]
   expect tab.is_visible("Nothing is in the lunch edition yet. Add a dish, or tick one for it.")
   tab.click("Undo")
   expect printed(tab, "name")[0] == "Clam Chowder"

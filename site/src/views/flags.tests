@@ -1,16 +1,17 @@
-import test_tabs { BrowserTab, css, open_tab }
-import ../reading { choose_file, dotted, entry, flags, legend_codes, page_of, printed, show }
+import test_tabs { css, open_tab }
+import ../older_saves { without_kinds }
+import ../reading {
+  dotted, entry, every_page, flags, has_no_flags, legend_codes, listed_flags, page_of, printed,
+}
+import ../steps { choose_file, reload_with, show }
 
 with test_tabs
-
-// The sample, saved before marks had kinds, with The Mill Street Lunch marked VG and N.
-const older_file: [u8] = embed "../golden/without_kinds.json"
 
 const left_out_by_day = "It’s left out of the lunch and takeout editions."
 
 test "removing a dish flags every set meal that includes it, until it's put back" {
   tab = open_tab("/")
-  expect tab.count(css(".flag, .flagged")) == 0
+  expect has_no_flags(tab)
   tab.click("Remove Roasted Tomato")
   expect tab.is_visible(
     "Removed Roasted Tomato. That flags The Mill Street Lunch and Three-Course Supper."
@@ -19,7 +20,7 @@ test "removing a dish flags every set meal that includes it, until it's put back
   expect tab.attribute(css(".preview .flagged"), "data-block") == "61"
   expect entry(tab, 61)[3..] == ["Red Lentil", "VG", "with", "Grilled Cheese", "V"]
   tab.click(css("#block-62 .flag button"))
-  expect tab.count(css(".flag, .flagged")) == 0
+  expect has_no_flags(tab)
 }
 
 test "removing a course flags the set meals that include its dishes" {
@@ -35,7 +36,7 @@ test "a dish that's unticked flags its set meal in that edition alone" {
   tab.click("Grilled Cheese at takeout")
   expect flags(tab, 61)
     == ["Grilled Cheese isn’t in the takeout edition.", "It’s left out of the takeout edition."]
-  expect flags(tab, 62) == [] and tab.count(css(".preview .count")) == 0
+  expect flags(tab, 62) == [] and listed_flags(tab) == []
   expect dotted(tab) == ["Takeout"]
   show(tab, "Takeout")
   tab.click("2 flags")
@@ -77,7 +78,7 @@ test "slips in a dish's prices are flagged, and nothing that was typed is lost" 
 
 test "a set meal is left out while a whole part of it is gone, and says so" {
   tab = open_tab("/")
-  before = ["Lunch", "Dinner", "Takeout"].map(edition => page_of(tab, edition))
+  before = every_page(tab)
   tab.click("Remove Grilled Cheese")
   expect page_of(tab, "Dinner") == before[1]
   for edition in ["Takeout", "Lunch"] {
@@ -93,8 +94,8 @@ test "a set meal is left out while a whole part of it is gone, and says so" {
   expect tab.is_visible("Print with 2 flags?")
   tab.click("Cancel")
   tab.click("Put it back")
-  expect ["Lunch", "Dinner", "Takeout"].map(edition => page_of(tab, edition)) == before
-  expect tab.count(css(".flag, .flagged, .dot")) == 0
+  expect every_page(tab) == before
+  expect has_no_flags(tab)
 }
 
 test "a set meal that's left out takes its heading and its marks with it" {
@@ -140,11 +141,8 @@ test "a set meal's promise is flagged for a dish that lacks it, and a warning is
     :clicks => for label in ["Edit The Mill Street Lunch", "Vegan", "Contains nuts"] {
       tab.click(label)
     }
-    :older_file => choose_file(tab, older_file)
-    :older_storage => {
-      tab.store(:unsent, "menu", older_file.utf8_lossy())
-      tab.reload()
-    }
+    :older_file => choose_file(tab, without_kinds)
+    :older_storage => reload_with(tab, without_kinds)
   }
 
   expect entry(tab, 61)[..3] == ["The Mill Street Lunch", "VG", "N"]
@@ -154,7 +152,7 @@ test "a set meal's promise is flagged for a dish that lacks it, and a warning is
   for label in ["Change Vegan", "Warning", "Save mark"] { tab.click(label) }
   expect dotted(tab) == []
   tab.reload()
-  expect entry(tab, 61)[1] == "VG" and tab.count(css(".flag, .flagged, .dot")) == 0
+  expect entry(tab, 61)[1] == "VG" and has_no_flags(tab)
 }
 
 test "a broken promise counts only where the set meal is printed with that dish" {

@@ -1,5 +1,6 @@
 import test_tabs { BrowserTab, css, open_tab, role }
-import ../reading { entry, printed, show }
+import ../reading { entry, printed }
+import ../steps { show }
 
 with test_tabs
 

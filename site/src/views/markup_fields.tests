@@ -1,5 +1,6 @@
 import test_tabs { BrowserTab, css, open_tab }
-import ../reading { dotted, edit_by_edition, flags, page_of, prices, show }
+import ../reading { dotted, flags, outcomes, page_of, prices }
+import ../steps { edit_by_edition, show }
 
 with test_tabs
 
@@ -28,7 +29,7 @@ test "a markup raises one edition's usual prices, and rounds them up to its step
 
   show(tab, "Dishes")
   edit_by_edition(tab, "Grilled Cheese")
-  expect tab.texts(css("form .outcome")) == ["10.00", "not sold", "11.00 incl. 10%"]
+  expect outcomes(tab) == ["10.00", "not sold", "11.00 incl. 10%"]
   expect tab.value("Price 1") == "10"
   tab.type("Takeout price 1", "10.10")
   for step in Step.all {
@@ -49,7 +50,7 @@ test "a price that can't be marked up prints as typed, and is flagged if it has 
   tab.type("Price 1", "12 / lb")
   expect prices(tab, 54) == "12 / lb" and dotted(tab) == ["Dinner"]
   expect flags(tab, 54) == ["“12 / lb” can’t be marked up in the dinner edition."]
-  expect tab.texts(css("form .outcome")) == ["not sold", "12 / lb", "not sold"]
+  expect outcomes(tab) == ["not sold", "12 / lb", "not sold"]
   tab.type("Dinner price 1", "14 / lb")
   expect prices(tab, 54) == "14 / lb" and flags(tab, 54) == []
 }

@@ -1,13 +1,8 @@
 import test_tabs { BrowserTab, css, open_tab }
-import ../reading { choose_file, dotted, edit_by_edition, flags, pick, prices, printed, show }
+import ../reading { all_flags, dotted, flags, has_no_flags, parts, prices, printed, saved_text }
+import ../steps { choose_file, edit_by_edition, pick, show }
 
 with test_tabs
-
-// A set meal's parts as the previewed page has them, one after another.
-fn parts(tab: BrowserTab, id: Int) -> Text {
-  roles = ":is([data-role=included], [data-role=joiner], [data-role=mark])"
-  tab.texts(css(".preview [data-block='{id}'] {roles}")).join(" ")
-}
 
 fn options(tab: BrowserTab, dish: Str, part: Int = 1) -> List<Text> {
   tab.texts(css("select[aria-label='Size of {dish} in part {part}'] option"))
@@ -20,8 +15,6 @@ fn choose(tab: BrowserTab, dish: Str, size: Str, part: Int = 1) {
 fn take_out_first(tab: BrowserTab, part: Int) {
   tab.click(css("fieldset > div:nth-of-type({part}) .chip:first-child [aria-label^=Remove]"))
 }
-
-fn has_no_flags(tab: BrowserTab) -> Bool { tab.count(css(".flag, .flagged, .dot")) == 0 }
 
 fn with_cups() -> BrowserTab {
   tab = open_tab("/")
@@ -213,7 +206,7 @@ test "a chosen size needs no price, and one that's unticked isn't offered even w
   expect parts(tab, 61) == "Roasted Tomato VG or Red Lentil VG with Grilled Cheese V"
   show(tab, "Lunch")
   expect parts(tab, 61) == just_lentil
-  expect tab.texts(css(".flag span")) == ["The size chosen for Roasted Tomato has no name."]
+  expect all_flags(tab) == ["The size chosen for Roasted Tomato has no name."]
 }
 
 test "a dish that's in two parts is still offered in the one whose size is sold" {
@@ -226,8 +219,7 @@ test "a dish that's in two parts is still offered in the one whose size is sold"
   edit_by_edition(tab, "Roasted Tomato")
   tab.click("Size 1 at lunch")
   expect parts(tab, 61) == "Red Lentil VG with Grilled Cheese V with Roasted Tomato (Bowl) VG"
-  expect tab.texts(css(".flag span"))
-    == ["Roasted Tomato doesn’t come in “Cup” in the lunch edition."]
+  expect all_flags(tab) == ["Roasted Tomato doesn’t come in “Cup” in the lunch edition."]
   expect dotted(tab) == ["Lunch"]
 }
 
@@ -265,7 +257,7 @@ test "a size that's left with no name is flagged, until any size is chosen" {
 
 test "a size that another tab has just moved is still the one that's chosen" {
   tab = with_cups()
-  saved = tab.stored(:unsent, "menu") else panic("nothing was saved")
+  saved = saved_text(tab) else panic("nothing was saved")
   swapped = saved.replace("Cup", "Was cup").replace("Bowl", "Cup").replace("Was cup", "Bowl")
   tab.store(:unsent, "menu", swapped, is_heard: false)
   choose(tab, "Red Lentil", "Bowl")

@@ -1,6 +1,7 @@
 // These measure what a real browser has drawn.
 import test_tabs { BoundingBox, BrowserTab, css, open_tab, wait }
-import ../reading { entry, printed, show }
+import ../reading { entry, printed }
+import ../steps { show }
 
 with test_tabs
 

@@ -1,5 +1,6 @@
 import test_tabs { BrowserTab, css, open_tab, role }
-import ../reading { entry, pick, show }
+import ../reading { all_flags, entry, has_no_flags, parts }
+import ../steps { pick, show }
 
 with test_tabs
 
@@ -21,11 +22,6 @@ fn fields(tab: BrowserTab) -> List<Text> {
   })
 }
 
-fn supper_line(tab: BrowserTab) -> Text {
-  tab.texts(css(".preview [data-block='62'] :is([data-role=included], [data-role=joiner])"))
-    .join(" ")
-}
-
 fn supper_without_mains() -> BrowserTab {
   tab = open_tab("/")
   show(tab, "Dinner")
@@ -39,11 +35,11 @@ const starters = "Roasted Tomato/Little Gem Caesar"
 test "a part that's emptied keeps its place for the dish that's picked next" {
   tab = supper_without_mains()
   expect fields(tab) == [starters, "", "Pear & Almond Tart", ""]
-  expect supper_line(tab) == "Roasted Tomato or Little Gem Caesar with Pear & Almond Tart"
-  expect tab.count(css(".flag, .flagged, .dot")) == 0
+  expect parts(tab, 62) == "Roasted Tomato VG or Little Gem Caesar with Pear & Almond Tart V N"
+  expect has_no_flags(tab)
   pick(tab, "Part 2", "Braised Short Rib")
-  expect supper_line(tab)
-    == "Roasted Tomato or Little Gem Caesar with Braised Short Rib with Pear & Almond Tart"
+  expect parts(tab, 62)
+    == "Roasted Tomato VG or Little Gem Caesar with Braised Short Rib GF with Pear & Almond Tart V N"
 }
 
 type Closing = done | reload | duplicate | other_form
@@ -70,9 +66,9 @@ test "dropping an empty part is no step of Undo, and leaves Redo alone" {
   tab.click("Undo")
   expect fields(tab) == [starters, "", "Pear & Almond Tart", ""]
   for label in ["Done", "Undo"] { tab.click(label) }
-  expect supper_line(tab).contains("with Mushroom Risotto with")
+  expect parts(tab, 62).contains("with Mushroom Risotto V GF with")
   for _ in 0..2 { tab.click("Redo") }
-  expect supper_line(tab).contains("with Braised Short Rib with")
+  expect parts(tab, 62).contains("with Braised Short Rib GF with")
 }
 
 test "a set meal with only empty parts has no dishes, and is dropped if it has nothing else" {
@@ -81,7 +77,7 @@ test "a set meal with only empty parts has no dishes, and is dropped if it has n
   pick(tab, "Part 1", "Latte")
   tab.press_in("Part 1", "backspace")
   tab.type("Name", "Tea Time")
-  expect tab.texts(css(".flag span")) == ["It includes no dishes.", "It has no price."]
+  expect all_flags(tab) == ["It includes no dishes.", "It has no price."]
   expect entry(tab, 100) == ["Tea Time"]
   tab.type("Name", "")
   tab.click("Done")

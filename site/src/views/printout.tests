@@ -1,5 +1,6 @@
 import test_tabs { css, open_tab }
-import ../reading { printed, show }
+import ../reading { page, printed }
+import ../steps { show, use_large_print }
 
 with test_tabs
 
@@ -7,7 +8,7 @@ test "what's printed is the previewed edition, with none of the editor or its fl
   tab = open_tab("/")
   show(tab, "Dinner")
   tab.click("Remove Roast Chicken")
-  previewed = tab.texts(css(".preview text"))
+  previewed = page(tab)
   expect tab.count(css(".flagged")) == 1 and tab.is_visible("Print")
   tab.set_printing(true)
   expect tab.texts(css(".printout text")) == previewed
@@ -34,8 +35,7 @@ test "side by side, each edition has its own flags and its own count of pages" {
   show(tab, "All three")
   expect tab.count(css(".overview .flagged")) == 1
   expect tab.count(css("[aria-label='Open the takeout edition'] .flagged")) == 1
-  show(tab, "Design")
-  tab.type("Type size", "Large print")
+  use_large_print(tab, "US Letter")
   expect tab.texts(css(".overview span"))
     == ["Lunch · 2 pages", "Dinner · 1 page", "Takeout · 1 page"]
 }
@@ -43,8 +43,7 @@ test "side by side, each edition has its own flags and its own count of pages" {
 test "every page is printed, each with the legend" {
   tab = open_tab("/")
   names = printed(tab, "name")
-  show(tab, "Design")
-  tab.type("Type size", "Large print")
+  use_large_print(tab, "US Letter")
   tab.set_printing(true)
   expect tab.count(css(".leaf")) == 2
 

@@ -1,5 +1,6 @@
 import test_tabs { css, open_tab }
-import ../reading { printed, show }
+import ../reading { printed }
+import ../steps { show }
 
 with test_tabs
 
