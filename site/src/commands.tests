@@ -2,6 +2,9 @@
 import test_tabs { BrowserTab, css, open_tab, wait }
 import ./older_saves { without_places }
 import ./reading { flags, has_no_flags, page }
+import ./sample_ids {
+  mill_street_lunch, salads_course, sandwiches_course, soups_course, three_course_supper,
+}
 import ./steps { choose_file, reload_with, show }
 
 with test_tabs
@@ -27,13 +30,13 @@ fn listed(tab: BrowserTab, course: Int) -> List<Text> {
   tab.texts(css(".course:has(#course-{course}) .title"))
 }
 
-fn soups(tab: BrowserTab) -> List<Text> { listed(tab, 20) }
+fn soups(tab: BrowserTab) -> List<Text> { listed(tab, soups_course) }
 
 test "a flag's button and the shelf's put dishes back in their places" {
   tab = open_tab("/")
   before = page(tab)
   click_each(tab, ["Remove Roasted Tomato", "Remove Clam Chowder"])
-  tab.click(css("#block-61 .flag button"))
+  tab.click(css("#block-{mill_street_lunch} .flag button"))
   put_back_each(tab, ["Clam Chowder"])
   expect soups(tab) == all_soups and has_no_flags(tab)
   expect page(tab) == before
@@ -42,7 +45,7 @@ test "a flag's button and the shelf's put dishes back in their places" {
 test "the notice's button puts a dish back in its place" {
   tab = open_tab("/")
   click_each(tab, ["Remove Roasted Tomato", "Remove Clam Chowder"])
-  tab.click(css("#block-61 .flag button"))
+  tab.click(css("#block-{mill_street_lunch} .flag button"))
   tab.click("Put back")
   expect soups(tab) == all_soups
 }
@@ -54,7 +57,7 @@ test "a dish finds its place while one above it stays on the shelf" {
   expect tab.texts(css(".shelf strong")) == ["Roasted Tomato", "French Onion"]
   put_back_each(tab, ["French Onion"])
   expect soups(tab) == [note, "Clam Chowder", "French Onion", "Red Lentil"]
-  for meal in [61, 62] {
+  for meal in [mill_street_lunch, three_course_supper] {
     expect flags(tab, meal) == ["Roasted Tomato is off the menu."]
   }
 }
@@ -73,7 +76,8 @@ test "two courses come back in their places, each with its first dish to be put 
   put_back_each(tab, ["Smoked Trout", "Little Gem Caesar"])
   expect [1, 2, 3, 4].map(nth => tab.value(css(".course:nth-of-type({nth}) header input")))
     == ["Soups", "Salads", "Sandwiches", "Mains"]
-  expect listed(tab, 30) == ["Little Gem Caesar"] and listed(tab, 40) == ["Smoked Trout"]
+  expect listed(tab, salads_course) == ["Little Gem Caesar"]
+    and listed(tab, sandwiches_course) == ["Smoked Trout"]
 }
 
 test "a dish that's added meanwhile comes after those on the shelf" {

@@ -1,6 +1,7 @@
 // A click that takes a row away slides the next row under the pointer.
 import test_tabs { BrowserTab, css, open_tab, wait }
 import ./reading { prices, printed, saved_text }
+import ./sample_ids { mill_street_lunch, roasted_tomato }
 import ./steps { pick, show }
 
 with test_tabs
@@ -25,16 +26,16 @@ test "a double click removes one size, and two clicks a second apart remove two"
   tab = open_tab("/")
   add_sizes(tab, [("Pot", "12")])
   double_click(tab, "Remove size 1")
-  expect prices(tab, 22) == "8.00, 12.00"
+  expect prices(tab, roasted_tomato) == "8.00, 12.00"
   expect (tab.value("Size 1"), tab.value("Size 2")) == ("Bowl", "Pot")
   tab.click("Undo")
-  expect prices(tab, 22) == "5.00, 8.00, 12.00" and printed(tab, "size")[0] == "CUP"
+  expect prices(tab, roasted_tomato) == "5.00, 8.00, 12.00" and printed(tab, "size")[0] == "CUP"
   for _ in 0..2 {
     wait(1s)
     tab.click("Remove size 1")
   }
 
-  expect prices(tab, 22) == "12.00"
+  expect prices(tab, roasted_tomato) == "12.00"
 }
 
 // Each list in the editor that has a button which takes its own row away.
@@ -63,7 +64,7 @@ fn button_in(tab: BrowserTab, rows: Rows, at: Int) -> Text {
       pick(tab, "Part 1", "Cortado")
       "Remove: {dishes[at]}"
     }
-    :flags => css("#block-61 .flag:nth-of-type({at + 1}) button")
+    :flags => css("#block-{mill_street_lunch} .flag:nth-of-type({at + 1}) button")
     :shelf_put_back => "Put back {dishes[2 - at]}"
     :shelf_delete => "Delete {dishes[2 - at]}"
   }
@@ -86,5 +87,5 @@ test "the focus goes on to the next size's button" {
   tab = open_tab("/")
   add_sizes(tab, [("Pot", "12")])
   tab.press_in("Remove size 1", "enter")
-  expect prices(tab, 22) == "8.00, 12.00" and tab.is_focused("Remove size 1")
+  expect prices(tab, roasted_tomato) == "8.00, 12.00" and tab.is_focused("Remove size 1")
 }

@@ -1,6 +1,9 @@
 import test_tabs { css, open_tab }
 import ./older_saves { without_kinds }
 import ./reading { prices_by_edition, printed, saved_text }
+import ./sample_ids {
+  filter_coffee, first_added, mill_street_lunch, roasted_tomato, salads_course, soups_course,
+}
 import ./steps { choose_file, edit_by_edition, reload_with, show }
 
 with test_tabs
@@ -18,8 +21,8 @@ test "a change can be undone and redone, and outlasts a reload" {
 
 test "typing in one field is one step, and typing in the next is another" {
   tab = open_tab("/")
-  for typed in ["B", "Bro", "Broths"] { tab.type(css("#course-20"), typed) }
-  tab.type(css("#course-30"), "Greens")
+  for typed in ["B", "Bro", "Broths"] { tab.type(css("#course-{soups_course}"), typed) }
+  tab.type(css("#course-{salads_course}"), "Greens")
   tab.click("Undo")
   expect printed(tab, "course")[..2] == ["BROTHS", "SALADS"]
   tab.click("Undo")
@@ -87,29 +90,30 @@ test "own prices, size ticks and markups outlast the shelf, a reload, a file, Du
   tab.type("Markup, in %", "10")
   show(tab, "Dishes")
   expected: List<Text> = ["5.00, 8.00", "9.50", "5.50, 9.00"]
-  expect prices_by_edition(tab, 22) == expected
+  expect prices_by_edition(tab, roasted_tomato) == expected
 
   tab.click("Remove Roasted Tomato")
-  tab.click(css("#block-61 .flag button"))
-  expect prices_by_edition(tab, 22) == expected
+  tab.click(css("#block-{mill_street_lunch} .flag button"))
+  expect prices_by_edition(tab, roasted_tomato) == expected
   tab.reload()
-  expect prices_by_edition(tab, 22) == expected
+  expect prices_by_edition(tab, roasted_tomato) == expected
   tab.click("Save to a file")
   other = open_tab("/", browser: "phone")
   choose_file(other, tab.downloads()[0].body)
-  expect prices_by_edition(other, 22) == expected
+  expect prices_by_edition(other, roasted_tomato) == expected
 
   for label in ["Edit Roasted Tomato", "Duplicate"] { tab.click(label) }
-  expect prices_by_edition(tab, 100) == expected
+  expect prices_by_edition(tab, first_added) == expected
   tab.type("Dinner price 2", "12")
-  expect prices_by_edition(tab, 100)[1] == "12.00" and prices_by_edition(tab, 22) == expected
+  expect prices_by_edition(tab, first_added)[1] == "12.00"
+    and prices_by_edition(tab, roasted_tomato) == expected
   tab.click("Undo")
-  expect prices_by_edition(tab, 100) == expected and tab.value("Dinner price 2") == "9.50"
+  expect prices_by_edition(tab, first_added) == expected and tab.value("Dinner price 2") == "9.50"
 }
 
 test "an older save prints the prices that it did" {
   tab = open_tab("/")
   reload_with(tab, without_kinds.replace(`"3.75"`, `"3.71"`))
-  expect prices_by_edition(tab, 81) == ["3.00, 3.71", "3.00, 3.71", "3.00, 3.71"]
+  expect prices_by_edition(tab, filter_coffee) == ["3.00, 3.71", "3.00, 3.71", "3.00, 3.71"]
   expect tab.count(css(".alert, .differs")) == 0
 }

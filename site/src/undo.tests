@@ -6,6 +6,9 @@ import ./reading {
 }
 import ./rules/menu { Edition, Menu }
 import ./sample { sample_menu }
+import ./sample_ids {
+  clam_chowder, grilled_cheese, mill_street_lunch, roasted_tomato, soups_course,
+}
 import ./steps { edit_by_edition, pick, show }
 
 with test_tabs
@@ -18,7 +21,7 @@ test "Ctrl+Z doesn't give a size the price of one that was removed" {
   for key in ["end", "backspace"] { tab.press_in("Lunch price 1", key) }
   for label in ["Remove size 1", "Price 1"] { tab.click(label) }
   tab.press("ctrl+z")
-  expect prices_by_edition(tab, 22) == ["5.00, 8.00", "5.00, 8.00", "5.00, 8.00"]
+  expect prices_by_edition(tab, roasted_tomato) == ["5.00, 8.00", "5.00, 8.00", "5.00, 8.00"]
 }
 
 test "Ctrl+Z doesn't give an edition the hours of another" {
@@ -52,7 +55,9 @@ test "Ctrl+Z takes back a search or a refused markup before it changes the menu"
   if field != "Part 3" { show(tab, "Design") }
   tab.type(field, typed)
   tab.press("ctrl+z")
-  expect tab.value(field) == before and tab.is_focused(field) and prices(tab, 61) == "14.00"
+  expect tab.value(field) == before
+    and tab.is_focused(field)
+    and prices(tab, mill_street_lunch) == "14.00"
   expect printed(tab, "name").has("Duo")
 }
 
@@ -89,7 +94,7 @@ test "two changes to one field are two steps" {
   for amount in ["11", "15"] { change_cheese(tab, "Price 1", amount) }
   for (button, price) in [("Undo", "11.00"), ("Undo", "10.00"), ("Redo", "11.00")] {
     tab.click(button)
-    expect prices(tab, 41) == price
+    expect prices(tab, grilled_cheese) == price
   }
 }
 
@@ -103,7 +108,7 @@ test "a refused markup leaves no step" {
   tab.press("tab")
   expect saved_menu(tab).setup(:takeout).markup == 0
   tab.click("Undo")
-  expect entry(tab, 41)[..3] == ["Grilled Cheese", "V", "11.00"]
+  expect entry(tab, grilled_cheese)[..3] == ["Grilled Cheese", "V", "11.00"]
 }
 
 fn one_of(edit rng: Rng, options: [Text]) -> Text { options[rng.below(options.size)] }
@@ -117,11 +122,11 @@ fn go_somewhere(tab: BrowserTab, edit rng: Rng) -> List<Text> {
   }
 
   show(tab, "Dishes")
-  soup = css("#edit-{22 + rng.below(2)}")
+  soup = css("#edit-{[roasted_tomato, clam_chowder][rng.below(2)]}")
   if tab.attribute(soup, "aria-expanded") != "true" { tab.click(soup) }
   if not tab.is_visible("Lunch price 1") { tab.click("By edition") }
   size = 1 + rng.below(tab.count(css("form .price")))
-  ["Name", "Size {size}", "Price {size}", "Lunch price {size}", css("#course-20")]
+  ["Name", "Size {size}", "Price {size}", "Lunch price {size}", css("#course-{soups_course}")]
 }
 
 // Makes a change in one of these fields, or to the rows of sizes that they're in.
@@ -161,7 +166,7 @@ fn type_a_run(tab: BrowserTab, edit rng: Rng, field: Str) {
     show(tab, "Design")
   } else {
     show(tab, "Dishes")
-    if not tab.is_visible("Done") { tab.click(css("#edit-22")) }
+    if not tab.is_visible("Done") { tab.click(css("#edit-{roasted_tomato}")) }
   }
 
   // One kind of run ends with the text that it began with.
@@ -241,7 +246,7 @@ test "a dish that's rubbed out is deleted as its form closes, and Undo brings it
   for field in ["Name", "Description", "Price 1"] { tab.type(field, "") }
   tab.click("Done")
   expect saved_menu(tab).shelf == []
-  expect flags(tab, 61)
+  expect flags(tab, mill_street_lunch)
     == ["A deleted dish is off the menu.", "It’s left out of the lunch and takeout editions."]
   for _ in 0..3 { tab.click("Undo") }
   expect saved_menu(tab) == sample_menu() and has_no_flags(tab)

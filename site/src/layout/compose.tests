@@ -6,6 +6,7 @@ import ../rules/design { Paper, Setup, Typeface }
 import ../rules/fixtures { dish }
 import ../rules/menu { Block, Course, Pick, Price }
 import ../sample { sample_menu }
+import ../sample_ids { roasted_tomato, sourdough_note }
 import ./drawing { Drawing, Role, Run }
 import ./page_flags { PageFlag, flagged_blocks, too_tall_flags }
 import ./random_menus {
@@ -265,18 +266,20 @@ fn with_long_tomato(sentences: Size) -> Menu {
 }
 
 test "a dish that only fits a later page goes to the second, with all that follows it" {
-  layout = compose(with_long_tomato(6), :lunch)
+  menu = with_long_tomato(6)
+  layout = compose(menu, :lunch)
   expect too_tall_flags(layout) == []
-  expect layout.columns_on(0).map(column => column.entries.map(it => it.block)) == [[21], []]
-  expect layout.page_of(22) == 1
+  expect layout.columns_on(0).map(column => column.entries.map(it => it.block))
+    == [[sourdough_note], []]
+  expect layout.page_of(roasted_tomato) == 1
   expect layout.columns.flat_map(column => column.entries.map(it => it.block))
-    == [21, 22, 23, 24, 25, 31, 32, 41, 42, 43, 61, 71, 72, 81, 82, 83, 84]
+    == expected_courses(menu, :lunch).flat_map(course => course.blocks.map(it => it.id))
 }
 
 test "a dish that fits no page has a column to itself, runs over and is flagged" {
   layout = compose(with_long_tomato(20), :lunch)
-  expect too_tall_flags(layout) == [PageFlag { place: :block(22), problem: :too_tall }]
-  expect layout.columns.any(column => column.entries.map(it => it.block) == [22])
+  expect too_tall_flags(layout) == [PageFlag { place: :block(roasted_tomato), problem: :too_tall }]
+  expect layout.columns.any(column => column.entries.map(it => it.block) == [roasted_tomato])
 }
 
 fn buns(count: Size, setup: Setup) -> Layout {

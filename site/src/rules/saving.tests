@@ -1,6 +1,7 @@
 import ../layout/random_menus { priced_by_edition }
 import ../older_saves { without_kinds }
 import ../sample { sample_menu }
+import ../sample_ids { mill_street_lunch }
 import ./editing { add_block, add_course, change_block, duplicate_block, move_block }
 import ./fixtures { duo_sizes, only, small_menu, with_each_size }
 import ./menu { Block, Edition, Mark, MarkKind, Pick, Price, in_any_size }
@@ -130,7 +131,7 @@ test "a file is refused if a markup isn't a whole percentage from 0 to 100" {
 
 test "an older save has the same blocks, with each set meal's dishes in any size" {
   var saved = sample_menu()
-  change_block(edit saved, 61, meal => meal.marks = [2, 4])
+  change_block(edit saved, mill_street_lunch, meal => meal.marks = [2, 4])
   expect read_menu(without_kinds.utf8_lossy())?.courses == saved.courses
 }
 

@@ -1,5 +1,6 @@
 import test_tabs { css, open_tab, role }
 import ../reading { entry, printed }
+import ../sample_ids { first_added }
 
 with test_tabs
 
@@ -16,10 +17,10 @@ test "a new soup starts with the course's sizes, and prints as it's typed" {
   for _ in 0..2 { tab.click("Vegan") }
   expect tab.texts(css("form [aria-pressed=true] .code")) == ["V", "GF"]
   tab.click("Done")
-  expect entry(tab, 100) == ["Borscht", "V", "GF", "4.50", "7.00", "With dill"]
+  expect entry(tab, first_added) == ["Borscht", "V", "GF", "4.50", "7.00", "With dill"]
   expect printed(tab, "name")[3..6] == ["Red Lentil", "Borscht", "Beet & Walnut"]
   expect tab.is_focused("Edit Borscht")
-  expect tab.texts(css("#block-100 small span")) == ["Cup 4.50 · Bowl 7.00", "V", "GF"]
+  expect tab.texts(css("#block-{first_added} small span")) == ["Cup 4.50 · Bowl 7.00", "V", "GF"]
 }
 
 test "a new set meal takes only the sizes of one that has no parts yet" {

@@ -1,5 +1,8 @@
 import test_tabs { BrowserTab, css, open_tab }
 import ../reading { dotted, has_no_flags, listed_flags, prices, printed }
+import ../sample_ids {
+  beet_and_walnut, grilled_cheese, mill_street_lunch, roasted_tomato, sandwiches_course,
+}
 import ../steps { show, use_large_print }
 
 with test_tabs
@@ -31,8 +34,9 @@ test "a long word in a name prints whole, or breaks after its hyphen" {
   rename(tab, "Beet & Walnut", name)
   for edition in ["Lunch", "Dinner", "Takeout"] {
     show(tab, edition)
-    expect lines(tab, 31, "name").join("\n").replace("-\n", "-").replace("\n", " ") == name
-    expect prices(tab, 31) == "8.00, 13.50" and has_no_flags(tab)
+    expect lines(tab, beet_and_walnut, "name").join("\n").replace("-\n", "-").replace("\n", " ")
+      == name
+    expect prices(tab, beet_and_walnut) == "8.00, 13.50" and has_no_flags(tab)
   }
 }
 
@@ -43,10 +47,10 @@ test "a heading that's too wide for its column is flagged, and Print asks about 
   tab.click("Print")
   expect tab.is_visible(cut_flag("Sandwiches", "Sandwiches"))
   for target in ["Cancel", "1 flag", css(".finding")] { tab.click(target) }
-  expect tab.is_focused(css("#course-40"))
+  expect tab.is_focused(css("#course-{sandwiches_course}"))
   show(tab, "Design")
   tab.click("1 column")
-  expect lines(tab, 41, "name") != [] and printed(tab, "course").has("SANDWICHES")
+  expect lines(tab, grilled_cheese, "name") != [] and printed(tab, "course").has("SANDWICHES")
   expect has_no_flags(tab)
 }
 
@@ -56,10 +60,10 @@ test "a name that's too wide for its column is flagged, and has no space put in 
   rename(tab, "Roasted Tomato", "Tomatencremesuppe")
   tab.click("Vegan")
   use_large_print(tab, "Half Letter")
-  expect lines(tab, 61, "included")[0] == "Tomatencremesuppe"
-  expect lines(tab, 22, "name") == ["Tomatencremesup", "pe"]
+  expect lines(tab, mill_street_lunch, "included")[0] == "Tomatencremesuppe"
+  expect lines(tab, roasted_tomato, "name") == ["Tomatencremesup", "pe"]
   expect listed_flags(tab).has(cut_flag("Tomatencremesuppe", "Tomatencremesuppe"))
-  expect tab.attribute(css(".preview .flagged"), "data-block") == "22"
+  expect tab.attribute(css(".preview .flagged"), "data-block") == "{roasted_tomato}"
 }
 
 test "a word that's wider than the page is flagged, and its flag leads to its field" {

@@ -1,5 +1,6 @@
 import test_tabs { BrowserTab, css, open_tab }
 import ../reading { entry, has_no_flags, printed }
+import ../sample_ids { roasted_tomato, sandwiches_course, todays_catch }
 import ../steps { show, use_large_print }
 
 with test_tabs
@@ -47,7 +48,8 @@ test "the name, the typeface and the prices' style are the same in every edition
   show(tab, "Dinner")
   expect printed(tab, "title") == ["Chez Ada"]
   expect tab.attribute(css(".preview [data-role=title]"), "data-face") == "mono_bold"
-  expect printed(tab, "price")[..3] == ["5,00 €", "8,00 €", "6,50 €"] and entry(tab, 54).has("MP")
+  expect printed(tab, "price")[..3] == ["5,00 €", "8,00 €", "6,50 €"]
+    and entry(tab, todays_catch).has("MP")
 }
 
 test "a dish that's too tall for any column is flagged, and not split" {
@@ -69,7 +71,7 @@ fn with_long_tomato(sentences: Size) -> BrowserTab {
   show(tab, "Dishes")
 
   // "Sandwiches" would be flagged as too wide.
-  tab.type(css("#course-40"), "Rolls")
+  tab.type(css("#course-{sandwiches_course}"), "Rolls")
   tab.click("Edit Roasted Tomato")
   tab.type("Description", "")
   tab.paste(
@@ -83,9 +85,9 @@ test "a dish that's too tall for the first page goes to the second, and isn't fl
   tab = with_long_tomato(6)
   expect tab.texts(css(".pager span"))[0].starts_with("Page 2 of")
   expect printed(tab, "size")[..2] == ["CUP", "BOWL"]
-  expect entry(tab, 22).join(" ").split_text("basil oil.").list().size == 7
+  expect entry(tab, roasted_tomato).join(" ").split_text("basil oil.").list().size == 7
   expect has_no_flags(tab)
-  dish = tab.bounding_box(css(".preview [data-block='22']"))
+  dish = tab.bounding_box(css(".preview [data-block='{roasted_tomato}']"))
   expect dish.y + dish.height < tab.bounding_box(css(".preview .foot")).y
 }
 

@@ -3,6 +3,10 @@ import ../reading {
   dotted, entry, flags, has_no_flags, legend_codes, outcomes, page_of, prices, prices_by_edition,
   printed,
 }
+import ../sample_ids {
+  chocolate_pot, clam_chowder, cortado, first_added, french_onion, mill_street_lunch, red_lentil,
+  roasted_tomato, sourdough_note, three_course_supper,
+}
 import ../steps { edit_by_edition, show }
 
 with test_tabs
@@ -11,14 +15,14 @@ test "an own price prints in its edition alone, until it's cleared" {
   tab = open_tab("/")
   edit_by_edition(tab, "Roasted Tomato")
   tab.type("Dinner price 2", "9.50")
-  expect prices_by_edition(tab, 22) == ["5.00, 8.00", "5.00, 9.50", "5.00, 8.00"]
+  expect prices_by_edition(tab, roasted_tomato) == ["5.00, 8.00", "5.00, 9.50", "5.00, 8.00"]
   expect outcomes(tab) == ["5.00", "5.00", "5.00", "8.00", "9.50 own", "8.00"]
   show(tab, "Dinner")
-  expect entry(tab, 62).has("Roasted Tomato") and has_no_flags(tab)
+  expect entry(tab, three_course_supper).has("Roasted Tomato") and has_no_flags(tab)
   tab.type("Price 2", "8.25")
-  expect prices_by_edition(tab, 22) == ["5.00, 8.25", "5.00, 9.50", "5.00, 8.25"]
+  expect prices_by_edition(tab, roasted_tomato) == ["5.00, 8.25", "5.00, 9.50", "5.00, 8.25"]
   tab.type("Dinner price 2", each("", " "))
-  expect prices_by_edition(tab, 22) == ["5.00, 8.25", "5.00, 8.25", "5.00, 8.25"]
+  expect prices_by_edition(tab, roasted_tomato) == ["5.00, 8.25", "5.00, 8.25", "5.00, 8.25"]
 }
 
 test "a size that's unticked on every dish loses its heading, in that edition alone" {
@@ -33,8 +37,9 @@ test "a size that's unticked on every dish loses its heading, in that edition al
   expect ["Lunch", "Takeout"].map(edition => page_of(tab, edition)) == before
   show(tab, "Dinner")
   expect printed(tab, "size")[..2] == ["BOWL", "HALF"]
-  expect [22, 23, 24].map(id => prices(tab, id)) == ["8.00", "10.50", "11.00"]
-  expect entry(tab, 62).has("Roasted Tomato") and has_no_flags(tab)
+  expect [roasted_tomato, clam_chowder, french_onion].map(id => prices(tab, id))
+    == ["8.00", "10.50", "11.00"]
+  expect entry(tab, three_course_supper).has("Roasted Tomato") and has_no_flags(tab)
 }
 
 test "a size may have own prices and no usual one, and its flags name their editions" {
@@ -42,12 +47,13 @@ test "a size may have own prices and no usual one, and its flags name their edit
   edit_by_edition(tab, "Chocolate Pot")
   tab.type("Price 1", "")
   tab.type("Lunch price 1", "6")
-  expect prices_by_edition(tab, 72) == ["6.00", "", ""] and entry(tab, 72)[0] == "Chocolate Pot"
+  expect prices_by_edition(tab, chocolate_pot) == ["6.00", "", ""]
+    and entry(tab, chocolate_pot)[0] == "Chocolate Pot"
   expect outcomes(tab) == ["6.00 own", "no price", "no price"]
-  expect flags(tab, 72) == ["It has no price in the dinner and takeout editions."]
+  expect flags(tab, chocolate_pot) == ["It has no price in the dinner and takeout editions."]
   expect dotted(tab) == ["Dinner", "Takeout"]
   tab.type("Dinner price 1", "7..5")
-  expect flags(tab, 72) == [
+  expect flags(tab, chocolate_pot) == [
     "“7..5” doesn’t look like a price in the dinner edition.",
     "It has no price in the takeout edition.",
   ]
@@ -61,21 +67,22 @@ test "two rows for one size only clash in an edition that prints both" {
   tab.type("Size 2", "Small")
   tab.type("Price 2", "4.50")
   for label in ["Size 2 at lunch", "Size 2 at takeout"] { tab.click(label) }
-  expect flags(tab, 83) == ["It has two prices for the same size in the dinner edition."]
+  expect flags(tab, cortado) == ["It has two prices for the same size in the dinner edition."]
   expect dotted(tab) == ["Dinner"]
   tab.click("Size 1 at dinner")
-  expect flags(tab, 83) == [] and prices_by_edition(tab, 83) == ["4.00", "4.50", "4.00"]
+  expect flags(tab, cortado) == [] and prices_by_edition(tab, cortado) == ["4.00", "4.50", "4.00"]
 }
 
 test "a set meal has own prices and size ticks too" {
   tab = open_tab("/")
   edit_by_edition(tab, "The Mill Street Lunch")
   tab.type("Takeout price 1", "15")
-  expect prices_by_edition(tab, 61) == ["14.00", "", "15.00"]
+  expect prices_by_edition(tab, mill_street_lunch) == ["14.00", "", "15.00"]
   tab.click("Size 1 at takeout")
-  expect not printed(tab, "course").has("SET MEALS") and flags(tab, 61) == []
+  expect not printed(tab, "course").has("SET MEALS") and flags(tab, mill_street_lunch) == []
   tab.click("Size 1 at takeout")
-  expect prices(tab, 61) == "15.00" and outcomes(tab) == ["14.00", "not sold", "15.00 own"]
+  expect prices(tab, mill_street_lunch) == "15.00"
+    and outcomes(tab) == ["14.00", "not sold", "15.00 own"]
   tab.click("Grilled Cheese at lunch")
   expect outcomes(tab) == ["not sold", "not sold", "15.00 own"]
 }
@@ -93,7 +100,8 @@ test "by the keys, the fields for each edition are out of the way until they're 
   tab.press("enter")
   expect tab.is_focused("Size 1 at lunch")
   for key in ["tab", "5", "tab", "space", "tab", "tab", "tab", "6", "enter"] { tab.press(key) }
-  expect tab.is_focused("Edit Borscht") and prices_by_edition(tab, 100) == ["5.00", "", "6.00"]
+  expect tab.is_focused("Edit Borscht")
+    and prices_by_edition(tab, first_added) == ["5.00", "", "6.00"]
 
   // They're open from the start once the dish needs them.
   tab.click("Edit Borscht")
@@ -136,22 +144,22 @@ test "a dish with all its sizes unticked counts as unticked, until one is ticked
   }
 
   expect printed(tab, "course").all(name => name != "SOUPS" and name != "SET MEALS")
-  expect entry(tab, 21) == [] and legend_codes(tab) == ["V", "GF", "N"]
-  expect flags(tab, 61) == [
+  expect entry(tab, sourdough_note) == [] and legend_codes(tab) == ["V", "GF", "N"]
+  expect flags(tab, mill_street_lunch) == [
     "Roasted Tomato isn’t in the takeout edition.",
     "Red Lentil isn’t in the takeout edition.",
     "It’s left out of the takeout edition.",
   ]
   expect dotted(tab) == ["Takeout"]
-  expect tab.texts(css("#block-25 .line [aria-pressed=true]")) == ["L"]
+  expect tab.texts(css("#block-{red_lentil} .line [aria-pressed=true]")) == ["L"]
 
   // Its other ticks can be changed meanwhile, which mustn't take this one off for good.
   tab.click("Red Lentil at dinner")
   tab.click("Size 2 at takeout")
-  expect tab.texts(css("#block-25 .line [aria-pressed=true]")) == ["L", "D", "T"]
+  expect tab.texts(css("#block-{red_lentil} .line [aria-pressed=true]")) == ["L", "D", "T"]
   expect printed(tab, "course")[0] == "SOUPS" and printed(tab, "size")[..2] == ["BOWL", "HALF"]
-  expect entry(tab, 61)[3..] == ["Red Lentil", "VG", "with", "Grilled Cheese", "V"]
-  expect flags(tab, 61) == ["Roasted Tomato isn’t in the takeout edition."]
+  expect entry(tab, mill_street_lunch)[3..] == ["Red Lentil", "VG", "with", "Grilled Cheese", "V"]
+  expect flags(tab, mill_street_lunch) == ["Roasted Tomato isn’t in the takeout edition."]
 }
 
 test "the list says which dishes have own prices or unticked sizes" {
@@ -168,7 +176,7 @@ test "the list says which dishes have own prices or unticked sizes" {
     tab.click(label)
   }
 
-  expect tab.texts(css("#block-22 small span")) == [
+  expect tab.texts(css("#block-{roasted_tomato} small span")) == [
     "Bowl 8.00",
     "VG",
     "Own prices for lunch and dinner",

@@ -3,6 +3,7 @@ import ../older_saves { without_kinds }
 import ../reading {
   dotted, entry, every_page, flags, has_no_flags, legend_codes, listed_flags, page_of, printed,
 }
+import ../sample_ids { latte, mill_street_lunch, three_course_supper }
 import ../steps { choose_file, reload_with, show }
 
 with test_tabs
@@ -16,27 +17,29 @@ test "removing a dish flags every set meal that includes it, until it's put back
   expect tab.is_visible(
     "Removed Roasted Tomato. That flags The Mill Street Lunch and Three-Course Supper."
   )
-  expect flags(tab, 61) == ["Roasted Tomato is off the menu."] and flags(tab, 62) == flags(tab, 61)
-  expect tab.attribute(css(".preview .flagged"), "data-block") == "61"
-  expect entry(tab, 61)[3..] == ["Red Lentil", "VG", "with", "Grilled Cheese", "V"]
-  tab.click(css("#block-62 .flag button"))
+  expect flags(tab, mill_street_lunch) == ["Roasted Tomato is off the menu."]
+    and flags(tab, three_course_supper) == flags(tab, mill_street_lunch)
+  expect tab.attribute(css(".preview .flagged"), "data-block") == "{mill_street_lunch}"
+  expect entry(tab, mill_street_lunch)[3..] == ["Red Lentil", "VG", "with", "Grilled Cheese", "V"]
+  tab.click(css("#block-{three_course_supper} .flag button"))
   expect has_no_flags(tab)
 }
 
 test "removing a course flags the set meals that include its dishes" {
   tab = open_tab("/")
   for label in ["More for Soups", "Remove course"] { tab.click(label) }
-  expect flags(tab, 61)
+  expect flags(tab, mill_street_lunch)
     == ["Roasted Tomato is off the menu.", "Red Lentil is off the menu.", left_out_by_day]
-  expect flags(tab, 62) == ["Roasted Tomato is off the menu."] and tab.is_visible("3 flags")
+  expect flags(tab, three_course_supper) == ["Roasted Tomato is off the menu."]
+    and tab.is_visible("3 flags")
 }
 
 test "a dish that's unticked flags its set meal in that edition alone" {
   tab = open_tab("/")
   tab.click("Grilled Cheese at takeout")
-  expect flags(tab, 61)
+  expect flags(tab, mill_street_lunch)
     == ["Grilled Cheese isn’t in the takeout edition.", "It’s left out of the takeout edition."]
-  expect flags(tab, 62) == [] and listed_flags(tab) == []
+  expect flags(tab, three_course_supper) == [] and listed_flags(tab) == []
   expect dotted(tab) == ["Takeout"]
   show(tab, "Takeout")
   tab.click("2 flags")
@@ -50,10 +53,10 @@ test "a flag outlasts the dish's deletion, and goes when the set meal drops that
   show(tab, "Shelf")
   tab.click("Delete Grilled Cheese")
   show(tab, "Dishes")
-  expect flags(tab, 61) == ["A deleted dish is off the menu.", left_out_by_day]
+  expect flags(tab, mill_street_lunch) == ["A deleted dish is off the menu.", left_out_by_day]
   tab.click("Edit The Mill Street Lunch")
   tab.press_in("Part 2", "backspace")
-  expect flags(tab, 61) == []
+  expect flags(tab, mill_street_lunch) == []
 }
 
 test "a currency sign by itself is flagged, and a pasted price is printed in the menu's style" {
@@ -61,7 +64,7 @@ test "a currency sign by itself is flagged, and a pasted price is printed in the
   tab.click("Edit Latte")
   tab.type("Price 1", "$")
   tab.type("Price 2", "4,5\u{a0}€")
-  expect (flags(tab, 82), entry(tab, 82)[2]) == (["“$” doesn’t look like a price."], "4.50")
+  expect (flags(tab, latte), entry(tab, latte)[2]) == (["“$” doesn’t look like a price."], "4.50")
 }
 
 test "slips in a dish's prices are flagged, and nothing that was typed is lost" {
@@ -69,11 +72,11 @@ test "slips in a dish's prices are flagged, and nothing that was typed is lost" 
   tab.click("Edit Latte")
   tab.type("Size 2", "small")
   tab.type("Price 2", "5..0")
-  expect flags(tab, 82)
+  expect flags(tab, latte)
     == ["It has two prices for the same size.", "“5..0” doesn’t look like a price."]
-  expect entry(tab, 82)[1] == "4.25 / 5..0" and tab.is_visible("2 flags")
+  expect entry(tab, latte)[1] == "4.25 / 5..0" and tab.is_visible("2 flags")
   for field in ["Name", "Price 1", "Price 2"] { tab.type(field, "") }
-  expect flags(tab, 82) == ["It has no name.", "It has no price."]
+  expect flags(tab, latte) == ["It has no name.", "It has no price."]
 }
 
 test "a set meal is left out while a whole part of it is gone, and says so" {
@@ -83,13 +86,13 @@ test "a set meal is left out while a whole part of it is gone, and says so" {
   expect page_of(tab, "Dinner") == before[1]
   for edition in ["Takeout", "Lunch"] {
     show(tab, edition)
-    expect entry(tab, 61) == [] and not printed(tab, "course").has("SET MEALS")
+    expect entry(tab, mill_street_lunch) == [] and not printed(tab, "course").has("SET MEALS")
     expect tab.is_visible("2 flags")
   }
 
-  expect flags(tab, 61) == ["Grilled Cheese is off the menu.", left_out_by_day]
+  expect flags(tab, mill_street_lunch) == ["Grilled Cheese is off the menu.", left_out_by_day]
   expect dotted(tab) == ["Lunch", "Takeout"]
-  expect tab.texts(css("#block-61 [aria-pressed=true]")) == ["L", "T"]
+  expect tab.texts(css("#block-{mill_street_lunch} [aria-pressed=true]")) == ["L", "T"]
   tab.click("Print")
   expect tab.is_visible("Print with 2 flags?")
   tab.click("Cancel")
@@ -107,9 +110,9 @@ test "a set meal that's left out takes its heading and its marks with it" {
 
   expect legend_codes(tab) == ["V", "VG", "GF", "N", "SH"]
   tab.click("Pear & Almond Tart at dinner")
-  expect entry(tab, 62) == [] and not printed(tab, "course").has("SET MEALS")
+  expect entry(tab, three_course_supper) == [] and not printed(tab, "course").has("SET MEALS")
   expect legend_codes(tab) == ["V", "VG", "GF", "N"]
-  expect flags(tab, 62)
+  expect flags(tab, three_course_supper)
     == ["Pear & Almond Tart isn’t in the dinner edition.", "It’s left out of the dinner edition."]
   expect dotted(tab) == ["Dinner"]
 }
@@ -118,9 +121,9 @@ test "a set meal still prints while each part has a dish left" {
   tab = open_tab("/")
   tab.click("Remove Roasted Tomato")
   for (edition, meal, first) in [
-    ("Lunch", 61, "Red Lentil"),
-    ("Dinner", 62, "Little Gem Caesar"),
-    ("Takeout", 61, "Red Lentil"),
+    ("Lunch", mill_street_lunch, "Red Lentil"),
+    ("Dinner", three_course_supper, "Little Gem Caesar"),
+    ("Takeout", mill_street_lunch, "Red Lentil"),
   ] {
     show(tab, edition)
     expect entry(tab, meal)[3] == first and flags(tab, meal) == ["Roasted Tomato is off the menu."]
@@ -130,7 +133,8 @@ test "a set meal still prints while each part has a dish left" {
 test "a set meal's flag can name all three editions" {
   tab = open_tab("/")
   for label in ["The Mill Street Lunch at dinner", "Remove Grilled Cheese"] { tab.click(label) }
-  expect flags(tab, 61).last() == "It’s left out of the lunch, dinner and takeout editions."
+  expect flags(tab, mill_street_lunch).last()
+    == "It’s left out of the lunch, dinner and takeout editions."
 }
 
 type Source = clicks | older_file | older_storage
@@ -145,14 +149,14 @@ test "a set meal's promise is flagged for a dish that lacks it, and a warning is
     :older_storage => reload_with(tab, without_kinds)
   }
 
-  expect entry(tab, 61)[..3] == ["The Mill Street Lunch", "VG", "N"]
-  expect flags(tab, 61) == ["Grilled Cheese isn’t marked Vegan."]
+  expect entry(tab, mill_street_lunch)[..3] == ["The Mill Street Lunch", "VG", "N"]
+  expect flags(tab, mill_street_lunch) == ["Grilled Cheese isn’t marked Vegan."]
   expect dotted(tab) == ["Lunch", "Takeout"] and tab.is_visible("1 flag")
   show(tab, "Marks")
   for label in ["Change Vegan", "Warning", "Save mark"] { tab.click(label) }
   expect dotted(tab) == []
   tab.reload()
-  expect entry(tab, 61)[1] == "VG" and has_no_flags(tab)
+  expect entry(tab, mill_street_lunch)[1] == "VG" and has_no_flags(tab)
 }
 
 test "a broken promise counts only where the set meal is printed with that dish" {
@@ -166,11 +170,11 @@ test "a broken promise counts only where the set meal is printed with that dish"
     "Roasted Tomato isn’t marked Vegetarian.",
     "Red Lentil isn’t marked Vegetarian.",
   ]
-  expect flags(tab, 61)[1..] == broken and tab.is_visible("2 flags")
+  expect flags(tab, mill_street_lunch)[1..] == broken and tab.is_visible("2 flags")
   show(tab, "Takeout")
   tab.click("2 flags")
   expect tab.texts(css(".finding span")) == ["Red Lentil isn’t in the takeout edition.", broken[0]]
   tab.press("escape")
   tab.click("Remove Grilled Cheese")
-  expect flags(tab, 61)[3..] == broken and tab.is_visible("3 flags")
+  expect flags(tab, mill_street_lunch)[3..] == broken and tab.is_visible("3 flags")
 }

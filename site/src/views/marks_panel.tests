@@ -1,5 +1,6 @@
 import test_tabs { BrowserTab, css, open_tab, role }
 import ../reading { entry, printed }
+import ../sample_ids { latte, roasted_tomato }
 import ../steps { show }
 
 with test_tabs
@@ -11,7 +12,7 @@ test "a mark that's made from a dish's form goes on that dish, and into its edit
   tab.type("Letters", "M")
   tab.type("Meaning", "Milk")
   tab.click("Save mark")
-  expect entry(tab, 82)[..2] == ["Latte", "M"] and printed(tab, "legend").last() == "Milk"
+  expect entry(tab, latte)[..2] == ["Latte", "M"] and printed(tab, "legend").last() == "Milk"
   show(tab, "Marks")
   expect tab.texts(css(".marks small"))[4..]
     == ["In the legend for lunch, dinner", "In the legend for lunch, takeout"]
@@ -37,10 +38,10 @@ test "a mark that's changed or deleted changes on its dishes and in the legend" 
   tab.click("Change Vegan")
   tab.type("Letters", "PB")
   tab.click("Save mark")
-  expect entry(tab, 22)[1] == "PB"
+  expect entry(tab, roasted_tomato)[1] == "PB"
     and tab.texts(css(".preview .foot text"))[2..4] == ["PB", "Vegan"]
   for label in ["Delete Vegan", "Cancel"] { tab.click(label) }
-  expect entry(tab, 22)[1] == "PB"
+  expect entry(tab, roasted_tomato)[1] == "PB"
   tab.click("Delete Vegan")
   tab.click("Delete")
   expect not printed(tab, "mark").has("PB") and not printed(tab, "legend").has("Vegan")

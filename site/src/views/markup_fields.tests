@@ -1,5 +1,9 @@
 import test_tabs { BrowserTab, css, open_tab }
 import ../reading { dotted, flags, outcomes, page_of, prices }
+import ../sample_ids {
+  filter_coffee, grilled_cheese, mill_street_lunch, mushroom_risotto, red_lentil, roasted_tomato,
+  todays_catch,
+}
 import ../steps { edit_by_edition, show }
 
 with test_tabs
@@ -20,12 +24,13 @@ test "a markup raises one edition's usual prices, and rounds them up to its step
   tab.click("Set up takeout")
   expect (tab.value(field), tab.value("Step")) == ("0", "quarter")
   tab.type(field, "10")
-  expect [22, 25, 41, 61, 81].map(id => prices(tab, id))
-    == ["5.50, 9.00", "5.50, 9.50", "11.00", "15.50", "3.50, 4.25"]
+  expect [roasted_tomato, red_lentil, grilled_cheese, mill_street_lunch, filter_coffee].map(
+    id => prices(tab, id)
+  ) == ["5.50, 9.00", "5.50, 9.50", "11.00", "15.50", "3.50, 4.25"]
   expect ["Lunch", "Dinner"].map(edition => page_of(tab, edition)) == before
   expect tab.value(field) == "0"
   mark_up(tab, "takeout", "10", "0.01")
-  expect prices(tab, 81) == "3.30, 4.13"
+  expect prices(tab, filter_coffee) == "3.30, 4.13"
 
   show(tab, "Dishes")
   edit_by_edition(tab, "Grilled Cheese")
@@ -34,25 +39,26 @@ test "a markup raises one edition's usual prices, and rounds them up to its step
   tab.type("Takeout price 1", "10.10")
   for step in Step.all {
     mark_up(tab, "takeout", "10", step.label)
-    expect prices(tab, 41) == "10.10"
+    expect prices(tab, grilled_cheese) == "10.10"
   }
 
   mark_up(tab, "takeout", "0", "1.00")
-  expect prices(tab, 25) == "5.00, 8.50"
+  expect prices(tab, red_lentil) == "5.00, 8.50"
 }
 
 test "a price that can't be marked up prints as typed, and is flagged if it has a digit" {
   tab = open_tab("/")
   mark_up(tab, "dinner", "15", "1.00")
-  expect (prices(tab, 51), prices(tab, 54)) == ("25.00", "MP") and dotted(tab) == []
+  expect (prices(tab, mushroom_risotto), prices(tab, todays_catch)) == ("25.00", "MP")
+    and dotted(tab) == []
   show(tab, "Dishes")
   edit_by_edition(tab, "Today’s Catch")
   tab.type("Price 1", "12 / lb")
-  expect prices(tab, 54) == "12 / lb" and dotted(tab) == ["Dinner"]
-  expect flags(tab, 54) == ["“12 / lb” can’t be marked up in the dinner edition."]
+  expect prices(tab, todays_catch) == "12 / lb" and dotted(tab) == ["Dinner"]
+  expect flags(tab, todays_catch) == ["“12 / lb” can’t be marked up in the dinner edition."]
   expect outcomes(tab) == ["not sold", "12 / lb", "not sold"]
   tab.type("Dinner price 1", "14 / lb")
-  expect prices(tab, 54) == "14 / lb" and flags(tab, 54) == []
+  expect prices(tab, todays_catch) == "14 / lb" and flags(tab, todays_catch) == []
 }
 
 test "a markup that's refused says why, and leaves nothing of what it began with" {
@@ -61,7 +67,7 @@ test "a markup that's refused says why, and leaves nothing of what it began with
   for refused in ["101", "-5", "7.5", ""] {
     tab.type(field, "")
     for key in refused.chars { tab.press("{key}") }
-    expect tab.value(field) == refused and prices(tab, 51) == "25.00"
+    expect tab.value(field) == refused and prices(tab, mushroom_risotto) == "25.00"
     expect tab.texts(css(".markup .alert"))
       == ["A markup is a whole number from 0 to 100, so it’s still 15%."]
   }
@@ -80,9 +86,9 @@ test "Undo and Redo show in the field, whatever was left in it" {
   tab.type(field, "20")
   tab.press("enter")
   tab.type(field, "x")
-  expect prices(tab, 41) == "12.00"
+  expect prices(tab, grilled_cheese) == "12.00"
   tab.click("Undo")
-  expect (tab.value(field), prices(tab, 41)) == ("0", "10.00")
+  expect (tab.value(field), prices(tab, grilled_cheese)) == ("0", "10.00")
   tab.click("Redo")
   expect tab.value(field) == "20" and tab.count(css(".markup .alert")) == 0
 }

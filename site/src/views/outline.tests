@@ -1,5 +1,9 @@
 import test_tabs { css, open_blank_tab, open_tab }
 import ../reading { printed }
+import ../sample_ids {
+  clam_chowder, cortado, first_added, grilled_cheese, house_red, sandwiches_course, smoked_trout,
+  tarragon_chicken, unnamed_course,
+}
 import ../steps { show }
 
 with test_tabs
@@ -8,7 +12,7 @@ test "unticking a dish takes it, its prices and its mark out of that edition alo
   tab = open_tab("/")
   expect printed(tab, "price")[..5] == ["5.00", "8.00", "6.50", "10.50", "11.00"]
   tab.click("Clam Chowder at lunch")
-  expect tab.texts(css("#block-23 [aria-pressed=true]")) == ["D"]
+  expect tab.texts(css("#block-{clam_chowder} [aria-pressed=true]")) == ["D"]
   expect printed(tab, "name")[..3] == ["Roasted Tomato", "French Onion", "Red Lentil"]
   expect printed(tab, "price")[..3] == ["5.00", "8.00", "11.00"]
   expect printed(tab, "legend") == ["Vegetarian", "Vegan", "Gluten free", "Contains nuts"]
@@ -31,7 +35,7 @@ test "a course that's unticked and ticked again keeps its dishes' own ticks" {
   show(tab, "Dinner")
   tab.click("Soups at dinner")
   expect printed(tab, "course")[0] == "SALADS" and tab.is_disabled("French Onion at dinner")
-  expect tab.texts(css("#block-23 [aria-pressed=true]")) == ["L"]
+  expect tab.texts(css("#block-{clam_chowder} [aria-pressed=true]")) == ["L"]
   tab.click("Soups at dinner")
   expect printed(tab, "name")[2..4] == ["French Onion", "Beet & Walnut"]
 }
@@ -57,8 +61,8 @@ test "a move by the keys happens at the drop, and Escape calls it off" {
 test "a new course is printed once it has a dish, and can be moved" {
   tab = open_tab("/")
   tab.click("Add a course")
-  expect tab.is_focused(css("#course-100"))
-  tab.type(css("#course-100"), "Sides")
+  expect tab.is_focused(css("#course-{first_added}"))
+  tab.type(css("#course-{first_added}"), "Sides")
   expect printed(tab, "course").last() == "DRINKS"
   tab.click("Add a dish to Sides")
   tab.type("Name", "Fries")
@@ -74,7 +78,9 @@ test "a new course is printed once it has a dish, and can be moved" {
 test "after a row is removed by the keys, the focus stays nearby" {
   tab = open_tab("/")
   for (title, next) in [
-    ("Latte", "#edit-83"), ("House White", "#edit-85"), ("Order ahead", "#course-10"),
+    ("Latte", "#edit-{cortado}"),
+    ("House White", "#edit-{house_red}"),
+    ("Order ahead", "#course-{unnamed_course}"),
   ] {
     tab.press_in("Remove {title}", "enter")
     expect not tab.is_visible("Edit {title}") and tab.is_focused(css(next))
@@ -91,13 +97,18 @@ test "the focus stays nearby when Escape drops an empty row" {
 test "in whatever order rows go, open or not, the focus is on a neighbor, or the course's name" {
   is_open = each(false, true)
   tab = open_tab("/")
-  var rows: List<Int> = [41, 42, 43]
+  var rows: List<Int> = [grilled_cheese, tarragon_chicken, smoked_trout]
   while not rows.is_empty() {
     at = each(0..rows.size)
     id = rows.remove(at)
     if is_open { tab.press_in(css("#edit-{id}"), "enter") }
     tab.press_in(css("#block-{id} .line > [aria-label^=Remove]"), "space")
-    next = if rows.is_empty() { "#course-40" } else { "#edit-{rows[min(at, rows.size - 1)]}" }
+    next = if rows.is_empty() {
+      "#course-{sandwiches_course}"
+    } else {
+      "#edit-{rows[min(at, rows.size - 1)]}"
+    }
+
     expect tab.is_focused(css(next))
   }
 }
@@ -107,5 +118,6 @@ test "a tap that removes a course's last row doesn't bring up the keyboard" {
   tab.add_touch_screen()
   tab.visit("/")
   tab.tap("Remove Order ahead")
-  expect not tab.is_visible("Edit Order ahead") and not tab.is_focused(css("#course-10"))
+  expect not tab.is_visible("Edit Order ahead")
+    and not tab.is_focused(css("#course-{unnamed_course}"))
 }

@@ -1,6 +1,9 @@
 // These measure what a real browser has drawn.
 import test_tabs { BoundingBox, BrowserTab, css, open_tab, wait }
 import ../reading { entry, printed }
+import ../sample_ids {
+  clam_chowder, cortado, first_added, french_onion, red_lentil, rhubarb_lemonade, roasted_tomato,
+}
 import ../steps { show }
 
 with test_tabs
@@ -30,14 +33,16 @@ fn still_tab() -> BrowserTab {
 
 test "each price is drawn under its own size, even in a course that goes on in a new column" {
   tab = still_tab()
-  expect sizes_above(tab, 22) == ["CUP", "BOWL"] and sizes_above(tab, 24) == ["BOWL"]
-  expect sizes_above(tab, 83) == ["SMALL"] and sizes_above(tab, 84) == ["LARGE"]
+  expect sizes_above(tab, roasted_tomato) == ["CUP", "BOWL"]
+    and sizes_above(tab, french_onion) == ["BOWL"]
+  expect sizes_above(tab, cortado) == ["SMALL"] and sizes_above(tab, rhubarb_lemonade) == ["LARGE"]
   for course in ["Salads", "Sandwiches", "Set Meals", "Sweets", "Drinks"] {
     tab.click("{course} at lunch")
   }
 
   expect printed(tab, "course") == ["SOUPS", "SOUPS"] and printed(tab, "continued") == ["continued"]
-  expect sizes_above(tab, 24) == ["BOWL"] and sizes_above(tab, 25) == ["CUP", "BOWL"]
+  expect sizes_above(tab, french_onion) == ["BOWL"]
+    and sizes_above(tab, red_lentil) == ["CUP", "BOWL"]
 }
 
 test "the two columns end on one line, above the legend, and no dishes overlap" {
@@ -65,13 +70,16 @@ test "Cup comes before Bowl in every edition if any soup lists them so" {
 
   for edition in ["Lunch", "Dinner", "Takeout"] {
     show(tab, edition)
-    expect printed(tab, "size")[..2] == ["CUP", "BOWL"] and sizes_above(tab, 22) == ["BOWL"]
+    expect printed(tab, "size")[..2] == ["CUP", "BOWL"]
+      and sizes_above(tab, roasted_tomato) == ["BOWL"]
     if edition != "Takeout" {
-      expect sizes_above(tab, 23) == ["CUP"] and sizes_above(tab, 24) == ["BOWL"]
+      expect sizes_above(tab, clam_chowder) == ["CUP"]
+        and sizes_above(tab, french_onion) == ["BOWL"]
     }
 
     if edition != "Dinner" {
-      expect sizes_above(tab, 25) == ["CUP", "BOWL"] and entry(tab, 25)[2..4] == ["5.00", "8.50"]
+      expect sizes_above(tab, red_lentil) == ["CUP", "BOWL"]
+        and entry(tab, red_lentil)[2..4] == ["5.00", "8.50"]
     }
   }
 }
@@ -91,8 +99,8 @@ test "a note's blank line takes no room" {
   tab.click("Add a note to Soups")
   [with_blank, without] = ["One\n\nTwo", "One\nTwo"].map(text => {
     tab.type("Text", text)
-    expect tab.value("Text") == text and entry(tab, 100) == ["One", "Two"]
-    boxes(tab, "[data-block='100'] text")
+    expect tab.value("Text") == text and entry(tab, first_added) == ["One", "Two"]
+    boxes(tab, "[data-block='{first_added}'] text")
   }) else panic("two texts were typed")
 
   expect with_blank == without

@@ -1,5 +1,6 @@
 import test_tabs { BrowserTab, css, open_tab, role }
 import ../reading { all_flags, entry, has_no_flags, parts }
+import ../sample_ids { first_added, mill_street_lunch, three_course_supper }
 import ../steps { pick, show }
 
 with test_tabs
@@ -12,7 +13,8 @@ test "a set meal is built from the menu's dishes, and prints their marks" {
   pick(tab, "Part 1", "Cortado")
   pick(tab, "Part 2", "Chocolate Pot")
   tab.type("Price 1", "10")
-  expect entry(tab, 100).join(" ") == "Tea Time 10.00 Latte or Cortado with Chocolate Pot V GF"
+  expect entry(tab, first_added).join(" ")
+    == "Tea Time 10.00 Latte or Cortado with Chocolate Pot V GF"
 }
 
 // The dishes in each field of the open form.
@@ -35,10 +37,11 @@ const starters = "Roasted Tomato/Little Gem Caesar"
 test "a part that's emptied keeps its place for the dish that's picked next" {
   tab = supper_without_mains()
   expect fields(tab) == [starters, "", "Pear & Almond Tart", ""]
-  expect parts(tab, 62) == "Roasted Tomato VG or Little Gem Caesar with Pear & Almond Tart V N"
+  expect parts(tab, three_course_supper)
+    == "Roasted Tomato VG or Little Gem Caesar with Pear & Almond Tart V N"
   expect has_no_flags(tab)
   pick(tab, "Part 2", "Braised Short Rib")
-  expect parts(tab, 62)
+  expect parts(tab, three_course_supper)
     == "Roasted Tomato VG or Little Gem Caesar with Braised Short Rib GF with Pear & Almond Tart V N"
 }
 
@@ -56,7 +59,7 @@ test "a part that's still empty goes, however its form is closed" {
     :other_form => tab.click("Edit Latte")
   }
 
-  tab.click(css("#edit-62"))
+  tab.click(css("#edit-{three_course_supper}"))
   expect fields(tab) == [starters, "Pear & Almond Tart", ""]
 }
 
@@ -66,9 +69,9 @@ test "dropping an empty part is no step of Undo, and leaves Redo alone" {
   tab.click("Undo")
   expect fields(tab) == [starters, "", "Pear & Almond Tart", ""]
   for label in ["Done", "Undo"] { tab.click(label) }
-  expect parts(tab, 62).contains("with Mushroom Risotto V GF with")
+  expect parts(tab, three_course_supper).contains("with Mushroom Risotto V GF with")
   for _ in 0..2 { tab.click("Redo") }
-  expect parts(tab, 62).contains("with Braised Short Rib GF with")
+  expect parts(tab, three_course_supper).contains("with Braised Short Rib GF with")
 }
 
 test "a set meal with only empty parts has no dishes, and is dropped if it has nothing else" {
@@ -78,17 +81,17 @@ test "a set meal with only empty parts has no dishes, and is dropped if it has n
   tab.press_in("Part 1", "backspace")
   tab.type("Name", "Tea Time")
   expect all_flags(tab) == ["It includes no dishes.", "It has no price."]
-  expect entry(tab, 100) == ["Tea Time"]
+  expect entry(tab, first_added) == ["Tea Time"]
   tab.type("Name", "")
   tab.click("Done")
-  expect tab.count(css("#block-100")) == 0
+  expect tab.count(css("#block-{first_added}")) == 0
 }
 
 test "a set meal follows a dish that's renamed" {
   tab = open_tab("/")
   tab.click("Edit Grilled Cheese")
   tab.type("Name", "Toastie")
-  expect entry(tab, 61).join(" ").ends_with("Red Lentil VG with Toastie V")
+  expect entry(tab, mill_street_lunch).join(" ").ends_with("Red Lentil VG with Toastie V")
 }
 
 test "a set meal's form points out a dish that has gone, and offers only dishes" {
