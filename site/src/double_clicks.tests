@@ -70,7 +70,7 @@ fn button_in(tab: BrowserTab, rows: Rows, at: Int) -> Text {
   }
 }
 
-test "in every list, a double click on a row's button is one change" {
+test "in every list, a double click on a row's button does just what one click does" {
   set_time_limit(120s)
   (rows, at) = (each(Rows.all), each(0, 1))
   tab = open_tab("/")
@@ -78,9 +78,13 @@ test "in every list, a double click on a row's button is one change" {
   button = button_in(tab, rows, at)
   before = saved_text(tab)
   double_click(tab, button)
-  expect saved_text(tab) != before
+  after = saved_text(tab)
+  expect after != before
   tab.click("Undo")
   expect saved_text(tab) == before
+  wait(1s)
+  tab.click(button)
+  expect saved_text(tab) == after
 }
 
 test "the focus goes on to the next size's button" {

@@ -3,15 +3,111 @@ import random { Rng }
 import test_tabs { BrowserTab, css, open_tab }
 import ./reading {
   entry, every_page, flags, has_no_flags, prices, prices_by_edition, printed, saved_menu,
+  saved_text,
 }
 import ./rules/menu { Edition, Menu }
 import ./sample { sample_menu }
 import ./sample_ids {
-  clam_chowder, grilled_cheese, mill_street_lunch, roasted_tomato, soups_course,
+  clam_chowder, grilled_cheese, mill_street_lunch, roasted_tomato, salads_course, soups_course,
 }
 import ./steps { edit_by_edition, pick, show }
 
 with test_tabs
+
+test "a change can be undone and redone, and outlasts a reload" {
+  tab = open_tab("/")
+  expect tab.is_disabled("Undo")
+  tab.click("Roasted Tomato at lunch")
+  tab.press("ctrl+z")
+  expect printed(tab, "name")[0] == "Roasted Tomato"
+  tab.click("Redo")
+  tab.reload()
+  expect printed(tab, "name")[0] == "Clam Chowder"
+}
+
+test "typing in one field is one step, and typing in the next is another" {
+  tab = open_tab("/")
+  for typed in ["B", "Bro", "Broths"] { tab.type(css("#course-{soups_course}"), typed) }
+  tab.type(css("#course-{salads_course}"), "Greens")
+  tab.click("Undo")
+  expect printed(tab, "course")[..2] == ["BROTHS", "SALADS"]
+  tab.click("Undo")
+  expect printed(tab, "course")[0] == "SOUPS" and tab.is_disabled("Undo")
+}
+
+test "two tabs keep each other's changes, and neither can undo the other's" {
+  (first, second) = (open_tab("/"), open_tab("/"))
+  first.click("Roasted Tomato at lunch")
+  second.click("Clam Chowder at lunch")
+  expect printed(first, "name")[0] == "French Onion" and first.is_disabled("Undo")
+  expect printed(second, "name")[0] == "French Onion"
+}
+
+test "Undo doesn't erase a change from another tab that this one hasn't heard of yet" {
+  tab = open_tab("/")
+  tab.click("Roasted Tomato at lunch")
+  tab.store(:unsent, "menu", `{"title": "Elsewhere", "courses": [], "next_id": 0}`, is_heard: false)
+  tab.click("Undo")
+  expect printed(tab, "title") == ["Elsewhere"]
+}
+
+test "a new dish that was undone until it's empty can be redone after its form has closed" {
+  tab = open_tab("/")
+  tab.click("Add a dish to Soups")
+  tab.type("Name", "Borscht")
+  tab.click("Undo")
+  tab.click("Edit Latte")
+  expect not tab.is_disabled("Redo")
+  tab.click("Redo")
+  expect printed(tab, "name").has("Borscht")
+}
+
+test "all that was undone can be redone, whatever is looked at in between" {
+  undone = each(1..=4)
+  tab = open_tab("/")
+  for label in ["New", "Blank menu", "Add a dish to Mains"] { tab.click(label) }
+  for (field, text) in [("Name", "Pie"), ("Price 1", "7")] { tab.type(field, text) }
+  tab.click("Vegan")
+  finished = saved_text(tab)
+  for _ in 0..undone { tab.click("Undo") }
+  for name in ["Dinner", "All three", "Marks", "Shelf", "Dishes", "Design"] { show(tab, name) }
+  for chosen in ["2 columns", "Classic", "Claret"] { tab.click(chosen) }
+  expect not tab.is_disabled("Redo")
+  for _ in 0..undone { tab.click("Redo") }
+  expect saved_text(tab) == finished
+}
+
+test "a dish that's added and closed while blank leaves a step that shows nothing" {
+  tab = open_tab("/")
+  for label in ["Latte at lunch", "Add a dish to Soups", "Done"] { tab.click(label) }
+  before = every_page(tab)
+  tab.click("Undo")
+  expect every_page(tab) == before
+  show(tab, "Lunch")
+  expect not printed(tab, "name").has("Latte")
+  tab.click("Undo")
+  expect printed(tab, "name").has("Latte") and tab.is_disabled("Undo")
+}
+
+test "Undo takes back just the last 200 changes" {
+  set_time_limit(300s)
+  tab = open_tab("/")
+  for _ in 0..201 { tab.click("Latte at lunch") }
+  for _ in 0..200 { tab.click("Undo") }
+  expect tab.is_disabled("Undo") and not printed(tab, "name").has("Latte")
+}
+
+test "a dish that's rubbed out is deleted as its form closes, and Undo brings it back whole" {
+  tab = open_tab("/")
+  tab.click("Edit Grilled Cheese")
+  for field in ["Name", "Description", "Price 1"] { tab.type(field, "") }
+  tab.click("Done")
+  expect saved_menu(tab).shelf == []
+  expect flags(tab, mill_street_lunch)
+    == ["A deleted dish is off the menu.", "It’s left out of the lunch and takeout editions."]
+  for _ in 0..3 { tab.click("Undo") }
+  expect saved_menu(tab) == sample_menu() and has_no_flags(tab)
+}
 
 test "Ctrl+Z doesn't give a size the price of one that was removed" {
   tab = open_tab("/")
@@ -109,6 +205,15 @@ test "a refused markup leaves no step" {
   expect saved_menu(tab).setup(:takeout).markup == 0
   tab.click("Undo")
   expect entry(tab, grilled_cheese)[..3] == ["Grilled Cheese", "V", "11.00"]
+}
+
+test "a refused markup leaves no step in a menu whose edition was never set up" {
+  tab = open_tab("/")
+  for label in ["New", "Blank menu"] { tab.click(label) }
+  show(tab, "Design")
+  tab.type("Markup, in %", "101")
+  tab.click("Undo")
+  expect saved_menu(tab) == sample_menu()
 }
 
 fn one_of(edit rng: Rng, options: [Text]) -> Text { options[rng.below(options.size)] }
@@ -209,45 +314,4 @@ test "each run of typing that changes the menu is one step, and no other run is"
     tab.click("Redo")
     expect saved_menu(tab) == later
   }
-}
-
-test "a refused markup leaves no step in a menu whose edition was never set up" {
-  tab = open_tab("/")
-  for label in ["New", "Blank menu"] { tab.click(label) }
-  show(tab, "Design")
-  tab.type("Markup, in %", "101")
-  tab.click("Undo")
-  expect saved_menu(tab) == sample_menu()
-}
-
-test "a dish that's added and closed while blank leaves a step that shows nothing" {
-  tab = open_tab("/")
-  for label in ["Latte at lunch", "Add a dish to Soups", "Done"] { tab.click(label) }
-  before = every_page(tab)
-  tab.click("Undo")
-  expect every_page(tab) == before
-  show(tab, "Lunch")
-  expect not printed(tab, "name").has("Latte")
-  tab.click("Undo")
-  expect printed(tab, "name").has("Latte") and tab.is_disabled("Undo")
-}
-
-test "Undo takes back just the last 200 changes" {
-  set_time_limit(300s)
-  tab = open_tab("/")
-  for _ in 0..201 { tab.click("Latte at lunch") }
-  for _ in 0..200 { tab.click("Undo") }
-  expect tab.is_disabled("Undo") and not printed(tab, "name").has("Latte")
-}
-
-test "a dish that's rubbed out is deleted as its form closes, and Undo brings it back whole" {
-  tab = open_tab("/")
-  tab.click("Edit Grilled Cheese")
-  for field in ["Name", "Description", "Price 1"] { tab.type(field, "") }
-  tab.click("Done")
-  expect saved_menu(tab).shelf == []
-  expect flags(tab, mill_street_lunch)
-    == ["A deleted dish is off the menu.", "It’s left out of the lunch and takeout editions."]
-  for _ in 0..3 { tab.click("Undo") }
-  expect saved_menu(tab) == sample_menu() and has_no_flags(tab)
 }

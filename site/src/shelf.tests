@@ -1,7 +1,7 @@
-// Each way of putting something back returns it to its place.
+// Removing things to the shelf, and each way of putting them back in their places.
 import test_tabs { BrowserTab, css, open_tab, wait }
 import ./older_saves { without_places }
-import ./reading { flags, has_no_flags, page }
+import ./reading { flags, has_no_flags, page, printed }
 import ./sample_ids {
   mill_street_lunch, salads_course, sandwiches_course, soups_course, three_course_supper,
 }
@@ -31,6 +31,43 @@ fn listed(tab: BrowserTab, course: Int) -> List<Text> {
 }
 
 fn soups(tab: BrowserTab) -> List<Text> { listed(tab, soups_course) }
+
+test "a removed dish waits on the shelf, and goes back to its place" {
+  tab = open_tab("/")
+  tab.click("Remove Clam Chowder")
+  expect printed(tab, "name")[1] == "French Onion"
+  tab.reload()
+  show(tab, "Shelf")
+  expect tab.texts(css(".shelf strong, .shelf small")) == ["Clam Chowder", "From Soups"]
+  tab.click("Put back Clam Chowder")
+  expect printed(tab, "name")[1] == "Clam Chowder" and tab.count(css(".shelf li")) == 0
+}
+
+test "a dish that's put back twice is there once" {
+  tab = open_tab("/")
+  tab.click("Edit Clam Chowder")
+  tab.click("Remove Clam Chowder")
+  tab.click("Undo")
+  tab.click("Put back")
+  expect printed(tab, "name")[..3] == ["Roasted Tomato", "Clam Chowder", "French Onion"]
+}
+
+test "a removed course's dishes are shelved, and can be deleted" {
+  tab = open_tab("/")
+  tab.click("More for Salads")
+  tab.click("Remove course")
+  expect printed(tab, "course")[..2] == ["SOUPS", "SANDWICHES"]
+  expect tab.texts(css(".sections .badge")) == ["2"]
+  show(tab, "Shelf")
+  tab.click("Delete Beet & Walnut")
+  expect tab.texts(css(".shelf strong")) == ["Little Gem Caesar"]
+}
+
+test "only the latest removal has a notice, and its button puts back that dish" {
+  tab = open_tab("/")
+  for label in ["Remove Clam Chowder", "Remove French Onion", "Put back"] { tab.click(label) }
+  expect printed(tab, "name")[..3] == ["Roasted Tomato", "French Onion", "Red Lentil"]
+}
 
 test "a flag's button and the shelf's put dishes back in their places" {
   tab = open_tab("/")
