@@ -154,7 +154,7 @@ All of this goes for set meals too, except for the sizes that a new one starts w
 
 - site/src/rules has the menu and its rules, and site/src/layout turns an edition into placed text. Neither has vars or views, and each keeps its lemmas in proofs/.
 - site/src/store.stet holds the menu, desk.stet what's on show, and views/ draws them.
-- `stet prove --thorough` and `stet test --thorough --scripts` check it. The script in test/ prints the built site to PDF in Chromium.
+- `stet prove --thorough` and `stet test --thorough --scripts` check it. The scripts in test/ run the built site in Chromium.
 - slow/plant_bugs.mjs plants each bug of slow/bugs.txt in a copy, and fails if its test or proof misses it. That takes about ten minutes.
 
 It uses Stet's look, sortable, panes, zoomable, undo, uploads, icons, dialog, toasts, tabs, menus, tooltips, shortcuts and combobox. A dish's size in a set meal is a plain select, since it has at most five options and a phone has its own picker for those. Two parts were left out. extra/data_table is for rows to sort and filter, where the price columns here are typeset for paper in a fixed order, and a size's prices by edition are fields of a form. extra/tree_view gives its rows the arrow keys and typeahead, where a row here opens into a form.

@@ -43,7 +43,7 @@ The Print button doesn't print
 views/printout.stet
 - Window.print()
 + // This was left out.
-cd ../.. && stet build && SITE=site/tmp/site test/real_print.mjs
+cd ../.. && stet build && SITE=site/tmp/site test/printing.mjs
 
 # These were planted later, to look for gaps.
 
@@ -183,7 +183,7 @@ Cancel prints anyway
 views/printout.stet
 - "Print anyway") { return }
 + "Print anyway") and detail.is_empty() { return }
-cd ../.. && stet build && SITE=site/tmp/site test/real_print.mjs
+cd ../.. && stet build && SITE=site/tmp/site test/printing.mjs
 
 # These show that the claims say enough.
 
