@@ -1,8 +1,37 @@
-import test_tabs { css, open_tab }
-import ./reading { printed }
+import test_tabs { css, open_tab, role }
+import ./reading { entry, flags, has_no_flags, parts, printed }
+import ./sample_ids { first_added, mill_street_lunch }
 import ./steps { show }
 
 with test_tabs
+
+test "README.md's example goes as it says" {
+  tab = open_tab("/")
+  tab.click("Remove Red Lentil")
+  expect flags(tab, mill_street_lunch) == ["Red Lentil is off the menu."]
+
+  tab.click("Add a dish to Soups")
+  tab.type("Name", "Leek & Potato")
+  expect (tab.value("Size 1"), tab.value("Size 2")) == ("Cup", "Bowl")
+  tab.type("Price 1", "5")
+  tab.type("Price 2", "8.50")
+  for label in ["Vegetarian", "Done"] { tab.click(label) }
+  expect entry(tab, first_added).join(" ") == "Leek & Potato V 5.00 8.50"
+
+  for label in ["Edit The Mill Street Lunch", "Remove: Red Lentil"] { tab.click(label) }
+  tab.type("Part 1", "Leek")
+  tab.click(role(:option, "Leek & Potato"))
+  expect has_no_flags(tab)
+  expect parts(tab, mill_street_lunch)
+    == "Roasted Tomato VG or Leek & Potato V with Grilled Cheese V"
+
+  show(tab, "All three")
+  tab.click("Print")
+  expect not tab.is_visible("Print anyway")
+  tab.set_printing(true)
+  expect tab.count(css(".leaf")) == 3
+  expect tab.texts(css(".leaf [data-role=edition]")) == ["LUNCH", "DINNER", "TAKEOUT"]
+}
 
 test "each edition shows its own courses and legend" {
   tab = open_tab("/")
