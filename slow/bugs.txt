@@ -287,7 +287,7 @@ A block that just fits a later page stays on the first
 layout/paging.stet
 - span.top <= later_room
 + span.top < later_room
-stet prove layout/paging.stet
+stet prove layout/compose.stet
 
 A warning is flagged like a promise
 rules/meal_flags.stet
