@@ -2,7 +2,9 @@
 import test_tabs { BrowserTab, css, open_tab, wait }
 import ./older_saves { without_places }
 import ./reading { flags, has_no_flags, page, printed }
-import ./sample_ids { mill_street_lunch, salads_course, sandwiches_course, soups_course, three_course_supper }
+import ./sample_ids {
+  mill_street_lunch, salads_course, sandwiches_course, soups_course, three_course_supper,
+}
 import ./steps { choose_file, reload_with, show }
 
 with test_tabs

@@ -1,10 +1,15 @@
 // Undo by its button and by the keys, in the fields and out of them.
 import random { Rng }
 import test_tabs { BrowserTab, css, open_tab }
-import ./reading { entry, every_page, flags, has_no_flags, prices, prices_by_edition, printed, saved_menu, saved_text }
+import ./reading {
+  entry, every_page, flags, has_no_flags, prices, prices_by_edition, printed, saved_menu,
+  saved_text,
+}
 import ./rules/menu { Edition, Menu }
 import ./sample { sample_menu }
-import ./sample_ids { clam_chowder, grilled_cheese, mill_street_lunch, roasted_tomato, salads_course, soups_course }
+import ./sample_ids {
+  clam_chowder, grilled_cheese, mill_street_lunch, roasted_tomato, salads_course, soups_course,
+}
 import ./steps { edit_by_edition, pick, show }
 
 with test_tabs

@@ -1,6 +1,8 @@
 import test_tabs { BrowserTab, css, open_tab }
 import ../reading { dotted, has_no_flags, listed_flags, prices, printed }
-import ../sample_ids { beet_and_walnut, grilled_cheese, mill_street_lunch, roasted_tomato, sandwiches_course }
+import ../sample_ids {
+  beet_and_walnut, grilled_cheese, mill_street_lunch, roasted_tomato, sandwiches_course,
+}
 import ../steps { show, use_large_print }
 
 with test_tabs

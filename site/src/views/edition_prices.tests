@@ -1,6 +1,12 @@
 import test_tabs { css, open_tab }
-import ../reading { dotted, entry, flags, has_no_flags, legend_codes, outcomes, page_of, prices, prices_by_edition, printed }
-import ../sample_ids { chocolate_pot, clam_chowder, cortado, first_added, french_onion, mill_street_lunch, red_lentil, roasted_tomato, sourdough_note, three_course_supper }
+import ../reading {
+  dotted, entry, flags, has_no_flags, legend_codes, outcomes, page_of, prices, prices_by_edition,
+  printed,
+}
+import ../sample_ids {
+  chocolate_pot, clam_chowder, cortado, first_added, french_onion, mill_street_lunch, red_lentil,
+  roasted_tomato, sourdough_note, three_course_supper,
+}
 import ../steps { edit_by_edition, show }
 
 with test_tabs

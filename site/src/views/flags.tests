@@ -1,6 +1,8 @@
 import test_tabs { css, open_tab }
 import ../older_saves { without_kinds }
-import ../reading { dotted, entry, every_page, flags, has_no_flags, legend_codes, listed_flags, page_of, printed }
+import ../reading {
+  dotted, entry, every_page, flags, has_no_flags, legend_codes, listed_flags, page_of, printed,
+}
 import ../sample_ids { latte, mill_street_lunch, three_course_supper }
 import ../steps { choose_file, reload_with, show }
 

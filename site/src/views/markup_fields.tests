@@ -1,6 +1,9 @@
 import test_tabs { BrowserTab, css, open_tab }
 import ../reading { dotted, flags, outcomes, page_of, prices }
-import ../sample_ids { filter_coffee, grilled_cheese, mill_street_lunch, mushroom_risotto, red_lentil, roasted_tomato, todays_catch }
+import ../sample_ids {
+  filter_coffee, grilled_cheese, mill_street_lunch, mushroom_risotto, red_lentil, roasted_tomato,
+  todays_catch,
+}
 import ../steps { edit_by_edition, show }
 
 with test_tabs

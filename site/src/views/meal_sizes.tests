@@ -1,6 +1,8 @@
 import test_tabs { BrowserTab, css, open_tab }
 import ../reading { all_flags, dotted, flags, has_no_flags, parts, prices, printed, saved_text }
-import ../sample_ids { first_added, house_red, mill_street_lunch, red_lentil, roasted_tomato, three_course_supper }
+import ../sample_ids {
+  first_added, house_red, mill_street_lunch, red_lentil, roasted_tomato, three_course_supper,
+}
 import ../steps { choose_file, edit_by_edition, pick, show }
 
 with test_tabs

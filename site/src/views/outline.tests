@@ -1,6 +1,9 @@
 import test_tabs { css, open_blank_tab, open_tab }
 import ../reading { printed }
-import ../sample_ids { clam_chowder, cortado, first_added, grilled_cheese, house_red, sandwiches_course, smoked_trout, tarragon_chicken, unnamed_course }
+import ../sample_ids {
+  clam_chowder, cortado, first_added, grilled_cheese, house_red, sandwiches_course, smoked_trout,
+  tarragon_chicken, unnamed_course,
+}
 import ../steps { show }
 
 with test_tabs

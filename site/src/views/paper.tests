@@ -1,7 +1,9 @@
 // These measure what a real browser has drawn.
 import test_tabs { BoundingBox, BrowserTab, css, open_tab, wait }
 import ../reading { entry, printed }
-import ../sample_ids { clam_chowder, cortado, first_added, french_onion, red_lentil, rhubarb_lemonade, roasted_tomato }
+import ../sample_ids {
+  clam_chowder, cortado, first_added, french_onion, red_lentil, rhubarb_lemonade, roasted_tomato,
+}
 import ../steps { show }
 
 with test_tabs
